@@ -1,0 +1,64 @@
+// Sets of hours in the next two days. Hour 0 is this moment, and hour 5 is five hours from it.
+
+// How many hours ahead the board looks.
+pub const horizon = 48
+
+pub type Hour = Int where 0 <= it < horizon
+
+// Each hour is a bit. They're split by day, since a browser is slow with more than 32 at once.
+pub type Hours { first_day: u32, second_day: u32 }
+
+pub const no_hours = Hours { first_day: 0, second_day: 0 }
+
+pub fn Hours.has(self, hour: Hour) -> Bool {
+  if hour < 24 { has_bit(@first_day, hour) } else { has_bit(@second_day, hour - 24) }
+}
+
+// The hours from `start` up to, but not including, `end`. Either may be past the horizon.
+pub fn between(start: Int, end: Int) -> Hours {
+  claim every hour in 0..horizon { result.has(hour) == (start <= hour < end) }
+
+  before(end).without(before(start))
+}
+
+fn before(end: Int) -> Hours {
+  claim every hour in 0..horizon { result.has(hour) == (hour < end) }
+
+  Hours { first_day: low_bits(end.clamp(0, 24)), second_day: low_bits(end.clamp(24, 48) - 24) }
+}
+
+pub fn Hours.union(self, other: Hours) -> Hours {
+  claim every hour in 0..horizon { result.has(hour) == (@has(hour) or other.has(hour)) }
+
+  Hours { first_day: @first_day | other.first_day, second_day: @second_day | other.second_day }
+}
+
+pub fn Hours.intersection(self, other: Hours) -> Hours {
+  claim every hour in 0..horizon { result.has(hour) == (@has(hour) and other.has(hour)) }
+
+  Hours { first_day: @first_day & other.first_day, second_day: @second_day & other.second_day }
+}
+
+pub fn Hours.without(self, other: Hours) -> Hours {
+  claim every hour in 0..horizon { result.has(hour) == (@has(hour) and not other.has(hour)) }
+
+  Hours { first_day: @first_day & ~other.first_day, second_day: @second_day & ~other.second_day }
+}
+
+pub fn Hours.count(self) -> Int { @first_day.count_ones() + @second_day.count_ones() }
+
+fn has_bit(bits: u32, place: Int) -> Bool {
+  require 0 <= place < 24
+
+  (bits >> place) & 1 == 1
+}
+
+fn low_bits(count: Int) -> u32 {
+  require 0 <= count <= 24
+
+  (u32(1) << count) - 1
+}
+
+test "a span counts only the hours before the horizon" (start: u8, end: u8) {
+  expect between(start, end).count() == max(0, min(Int(end), 48) - Int(start))
+}
