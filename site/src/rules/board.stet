@@ -1,0 +1,111 @@
+// The sites and villages on the board, and the only ways to change them.
+import json { Json }
+import text_search
+import unicode
+import ./sites { People, Site, SiteId, Village, VillageId }
+
+pub type Refusal = no_name | name_taken | gone
+
+pub type Board {
+  pub readonly sites: List<Site> = [],
+  pub readonly villages: List<Village> = [],
+  next_id: Int,
+}
+  // Nothing is listed twice.
+  // allow(slow-guard): a board is typed in by hand, so it stays small.
+  claim every later in 0..@sites.size {
+    every earlier in 0..later { @sites[earlier].id != @sites[later].id }
+  }
+  // allow(slow-guard): a board is typed in by hand, so it stays small.
+  claim every later in 0..@villages.size {
+    every earlier in 0..later { @villages[earlier].id != @villages[later].id }
+  }
+  claim every site in @sites { Int(site.id) < @next_id }
+  claim every village in @villages { Int(village.id) < @next_id }
+
+pub Board is Json
+
+pub fn Board.new() -> Board { Board { next_id: 1 } }
+
+pub fn Board.position(self, id: SiteId) -> Size? { @sites.find_where(site => site.id == id) }
+
+pub fn Board.site(self, id: SiteId) -> read Site? { @sites.first_where(site => site.id == id) }
+
+pub fn Board.village(self, id: VillageId) -> read Village? {
+  @villages.first_where(village => village.id == id)
+}
+
+// The site gets a new id, in place of the one that it came with.
+pub fn Board.add_site(edit self, site: Site) -> ignorable SiteId {
+  check_name(site.name, @sites.map(other => other.name))
+  id = SiteId(@next_id)
+  added = @without_loose_ends(Site { ..site, id })
+  @next_id += 1
+  @sites.push(added)
+  id
+}
+
+pub fn Board.update_site(edit self, site: Site) {
+  claim if fails { identical(self, old self) }
+
+  at = @position(site.id) else fail Refusal.gone
+  if site.name != @sites[at].name {
+    check_name(site.name, @sites.filter(other => other.id != site.id).map(other => other.name))
+  }
+
+  @sites[at] = @without_loose_ends(site)
+}
+
+// Puts a card in front of another, or else last.
+pub fn Board.reorder_site(edit self, id: SiteId, before: SiteId?) {
+  claim is_permutation(@sites, old @sites)
+
+  site = @sites.remove(@position(id) else return)
+  @sites.insert(@sites.find_where(other => other.id == before) else @sites.size, site)
+}
+
+pub fn Board.remove_site(edit self, id: SiteId) {
+  _ = @sites.remove(@position(id) else return)
+  @sites = @sites.map(site => Site { ..site, links: site.links.filter(link => link.source != id) })
+}
+
+pub fn Board.add_village(edit self, name: Str, people: People) -> ignorable VillageId {
+  check_name(name, @villages.map(other => other.name))
+  id = VillageId(@next_id)
+  @next_id += 1
+  @villages.push(Village { id, name, people })
+  id
+}
+
+pub fn Board.update_village(edit self, village: Village) {
+  claim if fails { identical(self, old self) }
+
+  at = @villages.find_where(other => other.id == village.id) else fail Refusal.gone
+  others = @villages.filter(other => other.id != village.id)
+  check_name(village.name, others.map(other => other.name))
+  @villages[at] = village
+}
+
+pub fn Board.remove_village(edit self, id: VillageId) {
+  _ = @villages.remove(@villages.find_where(village => village.id == id) else return)
+  @sites = @sites.map(site => Site { ..site, villages: site.villages.filter(other => other != id) })
+}
+
+// A form may still name a site or a village that has since been removed in another tab.
+fn Board.without_loose_ends(self, site: Site) -> Site {
+  Site {
+    ..site,
+    links: site.links.filter(link => link.source != site.id and @site(link.source) is not none),
+    villages: site.villages.filter(id => @village(id) is not none),
+  }
+}
+
+// A village that was entered twice would be counted twice, so "Santo Niño" and "santo nino" are one
+// name.
+fn check_name(name: Str, taken: [Text]) {
+  key = name_key(name)
+  if key.is_empty() { fail Refusal.no_name }
+  if taken.any(other => name_key(other) == key) { fail Refusal.name_taken }
+}
+
+fn name_key(name: Str) -> Text { text_search.fold(unicode.trim(name)).replace(" ", "") }
