@@ -1,4 +1,5 @@
 // Short ways to build boards in tests.
+import random
 import ./board { Board }
 import ./sites { Generator, Link, Power, Site, SiteId, Stage, VillageId }
 
@@ -46,4 +47,35 @@ pub fn board_of(towers: [Site], populations: [Int] = []) -> Board {
   }
 
   board
+}
+
+// A small, tangled board, which may have rings, cut links, dry tanks and overlapping towers.
+pub fn random_board(seed: u64, size: Int = 7) -> Board {
+  var dice = random.new(seed)
+  var towers = List<Site>()
+  for number in 1..=size {
+    sources = List.filled_by(size, at => at + 1).filter(_ => dice.below(size) < 2)
+    intact = sources.filter(_ => dice.below(4) > 0)
+    towers.push(
+      tower(
+        "Site {number}",
+        stage: Stage.all[min(dice.below(7), 3)],
+        fed_by: intact,
+        cut_from: sources.filter(source => not intact.has(source)),
+        serves: List.filled_by(dice.below(3), _ => 1 + dice.below(size)),
+        power: random_power(edit dice),
+        repair_hours: 1 + dice.below(12),
+        is_gateway: number == 1 or dice.below(10) == 0,
+      )
+    )
+  }
+
+  board_of(towers, List.filled_by(size, _ => dice.below(20) * 100))
+}
+
+fn random_power(edit dice: random.Rng) -> Power {
+  if dice.below(2) == 0 { return :grid }
+  tank_hours = 1 + dice.below(72)
+  minutes = if dice.below(4) == 0 { 0 } else { dice.below(tank_hours * 60) }
+  generator(minutes, tank_hours: tank_hours, trip_hours: 1 + dice.below(6))
 }
