@@ -4,7 +4,7 @@ import ./coverage { Coverage, is_served }
 import ./hours { Hour, Hours, horizon, no_hours }
 import ./jobs { Job }
 import ./network { Node, has_path }
-import ./sites { SiteId }
+import ./sites { Site, SiteId }
 import ./uptime { describes, node_for }
 
 // This is the brief's rule. A site is live if it's repaired and has power, and either has its own
@@ -65,7 +65,15 @@ pub fn Outlook.with_jobs(self, more: [Job]) -> Outlook {
 }
 
 pub fn Outlook.live_hours(self, site: SiteId) -> Hours {
+  claim every at in 0..@live.size {
+    if @board.sites[at].id == site { result == @live[at] }
+  }
+
   @live[@board.position(site) else return no_hours]
+}
+
+pub fn Outlook.live_sites(self) -> List<Site> {
+  @board.sites.filter(site => @live_hours(site.id).has(0))
 }
 
 pub fn Outlook.people_at(self, hour: Hour) -> Int {
