@@ -13,18 +13,23 @@ pub fn Job.site(self) -> SiteId {
 // A job that could be done now, or once a site can be reached if it's blocked.
 pub data OpenJob { job: Job, hours: WholeHours, is_blocked: Bool }
 
-pub fn open_jobs(board: Board) -> List<OpenJob> {
-  board.sites.flat_map(site => jobs_at(board, site))
+pub fn work_hours(group: [OpenJob]) -> Int { group.sum(open => open.hours) }
+
+pub fn open_jobs(board: Board, now: Moment) -> List<OpenJob> {
+  board.sites.flat_map(site => jobs_at(board, site, now))
 }
 
-fn jobs_at(board: Board, site: Site) -> List<OpenJob> {
+fn jobs_at(board: Board, site: Site, now: Moment) -> List<OpenJob> {
   is_blocked = site.stage == :unreachable
   var found = List<OpenJob>()
   if site.stage != :repaired {
     found.push(OpenJob { job: :repair(site.id), hours: site.repair_hours, is_blocked })
   }
 
-  if site.power is :generator(generator) {
+  // Without a threshold, a busy site would ask for a truck as soon as the last one had left.
+  if site.power is :generator(generator)
+      and site.fuel_left(now) is some(minutes)
+      and minutes <= generator.tank_hours * 60 * 3 / 4 {
     found.push(OpenJob { job: :refuel(site.id), hours: generator.trip_hours, is_blocked })
   }
 

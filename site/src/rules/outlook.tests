@@ -35,7 +35,7 @@ test "a truck that comes late leaves a gap, and its fuel runs out too" {
 test "each hour matches what happens when the jobs are really done" (seed: u64, picks: u32) {
   board = random_board(seed)
   var chosen = List<jobs.OpenJob>()
-  for at, open in jobs.open_jobs(board) {
+  for at, open in jobs.open_jobs(board, noon) {
     if (picks >> (at % 32)) & 1 == 1 { chosen.push(open) }
   }
 
