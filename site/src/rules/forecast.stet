@@ -9,10 +9,14 @@ pub data Outage {
   people: Int,
 }
 
-// The soonest comes first.
 pub fn outages(present: Outlook) -> List<Outage> {
+  claim every later in 1..result.size { result[later - 1].at <= result[later].at }
+
   var found = List<Outage>(), before = copy present
-  for moment in present.live_sites().filter_map(runs_dry_at).sorted() {
+  moments = present.live_sites().filter_map(runs_dry_at).sorted()
+  for done, moment in moments {
+    invariant if found.last() is some(last) { done > 0 and last.at <= moments[done - 1] }
+
     after = Outlook(present.board, moment)
     lost = before.live_sites().filter(site => not after.live_hours(site.id).has(0))
 

@@ -52,7 +52,7 @@ pub fn Outlook.new(board: Board, now: Moment) -> Outlook {
 
 // The ranking tries thousands of these, so only the sites that the jobs touch are looked at again.
 pub fn Outlook.with_jobs(self, more: [Job]) -> Outlook {
-  started = @started + more
+  started = copy @started + more
   var nodes = copy @nodes
   for job in more {
     invariant describes_all(nodes, @board, @now)
@@ -93,6 +93,10 @@ pub fn Outlook.people_at(self, hour: Hour) -> Int {
 // One person with signal for one hour is a person-hour. Every job is valued in these.
 pub fn Outlook.person_hours(self) -> Int {
   @board.villages.sum(village => village.people * @coverage.hours(village.id).count())
+}
+
+pub fn Outlook.gain_from(self, more: [Job]) -> Int {
+  @with_jobs(more).person_hours() - @person_hours()
 }
 
 fn work_out(

@@ -1,32 +1,36 @@
-// Finds the least work that would connect each site. A route of several jobs is a group that only
+// Finds the least work that would make each site live. A route of several jobs is a group that only
 // helps together, which looking at one job at a time would never find.
-import ./hours { horizon }
+import ./hours { Hour, Hours }
 import ./jobs { Job, OpenJob, work_hours }
 import ./outlook { Outlook }
 import ./sites { Site }
+import ./uptime { link_hours, site_hours }
 
 pub type Route = List<OpenJob>
 
-// Whether a route only has to bring signal, or has to have the fuel to keep it for two days too.
-pub type Aim = connect | last
+// One way for signal to pass through a site: the work that's needed there and on one link, and the
+// hours for which that would do. The source is a position on the board, or none for a gateway.
+type Way { source: Size?, work: Route, hours: Hours }
 
-// Returns a route for each site, in the board's order, which is none if `allowed` isn't enough.
-// Jobs that the outlook has already started cost nothing, and are left out.
-pub fn cheapest_routes(outlook: Outlook, allowed: [OpenJob], aim: Aim) -> List<Route?> {
-  sites = outlook.board.sites
-  ways = sites.map(site => ways_in(outlook, site, allowed, aim))
-  var best: List<Route?> = List.filled(sites.size, none)
+pub type Router { ways_by_site: List<List<Way>> }
+
+// Routes use only the `allowed` jobs. Those that the outlook has started cost nothing more.
+pub fn Router.new(outlook: Outlook, allowed: [OpenJob]) -> Router {
+  Router { ways_by_site: outlook.board.sites.map(site => ways_through(outlook, site, allowed)) }
+}
+
+// A route for each site, in the board's order, or none where nothing makes it live at that hour.
+pub fn Router.cheapest(self, hour: Hour) -> List<Route?> {
+  var best: List<Route?> = List.filled(@ways_by_site.size, none)
   loop {
     var has_improved = false
-    for at in 0..sites.size {
-      for way in ways[at] {
+    for at, ways in @ways_by_site {
+      for way in ways {
+        if not way.hours.has(hour) { continue }
         upstream = if way.source is some(source) { best[source] else continue } else { Route() }
-        if best[at] is some(known)
-            and work_hours(known) <= work_hours(upstream) + work_hours(way.jobs) {
-          continue
-        }
-
-        best[at] = upstream + way.jobs
+        cost = work_hours(upstream) + work_hours(way.work)
+        if best[at] is some(known) and work_hours(known) <= cost { continue }
+        best[at] = upstream + way.work
         has_improved = true
       }
     }
@@ -35,32 +39,26 @@ pub fn cheapest_routes(outlook: Outlook, allowed: [OpenJob], aim: Aim) -> List<R
   }
 }
 
-// One way for signal to enter a site, with the work that's needed at the site and on that link. The
-// source is a position on the board, or none for the main network.
-type Way { source: Size?, jobs: Route }
+fn ways_through(outlook: Outlook, site: Site, allowed: [OpenJob]) -> List<Way> {
+  here = allowed.filter(open => open.job.site() == site.id)
+  repair = here.filter(open => open.job is :repair(_))
+  trip = here.filter(open => open.job is :refuel(_))
+  without_fuel = ways_after(outlook, site, repair, here)
+  if trip.is_empty() { return without_fuel }
+  without_fuel + ways_after(outlook, site, repair + trip, here)
+}
 
-fn ways_in(outlook: Outlook, site: Site, allowed: [OpenJob], aim: Aim) -> List<Way> {
-  on_site = work_on_site(outlook, site, allowed, aim) else return []
-  if site.is_gateway { return [Way { source: none, jobs: on_site }] }
+fn ways_after(outlook: Outlook, site: Site, work: [OpenJob], here: [OpenJob]) -> List<Way> {
+  hours = site_hours(site, outlook.now, started_with(outlook, work))
+  if site.is_gateway { return [Way { source: none, work, hours }] }
   site.links.filter_map(link => {
     source = try outlook.board.position(link.source)
-    if not link.is_cut { return Way { source, jobs: on_site } }
-    mending = try still_to_do(outlook, :mend(site.id, link.source), allowed)
-    Way { source, jobs: mending + on_site }
+    mending = here.filter(open => open.job == :mend(site.id, link.source))
+    carries = link_hours(site, link, started_with(outlook, mending))
+    Way { source, work: mending + work, hours: hours.intersection(carries) }
   })
 }
 
-fn work_on_site(outlook: Outlook, site: Site, allowed: [OpenJob], aim: Aim) -> Route? {
-  var work = Route()
-  if site.stage != :repaired { work += try still_to_do(outlook, :repair(site.id), allowed) }
-  fuel = site.fuel_left(outlook.now) else return work
-  trip = still_to_do(outlook, :refuel(site.id), allowed)
-  if fuel == 0 { return work + try trip }
-  if aim == :last and fuel < horizon * 60 { work += trip else [] }
-  work
-}
-
-fn still_to_do(outlook: Outlook, job: Job, allowed: [OpenJob]) -> Route? {
-  if outlook.started.has(job) { return Route() }
-  [try allowed.first_where(open => open.job == job)]
+fn started_with(outlook: Outlook, work: [OpenJob]) -> List<Job> {
+  outlook.started + work.map(open => open.job)
 }

@@ -2,8 +2,8 @@ import ./board { Board }
 import ./samples { board_of, generator, noon, tower }
 import ./sites { SiteId }
 
-fn route_to_last(board: Board, aim: Aim = :connect) -> List<Job>? {
-  found = cheapest_routes(Outlook(board, noon), jobs.open_jobs(board, noon), aim)
+fn route_to_last(board: Board, hour: Hour = 47) -> List<Job>? {
+  found = Router(Outlook(board, noon), jobs.open_jobs(board, noon)).cheapest(hour)
   (try found[found.size - 1]).map(open => open.job)
 }
 
@@ -16,14 +16,14 @@ test "two short jobs beat one long one" {
   expect route_to_last(board) == [:repair(SiteId(2)), :mend(SiteId(3), SiteId(2))]
 }
 
-test "a dry tank is always filled, a low one only for a route that lasts, and a full one never" {
+test "a dry tank is always filled, a low one only if it has to last, and a full one never" {
   board = board_of([
     tower("Dry", power: generator(0), is_gateway: true),
     tower("Low", fed_by: [1], power: generator(180, tank_hours: 4)),
     tower("Full", fed_by: [2], power: generator(181, tank_hours: 4)),
   ])
-  expect route_to_last(board) == [:refuel(SiteId(1))]
-  expect route_to_last(board, aim: :last) == [:refuel(SiteId(1)), :refuel(SiteId(2))]
+  expect route_to_last(board, hour: 2) == [:refuel(SiteId(1))]
+  expect route_to_last(board, hour: 3) == [:refuel(SiteId(1)), :refuel(SiteId(2))]
 }
 
 test "a ring with no gateway has no route" {

@@ -47,7 +47,7 @@ pub fn link_hours(site: Site, link: Link, started: [Job]) -> Hours {
 }
 
 // The hours in which a site is both sound and powered.
-fn site_hours(site: Site, now: Moment, started: [Job]) -> Hours {
+pub fn site_hours(site: Site, now: Moment, started: [Job]) -> Hours {
   claim result.has(0) == (site.stage == :repaired and site.has_power(now))
 
   start = sound_from(site, started) else return no_hours

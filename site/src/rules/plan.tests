@@ -1,0 +1,117 @@
+import ./board { Board }
+import ./samples { board_of, generator, noon, random_board, tower }
+import ./sites { SiteId }
+
+fn steps_for(board: Board) -> List<Step> { make_plan(Outlook(board, noon), 99).steps }
+fn ranked(board: Board) -> List<List<Job>> { steps_for(board).map(step => step.jobs()) }
+fn repair(number: Int) -> Job { :repair(SiteId(number)) }
+fn refuel(number: Int) -> Job { :refuel(SiteId(number)) }
+
+test "a relay that serves nobody is ranked with both of the towers behind it" {
+  board = board_of(
+    [
+      tower("Relay", stage: :assessed, repair_hours: 10, is_gateway: true),
+      tower("East", stage: :assessed, fed_by: [1], serves: [1], repair_hours: 1),
+      tower("West", stage: :assessed, fed_by: [1], serves: [2], repair_hours: 1),
+      tower("Lone", stage: :assessed, serves: [3], is_gateway: true),
+    ],
+    [1000, 900, 400],
+  )
+
+  // Lone scores 400 × 44 / 4, which beats the relay with one tower, but not with both.
+  expect ranked(board) == [[repair(1), repair(2), repair(3)], [repair(4)]]
+  expect steps_for(board).map(it => (it.person_hours, it.only_together))
+    == [(1900 * 38, true), (400 * 44, false)]
+}
+
+test "a tower gets no credit for villages that a live tower, a crew or a higher step covers" {
+  board = board_of(
+    [
+      tower("Live", serves: [1], is_gateway: true),
+      tower("Crewed", stage: :assigned, fed_by: [1], serves: [2]),
+      tower("Second", stage: :assessed, fed_by: [2], serves: [1, 2, 3, 5]),
+      tower("First", stage: :assessed, fed_by: [1], serves: [3, 4]),
+      tower("Spare", stage: :assessed, fed_by: [1], serves: [1, 2]),
+    ],
+    [50_000, 4000, 300, 20, 1],
+  )
+  expect ranked(board) == [[repair(4)], [repair(3)]]
+  expect steps_for(board).map(it => (it.people_restored, it.relies_on))
+    == [(320, []), (1, [repair(2)])]
+}
+
+test "a repair comes with a fuel trip if the generator upstream would stop before it's done" {
+  board = board_of(
+    [
+      tower("Relay", power: generator(180), is_gateway: true),
+      tower("Hill", stage: :assessed, fed_by: [1], serves: [1]),
+    ],
+    [100],
+  )
+  expect ranked(board) == [[refuel(1), repair(2)]]
+}
+
+test "a dearer route is still found when the cheap one can't be kept in fuel" {
+  board = board_of(
+    [
+      tower("Small tank", power: generator(60, tank_hours: 1), is_gateway: true),
+      tower("On the grid", stage: :assessed, is_gateway: true),
+      tower("Hill", stage: :assessed, fed_by: [1, 2], serves: [1]),
+    ],
+    [100],
+  )
+  expect ranked(board) == [[repair(2), repair(3)]]
+}
+
+test "of two equal sites, the one with less fuel gets the truck first" {
+  board = board_of(
+    [
+      tower("Later", serves: [1], power: generator(1200), is_gateway: true),
+      tower("Sooner", serves: [2], power: generator(180), is_gateway: true),
+    ],
+    [100, 100],
+  )
+  expect ranked(board) == [[refuel(2)], [refuel(1)]]
+  expect steps_for(board).map(it => (it.people_kept, it.person_hours)) == [(100, 4500), (100, 2800)]
+}
+
+test "an unreachable site comes last, behind even a repair that takes a week" {
+  board = board_of(
+    [
+      tower("Island", stage: :unreachable, serves: [1], is_gateway: true),
+      tower("Fallen", stage: :assessed, serves: [2], repair_hours: 168, is_gateway: true),
+    ],
+    [9000, 5],
+  )
+  expect steps_for(board).map(it => (it.jobs(), it.is_blocked))
+    == [([repair(2)], false), ([repair(1)], true)]
+  expect make_plan(Outlook(board, noon), 1).has_more
+  expect not make_plan(Outlook(board, noon), 2).has_more
+}
+
+test "the steps add up to all that could be restored, and repeat no job" (seed: u64) {
+  present = Outlook(random_board(seed), noon)
+  plan = make_plan(present, 99)
+  planned = plan.jobs_through(99)
+  expect Set.of(planned).size == planned.size
+
+  total = present.gain_from(plan.under_way) + plan.steps.sum(step => step.person_hours)
+  expect total == present.gain_from(planned)
+  expect total == present.gain_from(open_jobs(present.board, noon).map(open => open.job))
+}
+
+test "each step needs all its jobs, and beats any job that could be started alone" (seed: u64) {
+  present = Outlook(random_board(seed), noon)
+  plan = make_plan(present, 99)
+  for at, step in plan.steps {
+    before = present.with_jobs(plan.jobs_through(at))
+    for dropped in step.jobs() {
+      expect before.gain_from(step.jobs().filter(job => job != dropped)) < step.person_hours
+      expect step.is_blocked or present.board.site(dropped.site())?.stage != :unreachable
+    }
+
+    for rival in open_jobs(present.board, noon).filter(open => not open.is_blocked) {
+      expect before.gain_from([rival.job]) / rival.hours <= step.score()
+    }
+  }
+}

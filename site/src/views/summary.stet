@@ -1,0 +1,39 @@
+// The four figures at the top of the page.
+import ../state
+import ../words
+
+pub view Summary() {
+  live everyone = state.board.villages.sum(village => village.people)
+  live connected = state.present.people_at(0)
+  live percent = if @everyone == 0 { 0 } else { @connected * 100 / @everyone }
+  live repaired = state.board.sites.count(site => site.stage == :repaired)
+  live cut_off = state.waiting.count(entry => not entry.needs_fuel)
+
+  <dl class="summary">
+    <div>
+      <dt>"People with signal"</dt>
+      <dd class="figure">{@connected.with_commas()}</dd>
+      <dd>"{@percent}% of {@everyone.with_commas()}"</dd>
+    </div>
+    <div>
+      <dt>"Sites live"</dt>
+      <dd class="figure">"{state.present.live_sites().size} of {state.board.sites.size}"</dd>
+      <dd>"{@repaired} marked repaired"</dd>
+    </div>
+    <div class.is-waiting={not state.waiting.is_empty()}>
+      <dt>"Repaired but dark"</dt>
+      <dd class="figure">"{state.waiting.size}"</dd>
+      <dd>"{@cut_off} cut off, {state.waiting.size - @cut_off} out of fuel"</dd>
+    </div>
+    <div class.is-urgent={state.outages.any(outage => outage.at - state.now <= 6h)}>
+      <dt>"Next to go dark"</dt>
+      if state.outages.first() is some(next) {
+        <dd class="figure">"in {words.span(next.at - state.now)}"</dd>
+        <dd>"{words.site_names(state.board, next.out_of_fuel)}, {words.people(next.people)}"</dd>
+      } else {
+        <dd class="figure">"None"</dd>
+        <dd>"No live site runs on fuel"</dd>
+      }
+    </div>
+  </dl>
+}

@@ -1,0 +1,27 @@
+// How the page puts times, jobs and lists into words.
+import ./rules/board { Board }
+import ./rules/sites { SiteId }
+
+pub fn span(time: Duration) -> Text {
+  (hours, minutes) = (time / 1h, time / 1m % 60)
+  if hours == 0 { return "{minutes} min" }
+  if minutes == 0 { "{hours} h" } else { "{hours} h {minutes} min" }
+}
+
+pub fn people(count: Int) -> Text {
+  if count == 1 { "1 person" } else { "{count.with_commas()} people" }
+}
+
+pub fn site_name(board: Board, id: SiteId) -> Text { board.site(id)?.name else "a missing site" }
+
+pub fn site_names(board: Board, ids: [SiteId]) -> Text {
+  listed(ids.map(id => site_name(board, id)))
+}
+
+pub fn listed(items: [Text], last_word: Str = "and") -> Text {
+  if items.size < 2 { return items.join("") }
+  "{items[..items.size - 1].join(", ")} {last_word} {items[items.size - 1]}"
+}
+
+expect [59m, 1h, 125m].map(span) == ["59 min", "1 h", "2 h 5 min"]
+expect listed(["A", "B", "C"]) == "A, B and C" and listed(["A"]) == "A"
