@@ -48,6 +48,20 @@ body { background: var(--desk); font-variant-numeric: tabular-nums }
 }
 .workspace { display: grid; grid-template-columns: minmax(0, 1fr); gap: 1rem }
 
+.condition {
+  display: inline-flex;
+  align-items: center;
+  gap: 0.3125rem;
+  font-size: 0.75rem;
+  font-weight: 600;
+  white-space: nowrap;
+  color: var(--tone);
+}
+.condition::before { content: ""; width: 0.5rem; height: 0.5rem; border-radius: 50%; background: var(--tone) }
+
+/* The ranking's buttons are on the right, so toasts keep to the left. */
+.toasts { --toasts-inset: auto auto 1rem 1rem }
+
 @media (width < 70rem) {
   .desk { grid-template-columns: minmax(0, 1fr); padding: 1rem }
   .top-bar { padding-inline: 1rem }

@@ -1,16 +1,20 @@
 // A storm recovery board, which ranks damaged phone towers by the service that they'd restore.
-import icons { Icon }
+import widgets/toasts
+import widgets/tooltips
+import ./views/cards { Cards }
 import ./views/summary { Summary }
+import ./views/top_bar { TopBar }
 
 view Page() {
   <div class="page">
-    <header class="top-bar dark">
-      <h1><Icon name={icons.radio_tower}/>"Tower Restoration Board"</h1>
-    </header>
+    <TopBar/>
     <main class="desk">
       <div class="workspace">
         <Summary/>
+        <Cards/>
       </div>
     </main>
+    <toasts.ToastList/>
+    <tooltips.Tooltips/>
   </div>
 }

@@ -1,6 +1,7 @@
 // The board that's saved in this browser, and all that's worked out from it.
 import json { Json }
 import storage
+import extra/undo
 import ./rules/board { Board }
 import ./rules/conditions
 import ./rules/example { example_board }
@@ -12,19 +13,45 @@ pub Saved is Json
 
 pub var now = this_minute()
 var first_visit = fresh_example()
+var history = undo.History<Saved>.new(max_steps: 100)
 
 // The area `:unsent` survives a browser that's killed, as by a laptop's battery running out.
-live store = storage.slot("board", @first_visit, area: :unsent)
+live store = storage.slot("board", @first_visit, area: :unsent, on.outside_change: @history.clear())
 
 pub live board = @store.value.board
 pub live is_example = @store.value.is_example
 pub live present = Outlook(@board, @now)
 pub live outages = forecast.outages(@present)
 pub live waiting = conditions.waiting_sites(@present)
+pub live can_undo = @history.can_undo()
+pub live can_redo = @history.can_redo()
+
+// Saves a change as one step that can be undone. The closure is also given the time.
+pub fn change<E>(make: pure fn(edit Board, Moment) fails E) fails E {
+  moment = this_minute()
+  @now = moment
+  before = @store.change(saved => {
+    was = copy saved
+    make(edit saved.board, moment)
+    was
+  })
+
+  if before != @store.value { @history.record(before) }
+}
+
+pub fn undo_change() {
+  var saved = copy @store.value
+  if @history.undo(edit saved) { @store.set(saved) }
+}
+
+pub fn redo_change() {
+  var saved = copy @store.value
+  if @history.redo(edit saved) { @store.set(saved) }
+}
 
 task keep_time {
   loop {
-    await sleep(5s)
+    await sleep(this_minute() + 1m - Clock.now())
     @now = this_minute()
   }
 }

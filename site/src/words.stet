@@ -1,6 +1,7 @@
 // How the page puts times, jobs and lists into words.
 import ./rules/board { Board }
-import ./rules/sites { SiteId }
+import ./rules/conditions { Waiting }
+import ./rules/sites { Site, SiteId }
 
 pub fn span(time: Duration) -> Text {
   (hours, minutes) = (time / 1h, time / 1m % 60)
@@ -16,6 +17,23 @@ pub fn site_name(board: Board, id: SiteId) -> Text { board.site(id)?.name else "
 
 pub fn site_names(board: Board, ids: [SiteId]) -> Text {
   listed(ids.map(id => site_name(board, id)))
+}
+
+pub fn power(site: Site, now: Moment) -> Text {
+  minutes = site.fuel_left(now) else return "Grid power"
+  if minutes == 0 { "No fuel" } else { "{span(1m * minutes)} of fuel" }
+}
+
+// What a repaired site lacks, as in "Waiting for fuel and the link from Viga or Bato".
+pub fn needs(board: Board, entry: Waiting) -> Text {
+  var wanted = List<Text>()
+  if entry.needs_fuel { wanted.push("fuel") }
+  if entry.needs_signal {
+    sources = listed(entry.links.map(link => site_name(board, link.source)), last_word: "or")
+    wanted.push(if sources.is_empty() { "a link to be entered" } else { "the link from {sources}" })
+  }
+
+  "Waiting for {listed(wanted)}"
 }
 
 pub fn listed(items: [Text], last_word: Str = "and") -> Text {

@@ -35,6 +35,11 @@ pub fn Board.village(self, id: VillageId) -> read Village? {
   @villages.first_where(village => village.id == id)
 }
 
+// Everyone in a site's villages, whether or not other sites reach them too.
+pub fn Board.people_under(self, site: Site) -> Int {
+  @villages.filter(village => site.villages.has(village.id)).sum(village => village.people)
+}
+
 // The site gets a new id, in place of the one that it came with.
 pub fn Board.add_site(edit self, site: Site) -> ignorable SiteId {
   check_name(site.name, @sites.map(other => other.name))
@@ -54,6 +59,12 @@ pub fn Board.update_site(edit self, site: Site) {
   }
 
   @sites[at] = @without_loose_ends(site)
+}
+
+// Does nothing if the site has gone.
+pub fn Board.change_site(edit self, id: SiteId, changed: fn(Site) -> Site) {
+  at = @position(id) else return
+  @sites[at] = Site { ..changed(@sites[at]), id }
 }
 
 // Puts a card in front of another, or else last.

@@ -9,6 +9,8 @@ pub data Outage {
   people: Int,
 }
 
+pub fn Outage.takes(self, site: SiteId) -> Bool { @out_of_fuel.has(site) or @cut_off.has(site) }
+
 pub fn outages(present: Outlook) -> List<Outage> {
   claim every later in 1..result.size { result[later - 1].at <= result[later].at }
 

@@ -1,0 +1,50 @@
+// What a dispatcher does from a card or from the ranking. Each says what difference it made.
+import widgets/toasts
+import ./rules/jobs { Job }
+import ./rules/sites { SiteId, Stage }
+import ./state
+import ./words
+
+// `before` is the card that it's dropped in front of.
+pub fn move_card(id: SiteId, stage: Stage, before: SiteId? = none) {
+  was = copy (state.board.site(id) else return)
+  had_signal = state.present.people_at(0)
+  state.change((board, now) => {
+    board.reorder_site(id, before)
+    if stage != was.stage { board.change_site(id, site => site.at_stage(stage, now)) }
+  })
+
+  if stage != was.stage {
+    announce("{was.name} moved to {stage.label}.", id, had_signal)
+  }
+}
+
+pub fn finish(job: Job) {
+  id = job.site()
+  name = words.site_name(state.board, id)
+  had_signal = state.present.people_at(0)
+  match job {
+    :repair(_) => move_card(id, :repaired)
+    :refuel(_) => {
+      state.change((board, now) => board.change_site(id, site => site.refueled(now)))
+      announce("{name} has a full tank.", id, had_signal)
+    }
+    :mend(_, source) => {
+      state.change((board, _) => board.change_site(id, site => site.with_link_mended(source)))
+      announce("The link to {name} is fixed.", id, had_signal)
+    }
+  }
+}
+
+fn announce(news: Str, site: SiteId, had_signal: Int) {
+  gained = state.present.people_at(0) - had_signal
+  if gained > 0 {
+    toasts.show("{news} Signal is back for {words.people(gained)}.", kind: :success)
+  } else if gained < 0 {
+    toasts.show("{news} Signal is lost for {words.people(-gained)}.", kind: :warning)
+  } else if state.waiting.first_where(entry => entry.site.id == site) is some(entry) {
+    toasts.show("{news} It's still dark. {words.needs(state.board, entry)}.", kind: :warning)
+  } else {
+    toasts.show(news)
+  }
+}

@@ -1,0 +1,27 @@
+// The page's title, and the commands that apply to the whole board.
+import icons { Icon }
+import ../state
+
+pub view TopBar() {
+  <header class="top-bar dark">
+    <h1><Icon name={icons.radio_tower}/>"Tower Restoration Board"</h1>
+    <button
+      class="ghost icon"
+      aria-label="Undo"
+      data-tip="Undo"
+      disabled={not state.can_undo}
+      on.click={state.undo_change()}
+    >
+      <Icon name={icons.undo_2}/>
+    </button>
+    <button
+      class="ghost icon"
+      aria-label="Redo"
+      data-tip="Redo"
+      disabled={not state.can_redo}
+      on.click={state.redo_change()}
+    >
+      <Icon name={icons.redo_2}/>
+    </button>
+  </header>
+}
