@@ -48,6 +48,16 @@ body { background: var(--desk); font-variant-numeric: tabular-nums }
 }
 .workspace { display: grid; grid-template-columns: minmax(0, 1fr); gap: 1rem }
 
+.panel {
+  padding: 0.875rem 1rem;
+  border: 1px solid var(--border);
+  border-radius: 12px;
+  background: var(--card);
+  overflow-wrap: anywhere;
+}
+.panel h2 { margin: 0; font-size: 1rem }
+.hint { margin: 0; font-size: 0.8125rem; color: var(--muted-foreground) }
+
 .condition {
   display: inline-flex;
   align-items: center;

@@ -2,6 +2,7 @@
 import widgets/toasts
 import widgets/tooltips
 import ./views/cards { Cards }
+import ./views/ranking { Ranking }
 import ./views/summary { Summary }
 import ./views/top_bar { TopBar }
 
@@ -13,6 +14,7 @@ view Page() {
         <Summary/>
         <Cards/>
       </div>
+      <Ranking/>
     </main>
     <toasts.ToastList/>
     <tooltips.Tooltips/>

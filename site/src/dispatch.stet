@@ -1,7 +1,7 @@
 // What a dispatcher does from a card or from the ranking. Each says what difference it made.
 import widgets/toasts
 import ./rules/jobs { Job }
-import ./rules/sites { SiteId, Stage }
+import ./rules/sites { Site, SiteId, Stage }
 import ./state
 import ./words
 
@@ -19,12 +19,13 @@ pub fn move_card(id: SiteId, stage: Stage, before: SiteId? = none) {
   }
 }
 
-pub fn finish(job: Job) {
+// Takes a repair one stage on, and marks any other job as done.
+pub fn advance(job: Job) {
   id = job.site()
-  name = words.site_name(state.board, id)
+  Site { name, stage, .. } = copy (state.board.site(id) else return)
   had_signal = state.present.people_at(0)
   match job {
-    :repair(_) => move_card(id, :repaired)
+    :repair(_) => move_card(id, Stage.all.get(Int(stage) + 1) else return)
     :refuel(_) => {
       state.change((board, now) => board.change_site(id, site => site.refueled(now)))
       announce("{name} has a full tank.", id, had_signal)

@@ -7,12 +7,17 @@ import ./rules/conditions
 import ./rules/example { example_board }
 import ./rules/forecast
 import ./rules/outlook { Outlook }
+import ./rules/plan { make_plan }
+
+// Each step costs a search of the whole board, so they're worked out a batch at a time.
+const steps_at_a_time = 10
 
 pub data Saved { board: Board, is_example: Bool = false }
 pub Saved is Json
 
 pub var now = this_minute()
 var first_visit = fresh_example()
+var max_steps = steps_at_a_time
 var history = undo.History<Saved>.new(max_steps: 100)
 
 // The area `:unsent` survives a browser that's killed, as by a laptop's battery running out.
@@ -23,6 +28,7 @@ pub live is_example = @store.value.is_example
 pub live present = Outlook(@board, @now)
 pub live outages = forecast.outages(@present)
 pub live waiting = conditions.waiting_sites(@present)
+pub live ranking = make_plan(@present, @max_steps)
 pub live can_undo = @history.can_undo()
 pub live can_redo = @history.can_redo()
 
@@ -48,6 +54,8 @@ pub fn redo_change() {
   var saved = copy @store.value
   if @history.redo(edit saved) { @store.set(saved) }
 }
+
+pub fn rank_more() { @max_steps += steps_at_a_time }
 
 task keep_time {
   loop {

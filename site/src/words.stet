@@ -1,6 +1,8 @@
 // How the page puts times, jobs and lists into words.
 import ./rules/board { Board }
 import ./rules/conditions { Waiting }
+import ./rules/jobs { Job }
+import ./rules/plan { Step }
 import ./rules/sites { Site, SiteId }
 
 pub fn span(time: Duration) -> Text {
@@ -34,6 +36,20 @@ pub fn needs(board: Board, entry: Waiting) -> Text {
   }
 
   "Waiting for {listed(wanted)}"
+}
+
+pub fn job(board: Board, work: Job) -> Text {
+  match work {
+    :repair(site) => "Repair {site_name(board, site)}"
+    :refuel(site) => "Refuel {site_name(board, site)}"
+    :mend(site, source) => "Fix link {site_name(board, source)} → {site_name(board, site)}"
+  }
+}
+
+pub fn benefit(step: Step) -> Text {
+  if step.people_kept == 0 { return "Restores {people(step.people_restored)}" }
+  if step.people_restored == 0 { return "Keeps {people(step.people_kept)} connected" }
+  "Restores {people(step.people_restored)}, keeps {step.people_kept.with_commas()} connected"
 }
 
 pub fn listed(items: [Text], last_word: Str = "and") -> Text {

@@ -1,21 +1,25 @@
 // Ranks the repairs and fuel trips. Each step is credited only with what it adds to the steps above
 // it and to the repairs that already have crews, so nobody is counted twice.
+import ./board { Board }
 import ./groups { best_group }
 import ./hours { Hours, no_hours }
 import ./jobs { Job, OpenJob, open_jobs, work_hours }
 import ./outlook { Outlook }
+import ./sites { Site }
 
 pub data Step {
   work: List<OpenJob>,
   person_hours: Int,
-  people_restored: Int,  // These would have had no signal at all.
-  people_kept: Int,      // These would have had it for fewer hours.
-  only_together: Bool,   // Whether it has several jobs, none of which would help alone.
-  relies_on: List<Job>,  // The earlier jobs without which it would add less.
-  is_blocked: Bool,      // Whether it has to wait for a site that's unreachable.
+  people_restored: Int,      // These would have had no signal at all.
+  people_kept: Int,          // These would have had it for fewer hours.
+  useless_alone: List<Job>,  // Those of its jobs that would add nothing without the others.
+  relies_on: List<Job>,      // The earlier jobs without which it would add less.
+  is_blocked: Bool,          // Whether it has to wait for a site that's unreachable.
 } where person_hours > 0 and (is_blocked or work.all(open => not open.is_blocked))
 
 pub fn Step.jobs(self) -> List<Job> { @work.map(open => open.job) }
+
+pub fn Step.only_helps_together(self) -> Bool { @useless_alone.size == @work.size }
 
 // The person-hours for each hour of work, by which steps are chosen.
 pub fn Step.score(self) -> Int { @person_hours / work_hours(@work) }
@@ -50,6 +54,12 @@ pub fn Plan.jobs_through(self, count: Size) -> List<Job> {
   @under_way + @steps[..min(count, @steps.size)].flat_map(step => step.jobs())
 }
 
+// The damaged sites that have no crew and aren't in any step.
+pub fn Plan.left_out(self, board: Board) -> List<Site> {
+  planned = @jobs_through(@steps.size)
+  board.sites.filter(site => site.stage != :repaired and not planned.has(:repair(site.id)))
+}
+
 fn describe(present: Outlook, before: Outlook, work: [OpenJob], is_blocked: Bool) -> Step {
   chosen = work.map(open => open.job)
   after = before.with_jobs(chosen)
@@ -65,6 +75,6 @@ fn describe(present: Outlook, before: Outlook, work: [OpenJob], is_blocked: Bool
     present.with_jobs(before.started.filter(job => job != earlier)).gain_from(chosen) < person_hours
   })
 
-  only_together = chosen.all(job => before.gain_from([job]) == 0)
-  Step { work, person_hours, people_restored, people_kept, only_together, relies_on, is_blocked }
+  useless_alone = chosen.filter(job => before.gain_from([job]) == 0)
+  Step { work, person_hours, people_restored, people_kept, useless_alone, relies_on, is_blocked }
 }

@@ -20,7 +20,7 @@ test "a relay that serves nobody is ranked with both of the towers behind it" {
 
   // Lone scores 400 × 44 / 4, which beats the relay with one tower, but not with both.
   expect ranked(board) == [[repair(1), repair(2), repair(3)], [repair(4)]]
-  expect steps_for(board).map(it => (it.person_hours, it.only_together))
+  expect steps_for(board).map(it => (it.person_hours, it.only_helps_together()))
     == [(1900 * 38, true), (400 * 44, false)]
 }
 

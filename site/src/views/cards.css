@@ -17,7 +17,7 @@
 
 .pile { flex: 1; min-height: 6rem }
 
-.site-card { display: grid; flex: 1; gap: 0.1875rem; min-width: 0; overflow-wrap: anywhere }
+.site-card { display: grid; flex: 1; gap: 0.1875rem; min-width: 0; padding-block: 0.25rem; overflow-wrap: anywhere }
 .site-card header {
   display: flex;
   flex-wrap: wrap;

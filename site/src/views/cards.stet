@@ -6,20 +6,13 @@ import ../rules/conditions
 import ../rules/sites { Site, Stage }
 import ../state
 import ../words
-import ./parts { ConditionLabel, RowButton }
+import ./parts { ConditionLabel, JobButton }
 
 table meaning(stage: Stage) -> Str {
   :unreachable => "No crew can get there yet"
   :assessed    => "Damage known, needs a crew"
   :assigned    => "Work is under way"
   :repaired    => "Fixed, or never damaged"
-}
-
-table next_move(stage: Stage) -> (Stage, Str)? {
-  :unreachable => (:assessed, "Mark assessed")
-  :assessed    => (:assigned, "Assign crew")
-  :assigned    => (:repaired, "Mark repaired")
-  :repaired    => none
 }
 
 pub view Cards() {
@@ -71,17 +64,10 @@ view Card(site: Site) {
     if not site.notes.is_empty() { <p class="notes">{site.notes}</p> }
     <Warning site={site}/>
     <footer>
-      if next_move(site.stage) is some((stage, label)) {
-        <RowButton aria-label="{label}: {site.name}" on.press={dispatch.move_card(site.id, stage)}>
-          {label}<Icon name={icons.arrow_right}/>
-        </RowButton>
+      if site.stage != :repaired {
+        <JobButton job={:repair(site.id)}/>
       } else if site.power is :generator(_) {
-        <RowButton
-          aria-label="Mark refueled: {site.name}"
-          on.press={dispatch.finish(:refuel(site.id))}
-        >
-          "Mark refueled"
-        </RowButton>
+        <JobButton job={:refuel(site.id)}/>
       }
     </footer>
   </article>

@@ -1,5 +1,6 @@
 import test_tabs { css, open_tab, wait }
 import ../rules/board { Board }
+import ../rules/example { example_board }
 import ./pages { figures, open_board }
 
 with test_tabs
@@ -19,8 +20,8 @@ test "the example's figures count each village once" {
 }
 
 test "a generator that runs dry takes the site behind it too" {
-  tab = open_tab("/")
-  wait(3h + 59m + 10s)
+  tab = open_board(example_board(Clock.now().round_down(1m) - 3h - 58m))
+  wait(1m)
   expect figures(tab) == ["37,400", "5 of 16", "4", "in 1 min"]
   wait(1m)
   expect figures(tab) == ["29,900", "3 of 16", "6", "in 13 h"]

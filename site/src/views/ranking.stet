@@ -1,0 +1,153 @@
+// The repairs and fuel trips, in the order that they should be done.
+import icons { Icon }
+import ../rules/hours { no_hours }
+import ../rules/jobs { Job, OpenJob, open_jobs }
+import ../rules/plan { Step }
+import ../state
+import ../words
+import ./parts { JobButton }
+
+pub view Ranking() {
+  live steps = state.ranking.steps
+  live first_blocked = @steps.find_where(step => step.is_blocked)
+
+  <aside class="ranking" aria-labelledby="ranking-title" tabindex="-1">
+    <header>
+      <h2 id="ranking-title">"What to do next"</h2>
+      <p class="hint">
+        "Ranked by the person-hours of signal that each hour of work adds in the next 48 hours."
+      </p>
+    </header>
+    <UnderWay/>
+    for at, step in @steps key step.jobs() {
+      if @first_blocked == at { <h3>"Once a site can be reached"</h3> }
+      <StepCard step={step} rank={at + 1}/>
+    }
+    if @steps.is_empty() {
+      <p class="panel">"No further repair or fuel trip would add signal."</p>
+    }
+    if state.ranking.has_more {
+      <button on.click={state.rank_more()}>"Rank more"</button>
+    } else {
+      <LeftOut/>
+    }
+  </aside>
+}
+
+view UnderWay() {
+  live crewed = state.board.sites.filter(site => site.stage == :assigned)
+  live gain = state.present.gain_from(state.ranking.under_way)
+
+  if @crewed.is_empty() { return }
+  <section class="panel under-way" aria-label="Under way">
+    for site in @crewed {
+      <div class="job">
+        <Icon name={icons.hard_hat}/>
+        <div>
+          <strong>{site.name}</strong>
+          <small>
+            "{if site.crew.is_empty() { "A crew" } else { site.crew }} is on it, {site.repair_hours} h"
+          </small>
+        </div>
+        <JobButton job={:repair(site.id)}/>
+      </div>
+    }
+    <p class="hint">"Under way, and worth {@gain.with_commas()} person-hours."</p>
+  </section>
+}
+
+view StepCard(step: Step, rank: Int) {
+  live best_score = state.ranking.steps.map(other => other.score()).max() else 0
+
+  <article class="panel step" class.is-blocked={step.is_blocked}>
+    <header>
+      <span class="rank">"{rank}"</span>
+      <h3>{words.benefit(step)}</h3>
+    </header>
+    if step.work.size > 1 {
+      <p class="together">
+        <Icon name={icons.link}/>
+        if step.only_helps_together() {
+          "These only help together"
+        } else {
+          "These do more together"
+        }
+      </p>
+    }
+    for open in step.work key open.job {
+      <JobRow open={open} is_useless_alone={step.useless_alone.has(open.job)}/>
+    }
+    if not step.relies_on.is_empty() {
+      <p class="hint relies">"Counts on {prerequisites(step)}."</p>
+    }
+    <footer style.--share="{step.score() * 100 / max(@best_score, 1)}%">
+      <span>"{step.person_hours.with_commas()} person-hours"</span>
+      <strong>"{step.score().with_commas()} per work hour"</strong>
+    </footer>
+  </article>
+}
+
+view JobRow(open: OpenJob, is_useless_alone: Bool) {
+  <div class="job">
+    match open.job {
+      :repair(_) => <Icon name={icons.wrench}/>
+      :refuel(_) => <Icon name={icons.fuel}/>
+      :mend(_, _) => <Icon name={icons.cable}/>
+    }
+    <div>
+      <strong>{words.job(state.board, open.job)}</strong>
+      <small>
+        {timing(open)} if is_useless_alone { ", no use alone" }
+      </small>
+    </div>
+    <JobButton job={open.job}/>
+  </div>
+}
+
+fn timing(open: OpenJob) -> Text {
+  :refuel(id) = open.job else return "{open.hours} h of work"
+  trip = "{open.hours} h trip"
+  site = state.board.site(id) else return trip
+  fuel = 1m * (site.fuel_left(state.now) else return trip)
+  if fuel == 0s { return "{trip}, the tank is dry" }
+  if site.stage != :repaired { return trip }
+  slack = fuel - 1h * open.hours
+  if slack > 0s { "{trip}, leave within {words.span(slack)}" } else { "{trip}, leave now" }
+}
+
+fn prerequisites(step: Step) -> Text {
+  var names = List<Text>()
+  for job in step.relies_on {
+    name = place_in_plan(job)
+    if not names.has(name) { names.push(name) }
+  }
+
+  words.listed(names)
+}
+
+fn place_in_plan(job: Job) -> Text {
+  match state.ranking.steps.find_where(step => step.jobs().has(job)) {
+    some(at) => "step {at + 1}"
+    none => "the crew at {words.site_name(state.board, job.site())}"
+  }
+}
+
+view LeftOut() {
+  live sites = state.ranking.left_out(state.board)
+  live at_best = state.present.with_jobs(open_jobs(state.board, state.now).map(open => open.job))
+
+  if @sites.is_empty() { return }
+  <h3>"Would restore nobody"</h3>
+  for site in @sites {
+    <p class="hint left-out">
+      <strong>"{site.name}: "</strong>
+      if @at_best.live_hours(site.id) == no_hours {
+        "it has no powered path to the main network, even with every job done."
+      } else if state.board.people_under(site) == 0 {
+        "it serves nobody, and no site needs it as a relay."
+      } else {
+        "its villages are reached without it."
+      }
+    </p>
+  }
+}

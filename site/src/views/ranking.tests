@@ -1,0 +1,93 @@
+import test_tabs { css, open_tab }
+import ../rules/samples { board_of, tower }
+import ./pages { figures, open_board }
+
+with test_tabs
+
+fn in_ranking(label: Str) -> Text { css(".ranking [aria-label='{label}']") }
+
+test "the example is ranked as it was by hand" {
+  tab = open_tab("/")
+  expect tab.texts(css(".step .job strong")) == [
+    "Refuel Bato Ridge",
+    "Refuel San Miguel",
+    "Repair Summit Relay",
+    "Repair Viga",
+    "Refuel Igang",
+    "Fix link Baras → Gigmoto",
+    "Repair Puraran",
+    "Repair Pandan",
+    "Repair Bagamanoc",
+    "Refuel Bagamanoc",
+  ]
+  expect tab.texts(css(".step h3"))[..3] == [
+    "Keeps 11,000 people connected",
+    "Restores 11,900 people, keeps 2,800 connected",
+    "Restores 1,900 people",
+  ]
+
+  // Each is a number of people, times the hours that they gain before hour 48.
+  gains = [
+    7500 * 44 + 3500 * 31,
+    11_900 * 42 + 2800 * 31,
+    1900 * 46,
+    3200 * 44,
+    1100 * 44,
+    3800 * 39,
+    3000 * 41,
+  ]
+  expect tab.texts(css(".step footer span"))
+    == gains.map(gain => "{gain.with_commas()} person-hours")
+  expect tab.texts(css(".step footer strong"))[1] == "53,327 per work hour"
+  expect tab.is_visible("Under way, and worth 387,000 person-hours.")
+  expect tab.texts(css(".is-blocked .rank")) == ["6", "7"]
+}
+
+test "steps say what they depend on, and when a truck has to leave" {
+  tab = open_tab("/")
+  expect tab.texts(css(".together")) == ["These do more together", "These only help together"]
+  expect tab.texts(css(".relies"))
+    == ["Counts on step 1.", "Counts on step 1.", "Counts on step 2."]
+  expect tab.texts(css(".step small"))[..5] == [
+    "2 h trip, leave within 2 h", "2 h trip, leave within 15 h", "6 h of work, no use alone",
+    "3 h of work, no use alone", "2 h trip, the tank is dry",
+  ]
+}
+
+test "a job leaves the ranking once it's done or has a crew" {
+  tab = open_tab("/")
+  tab.click(in_ranking("Mark link fixed: Gigmoto"))
+  expect figures(tab)[0] == "40,600" and tab.count(css(".step")) == 6
+  tab.click(in_ranking("Mark refueled: San Miguel"))
+  tab.click(in_ranking("Assign crew: Summit Relay"))
+  expect tab.texts(css(".under-way strong")) == ["Codon", "Summit Relay"]
+  expect tab.texts(css(".relies"))[0] == "Counts on the crew at Summit Relay."
+}
+
+test "a double click doesn't also finish the job that moves up" {
+  twins = [1, 2].map(n => tower("Site {n}", stage: :assigned, serves: [n], is_gateway: true))
+  tab = open_board(board_of(twins, [100, 20]))
+  tab.double_click(in_ranking("Mark repaired: Site 1"))
+  expect figures(tab)[0] == "100"
+}
+
+test "a long ranking comes in batches, and then says what it left out" {
+  useful = List.filled_by(
+    11,
+    at => tower("Site {at}", stage: :assessed, serves: [at + 1], is_gateway: true),
+  )
+  useless = [
+    tower("Lost", stage: :assessed, serves: [12]),
+    tower("Spare", stage: :assessed, fed_by: [1], serves: [1]),
+    tower("Relay", stage: :assessed, fed_by: [1]),
+  ]
+  tab = open_board(board_of(useful + useless, List.filled(12, 100)))
+  expect tab.count(css(".step")) == 10 and tab.count(css(".left-out")) == 0
+  tab.click("Rank more")
+  expect tab.count(css(".step")) == 11
+  expect tab.texts(css(".left-out")) == [
+    "Lost: it has no powered path to the main network, even with every job done.",
+    "Spare: its villages are reached without it.",
+    "Relay: it serves nobody, and no site needs it as a relay.",
+  ]
+}
