@@ -1,8 +1,11 @@
 // A storm recovery board, which ranks damaged phone towers by the service that they'd restore.
+import widgets/tabs
 import widgets/toasts
 import widgets/tooltips
+import ./viewing { Tab }
 import ./views/cards { Cards }
 import ./views/ranking { Ranking }
+import ./views/situation { Situation }
 import ./views/summary { Summary }
 import ./views/top_bar { TopBar }
 
@@ -12,7 +15,21 @@ view Page() {
     <main class="desk">
       <div class="workspace">
         <Summary/>
-        <Cards/>
+        <tabs.Tabs
+          id="views"
+          aria-label="Views"
+          items={Tab.all}
+          selected={viewing.tab}
+          on.select={viewing.show_tab(value)}
+        >
+          view label(item) { {item.label} }
+        </tabs.Tabs>
+        <tabs.Panel id="views">
+          match viewing.tab {
+            :network => <Situation/>
+            :cards => <Cards/>
+          }
+        </tabs.Panel>
       </div>
       <Ranking/>
     </main>

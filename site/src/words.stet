@@ -52,6 +52,10 @@ pub fn benefit(step: Step) -> Text {
   "Restores {people(step.people_restored)}, keeps {step.people_kept.with_commas()} connected"
 }
 
+pub fn shortened(name: Str, max_bytes: Size) -> Text {
+  if name.size <= max_bytes { name } else { "{name.first_bytes(max_bytes).trim()}…" }
+}
+
 pub fn listed(items: [Text], last_word: Str = "and") -> Text {
   if items.size < 2 { return items.join("") }
   "{items[..items.size - 1].join(", ")} {last_word} {items[items.size - 1]}"

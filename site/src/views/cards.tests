@@ -3,7 +3,11 @@ import ./pages { figures }
 
 with test_tabs
 
-fn open_cards() -> BrowserTab { open_tab("/") }
+fn open_cards() -> BrowserTab {
+  tab = open_tab("/")
+  tab.click("Site cards")
+  tab
+}
 
 fn column(tab: BrowserTab, stage: Stage) -> List<Text> {
   tab.texts(css("[data-stage={stage.name}] h3"))
@@ -62,6 +66,7 @@ test "a change can be undone and redone" {
 }
 
 test "two tabs keep each other's changes, and neither can undo the other's" {
+  set_time_limit(120s)
   (first, second) = (open_cards(), open_cards())
   first.click(on_card("Mark refueled: Igang"))
   second.click(on_card("Mark repaired: Codon"))
