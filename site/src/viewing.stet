@@ -1,4 +1,7 @@
 // What the dispatcher is looking at. None of this is saved, or changes the board.
+import ./rules/hours { Hour, horizon }
+import ./rules/jobs { open_jobs }
+import ./state
 
 pub table Tab | label: Str {
   network     | "Network"
@@ -7,4 +10,43 @@ pub table Tab | label: Str {
 
 pub var tab = Tab.network
 
+// The map shows this hour, with the ranking either followed or ignored.
+pub var hour: Hour = 0
+pub var follows_plan = false
+pub var previewed_rank: Size? = none
+
+pub live steps_followed = min(
+  @previewed_rank else state.ranking.steps.count(step => not step.is_blocked),
+  state.ranking.steps.size,
+)
+
+pub live planned = state.present.with_jobs(state.ranking.jobs_through(@steps_followed))
+pub live shown = if @follows_plan { @planned } else { state.present }
+
+// After a change, the map goes back to the present, so that a forecast isn't taken for its result.
+task leave_forecast {
+  restart on state.board
+
+  back_to_now()
+}
+
 pub fn show_tab(chosen: Tab) { @tab = chosen }
+
+pub fn look_ahead(to: Hour) { @hour = to }
+
+// Nothing differs at hour 0, so from there this goes a day ahead.
+pub fn choose_future(with_plan: Bool) {
+  @follows_plan = with_plan
+  if @hour == 0 { @hour = 24 }
+}
+
+// Shows the first hour in which this step and all those above it would be done.
+pub fn preview(rank: Size) {
+  followed = state.ranking.jobs_through(rank)
+  work = open_jobs(state.board, state.now).filter(open => followed.has(open.job))
+  @hour = min(work.map(open => open.hours).max() else 1, horizon - 1)
+  (@tab, @follows_plan, @previewed_rank) = (:network, true, rank)
+  Window.scroll_into_view("network")
+}
+
+pub fn back_to_now() { (@hour, @follows_plan, @previewed_rank) = (0, false, none) }

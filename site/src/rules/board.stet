@@ -35,6 +35,8 @@ pub fn Board.village(self, id: VillageId) -> read Village? {
   @villages.first_where(village => village.id == id)
 }
 
+pub fn Board.population(self) -> Int { @villages.sum(village => village.people) }
+
 // Everyone in a site's villages, whether or not other sites reach them too.
 pub fn Board.people_under(self, site: Site) -> Int {
   @villages.filter(village => site.villages.has(village.id)).sum(village => village.people)

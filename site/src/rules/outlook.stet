@@ -90,6 +90,12 @@ pub fn Outlook.people_at(self, hour: Hour) -> Int {
   })
 }
 
+// This rounds down, so 100 means everyone.
+pub fn Outlook.percent_at(self, hour: Hour) -> Int {
+  everyone = @board.population()
+  if everyone == 0 { 0 } else { @people_at(hour) * 100 / everyone }
+}
+
 // One person with signal for one hour is a person-hour. Every job is valued in these.
 pub fn Outlook.person_hours(self) -> Int {
   @board.villages.sum(village => village.people * @coverage.hours(village.id).count())

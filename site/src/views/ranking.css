@@ -5,6 +5,7 @@
 .step, .under-way { display: grid; gap: 0.5rem; padding: 0.75rem 0.875rem }
 .under-way { background: color-mix(in srgb, var(--live) 8%, var(--card)) }
 .step.is-blocked { border-style: dashed; border-color: var(--input); background: none }
+.step:has([aria-pressed="true"]) { border-color: var(--live); box-shadow: inset 0 0 0 1px var(--live) }
 
 .step header { display: flex; align-items: center; gap: 0.625rem }
 .step h3 { flex: 1; margin: 0; font-size: 0.9375rem }
@@ -45,4 +46,16 @@
   font-size: 0.75rem;
   color: var(--muted-foreground);
   background: linear-gradient(to right, var(--live) var(--share), var(--border) 0) top / 100% 3px no-repeat;
+}
+
+/* On a wide screen the ranking scrolls by itself, so that the map stays in sight for a preview. */
+@media screen and (width >= 70rem) {
+  .ranking {
+    position: sticky;
+    top: 1rem;
+    max-height: calc(100dvh - 2rem);
+    padding-right: 0.25rem;
+    overflow-y: auto;
+    scrollbar-width: thin;
+  }
 }

@@ -4,6 +4,7 @@ import ../rules/hours { no_hours }
 import ../rules/jobs { Job, OpenJob, open_jobs }
 import ../rules/plan { Step }
 import ../state
+import ../viewing
 import ../words
 import ./parts { JobButton }
 
@@ -58,11 +59,21 @@ view UnderWay() {
 
 view StepCard(step: Step, rank: Int) {
   live best_score = state.ranking.steps.map(other => other.score()).max() else 0
+  live is_previewed = viewing.follows_plan and viewing.previewed_rank == rank
 
   <article class="panel step" class.is-blocked={step.is_blocked}>
     <header>
       <span class="rank">"{rank}"</span>
       <h3>{words.benefit(step)}</h3>
+      <button
+        class="ghost icon small"
+        aria-label="Preview step {rank}"
+        aria-pressed={@is_previewed}
+        data-tip="Preview on the map"
+        on.click={if @is_previewed { viewing.back_to_now() } else { viewing.preview(rank) }}
+      >
+        <Icon name={icons.eye}/>
+      </button>
     </header>
     if step.work.size > 1 {
       <p class="together">

@@ -1,11 +1,18 @@
-// The network as it stands.
-import ../state
+// The network as it stands, and as it will be.
+import ../viewing
 import ./map { NetworkMap }
+import ./timeline { Timeline }
 
 pub view Situation() {
   <div class="situation">
-    <section class="night dark" aria-label="Network">
-      <NetworkMap outlook={state.present} hour={0}/>
+    <section
+      id="network"
+      class="night dark"
+      class.is-forecast={viewing.hour > 0}
+      aria-label="Signal map"
+    >
+      <NetworkMap outlook={viewing.shown} hour={viewing.hour}/>
+      <Timeline/>
     </section>
   </div>
 }

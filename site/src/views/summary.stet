@@ -3,17 +3,14 @@ import ../state
 import ../words
 
 pub view Summary() {
-  live everyone = state.board.villages.sum(village => village.people)
-  live connected = state.present.people_at(0)
-  live percent = if @everyone == 0 { 0 } else { @connected * 100 / @everyone }
   live repaired = state.board.sites.count(site => site.stage == :repaired)
   live cut_off = state.waiting.count(entry => not entry.needs_fuel)
 
   <dl class="summary">
     <div>
       <dt>"People with signal"</dt>
-      <dd class="figure">{@connected.with_commas()}</dd>
-      <dd>"{@percent}% of {@everyone.with_commas()}"</dd>
+      <dd class="figure">{state.present.people_at(0).with_commas()}</dd>
+      <dd>"{state.present.percent_at(0)}% of {state.board.population().with_commas()}"</dd>
     </div>
     <div>
       <dt>"Sites live"</dt>

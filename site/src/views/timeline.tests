@@ -1,0 +1,40 @@
+import test_tabs { BrowserTab, css, open_tab }
+import ./pages { figures }
+
+with test_tabs
+
+fn lit(tab: BrowserTab) -> List<Text> { tab.texts(css(".tower[data-condition=live] .name")) }
+
+fn bar(tab: BrowserTab, kind: Str, hour: Int) -> Text? {
+  tab.attribute(css(".chart g:nth-child({hour + 1}) .{kind}"), "height")
+}
+
+test "looking ahead shows the sites going dark, and leaves the real figures alone" {
+  tab = open_tab("/")
+  tab.type("Hours ahead", "17")
+  expect lit(tab) == ["Virac Hub", "San Andres"]
+
+  // The five ready steps reach everyone but Napo's 3,800 and Bugao's 3,000.
+  expect tab.texts(css(".future")) == ["If nothing is done 23,600", "With steps 1–5 64,500"]
+  expect figures(tab)[0] == "37,400"
+  tab.click(css(".future.with-plan"))
+  expect lit(tab).size == 13
+  tab.click("Back to now")
+  expect lit(tab).size == 5
+}
+
+test "the bars are each hour's share of the 71,300 people" {
+  tab = open_tab("/")
+  expect [3, 4, 16, 17].map(hour => bar(tab, "idle", hour) else "") == ["52", "41", "41", "33"]
+  expect [1, 2, 47].map(hour => bar(tab, "planned", hour) else "") == ["52", "55", "90"]
+}
+
+test "a preview shows a step done, until the board changes" {
+  tab = open_tab("/")
+  tab.click("Site cards")
+  tab.click("Preview step 2")
+  expect tab.is_visible("Forecast for 6 h from now") and lit(tab).has("Panganiban")
+  expect tab.texts(css(".future.with-plan")) == ["With steps 1–2 58,300"]
+  tab.click(css(".ranking [aria-label='Mark refueled: Igang']"))
+  expect tab.is_visible("People with signal now") and not lit(tab).has("Panganiban")
+}
