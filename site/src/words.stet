@@ -1,9 +1,11 @@
 // How the page puts times, jobs and lists into words.
 import ./rules/board { Board }
-import ./rules/conditions { Waiting }
+import ./rules/conditions { Waiting, condition }
+import ./rules/forecast { Outage }
 import ./rules/jobs { Job }
+import ./rules/outlook { Outlook }
 import ./rules/plan { Step }
-import ./rules/sites { Site, SiteId }
+import ./rules/sites { Link, Site, SiteId }
 
 pub fn span(time: Duration) -> Text {
   (hours, minutes) = (time / 1h, time / 1m % 60)
@@ -36,6 +38,19 @@ pub fn needs(board: Board, entry: Waiting) -> Text {
   }
 
   "Waiting for {listed(wanted)}"
+}
+
+// Says why a link brings no signal, which may be its own fault, its source's or both.
+pub fn broken_link(present: Outlook, link: Link) -> Text {
+  name = "{if link.is_cut { "Broken link" } else { "Link" }} from {site_name(present.board, link.source)}"
+  source = condition(present, present.board.position(link.source) else return name)
+  if source == :live { name } else { "{name}, which is {source.label.lower_ascii()}" }
+}
+
+pub fn outage(board: Board, event: Outage) -> Text {
+  cause = "Fuel runs out at {site_names(board, event.out_of_fuel)}"
+  if event.cut_off.is_empty() { return "{cause}." }
+  "{cause}, which cuts off {site_names(board, event.cut_off)}."
 }
 
 pub fn job(board: Board, work: Job) -> Text {

@@ -2,6 +2,7 @@
 import ../viewing
 import ./map { NetworkMap }
 import ./timeline { Timeline }
+import ./watchlists { GoingDark, StillDark }
 
 pub view Situation() {
   <div class="situation">
@@ -14,5 +15,7 @@ pub view Situation() {
       <NetworkMap outlook={viewing.shown} hour={viewing.hour}/>
       <Timeline/>
     </section>
+    <GoingDark/>
+    <StillDark/>
   </div>
 }
