@@ -21,7 +21,7 @@
 .everyone { fill: #15293a }
 .planned { fill: var(--planned) }
 .idle { fill: var(--idle) }
-.is-chosen .everyone { stroke: white; stroke-width: 4; vector-effect: non-scaling-stroke }
+.cursor { fill: none; stroke: white; stroke-width: 2; vector-effect: non-scaling-stroke }
 
 .ticks { display: flex; margin-top: 0.25rem; font-size: 0.75rem; color: var(--muted-foreground) }
 .ticks > span { flex: 1 }

@@ -10,7 +10,11 @@ pub view Timeline() {
   <div class="timeline">
     <header>
       <h2>
-        if @hour == 0 { "People with signal now" } else { "Forecast for {@hour} h from now" }
+        if @hour == 0 {
+          "People with signal, hour by hour"
+        } else {
+          "Forecast for {@hour} h from now"
+        }
       </h2>
       if @hour > 0 {
         <button class="small" on.click={viewing.back_to_now()}>"Back to now"</button>
@@ -29,12 +33,13 @@ pub view Timeline() {
     <div class="chart">
       <svg viewBox="0 0 {horizon} 100" preserveAspectRatio="none" aria-hidden="true">
         for at in 0..horizon {
-          <g class.is-chosen={at == @hour}>
+          <g>
             <rect class="everyone" x="{at}.08" width="0.84" height="100"/>
             <rect class="planned" x="{at}.08" width="0.84" height={viewing.planned.percent_at(at)}/>
             <rect class="idle" x="{at}.08" width="0.84" height={state.present.percent_at(at)}/>
           </g>
         }
+        <rect class="cursor" x={@hour} width="1" height="100"/>
       </svg>
       <input
         type="range"
@@ -59,7 +64,10 @@ view Future(label: Str, with_plan: Bool, outlook: Outlook) {
     aria-pressed={viewing.follows_plan == with_plan}
     on.click={viewing.choose_future(with_plan)}
   >
-    "{label} " <strong>{outlook.people_at(viewing.hour).with_commas()}</strong>
+    "{label} "
+    if viewing.hour > 0 {
+      <strong>{outlook.people_at(viewing.hour).with_commas()}</strong>
+    }
   </button>
 }
 

@@ -36,5 +36,5 @@ test "a preview shows a step done, until the board changes" {
   expect tab.is_visible("Forecast for 6 h from now") and lit(tab).has("Panganiban")
   expect tab.texts(css(".future.with-plan")) == ["With steps 1–2 58,300"]
   tab.click(css(".ranking [aria-label='Mark refueled: Igang']"))
-  expect tab.is_visible("People with signal now") and not lit(tab).has("Panganiban")
+  expect tab.is_visible("People with signal, hour by hour") and not lit(tab).has("Panganiban")
 }
