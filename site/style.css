@@ -58,6 +58,8 @@ body { background: var(--desk); font-variant-numeric: tabular-nums }
 .panel h2 { margin: 0; font-size: 1rem }
 .hint { margin: 0; font-size: 0.8125rem; color: var(--muted-foreground) }
 
+button.remove { margin-right: auto; color: var(--damaged) }
+
 .condition {
   display: inline-flex;
   align-items: center;

@@ -8,6 +8,7 @@ import ./views/ranking { Ranking }
 import ./views/situation { Situation }
 import ./views/summary { Summary }
 import ./views/top_bar { TopBar }
+import ./views/villages { Villages }
 
 view Page() {
   <div class="page">
@@ -28,6 +29,7 @@ view Page() {
           match viewing.tab {
             :network => <Situation/>
             :cards => <Cards/>
+            :villages => <Villages/>
           }
         </tabs.Panel>
       </div>

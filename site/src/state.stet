@@ -33,16 +33,16 @@ pub live can_undo = @history.can_undo()
 pub live can_redo = @history.can_redo()
 
 // Saves a change as one step that can be undone. The closure is also given the time.
-pub fn change<E>(make: pure fn(edit Board, Moment) fails E) fails E {
+pub fn change<R: Owned, E>(make: pure fn(edit Board, Moment) -> R fails E) -> R fails E {
   moment = this_minute()
   @now = moment
-  before = @store.change(saved => {
+  (before, answer) = @store.change(saved => {
     was = copy saved
-    make(edit saved.board, moment)
-    was
+    (was, make(edit saved.board, moment))
   })
 
   if before != @store.value { @history.record(before) }
+  answer
 }
 
 pub fn undo_change() {

@@ -1,5 +1,5 @@
 // How the page puts times, jobs and lists into words.
-import ./rules/board { Board }
+import ./rules/board { Board, Refusal }
 import ./rules/conditions { Waiting, condition }
 import ./rules/forecast { Outage }
 import ./rules/jobs { Job }
@@ -65,6 +65,15 @@ pub fn benefit(step: Step) -> Text {
   if step.people_kept == 0 { return "Restores {people(step.people_restored)}" }
   if step.people_restored == 0 { return "Keeps {people(step.people_kept)} connected" }
   "Restores {people(step.people_restored)}, keeps {step.people_kept.with_commas()} connected"
+}
+
+pub fn refusal(reason: Refusal, noun: Str) -> Text {
+  match reason {
+    :no_name => "Give the {noun} a name."
+    :name_taken =>
+      "Another {noun} already has that name. If they're different places, add the town."
+    :gone => "This {noun} has been removed in another tab."
+  }
 }
 
 pub fn shortened(name: Str, max_bytes: Size) -> Text {
