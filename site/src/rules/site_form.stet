@@ -1,0 +1,66 @@
+// A site as it's being typed in, and how that's turned back into a site.
+import ./sites { Generator, Power, Site, WholeHours }
+
+pub type FuelHours = Decimal(2)
+pub type PowerSource = grid | generator
+pub data BadFuel { tank_hours: WholeHours }
+
+// The fields after `site` stand in for its power.
+pub data SiteForm {
+  site: Site,
+  source: PowerSource = :grid,
+  fuel_hours: FuelHours? = none,
+  tank_hours: WholeHours = 72,
+  trip_hours: WholeHours = 2,
+}
+
+pub fn SiteForm.new(site: Site, now: Moment) -> SiteForm {
+  (:generator(generator), some(minutes)) = (site.power, site.fuel_left(now))
+    else return SiteForm { site }
+
+  SiteForm {
+    site,
+    source: :generator,
+    fuel_hours: FuelHours.units((minutes * 100).ceil_div(60)),
+    tank_hours: generator.tank_hours,
+    trip_hours: generator.trip_hours,
+  }
+}
+
+// Fuel burns while a form is open, and another tab may change the site. So only the fields that
+// differ from when the form was `opened` are written over the `current` site.
+pub fn SiteForm.applied_to(self, current: Site, opened: SiteForm, now: Moment) -> Site {
+  latest = SiteForm(current, now)
+  (typed, was) = (@site, opened.site)
+  merged = SiteForm {
+    site: Site {
+      ..current,
+      name: newest(typed.name, was.name, current.name).trim(),
+      stage: newest(typed.stage, was.stage, current.stage),
+      repair_hours: newest(typed.repair_hours, was.repair_hours, current.repair_hours),
+      is_gateway: newest(typed.is_gateway, was.is_gateway, current.is_gateway),
+      links: newest(typed.links, was.links, current.links),
+      villages: newest(typed.villages, was.villages, current.villages),
+      crew: newest(typed.crew, was.crew, current.crew).trim(),
+      notes: newest(typed.notes, was.notes, current.notes).trim(),
+    },
+    source: newest(@source, opened.source, latest.source),
+    fuel_hours: newest(@fuel_hours, opened.fuel_hours, latest.fuel_hours),
+    tank_hours: newest(@tank_hours, opened.tank_hours, latest.tank_hours),
+    trip_hours: newest(@trip_hours, opened.trip_hours, latest.trip_hours),
+  }
+
+  Site { ..merged.site, power: merged.power(now) }
+}
+
+fn newest<T: Equal + Copy>(typed: T, was: T, current: T) -> T {
+  if typed == was { current } else { typed }
+}
+
+fn SiteForm.power(self, now: Moment) -> Power {
+  if @source == :grid { return :grid }
+  (tank_hours, trip_hours) = (@tank_hours, @trip_hours)
+  hundredths = @fuel_hours?.units else fail BadFuel { tank_hours }
+  if not 0 <= hundredths <= tank_hours * 100 { fail BadFuel { tank_hours } }
+  :generator(Generator { fuel: hundredths * 60 / 100, read_at: now, tank_hours, trip_hours })
+}
