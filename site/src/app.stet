@@ -1,10 +1,12 @@
 // A storm recovery board, which ranks damaged phone towers by the service that they'd restore.
+import widgets/dialog
 import widgets/tabs
 import widgets/toasts
 import widgets/tooltips
 import ./viewing { Tab }
 import ./views/cards { Cards }
 import ./views/ranking { Ranking }
+import ./views/site_editor { SiteEditor }
 import ./views/situation { Situation }
 import ./views/summary { Summary }
 import ./views/top_bar { TopBar }
@@ -35,6 +37,8 @@ view Page() {
       </div>
       <Ranking/>
     </main>
+    <SiteEditor/>
+    <dialog.ConfirmDialog/>
     <toasts.ToastList/>
     <tooltips.Tooltips/>
   </div>

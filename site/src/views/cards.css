@@ -26,6 +26,7 @@
   gap: 0 0.5rem;
 }
 .site-card h3 { margin: 0; font-size: 0.9375rem }
+.site-card h3 button { color: inherit; font: inherit; text-align: left; white-space: normal; text-decoration-color: var(--input) }
 .site-card p {
   display: flex;
   align-items: center;

@@ -7,6 +7,7 @@ import ../rules/sites { Site, Stage }
 import ../state
 import ../words
 import ./parts { ConditionLabel, JobButton }
+import ./site_editor { edit_site }
 
 table meaning(stage: Stage) -> Str {
   :unreachable => "No crew can get there yet"
@@ -44,7 +45,11 @@ view Card(site: Site) {
 
   <article class="site-card" data-condition={condition}>
     <header>
-      <h3>{site.name}</h3>
+      <h3>
+        <button class="link" aria-label="Edit {site.name}" on.click={edit_site(site.id)}>
+          {site.name}
+        </button>
+      </h3>
       <ConditionLabel condition={condition}/>
     </header>
     <p>

@@ -49,7 +49,7 @@ test "cards give a site's facts, and what it's waiting for" {
 
 test "a card can be dragged back to an earlier stage" {
   tab = open_cards()
-  tab.drag(css("h3", text: "Virac Hub"), css("h3", text: "Summit Relay"))
+  tab.drag(css("p", text: "15,800 people"), css("h3", text: "Summit Relay"))
   expect column(tab, :assessed).has("Virac Hub")
   expect tab.is_visible("Virac Hub moved to Assessed. Signal is lost for 37,400 people.")
 }

@@ -7,6 +7,7 @@ import ../rules/layout { Spot, lay_out }
 import ../rules/outlook { Outlook }
 import ../rules/sites { Site }
 import ../words
+import ./site_editor { edit_site }
 
 const column_width = 168.0
 const row_height = 72.0
@@ -89,6 +90,12 @@ view Tower(site: Site, point: Point, state: Condition, hours_left: Int?) {
     class.is-fading={hours_left is not none}
     data-condition={state}
     transform="translate({point.x} {point.y})"
+    role="button"
+    tabindex="0"
+    aria-label="Edit {site.name}: {caption}"
+    on.click={edit_site(site.id)}
+    on.keydown.enter.prevent={edit_site(site.id)}
+    on.keydown.space.prevent={edit_site(site.id)}
   >
     if state == :live { <circle class="glow" r="24"/> }
     <circle class="disc" r="16"/>
