@@ -37,6 +37,13 @@ body { background: var(--desk); font-variant-numeric: tabular-nums }
 }
 .top-bar h1 svg { flex: none; width: 1.5rem; height: 1.5rem; color: var(--live) }
 
+.example-notice {
+  margin: 0;
+  padding: 0.375rem 1.5rem;
+  font-size: 0.8125rem;
+  background: color-mix(in srgb, var(--live) 12%, var(--desk));
+}
+
 .desk {
   display: grid;
   grid-template-columns: minmax(0, 1fr) 24rem;

@@ -3,8 +3,10 @@ import widgets/dialog
 import widgets/tabs
 import widgets/toasts
 import widgets/tooltips
+import ./state
 import ./viewing { Tab }
 import ./views/cards { Cards }
+import ./views/notices { NoSites, Notices }
 import ./views/ranking { Ranking }
 import ./views/site_editor { SiteEditor }
 import ./views/situation { Situation }
@@ -15,6 +17,7 @@ import ./views/villages { Villages }
 view Page() {
   <div class="page">
     <TopBar/>
+    <Notices/>
     <main class="desk">
       <div class="workspace">
         <Summary/>
@@ -29,6 +32,7 @@ view Page() {
         </tabs.Tabs>
         <tabs.Panel id="views">
           match viewing.tab {
+            :network | :cards if state.board.sites.is_empty() => <NoSites/>
             :network => <Situation/>
             :cards => <Cards/>
             :villages => <Villages/>

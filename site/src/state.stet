@@ -23,8 +23,11 @@ var history = undo.History<Saved>.new(max_steps: 100)
 // The area `:unsent` survives a browser that's killed, as by a laptop's battery running out.
 live store = storage.slot("board", @first_visit, area: :unsent, on.outside_change: @history.clear())
 
-pub live board = @store.value.board
-pub live is_example = @store.value.is_example
+pub live saved = @store.value
+pub live is_unreadable = @store.is_unreadable
+pub live has_own_work = @saved != @first_visit and @board != Board()
+
+pub live board = @saved.board
 pub live present = Outlook(@board, @now)
 pub live outages = forecast.outages(@present)
 pub live waiting = conditions.waiting_sites(@present)
@@ -36,23 +39,29 @@ pub live can_redo = @history.can_redo()
 pub fn change<R: Owned, E>(make: pure fn(edit Board, Moment) -> R fails E) -> R fails E {
   moment = this_minute()
   @now = moment
-  (before, answer) = @store.change(saved => {
-    was = copy saved
-    (was, make(edit saved.board, moment))
+  (before, answer) = @store.change(newest => {
+    was = copy newest
+    (was, make(edit newest.board, moment))
   })
 
-  if before != @store.value { @history.record(before) }
+  if before != @saved { @history.record(before) }
   answer
 }
 
+pub fn replace_all(next: Saved) {
+  @now = this_minute()
+  @history.record(@saved)
+  @store.set(next)
+}
+
 pub fn undo_change() {
-  var saved = copy @store.value
-  if @history.undo(edit saved) { @store.set(saved) }
+  var version = copy @saved
+  if @history.undo(edit version) { @store.set(version) }
 }
 
 pub fn redo_change() {
-  var saved = copy @store.value
-  if @history.redo(edit saved) { @store.set(saved) }
+  var version = copy @saved
+  if @history.redo(edit version) { @store.set(version) }
 }
 
 pub fn rank_more() { @max_steps += steps_at_a_time }
@@ -66,6 +75,6 @@ task keep_time {
 
 fn this_minute() -> Moment { Clock.now().round_down(1m) }
 
-fn fresh_example() -> Saved {
+pub fn fresh_example() -> Saved {
   Saved { board: example_board(this_minute()), is_example: true }
 }

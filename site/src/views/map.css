@@ -10,7 +10,8 @@
 .wire.is-cut path { stroke: var(--damaged); stroke-dasharray: 3 6 }
 .wire.is-cut .cross { stroke-width: 3; stroke-dasharray: none }
 
-.tower { color: var(--tone); cursor: pointer; outline: none; pointer-events: bounding-box }
+.tower { color: var(--tone); cursor: pointer; outline: none }
+.target { fill: transparent }
 .tower:is(:hover, :focus-visible) .disc { stroke: white; stroke-width: 3 }
 .tower.is-fading { --tone: var(--no-fuel) }
 .disc { fill: var(--night); stroke: var(--tone); stroke-width: 2; transition: fill 0.4s, stroke 0.4s }

@@ -97,6 +97,7 @@ view Tower(site: Site, point: Point, state: Condition, hours_left: Int?) {
     on.keydown.enter.prevent={edit_site(site.id)}
     on.keydown.space.prevent={edit_site(site.id)}
   >
+    <rect class="target" x="-44" y="-22" width="88" height="70"/>
     if state == :live { <circle class="glow" r="24"/> }
     <circle class="disc" r="16"/>
     <g transform="translate(-9 -9)">

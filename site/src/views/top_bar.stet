@@ -1,6 +1,7 @@
 // The page's title, and the commands that apply to the whole board.
 import icons { Icon }
 import ../state
+import ./board_menu { BoardMenu }
 import ./site_editor { add_site }
 
 pub view TopBar() {
@@ -24,6 +25,7 @@ pub view TopBar() {
     >
       <Icon name={icons.redo_2}/>
     </button>
+    <BoardMenu/>
     <button class="primary" on.click={add_site()}><Icon name={icons.plus}/>"Add site"</button>
   </header>
 }

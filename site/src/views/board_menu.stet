@@ -1,0 +1,86 @@
+// Handing a board on as a file, and replacing it with another.
+import browser
+import icons { Icon }
+import json
+import uploads
+import widgets/dialog
+import widgets/menus { Menu, MenuItem }
+import ../rules/board { Board }
+import ../state { Saved }
+
+pub view BoardMenu() {
+  var is_opening = false
+
+  <Menu class="ghost icon" aria-label="More" data-tip="More">
+    view label() { <Icon name={icons.ellipsis}/> }
+    <MenuItem on.click={download()}><Icon name={icons.download}/>"Download this board"</MenuItem>
+    <MenuItem on.click={@is_opening = true}>
+      <Icon name={icons.folder_open}/>"Open a board file"
+    </MenuItem>
+    <MenuItem on.click={start_empty()}>
+      <Icon name={icons.file_plus}/>"Start an empty board"
+    </MenuItem>
+    <MenuItem on.click={replace_with(state.fresh_example())}>
+      <Icon name={icons.rotate_ccw}/>"Load the example"
+    </MenuItem>
+  </Menu>
+  if @is_opening { <OpenDialog on.close={@is_opening = false}/> }
+}
+
+pub fn start_empty() { replace_with(Saved { board: Board() }) }
+
+action replace_with(next: Saved) {
+  skip if running
+
+  if state.has_own_work {
+    detail = "Undo brings this one back, but only until the page is closed or reloaded."
+    if not await dialog.confirm(
+      "Replace this board?",
+      detail: detail,
+      accept: "Replace",
+      is_destructive: true,
+    ) {
+      return
+    }
+  }
+
+  state.replace_all(next)
+}
+
+fn download() {
+  Files.download(File([json.encode(state.saved)], "tower-board.json"))
+}
+
+view OpenDialog(on.close) {
+  var is_refused = false
+
+  action open_first(files: List<File>) {
+    skip if running
+
+    text = await Files.read_text(files.first() else return)
+    if json.try_decode<Saved>(text else "") is some(found) {
+      state.replace_all(found)
+      await on.close()
+    } else {
+      @is_refused = true
+    }
+  }
+
+  <dialog.Dialog aria-label="Open a board" on.close={on.close()}>
+    <div class="stack">
+      <h2>"Open a board"</h2>
+      <uploads.DropZone class="empty" on.files={open_first(value)}>
+        <p>
+          "Drop a downloaded board here. It replaces this one, with its fuel counted down to now."
+        </p>
+        <uploads.FileButton accept=".json" multiple={false} on.files={open_first(value)}>
+          "Choose a file"
+        </uploads.FileButton>
+      </uploads.DropZone>
+      if @is_refused {
+        <p class="alert danger" role="alert">"That isn't a board file, so nothing was changed."</p>
+      }
+      <button on.click={on.close()}>"Cancel"</button>
+    </div>
+  </dialog.Dialog>
+}
