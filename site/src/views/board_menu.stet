@@ -5,6 +5,7 @@ import json
 import uploads
 import widgets/dialog
 import widgets/menus { Menu, MenuItem }
+import ../report
 import ../rules/board { Board }
 import ../state { Saved }
 
@@ -13,6 +14,9 @@ pub view BoardMenu() {
 
   <Menu class="ghost icon" aria-label="More" data-tip="More">
     view label() { <Icon name={icons.ellipsis}/> }
+    <MenuItem on.click={report.copy_report()}>
+      <Icon name={icons.clipboard_list}/>"Copy a situation report"
+    </MenuItem>
     <MenuItem on.click={download()}><Icon name={icons.download}/>"Download this board"</MenuItem>
     <MenuItem on.click={@is_opening = true}>
       <Icon name={icons.folder_open}/>"Open a board file"

@@ -1,0 +1,49 @@
+// The board as plain text, for a message or for reading over the radio.
+import locale
+import widgets/toasts
+import ./rules/plan { Step }
+import ./state
+import ./words
+
+pub action copy_report() {
+  skip if running
+
+  if await Clipboard.write(report()) {
+    toasts.show("The situation report is copied.", kind: :success)
+  } else {
+    toasts.show("This browser wouldn't copy the report.", kind: :error)
+  }
+}
+
+fn report() -> Text {
+  board = state.board
+  var steps = List<Text>()
+  for at, step in state.ranking.steps { steps.push("{at + 1}. {describe(step)}") }
+
+  [
+    section("TOWER RESTORATION, {locale.date_time(state.now)}", [
+      "{state.present.people_at(0).with_commas()} of {words.people(board.population())} have signal.",
+      "{state.present.live_sites().size} of {board.sites.size} sites are live.",
+    ]),
+    section("GOING DARK", state.outages.map(outage => {
+      "In {words.span(outage.at - state.now)}, {words.people(outage.people)}: {words.outage(board, outage)}"
+    })),
+    section("UNDER WAY", state.ranking.under_way.map(job => words.job(board, job))),
+    section("DO NEXT", steps),
+    section(
+      "REPAIRED BUT DARK",
+      state.waiting.map(entry => "{entry.site.name}: {words.needs(board, entry)}."),
+    ),
+  ]
+    .filter(text => not text.is_empty())
+    .join("\n\n")
+}
+
+fn describe(step: Step) -> Text {
+  work = step.jobs().map(job => words.job(state.board, job)).join(" + ")
+  "{work}{if step.is_blocked { " (once reachable)" } else { "" }}. {words.benefit(step)}."
+}
+
+fn section(title: Str, lines: [Text]) -> Text {
+  if lines.is_empty() { "" } else { "{title}\n{lines.join("\n")}" }
+}
