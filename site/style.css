@@ -67,6 +67,9 @@ body { background: var(--desk); font-variant-numeric: tabular-nums }
 
 button.remove { margin-right: auto; color: var(--damaged) }
 
+dialog.help { width: 38rem }
+dialog.help h2 { outline: none }
+
 .condition {
   display: inline-flex;
   align-items: center;

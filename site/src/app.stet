@@ -6,6 +6,7 @@ import widgets/tooltips
 import ./state
 import ./viewing { Tab }
 import ./views/cards { Cards }
+import ./views/help { Help, run_shortcut }
 import ./views/notices { NoSites, Notices }
 import ./views/ranking { Ranking }
 import ./views/site_editor { SiteEditor }
@@ -15,7 +16,7 @@ import ./views/top_bar { TopBar }
 import ./views/villages { Villages }
 
 view Page() {
-  <div class="page">
+  <div on.keydown={run_shortcut(event)}>
     <TopBar/>
     <Notices/>
     <main class="desk">
@@ -42,6 +43,7 @@ view Page() {
       <Ranking/>
     </main>
     <SiteEditor/>
+    <Help/>
     <dialog.ConfirmDialog/>
     <toasts.ToastList/>
     <tooltips.Tooltips/>

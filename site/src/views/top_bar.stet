@@ -2,6 +2,7 @@
 import icons { Icon }
 import ../state
 import ./board_menu { BoardMenu }
+import ./help { open_help }
 import ./site_editor { add_site }
 
 pub view TopBar() {
@@ -24,6 +25,14 @@ pub view TopBar() {
       on.click={state.redo_change()}
     >
       <Icon name={icons.redo_2}/>
+    </button>
+    <button
+      class="ghost icon"
+      aria-label="Help"
+      data-tip="How the board works"
+      on.click={open_help()}
+    >
+      <Icon name={icons.info}/>
     </button>
     <BoardMenu/>
     <button class="primary" on.click={add_site()}><Icon name={icons.plus}/>"Add site"</button>
