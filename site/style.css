@@ -18,7 +18,7 @@
 [data-condition="no_fuel"] { --tone: var(--no-fuel) }
 [data-condition="damaged"] { --tone: var(--damaged) }
 
-body { background: var(--desk); font-variant-numeric: tabular-nums }
+html, body { background: var(--desk); font-variant-numeric: tabular-nums }
 
 .top-bar {
   display: flex;
@@ -55,6 +55,12 @@ body { background: var(--desk); font-variant-numeric: tabular-nums }
 }
 .workspace { display: grid; grid-template-columns: minmax(0, 1fr); gap: 1rem }
 
+/* On a narrow screen the ranking is below everything else, so a button leads to it. */
+.to-ranking { width: 100%; border: 1px solid var(--border); background: var(--card) }
+@media (width >= 70rem) {
+  .to-ranking { display: none }
+}
+
 .panel {
   padding: 0.875rem 1rem;
   border: 1px solid var(--border);
@@ -87,4 +93,10 @@ dialog.help h2 { outline: none }
 @media (width < 70rem) {
   .desk { grid-template-columns: minmax(0, 1fr); padding: 1rem }
   .top-bar { padding-inline: 1rem }
+}
+
+@media (width < 44rem) {
+  .top-bar { gap: 0 }
+  .top-bar h1 { font-size: 0.875rem }
+  .example-notice { padding-inline: 1rem }
 }

@@ -5,6 +5,7 @@ import widgets/toasts
 import widgets/tooltips
 import ./state
 import ./viewing { Tab }
+import ./views/board_menu { BoardOpener }
 import ./views/cards { Cards }
 import ./views/help { Help, run_shortcut }
 import ./views/notices { NoSites, Notices }
@@ -22,6 +23,9 @@ view Page() {
     <main class="desk">
       <div class="workspace">
         <Summary/>
+        <button class="to-ranking" on.click={Window.scroll_to("ranking-title")}>
+          "What to do next ↓"
+        </button>
         <tabs.Tabs
           id="views"
           aria-label="Views"
@@ -43,6 +47,7 @@ view Page() {
       <Ranking/>
     </main>
     <SiteEditor/>
+    <BoardOpener/>
     <Help/>
     <dialog.ConfirmDialog/>
     <toasts.ToastList/>

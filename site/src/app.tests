@@ -1,4 +1,4 @@
-import test_tabs { open_tab }
+import test_tabs { css, open_tab }
 import ./views/pages { figures }
 
 with test_tabs
@@ -15,6 +15,16 @@ test "the shortcuts do what the help says" {
   tab.click("Close")
   tab.press("n")
   expect tab.value("Site name") == ""
+}
+
+test "every view fits a phone" {
+  set_time_limit(120s)
+  tab = open_tab("/")
+  tab.resize(360, 740)
+  for shown in Tab.all {
+    tab.click(shown.label)
+    expect not tab.overflows_horizontally(css("html"))
+  }
 }
 
 test "clicking and typing at random breaks nothing" {

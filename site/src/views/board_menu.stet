@@ -9,9 +9,9 @@ import ../report
 import ../rules/board { Board }
 import ../state { Saved }
 
-pub view BoardMenu() {
-  var is_opening = false
+var is_opening = false
 
+pub view BoardMenu() {
   <Menu class="ghost icon" aria-label="More" data-tip="More">
     view label() { <Icon name={icons.ellipsis}/> }
     <MenuItem on.click={report.copy_report()}>
@@ -28,6 +28,10 @@ pub view BoardMenu() {
       <Icon name={icons.rotate_ccw}/>"Load the example"
     </MenuItem>
   </Menu>
+}
+
+// This is drawn outside the top bar, whose dark colors it would otherwise take.
+pub view BoardOpener() {
   if @is_opening { <OpenDialog on.close={@is_opening = false}/> }
 }
 

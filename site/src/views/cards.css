@@ -10,12 +10,13 @@
   flex-direction: column;
   padding: 0.75rem 0.5rem 0.5rem;
   border-radius: 12px;
-  background: light-dark(#e4e9ed, #121a22);
+  background: light-dark(#e4e9ed, #1e2a36);
 }
 .stage > h2 { display: flex; justify-content: space-between; margin: 0 0.25rem; font-size: 0.9375rem }
 .stage > p { margin: 0 0.25rem 0.625rem; font-size: 0.75rem; color: var(--muted-foreground) }
 
 .pile { flex: 1; min-height: 6rem }
+.pile > :global(li) { gap: 0.125rem; padding-inline: 0.125rem 0.5rem }
 
 .site-card { display: grid; flex: 1; gap: 0.1875rem; min-width: 0; padding-block: 0.25rem; overflow-wrap: anywhere }
 .site-card header {

@@ -24,6 +24,10 @@
 .name { font-size: 13px; font-weight: 600; fill: #eef5f8 }
 .caption { font-size: 11px; fill: var(--tone) }
 
+@media (width < 600px) {
+  .network { height: 26rem }
+}
+
 @media (prefers-reduced-motion: no-preference) {
   .pulse { animation: flow 1.4s linear infinite }
 }

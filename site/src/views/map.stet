@@ -1,6 +1,6 @@
 // The network as a diagram, in which signal flows from left to right.
 import icons { Icon }
-import extra/zoomable { Zoomable }
+import extra/zoomable { Zoom, Zoomable }
 import ../rules/conditions { Condition, condition }
 import ../rules/hours { Hour, horizon }
 import ../rules/layout { Spot, lay_out }
@@ -20,11 +20,17 @@ fn center(spot: Spot) -> Point {
 }
 
 pub view NetworkMap(outlook: Outlook, hour: Hour) {
+  // On a phone, the names are too small to read with the whole map in view.
+  var zoom = if Window.size().0 < 600 { Zoom.new(scale: 2.0, x: 0.25) } else { Zoom.new() }
+
   live points = lay_out(outlook.board).map(center)
   live width = max(900.0, (@points.map(point => point.x).max() else 0.0) + 88.0)
-  live height = max(200.0, (@points.map(point => point.y).max() else 0.0) + 58.0)
 
-  <Zoomable label="Network map" class="map">
+  // The zoom buttons are in the bottom right corner, so a site over there needs more room below it.
+  live floors = @points.map(point => point.y + if point.x > @width - 200.0 { 100.0 } else { 58.0 })
+  live height = max(200.0, @floors.max() else 0.0)
+
+  <Zoomable label="Network map" class="map" zoom={edit @zoom} most={24.0}>
     <svg viewBox="0 0 {@width} {@height}" class="network" role="group" aria-label="Sites and links">
       <line class="trunk" x1={trunk_x} x2={trunk_x} y1="16" y2={@height - 16.0}/>
       <text class="trunk-name" transform="translate(18 {@height / 2.0}) rotate(-90)">

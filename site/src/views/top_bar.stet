@@ -35,6 +35,8 @@ pub view TopBar() {
       <Icon name={icons.info}/>
     </button>
     <BoardMenu/>
-    <button class="primary" on.click={add_site()}><Icon name={icons.plus}/>"Add site"</button>
+    <button class="primary" aria-label="Add site" on.click={add_site()}>
+      <Icon name={icons.plus}/><span class="wide-only">"Add site"</span>
+    </button>
   </header>
 }
