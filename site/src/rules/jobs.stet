@@ -1,6 +1,6 @@
 // The work that a crew or a fuel truck can be sent to do.
 import ./board { Board }
-import ./sites { Site, SiteId, WholeHours }
+import ./sites { Generator, Site, SiteId, WholeHours }
 
 pub type Job = repair(SiteId) | refuel(SiteId) | mend(site: SiteId, source: SiteId)
 
@@ -26,10 +26,9 @@ fn jobs_at(board: Board, site: Site, now: Moment) -> List<OpenJob> {
     found.push(OpenJob { job: :repair(site.id), hours: site.repair_hours, is_blocked })
   }
 
-  // Without a threshold, a busy site would ask for a truck as soon as the last one had left.
   if site.power is :generator(generator)
       and site.fuel_left(now) is some(minutes)
-      and minutes <= generator.tank_hours * 60 * 3 / 4 {
+      and is_worth_a_trip(generator, minutes) {
     found.push(OpenJob { job: :refuel(site.id), hours: generator.trip_hours, is_blocked })
   }
 
@@ -43,4 +42,10 @@ fn jobs_at(board: Board, site: Site, now: Moment) -> List<OpenJob> {
   }
 
   found
+}
+
+// Without a threshold, a busy site would ask for a truck as soon as the last one had left. But a
+// tank that won't outlast the trip can't wait for that.
+fn is_worth_a_trip(generator: Generator, minutes_left: Int) -> Bool {
+  minutes_left <= max(generator.tank_hours * 60 * 3 / 4, generator.trip_hours * 60)
 }

@@ -54,12 +54,6 @@ pub fn Plan.jobs_through(self, count: Size) -> List<Job> {
   @under_way + @steps[..min(count, @steps.size)].flat_map(step => step.jobs())
 }
 
-// The damaged sites that have no crew and aren't in any step.
-pub fn Plan.left_out(self, board: Board) -> List<Site> {
-  planned = @jobs_through(@steps.size)
-  board.sites.filter(site => site.stage != :repaired and not planned.has(:repair(site.id)))
-}
-
 fn describe(present: Outlook, before: Outlook, work: [OpenJob], is_blocked: Bool) -> Step {
   chosen = work.map(open => open.job)
   after = before.with_jobs(chosen)

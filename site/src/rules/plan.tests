@@ -75,6 +75,12 @@ test "of two equal sites, the one with less fuel gets the truck first" {
   expect steps_for(board).map(it => (it.people_kept, it.person_hours)) == [(100, 4500), (100, 2800)]
 }
 
+test "a nearly full tank still gets a truck if it won't outlast the trip" {
+  far = generator(420, tank_hours: 8, trip_hours: 7)
+  expect ranked(board_of([tower("Peak", serves: [1], power: far, is_gateway: true)], [100]))
+    == [[refuel(1)]]
+}
+
 test "an unreachable site comes last, behind even a repair that takes a week" {
   board = board_of(
     [

@@ -1,8 +1,8 @@
 // The repairs and fuel trips, in the order that they should be done.
 import icons { Icon }
-import ../rules/hours { no_hours }
 import ../rules/jobs { Job, OpenJob, open_jobs }
 import ../rules/plan { Step }
+import ../rules/unranked { Reason, unranked_sites }
 import ../state
 import ../viewing
 import ../words
@@ -25,7 +25,9 @@ pub view Ranking() {
       <StepCard step={step} rank={at + 1}/>
     }
     if @steps.is_empty() {
-      <p class="panel">"No further repair or fuel trip would add signal."</p>
+      <p class="panel">
+        "Nothing to send. Repairs and fuel trips appear here when they would add signal."
+      </p>
     }
     if state.ranking.has_more {
       <button on.click={state.rank_more()}>"Rank more"</button>
@@ -144,21 +146,18 @@ fn place_in_plan(job: Job) -> Text {
 }
 
 view LeftOut() {
-  live sites = state.ranking.left_out(state.board)
-  live at_best = state.present.with_jobs(open_jobs(state.board, state.now).map(open => open.job))
+  live unranked = unranked_sites(state.present, state.ranking)
 
-  if @sites.is_empty() { return }
-  <h3>"Would restore nobody"</h3>
-  for site in @sites {
-    <p class="hint left-out">
-      <strong>"{site.name}: "</strong>
-      if @at_best.live_hours(site.id) == no_hours {
-        "it has no powered path to the main network, even with every job done."
-      } else if state.board.people_under(site) == 0 {
-        "it serves nobody, and no site needs it as a relay."
-      } else {
-        "its villages are reached without it."
-      }
-    </p>
+  if @unranked.is_empty() { return }
+  <h3>"Would add no signal"</h3>
+  for (site, reason) in @unranked key site.id {
+    <p class="hint left-out"><strong>"{site.name}: "</strong>{explain(reason)}</p>
   }
+}
+
+table explain(reason: Reason) -> Str {
+  :no_path       => "no chain of links leads to it from the main network."
+  :short_of_fuel => "one tank of fuel on its path wouldn't outlast the work. It needs regular fuel runs."
+  :serves_nobody => "it serves nobody, and no site needs it as a relay."
+  :covered       => "its villages are reached without it."
 }

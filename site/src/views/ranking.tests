@@ -1,5 +1,5 @@
 import test_tabs { css, open_tab }
-import ../rules/samples { board_of, tower }
+import ../rules/samples { board_of, generator, tower }
 import ./pages { figures, open_board }
 
 with test_tabs
@@ -80,14 +80,23 @@ test "a long ranking comes in batches, and then says what it left out" {
     tower("Lost", stage: :assessed, serves: [12]),
     tower("Spare", stage: :assessed, fed_by: [1], serves: [1]),
     tower("Relay", stage: :assessed, fed_by: [1]),
+    tower(
+      "Small tank",
+      stage: :assessed,
+      fed_by: [1],
+      serves: [12],
+      power: generator(0, tank_hours: 1),
+      repair_hours: 1,
+    ),
   ]
   tab = open_board(board_of(useful + useless, List.filled(12, 100)))
   expect tab.count(css(".step")) == 10 and tab.count(css(".left-out")) == 0
   tab.click("Rank more")
   expect tab.count(css(".step")) == 11
   expect tab.texts(css(".left-out")) == [
-    "Lost: it has no powered path to the main network, even with every job done.",
+    "Lost: no chain of links leads to it from the main network.",
     "Spare: its villages are reached without it.",
     "Relay: it serves nobody, and no site needs it as a relay.",
+    "Small tank: one tank of fuel on its path wouldn't outlast the work. It needs regular fuel runs.",
   ]
 }
