@@ -27,7 +27,11 @@ pub Board is Json
 
 pub fn Board.new() -> Board { Board { next_id: 1 } }
 
-pub fn Board.position(self, id: SiteId) -> Size? { @sites.find_where(site => site.id == id) }
+pub fn Board.position(self, id: SiteId) -> Size? {
+  claim every at in 0..@sites.size { (result == at) == (@sites[at].id == id) }
+
+  @sites.find_where(site => site.id == id)
+}
 
 pub fn Board.site(self, id: SiteId) -> read Site? { @sites.first_where(site => site.id == id) }
 
