@@ -1,6 +1,6 @@
 import ./board { Board }
 import ./samples { board_of, generator, noon, random_board, tower }
-import ./sites { SiteId }
+import ./sites { SiteId, Stage }
 
 fn steps_for(board: Board) -> List<Step> { make_plan(Outlook(board, noon), 99).steps }
 fn ranked(board: Board) -> List<List<Job>> { steps_for(board).map(step => step.jobs()) }
@@ -120,4 +120,10 @@ test "each step needs all its jobs, and beats any job that could be started alon
       expect before.gain_from([rival.job]) / rival.hours <= step.score()
     }
   }
+}
+
+test "a link has to wait if either of its ends is unreachable" {
+  (upper, lower) = each((Stage.unreachable, Stage.repaired), (Stage.repaired, Stage.unreachable))
+  board = board_of([tower("Hub", stage: upper), tower("Hill", stage: lower, cut_from: [1])])
+  expect open_jobs(board, noon).map(open => open.is_blocked) == [true, true]
 }

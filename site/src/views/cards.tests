@@ -1,5 +1,6 @@
 import test_tabs { BrowserTab, css, open_tab, wait }
-import ./pages { figures }
+import ../rules/example { example_board }
+import ./pages { figures, open_board }
 
 with test_tabs
 
@@ -73,4 +74,12 @@ test "two tabs keep each other's changes, and neither can undo the other's" {
   wait(1s)
   expect figures(first)[0] == "48,300" and figures(second)[0] == "48,300"
   expect first.is_disabled("Undo")
+}
+
+test "a generator starts to burn when its card reaches Repaired" {
+  tab = open_board(example_board(Clock.now() - 3h))
+  tab.click("Site cards")
+  tab.click(on_card("Mark repaired: Codon"))
+  wait(61s)
+  expect tab.is_visible("65 h 59 min of fuel")
 }

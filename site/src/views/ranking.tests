@@ -1,4 +1,5 @@
 import test_tabs { css, open_tab }
+import ../rules/example { example_board }
 import ../rules/samples { board_of, generator, tower }
 import ./pages { figures, open_board }
 
@@ -99,4 +100,15 @@ test "a long ranking comes in batches, and then says what it left out" {
     "Relay: it serves nobody, and no site needs it as a relay.",
     "Small tank: one tank of fuel on its path wouldn't outlast the work. It needs regular fuel runs.",
   ]
+}
+
+test "a truck that's already late is told to leave now" {
+  tab = open_board(example_board(Clock.now() - 3h))
+  expect tab.texts(css(".step small"))[0] == "2 h trip, leave now"
+}
+
+test "a step's bar is its share of the best score" {
+  // The second step scores 53,327, and the first 219,250.
+  style = open_tab("/").attribute(css(".step:nth-of-type(2) footer"), "style") else ""
+  expect style.contains("--share: 24%")
 }

@@ -38,3 +38,9 @@ test "a preview shows a step done, until the board changes" {
   tab.click(css(".ranking [aria-label='Mark refueled: Igang']"))
   expect tab.is_visible("People with signal, hour by hour") and not lit(tab).has("Panganiban")
 }
+
+test "choosing a future from the present goes a day ahead" {
+  tab = open_tab("/")
+  tab.click("With steps 1–5")
+  expect tab.is_visible("Forecast for 24 h from now") and lit(tab).size == 13
+}

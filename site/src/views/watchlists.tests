@@ -7,6 +7,9 @@ with test_tabs
 test "outages are listed soonest first, with all that each takes down" {
   tab = open_tab("/")
   expect tab.texts(css(".going-dark strong")) == ["in 4 h", "in 17 h", "in 60 h"]
+
+  // A test's clock starts at 9:00 on March 1.
+  expect tab.texts(css(".going-dark strong + small"))[1] == "Mar 2, 2:00 AM"
   expect tab.texts(css(".going-dark .what > *")) == [
     "Fuel runs out at Bato Ridge, which cuts off Baras.",
     "7,500 people will lose signal.",
