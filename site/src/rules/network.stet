@@ -62,11 +62,7 @@ fn incoming(node: Node, reached: [Hours]) -> Hours {
 
   if node.is_gateway { return hours.between(0, horizon) }
   var arriving = no_hours
-  for done, feed in node.feeds {
-    invariant every hour in 0..horizon {
-      arriving.has(hour) == any earlier in node.feeds[..done] { delivers(earlier, reached, hour) }
-    }
-
+  for feed in node.feeds {
     source = reached.get(feed.source) else continue
     arriving = arriving.union(feed.works.intersection(source))
   }

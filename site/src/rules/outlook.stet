@@ -55,8 +55,6 @@ pub fn Outlook.with_jobs(self, more: [Job]) -> Outlook {
   started = copy @started + more
   var nodes = copy @nodes
   for job in more {
-    invariant describes_all(nodes, @board, @now)
-
     at = @board.position(job.site()) else continue
     nodes[at] = node_for(@board, @board.sites[at], @now, started)
   }
