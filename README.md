@@ -39,7 +39,7 @@ These are proved for every board, for calls that return. The code is in site/src
 - The sites counted as live now are exactly those with a chain of repaired, powered sites and unbroken links to the main network. So a ring can't feed itself, and planned work never counts as done.
 - The number of people with signal is the sum of the villages that a live site serves, each once, and is never more than the whole population. No village or site id is on the board twice.
 - The list of waiting sites has every site that's repaired but dark, and no other. One that's cut off comes with all of its links, none of which is bringing signal.
-- A running generator gives power for exactly the minutes of fuel that it had at its last reading. No clock can make the fuel more than that reading, and a change of stage neither adds fuel nor loses any.
+- A running generator gives power for exactly the minutes of fuel that it had at its last reading. No clock can make the fuel more than that reading, and moving a card to another stage neither adds fuel nor loses any. What the site form does to fuel is only tested.
 - Outages are listed soonest first. Their times, sites and people are only tested.
 
 These are checked on every call, and not proved: each step adds some service, and a step that's shown as ready has no job that was marked as blocked.
