@@ -26,6 +26,7 @@ From the brief:
 Where the brief is silent:
 - A link runs one way, and can itself be broken. Any one working link is enough.
 - A generator burns fuel by the device's clock while its site is repaired, even if it's cut off or the page is closed. Refueling fills the tank. Hours of repair don't count down by themselves.
+- A fuel reading that's ahead of this device's clock counts as made now, so the tank never seems to last longer than what's in it. In a file, it counts down from when that's opened. If the clock was set back, the page says so, and asks before it changes the saved readings.
 - A job is worth the person-hours of signal that it adds in the next 48 hours, sampled once an hour, from when it would finish if it started now. Steps are chosen one at a time, by that worth for each hour of work. A job that would finish later is given the last hour, so that it's still ranked.
 - A step is credited only with what it adds to the steps above it, and to the repairs that have crews.
 - Work at an unreachable site, or on a link with an unreachable end, comes after all other work.

@@ -21,7 +21,7 @@ var max_steps = steps_at_a_time
 var history = undo.History<Saved>.new(max_steps: 100)
 
 // The area `:unsent` survives a browser that's killed, as by a laptop's battery running out.
-live store = storage.slot("board", @first_visit, area: :unsent, on.outside_change: @history.clear())
+live store = storage.slot("board", @first_visit, area: :unsent, on.outside_change: hear_other_tab())
 
 pub live saved = @store.value
 pub live is_unreadable = @store.is_unreadable
@@ -51,7 +51,19 @@ pub fn change<R: Owned, E>(make: pure fn(edit Board, Moment) -> R fails E) -> R 
 pub fn replace_all(next: Saved) {
   @now = this_minute()
   @history.record(@saved)
-  @store.set(next)
+
+  // A file may come from a device whose clock is ahead, and its fuel has to start counting down.
+  @store.set(Saved { ..next, board: next.board.as_of(@now) })
+}
+
+// This isn't done unasked, since the clock may be the one that's wrong. Putting that right
+// afterward would then drain every tank.
+pub fn count_fuel_from_now() { change((board, moment) => board = board.as_of(moment)) }
+
+// The other tab may have read a gauge in a minute that this one hasn't noticed yet.
+fn hear_other_tab() {
+  @now = this_minute()
+  @history.clear()
 }
 
 pub fn undo_change() {

@@ -46,6 +46,20 @@ pub fn Board.people_under(self, site: Site) -> Int {
   @villages.filter(village => site.villages.has(village.id)).sum(village => village.people)
 }
 
+pub fn Board.is_read_after(self, now: Moment) -> Bool {
+  @sites.any(site => site.is_read_after(now))
+}
+
+// The board with no fuel reading later than `now`.
+pub fn Board.as_of(self, now: Moment) -> Board {
+  claim identical(result.sites, @sites.map(site => site.as_of(now)))
+  claim identical(result.villages, @villages)
+  claim not result.is_read_after(now)
+  claim if not @is_read_after(now) { identical(result, self) }
+
+  Board { ..copy self, sites: @sites.map(site => site.as_of(now)) }
+}
+
 // The site gets a new id, in place of the one that it came with.
 pub fn Board.add_site(edit self, site: Site) -> ignorable SiteId {
   check_name(site.name, @sites.map(other => other.name))

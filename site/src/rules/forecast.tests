@@ -34,3 +34,10 @@ test "each site is live until its outage, and those with none stay live" (seed: 
     }
   }
 }
+
+test "fuel that was read ahead of the clock lasts no longer than what was in the tank" {
+  board = board_of([tower("Hub", serves: [1], power: generator(60), is_gateway: true)], [50])
+  present = Outlook(board, noon - 10h)
+  expect outages(present).map(outage => outage.at) == [noon - 9h]
+  expect present.person_hours() == 50
+}

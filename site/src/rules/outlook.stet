@@ -31,6 +31,8 @@ pub type Outlook {
   pub readonly live: List<Hours>,  // These are in the order of the board's sites.
   pub readonly coverage: Coverage,
 }
+  // Every figure comes from one reading of each tank, which is never in the future.
+  claim not @board.is_read_after(@now)
   claim describes_all(@nodes, @board, @now) and @live.size == @board.sites.size
   // Exactly the connected sites are live now, whatever jobs have been started.
   claim every at in 0..@live.size {
@@ -44,10 +46,12 @@ pub type Outlook {
   }
 
 // What happens if nobody does anything.
-pub fn Outlook.new(board: Board, now: Moment) -> Outlook {
-  claim result.board == board and result.now == now
+pub fn Outlook.new(recorded: Board, now: Moment) -> Outlook {
+  claim result.board == recorded.as_of(now) and result.now == now
 
-  work_out(Frozen.of(board), now, [], board.sites.map(site => node_for(board, site, now, [])))
+  board = recorded.as_of(now)
+  nodes = board.sites.map(site => node_for(board, site, now, []))
+  work_out(Frozen.of(board), now, [], nodes)
 }
 
 // The ranking tries thousands of these, so only the sites that the jobs touch are looked at again.
@@ -109,7 +113,7 @@ fn work_out(
   take started: List<Job>,
   take nodes: List<Node>,
 ) -> Outlook {
-  proved require describes_all(nodes, board, now)
+  proved require describes_all(nodes, board, now) and not board.is_read_after(now)
   claim result.board == board and result.now == now
 
   live = network.live_hours(nodes)

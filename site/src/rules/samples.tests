@@ -5,8 +5,13 @@ import ./sites { Generator, Link, Power, Site, SiteId, Stage, VillageId }
 
 pub const noon = Moment.from_seconds(1_800_014_400)
 
-pub fn generator(minutes: Int, tank_hours: Int = 48, trip_hours: Int = 2) -> Power {
-  :generator(Generator { fuel: minutes, read_at: noon, tank_hours, trip_hours })
+pub fn generator(
+  minutes: Int,
+  tank_hours: Int = 48,
+  trip_hours: Int = 2,
+  read_at: Moment = noon,
+) -> Power {
+  :generator(Generator { fuel: minutes, read_at, tank_hours, trip_hours })
 }
 
 // Sites are numbered from 1 in the order that they're given to `board_of`, and so are villages.

@@ -71,6 +71,24 @@ pub fn Site.has_power(self, now: Moment) -> Bool {
   @fuel_left(now) != 0
 }
 
+// Whether its gauge was read after `now`, which takes a clock that's wrong or has been set back.
+pub fn Site.is_read_after(self, now: Moment) -> Bool {
+  @power is :generator(generator) and generator.read_at > now
+}
+
+// A gauge can't really have been read later than now, so such a reading counts as made now. Waiting
+// for its time to come would promise hours of power that aren't in the tank.
+pub fn Site.as_of(self, now: Moment) -> Site {
+  claim not result.is_read_after(now)
+  claim if not @is_read_after(now) { identical(result, self) }
+  claim identical(result, Site { ..self, power: result.power })
+  claim result.fuel_left(now) == @fuel_left(now)
+
+  :generator(generator) = @power else return self
+  read_at = min(generator.read_at, now)
+  Site { ..self, power: :generator(Generator { ..generator, read_at }) }
+}
+
 // The gauge is read first, since a change of stage may start or stop the generator.
 pub fn Site.at_stage(self, stage: Stage, now: Moment) -> Site {
   claim identical(result, Site { ..self, stage, power: result.power })

@@ -1,11 +1,17 @@
-import test_tabs { BrowserTab, css, open_tab }
-import ./pages { figures }
+import test_tabs { BrowserTab, css, open_tab, wait }
+import ./pages { board_from_the_future, figures }
 
 with test_tabs
 
 fn choose(tab: BrowserTab, item: Str) {
   tab.click("More")
   tab.click(item)
+}
+
+fn open_file(tab: BrowserTab, text: Str) {
+  tab.add_file("board.json", "application/json", text.bytes)
+  choose(tab, "Open a board file")
+  tab.drop_files(css(".drop-zone"), ["board.json"])
 }
 
 test "a downloaded board opens in another browser, and a wrong file changes nothing" {
@@ -23,6 +29,17 @@ test "a downloaded board opens in another browser, and a wrong file changes noth
   expect figures(relief)[0] == "37,400"
   relief.drop_files(css(".drop-zone"), ["board.json"])
   expect figures(relief)[0] == "46,400"
+}
+
+test "a file from a device whose clock is ahead burns its fuel from when it's opened" {
+  set_time_limit(120s)
+  tab = open_tab("/")
+  open_file(tab, json.encode(Saved { board: board_from_the_future() }))
+  expect figures(tab) == ["500", "1 of 1", "0", "in 1 h"]
+  expect tab.texts(css(".step small")) == ["2 h trip, leave now"]
+  wait(2m)
+  tab.reload()
+  expect figures(tab)[3] == "in 58 min"
 }
 
 test "the untouched example gives way without a question" {

@@ -1,4 +1,4 @@
-// What the page says about a board that's empty, made up or unreadable.
+// What the page says about a board that's empty, made up, unreadable or ahead of the clock.
 import icons { Icon }
 import ../state
 import ./board_menu { start_empty }
@@ -8,6 +8,13 @@ pub view Notices() {
   if state.is_unreadable {
     <p class="alert danger" role="alert">
       "The board saved in this browser couldn't be read, so this is the example."
+    </p>
+  }
+  if state.board.is_read_after(state.now) {
+    <p class="alert warning" role="alert">
+      "Some fuel was read later than this device's clock says it is, so it isn't counting down. "
+      "Check the clock. If that's right: "
+      <button class="link" on.click={state.count_fuel_from_now()}>"Count down from now"</button>
     </p>
   }
   if state.saved.is_example {
