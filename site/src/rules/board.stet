@@ -1,7 +1,6 @@
 // The sites and villages on the board, and the only ways to change them.
 import json { Json }
-import text_search
-import unicode
+import ./names { name_key }
 import ./sites { People, Site, SiteId, Village, VillageId }
 
 pub type Refusal = no_name | name_taken | gone
@@ -131,12 +130,8 @@ fn Board.without_loose_ends(self, site: Site) -> Site {
   }
 }
 
-// A village that was entered twice would be counted twice, so "Santo Niño" and "santo nino" are one
-// name.
 fn check_name(name: Str, taken: [Text]) {
   key = name_key(name)
   if key.is_empty() { fail Refusal.no_name }
   if taken.any(other => name_key(other) == key) { fail Refusal.name_taken }
 }
-
-fn name_key(name: Str) -> Text { text_search.fold(unicode.trim(name)).replace(" ", "") }
