@@ -11,7 +11,7 @@ pub fn move_card(id: SiteId, stage: Stage, before: SiteId? = none) {
   had_signal = state.present.people_at(0)
   state.change((board, now) => {
     board.reorder_site(id, before)
-    if stage != was.stage { board.change_site(id, site => site.at_stage(stage, now)) }
+    if stage != was.stage { board.set_stage(id, stage, now) }
   })
 
   if stage != was.stage {
@@ -27,11 +27,11 @@ pub fn advance(job: Job) {
   match job {
     :repair(_) => move_card(id, Stage.all.get(Int(stage) + 1) else return)
     :refuel(_) => {
-      state.change((board, now) => board.change_site(id, site => site.refueled(now)))
+      state.change((board, now) => board.refuel(id, now))
       announce("{name} has a full tank.", id, had_signal)
     }
     :mend(_, source) => {
-      state.change((board, _) => board.change_site(id, site => site.with_link_mended(source)))
+      state.change((board, _) => board.mend_link(id, source))
       announce("The link to {name} is fixed.", id, had_signal)
     }
   }

@@ -1,6 +1,7 @@
 // How the page puts times, jobs and lists into words.
 import ./rules/board { Board, Refusal }
 import ./rules/conditions { Waiting, condition }
+import ./rules/drafts { Fault }
 import ./rules/forecast { Outage }
 import ./rules/jobs { Job }
 import ./rules/outlook { Outlook }
@@ -73,6 +74,19 @@ pub fn refusal(reason: Refusal, noun: Str) -> Text {
     :name_taken =>
       "Another {noun} already has that name. If they're different places, add the town."
     :gone => "This {noun} has been removed in another tab."
+  }
+}
+
+// Why a file can't be opened.
+pub fn fault(found: Fault) -> Text {
+  match found {
+    :bad_ids => "That file's ids are mixed up"
+    :no_name => "That file has a site or a village with no name"
+    :same_site(name) => "That file has two sites named “{name}”"
+    :same_village(name) => "That file has two villages named “{name}”"
+    :bad_link(name) =>
+      "In that file, “{name}” links to itself, to a missing site or twice to one site"
+    :bad_village(name) => "In that file, “{name}” serves a missing village or lists one twice"
   }
 }
 

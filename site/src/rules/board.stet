@@ -1,7 +1,12 @@
 // The sites and villages on the board, and the only ways to change them.
 import json { Json }
+import ./drafts {
+  Draft, has_sound_ids, has_sound_links, has_sound_site_names, has_sound_village_names,
+  has_sound_villages, without_loose_ends,
+}
+import ./mending { mended }
 import ./names { name_key }
-import ./sites { People, Site, SiteId, Village, VillageId }
+import ./sites { People, Site, SiteId, Stage, Village, VillageId }
 
 pub type Refusal = no_name | name_taken | gone
 
@@ -10,19 +15,37 @@ pub type Board {
   pub readonly villages: List<Village> = [],
   next_id: Int,
 }
-  // Nothing is listed twice.
-  // allow(slow-guard): a board is typed in by hand, so it stays small.
-  claim every later in 0..@sites.size {
-    every earlier in 0..later { @sites[earlier].id != @sites[later].id }
-  }
-  // allow(slow-guard): a board is typed in by hand, so it stays small.
-  claim every later in 0..@villages.size {
-    every earlier in 0..later { @villages[earlier].id != @villages[later].id }
-  }
-  claim every site in @sites { Int(site.id) < @next_id }
-  claim every village in @villages { Int(village.id) < @next_id }
+  // Nothing is listed twice, by its id or by its name, and nothing is without a name.
+  claim has_sound_ids(@sites, @villages, @next_id)
+  claim has_sound_site_names(@sites)
+  claim has_sound_village_names(@villages)
+  // A site links only to other sites on the board, and serves only its villages, each of them once.
+  claim every site in @sites { has_sound_links(site, @sites) }
+  claim every site in @sites { has_sound_villages(site, @villages) }
 
 pub Board is Json
+
+// A board that breaks those claims is mended as it's read, unless its ids can't be trusted.
+pub Board is StandIn {
+  fn stand_in(self) -> Draft {
+    Draft { sites: @sites, villages: @villages, next_id: @next_id }
+  }
+
+  fn from_stand_in(take draft: Draft) -> Board? {
+    claim if draft.fault() is none { result is some(board) and board.stand_in() == draft }
+
+    match draft.fault() {
+      none => Board { sites: draft.sites, villages: draft.villages, next_id: draft.next_id }
+      some(:bad_ids) => none
+      else => Board.checked(mended(draft))
+    }
+  }
+}
+
+fn Board.checked(take draft: Draft) -> Board? {
+  if draft.fault() is not none { return none }
+  Board { sites: draft.sites, villages: draft.villages, next_id: draft.next_id }
+}
 
 pub fn Board.new() -> Board { Board { next_id: 1 } }
 
@@ -63,7 +86,7 @@ pub fn Board.as_of(self, now: Moment) -> Board {
 pub fn Board.add_site(edit self, site: Site) -> ignorable SiteId {
   check_name(site.name, @sites.map(other => other.name))
   id = SiteId(@next_id)
-  added = @without_loose_ends(Site { ..site, id })
+  added = without_loose_ends(Site { ..site, id }, @sites, @villages)
   @next_id += 1
   @sites.push(added)
   id
@@ -77,13 +100,23 @@ pub fn Board.update_site(edit self, site: Site) {
     check_name(site.name, @sites.filter(other => other.id != site.id).map(other => other.name))
   }
 
-  @sites[at] = @without_loose_ends(site)
+  @sites[at] = without_loose_ends(site, @sites, @villages)
 }
 
-// Does nothing if the site has gone.
-pub fn Board.change_site(edit self, id: SiteId, changed: fn(Site) -> Site) {
+// These three do nothing if the site has gone.
+pub fn Board.set_stage(edit self, id: SiteId, stage: Stage, now: Moment) {
   at = @position(id) else return
-  @sites[at] = Site { ..changed(@sites[at]), id }
+  @sites[at] = @sites[at].at_stage(stage, now)
+}
+
+pub fn Board.refuel(edit self, id: SiteId, now: Moment) {
+  at = @position(id) else return
+  @sites[at] = @sites[at].refueled(now)
+}
+
+pub fn Board.mend_link(edit self, id: SiteId, source: SiteId) {
+  at = @position(id) else return
+  @sites[at] = @sites[at].with_link_mended(source)
 }
 
 // Puts a card in front of another, or else last.
@@ -96,7 +129,7 @@ pub fn Board.reorder_site(edit self, id: SiteId, before: SiteId?) {
 
 pub fn Board.remove_site(edit self, id: SiteId) {
   _ = @sites.remove(@position(id) else return)
-  @sites = @sites.map(site => Site { ..site, links: site.links.filter(link => link.source != id) })
+  @sites = @sites.map(site => without_loose_ends(site, @sites, @villages))
 }
 
 pub fn Board.add_village(edit self, name: Str, people: People) -> ignorable VillageId {
@@ -118,16 +151,7 @@ pub fn Board.update_village(edit self, village: Village) {
 
 pub fn Board.remove_village(edit self, id: VillageId) {
   _ = @villages.remove(@villages.find_where(village => village.id == id) else return)
-  @sites = @sites.map(site => Site { ..site, villages: site.villages.filter(other => other != id) })
-}
-
-// A form may still name a site or a village that has since been removed in another tab.
-fn Board.without_loose_ends(self, site: Site) -> Site {
-  Site {
-    ..site,
-    links: site.links.filter(link => link.source != site.id and @site(link.source) is not none),
-    villages: site.villages.filter(id => @village(id) is not none),
-  }
+  @sites = @sites.map(site => without_loose_ends(site, @sites, @villages))
 }
 
 fn check_name(name: Str, taken: [Text]) {

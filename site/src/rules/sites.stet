@@ -110,6 +110,11 @@ pub fn Site.refueled(self, now: Moment) -> Site {
 }
 
 pub fn Site.with_link_mended(self, source: SiteId) -> Site {
+  claim identical(result, Site { ..self, links: result.links }) and result.links.size == @links.size
+  claim every at, link in @links {
+    result.links[at] == if link.source == source { Link { ..link, is_cut: false } } else { link }
+  }
+
   links = @links.map(link => Link { ..link, is_cut: link.is_cut and link.source != source })
   Site { ..self, links }
 }

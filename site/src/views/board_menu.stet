@@ -1,13 +1,15 @@
 // Handing a board on as a file, and replacing it with another.
 import browser
 import icons { Icon }
-import json
+import json { Json }
 import uploads
 import widgets/dialog
 import widgets/menus { Menu, MenuItem }
 import ../report
 import ../rules/board { Board }
+import ../rules/drafts { Draft }
 import ../state { Saved }
+import ../words
 
 var is_opening = false
 
@@ -59,18 +61,25 @@ fn download() {
   Files.download(File([json.encode(state.saved)], "tower-board.json"))
 }
 
+// A saved board is mended as it's read, so a file is first read as this. Whoever made the file
+// knows better than we do what it should say.
+data Unchecked { board: Draft }
+Unchecked is Json
+
 view OpenDialog(on.close) {
-  var is_refused = false
+  var problem: Text? = none
 
   action open_first(files: List<File>) {
     skip if running
 
-    text = await Files.read_text(files.first() else return)
-    if json.try_decode<Saved>(text else "") is some(found) {
+    text = await Files.read_text(files.first() else return) else ""
+    if json.try_decode<Unchecked>(text) is some(file) and file.board.fault() is some(fault) {
+      @problem = words.fault(fault)
+    } else if json.try_decode<Saved>(text) is some(found) {
       state.replace_all(found)
       await on.close()
     } else {
-      @is_refused = true
+      @problem = "That isn't a board file"
     }
   }
 
@@ -85,8 +94,8 @@ view OpenDialog(on.close) {
           "Choose a file"
         </uploads.FileButton>
       </uploads.DropZone>
-      if @is_refused {
-        <p class="alert danger" role="alert">"That isn't a board file, so nothing was changed."</p>
+      if @problem is some(reason) {
+        <p class="alert danger" role="alert">"{reason}, so nothing was changed."</p>
       }
       <button on.click={on.close()}>"Cancel"</button>
     </div>

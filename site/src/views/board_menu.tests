@@ -1,4 +1,5 @@
 import test_tabs { BrowserTab, css, open_tab, wait }
+import ../rules/samples { board_of, tower }
 import ./pages { board_from_the_future, figures }
 
 with test_tabs
@@ -29,6 +30,39 @@ test "a downloaded board opens in another browser, and a wrong file changes noth
   expect figures(relief)[0] == "37,400"
   relief.drop_files(css(".drop-zone"), ["board.json"])
   expect figures(relief)[0] == "46,400"
+}
+
+test "a file that breaks the forms' rules is refused, and the page says where" {
+  set_time_limit(120s)
+  board = board_of(
+    [tower("Hub", serves: [1, 2], is_gateway: true), tower("Hill", fed_by: [1])],
+    [500, 500],
+  )
+  sound = json.encode(Saved { board })
+  tab = open_tab("/")
+  choose(tab, "Open a board file")
+  for at, (was, now, reason) in [
+    ("Village 2", "village1", "That file has two villages named “village1”"),
+    (`"Hill"`, `"HÚB"`, "That file has two sites named “HÚB”"),
+    (
+      `"source":1`,
+      `"source":2`,
+      "In that file, “Hill” links to itself, to a missing site or twice to one site",
+    ),
+  ] {
+    tab.add_file("{at}.json", "application/json", sound.replace(was, now).bytes)
+    tab.drop_files(css(".drop-zone"), ["{at}.json"])
+    expect tab.is_visible("{reason}, so nothing was changed.")
+    expect figures(tab)[0] == "37,400"
+  }
+}
+
+test "a saved board with one village under two names is kept, and counts it once" {
+  board = board_of([tower("Hub", serves: [1, 2], is_gateway: true)], [500, 500])
+  saved = json.encode(Saved { board }).replace("Village 1", "Bato").replace("Village 2", "bato")
+  tab = open_tab("/")
+  tab.store(:unsent, "board", saved)
+  expect figures(tab) == ["500", "1 of 1", "0", "None"]
 }
 
 test "a file from a device whose clock is ahead burns its fuel from when it's opened" {
