@@ -84,6 +84,14 @@ pub fn Board.as_of(self, now: Moment) -> Board {
 
 // The site gets a new id, in place of the one that it came with.
 pub fn Board.add_site(edit self, site: Site) -> ignorable SiteId {
+  claim succeeds == is_free(site.name, (old @sites).map(other => other.name))
+  claim if fails { identical(self, old self) }
+  claim if succeeds {
+    @sites == old @sites + [without_loose_ends(Site { ..site, id: result }, old @sites, @villages)]
+  }
+
+  claim @villages == old @villages
+
   check_name(site.name, @sites.map(other => other.name))
   id = SiteId(@next_id)
   added = without_loose_ends(Site { ..site, id }, @sites, @villages)
@@ -94,6 +102,11 @@ pub fn Board.add_site(edit self, site: Site) -> ignorable SiteId {
 
 pub fn Board.update_site(edit self, site: Site) {
   claim if fails { identical(self, old self) }
+  claim if succeeds {
+    @sites == with_change(old @sites, site.id, _ => without_loose_ends(site, old @sites, @villages))
+  }
+
+  claim @villages == old @villages
 
   at = @position(site.id) else fail Refusal.gone
   if site.name != @sites[at].name {
@@ -105,16 +118,25 @@ pub fn Board.update_site(edit self, site: Site) {
 
 // These three do nothing if the site has gone.
 pub fn Board.set_stage(edit self, id: SiteId, stage: Stage, now: Moment) {
+  claim @sites == with_change(old @sites, id, site => site.at_stage(stage, now))
+  claim @villages == old @villages
+
   at = @position(id) else return
   @sites[at] = @sites[at].at_stage(stage, now)
 }
 
 pub fn Board.refuel(edit self, id: SiteId, now: Moment) {
+  claim @sites == with_change(old @sites, id, site => site.refueled(now))
+  claim @villages == old @villages
+
   at = @position(id) else return
   @sites[at] = @sites[at].refueled(now)
 }
 
 pub fn Board.mend_link(edit self, id: SiteId, source: SiteId) {
+  claim @sites == with_change(old @sites, id, site => site.with_link_mended(source))
+  claim @villages == old @villages
+
   at = @position(id) else return
   @sites[at] = @sites[at].with_link_mended(source)
 }
@@ -133,6 +155,14 @@ pub fn Board.remove_site(edit self, id: SiteId) {
 }
 
 pub fn Board.add_village(edit self, name: Str, people: People) -> ignorable VillageId {
+  claim succeeds == is_free(name, (old @villages).map(other => other.name))
+  claim if fails { identical(self, old self) }
+  claim if succeeds {
+    @villages == old @villages + [Village { id: result, name, people }]
+  }
+
+  claim @sites == old @sites
+
   check_name(name, @villages.map(other => other.name))
   id = VillageId(@next_id)
   @next_id += 1
@@ -152,6 +182,14 @@ pub fn Board.update_village(edit self, village: Village) {
 pub fn Board.remove_village(edit self, id: VillageId) {
   _ = @villages.remove(@villages.find_where(village => village.id == id) else return)
   @sites = @sites.map(site => without_loose_ends(site, @sites, @villages))
+}
+
+spec fn with_change(sites: [Site], id: SiteId, changed: fn(Site) -> Site) -> [Site] {
+  sites.map(site => if site.id == id { changed(site) } else { site })
+}
+
+spec fn is_free(name: Str, taken: [Text]) -> Bool {
+  not name_key(name).is_empty() and every other in taken { name_key(other) != name_key(name) }
 }
 
 fn check_name(name: Str, taken: [Text]) {

@@ -103,6 +103,7 @@ pub fn Site.at_stage(self, stage: Stage, now: Moment) -> Site {
 
 pub fn Site.refueled(self, now: Moment) -> Site {
   claim if @power is :generator(generator) { result.fuel_left(now) == generator.tank_hours * 60 }
+  claim identical(result, Site { ..self, power: result.power })
 
   :generator(generator) = @power else return self
   full = Generator { ..generator, fuel: generator.tank_hours * 60, read_at: now }
