@@ -3,25 +3,12 @@ import ./board { Board }
 import ./coverage { Coverage, is_served }
 import ./hours { Hour, Hours, horizon, no_hours }
 import ./jobs { Job }
+import ./liveness {
+  is_connected, is_live, latest_now, will_be_live, will_carry, will_connect, will_work,
+}
 import ./network { Node, has_path }
 import ./sites { Site, SiteId }
 import ./uptime { describes, node_for }
-
-// This is the brief's rule. A site is live if it's repaired and has power, and either has its own
-// line to the main network or has an uncut link from a live site. `length` limits the chain.
-pub spec fn is_connected(board: Board, at: Int, now: Moment, length: Int) -> Bool {
-  decreases max(length, 0)
-
-  if length <= 0 or not 0 <= at < board.sites.size { return false }
-  site = board.sites[at]
-  is_fed = any link in site.links {
-    not link.is_cut
-      and board.position(link.source) is some(source)
-      and is_connected(board, source, now, length - 1)
-  }
-
-  site.stage == :repaired and site.has_power(now) and (site.is_gateway or is_fed)
-}
 
 pub type Outlook {
   pub readonly board: Frozen<Board>,
@@ -32,11 +19,21 @@ pub type Outlook {
   pub readonly coverage: Coverage,
 }
   // Every figure comes from one reading of each tank, which is never in the future.
-  claim not @board.is_read_after(@now)
-  claim describes_all(@nodes, @board, @now) and @live.size == @board.sites.size
+  claim not @board.is_read_after(@now) and @now <= latest_now
+  claim describes_all(@nodes, @board, @now, @started) and @live.size == @board.sites.size
   // Exactly the connected sites are live now, whatever jobs have been started.
+  claim every at in 0..@live.size { @live[at].has(0) == is_live(@board, at, @now) }
+  // In each later hour, exactly those are live that the started jobs would leave connected.
   claim every at in 0..@live.size {
-    @live[at].has(0) == any length: Int { is_connected(@board, at, @now, length) }
+    every hour in 0..horizon {
+      @live[at].has(hour) == will_be_live(@board, @started, at, @now, hour)
+    }
+  }
+  // With no jobs, the forecast for an hour is just what the board will show when that hour comes.
+  claim if @started.is_empty() {
+    every at in 0..@live.size {
+      every hour in 0..horizon { @live[at].has(hour) == is_live(@board, at, @now + 1h * hour) }
+    }
   }
   // A village has signal exactly when a live site serves it.
   claim every village in @board.villages {
@@ -47,7 +44,8 @@ pub type Outlook {
 
 // What happens if nobody does anything.
 pub fn Outlook.new(recorded: Board, now: Moment) -> Outlook {
-  claim result.board == recorded.as_of(now) and result.now == now
+  require now <= latest_now
+  claim result.board == recorded.as_of(now) and result.now == now and result.started.is_empty()
 
   board = recorded.as_of(now)
   nodes = board.sites.map(site => node_for(board, site, now, []))
@@ -56,11 +54,30 @@ pub fn Outlook.new(recorded: Board, now: Moment) -> Outlook {
 
 // The ranking tries thousands of these, so only the sites that the jobs touch are looked at again.
 pub fn Outlook.with_jobs(self, more: [Job]) -> Outlook {
+  claim result.board == @board and result.now == @now and result.started == @started + more
+
   started = copy @started + more
   var nodes = copy @nodes
-  for job in more {
+  for done, job in more {
+    invariant nodes.size == @nodes.size
+    invariant every at, site in @board.sites {
+      if more[..done].any(other => other.site() == site.id) {
+        describes(nodes[at], @board, site, @now, started)
+      } else {
+        nodes[at] == @nodes[at]
+      }
+    }
+
     at = @board.position(job.site()) else continue
     nodes[at] = node_for(@board, @board.sites[at], @now, started)
+  }
+
+  prove every at, site in @board.sites {
+    if not more.any(job => job.site() == site.id) {
+      describes(@nodes[at], @board, site, @now, started)
+    }
+  } by {
+    ignores_other_sites(site, @started, more, @now)
   }
 
   work_out(@board, @now, started, nodes)
@@ -113,32 +130,78 @@ fn work_out(
   take started: List<Job>,
   take nodes: List<Node>,
 ) -> Outlook {
-  proved require describes_all(nodes, board, now) and not board.is_read_after(now)
-  claim result.board == board and result.now == now
+  proved require describes_all(nodes, board, now, started)
+  proved require not board.is_read_after(now) and now <= latest_now
+  claim result.board == board and result.now == now and result.started == started
 
   live = network.live_hours(nodes)
-  prove every length: Int { paths_agree(nodes, board, now, length) } by {
-    paths_are_connections(nodes, board, now, length)
+  prove every length: Int { paths_agree(nodes, board, now, started, length) } by {
+    paths_are_connections(nodes, board, now, started, length)
+  }
+
+  prove every length: Int { starts_from_now(board, started, now, length) } by {
+    nothing_is_done_yet(board, started, now, length)
   }
 
   coverage = Coverage(board.sites, live)
   Outlook { board, now, started, nodes, live, coverage }
 }
 
-spec fn describes_all(nodes: [Node], board: Board, now: Moment) -> Bool {
+spec fn describes_all(nodes: [Node], board: Board, now: Moment, started: [Job]) -> Bool {
   nodes.size == board.sites.size
-    and every at in 0..nodes.size { describes(nodes[at], board, board.sites[at], now) }
+    and every at in 0..nodes.size { describes(nodes[at], board, board.sites[at], now, started) }
 }
 
-spec fn paths_agree(nodes: [Node], board: Board, now: Moment, length: Int) -> Bool {
+spec fn paths_agree(nodes: [Node], board: Board, now: Moment, started: [Job], length: Int) -> Bool {
   every at: Int {
-    has_path(nodes, at, 0, length) == is_connected(board, at, now, length)
+    every hour in 0..horizon {
+      has_path(nodes, at, hour, length) == will_connect(board, started, at, now, hour, length)
+    }
   }
 }
 
-proof fn paths_are_connections(nodes: [Node], board: Board, now: Moment, length: Int) {
-  require describes_all(nodes, board, now)
-  claim paths_agree(nodes, board, now, length)
+proof fn paths_are_connections(
+  nodes: [Node],
+  board: Board,
+  now: Moment,
+  started: [Job],
+  length: Int,
+) {
+  require describes_all(nodes, board, now, started)
+  claim paths_agree(nodes, board, now, started, length)
 
-  if length > 0 { paths_are_connections(nodes, board, now, length - 1) }
+  if length > 0 {
+    paths_are_connections(nodes, board, now, started, length - 1)
+  }
+}
+
+// Whether each hour by which no job could be done has the board as it stands.
+spec fn starts_from_now(board: Board, started: [Job], now: Moment, length: Int) -> Bool {
+  every at: Int {
+    every hour in 0..horizon {
+      if hour == 0 or started.is_empty() {
+        will_connect(board, started, at, now, hour, length)
+          == is_connected(board, at, now + 1h * hour, length)
+      }
+    }
+  }
+}
+
+proof fn nothing_is_done_yet(board: Board, started: [Job], now: Moment, length: Int) {
+  claim starts_from_now(board, started, now, length)
+
+  if length > 0 { nothing_is_done_yet(board, started, now, length - 1) }
+}
+
+proof fn ignores_other_sites(site: Site, started: [Job], more: [Job], now: Moment) {
+  require not more.any(job => job.site() == site.id)
+  claim every hour in 0..horizon {
+    will_work(site, started + more, now, hour) == will_work(site, started, now, hour)
+  }
+
+  claim every link in site.links {
+    every hour in 0..horizon {
+      will_carry(site, link, started + more, hour) == will_carry(site, link, started, hour)
+    }
+  }
 }

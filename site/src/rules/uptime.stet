@@ -1,34 +1,33 @@
 // When each site and link could carry signal, supposing that some jobs all start now.
 import ./board { Board }
+import ./drafts { has_sound_links }
 import ./hours { Hours, between, horizon, no_hours }
 import ./jobs { Job }
+import ./liveness { latest_now, will_carry, will_work }
 import ./network { Feed, Node }
 import ./sites { Link, Site, WholeHours }
 
 pub fn node_for(board: Board, site: Site, now: Moment, started: [Job]) -> Node {
-  claim describes(result, board, site, now)
+  proved require now <= latest_now and not site.is_read_after(now)
+  proved require has_sound_links(site, board.sites)
+  claim describes(result, board, site, now, started)
 
-  feeds = site.links.filter_map(link => {
-    Feed { source: try board.position(link.source), works: link_hours(site, link, started) }
+  feeds = site.links.map(link => {
+    source = board.position(link.source) else panic("a board has no link to a missing site")
+    Feed { source, works: link_hours(site, link, started) }
   })
 
   Node { works: site_hours(site, now, started), is_gateway: site.is_gateway, feeds }
 }
 
-// Whether a node's first hour is the site as it stands, with no job counted as done.
-pub spec fn describes(node: Node, board: Board, site: Site, now: Moment) -> Bool {
-  node.works.has(0) == (site.stage == :repaired and site.has_power(now))
-    and node.is_gateway == site.is_gateway
-    and every feed in node.feeds {
-      if feed.works.has(0) {
-        any link in site.links {
-          not link.is_cut and board.position(link.source) == feed.source
-        }
-      }
-    }
-    and every link in site.links {
-      if not link.is_cut and board.position(link.source) is some(source) {
-        any feed in node.feeds { feed.works.has(0) and feed.source == source }
+// Whether a node has the site and its links as they will be in each hour.
+pub spec fn describes(node: Node, board: Board, site: Site, now: Moment, started: [Job]) -> Bool {
+  node.is_gateway == site.is_gateway
+    and (every hour in 0..horizon { node.works.has(hour) == will_work(site, started, now, hour) })
+    and node.feeds.size == site.links.size
+    and every at, link in site.links {
+      board.position(link.source) == node.feeds[at].source and every hour in 0..horizon {
+        node.feeds[at].works.has(hour) == will_carry(site, link, started, hour)
       }
     }
 }
@@ -40,6 +39,7 @@ pub fn sound_hours(site: Site, started: [Job]) -> Hours {
 
 pub fn link_hours(site: Site, link: Link, started: [Job]) -> Hours {
   claim result.has(0) == not link.is_cut
+  claim every hour in 0..horizon { result.has(hour) == will_carry(site, link, started, hour) }
 
   if not link.is_cut { return between(0, horizon) }
   if not started.has(:mend(site.id, link.source)) { return no_hours }
@@ -49,6 +49,9 @@ pub fn link_hours(site: Site, link: Link, started: [Job]) -> Hours {
 // The hours in which a site is both sound and powered.
 pub fn site_hours(site: Site, now: Moment, started: [Job]) -> Hours {
   claim result.has(0) == (site.stage == :repaired and site.has_power(now))
+  claim if now <= latest_now and not site.is_read_after(now) {
+    every hour in 0..horizon { result.has(hour) == will_work(site, started, now, hour) }
+  }
 
   start = sound_from(site, started) else return no_hours
   (:generator(generator), some(fuel)) =

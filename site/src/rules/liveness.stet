@@ -1,0 +1,84 @@
+// What "live" means, now and in the hours ahead. These definitions never run. They're what the
+// claims hold the code to, so they share none of its working.
+import ./board { Board }
+import ./hours { Hour, horizon }
+import ./jobs { Job }
+import ./sites { Link, Site, WholeHours }
+
+// A Moment can't pass the year 20,000, so nothing can be forecast from just before that.
+pub const latest_now = Moment.from_seconds(500_000_000_000)
+
+// This is the brief's rule. A site is live if it's repaired and has power, and either has its own
+// line to the main network or has an uncut link from a live site. `length` limits the chain.
+pub spec fn is_connected(board: Board, at: Int, now: Moment, length: Int) -> Bool {
+  decreases max(length, 0)
+
+  if length <= 0 or not 0 <= at < board.sites.size { return false }
+  site = board.sites[at]
+  is_fed = any link in site.links {
+    not link.is_cut
+      and board.position(link.source) is some(source)
+      and is_connected(board, source, now, length - 1)
+  }
+
+  site.stage == :repaired and site.has_power(now) and (site.is_gateway or is_fed)
+}
+
+pub spec fn is_live(board: Board, at: Int, now: Moment) -> Bool {
+  any length: Int { is_connected(board, at, now, length) }
+}
+
+// The same rule at a later hour, if the `started` jobs begin now and each is marked done on time.
+pub spec fn will_connect(
+  board: Board,
+  started: [Job],
+  at: Int,
+  now: Moment,
+  hour: Hour,
+  length: Int,
+) -> Bool {
+  decreases max(length, 0)
+
+  if length <= 0 or not 0 <= at < board.sites.size { return false }
+  site = board.sites[at]
+  is_fed = any link in site.links {
+    will_carry(site, link, started, hour)
+      and board.position(link.source) is some(source)
+      and will_connect(board, started, source, now, hour, length - 1)
+  }
+
+  will_work(site, started, now, hour) and (site.is_gateway or is_fed)
+}
+
+pub spec fn will_be_live(board: Board, started: [Job], at: Int, now: Moment, hour: Hour) -> Bool {
+  any length: Int { will_connect(board, started, at, now, hour, length) }
+}
+
+pub spec fn will_carry(site: Site, link: Link, started: [Job], hour: Hour) -> Bool {
+  not link.is_cut
+    or (started.has(:mend(site.id, link.source)) and done_at(link.repair_hours) <= hour)
+}
+
+pub spec fn will_work(site: Site, started: [Job], now: Moment, hour: Hour) -> Bool {
+  opaque
+
+  later = after_jobs(site, started, now, hour)
+  later.stage == :repaired and later.has_power(now + 1h * hour)
+}
+
+// The site as a dispatcher would have left it by then, using the page's own buttons.
+spec fn after_jobs(site: Site, started: [Job], now: Moment, hour: Hour) -> Site {
+  repair = done_at(site.repair_hours)
+  trip = if site.power is :generator(generator) { done_at(generator.trip_hours) } else { 0 }
+  is_repaired = site.stage != :repaired and started.has(:repair(site.id)) and repair <= hour
+  is_refueled = started.has(:refuel(site.id)) and trip <= hour
+
+  var later = site
+  if is_refueled and trip <= repair { later = later.refueled(now + 1h * trip) }
+  if is_repaired { later = later.at_stage(:repaired, now + 1h * repair) }
+  if is_refueled and trip > repair { later = later.refueled(now + 1h * trip) }
+  later
+}
+
+// A job that would finish past the horizon is given the last hour.
+spec fn done_at(hours: WholeHours) -> Hour { min(hours, horizon - 1) }
