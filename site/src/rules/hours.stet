@@ -7,6 +7,7 @@ pub type Hour = Int where 0 <= it < horizon
 
 // Each hour is a bit. They're split by day, since a browser is slow with more than 32 at once.
 pub type Hours { first_day: u32, second_day: u32 }
+  claim @first_day < 1 << 24 and @second_day < 1 << 24
 
 pub const no_hours = Hours { first_day: 0, second_day: 0 }
 
@@ -45,7 +46,41 @@ pub fn Hours.without(self, other: Hours) -> Hours {
   Hours { first_day: @first_day & ~other.first_day, second_day: @second_day & ~other.second_day }
 }
 
-pub fn Hours.count(self) -> Int { @first_day.count_ones() + @second_day.count_ones() }
+pub fn Hours.count(self) -> Int {
+  claim result == range_list(0, horizon).count(hour => @has(hour))
+
+  proof counts_hours(self, horizon)
+  prove @first_day & low_bits(24) == @first_day and @second_day & low_bits(24) == @second_day
+  @first_day.count_ones() + @second_day.count_ones()
+}
+
+// How many bits are set for the hours before `end`.
+spec fn ones_before(hours: Hours, end: Int) -> Int {
+  require 0 <= end <= horizon
+
+  (hours.first_day & low_bits(min(end, 24))).count_ones()
+    + (hours.second_day & low_bits(max(end - 24, 0))).count_ones()
+}
+
+proof fn counts_hours(hours: Hours, end: Int) {
+  require 0 <= end <= horizon
+  claim ones_before(hours, end) == range_list(0, end).count(hour => hours.has(hour))
+
+  if end > 0 {
+    counts_hours(hours, end - 1)
+    if end <= 24 {
+      counts_next_bit(hours.first_day, end - 1)
+    } else {
+      counts_next_bit(hours.second_day, end - 25)
+    }
+  }
+}
+
+proof fn counts_next_bit(bits: u32, place: Int) {
+  require 0 <= place < 24
+  claim (bits & low_bits(place + 1)).count_ones()
+    == (bits & low_bits(place)).count_ones() + Int(has_bit(bits, place)) by bits
+}
 
 fn has_bit(bits: u32, place: Int) -> Bool {
   require 0 <= place < 24

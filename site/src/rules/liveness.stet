@@ -3,7 +3,7 @@
 import ./board { Board }
 import ./hours { Hour, horizon }
 import ./jobs { Job }
-import ./sites { Link, Site, WholeHours }
+import ./sites { Link, Site, VillageId, WholeHours }
 
 // A Moment can't pass the year 20,000, so nothing can be forecast from just before that.
 pub const latest_now = Moment.from_seconds(500_000_000_000)
@@ -52,6 +52,40 @@ pub spec fn will_connect(
 
 pub spec fn will_be_live(board: Board, started: [Job], at: Int, now: Moment, hour: Hour) -> Bool {
   any length: Int { will_connect(board, started, at, now, hour, length) }
+}
+
+// The people who have signal at a moment. Each village counts once.
+pub spec fn people_served(board: Board, now: Moment) -> Int {
+  board.villages.sum(village => if has_signal(board, village.id, now) { village.people } else { 0 })
+}
+
+pub spec fn has_signal(board: Board, village: VillageId, now: Moment) -> Bool {
+  any at in 0..board.sites.size {
+    is_live(board, at, now) and board.sites[at].villages.has(village)
+  }
+}
+
+// The person-hours of signal in the next 48 hours, if the `started` jobs begin now.
+pub spec fn service(board: Board, started: [Job], now: Moment) -> Int {
+  opaque
+
+  board.villages.sum(village => village.people * hours_served(board, started, village.id, now))
+}
+
+pub spec fn hours_served(board: Board, started: [Job], village: VillageId, now: Moment) -> Int {
+  range_list(0, horizon).count(hour => will_have_signal(board, started, village, now, hour))
+}
+
+pub spec fn will_have_signal(
+  board: Board,
+  started: [Job],
+  village: VillageId,
+  now: Moment,
+  hour: Hour,
+) -> Bool {
+  any at in 0..board.sites.size {
+    will_be_live(board, started, at, now, hour) and board.sites[at].villages.has(village)
+  }
 }
 
 pub spec fn will_carry(site: Site, link: Link, started: [Job], hour: Hour) -> Bool {

@@ -4,7 +4,8 @@ import ./coverage { Coverage, is_served }
 import ./hours { Hour, Hours, horizon, no_hours }
 import ./jobs { Job }
 import ./liveness {
-  is_connected, is_live, latest_now, will_be_live, will_carry, will_connect, will_work,
+  hours_served, is_connected, is_live, latest_now, people_served, service, will_be_live, will_carry,
+  will_connect, will_have_signal, will_work,
 }
 import ./network { Node, has_path }
 import ./sites { Site, SiteId }
@@ -92,6 +93,9 @@ pub fn Outlook.live_hours(self, site: SiteId) -> Hours {
 }
 
 pub fn Outlook.live_sites(self) -> List<Site> {
+  claim every at, site in @board.sites { result.has(site) == is_live(@board, at, @now) }
+  claim result.all_distinct(site => site.id) and every site in result { @board.sites.has(site) }
+
   @board.sites.filter(site => @live_hours(site.id).has(0))
 }
 
@@ -100,6 +104,8 @@ pub fn Outlook.people_at(self, hour: Hour) -> Int {
   claim result == @board.villages.sum(village => {
     if is_served(village.id, hour, @board.sites, @live) { village.people } else { 0 }
   })
+
+  claim if hour == 0 { result == people_served(@board, @now) }
 
   // The board never reports more people than there are.
   claim 0 <= result <= @board.villages.sum(village => village.people)
@@ -111,16 +117,33 @@ pub fn Outlook.people_at(self, hour: Hour) -> Int {
 
 // This rounds down, so 100 means everyone.
 pub fn Outlook.percent_at(self, hour: Hour) -> Int {
+  claim 0 <= result <= 100
+  claim if result == 100 { @people_at(hour) == @board.population() }
+
   everyone = @board.population()
   if everyone == 0 { 0 } else { @people_at(hour) * 100 / everyone }
 }
 
 // One person with signal for one hour is a person-hour. Every job is valued in these.
 pub fn Outlook.person_hours(self) -> Int {
+  claim result == service(@board, @started, @now)
+
+  prove every village in @board.villages {
+    @coverage.hours(village.id).count() == hours_served(@board, @started, village.id, @now)
+  } by {
+    count_same(
+      range_list(0, horizon),
+      hour => @coverage.hours(village.id).has(hour),
+      hour => will_have_signal(@board, @started, village.id, @now, hour),
+    )
+  }
+
   @board.villages.sum(village => village.people * @coverage.hours(village.id).count())
 }
 
 pub fn Outlook.gain_from(self, more: [Job]) -> Int {
+  claim result == service(@board, @started + more, @now) - service(@board, @started, @now)
+
   @with_jobs(more).person_hours() - @person_hours()
 }
 
