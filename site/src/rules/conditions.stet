@@ -1,5 +1,6 @@
 // Why a site is dark, and what a repaired one is waiting for.
 import ./hours { Hour }
+import ./liveness { gets_signal, will_be_sound, will_work }
 import ./outlook { Outlook }
 import ./sites { Link, Site }
 import ./uptime
@@ -15,6 +16,9 @@ pub table Condition | label: Str {
 pub fn condition(outlook: Outlook, at: Size, hour: Hour = 0) -> Condition {
   require at < outlook.board.sites.size
   claim (result == :live) == outlook.live[at].has(hour)
+  spec site = outlook.board.sites[at]
+  claim (result == :damaged) == not will_be_sound(site, outlook.started, outlook.now, hour)
+  claim (result is :live | :cut_off) == will_work(site, outlook.started, outlook.now, hour)
 
   if outlook.live[at].has(hour) { return :live }
   if outlook.nodes[at].works.has(hour) { return :cut_off }
@@ -41,6 +45,17 @@ pub fn waiting_sites(present: Outlook) -> List<Waiting> {
   claim every entry in result {
     every link in entry.links { link.is_cut or not present.live_hours(link.source).has(0) }
   }
+
+  // What it's said to need is exactly what it lacks, and it always lacks something.
+  claim every entry in result { entry.needs_fuel == not entry.site.has_power(present.now) }
+  claim every entry in result {
+    entry.needs_signal == not gets_signal(present.board, entry.site, present.now)
+  }
+
+  claim every entry in result { entry.needs_fuel or entry.needs_signal }
+
+  // No site is listed twice, so the figures at the top can count these.
+  claim result.all_distinct(entry => entry.site.id)
 
   dark = present.board.sites.filter(
     site => site.stage == :repaired and not present.live_hours(site.id).has(0)

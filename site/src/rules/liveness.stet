@@ -28,6 +28,13 @@ pub spec fn is_live(board: Board, at: Int, now: Moment) -> Bool {
   any length: Int { is_connected(board, at, now, length) }
 }
 
+// Whether signal arrives at a site, whatever state that's in.
+pub spec fn gets_signal(board: Board, site: Site, now: Moment) -> Bool {
+  site.is_gateway or any link in site.links {
+    not link.is_cut and board.position(link.source) is some(source) and is_live(board, source, now)
+  }
+}
+
 // The same rule at a later hour, if the `started` jobs begin now and each is marked done on time.
 pub spec fn will_connect(
   board: Board,
@@ -91,6 +98,10 @@ pub spec fn will_have_signal(
 pub spec fn will_carry(site: Site, link: Link, started: [Job], hour: Hour) -> Bool {
   not link.is_cut
     or (started.has(:mend(site.id, link.source)) and done_at(link.repair_hours) <= hour)
+}
+
+pub spec fn will_be_sound(site: Site, started: [Job], now: Moment, hour: Hour) -> Bool {
+  after_jobs(site, started, now, hour).stage == :repaired
 }
 
 pub spec fn will_work(site: Site, started: [Job], now: Moment, hour: Hour) -> Bool {

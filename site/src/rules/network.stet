@@ -30,6 +30,13 @@ pub fn live_hours(nodes: [Node]) -> List<Hours> {
     }
   }
 
+  // Signal goes as far as it can.
+  claim every at, node in nodes {
+    every hour in 0..horizon {
+      result[at].has(hour) == (node.works.has(hour) and arrives(node, result, hour))
+    }
+  }
+
   // Everything starts dark, so a ring of sites can't keep itself alive.
   var reached = List.filled(nodes.size, no_hours)
   var length = 0
@@ -55,10 +62,7 @@ pub fn live_hours(nodes: [Node]) -> List<Hours> {
 
 // The hours in which signal arrives at a node, given when the others are live.
 fn incoming(node: Node, reached: [Hours]) -> Hours {
-  claim every hour in 0..horizon {
-    result.has(hour)
-      == (node.is_gateway or any feed in node.feeds { delivers(feed, reached, hour) })
-  }
+  claim every hour in 0..horizon { result.has(hour) == arrives(node, reached, hour) }
 
   if node.is_gateway { return hours.between(0, horizon) }
   var arriving = no_hours
@@ -70,7 +74,11 @@ fn incoming(node: Node, reached: [Hours]) -> Hours {
   arriving
 }
 
-spec fn delivers(feed: Feed, reached: [Hours], hour: Hour) -> Bool {
+pub spec fn arrives(node: Node, reached: [Hours], hour: Hour) -> Bool {
+  node.is_gateway or any feed in node.feeds { delivers(feed, reached, hour) }
+}
+
+pub spec fn delivers(feed: Feed, reached: [Hours], hour: Hour) -> Bool {
   feed.works.has(hour) and feed.source < reached.size and reached[feed.source].has(hour)
 }
 

@@ -4,10 +4,10 @@ import ./coverage { Coverage, is_served }
 import ./hours { Hour, Hours, horizon, no_hours }
 import ./jobs { Job }
 import ./liveness {
-  hours_served, is_connected, is_live, latest_now, people_served, service, will_be_live, will_carry,
-  will_connect, will_have_signal, will_work,
+  gets_signal, hours_served, is_connected, is_live, latest_now, people_served, service,
+  will_be_live, will_carry, will_connect, will_have_signal, will_work,
 }
-import ./network { Node, has_path }
+import ./network { Node, arrives, has_path }
 import ./sites { Site, SiteId }
 import ./uptime { describes, node_for }
 
@@ -24,6 +24,11 @@ pub type Outlook {
   claim describes_all(@nodes, @board, @now, @started) and @live.size == @board.sites.size
   // Exactly the connected sites are live now, whatever jobs have been started.
   claim every at in 0..@live.size { @live[at].has(0) == is_live(@board, at, @now) }
+  // So a site is dark only for want of a repair, of power or of a link from a live site.
+  claim every at, site in @board.sites {
+    @live[at].has(0)
+      == (site.stage == :repaired and site.has_power(@now) and gets_signal(@board, site, @now))
+  }
   // In each later hour, exactly those are live that the started jobs would leave connected.
   claim every at in 0..@live.size {
     every hour in 0..horizon {
@@ -166,6 +171,13 @@ fn work_out(
     nothing_is_done_yet(board, started, now, length)
   }
 
+  prove every at in 0..live.size { live[at].has(0) == is_live(board, at, now) }
+  prove every at, site in board.sites {
+    arrives(nodes[at], live, 0) == gets_signal(board, site, now)
+  } by {
+    feeds_are_links(nodes[at], live, board, site, now, started)
+  }
+
   coverage = Coverage(board.sites, live)
   Outlook { board, now, started, nodes, live, coverage }
 }
@@ -195,6 +207,26 @@ proof fn paths_are_connections(
 
   if length > 0 {
     paths_are_connections(nodes, board, now, started, length - 1)
+  }
+}
+
+proof fn feeds_are_links(
+  node: Node,
+  live: [Hours],
+  board: Board,
+  site: Site,
+  now: Moment,
+  started: [Job],
+) {
+  require describes(node, board, site, now, started) and live.size == board.sites.size
+  require every at in 0..live.size { live[at].has(0) == is_live(board, at, now) }
+  claim arrives(node, live, 0) == gets_signal(board, site, now)
+
+  prove every at, link in site.links {
+    network.delivers(node.feeds[at], live, 0)
+      == (not link.is_cut
+        and board.position(link.source) is some(source)
+        and is_live(board, source, now))
   }
 }
 
