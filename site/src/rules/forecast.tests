@@ -41,3 +41,15 @@ test "fuel that was read ahead of the clock lasts no longer than what was in the
   expect outages(present).map(outage => outage.at) == [noon - 9h]
   expect present.person_hours() == 50
 }
+
+test "the outages agree with the hours that the ranking counts, by any clock" (
+  seed: u64,
+  seconds: i16,
+) {
+  present = Outlook(random_board(seed), noon + 1s * Int(seconds))
+  forecast = outages(present)
+  for hour in 0..48 {
+    past = forecast.filter(outage => outage.at <= present.now + 1h * hour)
+    expect present.people_at(hour) == present.people_at(0) - past.sum(outage => outage.people)
+  }
+}
