@@ -3,12 +3,25 @@
 // bundles of routes that begin with the same job.
 import ./hours { horizon }
 import ./jobs { OpenJob, work_hours }
+import ./liveness { gain }
 import ./outlook { Outlook }
+import ./repeats { without_repeats }
 import ./routes { Router }
 
 type Group { jobs: List<OpenJob>, gain: Int }
 
 pub fn best_group(outlook: Outlook, allowed: [OpenJob]) -> List<OpenJob>? {
+  claim if result is some(work) {
+    work.all_distinct(open => open.job) and every open in work { allowed.has(open) }
+  }
+
+  // It gives up only when no job would help by itself.
+  claim if result is none {
+    every open in allowed {
+      gain(outlook.board, outlook.started, [open.job], outlook.now) <= 0
+    }
+  }
+
   var candidates = Set<List<OpenJob>>()
   for open in allowed { candidates.add([open]) }
 
@@ -21,19 +34,35 @@ pub fn best_group(outlook: Outlook, allowed: [OpenJob]) -> List<OpenJob>? {
   }
 
   var useful = List<Group>()
+  prove every open in allowed { candidates.has([open]) }
   for work in candidates {
+    invariant every open in allowed {
+      if useful.is_empty() and not _rest.has([open]) {
+        gain(outlook.board, outlook.started, [open.job], outlook.now) <= 0
+      }
+    }
+
     group = valued(outlook, work)
+    prove every open in allowed {
+      if work == [open] { work.map(it => it.job) == [open.job] }
+    }
+
     if group.gain > 0 { useful.push(group) }
   }
 
   useful.sort_with(is_better)
   var bundles = bundled(outlook, useful)
   bundles.sort_with(is_better)
-  trimmed(outlook, try bundles.first()).jobs
+  best = trimmed(outlook, try bundles.first())
+
+  // The search is too clever to be proved, so this is what keeps a job from being ranked twice.
+  without_repeats(best.jobs.filter(open => allowed.has(open)), open => open.job)
 }
 
 // One long repair may pay best with several short ones behind it, each on a different route.
 fn bundled(outlook: Outlook, best_first: [Group]) -> List<Group> {
+  claim result.is_empty() == best_first.is_empty()
+
   var by_first_job = Map<OpenJob, Group>()
   for group in best_first {
     edit bundle = by_first_job.get_or_insert(group.jobs[0], group)

@@ -79,6 +79,11 @@ pub spec fn service(board: Board, started: [Job], now: Moment) -> Int {
   board.villages.sum(village => village.people * hours_served(board, started, village.id, now))
 }
 
+// The person-hours that `more` jobs add to those that have been started.
+pub spec fn gain(board: Board, started: [Job], more: [Job], now: Moment) -> Int {
+  service(board, started + more, now) - service(board, started, now)
+}
+
 pub spec fn hours_served(board: Board, started: [Job], village: VillageId, now: Moment) -> Int {
   range_list(0, horizon).count(hour => will_have_signal(board, started, village, now, hour))
 }

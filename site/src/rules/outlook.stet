@@ -4,7 +4,7 @@ import ./coverage { Coverage, is_served }
 import ./hours { Hour, Hours, horizon, no_hours }
 import ./jobs { Job }
 import ./liveness {
-  gets_signal, hours_served, is_connected, is_live, latest_now, people_served, service,
+  gain, gets_signal, hours_served, is_connected, is_live, latest_now, people_served, service,
   will_be_live, will_carry, will_connect, will_have_signal, will_work,
 }
 import ./network { Node, arrives, has_path }
@@ -147,7 +147,7 @@ pub fn Outlook.person_hours(self) -> Int {
 }
 
 pub fn Outlook.gain_from(self, more: [Job]) -> Int {
-  claim result == service(@board, @started + more, @now) - service(@board, @started, @now)
+  claim result == gain(@board, @started, more, @now)
 
   @with_jobs(more).person_hours() - @person_hours()
 }

@@ -4,6 +4,7 @@ import ./board { Board }
 import ./groups { best_group }
 import ./hours { Hours, no_hours }
 import ./jobs { Job, OpenJob, open_jobs, work_hours }
+import ./liveness { gain, service }
 import ./outlook { Outlook }
 import ./sites { Site }
 
@@ -27,34 +28,117 @@ pub fn Step.score(self) -> Int { @person_hours / work_hours(@work) }
 pub data Plan { under_way: List<Job>, steps: List<Step>, has_more: Bool }
 
 pub fn make_plan(present: Outlook, max_steps: Int) -> Plan {
+  require present.started.is_empty()
+  spec board = present.board
+  spec now = present.now
+
+  // The crews that are out are counted on, and their repairs aren't ranked again.
+  claim result.under_way
+    == board.sites.filter(site => site.stage == :assigned).map(site => Job.repair(site.id))
+  claim planned(result.under_way, result.steps).all_distinct(job => job)
+
+  // A step's person-hours are what it adds to the steps above it and to the repairs under way.
+  claim is_credited_fairly(board, now, result.under_way, result.steps)
+
+  // So nobody is counted twice: together, the steps promise just what doing them all would give.
+  claim result.steps.sum(step => step.person_hours)
+    == service(board, planned(result.under_way, result.steps), now)
+      - service(board, result.under_way, now)
+
+  // Only real jobs are ranked, with their real hours, and those that have to wait come last.
+  claim every step in result.steps {
+    every open in step.work { open_jobs(board, now).has(open) }
+  }
+
+  claim every later in 1..result.steps.size {
+    result.steps[later].is_blocked or not result.steps[later - 1].is_blocked
+  }
+
+  // A ranking that says it's complete leaves out no job that would add service by itself.
+  claim if not result.has_more {
+    every open in open_jobs(board, now) {
+      spec ranked = planned(result.under_way, result.steps)
+      ranked.has(open.job) or gain(board, ranked, [open.job], now) <= 0
+    }
+  }
+
+  claim if result.has_more { result.steps.size >= max_steps }
+
   under_way =
     present.board.sites.filter(site => site.stage == :assigned).map(site => Job.repair(site.id))
   all_jobs = open_jobs(present.board, present.now)
   var outlook = present.with_jobs(under_way), steps = List<Step>()
 
   // Everything that can be done today comes before anything that has to wait for a road.
-  for is_blocked in [false, true] {
-    loop {
-      allowed = all_jobs.filter(
-        open => not outlook.started.has(open.job) and (is_blocked or not open.is_blocked)
-      )
-      work = best_group(outlook, allowed) else break
-      if steps.size >= max_steps { return Plan { under_way, steps, has_more: true } }
-      step = describe(present, outlook, work, is_blocked)
-      outlook = outlook.with_jobs(step.jobs())
-      steps.push(step)
+  var is_blocked = false
+  loop {
+    invariant outlook.board == board and outlook.now == now
+    invariant outlook.started == planned(under_way, steps)
+      and outlook.started.all_distinct(job => job)
+    invariant is_credited_fairly(board, now, under_way, steps)
+    invariant steps.sum(step => step.person_hours)
+      == service(board, outlook.started, now) - service(board, under_way, now)
+    invariant every step in steps {
+      every open in step.work { all_jobs.has(open) }
     }
-  }
 
-  Plan { under_way, steps, has_more: false }
+    invariant every step in steps { is_blocked or not step.is_blocked }
+    invariant every later in 1..steps.size {
+      steps[later].is_blocked or not steps[later - 1].is_blocked
+    }
+
+    allowed = all_jobs.filter(
+      open => not outlook.started.has(open.job) and (is_blocked or not open.is_blocked)
+    )
+    work = best_group(outlook, allowed) else {
+      if is_blocked { return Plan { under_way, steps, has_more: false } }
+      is_blocked = true
+      continue
+    }
+
+    if steps.size >= max_steps { return Plan { under_way, steps, has_more: true } }
+    step = describe(present, outlook, work, is_blocked)
+    proof credits_next_step(board, now, under_way, steps, step)
+    outlook = outlook.with_jobs(step.jobs())
+    steps.push(step)
+  }
+}
+
+spec fn planned(under_way: [Job], steps: [Step]) -> [Job] {
+  under_way + steps.flat_map(step => step.work.map(open => open.job))
+}
+
+spec fn is_credited_fairly(board: Board, now: Moment, under_way: [Job], steps: [Step]) -> Bool {
+  opaque
+
+  every at, step in steps {
+    describes_gain(step, board, planned(under_way, steps[..at]), now)
+  }
+}
+
+spec fn describes_gain(step: Step, board: Board, earlier: [Job], now: Moment) -> Bool {
+  step.person_hours == gain(board, earlier, step.work.map(open => open.job), now)
+}
+
+proof fn credits_next_step(board: Board, now: Moment, under_way: [Job], steps: [Step], next: Step) {
+  require is_credited_fairly(board, now, under_way, steps)
+  require describes_gain(next, board, planned(under_way, steps), now)
+  claim is_credited_fairly(board, now, under_way, steps + [next])
+
+  prove every at in 0..=steps.size { (steps + [next])[..at] == steps[..at] }
 }
 
 // The jobs that are under way, and those of the first `count` steps.
 pub fn Plan.jobs_through(self, count: Size) -> List<Job> {
+  claim result == planned(@under_way, @steps[..min(count, @steps.size)])
+
   @under_way + @steps[..min(count, @steps.size)].flat_map(step => step.jobs())
 }
 
 fn describe(present: Outlook, before: Outlook, work: [OpenJob], is_blocked: Bool) -> Step {
+  claim result.work == work and result.is_blocked == is_blocked
+  claim describes_gain(result, before.board, before.started, before.now)
+
   chosen = work.map(open => open.job)
   after = before.with_jobs(chosen)
   person_hours = before.gain_from(chosen)
