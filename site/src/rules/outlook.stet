@@ -8,7 +8,7 @@ import ./liveness {
   will_be_live, will_carry, will_connect, will_have_signal, will_work,
 }
 import ./network { Node, arrives, has_path }
-import ./sites { Site, SiteId }
+import ./sites { Site, SiteId, Village }
 import ./uptime { describes, node_for }
 
 pub type Outlook {
@@ -102,6 +102,16 @@ pub fn Outlook.live_sites(self) -> List<Site> {
   claim result.all_distinct(site => site.id) and every site in result { @board.sites.has(site) }
 
   @board.sites.filter(site => @live_hours(site.id).has(0))
+}
+
+// The hours in which one of the board's villages has signal.
+pub fn Outlook.signal_hours(self, village: Village) -> Hours {
+  proved require @board.villages.has(village)
+  claim every hour in 0..horizon {
+    result.has(hour) == will_have_signal(@board, @started, village.id, @now, hour)
+  }
+
+  @coverage.hours(village.id)
 }
 
 pub fn Outlook.people_at(self, hour: Hour) -> Int {

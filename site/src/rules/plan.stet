@@ -2,11 +2,11 @@
 // it and to the repairs that already have crews, so nobody is counted twice.
 import ./board { Board }
 import ./groups { best_group }
-import ./hours { Hours, no_hours }
+import ./hours { Hours, horizon, no_hours }
 import ./jobs { Job, OpenJob, open_jobs, work_hours }
-import ./liveness { gain, service }
+import ./liveness { gain, service, will_have_signal }
 import ./outlook { Outlook }
-import ./sites { Site }
+import ./sites { Site, Village, VillageId }
 
 pub data Step {
   work: List<OpenJob>,
@@ -117,7 +117,46 @@ spec fn is_credited_fairly(board: Board, now: Moment, under_way: [Job], steps: [
 }
 
 spec fn describes_gain(step: Step, board: Board, earlier: [Job], now: Moment) -> Bool {
-  step.person_hours == gain(board, earlier, step.work.map(open => open.job), now)
+  chosen = step.work.map(open => open.job)
+  step.person_hours == gain(board, earlier, chosen, now)
+    and step.people_restored
+      == board.villages.sum(village => restored(village, board, earlier, chosen, now))
+    and step.people_kept
+      == board.villages.sum(village => kept(village, board, earlier, chosen, now))
+}
+
+spec fn restored(
+  village: Village,
+  board: Board,
+  earlier: [Job],
+  chosen: [Job],
+  now: Moment,
+) -> Int {
+  if not is_helped(board, earlier, chosen, village.id, now) { return 0 }
+  if is_dark(board, earlier, village.id, now) { village.people } else { 0 }
+}
+
+spec fn kept(village: Village, board: Board, earlier: [Job], chosen: [Job], now: Moment) -> Int {
+  if not is_helped(board, earlier, chosen, village.id, now) { return 0 }
+  if is_dark(board, earlier, village.id, now) { 0 } else { village.people }
+}
+
+// Whether the `chosen` jobs change the hours in which a village has signal.
+spec fn is_helped(
+  board: Board,
+  earlier: [Job],
+  chosen: [Job],
+  village: VillageId,
+  now: Moment,
+) -> Bool {
+  any hour in 0..horizon {
+    will_have_signal(board, earlier + chosen, village, now, hour)
+      != will_have_signal(board, earlier, village, now, hour)
+  }
+}
+
+spec fn is_dark(board: Board, started: [Job], village: VillageId, now: Moment) -> Bool {
+  every hour in 0..horizon { not will_have_signal(board, started, village, now, hour) }
 }
 
 proof fn credits_next_step(board: Board, now: Moment, under_way: [Job], steps: [Step], next: Step) {
@@ -143,9 +182,19 @@ fn describe(present: Outlook, before: Outlook, work: [OpenJob], is_blocked: Bool
   after = before.with_jobs(chosen)
   person_hours = before.gain_from(chosen)
   var people_restored = 0, people_kept = 0
-  for village in present.board.villages {
-    had = before.coverage.hours(village.id)
-    if after.coverage.hours(village.id) == had { continue }
+  for at, village in before.board.villages {
+    spec done = before.board.villages[..at]
+
+    invariant people_restored
+      == done.sum(it => restored(it, before.board, before.started, chosen, before.now))
+    invariant people_kept
+      == done.sum(it => kept(it, before.board, before.started, chosen, before.now))
+
+    had = before.signal_hours(village)
+    has = after.signal_hours(village)
+    proof hours.same_hours(has, had)
+    proof hours.same_hours(had, no_hours)
+    if has == had { continue }
     if had == no_hours { people_restored += village.people } else { people_kept += village.people }
   }
 
