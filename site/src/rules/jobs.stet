@@ -16,10 +16,37 @@ pub data OpenJob { job: Job, hours: WholeHours, is_blocked: Bool }
 pub fn work_hours(group: [OpenJob]) -> Int { group.sum(open => open.hours) }
 
 pub fn open_jobs(board: Board, now: Moment) -> List<OpenJob> {
+  claim every open: OpenJob {
+    result.has(open) == any site in board.sites { is_open(open, board, site, now) }
+  }
+
   board.sites.flat_map(site => jobs_at(board, site, now))
 }
 
+// Whether a site needs this job, which takes that long, and is blocked just if it can't be reached.
+spec fn is_open(open: OpenJob, board: Board, site: Site, now: Moment) -> Bool {
+  is_unreachable = site.stage == :unreachable
+  open.job.site() == site.id and match open.job {
+    :repair(_) => site.stage != :repaired
+      and open.hours == site.repair_hours
+      and open.is_blocked == is_unreachable
+    :refuel(_) => site.power is :generator(generator)
+      and site.fuel_left(now) is some(minutes)
+      and (minutes * 4 <= generator.tank_hours * 60 * 3 or minutes <= generator.trip_hours * 60)
+      and open.hours == generator.trip_hours
+      and open.is_blocked == is_unreachable
+    :mend(_, source) => (any link in site.links {
+      link.source == source and link.is_cut and open.hours == link.repair_hours
+    })
+      and open.is_blocked
+        == (is_unreachable
+          or any other in board.sites { other.id == source and other.stage == :unreachable })
+  }
+}
+
 fn jobs_at(board: Board, site: Site, now: Moment) -> List<OpenJob> {
+  claim every open: OpenJob { result.has(open) == is_open(open, board, site, now) }
+
   is_blocked = site.stage == :unreachable
   var found = List<OpenJob>()
   if site.stage != :repaired {
@@ -33,7 +60,12 @@ fn jobs_at(board: Board, site: Site, now: Moment) -> List<OpenJob> {
   }
 
   // A crew needs to get to both ends of a link.
-  for link in site.links.filter(link => link.is_cut) {
+  for at, link in site.links {
+    invariant every open: OpenJob {
+      found.has(open) == is_open(open, board, Site { ..site, links: site.links[..at] }, now)
+    }
+
+    if not link.is_cut { continue }
     found.push(OpenJob {
       job: :mend(site.id, link.source),
       hours: link.repair_hours,
