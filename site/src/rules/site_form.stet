@@ -30,6 +30,19 @@ pub fn SiteForm.new(site: Site, now: Moment) -> SiteForm {
 // Fuel burns while a form is open, and another tab may change the site. So only the fields that
 // differ from when the form was `opened` are written over the `current` site.
 pub fn SiteForm.applied_to(self, current: Site, opened: SiteForm, now: Moment) -> Site {
+  // Saving a form whose power wasn't touched always works, and neither adds fuel nor loses any.
+  claim if (@source, @fuel_hours, @tank_hours)
+      == (opened.source, opened.fuel_hours, opened.tank_hours) {
+    succeeds and result.fuel_left(now) == current.fuel_left(now)
+  }
+
+  // Fuel that was typed in counts from now, and is rounded down to the minute.
+  claim if succeeds
+      and @fuel_hours != opened.fuel_hours
+      and result.fuel_left(now) is some(minutes) {
+    @fuel_hours is some(hours) and minutes == hours.units * 60 / 100
+  }
+
   latest = SiteForm(current, now)
   (typed, was) = (@site, opened.site)
   merged = SiteForm {

@@ -57,6 +57,13 @@ pub fn Site.fuel_left(self, now: Moment) -> FuelMinutes? {
   // No clock, however wrong, puts fuel back in the tank.
   claim if @power is :generator(generator) and result is some(left) { left <= generator.fuel }
 
+  // A generator that isn't running burns nothing, and one that is loses a minute each minute.
+  claim if @power is :generator(generator) {
+    spec minutes_run = max(0, now.micros() - generator.read_at.micros()) / 60_000_000
+    result
+      == if @stage == :repaired { max(0, generator.fuel - minutes_run) } else { generator.fuel }
+  }
+
   :generator(generator) = @power else return none
   if @stage != :repaired or now <= generator.read_at { return generator.fuel }
   max(0, generator.fuel - (now - generator.read_at) / 1m)
