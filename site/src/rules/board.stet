@@ -172,6 +172,11 @@ pub fn Board.add_village(edit self, name: Str, people: People) -> ignorable Vill
 
 pub fn Board.update_village(edit self, village: Village) {
   claim if fails { identical(self, old self) }
+  claim if succeeds {
+    @villages == (old @villages).map(other => if other.id == village.id { village } else { other })
+  }
+
+  claim @sites == old @sites
 
   at = @villages.find_where(other => other.id == village.id) else fail Refusal.gone
   others = @villages.filter(other => other.id != village.id)

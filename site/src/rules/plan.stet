@@ -119,6 +119,9 @@ spec fn is_credited_fairly(board: Board, now: Moment, under_way: [Job], steps: [
 spec fn describes_gain(step: Step, board: Board, earlier: [Job], now: Moment) -> Bool {
   chosen = step.work.map(open => open.job)
   step.person_hours == gain(board, earlier, chosen, now)
+    and (every job in chosen {
+      step.useless_alone.has(job) == (gain(board, earlier, [job], now) == 0)
+    })
     and step.people_restored
       == board.villages.sum(village => restored(village, board, earlier, chosen, now))
     and step.people_kept

@@ -75,6 +75,31 @@ test "of two equal sites, the one with less fuel gets the truck first" {
   expect steps_for(board).map(it => (it.people_kept, it.person_hours)) == [(100, 4500), (100, 2800)]
 }
 
+test "of two steps with the same score, the shorter comes first" {
+  board = board_of(
+    [
+      tower("Long", stage: :assessed, serves: [1], repair_hours: 8, is_gateway: true),
+      tower("Short", stage: :assessed, serves: [2], repair_hours: 4, is_gateway: true),
+    ],
+    [1100, 500],
+  )
+  expect steps_for(board).map(it => (it.jobs(), it.score()))
+    == [([repair(2)], 5500), ([repair(1)], 5500)]
+}
+
+test "a tower is dropped from a group once the others in it reach its villages" {
+  board = board_of(
+    [
+      tower("Relay", stage: :assessed, repair_hours: 20, is_gateway: true),
+      tower("Middle", stage: :assessed, fed_by: [1], serves: [1, 2], repair_hours: 1),
+      tower("East", stage: :assessed, fed_by: [1], serves: [1, 3], repair_hours: 1),
+      tower("West", stage: :assessed, fed_by: [1], serves: [2, 4], repair_hours: 1),
+    ],
+    [500, 500, 400, 400],
+  )
+  expect ranked(board) == [[repair(1), repair(3), repair(4)]]
+}
+
 test "a nearly full tank still gets a truck if it won't outlast the trip" {
   far = generator(420, tank_hours: 8, trip_hours: 7)
   expect ranked(board_of([tower("Peak", serves: [1], power: far, is_gateway: true)], [100]))

@@ -43,6 +43,17 @@ pub fn SiteForm.applied_to(self, current: Site, opened: SiteForm, now: Moment) -
     @fuel_hours is some(hours) and minutes == hours.units * 60 / 100
   }
 
+  // Of the fields that decide who has signal, it saves those that were changed, and no others.
+  claim if succeeds {
+    result.id == current.id
+      and result.stage == (if @site.stage == opened.site.stage { current } else { @site }).stage
+      and result.links == (if @site.links == opened.site.links { current } else { @site }).links
+      and result.villages
+        == (if @site.villages == opened.site.villages { current } else { @site }).villages
+      and result.is_gateway
+        == (if @site.is_gateway == opened.site.is_gateway { current } else { @site }).is_gateway
+  }
+
   latest = SiteForm(current, now)
   (typed, was) = (@site, opened.site)
   merged = SiteForm {

@@ -10,6 +10,11 @@ pub type Reason = no_path | short_of_fuel | serves_nobody | covered
 
 // The reasons hold only for a plan that has no more steps to come.
 pub fn unranked_sites(present: Outlook, plan: Plan) -> List<(Site, Reason)> {
+  // No damaged site is dropped without a word.
+  claim result.map(entry => entry.0) == present.board.sites.filter(site => {
+    site.stage != :repaired and not plan.jobs_through(plan.steps.size).has(:repair(site.id))
+  })
+
   board = present.board
   planned = plan.jobs_through(plan.steps.size)
   with_every_job = present.with_jobs(open_jobs(board, present.now).map(open => open.job))
