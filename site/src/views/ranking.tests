@@ -107,6 +107,11 @@ test "a truck that's already late is told to leave now" {
   expect tab.texts(css(".step small"))[0] == "2 h trip, leave now"
 }
 
+test "a truck has no deadline if the generator isn't running yet" {
+  hub = tower("Hub", stage: :assigned, serves: [1], power: generator(60), is_gateway: true)
+  expect open_board(board_of([hub], [100])).texts(css(".step small")) == ["2 h trip"]
+}
+
 test "a step's bar is its share of the best score" {
   // The second step scores 53,327, and the first 219,250.
   style = open_tab("/").attribute(css(".step:nth-of-type(2) footer"), "style") else ""

@@ -35,3 +35,19 @@ test "a repaired site is shown with every link that it waits for, and what's wro
     "Broken link from Hub", "Broken link from Broken, which is down",
   ]
 }
+
+test "a site that lacks both fuel and signal says so everywhere, and is counted once" {
+  tab = open_board(board_of([
+    tower("North", stage: :assessed, is_gateway: true),
+    tower("South", stage: :assessed, is_gateway: true),
+    tower("Hill", fed_by: [1, 2], power: generator(0)),
+  ]))
+  expect tab.texts(css(".needs p")) == [
+    "Fuel for its generator",
+    "Link from North, which is down",
+    "Link from South, which is down",
+  ]
+  expect tab.texts(css(".summary dd:last-child"))[2] == "0 cut off, 1 out of fuel"
+  tab.click("Site cards")
+  expect tab.texts(css(".caution")) == ["Waiting for fuel and the link from North or South"]
+}
