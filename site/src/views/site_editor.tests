@@ -1,5 +1,8 @@
+import json
 import test_tabs { BrowserTab, css, open_tab, role, wait }
 import ../rules/board { Board }
+import ../rules/samples { board_of, tower }
+import ../state { Saved }
 import ./pages { figures, open_board }
 
 with test_tabs
@@ -39,6 +42,18 @@ test "a second link brings a site back, until it's marked as broken" {
   tab.click("Save site")
   expect figures(tab)[0] == "37,400"
   expect tab.texts(css(".step .job strong"))[0] == "Fix link Virac Hub → Panganiban"
+}
+
+test "a new site can be linked to one that a file numbered 0" {
+  saved = json.encode(Saved { board: board_of([tower("Hub", is_gateway: true)]) })
+  tab = open_tab("/")
+  tab.store(:unsent, "board", saved.replace(`"id":1`, `"id":0`))
+  tab.click("Add site")
+  tab.type("Site name", "Hill")
+  tab.type("Stage", "Repaired")
+  pick(tab, "Gets signal from", "hu", "Hub")
+  tab.click("Save site")
+  expect figures(tab)[1] == "2 of 2"
 }
 
 test "a form that's refused or closed by mistake keeps what was typed" {
