@@ -36,7 +36,6 @@ pub fn outages(present: Outlook) -> List<Outage> {
       present.now < outage.at <= before.now and really_happens(board, outage)
     }
 
-    invariant every later in 1..found.size { found[later - 1].at < found[later].at }
     invariant every moment: Moment {
       if present.now <= moment <= before.now { foretells(found, board, present.now, moment) }
     }

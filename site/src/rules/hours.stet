@@ -50,27 +50,11 @@ pub fn Hours.count(self) -> Int {
   claim result == range_list(0, horizon).count(hour => @has(hour))
 
   proof counts_hours(self, horizon)
-  prove @first_day & low_bits(24) == @first_day and @second_day & low_bits(24) == @second_day
   @first_day.count_ones() + @second_day.count_ones()
 }
 
 pub proof fn same_hours(a: Hours, b: Hours) {
   claim (a == b) == every hour in 0..horizon { a.has(hour) == b.has(hour) }
-
-  if every hour in 0..horizon { a.has(hour) == b.has(hour) } {
-    prove every place in 0..24 {
-      a.has(place) == b.has(place) and a.has(place + 24) == b.has(place + 24)
-    }
-
-    same_bits(a.first_day, b.first_day)
-    same_bits(a.second_day, b.second_day)
-  }
-}
-
-proof fn same_bits(a: u32, b: u32) {
-  require a < 1 << 24 and b < 1 << 24
-  require every place in 0..24 { has_bit(a, place) == has_bit(b, place) }
-  claim a == b by bits
 }
 
 // How many bits are set for the hours before `end`.

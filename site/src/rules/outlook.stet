@@ -65,7 +65,6 @@ pub fn Outlook.with_jobs(self, more: [Job]) -> Outlook {
   started = copy @started + more
   var nodes = copy @nodes
   for done, job in more {
-    invariant nodes.size == @nodes.size
     invariant every at, site in @board.sites {
       if more[..done].any(other => other.site() == site.id) {
         describes(nodes[at], @board, site, @now, started)
@@ -184,8 +183,6 @@ fn work_out(
   prove every at in 0..live.size { live[at].has(0) == is_live(board, at, now) }
   prove every at, site in board.sites {
     arrives(nodes[at], live, 0) == gets_signal(board, site, now)
-  } by {
-    feeds_are_links(nodes[at], live, board, site, now, started)
   }
 
   coverage = Coverage(board.sites, live)
@@ -217,26 +214,6 @@ proof fn paths_are_connections(
 
   if length > 0 {
     paths_are_connections(nodes, board, now, started, length - 1)
-  }
-}
-
-proof fn feeds_are_links(
-  node: Node,
-  live: [Hours],
-  board: Board,
-  site: Site,
-  now: Moment,
-  started: [Job],
-) {
-  require describes(node, board, site, now, started) and live.size == board.sites.size
-  require every at in 0..live.size { live[at].has(0) == is_live(board, at, now) }
-  claim arrives(node, live, 0) == gets_signal(board, site, now)
-
-  prove every at, link in site.links {
-    network.delivers(node.feeds[at], live, 0)
-      == (not link.is_cut
-        and board.position(link.source) is some(source)
-        and is_live(board, source, now))
   }
 }
 

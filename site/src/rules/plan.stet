@@ -166,8 +166,6 @@ proof fn credits_next_step(board: Board, now: Moment, under_way: [Job], steps: [
   require is_credited_fairly(board, now, under_way, steps)
   require describes_gain(next, board, planned(under_way, steps), now)
   claim is_credited_fairly(board, now, under_way, steps + [next])
-
-  prove every at in 0..=steps.size { (steps + [next])[..at] == steps[..at] }
 }
 
 // The jobs that are under way, and those of the first `count` steps.

@@ -25,7 +25,6 @@ pub fn without_repeats<T: Copy + Equal, K: Equal>(items: [T], key: fn(T) -> K) -
 
   var kept = List<T>()
   for at, item in items {
-    invariant kept.all_distinct(key) and every other in kept { items.has(other) }
     invariant if items.all_distinct(key) { kept == items[..at] }
 
     if not kept.any(other => key(other) == key(item)) { kept.push(item) }
