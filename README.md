@@ -31,24 +31,49 @@ Where the brief is silent:
 - A step is credited only with what it adds to the steps above it, and to the repairs that have crews.
 - Work at an unreachable site, or on a link with an unreachable end, comes after all other work.
 - A fuel trip is offered once a tank is down to three quarters, or won't outlast the trip. Only one trip to each site is planned.
-- Two villages, or two sites, can't have names that differ only in case, accents or spaces.
+- Two villages, or two sites, can't have names that differ only in case, accents, spaces or invisible characters, and no name is blank.
+- A site can't link to itself, to a missing site or twice to one site. It can't serve a missing village, or list one twice.
+- A file that breaks those last two rules is refused, with the reason. A board that an earlier version let in and saved is mended as it's read. Villages with one name become one, with the largest of their populations. A site with another's name gets "(duplicate)" after it, and faulty links are dropped.
 
 The ranking is advice. It tries single jobs, the cheapest routes to each site and bundles of those, so a better grouping may exist. It doesn't know how many crews there are, or how far apart the sites are. It's worked out again at each change and each minute, which took about a second on a tangled board of 200 sites.
 
 ## What's proved, and what's tested
-These are proved for every board, for calls that return. The code is in site/src/rules.
-- The sites counted as live now are exactly those with a chain of repaired, powered sites and unbroken links to the main network. So a ring can't feed itself, and planned work never counts as done.
-- The number of people with signal is the sum of the villages that a live site serves, each once, and is never more than the whole population. No village or site id is on the board twice.
-- The list of waiting sites has every site that's repaired but dark, and no other. One that's cut off comes with all of its links, none of which is bringing signal.
-- A running generator gives power for exactly the minutes of fuel that it had at its last reading. No clock can make the fuel more than that reading, and moving a card to another stage neither adds fuel nor loses any. What the site form does to fuel is only tested.
-- Outages are listed soonest first. Their times, sites and people are only tested.
+These are proved for every board, for calls that return. The code is in site/src/rules, where liveness.stet has the definitions that the claims use.
 
-These are checked on every call, and not proved: each step adds some service, and a step that's shown as ready has no job that was marked as blocked.
+**The board**
+- However it was made, typed in or read from a file, no id or name is on it twice, and its links and villages keep the rules above. Which spellings count as one name is only tested.
+- A new site or village is accepted exactly when its name is free and isn't blank. Adding, editing, changing a stage, refueling and mending a link change just the site or village that they name. That a removal takes nothing else with it is only tested.
+
+**Fuel**
+- A running generator gives power for exactly the minutes of fuel that it had at its last reading, and one that isn't running burns none. No clock can make the fuel more than that reading. The forecast, the outages and the ranking share one reading, which is never in the future.
+- Moving a card to another stage neither adds fuel nor loses any. Nor does saving a form whose power wasn't touched, and fuel that's typed in is saved to the minute.
+
+**Who has signal**
+- The sites counted as live now are exactly those with a chain of repaired, powered sites and unbroken links to the main network. So a ring can't feed itself, and planned work never counts as done.
+- The same goes for each of the 48 hours, on the board as it would be if the chosen jobs were marked done on time. With no jobs, an hour's forecast is what the board will show when that hour comes.
+- The number of people with signal is the sum of the villages that a live site serves, each once, and is never more than the whole population. Person-hours are each village's people times its hours of signal.
+
+**What goes dark, and what's waiting**
+- Every site that will go dark is listed in an outage, at the exact moment, and no other is. Outages come soonest first. Each says rightly which sites run out of fuel, which are cut off and how many people lose signal.
+- The list of waiting sites has every site that's repaired but dark, once, and no other. Each needs fuel exactly if it has no power, needs signal exactly if none reaches it, and needs at least one of them. One that needs signal comes with all of its links, none of which is bringing any.
+
+**The ranking**
+- A step's person-hours, and the people that it restores or keeps connected, are what it adds to the steps above it and to the repairs that have crews. So the steps add up to just what doing them all would give.
+- No job is ranked twice, or while a crew is on it. Each is one that the rules above offer, with its real hours. No step that's shown as ready comes after one that has to wait.
+- A ranking with no more to come leaves out no offered job that would add service by itself. A damaged site that has no crew and isn't ranked is listed as left out.
+- The search for the best group isn't proved. Its answer goes through a proved filter, which drops any job that's repeated or isn't allowed.
+
+These are checked on every call, and not proved: each step adds some service, a step that's shown as ready has no blocked job, and the device's clock is before the year 17,000.
 
 All the rest is only tested.
-- Every hour of the forecast, with and without jobs, is compared on generated boards with a slow model that really does the jobs.
-- On generated boards, the steps repeat no job, add up to all that the offered jobs could restore, and each score at least as well as any single job that could be started.
-- Page tests read back the figures, cards, map, chart, lists and report against answers worked out by hand. They also cover forms, names, undo, files, two tabs at once and a phone's width. No claim says what a view draws.
+- The order of the steps, and the grouping. On generated boards, the steps add up to all that the offered jobs could restore, and each scores at least as well as any single job that could be started.
+- Which earlier jobs a step counts on, and the reason that's given for a site that's left out.
+- Mending an old board, and the page's refusal of a faulty file.
+- That each button calls the right rule, with the right time. No claim says what a view draws. Page tests read back the figures, cards, map, chart, lists and report against answers worked out by hand. They also cover forms, names, undo, files, a clock that's behind, two tabs at once and a phone's width.
+
+Beside its proof, every hour of the forecast is compared on generated boards with a slow model that really does the jobs.
+
+The saved board is read through drafts.stet, mending.stet and names.stet. After a change to their code, `stet check` spends a few minutes comparing it with saved/, and may ask for a `stet accept`.
 
 ## Stet's parts
 It uses the look, icons, sortable, data_table, zoomable, undo, uploads, dialog, toasts, tabs, menus, tooltips, shortcuts and MultiSelect. It leaves out tree_view, since a site can have several sources, and panes, since the two columns have to stack on a phone and the page scrolls as a whole. Stet has no part for charts, so the chart and the map are plain SVG.

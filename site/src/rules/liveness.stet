@@ -1,5 +1,5 @@
 // What "live" means, now and in the hours ahead. These definitions never run. They're what the
-// claims hold the code to, so they share none of its working.
+// claims hold the forecast to, so don't write them in terms of its code.
 import ./board { Board }
 import ./hours { Hour, horizon }
 import ./jobs { Job }
