@@ -45,12 +45,12 @@ These are proved for every board, for calls that return. The code is in site/src
 - A new site or village is accepted exactly when its name is free and isn't blank. Adding, editing, changing a stage, refueling and mending a link change just the site or village that they name. That a removal takes nothing else with it is only tested.
 
 **Fuel**
-- A running generator gives power for exactly the minutes of fuel that it had at its last reading, and one that isn't running burns none. No clock can make the fuel more than that reading. The forecast, the outages and the ranking share one reading, which is never in the future.
+- A running generator gives power for exactly the minutes of fuel that it had at its last reading, counted from that reading's time, and one that isn't running burns none. No clock can make the fuel more than that reading. The forecast, the outages and the ranking share one reading, which is never in the future.
 - Moving a card to another stage neither adds fuel nor loses any. Nor does saving a form whose power wasn't touched, and fuel that's typed in is saved to the minute.
 
 **Who has signal**
 - The sites counted as live now are exactly those with a chain of repaired, powered sites and unbroken links to the main network. So a ring can't feed itself, and planned work never counts as done.
-- The same goes for each of the 48 hours, on the board as it would be if the chosen jobs were marked done on time. With no jobs, an hour's forecast is what the board will show when that hour comes.
+- The same goes for each of the 48 hours, on the board as it would be if the chosen jobs were marked done on time. With no jobs, an hour's forecast is what the board will show when that hour comes, unless a saved reading is still ahead of the clock.
 - The number of people with signal is the sum of the villages that a live site serves, each once, and is never more than the whole population. Person-hours are each village's people times its hours of signal.
 
 **What goes dark, and what's waiting**
@@ -63,7 +63,7 @@ These are proved for every board, for calls that return. The code is in site/src
 - A ranking with no more to come leaves out no offered job that would add service by itself. A damaged site that has no crew and isn't ranked is listed as left out.
 - The search for the best group isn't proved. Its answer goes through a proved filter, which drops any job that's repeated or isn't allowed.
 
-These are checked on every call, and not proved: each step adds some service, a step that's shown as ready has no blocked job, and the device's clock is before the year 17,000.
+These are checked on every call, and not proved: each step adds some service, a step that's shown as ready has no blocked job, and the device's clock is before about the year 17,800.
 
 All the rest is only tested.
 - The order of the steps, and the grouping. On generated boards, the steps add up to all that the offered jobs could restore, and each scores at least as well as any single job that could be started.
