@@ -102,6 +102,22 @@ test "a long ranking comes in batches, and then says what it left out" {
   ]
 }
 
+test "a relay isn't called needless when the tower behind it is short of fuel" {
+  small_tank = generator(0, tank_hours: 8)
+  tab = open_board(
+    board_of(
+      [
+        tower("Relay", stage: :assessed, repair_hours: 10, is_gateway: true),
+        tower("Hill", fed_by: [1], serves: [1], power: small_tank),
+      ],
+      [9000],
+    )
+  )
+  expect tab.texts(css(".left-out")) == [
+    "Relay: a generator on the path would be dry before the work is done. It needs regular fuel runs.",
+  ]
+}
+
 test "a truck that's already late is told to leave now" {
   tab = open_board(example_board(Clock.now() - 3h))
   expect tab.texts(css(".step small"))[0] == "2 h trip, leave now"
