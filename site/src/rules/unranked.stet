@@ -1,4 +1,5 @@
 // Why a damaged site has no place in the ranking.
+import ./coverage { Coverage }
 import ./hours { between, horizon, no_hours }
 import ./jobs { open_jobs }
 import ./network { Feed, Node }
@@ -18,23 +19,41 @@ pub fn unranked_sites(present: Outlook, plan: Plan) -> List<(Site, Reason)> {
   board = present.board
   planned = plan.jobs_through(plan.steps.size)
   with_every_job = present.with_jobs(open_jobs(board, present.now).map(open => open.job))
+  with_the_plan = present.with_jobs(planned)
   if_flawless = network.live_hours(present.nodes.map(flawless))
 
   var found = List<(Site, Reason)>()
   for at, site in board.sites {
     if site.stage == :repaired or planned.has(:repair(site.id)) { continue }
-    (is_linked, can_be_live) = (if_flawless[at] != no_hours, with_every_job.live[at] != no_hours)
-    found.push((site, reason(is_linked, can_be_live, board.people_under(site))))
+
+    // With every job done, only fuel can keep a linked site dark, or the people beyond it.
+    lacks_fuel = with_every_job.live[at] == no_hours or leads_to_unserved(with_the_plan, at)
+    found.push((site, reason(if_flawless[at] != no_hours, lacks_fuel, board.people_under(site))))
   }
 
   found
 }
 
-table reason(is_linked: Bool, can_be_live: Bool, people: Int) -> Reason {
+table reason(is_linked: Bool, lacks_fuel: Bool, people: Int) -> Reason {
   false | _     | _ => :no_path
-  true  | false | _ => :short_of_fuel
-  true  | true  | 0 => :serves_nobody
-  true  | true  | _ => :covered
+  true  | true  | _ => :short_of_fuel
+  true  | false | 0 => :serves_nobody
+  true  | false | _ => :covered
+}
+
+// Whether a chain of sites that never have signal runs from this one to people who never have it.
+fn leads_to_unserved(outlook: Outlook, from: Size) -> Bool {
+  chains = List.filled_by(outlook.nodes.size, at => {
+    works = if outlook.live[at] == no_hours { between(0, horizon) } else { no_hours }
+    Node { ..flawless(outlook.nodes[at]), works, is_gateway: at == from }
+  })
+
+  beyond = Coverage(outlook.board.sites, network.live_hours(chains))
+  outlook.board.villages.any(village => {
+    village.people > 0
+      and beyond.hours(village.id) != no_hours
+      and outlook.coverage.hours(village.id) == no_hours
+  })
 }
 
 fn flawless(node: Node) -> Node {

@@ -149,7 +149,7 @@ view LeftOut() {
   live unranked = unranked_sites(state.present, state.ranking)
 
   if @unranked.is_empty() { return }
-  <h3>"Would add no signal"</h3>
+  <h3>"Not ranked"</h3>
   for (site, reason) in @unranked key site.id {
     <p class="hint left-out"><strong>"{site.name}: "</strong>{explain(reason)}</p>
   }
@@ -157,7 +157,7 @@ view LeftOut() {
 
 table explain(reason: Reason) -> Str {
   :no_path       => "no chain of links leads to it from the main network."
-  :short_of_fuel => "one tank of fuel on its path wouldn't outlast the work. It needs regular fuel runs."
+  :short_of_fuel => "a generator on the path would be dry before the work is done. It needs regular fuel runs."
   :serves_nobody => "it serves nobody, and no site needs it as a relay."
   :covered       => "its villages are reached without it."
 }

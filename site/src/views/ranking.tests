@@ -98,7 +98,7 @@ test "a long ranking comes in batches, and then says what it left out" {
     "Lost: no chain of links leads to it from the main network.",
     "Spare: its villages are reached without it.",
     "Relay: it serves nobody, and no site needs it as a relay.",
-    "Small tank: one tank of fuel on its path wouldn't outlast the work. It needs regular fuel runs.",
+    "Small tank: a generator on the path would be dry before the work is done. It needs regular fuel runs.",
   ]
 }
 
