@@ -55,6 +55,20 @@ test "steps say what they depend on, and when a truck has to leave" {
   ]
 }
 
+test "a step doesn't keep people connected who have no signal yet" {
+  tab = open_board(
+    board_of(
+      [
+        tower("Slow", stage: :assigned, serves: [1], repair_hours: 20, is_gateway: true),
+        tower("Quick", stage: :assessed, serves: [1], is_gateway: true),
+      ],
+      [9000],
+    )
+  )
+  expect figures(tab)[0] == "0"
+  expect tab.texts(css(".step h3")) == ["Reaches 9,000 people sooner"]
+}
+
 test "a job leaves the ranking once it's done or has a crew" {
   tab = open_tab("/")
   tab.click(in_ranking("Mark link fixed: Gigmoto"))
