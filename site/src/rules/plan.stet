@@ -141,7 +141,22 @@ spec fn restored(
 
 spec fn kept(village: Village, board: Board, earlier: [Job], chosen: [Job], now: Moment) -> Int {
   if not is_helped(board, earlier, chosen, village.id, now) { return 0 }
-  if is_dark(board, earlier, village.id, now) { 0 } else { village.people }
+  if is_reached_first(board, earlier, chosen, village.id, now) { 0 } else { village.people }
+}
+
+// Whether the `chosen` jobs bring a village signal before it would have had any. Such a village
+// isn't being kept connected.
+spec fn is_reached_first(
+  board: Board,
+  earlier: [Job],
+  chosen: [Job],
+  village: VillageId,
+  now: Moment,
+) -> Bool {
+  any hour in 0..horizon {
+    will_have_signal(board, earlier + chosen, village, now, hour)
+      and every sooner in 0..=hour { not will_have_signal(board, earlier, village, now, sooner) }
+  }
 }
 
 // Whether the `chosen` jobs change the hours in which a village has signal.
