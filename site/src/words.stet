@@ -62,10 +62,23 @@ pub fn job(board: Board, work: Job) -> Text {
   }
 }
 
+// As in "Restores 900 people, reaches 50 sooner, keeps 20 connected".
 pub fn benefit(step: Step) -> Text {
-  if step.people_kept == 0 { return "Restores {people(step.people_restored)}" }
-  if step.people_restored == 0 { return "Keeps {people(step.people_kept)} connected" }
-  "Restores {people(step.people_restored)}, keeps {step.people_kept.with_commas()} connected"
+  var text = ""
+  for (verb, count, ending) in [
+    ("Restores", step.people_restored, ""),
+    ("Reaches", step.people_sooner, " sooner"),
+    ("Keeps", step.people_kept, " connected"),
+  ] {
+    if count == 0 { continue }
+    if text.is_empty() {
+      text.add("{verb} {people(count)}{ending}")
+    } else {
+      text.add(", {verb.lower_ascii()} {count.with_commas()}{ending}")
+    }
+  }
+
+  text
 }
 
 pub fn refusal(reason: Refusal, noun: Str) -> Text {
@@ -101,3 +114,18 @@ pub fn listed(items: [Text], last_word: Str = "and") -> Text {
 
 expect [59m, 1h, 125m].map(span) == ["59 min", "1 h", "2 h 5 min"]
 expect listed(["A", "B", "C"]) == "A, B and C" and listed(["A"]) == "A"
+
+test "a step's three kinds of people make one sentence" {
+  step = Step {
+    work: [],
+    person_hours: 1,
+    people_restored: 1,
+    people_sooner: 2000,
+    people_kept: 3,
+    useless_alone: [],
+    relies_on: [],
+    is_blocked: false,
+  }
+
+  expect benefit(step) == "Restores 1 person, reaches 2,000 sooner, keeps 3 connected"
+}

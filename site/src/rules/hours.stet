@@ -46,6 +46,20 @@ pub fn Hours.without(self, other: Hours) -> Hours {
   Hours { first_day: @first_day & ~other.first_day, second_day: @second_day & ~other.second_day }
 }
 
+// Whether one of these hours comes before all of the other's.
+pub fn Hours.starts_before(self, other: Hours) -> Bool {
+  claim result == any hour in 0..horizon {
+    @has(hour) and every sooner in 0..=hour { not other.has(sooner) }
+  }
+
+  for hour in 0..horizon {
+    if other.has(hour) { return false }
+    if @has(hour) { return true }
+  }
+
+  false
+}
+
 pub fn Hours.count(self) -> Int {
   claim result == range_list(0, horizon).count(hour => @has(hour))
 

@@ -12,7 +12,8 @@ pub data Step {
   work: List<OpenJob>,
   person_hours: Int,
   people_restored: Int,      // These would have had no signal at all.
-  people_kept: Int,          // These would have had it for fewer hours.
+  people_sooner: Int,        // These would have waited longer for it.
+  people_kept: Int,          // These would have had it just as soon, but for fewer hours.
   useless_alone: List<Job>,  // Those of its jobs that would add nothing without the others.
   relies_on: List<Job>,      // The earlier jobs without which it would add less.
   is_blocked: Bool,          // Whether it has to wait for a site that's unreachable.
@@ -124,6 +125,8 @@ spec fn describes_gain(step: Step, board: Board, earlier: [Job], now: Moment) ->
     })
     and step.people_restored
       == board.villages.sum(village => restored(village, board, earlier, chosen, now))
+    and step.people_sooner
+      == board.villages.sum(village => hastened(village, board, earlier, chosen, now))
     and step.people_kept
       == board.villages.sum(village => kept(village, board, earlier, chosen, now))
 }
@@ -137,6 +140,17 @@ spec fn restored(
 ) -> Int {
   if not is_helped(board, earlier, chosen, village.id, now) { return 0 }
   if is_dark(board, earlier, village.id, now) { village.people } else { 0 }
+}
+
+spec fn hastened(
+  village: Village,
+  board: Board,
+  earlier: [Job],
+  chosen: [Job],
+  now: Moment,
+) -> Int {
+  if not is_reached_first(board, earlier, chosen, village.id, now) { return 0 }
+  if is_dark(board, earlier, village.id, now) { 0 } else { village.people }
 }
 
 spec fn kept(village: Village, board: Board, earlier: [Job], chosen: [Job], now: Moment) -> Int {
@@ -197,12 +211,14 @@ fn describe(present: Outlook, before: Outlook, work: [OpenJob], is_blocked: Bool
   chosen = work.map(open => open.job)
   after = before.with_jobs(chosen)
   person_hours = before.gain_from(chosen)
-  var people_restored = 0, people_kept = 0
+  var people_restored = 0, people_sooner = 0, people_kept = 0
   for at, village in before.board.villages {
     spec done = before.board.villages[..at]
 
     invariant people_restored
       == done.sum(it => restored(it, before.board, before.started, chosen, before.now))
+    invariant people_sooner
+      == done.sum(it => hastened(it, before.board, before.started, chosen, before.now))
     invariant people_kept
       == done.sum(it => kept(it, before.board, before.started, chosen, before.now))
 
@@ -210,8 +226,16 @@ fn describe(present: Outlook, before: Outlook, work: [OpenJob], is_blocked: Bool
     has = after.signal_hours(village)
     proof hours.same_hours(has, had)
     proof hours.same_hours(had, no_hours)
+    is_first = has.starts_before(had)
+    prove is_first == is_reached_first(before.board, before.started, chosen, village.id, before.now)
     if has == had { continue }
-    if had == no_hours { people_restored += village.people } else { people_kept += village.people }
+    if had == no_hours {
+      people_restored += village.people
+    } else if is_first {
+      people_sooner += village.people
+    } else {
+      people_kept += village.people
+    }
   }
 
   relies_on = before.started.filter(earlier => {
@@ -219,5 +243,14 @@ fn describe(present: Outlook, before: Outlook, work: [OpenJob], is_blocked: Bool
   })
 
   useless_alone = chosen.filter(job => before.gain_from([job]) == 0)
-  Step { work, person_hours, people_restored, people_kept, useless_alone, relies_on, is_blocked }
+  Step {
+    work,
+    person_hours,
+    people_restored,
+    people_sooner,
+    people_kept,
+    useless_alone,
+    relies_on,
+    is_blocked,
+  }
 }

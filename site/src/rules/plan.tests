@@ -75,6 +75,19 @@ test "of two equal sites, the one with less fuel gets the truck first" {
   expect steps_for(board).map(it => (it.people_kept, it.person_hours)) == [(100, 4500), (100, 2800)]
 }
 
+test "one step can restore some people, reach others sooner and keep others connected" {
+  board = board_of(
+    [
+      tower("Slow", stage: :assigned, serves: [2], repair_hours: 20, is_gateway: true),
+      tower("Fading", serves: [3], power: generator(600, tank_hours: 10), is_gateway: true),
+      tower("Quick", stage: :assessed, serves: [1, 2, 3], is_gateway: true),
+    ],
+    [1, 20, 300],
+  )
+  expect steps_for(board).map(it => (it.people_restored, it.people_sooner, it.people_kept))
+    == [(1, 20, 300)]
+}
+
 test "of two steps with the same score, the shorter comes first" {
   board = board_of(
     [
