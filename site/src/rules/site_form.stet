@@ -36,6 +36,12 @@ pub fn SiteForm.applied_to(self, current: Site, opened: SiteForm, now: Moment) -
     succeeds and result.fuel_left(now) == current.fuel_left(now)
   }
 
+  // The clock may be wrong, so unless the stage changes, that holds at every other moment too.
+  claim if (@source, @fuel_hours, @tank_hours, @site.stage)
+      == (opened.source, opened.fuel_hours, opened.tank_hours, opened.site.stage) {
+    succeeds and every moment: Moment { result.fuel_left(moment) == current.fuel_left(moment) }
+  }
+
   // Fuel that was typed in counts from now, and is rounded down to the minute.
   claim if succeeds
       and @fuel_hours != opened.fuel_hours
