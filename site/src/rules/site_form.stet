@@ -80,6 +80,19 @@ pub fn SiteForm.applied_to(self, current: Site, opened: SiteForm, now: Moment) -
     trip_hours: newest(@trip_hours, opened.trip_hours, latest.trip_hours),
   }
 
+  // The gauge is read again only if the fuel was typed, the generator may start or stop, or the old
+  // reading wouldn't fit in the tank.
+  if current.power is :generator(generator)
+      and (merged.source, merged.site.stage, @fuel_hours)
+        == (PowerSource.generator, current.stage, opened.fuel_hours)
+      and generator.fuel <= merged.tank_hours * 60 {
+    (tank_hours, trip_hours) = (merged.tank_hours, merged.trip_hours)
+    return Site {
+      ..merged.site,
+      power: :generator(Generator { ..generator, tank_hours, trip_hours }),
+    }
+  }
+
   Site { ..merged.site, power: merged.power(now) }
 }
 

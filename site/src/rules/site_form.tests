@@ -20,3 +20,12 @@ test "fuel has to fit in the tank" {
   typed = SiteForm { ..opened, fuel_hours: FuelHours.read(each("", "-1", "10.01")) }
   expect typed.applied_to(site, opened, noon) fails BadFuel { tank_hours: 10 }
 }
+
+test "a new tank size or trip is saved with the fuel that's left" {
+  site = tower("Hill", power: generator(600, tank_hours: 10))
+  opened = SiteForm(site, noon + 4h)
+  (tank_hours, minutes, read_at) = each((12, 600, noon), (8, 360, noon + 4h))
+  typed = SiteForm { ..opened, tank_hours, trip_hours: 5 }
+  expect typed.applied_to(site, opened, noon + 4h).power
+    == generator(minutes, tank_hours: tank_hours, trip_hours: 5, read_at: read_at)
+}
