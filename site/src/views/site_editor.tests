@@ -86,3 +86,19 @@ test "a site that's removed in one tab isn't brought back by a form in another" 
   expect first.is_visible("This site has been removed in another tab.")
   expect figures(second) == ["29,900", "3 of 15", "5", "in 17 h"]
 }
+
+test "a link that's marked broken in one tab stays so when a form in another adds a link" {
+  set_time_limit(120s)
+  (first, second) = (open_tab("/"), open_tab("/"))
+  first.click("Edit Baras: Dark within 4 h")
+  pick(first, "Gets signal from", "iga", "Igang")
+  second.click("Edit Baras: Dark within 4 h")
+  second.click("The link from Bato Ridge is broken")
+  second.click("Save site")
+  wait(1s)
+  first.click("Save site")
+
+  // Igang has no fuel, so Baras's 6,000 people are still cut off.
+  expect figures(first)[0] == "31,400"
+  expect first.is_visible("Link from Igang, which is out of fuel")
+}

@@ -1,4 +1,4 @@
-import test_tabs { BrowserTab, css, open_tab, role }
+import test_tabs { BrowserTab, css, open_tab, role, wait }
 import ./pages { figures }
 
 with test_tabs
@@ -43,4 +43,17 @@ test "a village needs a new name and a real population" {
   tab.type("People who live there", "700")
   tab.click("Save village")
   expect tab.texts(css("tbody tr"))[0] == "Agban 700 No signal No site"
+}
+
+test "renaming a village keeps the population that another tab has just corrected" {
+  set_time_limit(120s)
+  (first, second) = (open_villages(), open_villages())
+  first.click("Edit Cabugao")
+  second.click("Edit Cabugao")
+  second.type("People who live there", "4500")
+  second.click("Save village")
+  wait(1s)
+  first.type("Village name", "Cabugao Norte")
+  first.click("Save village")
+  expect figures(first)[0] == "38,400" and first.is_visible("Cabugao Norte")
 }
