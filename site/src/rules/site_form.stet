@@ -1,5 +1,5 @@
 // A site as it's being typed in, and how that's turned back into a site.
-import ./sites { Generator, Power, Site, WholeHours }
+import ./sites { Generator, Power, Site, SiteId, VillageId, WholeHours }
 
 pub type FuelHours = Decimal(2)
 pub type PowerSource = grid | generator
@@ -53,11 +53,33 @@ pub fn SiteForm.applied_to(self, current: Site, opened: SiteForm, now: Moment) -
   claim if succeeds {
     result.id == current.id
       and result.stage == (if @site.stage == opened.site.stage { current } else { @site }).stage
-      and result.links == (if @site.links == opened.site.links { current } else { @site }).links
-      and result.villages
-        == (if @site.villages == opened.site.villages { current } else { @site }).villages
       and result.is_gateway
         == (if @site.is_gateway == opened.site.is_gateway { current } else { @site }).is_gateway
+  }
+
+  // That goes for each village and each link by itself, and for whether the link is broken.
+  claim if succeeds {
+    every id: VillageId {
+      is_merged(result, @site, opened.site, current, site => site.villages.has(id))
+    }
+  }
+
+  claim if succeeds {
+    every id: SiteId {
+      is_merged(
+        result,
+        @site,
+        opened.site,
+        current,
+        site => site.links.any(link => link.source == id),
+      )
+    }
+  }
+
+  claim if succeeds {
+    every link in result.links {
+      is_merged(result, @site, opened.site, current, site => is_cut_from(site, link.source))
+    }
   }
 
   latest = SiteForm(current, now)
@@ -94,6 +116,21 @@ pub fn SiteForm.applied_to(self, current: Site, opened: SiteForm, now: Moment) -
   }
 
   Site { ..merged.site, power: merged.power(now) }
+}
+
+// Whether a fact about the saved site is as it was typed, or else as it stood if it wasn't touched.
+spec fn is_merged(
+  saved: Site,
+  typed: Site,
+  was: Site,
+  current: Site,
+  fact: fn(Site) -> Bool,
+) -> Bool {
+  fact(saved) == if fact(typed) == fact(was) { fact(current) } else { fact(typed) }
+}
+
+spec fn is_cut_from(site: Site, source: SiteId) -> Bool {
+  site.links.first_where(link => link.source == source) is some(link) and link.is_cut
 }
 
 fn newest<T: Equal + Copy>(typed: T, was: T, current: T) -> T {
