@@ -1,4 +1,5 @@
 // A site as it's being typed in, and how that's turned back into a site.
+import ./merging { newest, newest_items, newest_links }
 import ./sites { Generator, Power, Site, SiteId, VillageId, WholeHours }
 
 pub type FuelHours = Decimal(2)
@@ -91,8 +92,8 @@ pub fn SiteForm.applied_to(self, current: Site, opened: SiteForm, now: Moment) -
       stage: newest(typed.stage, was.stage, current.stage),
       repair_hours: newest(typed.repair_hours, was.repair_hours, current.repair_hours),
       is_gateway: newest(typed.is_gateway, was.is_gateway, current.is_gateway),
-      links: newest(typed.links, was.links, current.links),
-      villages: newest(typed.villages, was.villages, current.villages),
+      links: newest_links(typed.links, was.links, current.links),
+      villages: newest_items(typed.villages, was.villages, current.villages),
       crew: newest(typed.crew, was.crew, current.crew).trim(),
       notes: newest(typed.notes, was.notes, current.notes).trim(),
     },
@@ -131,10 +132,6 @@ spec fn is_merged(
 
 spec fn is_cut_from(site: Site, source: SiteId) -> Bool {
   site.links.first_where(link => link.source == source) is some(link) and link.is_cut
-}
-
-fn newest<T: Equal + Copy>(typed: T, was: T, current: T) -> T {
-  if typed == was { current } else { typed }
 }
 
 fn SiteForm.power(self, now: Moment) -> Power {

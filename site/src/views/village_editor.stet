@@ -1,6 +1,8 @@
 // The form that adds a village, or changes one.
 import widgets/dialog
 import widgets/toasts
+import ../rules/board { Refusal }
+import ../rules/merging { newest_village }
 import ../rules/sites { People, Village, VillageId }
 import ../state
 import ../words
@@ -13,12 +15,12 @@ pub view VillageEditor(village: Village?, on.close, on.add: VillageId) {
   fn save() {
     typed_name = @name.trim()
     count = @people else return
-    if village?.id is some(id) {
-      state.change((board, _) => board.update_village(Village {
-        id,
-        name: typed_name,
-        people: count,
-      }))
+    if village is some(was) {
+      typed = Village { ..was, name: typed_name, people: count }
+      state.change((board, _) => {
+        current = board.village(was.id) else fail Refusal.gone
+        board.update_village(newest_village(typed, was, current))
+      })
     } else {
       on.add(state.change((board, _) => board.add_village(typed_name, count)))
     }
