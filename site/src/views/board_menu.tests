@@ -1,6 +1,6 @@
 import test_tabs { BrowserTab, css, open_tab, wait }
 import ../rules/samples { board_of, tower }
-import ./pages { board_from_the_future, figures }
+import ./pages { board_from_the_future, figures, open_board, pick }
 
 with test_tabs
 
@@ -95,6 +95,34 @@ test "a board with work in it is replaced only after asking, and Undo brings it 
   expect figures(tab)[0] == "0"
   tab.click("Undo")
   expect figures(tab)[0] == "46,400"
+}
+
+test "a form that's open in another tab can't change a site on the board that replaced its own" {
+  set_time_limit(120s)
+  first = open_board(board_of([tower("Hub", is_gateway: true)]))
+  second = open_tab("/")
+  first.click("Edit Hub: Live")
+  first.type("Stage", "Unreachable")
+  other = board_of([tower("Legazpi", serves: [1], is_gateway: true)], [500])
+  open_file(second, json.encode(Saved { board: other }))
+  wait(1s)
+  first.click("Save site")
+  expect figures(second)[0] == "500"
+  expect first.is_visible("This site has been removed in another tab.")
+}
+
+test "whatever numbers a file gives its sites, another can be added and linked to them" {
+  set_time_limit(120s)
+  (was, now) = each((`"next_id":2`, `"next_id":9223372036854775807`), (`"id":1`, `"id":-1`))
+  tab = open_tab("/")
+  sound = json.encode(Saved { board: board_of([tower("Hub", is_gateway: true)]) })
+  open_file(tab, sound.replace(was, now))
+  tab.click("Add site")
+  tab.type("Site name", "Hill")
+  tab.type("Stage", "Repaired")
+  pick(tab, "Gets signal from", "hu", "Hub")
+  tab.click("Save site")
+  expect figures(tab)[1] == "2 of 2"
 }
 
 test "a damaged save is reported" {

@@ -1,6 +1,6 @@
 // What the page tests share.
 import json
-import test_tabs { BrowserTab, css, open_tab }
+import test_tabs { BrowserTab, css, open_tab, role }
 import ../rules/board { Board }
 import ../rules/samples { board_of, generator, tower }
 import ../state { Saved }
@@ -9,6 +9,12 @@ pub fn open_board(board: Board) -> BrowserTab {
   tab = open_tab("/")
   tab.store(:unsent, "board", json.encode(Saved { board }))
   tab
+}
+
+pub fn pick(tab: BrowserTab, field: Str, typed: Str, option: Str) {
+  tab.type(field, typed)
+  tab.click(role(:option, option))
+  tab.click("Site name")
 }
 
 // People with signal, sites live, repaired but dark, and the next to go dark.

@@ -1,17 +1,11 @@
 import json
-import test_tabs { BrowserTab, css, open_tab, role, wait }
+import test_tabs { css, open_tab, role, wait }
 import ../rules/board { Board }
 import ../rules/samples { board_of, tower }
 import ../state { Saved }
-import ./pages { figures, open_board }
+import ./pages { figures, open_board, pick }
 
 with test_tabs
-
-fn pick(tab: BrowserTab, field: Str, typed: Str, option: Str) {
-  tab.type(field, typed)
-  tab.click(role(:option, option))
-  tab.click("Site name")
-}
 
 test "a first site, with its fuel and a new village, goes live" {
   tab = open_board(Board())
