@@ -1,0 +1,41 @@
+import test_tabs { BrowserTab, open_tab }
+import ./rules/samples { board_of, tower }
+import ./views/pages { open_board }
+
+with test_tabs
+
+fn stored(tab: BrowserTab) -> Saved { json.decode<Saved>(tab.stored(:unsent, "board") else "") }
+
+type Move = add_site | undo | redo | start_empty | load_example
+type Moves = List<Move> where it.size <= 6
+
+// A form in another tab knows its site or its village only by the id.
+test "an id never comes to stand for another site or village" (moves: Moves) {
+  set_time_limit(120s)
+  tab = open_board(board_of([tower("Hub")], [5]))
+  var sites = Map.of(stored(tab).board.sites, site => (site.id, site.name))
+  var villages = Map.of(stored(tab).board.villages, village => (village.id, village.name))
+  for at, move in moves {
+    match move {
+      :add_site => {
+        tab.click("Add site")
+        tab.type("Site name", "Site {at}")
+        tab.click("Save site")
+      }
+      :undo => tab.press("ctrl+z")
+      :redo => tab.press("ctrl+shift+z")
+      :start_empty | :load_example => {
+        tab.click("More")
+        tab.click(if move == :start_empty { "Start an empty board" } else { "Load the example" })
+        if tab.is_visible("Replace") { tab.click("Replace") }
+      }
+    }
+
+    found = stored(tab).board
+    for site in found.sites { expect sites.get_or_insert(site.id, site.name) == site.name }
+
+    for village in found.villages {
+      expect villages.get_or_insert(village.id, village.name) == village.name
+    }
+  }
+}
