@@ -25,7 +25,7 @@ live store = storage.slot("board", @first_visit, area: :unsent, on.outside_chang
 
 pub live saved = @store.value
 pub live is_unreadable = @store.is_unreadable
-pub live has_own_work = @saved != @first_visit and @board != Board()
+pub live has_own_work = @saved != @first_visit and not @board.is_empty()
 
 pub live board = @saved.board
 pub live present = Outlook(@board, @now)
@@ -53,7 +53,7 @@ pub fn replace_all(next: Saved) {
   @history.record(@saved)
 
   // A file may come from a device whose clock is ahead, and its fuel has to start counting down.
-  @store.set(Saved { ..next, board: next.board.as_of(@now) })
+  @store.set(Saved { ..next, board: next.board.as_of(@now).replacing(@board) })
 }
 
 // This isn't done unasked, since the clock may be the one that's wrong. Putting that right
@@ -68,12 +68,16 @@ fn hear_other_tab() {
 
 pub fn undo_change() {
   var version = copy @saved
-  if @history.undo(edit version) { @store.set(version) }
+  if @history.undo(edit version) { restore(version) }
 }
 
 pub fn redo_change() {
   var version = copy @saved
-  if @history.redo(edit version) { @store.set(version) }
+  if @history.redo(edit version) { restore(version) }
+}
+
+fn restore(version: Saved) {
+  @store.set(Saved { ..version, board: version.board.restored_over(@board) })
 }
 
 pub fn rank_more() { @max_steps += steps_at_a_time }

@@ -1,4 +1,5 @@
-import test_tabs { BrowserTab, open_tab }
+import random
+import test_tabs { BrowserTab }
 import ./rules/samples { board_of, tower }
 import ./views/pages { open_board }
 
@@ -7,15 +8,16 @@ with test_tabs
 fn stored(tab: BrowserTab) -> Saved { json.decode<Saved>(tab.stored(:unsent, "board") else "") }
 
 type Move = add_site | undo | redo | start_empty | load_example
-type Moves = List<Move> where it.size <= 6
 
 // A form in another tab knows its site or its village only by the id.
-test "an id never comes to stand for another site or village" (moves: Moves) {
+test "an id never comes to stand for another site or village" {
   set_time_limit(120s)
   tab = open_board(board_of([tower("Hub")], [5]))
   var sites = Map.of(stored(tab).board.sites, site => (site.id, site.name))
   var villages = Map.of(stored(tab).board.villages, village => (village.id, village.name))
-  for at, move in moves {
+  var dice = random.new(1)
+  for at in 0..60 {
+    move = Move.all[dice.below(Move.all.size)]
     match move {
       :add_site => {
         tab.click("Add site")

@@ -6,6 +6,7 @@ import ./drafts {
 }
 import ./mending { mended }
 import ./names { name_key }
+import ./renumbering { renumbered }
 import ./sites { People, Site, SiteId, Stage, Village, VillageId }
 
 pub type Refusal = no_name | name_taken | gone
@@ -49,6 +50,8 @@ fn Board.checked(take draft: Draft) -> Board? {
 
 pub fn Board.new() -> Board { Board { next_id: 1 } }
 
+pub fn Board.is_empty(self) -> Bool { @sites.is_empty() and @villages.is_empty() }
+
 pub fn Board.position(self, id: SiteId) -> Size? {
   claim every at in 0..@sites.size { (result == at) == (@sites[at].id == id) }
 
@@ -80,6 +83,20 @@ pub fn Board.as_of(self, now: Moment) -> Board {
   claim if not @is_read_after(now) { identical(result, self) }
 
   Board { ..copy self, sites: @sites.map(site => site.as_of(now)) }
+}
+
+// A form in another tab knows its site or village only by the id. So a board that takes the place
+// of another gets ids which that one never gave out.
+pub fn Board.replacing(self, other: Board) -> Board {
+  Board.checked(renumbered(@stand_in(), other.next_id)) else panic("new ids break no rule")
+}
+
+// For the same reason, undoing a change doesn't free the ids that it used.
+pub fn Board.restored_over(self, other: Board) -> Board {
+  claim identical(result.sites, @sites) and identical(result.villages, @villages)
+  claim result.next_id >= other.next_id
+
+  Board { ..copy self, next_id: max(@next_id, other.next_id) }
 }
 
 // The site gets a new id, in place of the one that it came with.

@@ -1,4 +1,5 @@
-import ./samples { board_of, generator, tower }
+import ./sites { Link }
+import ./samples { board_of, generator, random_board, tower }
 
 test "a village can't be entered twice, however it's spelled" {
   var board = Board()
@@ -46,4 +47,25 @@ test "a saved board reads back, unless it lists a village twice" {
   expect json.try_decode<Board>(saved) == board
   expect json.try_decode<Board>(saved.replace(`"id":3`, `"id":2`)) is none
   expect json.try_decode<Board>(`{}`) is none
+}
+
+// A site without its id, and with names in place of the ids that it lists.
+fn spelled_out(board: Board, site: Site) -> (Site, List<(Text?, Link)>, List<Text?>) {
+  (
+    Site { ..site, id: SiteId(0), links: [], villages: [] },
+    site.links.map(link => (board.site(link.source)?.name, Link { ..link, source: SiteId(0) })),
+    site.villages.map(id => board.village(id)?.name),
+  )
+}
+
+test "a board that replaces another differs only in its ids, which keep their order" (seed: u64) {
+  var board = random_board(seed)
+  board.remove_site(SiteId(2))
+  board.reorder_site(SiteId(3), none)
+  next = board.replacing(board_of([tower("A"), tower("B")]))
+  expect next.sites.map(site => spelled_out(next, site))
+    == board.sites.map(site => spelled_out(board, site))
+  expect next.villages.map(it => (it.name, it.people))
+    == board.villages.map(it => (it.name, it.people))
+  expect next.sites.map(site => Int(site.id)) == [3, 5, 6, 7, 8, 4]
 }

@@ -25,7 +25,7 @@ pub fn edit_site(id: SiteId) {
 // A board's first site is most likely its way in to the main network.
 pub fn add_site() {
   site = Site {
-    id: SiteId(-1),  // It gets a real one when it's saved. A file may count from 0.
+    id: SiteId(-1),  // It gets a real one when it's saved. An old board may count from 0.
     name: "",
     stage: :assessed,
     is_gateway: state.board.sites.is_empty(),
