@@ -1,7 +1,7 @@
 import random
-import test_tabs { BrowserTab }
+import test_tabs { BrowserTab, open_tab, wait }
 import ./rules/samples { board_of, tower }
-import ./views/pages { open_board }
+import ./views/pages { figures, open_board }
 
 with test_tabs
 
@@ -40,4 +40,37 @@ test "an id never comes to stand for another site or village" {
       expect villages.get_or_insert(village.id, village.name) == village.name
     }
   }
+}
+
+const other_work = Saved { board: board_of([tower("Hub", serves: [1], is_gateway: true)], [500]) }
+
+// A tab that the browser has frozen isn't told what the others save.
+fn save_unheard(tab: BrowserTab) {
+  tab.store(:unsent, "board", json.encode(other_work), is_heard: false)
+}
+
+test "a tab that was frozen can't undo or redo over what another has saved" {
+  tab = open_tab("/")
+  tab.click("Mark repaired: Codon")
+  tab.click("Mark refueled: Igang")
+  tab.click("Undo")
+  save_unheard(tab)
+  tab.click(each("Undo", "Redo"))
+  expect stored(tab) == other_work and figures(tab)[0] == "500"
+}
+
+test "a tab that was frozen on the example asks before it replaces what another has saved" {
+  tab = open_tab("/")
+  save_unheard(tab)
+  tab.click("Start your own board")
+  tab.click("Replace")
+  tab.click("Undo")
+  expect figures(tab)[0] == "500"
+}
+
+test "a tab that was frozen catches up within a minute" {
+  tab = open_tab("/")
+  save_unheard(tab)
+  wait(1m)
+  expect figures(tab)[0] == "500"
 }
