@@ -49,6 +49,7 @@ pub fn change<R: Owned, E>(make: pure fn(edit Board, Moment) -> R fails E) -> R 
 }
 
 pub fn replace_all(next: Saved) {
+  catch_up()
   @now = this_minute()
   @history.record(@saved)
 
@@ -66,12 +67,18 @@ fn hear_other_tab() {
   @history.clear()
 }
 
+// A tab that the browser has frozen isn't told what the others save. So this comes before anything
+// that writes over the whole board.
+pub fn catch_up() { @store.read_again() }
+
 pub fn undo_change() {
+  catch_up()
   var version = copy @saved
   if @history.undo(edit version) { restore(version) }
 }
 
 pub fn redo_change() {
+  catch_up()
   var version = copy @saved
   if @history.redo(edit version) { restore(version) }
 }
@@ -85,6 +92,7 @@ pub fn rank_more() { @max_steps += steps_at_a_time }
 task keep_time {
   loop {
     await sleep(this_minute() + 1m - Clock.now())
+    catch_up()
     @now = this_minute()
   }
 }

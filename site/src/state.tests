@@ -74,3 +74,15 @@ test "a tab that was frozen catches up within a minute" {
   wait(1m)
   expect figures(tab)[0] == "500"
 }
+
+test "a change that the browser had no room for stays on the page, and can be undone" {
+  tab = open_tab("/")
+  tab.click("Mark repaired: Codon")
+  tab.set_storage_full(true)
+  tab.click("Mark refueled: Igang")
+  tab.click("Mark link fixed: Gigmoto")
+  wait(2m)
+  expect figures(tab)[0] == "51,500"
+  tab.click("Undo")
+  expect figures(tab)[0] == "48,300"
+}
