@@ -63,6 +63,9 @@ pub fn count_fuel_from_now() { change((board, moment) => board = board.as_of(mom
 
 // The other tab may have read a gauge in a minute that this one hasn't noticed yet.
 fn hear_other_tab() {
+  // A test's tabs all notice each minute at once, so no test can show this.
+  claim Clock.now called
+
   @now = this_minute()
   @history.clear()
 }
