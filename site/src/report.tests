@@ -1,10 +1,17 @@
-import test_tabs { open_tab }
+import test_tabs { BrowserTab, open_tab }
+import ./rules/samples { board_of, tower }
+import ./views/pages { open_board }
 
-test "the report says what the page does" with test_tabs {
-  tab = open_tab("/")
+with test_tabs
+
+fn copied_lines(tab: BrowserTab) -> List<Text> {
   tab.click("More")
   tab.click("Copy a situation report")
-  report = tab.copied() else ""
+  (tab.copied() else "").lines().map(line => Text(line))
+}
+
+test "the report says what the page does" {
+  lines = copied_lines(open_tab("/"))
   for line in [
     "37,400 of 71,300 people have signal.",
     "5 of 16 sites are live.",
@@ -14,6 +21,21 @@ test "the report says what the page does" with test_tabs {
     "7. Repair Bagamanoc + Refuel Bagamanoc (once reachable). Restores 3,000 people.",
     "Caramoran: Waiting for the link from Codon.",
   ] {
-    expect report.lines().has(line)
+    expect lines.has(line)
   }
+}
+
+test "a report ends with the last step, or else says that there are more" {
+  count = each(9..=12)
+  sites = List.filled_by(
+    count,
+    at => tower("Site {at + 1}", stage: :assessed, serves: [at + 1], is_gateway: true),
+  )
+  lines = copied_lines(open_board(board_of(sites, List.filled_by(count, at => 100 - at))))
+  expect lines.last()
+    == if count <= 10 {
+      "{count}. Repair Site {count}. Restores {101 - count} people."
+    } else {
+      "More steps follow on the board."
+    }
 }
