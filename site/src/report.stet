@@ -19,6 +19,7 @@ fn report() -> Text {
   board = state.board
   var steps = List<Text>()
   for at, step in state.ranking.steps { steps.push("{at + 1}. {describe(step)}") }
+  if state.ranking.has_more { steps.push("More steps follow on the board.") }
 
   [
     section("TOWER RESTORATION, {locale.date_time(state.now)}", [
