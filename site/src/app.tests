@@ -1,5 +1,6 @@
 import test_tabs { css, open_tab }
-import ./views/pages { figures }
+import ./rules/samples { board_of, generator, tower }
+import ./views/pages { figures, open_board }
 
 with test_tabs
 
@@ -25,6 +26,27 @@ test "every view fits a phone" {
     tab.click(shown.label)
     expect not tab.overflows_horizontally(css("html"))
   }
+}
+
+test "every view fits a phone when sites are named by long codes" {
+  set_time_limit(120s)
+  code = "CTD_VIRAC_SANISIDRO_RELAY_LTE_0042"
+  power = generator(60, read_at: Clock.now().round_down(1m))
+  tab = open_board(
+    board_of(
+      [
+        tower("{code}A", serves: [1], power: power, is_gateway: true),
+        tower("{code}B", stage: :assigned, fed_by: [1]),
+        tower("{code}C", stage: :assessed, fed_by: [2], serves: [2]),
+        tower("{code}D", fed_by: [3]),
+        tower("{code}E", stage: :assessed),
+      ],
+      [500, 600],
+    )
+  )
+  tab.resize(360, 740)
+  tab.click(each(Tab.all).label)
+  expect not tab.overflows_horizontally(css("html"))
 }
 
 test "clicking and typing at random breaks nothing" {
