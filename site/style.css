@@ -18,7 +18,7 @@
 [data-condition="no_fuel"] { --tone: var(--no-fuel) }
 [data-condition="damaged"] { --tone: var(--damaged) }
 
-html, body { background: var(--desk); font-variant-numeric: tabular-nums }
+html, body { background: var(--desk); font-variant-numeric: tabular-nums; overflow-wrap: break-word }
 
 .top-bar {
   display: flex;
