@@ -1,8 +1,8 @@
 // The sites and villages on the board, and the only ways to change them.
 import json { Json }
 import ./drafts {
-  Draft, has_sound_ids, has_sound_links, has_sound_site_names, has_sound_village_names,
-  has_sound_villages, without_loose_ends,
+  Draft, has_site, has_village, has_sound_ids, has_sound_links, has_sound_site_names,
+  has_sound_village_names, has_sound_villages, without_loose_ends,
 }
 import ./mending { mended }
 import ./names { name_key }
@@ -118,6 +118,8 @@ pub fn Board.add_site(edit self, site: Site) -> ignorable SiteId {
 }
 
 pub fn Board.update_site(edit self, site: Site) {
+  spec others = (old @sites).filter(other => other.id != site.id).map(other => other.name)
+  claim succeeds == (has_site(old @sites, site.id) and is_free(site.name, others))
   claim if fails { identical(self, old self) }
   claim if succeeds {
     @sites == with_change(old @sites, site.id, _ => without_loose_ends(site, old @sites, @villages))
@@ -167,8 +169,26 @@ pub fn Board.reorder_site(edit self, id: SiteId, before: SiteId?) {
 }
 
 pub fn Board.remove_site(edit self, id: SiteId) {
+  // Every other site stays, and loses only its link from this one.
+  claim not has_site(@sites, id) and @villages == old @villages
+  claim every was in old @sites { was.id == id or @sites.has(unlinked(was, id)) }
+
   _ = @sites.remove(@position(id) else return)
+  prove every was in old @sites { was.id == id or @sites.has(was) }
+  prove every site in @sites {
+    site.links.filter(link => link.source != site.id and has_site(@sites, link.source))
+      == site.links.filter(link => link.source != id)
+  }
+
+  prove every site in @sites {
+    without_loose_ends(site, @sites, @villages) == unlinked(site, id)
+  }
+
   @sites = @sites.map(site => without_loose_ends(site, @sites, @villages))
+}
+
+spec fn unlinked(site: Site, source: SiteId) -> Site {
+  Site { ..site, links: site.links.filter(link => link.source != source) }
 }
 
 pub fn Board.add_village(edit self, name: Str, people: People) -> ignorable VillageId {
@@ -188,6 +208,8 @@ pub fn Board.add_village(edit self, name: Str, people: People) -> ignorable Vill
 }
 
 pub fn Board.update_village(edit self, village: Village) {
+  spec taken = (old @villages).filter(other => other.id != village.id).map(other => other.name)
+  claim succeeds == (has_village(old @villages, village.id) and is_free(village.name, taken))
   claim if fails { identical(self, old self) }
   claim if succeeds {
     @villages == (old @villages).map(other => if other.id == village.id { village } else { other })
@@ -202,6 +224,10 @@ pub fn Board.update_village(edit self, village: Village) {
 }
 
 pub fn Board.remove_village(edit self, id: VillageId) {
+  claim every was in old @villages { @villages.has(was) == (was.id != id) }
+  claim @sites
+    == (old @sites).map(was => Site { ..was, villages: was.villages.filter(other => other != id) })
+
   _ = @villages.remove(@villages.find_where(village => village.id == id) else return)
   @sites = @sites.map(site => without_loose_ends(site, @sites, @villages))
 }
