@@ -7,6 +7,13 @@ It's written in Stet, whose pages are experimental and have been tried mostly in
     stet run --watch    # serves it at http://127.0.0.1:8080, with Node 22.15 or later
     stet release        # writes the site to site/dist
 
+## Questions for the owner
+1. **Should the ranking plan later fuel trips?** It plans one trip to a site, leaving now, and none for a tank over three quarters full. So a 10-hour relay repair that's the only way to 9,000 people is never ranked if their tower has an 8-hour tank and a 2-hour trip. It's listed under "Not ranked" as needing fuel runs, once the whole ranking is shown, and isn't in the report. Trips that are timed to arrive with the repair would rank it, but would count on trucks that nobody has sent.
+2. **How large will a board be?** The page can't be used while it ranks, which it does at each change and each minute. The time grows faster than the board (see below). For many hundreds of sites, it would have to rank in the background, or on request.
+3. **Should villages have a town?** They're told apart by name alone, so two called Poblacion need the town typed into their names, while "Sta. Ana" and "Santa Ana", or "Bato-Bato" and "Bato Bato", count as two. So do names that differ by a control character. If an old saved board has two Poblacions, they're merged without a notice, and either one's tower then counts as serving both. Keeping both, under different names, would count a village twice where they really are one.
+4. **Can the device's clock be trusted?** The page notices a clock that's behind only when it's earlier than a fuel reading. One that's less far behind overstates the fuel by as much, and so does opening a file on a device that's behind. While the notice shows, that fuel doesn't count down. The page could keep the latest time that it has seen, and warn whenever the clock is before that.
+5. **Should it guard more against losing work?** Opening a file replaces the board with no second question, and Undo lasts only until a reload or another tab's save. A reload drops an open form, and Escape drops a village's. A save that can't be read is kept in the browser, but the page offers no way to get it out.
+
 ## Using it
 It opens on a made-up storm on Catanduanes. **Start your own board** clears that.
 
@@ -27,13 +34,15 @@ Where the brief is silent:
 - A link runs one way, and can itself be broken. Any one working link is enough.
 - A generator burns fuel by the device's clock while its site is repaired, even if it's cut off or the page is closed. Refueling fills the tank. Hours of repair don't count down by themselves.
 - A fuel reading that's ahead of this device's clock counts as made now, so the tank never seems to last longer than what's in it. In a file, it counts down from when that's opened. If the clock was set back, the page says so, and asks before it changes the saved readings.
-- A job is worth the person-hours of signal that it adds in the next 48 hours, sampled once an hour, from when it would finish if it started now. Steps are chosen one at a time, by that worth for each hour of work. A job that would finish later is given the last hour, so that it's still ranked.
+- A job is worth the person-hours of signal that it adds in the next 48 hours, sampled once an hour, from when it would finish if it started now. Steps are chosen one at a time, by that worth for each hour of work. A job that would finish later is given the last hour, so that it's still ranked if the generators on its path last until then.
 - A step is credited only with what it adds to the steps above it, and to the repairs that have crews.
+- A step *restores* people who'd have no signal in those hours, *reaches sooner* those who'd wait longer for it, and *keeps connected* those who'd have it just as soon but for fewer hours.
 - Work at an unreachable site, or on a link with an unreachable end, comes after all other work.
 - A fuel trip is offered once a tank is down to three quarters, or won't outlast the trip. Only one trip to each site is planned.
 - Two villages, or two sites, can't have names that differ only in case, accents, spaces or invisible characters, and no name is blank.
 - A site can't link to itself, to a missing site or twice to one site. It can't serve a missing village, or list one twice.
 - A file that breaks those last two rules is refused, with the reason. A board that an earlier version let in and saved is mended as it's read. Villages with one name become one, with the largest of their populations. A site with another's name gets "(duplicate)" after it, and faulty links are dropped.
+- With several tabs open, a form saves only the fields, links and villages that were changed in it. It can't be saved once its site or village has been removed, or the board has been replaced.
 
 The ranking is advice. It tries single jobs, the cheapest routes to each site and bundles of those, so a better grouping may exist. It doesn't know how many crews there are, or how far apart the sites are. It's worked out again at each change and each minute, which took about a second on a tangled board of 200 sites.
 
@@ -42,11 +51,12 @@ These are proved for every board, for calls that return. The code is in site/src
 
 **The board**
 - However it was made, typed in or read from a file, no id or name is on it twice, and its links and villages keep the rules above. Which spellings count as one name is only tested.
-- A new site or village is accepted exactly when its name is free and isn't blank. Adding, editing, changing a stage, refueling and mending a link change just the site or village that they name. That a removal takes nothing else with it is only tested.
+- A new site or village is accepted exactly when its name is free and isn't blank, and so is an edit of one that's on the board. Adding, editing, changing a stage, refueling and mending a link change just the site or village that they name. Removing one leaves all the others, and takes from them only its own link or listing.
+- A site's form changes its stage, its own line, a village, a link or whether that link is broken only if that was changed in the form. For its other fields, and for a village's form, that's only tested.
 
 **Fuel**
 - A running generator gives power for exactly the minutes of fuel that it had at its last reading, counted from that reading's time, and one that isn't running burns none. No clock can make the fuel more than that reading. The forecast, the outages and the ranking share one reading, which is never in the future.
-- Moving a card to another stage neither adds fuel nor loses any. Nor does saving a form whose power wasn't touched, and fuel that's typed in is saved to the minute.
+- Moving a card to another stage neither adds fuel nor loses any. Nor does saving a form whose power wasn't touched, and fuel that's typed in is saved to the minute. If the form's stage wasn't touched either, the fuel stays the same at every other moment too, so a wrong clock can't spoil it.
 
 **Who has signal**
 - The sites counted as live now are exactly those with a chain of repaired, powered sites and unbroken links to the main network. So a ring can't feed itself, and planned work never counts as done.
@@ -58,7 +68,7 @@ These are proved for every board, for calls that return. The code is in site/src
 - The list of waiting sites has every site that's repaired but dark, once, and no other. Each needs fuel exactly if it has no power, needs signal exactly if none reaches it, and needs at least one of them. One that needs signal comes with all of its links, none of which is bringing any.
 
 **The ranking**
-- A step's person-hours, and the people that it restores or keeps connected, are what it adds to the steps above it and to the repairs that have crews. So the steps add up to just what doing them all would give.
+- A step's person-hours, and the people that it restores, reaches sooner or keeps connected, are what it adds to the steps above it and to the repairs that have crews. So the steps add up to just what doing them all would give.
 - No job is ranked twice, or while a crew is on it. Each is one that the rules above offer, with its real hours. No step that's shown as ready comes after one that has to wait.
 - A ranking with no more to come leaves out no offered job that would add service by itself. A damaged site that has no crew and isn't ranked is listed as left out.
 - The search for the best group isn't proved. Its answer goes through a proved filter, which drops any job that's repeated or isn't allowed.
@@ -67,9 +77,10 @@ These are checked on every call, and not proved: each step adds some service, a 
 
 All the rest is only tested.
 - The order of the steps, and the grouping. On generated boards, the steps add up to all that the offered jobs could restore, and each scores at least as well as any single job that could be started.
-- Which earlier jobs a step counts on, and the reason that's given for a site that's left out.
+- Which earlier jobs a step counts on, and the reason that's given for a site that's left out. On generated boards, skipping every site that's said to be no use leaves nobody without signal. A spare site on a two-way link can be said to need fuel when only its neighbor does.
+- That an id is never given out again after an undo or a new board, and that a board's new ids change nothing else.
 - Mending an old board, and the page's refusal of a faulty file.
-- That each button calls the right rule, with the right time. No claim says what a view draws. Page tests read back the figures, cards, map, chart, lists and report against answers worked out by hand. They also cover forms, names, undo, files, a clock that's behind, two tabs at once and a phone's width.
+- That each button calls the right rule, with the right time. No claim says what a view draws. Page tests read back the figures, cards, map, chart, lists and report against answers worked out by hand. They also cover forms, names, undo, files, a clock that's behind, two tabs at once, a tab that was frozen and a phone's width.
 
 Beside its proof, every hour of the forecast is compared on generated boards with a slow model that really does the jobs.
 
