@@ -44,7 +44,7 @@ Where the brief is silent:
 - A file that breaks those last two rules is refused, with the reason. A board that an earlier version let in and saved is mended as it's read. Villages with one name become one, with the largest of their populations. A site with another's name gets "(duplicate)" after it, and faulty links are dropped.
 - With several tabs open, a form saves only the fields, links and villages that were changed in it. It can't be saved once its site or village has been removed, or the board has been replaced.
 
-The ranking is advice. It tries single jobs, the cheapest routes to each site and bundles of those, so a better grouping may exist. It doesn't know how many crews there are, or how far apart the sites are. It's worked out again at each change and each minute, which took about a second on a tangled board of 200 sites.
+The ranking is advice. It tries single jobs, the cheapest routes to each site and bundles of those, so a better grouping may exist. It doesn't know how many crews there are, or how far apart the sites are. It's worked out again at each change and each minute, which took about a second on a board of 200 sites, and eight on one of 600.
 
 ## What's proved, and what's tested
 These are proved for every board, for calls that return. The code is in site/src/rules, where liveness.stet has the definitions that the claims use.
