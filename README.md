@@ -7,12 +7,17 @@ It's written in Stet, whose pages are experimental and have been tried mostly in
     stet run --watch    # serves it at http://127.0.0.1:8080, with Node 22.15 or later
     stet release        # writes the site to site/dist
 
-## Questions for the owner
-1. **Should the ranking plan later fuel trips?** It plans one trip to a site, leaving now, and none for a tank over three quarters full. So a 10-hour relay repair that's the only way to 9,000 people is never ranked if their tower has an 8-hour tank and a 2-hour trip. It's listed under "Not ranked" as needing fuel runs, once the whole ranking is shown, and isn't in the report. Trips that are timed to arrive with the repair would rank it, but would count on trucks that nobody has sent.
-2. **How large will a board be?** The page can't be used while it ranks, which it does at each change and each minute. The time grows faster than the board (see below). For many hundreds of sites, it would have to rank in the background, or on request.
-3. **Should villages have a town?** They're told apart by name alone, so two called Poblacion need the town typed into their names, while "Sta. Ana" and "Santa Ana", or "Bato-Bato" and "Bato Bato", count as two. So do names that differ by a control character. If an old saved board has two Poblacions, they're merged without a notice, and either one's tower then counts as serving both. Keeping both, under different names, would count a village twice where they really are one.
-4. **Can the device's clock be trusted?** The page notices a clock that's behind only when it's earlier than a fuel reading. One that's less far behind overstates the fuel by as much, and so does opening a file on a device that's behind. While the notice shows, that fuel doesn't count down. The page could keep the latest time that it has seen, and warn whenever the clock is before that.
-5. **Should it guard more against losing work?** Opening a file replaces the board with no second question, and Undo lasts only until a reload or another tab's save. A reload drops an open form, and Escape drops a village's. A save that can't be read is kept in the browser, but the page offers no way to get it out.
+## What the owner has decided
+- A board is one province, of up to about 200 sites. At that size, ranking should take about as long as it did when it planned one trip to a site.
+- Villages get no town. The name tells them apart.
+- The device's clock is trusted. The question before changing fuel readings stands.
+- A reload may drop an open form.
+- The ranking's measure, one-way links, fuel that burns only at repaired sites and unreachable work coming last all stand.
+
+These must always hold:
+- Fuel never keeps a useful repair out of the ranking.
+- A step promises only the signal that its listed trips and repairs would really give, and is charged for every trip.
+- Another board never replaces a dispatcher's own work without a question.
 
 ## Using it
 It opens on a made-up storm on Catanduanes. **Start your own board** clears that.
@@ -34,11 +39,13 @@ Where the brief is silent:
 - A link runs one way, and can itself be broken. Any one working link is enough.
 - A generator burns fuel by the device's clock while its site is repaired, even if it's cut off or the page is closed. Refueling fills the tank. Hours of repair don't count down by themselves.
 - A fuel reading that's ahead of this device's clock counts as made now, so the tank never seems to last longer than what's in it. In a file, it counts down from when that's opened. If the clock was set back, the page says so, and asks before it changes the saved readings.
-- A job is worth the person-hours of signal that it adds in the next 48 hours, sampled once an hour, from when it would finish if it started now. Steps are chosen one at a time, by that worth for each hour of work. A job that would finish later is given the last hour, so that it's still ranked if the generators on its path last until then.
+- A job is worth the person-hours of signal that it adds in the next 48 hours, sampled once an hour, from when it would finish if it started now. Steps are chosen one at a time, by that worth for each hour of work. A job that would finish later is given the last hour, so that it's still ranked. So is a trip that's longer than the 48 hours.
 - A step is credited only with what it adds to the steps above it, and to the repairs that have crews.
 - A step *restores* people who'd have no signal in those hours, *reaches sooner* those who'd wait longer for it, and *keeps connected* those who'd have it just as soon but for fewer hours.
 - Work at an unreachable site, or on a link with an unreachable end, comes after all other work.
-- A fuel trip is offered once a tank is down to three quarters, or won't outlast the trip. Only one trip to each site is planned.
+- Refueling a site is one job, which holds every trip that keeps its generator running for the 48 hours. It's offered whenever the tank would run dry before hour 48, however full it is. At a site that isn't repaired, fuel starts to burn when the repair would finish if it started now.
+- The first trip arrives just as the tank runs dry, or after the trip's hours if that's later. Each fills the tank, and the next arrives as that runs out. The job's hours of work are the trips that arrive before hour 48, times the hours of one trip.
+- **Mark refueled** records one delivery, and the job is then worked out afresh. Who has signal now, and what goes dark next, count on no planned trip.
 - Two villages, or two sites, can't have names that differ only in case, accents, spaces or invisible characters, and no name is blank.
 - A site can't link to itself, to a missing site or twice to one site. It can't serve a missing village, or list one twice.
 - A file that breaks those last two rules is refused, with the reason. A board that an earlier version let in and saved is mended as it's read. Villages with one name become one, with the largest of their populations. A site with another's name gets "(duplicate)" after it, and faulty links are dropped.
