@@ -1,7 +1,8 @@
-import test_tabs { css, open_tab }
+import test_tabs { BrowserTab, css, open_tab }
 import ../rules/example { example_board }
 import ../rules/samples { board_of, generator, tower }
-import ./pages { figures, open_board }
+import ../rules/sites { Power }
+import ./pages { figures, fueled, open_board, towers_behind_a_ridge }
 
 with test_tabs
 
@@ -146,4 +147,27 @@ test "a step's bar is its share of the best score" {
   // The second step scores 53,327, and the first 219,250.
   style = open_tab("/").attribute(css(".step:nth-of-type(2) footer"), "style") else ""
   expect style.contains("--share: 24%")
+}
+
+// A step's heading, its person-hours and its score.
+fn worth(tab: BrowserTab) -> List<Text> { tab.texts(css(".step h3, .step footer > *")) }
+
+test "a repair is ranked with the fuel runs that the tower behind it needs" {
+  tab = open_board(board_of(towers_behind_a_ridge(), [9000]))
+  expect tab.texts(css(".step .job strong")) == ["Repair Ridge", "Refuel Town"]
+  expect tab.texts(css(".together")) == ["These only help together"]
+  expect worth(tab) == ["Restores 9,000 people", "342,000 person-hours", "17,100 per work hour"]
+}
+
+test "a tank that's nearly full gets its trips, and one fewer after a delivery" {
+  tab = open_hub(5000, fueled(10h, tank_hours: 12, trip_hours: 6))
+  expect figures(tab)[3] == "in 10 h"
+  expect worth(tab)[1..] == ["190,000 person-hours", "7,916 per work hour"]
+  tab.click(in_ranking("Mark refueled: Hub"))
+  expect figures(tab)[3] == "in 12 h"
+  expect worth(tab)[1..] == ["180,000 person-hours", "10,000 per work hour"]
+}
+
+fn open_hub(people: Int, power: Power) -> BrowserTab {
+  open_board(board_of([tower("Hub", serves: [1], power: power, is_gateway: true)], [people]))
 }
