@@ -1,5 +1,7 @@
 import ./board { Board }
-import ./samples { board_of, generator, noon, random_board, tower }
+import ./samples {
+  board_of, generator, noon, people_in_the_end, random_board, slowed, tower, with_each_site,
+}
 import ./sites { SiteId, Stage }
 
 fn steps_for(board: Board) -> List<Step> { make_plan(Outlook(board, noon), 99).steps }
@@ -164,4 +166,14 @@ test "a link has to wait if either of its ends is unreachable" {
   (upper, lower) = each((Stage.unreachable, Stage.repaired), (Stage.repaired, Stage.unreachable))
   board = board_of([tower("Hub", stage: upper), tower("Hill", stage: lower, cut_from: [1])])
   expect open_jobs(board, noon).map(open => open.is_blocked) == [true, true]
+}
+
+test "once there's been time for the work, the plan reaches all whom the grid would" (seed: u64) {
+  // The longest jobs here outlast the 48 hours.
+  slowness = each(1, 3, 9)
+  board = with_each_site(random_board(seed), site => slowed(site, slowness))
+  present = Outlook(board, noon)
+  followed = present.with_jobs(make_plan(present, 99).jobs_through(99))
+  everyone = people_in_the_end(board, [])
+  for hour in min(12 * slowness, 47)..48 { expect followed.people_at(hour) == everyone }
 }

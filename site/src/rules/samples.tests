@@ -1,6 +1,7 @@
 // Short ways to build boards in tests.
 import random
 import ./board { Board }
+import ./outlook { Outlook }
 import ./sites { Generator, Link, Power, Site, SiteId, Stage, VillageId }
 
 pub const noon = Moment.from_seconds(1_800_014_400)
@@ -83,4 +84,32 @@ fn random_power(edit dice: random.Rng) -> Power {
   tank_hours = 1 + dice.below(72)
   minutes = if dice.below(4) == 0 { 0 } else { dice.below(tank_hours * 60) }
   generator(minutes, tank_hours: tank_hours, trip_hours: 1 + dice.below(6))
+}
+
+// The site with its repair and its fuel trip taking several times as long.
+pub fn slowed(site: Site, times: Int) -> Site {
+  power: Power = match site.power {
+    :grid => :grid
+    :generator(tank) => :generator(Generator { ..tank, trip_hours: tank.trip_hours * times })
+  }
+
+  Site { ..site, power, repair_hours: site.repair_hours * times }
+}
+
+pub fn with_each_site(board: Board, changed: fn(Site) -> Site) -> Board {
+  var next = copy board
+  for site in board.sites { next.update_site(changed(site)) }
+  next
+}
+
+// The people with signal once every site has the grid, and all but the `skipped` ones are fixed.
+pub fn people_in_the_end(board: Board, skipped: [SiteId]) -> Int {
+  rebuilt = with_each_site(board, site => Site {
+    ..site,
+    stage: if skipped.has(site.id) { :assessed } else { :repaired },
+    power: :grid,
+    links: site.links.map(link => Link { ..link, is_cut: false }),
+  })
+
+  Outlook(rebuilt, noon).people_at(0)
 }
