@@ -1,7 +1,7 @@
 import test_tabs { BrowserTab, css, open_tab }
 import ../rules/example { example_board }
 import ../rules/samples { board_of, generator, tower }
-import ../rules/sites { Power }
+import ../rules/sites { Link, Power, SiteId }
 import ./pages { figures, fueled, open_board, towers_behind_a_ridge }
 
 with test_tabs
@@ -170,4 +170,29 @@ test "a tank that's nearly full gets its trips, and one fewer after a delivery" 
 
 fn open_hub(people: Int, power: Power) -> BrowserTab {
   open_board(board_of([tower("Hub", serves: [1], power: power, is_gateway: true)], [people]))
+}
+
+test "a spare site on a two-way link is left out because it serves nobody" {
+  var towers = towers_behind_a_ridge() + [tower("Spare", stage: :assessed, fed_by: [3])]
+  towers[2].links.push(Link { source: SiteId(4) })
+  tab = open_board(board_of(towers, [9000]))
+  expect tab.texts(css(".left-out"))
+    == ["Spare: it serves nobody, and no site needs it as a relay."]
+  expect tab.texts(css(".step .job strong")) == ["Repair Ridge", "Refuel Town"]
+  expect worth(tab) == ["Restores 9,000 people", "342,000 person-hours", "17,100 per work hour"]
+}
+
+test "a relay that a site is waiting for isn't said to be needed by none" {
+  tab = open_board(
+    board_of(
+      [
+        tower("Hub", serves: [1], is_gateway: true),
+        tower("Relay", stage: :assessed, fed_by: [1]),
+        tower("Hill", fed_by: [2], serves: [1]),
+      ],
+      [9000],
+    )
+  )
+  expect tab.texts(css(".left-out"))
+    == ["Relay: it serves nobody, and the sites that need it as a relay would reach nobody new."]
 }
