@@ -102,8 +102,8 @@ pub fn with_each_site(board: Board, changed: fn(Site) -> Site) -> Board {
   next
 }
 
-// The people with signal once every site has the grid, and all but the `skipped` ones are fixed.
-pub fn people_in_the_end(board: Board, skipped: [SiteId]) -> Int {
+// The board once every site has the grid, and all but the `skipped` ones are fixed.
+pub fn in_the_end(board: Board, skipped: [SiteId]) -> Outlook {
   rebuilt = with_each_site(board, site => Site {
     ..site,
     stage: if skipped.has(site.id) { :assessed } else { :repaired },
@@ -111,5 +111,9 @@ pub fn people_in_the_end(board: Board, skipped: [SiteId]) -> Int {
     links: site.links.map(link => Link { ..link, is_cut: false }),
   })
 
-  Outlook(rebuilt, noon).people_at(0)
+  Outlook(rebuilt, noon)
+}
+
+pub fn people_in_the_end(board: Board, skipped: [SiteId]) -> Int {
+  in_the_end(board, skipped).people_at(0)
 }
