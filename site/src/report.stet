@@ -42,7 +42,14 @@ fn report() -> Text {
 
 fn describe(step: Step) -> Text {
   work = step.jobs().map(job => words.job(state.board, job)).join(" + ")
-  "{work}{if step.is_blocked { " (once reachable)" } else { "" }}. {words.benefit(step)}."
+  var text =
+    "{work}{if step.is_blocked { " (once reachable)" } else { "" }}. {words.benefit(step)}."
+  for open in step.work {
+    run = open.run else continue
+    text.add(" Fuel for {words.site_name(state.board, open.job.site())}: {words.trips(run)}.")
+  }
+
+  text
 }
 
 fn section(title: Str, lines: [Text]) -> Text {

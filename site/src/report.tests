@@ -1,6 +1,6 @@
 import test_tabs { BrowserTab, open_tab }
 import ./rules/samples { board_of, tower }
-import ./views/pages { open_board }
+import ./views/pages { open_board, towers_behind_a_ridge }
 
 with test_tabs
 
@@ -17,12 +17,18 @@ test "the report says what the page does" {
     "5 of 16 sites are live.",
     "In 4 h, 7,500 people: Fuel runs out at Bato Ridge, which cuts off Baras.",
     "Repair Codon",
-    "1. Refuel Bato Ridge. Keeps 11,000 people connected.",
-    "7. Repair Bagamanoc + Refuel Bagamanoc (once reachable). Restores 3,000 people.",
+    "1. Refuel Bato Ridge. Keeps 11,000 people connected. Fuel for Bato Ridge: 1 trip of 2 h, leave within 2 h.",
+    "7. Repair Bagamanoc + Refuel Bagamanoc (once reachable). Restores 3,000 people. Fuel for Bagamanoc: 1 trip of 2 h, leave within 5 h.",
     "Caramoran: Waiting for the link from Codon.",
   ] {
     expect lines.has(line)
   }
+}
+
+test "the report gives a step's trips and their times" {
+  expect copied_lines(open_board(board_of(towers_behind_a_ridge(), [9000]))).has(
+    "1. Repair Ridge + Refuel Town. Restores 9,000 people. Fuel for Town: 5 trips of 2 h, one every 8 h, the first must leave within 6 h."
+  )
 }
 
 test "a report ends with the last step, or else says that there are more" {

@@ -41,11 +41,12 @@ pub fn choose_future(with_plan: Bool) {
   if @hour == 0 { @hour = 24 }
 }
 
-// Shows the first hour in which this step and all those above it would be done.
+// Shows the first hour in which this step and all those above it would be done. A site needn't wait
+// for fuel any longer than one trip takes.
 pub fn preview(rank: Size) {
   followed = state.ranking.jobs_through(rank)
   work = open_jobs(state.board, state.now).filter(open => followed.has(open.job))
-  @hour = min(work.map(open => open.hours).max() else 1, horizon - 1)
+  @hour = min(work.map(open => open.run?.trip_hours else open.hours).max() else 1, horizon - 1)
   (@tab, @follows_plan, @previewed_rank) = (:network, true, rank)
   Window.scroll_into_view("network")
 }

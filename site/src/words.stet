@@ -7,6 +7,7 @@ import ./rules/jobs { Job }
 import ./rules/outlook { Outlook }
 import ./rules/plan { Step }
 import ./rules/sites { Link, Site, SiteId }
+import ./rules/trips { FuelRun }
 
 pub fn span(time: Duration) -> Text {
   (hours, minutes) = (time / 1h, time / 1m % 60)
@@ -60,6 +61,13 @@ pub fn job(board: Board, work: Job) -> Text {
     :refuel(site) => "Refuel {site_name(board, site)}"
     :mend(site, source) => "Fix link {site_name(board, source)} → {site_name(board, site)}"
   }
+}
+
+// As in "5 trips of 2 h, one every 8 h, the first must leave within 6 h".
+pub fn trips(run: FuelRun) -> Text {
+  leave = if run.slack() > 0s { "leave within {span(run.slack())}" } else { "leave now" }
+  if run.trips == 1 { return "1 trip of {run.trip_hours} h, {leave}" }
+  "{run.trips} trips of {run.trip_hours} h, one every {run.tank_hours} h, the first must {leave}"
 }
 
 // As in "Restores 900 people, reaches 50 sooner, keeps 20 connected".

@@ -5,6 +5,10 @@ pub const horizon = 48
 
 pub type Hour = Int where 0 <= it < horizon
 
+// When a job that starts now is done. One that outlasts the horizon is given its last hour, so that
+// it's still ranked.
+pub fn finish(job_hours: Int) -> Int { min(job_hours, horizon - 1) }
+
 // Each hour is a bit. They're split by day, since a browser is slow with more than 32 at once.
 pub type Hours { first_day: u32, second_day: u32 }
   claim @first_day < 1 << 24 and @second_day < 1 << 24

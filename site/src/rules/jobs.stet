@@ -1,6 +1,7 @@
 // The work that a crew or a fuel truck can be sent to do.
 import ./board { Board }
-import ./sites { Generator, Site, SiteId, WholeHours }
+import ./sites { Site, SiteId, WholeHours }
+import ./trips { FuelRun, fuel_run }
 
 pub type Job = repair(SiteId) | refuel(SiteId) | mend(site: SiteId, source: SiteId)
 
@@ -10,8 +11,9 @@ pub fn Job.site(self) -> SiteId {
   }
 }
 
-// A job that could be done now, or once a site can be reached if it's blocked.
-pub data OpenJob { job: Job, hours: WholeHours, is_blocked: Bool }
+// A job that could be done now, or once a site can be reached if it's blocked. Refueling has a
+// `run`, and its hours are those of all the trips.
+pub data OpenJob { job: Job, hours: WholeHours, is_blocked: Bool, run: FuelRun? = none }
 
 pub fn work_hours(group: [OpenJob]) -> Int { group.sum(open => open.hours) }
 
@@ -28,16 +30,17 @@ spec fn is_open(open: OpenJob, board: Board, site: Site, now: Moment) -> Bool {
   is_unreachable = site.stage == :unreachable
   open.job.site() == site.id and match open.job {
     :repair(_) => site.stage != :repaired
+      and open.run is none
       and open.hours == site.repair_hours
       and open.is_blocked == is_unreachable
-    :refuel(_) => site.power is :generator(generator)
-      and site.fuel_left(now) is some(minutes)
-      and (minutes * 4 <= generator.tank_hours * 60 * 3 or minutes <= generator.trip_hours * 60)
-      and open.hours == generator.trip_hours
+    :refuel(_) => fuel_run(site, now) is some(run)
+      and open.run == run
+      and open.hours == run.trips * run.trip_hours
       and open.is_blocked == is_unreachable
     :mend(_, source) => (any link in site.links {
       link.source == source and link.is_cut and open.hours == link.repair_hours
     })
+      and open.run is none
       and open.is_blocked
         == (is_unreachable
           or any other in board.sites { other.id == source and other.stage == :unreachable })
@@ -53,10 +56,9 @@ fn jobs_at(board: Board, site: Site, now: Moment) -> List<OpenJob> {
     found.push(OpenJob { job: :repair(site.id), hours: site.repair_hours, is_blocked })
   }
 
-  if site.power is :generator(generator)
-      and site.fuel_left(now) is some(minutes)
-      and is_worth_a_trip(generator, minutes) {
-    found.push(OpenJob { job: :refuel(site.id), hours: generator.trip_hours, is_blocked })
+  if fuel_run(site, now) is some(run) {
+    hours = run.trips * run.trip_hours
+    found.push(OpenJob { job: :refuel(site.id), hours, is_blocked, run })
   }
 
   // A crew needs to get to both ends of a link.
@@ -74,10 +76,4 @@ fn jobs_at(board: Board, site: Site, now: Moment) -> List<OpenJob> {
   }
 
   found
-}
-
-// Without a threshold, a busy site would ask for a truck as soon as the last one had left. But a
-// tank that won't outlast the trip can't wait for that.
-fn is_worth_a_trip(generator: Generator, minutes_left: Int) -> Bool {
-  minutes_left <= max(generator.tank_hours * 60 * 3 / 4, generator.trip_hours * 60)
 }

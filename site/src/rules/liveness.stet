@@ -4,6 +4,7 @@ import ./board { Board }
 import ./hours { Hour, horizon }
 import ./jobs { Job }
 import ./sites { Link, Site, VillageId, WholeHours }
+import ./trips { arrival, fuel_run }
 
 // A Moment can't pass the year 20,000, so nothing can be forecast from just before that.
 pub const latest_now = Moment.from_seconds(500_000_000_000)
@@ -119,14 +120,19 @@ pub spec fn will_work(site: Site, started: [Job], now: Moment, hour: Hour) -> Bo
 // The site as a dispatcher would have left it by then, using the page's own buttons.
 spec fn after_jobs(site: Site, started: [Job], now: Moment, hour: Hour) -> Site {
   repair = done_at(site.repair_hours)
-  trip = if site.power is :generator(generator) { done_at(generator.trip_hours) } else { 0 }
-  is_repaired = site.stage != :repaired and started.has(:repair(site.id)) and repair <= hour
-  is_refueled = started.has(:refuel(site.id)) and trip <= hour
-
   var later = site
-  if is_refueled and trip <= repair { later = later.refueled(now + 1h * trip) }
-  if is_repaired { later = later.at_stage(:repaired, now + 1h * repair) }
-  if is_refueled and trip > repair { later = later.refueled(now + 1h * trip) }
+  if site.stage != :repaired and started.has(:repair(site.id)) and repair <= hour {
+    later = later.at_stage(:repaired, now + 1h * repair)
+  }
+
+  // Fuel comes only by the trips that the job lists. Each fills the tank, so the latest decides.
+  if started.has(:refuel(site.id))
+      and fuel_run(site, now) is some(run)
+      and run.first_arrival <= hour * 60 {
+    latest = min((hour * 60 - run.first_arrival) / (run.tank_hours * 60), run.trips - 1)
+    later = later.refueled(now + 1m * arrival(run, latest))
+  }
+
   later
 }
 

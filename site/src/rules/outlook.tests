@@ -1,5 +1,5 @@
 import ./jobs
-import ./samples { board_of, generator, noon, random_board, tower }
+import ./samples { board_of, generator, noon, random_board, slowed, tower, with_each_site }
 import ./sites { Site }
 
 test "a repaired tower has no signal while the one that feeds it is down" {
@@ -25,33 +25,40 @@ test "a village under two towers counts once" {
   expect Outlook(board, noon).people_at(0) == 321
 }
 
-test "a truck that comes late leaves a gap, and its fuel runs out too" {
+test "a truck that comes late leaves a gap, and the next ones leave none" {
   power = generator(60, tank_hours: 2, trip_hours: 3)
   board = board_of([tower("Hub", serves: [1], power: power, is_gateway: true)], [7])
   outlook = Outlook(board, noon).with_jobs([:refuel(SiteId(1))])
-  expect List.filled_by(6, hour => outlook.people_at(hour)) == [7, 0, 0, 7, 7, 0]
+  expect List.filled_by(6, hour => outlook.people_at(hour)) == [7, 0, 0, 7, 7, 7]
 }
 
 test "each hour matches what happens when the jobs are really done" (seed: u64, picks: u32) {
-  board = random_board(seed)
+  slowness = each(1, 9)
+  board = with_each_site(random_board(seed), site => slowed(site, slowness))
   var chosen = List<jobs.OpenJob>()
   for at, open in jobs.open_jobs(board, noon) {
     if (picks >> (at % 32)) & 1 == 1 { chosen.push(open) }
   }
 
   outlook = Outlook(board, noon).with_jobs(chosen.map(open => open.job))
-  var towers = copy board.sites, total = 0
-  for hour in 0..48 {
-    now = noon + 1h * hour
-    for open in chosen.filter(open => open.hours == hour) {
+  var towers = copy board.sites, total = 0, driven = Map<SiteId, Int>()
+  for minute in 0..48 * 60 {
+    now = noon + 1m * minute
+    for open in chosen {
       edit site = towers[Int(open.job.site()) - 1]
-      site = match open.job {
-        :repair(_) => site.at_stage(:repaired, now)
-        :refuel(_) => site.refueled(now)
-        :mend(_, source) => site.with_link_mended(source)
+      is_due = minute == min(open.hours, 47) * 60
+      match open.job {
+        :repair(_) => if is_due { site = site.at_stage(:repaired, now) }
+        :mend(_, source) => if is_due { site = site.with_link_mended(source) }
+        :refuel(_) => if trip_if_dry(site, minute) is some(trip_hours) {
+          site = site.refueled(now)
+          driven.get_or_insert(site.id, 0) += trip_hours
+        }
       }
     }
 
+    if minute % 60 != 0 { continue }
+    hour = minute / 60
     lit = towers.filter(site => walks_to_gateway(towers, site, now, []))
     expect towers.filter(site => outlook.live_hours(site.id).has(hour)) == lit
     served = board.villages.filter(village => lit.any(site => site.villages.has(village.id)))
@@ -60,6 +67,19 @@ test "each hour matches what happens when the jobs are really done" (seed: u64, 
   }
 
   expect outlook.person_hours() == total
+
+  // Where a generator ran, its job is charged for just the trips that were made.
+  for open in chosen.filter(open => open.job is :refuel(_)) {
+    site = towers[Int(open.job.site()) - 1]
+    if site.stage == :repaired { expect driven.get(site.id) == open.hours }
+  }
+}
+
+// A truck arrives whenever a running generator is dry, once there's been time to get there.
+fn trip_if_dry(site: Site, minute: Int) -> Int? {
+  :generator(tank) = site.power else return none
+  if site.stage != :repaired or minute < min(tank.trip_hours, 47) * 60 { return none }
+  if site.has_power(noon + 1m * minute) { none } else { tank.trip_hours }
 }
 
 // A slow model, which tries every way upstream.

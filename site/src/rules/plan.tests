@@ -53,7 +53,7 @@ test "a repair comes with a fuel trip if the generator upstream would stop befor
   expect ranked(board) == [[refuel(1), repair(2)]]
 }
 
-test "a dearer route is still found when the cheap one can't be kept in fuel" {
+test "a longer repair is chosen when the other route would take too many trips" {
   board = board_of(
     [
       tower("Small tank", power: generator(60, tank_hours: 1), is_gateway: true),

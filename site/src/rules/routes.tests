@@ -16,7 +16,7 @@ test "two short jobs beat one long one" {
   expect route_to_last(board) == [:repair(SiteId(2)), :mend(SiteId(3), SiteId(2))]
 }
 
-test "a dry tank is always filled, a low one only if it has to last, and a full one never" {
+test "a dry tank is always filled, and any other only if it has to last" {
   board = board_of([
     tower("Dry", power: generator(0), is_gateway: true),
     tower("Low", fed_by: [1], power: generator(180, tank_hours: 4)),
@@ -24,6 +24,7 @@ test "a dry tank is always filled, a low one only if it has to last, and a full 
   ])
   expect route_to_last(board, hour: 2) == [:refuel(SiteId(1))]
   expect route_to_last(board, hour: 3) == [:refuel(SiteId(1)), :refuel(SiteId(2))]
+  expect route_to_last(board, hour: 4) == [1, 2, 3].map(number => Job.refuel(SiteId(number)))
 }
 
 test "a ring with no gateway has no route" {

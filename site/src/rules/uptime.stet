@@ -1,11 +1,12 @@
 // When each site and link could carry signal, supposing that some jobs all start now.
 import ./board { Board }
 import ./drafts { has_sound_links }
-import ./hours { Hours, between, horizon, no_hours }
+import ./hours { Hours, between, finish, horizon, no_hours }
 import ./jobs { Job }
 import ./liveness { latest_now, will_carry, will_work }
 import ./network { Feed, Node }
-import ./sites { Link, Site, WholeHours }
+import ./sites { Link, Site }
+import ./trips { fuel_run }
 
 pub fn node_for(board: Board, site: Site, now: Moment, started: [Job]) -> Node {
   proved require now <= latest_now and not site.is_read_after(now)
@@ -54,19 +55,14 @@ pub fn site_hours(site: Site, now: Moment, started: [Job]) -> Hours {
   }
 
   start = sound_from(site, started) else return no_hours
-  (:generator(generator), some(fuel)) =
-    (site.power, site.fuel_left(now)) else return between(start, horizon)
-
+  fuel = site.fuel_left(now) else return between(start, horizon)
   on_this_tank = between(start, start + fuel.ceil_div(60))
   if not started.has(:refuel(site.id)) { return on_this_tank }
-  filled = max(start, finish(generator.trip_hours))
-  on_this_tank.union(between(filled, filled + generator.tank_hours))
+  run = fuel_run(site, now) else return on_this_tank
+  on_this_tank.union(between(run.first_arrival.ceil_div(60), horizon))
 }
 
 fn sound_from(site: Site, started: [Job]) -> Int? {
   if site.stage == :repaired { return 0 }
   if started.has(:repair(site.id)) { finish(site.repair_hours) } else { none }
 }
-
-// A job that outlasts the horizon is given its last hour, so that it's still ranked.
-fn finish(hours: WholeHours) -> Int { min(hours, horizon - 1) }

@@ -70,7 +70,7 @@ test "a file from a device whose clock is ahead burns its fuel from when it's op
   tab = open_tab("/")
   open_file(tab, json.encode(Saved { board: board_from_the_future() }))
   expect figures(tab) == ["500", "1 of 1", "0", "in 1 h"]
-  expect tab.texts(css(".step small")) == ["2 h trip, leave now"]
+  expect tab.texts(css(".step small")) == ["1 trip of 2 h, leave now"]
   wait(2m)
   tab.reload()
   expect figures(tab)[3] == "in 58 min"

@@ -44,6 +44,11 @@ pub view Help() {
         "42,000 person-hours, or 7,000 per work hour. It's less if a generator on the path runs dry."
       </p>
       <p>
+        <strong>"Refueling is every trip for 48 hours. "</strong>
+        "Each is timed to arrive as the tank runs dry, and all of them count as work. Press Mark "
+        "refueled after each delivery, and the rest are worked out again."
+      </p>
+      <p>
         <strong>"Nobody counts twice. "</strong>
         "A step gets credit only for what it adds to the steps above it and the repairs under way."
       </p>

@@ -118,14 +118,9 @@ view JobRow(open: OpenJob, is_useless_alone: Bool) {
 }
 
 fn timing(open: OpenJob) -> Text {
-  :refuel(id) = open.job else return "{open.hours} h of work"
-  trip = "{open.hours} h trip"
-  site = state.board.site(id) else return trip
-  fuel = 1m * (site.fuel_left(state.now) else return trip)
-  if fuel == 0s { return "{trip}, the tank is dry" }
-  if site.stage != :repaired { return trip }
-  slack = fuel - 1h * open.hours
-  if slack > 0s { "{trip}, leave within {words.span(slack)}" } else { "{trip}, leave now" }
+  run = open.run else return "{open.hours} h of work"
+  is_dry = state.board.site(open.job.site()) is some(site) and not site.has_power(state.now)
+  if is_dry { "{words.trips(run)}, the tank is dry" } else { words.trips(run) }
 }
 
 fn prerequisites(step: Step) -> Text {

@@ -51,8 +51,11 @@ test "steps say what they depend on, and when a truck has to leave" {
   expect tab.texts(css(".relies"))
     == ["Counts on step 1.", "Counts on step 1.", "Counts on step 2."]
   expect tab.texts(css(".step small"))[..5] == [
-    "2 h trip, leave within 2 h", "2 h trip, leave within 15 h", "6 h of work, no use alone",
-    "3 h of work, no use alone", "2 h trip, the tank is dry",
+    "1 trip of 2 h, leave within 2 h",
+    "1 trip of 2 h, leave within 15 h",
+    "6 h of work, no use alone",
+    "3 h of work, no use alone",
+    "1 trip of 2 h, leave now, the tank is dry",
   ]
 }
 
@@ -108,12 +111,12 @@ test "a long ranking comes in batches, and then says what it left out" {
   tab = open_board(board_of(useful + useless, List.filled(12, 100)))
   expect tab.count(css(".step")) == 10 and tab.count(css(".left-out")) == 0
   tab.click("Rank more")
-  expect tab.count(css(".step")) == 11
+  expect tab.count(css(".step")) == 12
+  expect tab.texts(css(".step .job strong"))[11..] == ["Repair Small tank", "Refuel Small tank"]
   expect tab.texts(css(".left-out")) == [
     "Lost: no chain of links leads to it from the main network.",
     "Spare: its villages are reached without it.",
     "Relay: it serves nobody, and no site needs it as a relay.",
-    "Small tank: a generator on the path would be dry before the work is done. It needs regular fuel runs.",
   ]
 }
 
@@ -128,19 +131,19 @@ test "a relay isn't called needless when the tower behind it is short of fuel" {
       [9000],
     )
   )
-  expect tab.texts(css(".left-out")) == [
-    "Relay: a generator on the path would be dry before the work is done. It needs regular fuel runs.",
-  ]
+  expect tab.texts(css(".step .job strong")) == ["Repair Relay", "Refuel Hill"]
+  expect tab.count(css(".left-out")) == 0
 }
 
 test "a truck that's already late is told to leave now" {
   tab = open_board(example_board(Clock.now() - 3h))
-  expect tab.texts(css(".step small"))[0] == "2 h trip, leave now"
+  expect tab.texts(css(".step small"))[0] == "1 trip of 2 h, leave now"
 }
 
-test "a truck has no deadline if the generator isn't running yet" {
+test "a truck's deadline allows for the repair, if the generator isn't running yet" {
   hub = tower("Hub", stage: :assigned, serves: [1], power: generator(60), is_gateway: true)
-  expect open_board(board_of([hub], [100])).texts(css(".step small")) == ["2 h trip"]
+  expect open_board(board_of([hub], [100])).texts(css(".step small"))
+    == ["1 trip of 2 h, leave within 3 h"]
 }
 
 test "a step's bar is its share of the best score" {
@@ -156,6 +159,10 @@ test "a repair is ranked with the fuel runs that the tower behind it needs" {
   tab = open_board(board_of(towers_behind_a_ridge(), [9000]))
   expect tab.texts(css(".step .job strong")) == ["Repair Ridge", "Refuel Town"]
   expect tab.texts(css(".together")) == ["These only help together"]
+  expect tab.texts(css(".step small")) == [
+    "10 h of work, no use alone",
+    "5 trips of 2 h, one every 8 h, the first must leave within 6 h, no use alone",
+  ]
   expect worth(tab) == ["Restores 9,000 people", "342,000 person-hours", "17,100 per work hour"]
 }
 
@@ -163,10 +170,36 @@ test "a tank that's nearly full gets its trips, and one fewer after a delivery" 
   tab = open_hub(5000, fueled(10h, tank_hours: 12, trip_hours: 6))
   expect figures(tab)[3] == "in 10 h"
   expect worth(tab)[1..] == ["190,000 person-hours", "7,916 per work hour"]
+  expect trips(tab) == ["4 trips of 6 h, one every 12 h, the first must leave within 4 h"]
   tab.click(in_ranking("Mark refueled: Hub"))
   expect figures(tab)[3] == "in 12 h"
   expect worth(tab)[1..] == ["180,000 person-hours", "10,000 per work hour"]
+  expect trips(tab) == ["3 trips of 6 h, one every 12 h, the first must leave within 6 h"]
 }
+
+test "a dry tank's first truck leaves now, and the tower is dark until it's marked refueled" {
+  tab = open_hub(1000, fueled(0h, tank_hours: 24, trip_hours: 3))
+  expect figures(tab) == ["0", "0 of 1", "1", "None"]
+  expect worth(tab)[1..] == ["45,000 person-hours", "7,500 per work hour"]
+  expect trips(tab) == ["2 trips of 3 h, one every 24 h, the first must leave now, the tank is dry"]
+}
+
+test "a large tank takes one trip, or none if it will last" {
+  low = open_hub(1000, fueled(4h, tank_hours: 72))
+  expect worth(low)[1..] == ["44,000 person-hours", "22,000 per work hour"]
+  expect trips(low) == ["1 trip of 2 h, leave within 2 h"]
+  expect open_hub(1000, fueled(48h, tank_hours: 72)).has_text(css(".ranking"), "Nothing to send")
+}
+
+test "a site under repair burns no fuel until its crew would finish" {
+  power = fueled(10h, tank_hours: 12)
+  cape = tower("Cape", stage: :assigned, fed_by: [1], serves: [1], power: power, repair_hours: 6)
+  tab = open_board(board_of([tower("Hub", is_gateway: true), cape], [2000]))
+  expect worth(tab)[1..] == ["64,000 person-hours", "10,666 per work hour"]
+  expect trips(tab) == ["3 trips of 2 h, one every 12 h, the first must leave within 14 h"]
+}
+
+fn trips(tab: BrowserTab) -> List<Text> { tab.texts(css(".step small")) }
 
 fn open_hub(people: Int, power: Power) -> BrowserTab {
   open_board(board_of([tower("Hub", serves: [1], power: power, is_gateway: true)], [people]))

@@ -1,5 +1,6 @@
 import test_tabs { BrowserTab, css, open_tab }
-import ./pages { figures }
+import ../rules/samples { board_of, tower }
+import ./pages { figures, fueled, open_board }
 
 with test_tabs
 
@@ -37,6 +38,13 @@ test "a preview shows a step done, until the board changes" {
   expect tab.texts(css(".future.with-plan")) == ["With steps 1–2 58,300"]
   tab.click(css(".ranking [aria-label='Mark refueled: Igang']"))
   expect tab.is_visible("People with signal, hour by hour") and not lit(tab).has("Panganiban")
+}
+
+test "a preview of a fuel run shows the first delivery" {
+  hub = tower("Hub", serves: [1], power: fueled(0h, tank_hours: 8, trip_hours: 3), is_gateway: true)
+  tab = open_board(board_of([hub], [100]))
+  tab.click("Preview step 1")
+  expect tab.is_visible("Forecast for 3 h from now") and lit(tab) == ["Hub"]
 }
 
 test "choosing a future from the present goes a day ahead" {
