@@ -1,13 +1,11 @@
 // Why a damaged site has no place in the ranking.
-import ./coverage { Coverage }
 import ./hours { between, horizon, no_hours }
-import ./jobs { open_jobs }
 import ./network { Feed, Node }
 import ./outlook { Outlook }
 import ./plan { Plan }
 import ./sites { Site }
 
-pub type Reason = no_path | short_of_fuel | serves_nobody | covered
+pub type Reason = no_path | serves_nobody | relays_to_nobody_new | covered
 
 // The reasons hold only for a plan that has no more steps to come.
 pub fn unranked_sites(present: Outlook, plan: Plan) -> List<(Site, Reason)> {
@@ -18,45 +16,35 @@ pub fn unranked_sites(present: Outlook, plan: Plan) -> List<(Site, Reason)> {
 
   board = present.board
   planned = plan.jobs_through(plan.steps.size)
-  with_every_job = present.with_jobs(open_jobs(board, present.now).map(open => open.job))
-  with_the_plan = present.with_jobs(planned)
-  if_flawless = network.live_hours(present.nodes.map(flawless))
+  linked = linked_sites(present.nodes)
 
   var found = List<(Site, Reason)>()
   for at, site in board.sites {
     if site.stage == :repaired or planned.has(:repair(site.id)) { continue }
-
-    // With every job done, only fuel can keep a linked site dark, or the people beyond it.
-    lacks_fuel = with_every_job.live[at] == no_hours or leads_to_unserved(with_the_plan, at)
-    found.push((site, reason(if_flawless[at] != no_hours, lacks_fuel, board.people_under(site))))
+    found.push((site, reason(present, linked, at)))
   }
 
   found
 }
 
-table reason(is_linked: Bool, lacks_fuel: Bool, people: Int) -> Reason {
-  false | _     | _ => :no_path
-  true  | true  | _ => :short_of_fuel
-  true  | false | 0 => :serves_nobody
-  true  | false | _ => :covered
+// Fuel is never the reason. Trips keep any site running by the last hour, so a finished plan
+// reaches everyone to whom a chain of links leads.
+fn reason(present: Outlook, linked: [Bool], at: Size) -> Reason {
+  if not linked[at] { return :no_path }
+  if present.board.people_under(present.board.sites[at]) > 0 { return :covered }
+  still_linked = linked_sites(present.nodes, without: at)
+  is_relay = still_linked.count(it => it) < linked.count(it => it) - 1
+  if is_relay { :relays_to_nobody_new } else { :serves_nobody }
 }
 
-// Whether a chain of sites that never have signal runs from this one to people who never have it.
-fn leads_to_unserved(outlook: Outlook, from: Size) -> Bool {
-  chains = List.filled_by(outlook.nodes.size, at => {
-    works = if outlook.live[at] == no_hours { between(0, horizon) } else { no_hours }
-    Node { ..flawless(outlook.nodes[at]), works, is_gateway: at == from }
+// Whether a chain of links leads to each site from the main network, whatever state they're in.
+fn linked_sites(nodes: [Node], without: Size? = none) -> List<Bool> {
+  always = between(0, horizon)
+  flawless = List.filled_by(nodes.size, at => Node {
+    ..nodes[at],
+    works: if at == without { no_hours } else { always },
+    feeds: nodes[at].feeds.map(feed => Feed { ..feed, works: always }),
   })
 
-  beyond = Coverage(outlook.board.sites, network.live_hours(chains))
-  outlook.board.villages.any(village => {
-    village.people > 0
-      and beyond.hours(village.id) != no_hours
-      and outlook.coverage.hours(village.id) == no_hours
-  })
-}
-
-fn flawless(node: Node) -> Node {
-  works = between(0, horizon)
-  Node { ..node, works, feeds: node.feeds.map(feed => Feed { ..feed, works }) }
+  network.live_hours(flawless).map(live => live != no_hours)
 }

@@ -151,8 +151,8 @@ view LeftOut() {
 }
 
 table explain(reason: Reason) -> Str {
-  :no_path       => "no chain of links leads to it from the main network."
-  :short_of_fuel => "a generator on the path would be dry before the work is done. It needs regular fuel runs."
-  :serves_nobody => "it serves nobody, and no site needs it as a relay."
-  :covered       => "its villages are reached without it."
+  :no_path              => "no chain of links leads to it from the main network."
+  :serves_nobody        => "it serves nobody, and no site needs it as a relay."
+  :relays_to_nobody_new => "it serves nobody, and the sites that need it as a relay would reach nobody new."
+  :covered              => "its villages are reached without it."
 }
