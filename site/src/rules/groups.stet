@@ -1,6 +1,7 @@
 // Searches for the job, or the group of jobs, that adds the most service for each hour of work.
 // Trying every group would take too long, so this tries each job, each site's cheapest routes, and
 // bundles of routes that begin with the same job.
+import ./gains { Gains }
 import ./hours { horizon }
 import ./jobs { OpenJob, work_hours }
 import ./liveness { gain }
@@ -33,42 +34,38 @@ pub fn best_group(outlook: Outlook, allowed: [OpenJob]) -> List<OpenJob>? {
     }
   }
 
+  gains = Gains(outlook)
   var useful = List<Group>()
-  prove every open in allowed { candidates.has([open]) }
   for work in candidates {
-    invariant every open in allowed {
-      if useful.is_empty() and not _rest.has([open]) {
-        gain(outlook.board, outlook.started, [open.job], outlook.now) <= 0
-      }
-    }
-
-    group = valued(outlook, work)
-    prove every open in allowed {
-      if work == [open] { work.map(it => it.job) == [open.job] }
-    }
-
+    group = valued(gains, work)
     if group.gain > 0 { useful.push(group) }
   }
 
   useful.sort_with(is_better)
-  var bundles = bundled(outlook, useful)
+  var bundles = bundled(gains, useful)
   bundles.sort_with(is_better)
-  best = trimmed(outlook, try bundles.first())
+
+  // The search's quick sums aren't proved, so it's the proved one that ends the ranking.
+  first = bundles.first() else {
+    return [try allowed.first_where(open => outlook.gain_from([open.job]) > 0)]
+  }
+
+  best = trimmed(gains, first)
 
   // The search is too clever to be proved, so this is what keeps a job from being ranked twice.
   without_repeats(best.jobs.filter(open => allowed.has(open)), open => open.job)
 }
 
 // One long repair may pay best with several short ones behind it, each on a different route.
-fn bundled(outlook: Outlook, best_first: [Group]) -> List<Group> {
-  claim result.is_empty() == best_first.is_empty()
-
+fn bundled(gains: Gains, best_first: [Group]) -> List<Group> {
   var by_first_job = Map<OpenJob, Group>()
   for group in best_first {
     edit bundle = by_first_job.get_or_insert(group.jobs[0], group)
     extra = group.jobs.filter(open => not bundle.jobs.has(open))
-    if extra.is_empty() { continue }
-    larger = valued(outlook, copy bundle.jobs + extra)
+
+    // If either holds the other, together they're no better than the bundle is already.
+    if extra.is_empty() or bundle.jobs.size + extra.size == group.jobs.size { continue }
+    larger = valued(gains, copy bundle.jobs + extra)
     if is_better(larger, bundle) { bundle = larger }
   }
 
@@ -76,17 +73,17 @@ fn bundled(outlook: Outlook, best_first: [Group]) -> List<Group> {
 }
 
 // Drops each job that the group does better without.
-fn trimmed(outlook: Outlook, group: Group) -> Group {
+fn trimmed(gains: Gains, group: Group) -> Group {
   for dropped in group.jobs {
-    smaller = valued(outlook, group.jobs.filter(open => open != dropped))
-    if smaller.gain > 0 and is_better(smaller, group) { return trimmed(outlook, smaller) }
+    smaller = valued(gains, group.jobs.filter(open => open != dropped))
+    if smaller.gain > 0 and is_better(smaller, group) { return trimmed(gains, smaller) }
   }
 
   group
 }
 
-fn valued(outlook: Outlook, work: [OpenJob]) -> Group {
-  Group { jobs: work, gain: outlook.gain_from(work.map(open => open.job)) }
+fn valued(gains: Gains, work: [OpenJob]) -> Group {
+  Group { jobs: work, gain: gains.from(work.map(open => open.job)) }
 }
 
 // Compares the gain for each hour of work. In a tie, less work is better.

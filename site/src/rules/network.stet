@@ -61,7 +61,7 @@ pub fn live_hours(nodes: [Node]) -> List<Hours> {
 }
 
 // The hours in which signal arrives at a node, given when the others are live.
-fn incoming(node: Node, reached: [Hours]) -> Hours {
+pub fn incoming(node: Node, reached: [Hours]) -> Hours {
   claim every hour in 0..horizon { result.has(hour) == arrives(node, reached, hour) }
 
   if node.is_gateway { return hours.between(0, horizon) }

@@ -1,6 +1,7 @@
 // Ranks the repairs and fuel trips. Each step is credited only with what it adds to the steps above
 // it and to the repairs that already have crews, so nobody is counted twice.
 import ./board { Board }
+import ./gains { Gains }
 import ./groups { best_group }
 import ./hours { Hours, horizon, no_hours }
 import ./jobs { Job, OpenJob, open_jobs, work_hours }
@@ -238,8 +239,10 @@ fn describe(present: Outlook, before: Outlook, work: [OpenJob], is_blocked: Bool
     }
   }
 
+  gains = Gains(present)
   relies_on = before.started.filter(earlier => {
-    present.with_jobs(before.started.filter(job => job != earlier)).gain_from(chosen) < person_hours
+    others = before.started.filter(job => job != earlier)
+    gains.from(others + copy chosen) - gains.from(others) < person_hours
   })
 
   useless_alone = chosen.filter(job => before.gain_from([job]) == 0)

@@ -10,7 +10,7 @@ pub type Route = List<OpenJob>
 
 // One way for signal to pass through a site: the work that's needed there and on one link, and the
 // hours for which that would do. The source is a position on the board, or none for a gateway.
-type Way { source: Size?, work: Route, hours: Hours }
+type Way { source: Size?, work: Route, cost: Int, hours: Hours }
 
 pub type Router { ways_by_site: List<List<Way>> }
 
@@ -22,15 +22,17 @@ pub fn Router.new(outlook: Outlook, allowed: [OpenJob]) -> Router {
 // A route for each site, in the board's order, or none where nothing makes it live at that hour.
 pub fn Router.cheapest(self, hour: Hour) -> List<Route?> {
   var best: List<Route?> = List.filled(@ways_by_site.size, none)
+  var costs = List.filled(@ways_by_site.size, 0)
   loop {
     var has_improved = false
     for at, ways in @ways_by_site {
       for way in ways {
         if not way.hours.has(hour) { continue }
         upstream = if way.source is some(source) { best[source] else continue } else { Route() }
-        cost = work_hours(upstream) + work_hours(way.work)
-        if best[at] is some(known) and work_hours(known) <= cost { continue }
+        cost = way.cost + if way.source is some(source) { costs[source] } else { 0 }
+        if best[at] is not none and costs[at] <= cost { continue }
         best[at] = upstream + way.work
+        costs[at] = cost
         has_improved = true
       }
     }
@@ -50,12 +52,13 @@ fn ways_through(outlook: Outlook, site: Site, allowed: [OpenJob]) -> List<Way> {
 
 fn ways_after(outlook: Outlook, site: Site, work: [OpenJob], here: [OpenJob]) -> List<Way> {
   hours = site_hours(site, outlook.now, started_with(outlook, work))
-  if site.is_gateway { return [Way { source: none, work, hours }] }
+  if site.is_gateway { return [Way { source: none, work, cost: work_hours(work), hours }] }
   site.links.filter_map(link => {
     source = try outlook.board.position(link.source)
     mending = here.filter(open => open.job == :mend(site.id, link.source))
     carries = link_hours(site, link, started_with(outlook, mending))
-    Way { source, work: mending + work, hours: hours.intersection(carries) }
+    cost = work_hours(mending) + work_hours(work)
+    Way { source, work: mending + work, cost, hours: hours.intersection(carries) }
   })
 }
 

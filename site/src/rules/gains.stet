@@ -1,0 +1,58 @@
+// What some jobs would add, worked out quickly enough for a search to ask about thousands of
+// groups. A job only ever adds signal, so this follows just the signal that's new. It isn't proved,
+// and no figure on the page comes from it.
+import ./hours { Hours }
+import ./jobs { Job }
+import ./network { Node, incoming }
+import ./outlook { Outlook }
+import ./sites { VillageId }
+import ./uptime { node_for }
+
+pub type Gains {
+  outlook: read Outlook,
+  fed_sites: List<List<Size>>,  // For each site, the positions of those that it has a link to.
+  people: Map<VillageId, Int>,
+}
+
+pub fn Gains.new(outlook: Outlook) -> Gains {
+  var fed_sites = List.filled(outlook.nodes.size, List<Size>())
+  for at, node in outlook.nodes {
+    for feed in node.feeds { fed_sites[feed.source].push(at) }
+  }
+
+  people = Map.of(outlook.board.villages, village => (village.id, Int(village.people)))
+  Gains { outlook, fed_sites, people }
+}
+
+// The same as the outlook's `gain_from`.
+pub fn Gains.from(self, more: [Job]) -> Int {
+  board = @outlook.board
+  started = @outlook.started + more
+  var changed = Map<Size, Node>(), pending = Deque<Size>()
+  for job in more {
+    at = board.position(job.site()) else continue
+    changed[at] = node_for(board, board.sites[at], @outlook.now, started)
+    pending.push_back(at)
+  }
+
+  var live = copy @outlook.live, served = Map<VillageId, Hours>()
+  while pending.pop_front() is some(at) {
+    node = changed.get(at) else @outlook.nodes[at]
+    reached = node.works.intersection(incoming(node, live))
+    if reached == live[at] { continue }
+    live[at] = reached
+    for fed in @fed_sites[at] { pending.push_back(fed) }
+    for village in board.sites[at].villages {
+      edit signal = served.get_or_insert(village, reached)
+      signal = signal.union(reached)
+    }
+  }
+
+  var gain = 0
+  for village, signal in served {
+    people = @people.get(village) else panic("a site serves only the board's villages")
+    gain += people * signal.without(@outlook.coverage.hours(village)).count()
+  }
+
+  gain
+}
