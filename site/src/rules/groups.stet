@@ -46,9 +46,8 @@ pub fn best_group(outlook: Outlook, allowed: [OpenJob]) -> List<OpenJob>? {
   bundles.sort_with(is_better)
 
   // The search's quick sums aren't proved, so it's the proved one that ends the ranking.
-  first = bundles.first() else {
-    return [try allowed.first_where(open => outlook.gain_from([open.job]) > 0)]
-  }
+  first =
+    bundles.first() else return [try allowed.first_where(open => outlook.gain_from([open.job]) > 0)]
 
   best = trimmed(gains, first)
 

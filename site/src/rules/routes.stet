@@ -52,7 +52,10 @@ fn ways_through(outlook: Outlook, site: Site, allowed: [OpenJob]) -> List<Way> {
 
 fn ways_after(outlook: Outlook, site: Site, work: [OpenJob], here: [OpenJob]) -> List<Way> {
   hours = site_hours(site, outlook.now, started_with(outlook, work))
-  if site.is_gateway { return [Way { source: none, work, cost: work_hours(work), hours }] }
+  if site.is_gateway {
+    return [Way { source: none, work, cost: work_hours(work), hours }]
+  }
+
   site.links.filter_map(link => {
     source = try outlook.board.position(link.source)
     mending = here.filter(open => open.job == :mend(site.id, link.source))

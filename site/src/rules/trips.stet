@@ -1,6 +1,6 @@
 // The fuel trips that keep one generator running for the 48 hours.
 import ./hours { finish, horizon }
-import ./sites { Site, WholeHours }
+import ./sites { Site, WholeHours, max_hours }
 
 // Times are in minutes from now. Each trip fills the tank, and the next arrives as that runs out.
 pub data FuelRun { trips: Int, first_arrival: Int, trip_hours: WholeHours, tank_hours: WholeHours }
@@ -29,6 +29,9 @@ pub fn fuel_run(site: Site, now: Moment) -> FuelRun? {
   claim if result is some(run) {
     run.trips >= 1 and arrival(run, run.trips - 1) < horizon * 60 <= arrival(run, run.trips)
   }
+
+  // However small the tank and long the trip, the work is never more than a job can hold.
+  claim if result is some(run) { run.trips * run.trip_hours <= max_hours }
 
   (:generator(generator), some(fuel)) = (site.power, site.fuel_left(now)) else return none
   start = if site.stage == :repaired { 0 } else { finish(site.repair_hours) }

@@ -54,6 +54,14 @@ pub fn site_hours(site: Site, now: Moment, started: [Job]) -> Hours {
     every hour in 0..horizon { result.has(hour) == will_work(site, started, now, hour) }
   }
 
+  // With the trips that it's offered, no site lacks fuel for longer than one truck takes to come.
+  claim if site.power is :generator(generator)
+      and (started.has(:refuel(site.id)) or fuel_run(site, now) is none) {
+    every hour in min(generator.trip_hours, horizon - 1)..horizon {
+      result.has(hour) == sound_hours(site, started).has(hour)
+    }
+  }
+
   start = sound_from(site, started) else return no_hours
   fuel = site.fuel_left(now) else return between(start, horizon)
   on_this_tank = between(start, start + fuel.ceil_div(60))
