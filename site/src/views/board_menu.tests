@@ -1,4 +1,4 @@
-import test_tabs { BrowserTab, css, open_tab, wait }
+import test_tabs { BrowserTab, css, open_tab, role, wait }
 import ../rules/samples { board_of, tower }
 import ./pages { board_from_the_future, figures, open_board, pick }
 
@@ -95,6 +95,36 @@ test "a board with work in it is replaced only after asking, and Undo brings it 
   expect figures(tab)[0] == "0"
   tab.click("Undo")
   expect figures(tab)[0] == "46,400"
+}
+
+const legazpi = Saved { board: board_of([tower("Legazpi", serves: [1], is_gateway: true)], [500]) }
+
+test "a file replaces a board with work in it only after asking, and a faulty one never asks" {
+  set_time_limit(120s)
+  tab = open_tab("/")
+  tab.click("Mark repaired: Codon")
+  open_file(tab, json.encode(legazpi))
+  expect tab.is_visible("Replace this board?")
+  tab.click("Cancel")
+  expect figures(tab)[0] == "46,400"
+
+  open_file(tab, json.encode(legazpi).replace("Legazpi", ""))
+  expect tab.is_visible("That file has a site or a village with no name, so nothing was changed.")
+  expect not tab.is_visible("Replace this board?")
+  tab.click("Cancel")
+
+  open_file(tab, json.encode(legazpi))
+  tab.click("Replace")
+  expect figures(tab)[0] == "500" and tab.count(role(:dialog)) == 0
+}
+
+test "a save that can't be read is replaced only after asking" {
+  tab = open_tab("/")
+  tab.store(:unsent, "board", "not a board")
+  tab.click("Start your own board")
+  expect tab.is_visible("Replace this board?")
+  tab.click("Cancel")
+  expect tab.stored(:unsent, "board") == "not a board"
 }
 
 test "a form that's open in another tab can't change a site on the board that replaced its own" {
