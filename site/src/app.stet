@@ -16,6 +16,11 @@ import ./views/summary { Summary }
 import ./views/top_bar { TopBar }
 import ./views/villages { Villages }
 
+// However another board arrives, it never replaces a dispatcher's own work without a question.
+claim before state.replace_all(_) {
+  dialog.confirm returned true or state.has_own_work returned false
+}
+
 view Page() {
   <div on.keydown={run_shortcut(event)}>
     <TopBar/>

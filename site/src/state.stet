@@ -25,7 +25,6 @@ live store = storage.slot("board", @first_visit, area: :unsent, on.outside_chang
 
 pub live saved = @store.value
 pub live is_unreadable = @store.is_unreadable
-pub live has_own_work = @saved != @first_visit and not @board.is_empty()
 
 pub live board = @saved.board
 pub live present = Outlook(@board, @now)
@@ -46,6 +45,11 @@ pub fn change<R: Owned, E>(make: pure fn(edit Board, Moment) -> R fails E) -> R 
 
   if before != @saved { @history.record(before) }
   answer
+}
+
+pub fn has_own_work() -> Bool {
+  catch_up()
+  @saved != @first_visit and not @board.is_empty()
 }
 
 pub fn replace_all(next: Saved) {

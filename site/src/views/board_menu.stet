@@ -42,8 +42,7 @@ pub fn start_empty() { replace_with(Saved { board: Board() }) }
 action replace_with(next: Saved) {
   skip if running
 
-  state.catch_up()
-  if state.has_own_work {
+  if state.has_own_work() {
     detail = "Undo brings this one back, but only until the page is closed or reloaded."
     if not await dialog.confirm(
       "Replace this board?",
