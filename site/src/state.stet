@@ -4,7 +4,7 @@ import storage
 import extra/undo
 import ./rules/board { Board }
 import ./rules/conditions
-import ./rules/example { example_board }
+import ./rules/example { example_board, is_untouched_example }
 import ./rules/forecast
 import ./rules/outlook { Outlook }
 import ./rules/plan { make_plan }
@@ -47,9 +47,10 @@ pub fn change<R: Owned, E>(make: pure fn(edit Board, Moment) -> R fails E) -> R 
   answer
 }
 
+// A save that can't be read may be anything, so it counts as work.
 pub fn has_own_work() -> Bool {
   catch_up()
-  @saved != @first_visit and not @board.is_empty()
+  @is_unreadable or not (@board.is_empty() or is_untouched_example(@board))
 }
 
 pub fn replace_all(next: Saved) {

@@ -51,6 +51,13 @@ pub fn example_board(now: Moment) -> Board {
   build(now) catch _ { panic("the example repeats a name") }
 }
 
+// Whether a board is the example, whenever that was loaded and whatever ids it was given.
+pub fn is_untouched_example(board: Board) -> Bool {
+  powered = board.sites.first_where(site => site.power is :generator(_)) else return false
+  :generator(generator) = powered.power else return false
+  board.replacing(Board()) == example_board(generator.read_at).replacing(Board())
+}
+
 fn build(now: Moment) -> Board {
   var board = Board()
   for (name, people) in villages { board.add_village(name, people) }

@@ -43,7 +43,12 @@ action replace_with(next: Saved) {
   skip if running
 
   if state.has_own_work() {
-    detail = "Undo brings this one back, but only until the page is closed or reloaded."
+    detail = if state.is_unreadable {
+      "The saved board couldn't be read, so Undo won't bring it back."
+    } else {
+      "Undo brings this one back, but only until the page is closed or reloaded."
+    }
+
     if not await dialog.confirm(
       "Replace this board?",
       detail: detail,
@@ -76,7 +81,7 @@ view OpenDialog(on.close) {
     if json.try_decode<Unchecked>(text) is some(file) and file.board.fault() is some(fault) {
       @problem = words.fault(fault)
     } else if json.try_decode<Saved>(text) is some(found) {
-      state.replace_all(found)
+      replace_with(found)
       await on.close()
     } else {
       @problem = "That isn't a board file"

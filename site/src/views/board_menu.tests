@@ -84,6 +84,16 @@ test "the untouched example gives way without a question" {
   expect figures(tab)[0] == "37,400"
 }
 
+test "a file opens with no question over the example, even one that was loaded again" {
+  set_time_limit(120s)
+  tab = open_tab("/")
+  choose(tab, "Load the example")
+  wait(5m)
+  tab.reload()
+  open_file(tab, json.encode(legazpi))
+  expect figures(tab)[0] == "500"
+}
+
 test "a board with work in it is replaced only after asking, and Undo brings it back" {
   tab = open_tab("/")
   tab.click("Mark repaired: Codon")
@@ -133,8 +143,8 @@ test "a form that's open in another tab can't change a site on the board that re
   second = open_tab("/")
   first.click("Edit Hub: Live")
   first.type("Stage", "Unreachable")
-  other = board_of([tower("Legazpi", serves: [1], is_gateway: true)], [500])
-  open_file(second, json.encode(Saved { board: other }))
+  open_file(second, json.encode(legazpi))
+  second.click("Replace")
   wait(1s)
   first.click("Save site")
   expect figures(second)[0] == "500"
