@@ -12,6 +12,11 @@ import ./rules/plan { make_plan }
 // Each step costs a search of the whole board, so they're worked out a batch at a time.
 const steps_at_a_time = 10
 
+const save_key = "board"
+
+// The slot moves a save that it can't read here, before it writes over it.
+const set_aside_key = "board.unread"
+
 pub data Saved { board: Board, is_example: Bool = false }
 pub Saved is Json
 
@@ -19,9 +24,10 @@ pub var now = this_minute()
 var first_visit = fresh_example()
 var max_steps = steps_at_a_time
 var history = undo.History<Saved>.new(max_steps: 100)
+pub var has_set_aside = false
 
 // The area `:unsent` survives a browser that's killed, as by a laptop's battery running out.
-live store = storage.slot("board", @first_visit, area: :unsent, on.outside_change: hear_other_tab())
+live store = storage.slot(save_key, @first_visit, area: :unsent, on.outside_change: hear_other_tab())
 
 pub live saved = @store.value
 pub live is_unreadable = @store.is_unreadable
@@ -93,6 +99,18 @@ pub fn redo_change() {
 
 fn restore(version: Saved) {
   @store.set(Saved { ..version, board: version.board.restored_over(@board) })
+}
+
+// The save that couldn't be read, exactly as it is, even if it has since been written over.
+pub fn unreadable_text() -> Text? {
+  catch_up()
+  Storage.get(:unsent, if @is_unreadable { save_key } else { set_aside_key })
+}
+
+task look_at_storage {
+  restart on @saved, @is_unreadable
+
+  @has_set_aside = Storage.get(:unsent, set_aside_key) is not none
 }
 
 pub fn rank_more() { @max_steps += steps_at_a_time }

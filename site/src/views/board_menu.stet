@@ -20,6 +20,11 @@ pub view BoardMenu() {
       <Icon name={icons.clipboard_list}/>"Copy a situation report"
     </MenuItem>
     <MenuItem on.click={download()}><Icon name={icons.download}/>"Download this board"</MenuItem>
+    if state.has_set_aside {
+      <MenuItem on.click={download_unreadable()}>
+        <Icon name={icons.download}/>"Download the save that couldn't be read"
+      </MenuItem>
+    }
     <MenuItem on.click={@is_opening = true}>
       <Icon name={icons.folder_open}/>"Open a board file"
     </MenuItem>
@@ -64,6 +69,11 @@ action replace_with(next: Saved) {
 
 fn download() {
   Files.download(File([json.encode(state.saved)], "tower-board.json"))
+}
+
+pub fn download_unreadable() {
+  text = state.unreadable_text() else return
+  Files.download(File([text], "unreadable-tower-board.txt"))
 }
 
 // A saved board is mended as it's read, so a file is first read as this. Whoever made the file

@@ -170,3 +170,27 @@ test "a damaged save is reported" {
   tab.store(:unsent, "board", "not a board")
   expect tab.is_visible("The board saved in this browser couldn't be read, so this is the example.")
 }
+
+test "a damaged save downloads exactly as it is" {
+  text = each("not a board", "", " \{\"board\": \"Santo Niño\r\n")
+  tab = open_tab("/")
+  tab.store(:unsent, "board", text)
+  tab.click("Download the saved text")
+  expect tab.downloads().map(file => file.text()) == [text]
+  expect tab.stored(:unsent, "board") == text
+}
+
+test "a damaged save can still be downloaded after a change to the example has taken its place" {
+  item = "Download the save that couldn't be read"
+  tab = open_tab("/")
+  tab.click("More")
+  expect tab.is_visible("Download this board") and not tab.is_visible(item)
+  tab.press("escape")
+  tab.store(:unsent, "board", "not a board")
+  tab.click("Mark repaired: Codon")
+  choose(tab, item)
+  expect tab.downloads().map(file => file.text()) == ["not a board"]
+  tab.reload()
+  choose(tab, item)
+  expect tab.downloads().last()?.text() == "not a board"
+}

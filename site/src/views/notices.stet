@@ -1,13 +1,15 @@
 // What the page says about a board that's empty, made up, unreadable or ahead of the clock.
 import icons { Icon }
 import ../state
-import ./board_menu { start_empty }
+import ./board_menu { download_unreadable, start_empty }
 import ./site_editor { add_site }
 
 pub view Notices() {
   if state.is_unreadable {
     <p class="alert danger" role="alert">
-      "The board saved in this browser couldn't be read, so this is the example."
+      <span>"The board saved in this browser couldn't be read, so this is the example."</span>
+      " "
+      <button class="link" on.click={download_unreadable()}>"Download the saved text"</button>
     </p>
   }
   if state.board.is_read_after(state.now) {
