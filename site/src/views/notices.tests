@@ -1,4 +1,7 @@
-import test_tabs { css, wait }
+import json
+import test_tabs { BrowserTab, css, open_tab, wait }
+import ../rules/samples { board_of, tower }
+import ../state { Saved }
 import ./pages { board_from_the_future, figures, open_board }
 
 with test_tabs
@@ -22,4 +25,42 @@ test "a note that's saved while the clock is wrong leaves the fuel's reading alo
   // The clock has now caught up with the reading, as it would if someone put it right.
   wait(10h)
   expect figures(tab) == ["500", "1 of 1", "0", "in 1 h"]
+}
+
+fn mends(tab: BrowserTab) -> List<Text> { tab.texts(css(".mends li")) }
+
+test "villages that were merged are named with their populations, until a change is saved" {
+  board = board_of(
+    [
+      tower("Hub", serves: [1], is_gateway: true),
+      tower("Hill", stage: :assessed, fed_by: [1], serves: [2]),
+    ],
+    [500, 900],
+  )
+  tab = open_board(board)
+  expect tab.count(css(".mends")) == 0
+
+  sound = json.encode(Saved { board })
+  tab.store(
+    :unsent,
+    "board",
+    sound.replace("Village 1", "Poblacion").replace("Village 2", "Poblacion"),
+  )
+  expected: List<Text> = [
+    "Poblacion (500 people) and Poblacion (900 people) are now one village, Poblacion, of 900 people.",
+    "The site Hill now serves Poblacion.",
+  ]
+  expect figures(tab)[0] == "900" and mends(tab) == expected
+  wait(2m)
+  tab.reload()
+  expect mends(tab) == expected
+
+  tab.click("Site cards")
+  tab.set_storage_full(true)
+  tab.click("Assign crew: Hill")
+  expect mends(tab) == expected
+  tab.set_storage_full(false)
+  wait(1s)
+  tab.click("Mark repaired: Hill")
+  expect tab.count(css(".mends")) == 0
 }
