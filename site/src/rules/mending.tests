@@ -1,20 +1,6 @@
 import json
 import ./board { Board }
-import ./samples { tower }
-import ./sites { SiteId }
-
-// Sites are numbered from 1, and then so are villages.
-fn draft_of(towers: [Site], villages: [(Text, Int)]) -> Draft {
-  Draft {
-    sites: List.filled_by(towers.size, at => Site { ..towers[at], id: SiteId(at + 1) }),
-    villages: List.filled_by(villages.size, at => Village {
-      id: VillageId(at + 1),
-      name: villages[at].0,
-      people: villages[at].1,
-    }),
-    next_id: 100,
-  }
-}
+import ./samples { OldSave, draft_of, tower }
 
 test "a faulty board keeps its sites, and merges the villages that share a name" {
   draft = draft_of(
@@ -42,20 +28,7 @@ test "a faulty board keeps its sites, and merges the villages that share a name"
   }
 }
 
-const awkward_names: List<Text> = ["Bato", "bato", "", "Unnamed 1", "Unnamed 2", "Bato (duplicate)"]
-
-type Few = Int where 0 <= it < 6
-type Short<T> = List<T> where it.size <= 6
-
-test "any board that the page used to save can still be read" (
-  towers: Short<(Few, Short<Few>, Short<Few>)>,
-  villages: Short<Few>,
-) {
-  draft = draft_of(
-    towers.map(((name, links, served)) => {
-      tower(awkward_names[name], fed_by: links.map(n => Int(n)), serves: served.map(n => Int(n)))
-    }),
-    villages.map(name => (awkward_names[name], 10)),
-  )
-  expect json.decode<Board>(json.encode(draft)).sites.size == towers.size
+test "any board that the page used to save can still be read" (old_save: OldSave) {
+  draft = old_save.draft()
+  expect json.decode<Board>(json.encode(draft)).sites.size == old_save.towers.size
 }

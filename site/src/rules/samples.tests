@@ -1,8 +1,9 @@
 // Short ways to build boards in tests.
 import random
 import ./board { Board }
+import ./drafts { Draft }
 import ./outlook { Outlook }
-import ./sites { Generator, Link, Power, Site, SiteId, Stage, VillageId }
+import ./sites { Generator, Link, Power, Site, SiteId, Stage, Village, VillageId }
 
 pub const noon = Moment.from_seconds(1_800_014_400)
 
@@ -116,4 +117,34 @@ pub fn in_the_end(board: Board, skipped: [SiteId]) -> Outlook {
 
 pub fn people_in_the_end(board: Board, skipped: [SiteId]) -> Int {
   in_the_end(board, skipped).people_at(0)
+}
+
+// Sites are numbered from 1, and then so are villages.
+pub fn draft_of(towers: [Site], villages: [(Text, Int)]) -> Draft {
+  Draft {
+    sites: List.filled_by(towers.size, at => Site { ..towers[at], id: SiteId(at + 1) }),
+    villages: List.filled_by(villages.size, at => Village {
+      id: VillageId(at + 1),
+      name: villages[at].0,
+      people: villages[at].1,
+    }),
+    next_id: 100,
+  }
+}
+
+const awkward_names: List<Text> = ["Bato", "bato", "", "Unnamed 1", "Unnamed 2", "Bato (duplicate)"]
+
+pub type Few = Int where 0 <= it < 6
+pub type Short<T> = List<T> where it.size <= 6
+
+// Any board that the page used to let in. Each tower has a name, its links and its villages.
+pub data OldSave { towers: Short<(Few, Short<Few>, Short<Few>)>, villages: Short<Few> }
+
+pub fn OldSave.draft(self) -> Draft {
+  draft_of(
+    @towers.map(((name, links, served)) => {
+      tower(awkward_names[name], fed_by: links.map(n => Int(n)), serves: served.map(n => Int(n)))
+    }),
+    List.filled_by(@villages.size, at => (awkward_names[@villages[at]], 101 + at)),
+  )
 }

@@ -1,6 +1,7 @@
 import json
 import test_tabs { BrowserTab, css, open_tab, wait }
-import ../rules/samples { board_of, tower }
+import ../rules/board { Board }
+import ../rules/samples { OldSave, board_of, tower }
 import ../state { Saved }
 import ./pages { board_from_the_future, figures, open_board }
 
@@ -63,4 +64,25 @@ test "villages that were merged are named with their populations, until a change
   wait(1s)
   tab.click("Mark repaired: Hill")
   expect tab.count(css(".mends")) == 0
+}
+
+test "whatever differs from an old save is named, and nothing else is" (old_save: OldSave) {
+  set_time_limit(120s)
+  was = old_save.draft()
+  board = json.decode<Board>(json.encode(was))
+  tab = open_tab("/")
+  tab.store(:unsent, "board", "\{\"board\":{json.encode(was)}}")
+  (of_sites, of_villages) = (
+    mends(tab).filter(line => line.starts_with("The site ")),
+    mends(tab).filter(line => not line.starts_with("The site ")).join("\n"),
+  )
+
+  changed = board.sites.filter(site => not was.sites.has(site))
+  expect of_sites.size == changed.size
+  for at, site in changed { expect of_sites[at].starts_with("The site {site.name} ") }
+
+  // Each village has its own population, by which the notice can be searched for it.
+  lost = was.villages.filter(village => not board.villages.has(village))
+  for village in lost { expect of_villages.contains("({village.people} people)") }
+  expect of_villages.is_empty() == lost.is_empty()
 }
