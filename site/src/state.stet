@@ -4,8 +4,10 @@ import storage
 import extra/undo
 import ./rules/board { Board }
 import ./rules/conditions
+import ./rules/drafts { Draft }
 import ./rules/example { example_board, is_untouched_example }
 import ./rules/forecast
+import ./rules/mending { Mend }
 import ./rules/outlook { Outlook }
 import ./rules/plan { make_plan }
 
@@ -20,11 +22,16 @@ const set_aside_key = "board.unread"
 pub data Saved { board: Board, is_example: Bool = false }
 pub Saved is Json
 
+// A saved board is mended as it's read. This is what it says before that.
+pub data Unchecked { board: Draft }
+pub Unchecked is Json
+
 pub var now = this_minute()
 var first_visit = fresh_example()
 var max_steps = steps_at_a_time
 var history = undo.History<Saved>.new(max_steps: 100)
 pub var has_set_aside = false
+pub var mends = List<Mend>()
 
 // The area `:unsent` survives a browser that's killed, as by a laptop's battery running out.
 live store = storage.slot(save_key, @first_visit, area: :unsent, on.outside_change: hear_other_tab())
@@ -107,10 +114,18 @@ pub fn unreadable_text() -> Text? {
   Storage.get(:unsent, if @is_unreadable { save_key } else { set_aside_key })
 }
 
+// What was mended is told until the stored text changes, so it outlasts a reload or a failed save.
 task look_at_storage {
   restart on @saved, @is_unreadable
 
   @has_set_aside = Storage.get(:unsent, set_aside_key) is not none
+  @mends = if @is_unreadable { [] } else { stored_mends() }
+}
+
+fn stored_mends() -> List<Mend> {
+  text = Storage.get(:unsent, save_key) else return []
+  Unchecked { board: draft } = json.try_decode<Unchecked>(text) else return []
+  mending.mends(draft)
 }
 
 pub fn rank_more() { @max_steps += steps_at_a_time }

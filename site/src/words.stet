@@ -4,6 +4,8 @@ import ./rules/conditions { Waiting, condition }
 import ./rules/drafts { Fault }
 import ./rules/forecast { Outage }
 import ./rules/jobs { Job }
+import ./rules/mending { Mend }
+import ./rules/names { name_key }
 import ./rules/outlook { Outlook }
 import ./rules/plan { Step }
 import ./rules/sites { Link, Site, SiteId }
@@ -109,6 +111,36 @@ pub fn fault(found: Fault) -> Text {
       "In that file, “{name}” links to itself, to a missing site or twice to one site"
     :bad_village(name) => "In that file, “{name}” serves a missing village or lists one twice"
   }
+}
+
+pub fn mend(change: Mend) -> Text {
+  match change {
+    :village(was, now) => {
+      parts = listed(was.map(village => {
+        name = if name_key(village.name).is_empty() { "A nameless village" } else { village.name }
+        "{name} ({people(village.people)})"
+      }))
+
+      if was.size == 1 { return "{parts} is now {now.name}." }
+      "{parts} are now one village, {now.name}, of {people(now.people)}."
+    }
+    :site(was, now, serves) => "The site {now.name} {listed(site_mends(was, now, serves))}."
+  }
+}
+
+fn site_mends(was: Site, now: Site, serves: [Text]) -> List<Text> {
+  var changes = List<Text>()
+  if now.name != was.name {
+    changes.push(if name_key(was.name).is_empty() { "had no name" } else { "was named {was.name}" })
+  }
+
+  dropped = was.links.size - now.links.size
+  if dropped > 0 { changes.push("lost {dropped.with_noun("faulty link", "faulty links")}") }
+  if now.villages != was.villages {
+    changes.push("now serves {if serves.is_empty() { "no village" } else { listed(serves) }}")
+  }
+
+  changes
 }
 
 pub fn shortened(name: Str, max_bytes: Size) -> Text {

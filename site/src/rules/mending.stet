@@ -28,6 +28,34 @@ pub fn mended(draft: Draft) -> Draft {
   Draft { ..draft, sites: sites.map(site => without_loose_ends(site, sites, villages)), villages }
 }
 
+// One village or site that mending changes. `serves` names the villages that a site is left with.
+pub type Mend =
+  | village(was: List<Village>, now: Village)
+  | site(was: Site, now: Site, serves: List<Text>)
+
+pub fn mends(draft: Draft) -> List<Mend> {
+  var by_name = Map<Text, List<Village>>()
+  for village in draft.villages {
+    name = or_unnamed(village.name, Int(village.id))
+    by_name.get_or_insert(name_key(name), []).push(village)
+  }
+
+  sound = mended(draft)
+  var found = List<Mend>()
+  for now in sound.villages {
+    was = by_name.get(name_key(now.name)) else panic("mending makes up no village")
+    if was != [now] { found.push(:village(was, now)) }
+  }
+
+  for at, now in sound.sites {
+    if draft.sites[at] == now { continue }
+    served = sound.villages.filter(village => now.villages.has(village.id))
+    found.push(:site(draft.sites[at], now, served.map(village => village.name)))
+  }
+
+  found
+}
+
 fn or_unnamed(name: Str, id: Int) -> Text {
   if name_key(name).is_empty() { "Unnamed {id}" } else { name }
 }

@@ -1,14 +1,13 @@
 // Handing a board on as a file, and replacing it with another.
 import browser
 import icons { Icon }
-import json { Json }
+import json
 import uploads
 import widgets/dialog
 import widgets/menus { Menu, MenuItem }
 import ../report
 import ../rules/board { Board }
-import ../rules/drafts { Draft }
-import ../state { Saved }
+import ../state { Saved, Unchecked }
 import ../words
 
 var is_opening = false
@@ -76,11 +75,6 @@ pub fn download_unreadable() {
   Files.download(File([text], "unreadable-tower-board.txt"))
 }
 
-// A saved board is mended as it's read, so a file is first read as this. Whoever made the file
-// knows better than we do what it should say.
-data Unchecked { board: Draft }
-Unchecked is Json
-
 view OpenDialog(on.close) {
   var problem: Text? = none
 
@@ -88,6 +82,8 @@ view OpenDialog(on.close) {
     skip if running
 
     text = await Files.read_text(files.first() else return) else ""
+
+    // A file isn't mended, since whoever made it knows better than we do what it should say.
     if json.try_decode<Unchecked>(text) is some(file) and file.board.fault() is some(fault) {
       @problem = words.fault(fault)
     } else if json.try_decode<Saved>(text) is some(found) {

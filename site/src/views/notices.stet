@@ -1,6 +1,7 @@
-// What the page says about a board that's empty, made up, unreadable or ahead of the clock.
+// What the page says about a board that's empty, made up, unreadable, mended or ahead of the clock.
 import icons { Icon }
 import ../state
+import ../words
 import ./board_menu { download_unreadable, start_empty }
 import ./site_editor { add_site }
 
@@ -8,9 +9,19 @@ pub view Notices() {
   if state.is_unreadable {
     <p class="alert danger" role="alert">
       <span>"The board saved in this browser couldn't be read, so this is the example."</span>
-      " "
       <button class="link" on.click={download_unreadable()}>"Download the saved text"</button>
     </p>
+  }
+  if not state.mends.is_empty() {
+    <div class="alert warning" role="alert">
+      <div class="mends">
+        "The saved board had faults, and was mended. Check these now, since this notice goes when "
+        "a change is saved."
+        <ul>
+          for at, mend in state.mends key at { <li>{words.mend(mend)}</li> }
+        </ul>
+      </div>
+    </div>
   }
   if state.board.is_read_after(state.now) {
     <p class="alert warning" role="alert">

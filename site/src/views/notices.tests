@@ -1,7 +1,7 @@
 import json
 import test_tabs { BrowserTab, css, open_tab, wait }
 import ../rules/board { Board }
-import ../rules/samples { OldSave, board_of, tower }
+import ../rules/samples { OldSave, board_of, draft_of, tower }
 import ../state { Saved }
 import ./pages { board_from_the_future, figures, open_board }
 
@@ -62,7 +62,7 @@ test "villages that were merged are named with their populations, until a change
   expect mends(tab) == expected
   tab.set_storage_full(false)
   wait(1s)
-  tab.click("Mark repaired: Hill")
+  tab.click(css(".ranking [aria-label='Mark repaired: Hill']"))
   expect tab.count(css(".mends")) == 0
 }
 
@@ -85,4 +85,24 @@ test "whatever differs from an old save is named, and nothing else is" (old_save
   lost = was.villages.filter(village => not board.villages.has(village))
   for village in lost { expect of_villages.contains("({village.people} people)") }
   expect of_villages.is_empty() == lost.is_empty()
+}
+
+test "the notice says what was done to each site and village" {
+  was = draft_of(
+    [
+      tower("Hub", serves: [9]),
+      tower("hub", fed_by: [2, 1, 9], serves: [1, 1, 2]),
+      tower(""),
+      tower("Hill"),
+    ],
+    [("Bato", 500), (" ", 7)],
+  )
+  tab = open_tab("/")
+  tab.store(:unsent, "board", "\{\"board\":{json.encode(was)}}")
+  expect mends(tab) == [
+    "A nameless village (7 people) is now Unnamed 2.",
+    "The site Hub now serves no village.",
+    "The site hub (duplicate) was named hub, lost 2 faulty links and now serves Bato and Unnamed 2.",
+    "The site Unnamed 3 had no name.",
+  ]
 }
