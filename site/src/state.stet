@@ -34,7 +34,8 @@ pub var has_set_aside = false
 pub var mends = List<Mend>()
 
 // The area `:unsent` survives a browser that's killed, as by a laptop's battery running out.
-live store = storage.slot(save_key, @first_visit, area: :unsent, on.outside_change: hear_other_tab())
+live store =
+  storage.slot(save_key, @first_visit, area: :unsent, on.outside_change: hear_other_tab())
 
 pub live saved = @store.value
 pub live is_unreadable = @store.is_unreadable

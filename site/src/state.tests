@@ -86,3 +86,36 @@ test "a change that the browser had no room for stays on the page, and can be un
   tab.click("Undo")
   expect figures(tab)[0] == "48,300"
 }
+
+// A browser that has saved a board with Hub alone, and these numbers.
+fn open_numbered(hub_id: Int, next_id: Int) -> BrowserTab {
+  sound = json.encode(Saved { board: board_of([tower("Hub", is_gateway: true)]) })
+  text = sound.replace(`"id":1`, "\"id\":{hub_id}").replace(`"next_id":2`, "\"next_id\":{next_id}")
+  tab = open_tab("/")
+  tab.store(:unsent, "board", text)
+  tab
+}
+
+fn start_empty(tab: BrowserTab) {
+  tab.click("More")
+  tab.click("Start an empty board")
+  tab.click("Replace")
+}
+
+fn add_site_and_village(tab: BrowserTab) {
+  tab.click("Add site")
+  tab.type("Site name", "Tabaco")
+  tab.type("Stage", "Repaired")
+  tab.click("New village")
+  tab.type("Village name", "Bombon")
+  tab.type("People who live there", "300")
+  tab.click("Save village")
+  tab.click("Save site")
+}
+
+test "a new board takes a site and a village, even if the saved one had run out of ids" {
+  tab = open_numbered(1, 9223372036854775807)
+  start_empty(tab)
+  add_site_and_village(tab)
+  expect figures(tab)[..2] == ["300", "1 of 1"]
+}
