@@ -96,9 +96,9 @@ fn open_numbered(hub_id: Int, next_id: Int) -> BrowserTab {
   tab
 }
 
-fn start_empty(tab: BrowserTab) {
+fn replace_by(tab: BrowserTab, command: Str) {
   tab.click("More")
-  tab.click("Start an empty board")
+  tab.click(command)
   tab.click("Replace")
 }
 
@@ -115,7 +115,50 @@ fn add_site_and_village(tab: BrowserTab) {
 
 test "a new board takes a site and a village, even if the saved one had run out of ids" {
   tab = open_numbered(1, 9223372036854775807)
-  start_empty(tab)
+  replace_by(tab, "Start an empty board")
   add_site_and_village(tab)
   expect figures(tab)[..2] == ["300", "1 of 1"]
+}
+
+const odd_numbers: List<(Int, Int)> = [
+  (1, Int.max_value()),
+  (1, Int.max_value() - 1),
+  (Int.max_value() - 1, Int.max_value()),
+  (-2, -1),
+  (Int.min_value(), Int.min_value() + 1),
+]
+
+type Start = as_saved | empty | example | redone
+
+test "whatever numbers were saved, the board takes a site, and a stale form can't change it" {
+  set_time_limit(120s)
+  (hub_id, next_id) = each(odd_numbers)
+  tab = open_numbered(hub_id, next_id)
+  other = open_tab("/")
+  other.click("Edit Hub: Live")
+  other.type("Notes", "Gate is locked")
+
+  start = each(Start.all)
+  match start {
+    :as_saved => {}
+    :empty | :redone => replace_by(tab, "Start an empty board")
+    :example => replace_by(tab, "Load the example")
+  }
+
+  if start == :redone {
+    tab.click("Undo")
+    tab.click("Redo")
+  }
+
+  add_site_and_village(tab)
+  wait(1s)
+  other.click("Save site")
+  found = stored(tab).board
+  added = found.sites.last() else panic("no site was added")
+  expect added.name == "Tabaco" and found.people_under(added) == 300
+
+  // A new site's form goes by the id -1, so it couldn't be linked to a site with that id.
+  expect found.sites.all(site => Int(site.id) >= 0)
+  noted = found.sites.filter(site => site.notes == "Gate is locked").map(site => site.name)
+  expect noted == if start == :as_saved { ["Hub"] } else { [] }
 }
