@@ -34,8 +34,13 @@ pub var has_set_aside = false
 pub var mends = List<Mend>()
 
 // The area `:unsent` survives a browser that's killed, as by a laptop's battery running out.
-live store =
-  storage.slot(save_key, @first_visit, area: :unsent, on.outside_change: hear_other_tab())
+live store = storage.slot(
+  save_key,
+  @first_visit,
+  from_text: read_save,
+  area: :unsent,
+  on.outside_change: hear_other_tab(),
+)
 
 pub live saved = @store.value
 pub live is_unreadable = @store.is_unreadable
@@ -47,6 +52,11 @@ pub live waiting = conditions.waiting_sites(@present)
 pub live ranking = make_plan(@present, @max_steps)
 pub live can_undo = @history.can_undo()
 pub live can_redo = @history.can_redo()
+
+fn read_save(text: Str) -> Saved? {
+  found = try json.try_decode<Saved>(text)
+  Saved { ..found, board: found.board.with_room_for_ids() }
+}
 
 // Saves a change as one step that can be undone. The closure is also given the time.
 pub fn change<R: Owned, E>(make: pure fn(edit Board, Moment) -> R fails E) -> R fails E {

@@ -9,6 +9,10 @@ import ./names { name_key }
 import ./renumbering { renumbered }
 import ./sites { People, Site, SiteId, Stage, Village, VillageId }
 
+// Use alone would never take a board's ids to either of these.
+const first_spare_id = 1_000_000_000
+const max_saved_id = 1_000_000_000_000_000
+
 pub type Refusal = no_name | name_taken | gone
 
 pub type Board {
@@ -87,8 +91,10 @@ pub fn Board.as_of(self, now: Moment) -> Board {
 
 // A form in another tab knows its site or village only by the id. So a board that takes the place
 // of another gets ids which that one never gave out.
-pub fn Board.replacing(self, other: Board) -> Board {
-  Board.checked(renumbered(@stand_in(), other.next_id)) else panic("new ids break no rule")
+pub fn Board.replacing(self, other: Board) -> Board { @numbered_from(other.next_id) }
+
+fn Board.numbered_from(self, first: Int) -> Board {
+  Board.checked(renumbered(@stand_in(), first)) else panic("new ids break no rule")
 }
 
 // For the same reason, undoing a change doesn't free the ids that it used.
@@ -97,6 +103,15 @@ pub fn Board.restored_over(self, other: Board) -> Board {
   claim result.next_id >= other.next_id
 
   Board { ..copy self, next_id: max(@next_id, other.next_id) }
+}
+
+// Every later board counts on from a saved one's next id, so that has to leave room. If it was
+// edited so that it doesn't, the ids begin again, far from any that a form could still hold.
+pub fn Board.with_room_for_ids(self) -> Board {
+  claim 0 <= result.next_id <= max_saved_id + @sites.size + @villages.size
+  claim if 0 <= @next_id <= max_saved_id { identical(result, self) }
+
+  if 0 <= @next_id <= max_saved_id { self } else { @numbered_from(first_spare_id) }
 }
 
 // The site gets a new id, in place of the one that it came with.
