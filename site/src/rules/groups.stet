@@ -57,6 +57,8 @@ pub fn best_group(outlook: Outlook, allowed: [OpenJob]) -> List<OpenJob>? {
 
 // One long repair may pay best with several short ones behind it, each on a different route.
 fn bundled(gains: Gains, best_first: [Group]) -> List<Group> {
+  claim result.is_empty() == best_first.is_empty()
+
   var by_first_job = Map<OpenJob, Group>()
   for group in best_first {
     edit bundle = by_first_job.get_or_insert(group.jobs[0], group)
