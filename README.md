@@ -25,7 +25,7 @@ It opens on a made-up storm on Catanduanes. **Start your own board** clears that
 - **Add site** takes a site's links, villages and generator hours. Click a tower, or a card's name, to change them.
 - **Site cards** go through unreachable, assessed, crew assigned and repaired, by dragging or by their buttons. A site that was never damaged goes under Repaired.
 - **Network** shows where signal flows, what goes dark next, and what each repaired site is waiting for. Drag along the chart to look up to two days ahead.
-- **What to do next** is the ranking. The eye on a step previews it on the map.
+- **What to do next** is the ranking. A refueling job says how many trips it takes, when the first must leave and how often the others follow. The eye on a step previews it on the map.
 - **Villages** lists who has signal, and from where.
 - The **⋯** menu copies a situation report, and downloads or opens a board for a change of shift.
 
@@ -42,16 +42,20 @@ Where the brief is silent:
 - A job is worth the person-hours of signal that it adds in the next 48 hours, sampled once an hour, from when it would finish if it started now. Steps are chosen one at a time, by that worth for each hour of work. A job that would finish later is given the last hour, so that it's still ranked. So is a trip that's longer than the 48 hours.
 - A step is credited only with what it adds to the steps above it, and to the repairs that have crews.
 - A step *restores* people who'd have no signal in those hours, *reaches sooner* those who'd wait longer for it, and *keeps connected* those who'd have it just as soon but for fewer hours.
+- A damaged site is left out of the ranking if no chain of links leads to it, if its people are reached without it, or if it serves nobody. A village of no people doesn't count. For a site that serves nobody, the page says whether another needs it as a relay, which means that every chain to that one passes through it.
 - Work at an unreachable site, or on a link with an unreachable end, comes after all other work.
 - Refueling a site is one job, which holds every trip that keeps its generator running for the 48 hours. It's offered whenever the tank would run dry before hour 48, however full it is. At a site that isn't repaired, fuel starts to burn when the repair would finish if it started now.
 - The first trip arrives just as the tank runs dry, or after the trip's hours if that's later. Each fills the tank, and the next arrives as that runs out. The job's hours of work are the trips that arrive before hour 48, times the hours of one trip.
 - **Mark refueled** records one delivery, and the job is then worked out afresh. Who has signal now, and what goes dark next, count on no planned trip.
 - Two villages, or two sites, can't have names that differ only in case, accents, spaces or invisible characters, and no name is blank.
 - A site can't link to itself, to a missing site or twice to one site. It can't serve a missing village, or list one twice.
-- A file that breaks those last two rules is refused, with the reason. A board that an earlier version let in and saved is mended as it's read. Villages with one name become one, with the largest of their populations. A site with another's name gets "(duplicate)" after it, and faulty links are dropped.
+- A file that breaks those last two rules is refused, with the reason. A board that an earlier version let in and saved is mended as it's read. Villages with one name become one, with the largest of their populations. A site with another's name gets "(duplicate)" after it, and faulty links are dropped. A notice names each village and site that was changed, with the populations that the villages had, until a change is saved.
+- An empty board, the example or a sound file replaces the board only after a question, unless that's empty or is the untouched example. A save that can't be read gets the question too.
+- The notice about a save that can't be read downloads its text exactly. A change to the example that's shown meanwhile is saved with no question, so from then on the **⋯** menu downloads that text.
+- A saved board whose next id is negative or over 10^15 is renumbered as it's read, so it and the boards after it always take new sites and villages.
 - With several tabs open, a form saves only the fields, links and villages that were changed in it. It can't be saved once its site or village has been removed, or the board has been replaced.
 
-The ranking is advice. It tries single jobs, the cheapest routes to each site and bundles of those, so a better grouping may exist. It doesn't know how many crews there are, or how far apart the sites are. It's worked out again at each change and each minute, which took about a second on a board of 200 sites, and eight on one of 600.
+The ranking is advice. It tries single jobs, the cheapest routes to each site and bundles of those, so a better grouping may exist. It doesn't know how many crews there are, or how far apart the sites are. It's worked out again at each change and each minute, which took from 0.1 to 0.5 s in Chromium, on six boards of 200 sites.
 
 ## What's proved, and what's tested
 These are proved for every board, for calls that return. The code is in site/src/rules, where liveness.stet has the definitions that the claims use.
@@ -59,15 +63,19 @@ These are proved for every board, for calls that return. The code is in site/src
 **The board**
 - However it was made, typed in or read from a file, no id or name is on it twice, and its links and villages keep the rules above. Which spellings count as one name is only tested.
 - A new site or village is accepted exactly when its name is free and isn't blank, and so is an edit of one that's on the board. Adding, editing, changing a stage, refueling and mending a link change just the site or village that they name. Removing one leaves all the others, and takes from them only its own link or listing.
+- A board that's been given room for new ids has a next id that's far from overflow, and one that had room is left as it was.
+- No handler puts another board in place of this one without a yes to the question, unless it found no work there. What counts as work is only tested. Undo and Redo don't ask.
 - A site's form changes its stage, its own line, a village, a link or whether that link is broken only if that was changed in the form. For its other fields, and for a village's form, that's only tested.
 
 **Fuel**
 - A running generator gives power for exactly the minutes of fuel that it had at its last reading, counted from that reading's time, and one that isn't running burns none. No clock can make the fuel more than that reading. The forecast, the outages and the ranking share one reading, which is never in the future.
 - Moving a card to another stage neither adds fuel nor loses any. Nor does saving a form whose power wasn't touched, and fuel that's typed in is saved to the minute. If the form's stage wasn't touched either, the fuel stays the same at every other moment too, so a wrong clock can't spoil it.
+- A site is offered fuel exactly if its tank would run dry before hour 48. The first trip arrives as the rules above say, and the job counts just the trips that arrive before hour 48, and is charged for each.
+- With those trips, a site that's repaired has power in every hour from when one truck could get there. That the search then finds every useful repair is only tested.
 
 **Who has signal**
 - The sites counted as live now are exactly those with a chain of repaired, powered sites and unbroken links to the main network. So a ring can't feed itself, and planned work never counts as done.
-- The same goes for each of the 48 hours, on the board as it would be if the chosen jobs were marked done on time. With no jobs, an hour's forecast is what the board will show when that hour comes, unless a saved reading is still ahead of the clock.
+- The same goes for each of the 48 hours, on the board as it would be if the chosen jobs were marked done on time, with fuel coming only by their listed trips. A repair or a trip that's longer than the 48 hours counts as done in the last one, so that hour's signal is promised too soon. With no jobs, an hour's forecast is what the board will show when that hour comes, unless a saved reading is still ahead of the clock.
 - The number of people with signal is the sum of the villages that a live site serves, each once, and is never more than the whole population. Person-hours are each village's people times its hours of signal.
 
 **What goes dark, and what's waiting**
@@ -78,18 +86,18 @@ These are proved for every board, for calls that return. The code is in site/src
 - A step's person-hours, and the people that it restores, reaches sooner or keeps connected, are what it adds to the steps above it and to the repairs that have crews. So the steps add up to just what doing them all would give.
 - No job is ranked twice, or while a crew is on it. Each is one that the rules above offer, with its real hours. No step that's shown as ready comes after one that has to wait.
 - A ranking with no more to come leaves out no offered job that would add service by itself. A damaged site that has no crew and isn't ranked is listed as left out.
-- The search for the best group isn't proved. Its answer goes through a proved filter, which drops any job that's repeated or isn't allowed.
+- The search for the best group isn't proved, and nor are the quick sums that it uses. Its answer goes through a proved filter, which drops any job that's repeated or isn't allowed.
 
 These are checked on every call, and not proved: each step adds some service, a step that's shown as ready has no blocked job, and the device's clock is before about the year 17,800.
 
 All the rest is only tested.
-- The order of the steps, and the grouping. On generated boards, the steps add up to all that the offered jobs could restore, and each scores at least as well as any single job that could be started.
-- Which earlier jobs a step counts on, and the reason that's given for a site that's left out. On generated boards, skipping every site that's said to be no use leaves nobody without signal. A spare site on a two-way link can be said to need fuel when only its neighbor does.
+- The order of the steps, and the grouping. On generated boards, the steps add up to all that the offered jobs could restore, reach everyone whom grid power would once there's been time for the work, and each scores at least as well as any single job that could be started.
+- Which earlier jobs a step counts on, and the reason that's given for a site that's left out. On generated boards, each reason is true of its site, and skipping them all leaves nobody without signal.
 - That an id is never given out again after an undo or a new board, and that a board's new ids change nothing else.
-- Mending an old board, and the page's refusal of a faulty file.
+- Mending an old board and the notice of it, downloading a save that can't be read, and the page's refusal of a faulty file.
 - That each button calls the right rule, with the right time. No claim says what a view draws. Page tests read back the figures, cards, map, chart, lists and report against answers worked out by hand. They also cover forms, names, undo, files, a clock that's behind, two tabs at once, a tab that was frozen and a phone's width.
 
-Beside its proof, every hour of the forecast is compared on generated boards with a slow model that really does the jobs.
+Beside its proof, every hour of the forecast is compared on generated boards with a slow model that really does the jobs, minute by minute, and counts its trips. The search's quick sums are compared with the proved ones.
 
 The saved board is read through drafts.stet, mending.stet and names.stet. After a change to their code, `stet check` spends a few minutes comparing it with saved/, and may ask for a `stet accept`.
 
