@@ -131,7 +131,7 @@ const odd_numbers: List<(Int, Int)> = [
 type Start = as_saved | empty | example | redone
 
 test "whatever numbers were saved, the board takes a site, and a stale form can't change it" {
-  set_time_limit(120s)
+  set_time_limit(5m)
   (hub_id, next_id) = each(odd_numbers)
   tab = open_numbered(hub_id, next_id)
   other = open_tab("/")

@@ -135,7 +135,10 @@ fn site_mends(was: Site, now: Site, serves: [Text]) -> List<Text> {
   }
 
   dropped = was.links.size - now.links.size
-  if dropped > 0 { changes.push("lost {dropped.with_noun("faulty link", "faulty links")}") }
+  if dropped > 0 {
+    changes.push("lost {dropped.with_noun("faulty link", "faulty links")}")
+  }
+
   if now.villages != was.villages {
     changes.push("now serves {if serves.is_empty() { "no village" } else { listed(serves) }}")
   }
