@@ -7,6 +7,11 @@ It's written in Stet, whose pages are experimental and have been tried mostly in
     stet run --watch    # serves it at http://127.0.0.1:8080, with Node 22.15 or later
     stet release        # writes the site to site/dist
 
+## Questions for the owner
+- Should the schedule's person-hours include a card that was put in Crew assigned without **Send**? They do, since the chart does and later steps count on it. The tab lists such repairs, and gives their share.
+- Should the ranking count on sent work that's expected after hour 47? It gives it the last hour, like any long job. Otherwise a slow truck would keep a useful repair out of the ranking. The schedule never does this.
+- Should marking a site unreachable free a truck that's on its way there, or a crew on one of its links? It doesn't, since the job is still to do. **Recall** frees them.
+
 ## What the owner has decided
 - A board is one province, of up to about 200 sites. At that size, ranking should take about as long as it did when it planned one trip to a site.
 - Villages get no town. The name tells them apart.
@@ -18,6 +23,9 @@ These must always hold:
 - Fuel never keeps a useful repair out of the ranking.
 - A step promises only the signal that its listed trips and repairs would really give, and is charged for every trip.
 - Another board never replaces a dispatcher's own work without a question.
+- No team, sent or scheduled, ever has two jobs at once, and no job has two crews.
+- The schedule promises only the signal that its work would give at its listed times.
+- Sending work never changes who has signal now.
 
 ## Using it
 It opens on a made-up storm on Catanduanes. **Start your own board** clears that.
@@ -37,7 +45,9 @@ From the brief:
 
 Where the brief is silent:
 - A link runs one way, and can itself be broken. Any one working link is enough.
-- A generator burns fuel by the device's clock while its site is repaired, even if it's cut off or the page is closed. Refueling fills the tank. Hours of repair don't count down by themselves.
+- A generator burns fuel by the device's clock while its site is repaired, even if it's cut off or the page is closed. Refueling fills the tank. Hours of repair count down only once a crew has been sent.
+- A job's hours include travel. That goes for a repair, a link fix and a fuel trip.
+- "Next to go dark" headlines the first outage that loses people, or else the first of all.
 - A fuel reading that's ahead of this device's clock counts as made now, so the tank never seems to last longer than what's in it. In a file, it counts down from when that's opened. If the clock was set back, the page says so, and asks before it changes the saved readings.
 - A job is worth the person-hours of signal that it adds in the next 48 hours, sampled once an hour, from when it would finish if it started now. Steps are chosen one at a time, by that worth for each hour of work. A job that would finish later is given the last hour, so that it's still ranked. So is a trip that's longer than the 48 hours.
 - A step is credited only with what it adds to the steps above it, and to the repairs that have crews.
@@ -54,6 +64,24 @@ Where the brief is silent:
 - The notice about a save that can't be read downloads its text exactly. A change to the example that's shown meanwhile is saved with no question, so from then on the **⋯** menu downloads that text.
 - A saved board whose next id is negative or over 10^15 is renumbered as it's read, so it and the boards after it always take new sites and villages.
 - With several tabs open, a form saves only the fields, links and villages that were changed in it. It can't be saved once its site or village has been removed, or the board has been replaced.
+
+Teams and sending:
+- A board has up to 40 teams, each a crew or a fuel truck. They follow the sites' rules for names, saving, undo and files, and count as a dispatcher's work. An older board opens with none.
+- **Send** gives a free crew a repair or a link fix, or a free truck one trip. It refuses unreachable work, and crew work that's under way. A repair's card moves to Crew assigned. Several trucks may be on their way to one site.
+- Sent work is due its hours after sending, so changing those hours moves it. From its due time it's overdue, and expected an hour from now. A time of sending that's ahead of the clock is treated as such a fuel reading is.
+- Marking a job done frees its team, and **Mark refueled** ends the site's earliest trip. **Recall** frees the team, and returns a repair to Assessed. A team is also freed if its card leaves Crew assigned, its link is unbroken or removed, its generator gives way to the grid, or its site is removed. A team that's out can't be removed.
+- A card that's put in Crew assigned without **Send** holds no team, and counts as starting now.
+- The ranking counts on sent work at its expected time. A sent trip fills the tank on arrival, so the refueling job holds only later trips. What goes dark next counts on none of it.
+
+The schedule:
+- After sent work, it places every ready step in ranking order, even those behind **Rank more**. A step's jobs go in their listed order, with fuel last. Nothing that's placed is moved for a later job, and a tie goes to the team that's listed first.
+- A repair or a link fix goes to the crew that's free first, starting then.
+- A trip holds a truck for its hours, until it arrives. It takes the latest free slot that arrives by the time the tank runs dry, or else the earliest after that, and says how long the tank is dry. It has to add fuel, so it comes after the trip before it, and never to a full tank. The next is due as the tank runs out again, until hour 48.
+- At a damaged site, fuel starts to burn when the scheduled repair ends. If that repair doesn't fit, the site needs no trips.
+- Crew work that can't start before hour 48, and needed trips that can't arrive before it, are listed under "Doesn't fit".
+- Its person-hours are what its work adds to doing nothing, sampled once an hour. Nothing counts before it ends, even in the last hour.
+- With teams, the chart and the map's forecast follow the schedule. A step's own figures and its preview still suppose that it starts now.
+- The steps behind **Rank more** are ranked in the background, and the page and the report say so meanwhile. Until then those jobs keep their last order, and are placed on the board as it now stands.
 
 The ranking is advice. It tries single jobs, the cheapest routes to each site and bundles of those, so a better grouping may exist. It doesn't know how many crews there are, or how far apart the sites are. It's worked out again at each change and each minute, which took from 0.1 to 0.5 s in Chromium, on six boards of 200 sites.
 
