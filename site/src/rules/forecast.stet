@@ -57,6 +57,17 @@ pub fn outages(present: Outlook) -> List<Outage> {
   }
 }
 
+// The first outage that loses people, or else the first of all.
+pub fn headline(listed: [Outage]) -> read Outage? {
+  claim (result is none) == listed.is_empty()
+  claim if listed.all(outage => outage.people <= 0) { result == listed.first() }
+  claim every at, outage in listed {
+    if outage.people > 0 and listed[..at].all(sooner => sooner.people <= 0) { result == outage }
+  }
+
+  listed.get(listed.find_where(outage => outage.people > 0) else 0)
+}
+
 // Whether an outage says just what changes at its moment.
 spec fn really_happens(board: Board, outage: Outage) -> Bool {
   opaque

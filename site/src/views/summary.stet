@@ -1,10 +1,12 @@
 // The four figures at the top of the page.
+import ../rules/forecast { headline }
 import ../state
 import ../words
 
 pub view Summary() {
   live repaired = state.board.sites.count(site => site.stage == :repaired)
   live cut_off = state.waiting.count(entry => not entry.needs_fuel)
+  live next_outage = copy headline(state.outages)
 
   <dl class="summary">
     <div>
@@ -22,9 +24,9 @@ pub view Summary() {
       <dd class="figure">"{state.waiting.size}"</dd>
       <dd>"{@cut_off} cut off, {state.waiting.size - @cut_off} out of fuel"</dd>
     </div>
-    <div class.is-urgent={state.outages.any(outage => outage.at - state.now <= 6h)}>
+    <div class.is-urgent={@next_outage is some(soon) and soon.at - state.now <= 6h}>
       <dt>"Next to go dark"</dt>
-      if state.outages.first() is some(next) {
+      if @next_outage is some(next) {
         <dd class="figure">"in {words.span(next.at - state.now)}"</dd>
         <dd>"{words.site_names(state.board, next.out_of_fuel)}, {words.people(next.people)}"</dd>
       } else {

@@ -1,7 +1,8 @@
 import test_tabs { css, open_tab, wait }
 import ../rules/board { Board }
 import ../rules/example { example_board }
-import ./pages { figures, open_board }
+import ../rules/samples { board_of, tower }
+import ./pages { figures, fueled, open_board }
 
 with test_tabs
 
@@ -29,4 +30,23 @@ test "a generator that runs dry takes the site behind it too" {
 
 test "an empty board has no figures to divide by" {
   expect figures(open_board(Board())) == ["0", "0 of 0", "0", "None"]
+}
+
+fn hub_and_spare(people: Int) -> Board {
+  hub = tower("Hub", serves: [1], power: fueled(10h, tank_hours: 72), is_gateway: true)
+  spare = tower("Spare", fed_by: [1], serves: [1], power: fueled(1h, tank_hours: 72))
+  board_of([hub, spare], [people])
+}
+
+test "the headline is the first outage that loses people, and the list still has both" {
+  tab = open_board(hub_and_spare(5000))
+  expect tab.texts(css(".summary div:last-child dd")) == ["in 10 h", "Hub, 5,000 people"]
+  expect tab.count(css(".is-urgent")) == 0
+  expect tab.texts(css(".going-dark .what p"))
+    == ["Fuel runs out at Spare.", "Fuel runs out at Hub."]
+}
+
+test "if no outage loses people, the headline is the first" {
+  tab = open_board(hub_and_spare(0))
+  expect tab.texts(css(".is-urgent dd")) == ["in 1 h", "Spare, 0 people"]
 }
