@@ -24,7 +24,7 @@
 .name { font-size: 13px; font-weight: 600; fill: #eef5f8 }
 .caption { font-size: 11px; fill: var(--tone) }
 
-@media (width < 600px) {
+@media (width < 600px), (height < 500px) {
   .network { height: 26rem }
 }
 

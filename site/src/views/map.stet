@@ -19,9 +19,28 @@ fn center(spot: Spot) -> Point {
   Point { x: 140.0 + F64(spot.column) * column_width, y: 32.0 + spot.row * row_height }
 }
 
+// On a phone, the names are too small to read with the whole map in view. So it opens with the
+// drawing at its own size, where signal comes in. These sizes in pixels follow the style sheets.
+fn phone_zoom(window: (Int, Int), drawing: Point, entry_y: F64) -> Zoom? {
+  if window.0 >= 600 and window.1 >= 500 { return none }
+  frame = Point { x: F64(window.0) - 56.0, y: min(416.0, F64(window.1) * 0.75) }
+  scale = max(1.0, max(drawing.x / frame.x, drawing.y / frame.y))
+  Zoom.new(
+    scale: scale,
+    x: middle(0.0, drawing.x, frame.x, scale),
+    y: middle(entry_y, drawing.y, frame.y, scale),
+  )
+}
+
+// What to put in the middle of the frame, from 0 to 1, to show `wanted` and no empty margin.
+fn middle(wanted: F64, drawing: F64, frame: F64, scale: F64) -> F64 {
+  reach = max(0.0, (drawing - frame) / 2.0)
+  0.5 + (wanted - drawing / 2.0).clamp(-reach, reach) / (frame * scale)
+}
+
 pub view NetworkMap(outlook: Outlook, hour: Hour) {
-  // On a phone, the names are too small to read with the whole map in view.
-  var zoom = if Window.size().0 < 600 { Zoom.new(scale: 2.0, x: 0.25) } else { Zoom.new() }
+  var zoom = Zoom.new()
+  var max_scale = 24.0
 
   live points = lay_out(outlook.board).map(center)
   live width = max(900.0, (@points.map(point => point.x).max() else 0.0) + 88.0)
@@ -29,8 +48,16 @@ pub view NetworkMap(outlook: Outlook, hour: Hour) {
   // The zoom buttons are in the bottom right corner, so a site over there needs more room below it.
   live floors = @points.map(point => point.y + if point.x > @width - 200.0 { 100.0 } else { 58.0 })
   live height = max(200.0, @floors.max() else 0.0)
+  live entry_y = @points.min_by(point => (point.x, point.y))?.y else 0.0
 
-  <Zoomable label="Network map" class="map" zoom={edit @zoom} most={24.0}>
+  task open_readably {
+    restart on @width, @height, @entry_y
+
+    @zoom = phone_zoom(Window.size(), Point { x: @width, y: @height }, @entry_y) else return
+    @max_scale = max(24.0, @zoom.scale * 2.0)
+  }
+
+  <Zoomable label="Network map" class="map" zoom={edit @zoom} most={@max_scale}>
     <svg viewBox="0 0 {@width} {@height}" class="network" role="group" aria-label="Sites and links">
       <line class="trunk" x1={trunk_x} x2={trunk_x} y1="16" y2={@height - 16.0}/>
       <text class="trunk-name" transform="translate(18 {@height / 2.0}) rotate(-90)">
