@@ -10,6 +10,7 @@ import ./views/cards { Cards }
 import ./views/help { Help, run_shortcut }
 import ./views/notices { NoSites, Notices }
 import ./views/ranking { Ranking }
+import ./views/schedule { ScheduleTab }
 import ./views/site_editor { SiteEditor }
 import ./views/situation { Situation }
 import ./views/summary { Summary }
@@ -45,6 +46,7 @@ view Page() {
             :network | :cards if state.board.sites.is_empty() => <NoSites/>
             :network => <Situation/>
             :cards => <Cards/>
+            :schedule => <ScheduleTab/>
             :villages => <Villages/>
           }
         </tabs.Panel>

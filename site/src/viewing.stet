@@ -6,6 +6,7 @@ import ./state
 pub table Tab | label: Str {
   network     | "Network"
   cards       | "Site cards"
+  schedule    | "Schedule"
   villages    | "Villages"
 }
 

@@ -9,6 +9,7 @@ import ./rules/names { name_key }
 import ./rules/outlook { Outlook }
 import ./rules/plan { Step }
 import ./rules/sites { Link, Site, SiteId }
+import ./rules/teams { max_teams }
 import ./rules/trips { FuelRun }
 
 pub fn span(time: Duration) -> Text {
@@ -94,9 +95,11 @@ pub fn benefit(step: Step) -> Text {
 pub fn refusal(reason: Refusal, noun: Str) -> Text {
   match reason {
     :no_name => "Give the {noun} a name."
+    :name_taken if noun == "team" => "Another team already has that name."
     :name_taken =>
       "Another {noun} already has that name. If they're different places, add the town."
     :gone => "This {noun} has been removed in another tab."
+    :too_many_teams => "A board can have up to {max_teams} teams."
   }
 }
 
@@ -110,6 +113,9 @@ pub fn fault(found: Fault) -> Text {
     :bad_link(name) =>
       "In that file, “{name}” links to itself, to a missing site or twice to one site"
     :bad_village(name) => "In that file, “{name}” serves a missing village or lists one twice"
+    :too_many_teams => "That file has more than {max_teams} teams"
+    :no_team_name => "That file has a team with no name"
+    :same_team(name) => "That file has two teams named “{name}”"
   }
 }
 

@@ -1,4 +1,4 @@
-// The sites and villages on the board, and the only ways to change them.
+// The sites, villages and teams on the board, and the only ways to change them.
 import json { Json }
 import ./drafts {
   Draft, has_site, has_village, has_sound_ids, has_sound_links, has_sound_site_names,
@@ -8,39 +8,43 @@ import ./mending { mended }
 import ./names { name_key }
 import ./renumbering { renumbered }
 import ./sites { People, Site, SiteId, Stage, Village, VillageId }
+import ./teams { Team, TeamId, TeamKind, is_sound_roster, max_teams }
 
 // Use alone would never take a board's ids to either of these.
 const first_spare_id = 1_000_000_000
 const max_saved_id = 1_000_000_000_000_000
 
-pub type Refusal = no_name | name_taken | gone
+pub type Refusal = no_name | name_taken | gone | too_many_teams
 
 pub type Board {
   pub readonly sites: List<Site> = [],
   pub readonly villages: List<Village> = [],
+  pub readonly teams: List<Team> = [],
   next_id: Int,
 }
   // Nothing is listed twice, by its id or by its name, and nothing is without a name.
   claim has_sound_ids(@sites, @villages, @next_id)
   claim has_sound_site_names(@sites)
   claim has_sound_village_names(@villages)
+  claim is_sound_roster(@teams, @next_id)
   // A site links only to other sites on the board, and serves only its villages, each of them once.
   claim every site in @sites { has_sound_links(site, @sites) }
   claim every site in @sites { has_sound_villages(site, @villages) }
 
 pub Board is Json
 
-// A board that breaks those claims is mended as it's read, unless its ids can't be trusted.
+// A board that breaks those claims is mended as it's read, unless its ids can't be trusted or
+// its teams are at fault, which no version of the page has let in.
 pub Board is StandIn {
   fn stand_in(self) -> Draft {
-    Draft { sites: @sites, villages: @villages, next_id: @next_id }
+    Draft { sites: @sites, villages: @villages, teams: @teams, next_id: @next_id }
   }
 
   fn from_stand_in(take draft: Draft) -> Board? {
     claim if draft.fault() is none { result is some(board) and board.stand_in() == draft }
 
     match draft.fault() {
-      none => Board { sites: draft.sites, villages: draft.villages, next_id: draft.next_id }
+      none => Board.checked(draft)
       some(:bad_ids) => none
       else => Board.checked(mended(draft))
     }
@@ -49,12 +53,14 @@ pub Board is StandIn {
 
 fn Board.checked(take draft: Draft) -> Board? {
   if draft.fault() is not none { return none }
-  Board { sites: draft.sites, villages: draft.villages, next_id: draft.next_id }
+  Board { sites: draft.sites, villages: draft.villages, teams: draft.teams, next_id: draft.next_id }
 }
 
 pub fn Board.new() -> Board { Board { next_id: 1 } }
 
-pub fn Board.is_empty(self) -> Bool { @sites.is_empty() and @villages.is_empty() }
+pub fn Board.is_empty(self) -> Bool {
+  @sites.is_empty() and @villages.is_empty() and @teams.is_empty()
+}
 
 pub fn Board.position(self, id: SiteId) -> Size? {
   claim every at in 0..@sites.size { (result == at) == (@sites[at].id == id) }
@@ -67,6 +73,8 @@ pub fn Board.site(self, id: SiteId) -> read Site? { @sites.first_where(site => s
 pub fn Board.village(self, id: VillageId) -> read Village? {
   @villages.first_where(village => village.id == id)
 }
+
+pub fn Board.team(self, id: TeamId) -> read Team? { @teams.first_where(team => team.id == id) }
 
 pub fn Board.population(self) -> Int { @villages.sum(village => village.people) }
 
@@ -100,7 +108,7 @@ fn Board.numbered_from(self, first: Int) -> Board {
 // For the same reason, undoing a change doesn't free the ids that it used.
 pub fn Board.restored_over(self, other: Board) -> Board {
   claim identical(result.sites, @sites) and identical(result.villages, @villages)
-  claim result.next_id >= other.next_id
+  claim identical(result.teams, @teams) and result.next_id >= other.next_id
 
   Board { ..copy self, next_id: max(@next_id, other.next_id) }
 }
@@ -108,7 +116,7 @@ pub fn Board.restored_over(self, other: Board) -> Board {
 // Every later board counts on from a saved one's next id, so that has to leave room. If it was
 // edited so that it doesn't, the ids begin again, far from any that a form could still hold.
 pub fn Board.with_room_for_ids(self) -> Board {
-  claim 0 <= result.next_id <= max_saved_id + @sites.size + @villages.size
+  claim 0 <= result.next_id <= max_saved_id + @sites.size + @villages.size + @teams.size
   claim if 0 <= @next_id <= max_saved_id { identical(result, self) }
 
   if 0 <= @next_id <= max_saved_id { self } else { @numbered_from(first_spare_id) }
@@ -245,6 +253,43 @@ pub fn Board.remove_village(edit self, id: VillageId) {
 
   _ = @villages.remove(@villages.find_where(village => village.id == id) else return)
   @sites = @sites.map(site => without_loose_ends(site, @sites, @villages))
+}
+
+pub fn Board.add_team(edit self, name: Str, kind: TeamKind) -> ignorable TeamId {
+  claim succeeds
+    == ((old @teams).size < max_teams and is_free(name, (old @teams).map(other => other.name)))
+  claim if fails { identical(self, old self) }
+  claim if succeeds { @teams == old @teams + [Team { id: result, name, kind }] }
+  claim @sites == old @sites and @villages == old @villages
+
+  if @teams.size >= max_teams { fail Refusal.too_many_teams }
+  check_name(name, @teams.map(other => other.name))
+  id = TeamId(@next_id)
+  @next_id += 1
+  @teams.push(Team { id, name, kind })
+  id
+}
+
+pub fn Board.rename_team(edit self, id: TeamId, name: Str) {
+  spec taken = (old @teams).filter(other => other.id != id).map(other => other.name)
+  claim succeeds == ((old @teams).any(team => team.id == id) and is_free(name, taken))
+  claim if fails { identical(self, old self) }
+  claim if succeeds {
+    @teams == (old @teams).map(team => if team.id == id { Team { ..team, name } } else { team })
+  }
+
+  claim @sites == old @sites and @villages == old @villages
+
+  at = @teams.find_where(team => team.id == id) else fail Refusal.gone
+  check_name(name, @teams.filter(other => other.id != id).map(other => other.name))
+  @teams[at].name = name
+}
+
+pub fn Board.remove_team(edit self, id: TeamId) {
+  claim @teams == (old @teams).filter(team => team.id != id)
+  claim @sites == old @sites and @villages == old @villages
+
+  @teams = @teams.filter(team => team.id != id)
 }
 
 spec fn with_change(sites: [Site], id: SiteId, changed: fn(Site) -> Site) -> [Site] {

@@ -1,5 +1,5 @@
 import ./sites { Link }
-import ./samples { board_of, generator, random_board, tower }
+import ./samples { board_of, generator, random_board, tower, with_teams }
 
 test "a village can't be entered twice, however it's spelled" {
   var board = Board()
@@ -68,4 +68,20 @@ test "a board that replaces another differs only in its ids, which keep their or
   expect next.villages.map(it => (it.name, it.people))
     == board.villages.map(it => (it.name, it.people))
   expect next.sites.map(site => Int(site.id)) == [3, 5, 6, 7, 8, 4]
+}
+
+test "a board takes 40 teams, each with a name of its own" {
+  var board = with_teams(Board(), crews: ["Agila", "Lawin"])
+  expect board.add_team(" AGILÁ", :truck) fails Refusal.name_taken
+  expect board.add_team(" ", :truck) fails Refusal.no_name
+  expect board.rename_team(board.teams[1].id, "agila") fails Refusal.name_taken
+  board.rename_team(board.teams[0].id, "AGILA")
+  for number in 3..=40 { board.add_team("Truck {number}", :truck) }
+  expect board.add_team("One more", :crew) fails Refusal.too_many_teams
+  expect json.try_decode<Board>(json.encode(board)) == board
+}
+
+test "a board that was saved before there were teams has none" {
+  board = json.decode<Board>(`{"sites":[{"id":1,"name":"Hub","stage":"assigned"}],"next_id":2}`)
+  expect board.sites.size == 1 and board.teams.is_empty()
 }

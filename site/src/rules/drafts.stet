@@ -3,11 +3,18 @@ import json { Json }
 import ./names { name_key }
 import ./repeats { first_repeat, without_repeats }
 import ./sites { Site, SiteId, Village, VillageId }
+import ./teams { Team, is_sound_roster, max_teams }
 
-pub data Draft { sites: List<Site> = [], villages: List<Village> = [], next_id: Int }
+pub data Draft {
+  sites: List<Site> = [],
+  villages: List<Village> = [],
+  teams: List<Team> = [],
+  next_id: Int,
+}
+
 pub Draft is Json
 
-// Each Text is the name of the site or the village that's at fault.
+// Each Text is the name of the site, the village or the team that's at fault.
 pub type Fault =
   | bad_ids
   | no_name
@@ -15,6 +22,9 @@ pub type Fault =
   | same_village(Text)
   | bad_link(Text)
   | bad_village(Text)
+  | too_many_teams
+  | no_team_name
+  | same_team(Text)
 
 // No id is used twice, and none will be given out again.
 pub spec fn has_sound_ids(sites: [Site], villages: [Village], next_id: Int) -> Bool {
@@ -72,6 +82,7 @@ pub fn Draft.fault(self) -> Fault? {
     == (has_sound_ids(@sites, @villages, @next_id)
       and has_sound_site_names(@sites)
       and has_sound_village_names(@villages)
+      and is_sound_roster(@teams, @next_id)
       and every site in @sites {
         has_sound_links(site, @sites) and has_sound_villages(site, @villages)
       })
@@ -102,5 +113,18 @@ pub fn Draft.fault(self) -> Fault? {
     if tidy.villages != site.villages { return :bad_village(site.name) }
   }
 
-  none
+  roster_fault(@teams, @next_id)
+}
+
+fn roster_fault(teams: [Team], next_id: Int) -> Fault? {
+  claim (result is none) == is_sound_roster(teams, next_id)
+
+  if teams.size > max_teams { return :too_many_teams }
+  if first_repeat(teams, team => team.id) is not none
+      or teams.any(team => Int(team.id) >= next_id) {
+    return :bad_ids
+  }
+
+  if teams.any(team => name_key(team.name).is_empty()) { return :no_team_name }
+  first_repeat(teams, team => name_key(team.name)).map(team => Fault.same_team(team.name))
 }

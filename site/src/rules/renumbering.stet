@@ -1,6 +1,7 @@
-// Gives a board's sites and villages new ids.
+// Gives a board's sites, villages and teams new ids.
 import ./drafts { Draft }
 import ./sites { Link, Site, SiteId, Village, VillageId }
+import ./teams { Team, TeamId }
 
 // The ids count up from `first`. They keep their order, since the map is laid out by it.
 pub fn renumbered(draft: Draft, first: Int) -> Draft {
@@ -17,7 +18,10 @@ pub fn renumbered(draft: Draft, first: Int) -> Draft {
     id: village_id(draft, village.id, first_village),
   })
 
-  Draft { sites, villages, next_id: first_village + villages.size }
+  first_team = first_village + villages.size
+  teams =
+    List.filled_by(draft.teams.size, at => Team { ..draft.teams[at], id: TeamId(first_team + at) })
+  Draft { sites, villages, teams, next_id: first_team + teams.size }
 }
 
 fn site_id(draft: Draft, was: SiteId, first: Int) -> SiteId {

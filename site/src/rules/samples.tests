@@ -56,6 +56,13 @@ pub fn board_of(towers: [Site], populations: [Int] = []) -> Board {
   board
 }
 
+pub fn with_teams(board: Board, crews: [Str] = [], trucks: [Str] = []) -> Board {
+  var next = copy board
+  for name in crews { next.add_team(name, :crew) }
+  for name in trucks { next.add_team(name, :truck) }
+  next
+}
+
 // A small, tangled board, which may have rings, cut links, dry tanks and overlapping towers.
 pub fn random_board(seed: u64, size: Int = 7) -> Board {
   var dice = random.new(seed)

@@ -41,3 +41,11 @@ pub fn towers_behind_a_ridge() -> List<Site> {
     tower("Town", fed_by: [2], serves: [1], power: fueled(8h, tank_hours: 8)),
   ]
 }
+
+// This needs the Schedule tab to be showing.
+pub fn add_team(tab: BrowserTab, name: Str, kind: Str = "Crew") {
+  tab.click("Add team")
+  tab.type("Team name", name)
+  tab.type("Kind", kind)
+  tab.click("Save team")
+}

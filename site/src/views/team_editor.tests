@@ -1,0 +1,62 @@
+import test_tabs { BrowserTab, css, open_tab, wait }
+import ../rules/board { Board }
+import ../rules/samples { with_teams }
+import ./pages { add_team, open_board }
+
+with test_tabs
+
+fn open_teams(board: Board) -> BrowserTab {
+  tab = open_board(board)
+  tab.click("Schedule")
+  tab
+}
+
+fn names(tab: BrowserTab) -> List<Text> { tab.texts(css(".lane h3")) }
+
+test "teams are added, renamed and removed, and that's saved and can be undone" {
+  tab = open_teams(Board())
+  add_team(tab, " Agila ")
+  add_team(tab, "agila", kind: "Fuel truck")
+  expect tab.is_visible("Another team already has that name.")
+  tab.type("Team name", "Tanker")
+  tab.click("Save team")
+  expect tab.texts(css(".lane > header .hint")) == ["Crew", "Fuel truck"]
+
+  tab.click("Edit team Agila")
+  tab.type("Team name", "Lawin")
+  tab.click("Save team")
+  tab.click("Edit team Tanker")
+  tab.click("Remove team")
+  expect names(tab) == ["Lawin"]
+  tab.click("Undo")
+  tab.reload()
+  tab.click("Schedule")
+  expect names(tab) == ["Lawin", "Tanker"]
+}
+
+test "a board with nothing but a team counts as work" {
+  tab = open_teams(with_teams(Board(), crews: ["Agila"]))
+  tab.click("More")
+  tab.click("Load the example")
+  expect tab.is_visible("Replace this board?")
+}
+
+test "a team's form keeps another tab's new name, and can't bring back a team that it removed" {
+  set_time_limit(120s)
+  (first, second) = (open_teams(with_teams(Board(), crews: ["Agila"])), open_tab("/"))
+  second.click("Schedule")
+  first.click("Edit team Agila")
+  second.click("Edit team Agila")
+  second.type("Team name", "Lawin")
+  second.click("Save team")
+  wait(1s)
+  first.click("Save team")
+  expect names(first) == ["Lawin"]
+
+  first.click("Edit team Lawin")
+  second.click("Edit team Lawin")
+  second.click("Remove team")
+  wait(1s)
+  first.click("Save team")
+  expect first.is_visible("This team has been removed in another tab.") and names(first).is_empty()
+}
