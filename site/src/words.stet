@@ -100,6 +100,7 @@ pub fn refusal(reason: Refusal, noun: Str) -> Text {
       "Another {noun} already has that name. If they're different places, add the town."
     :gone => "This {noun} has been removed in another tab."
     :too_many_teams => "A board can have up to {max_teams} teams."
+    :team_is_out => "This team is out on a job. Recall it, or mark the job done, first."
   }
 }
 
@@ -116,6 +117,7 @@ pub fn fault(found: Fault) -> Text {
     :too_many_teams => "That file has more than {max_teams} teams"
     :no_team_name => "That file has a team with no name"
     :same_team(name) => "That file has two teams named “{name}”"
+    :bad_errand(name) => "In that file, “{name}” is on a job that it can't do, or that has another crew"
   }
 }
 

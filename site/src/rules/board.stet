@@ -4,17 +4,23 @@ import ./drafts {
   Draft, has_site, has_village, has_sound_ids, has_sound_links, has_sound_site_names,
   has_sound_village_names, has_sound_villages, without_loose_ends,
 }
+import ./jobs { Job }
+import ./liveness { is_live }
 import ./mending { mended }
 import ./names { name_key }
 import ./renumbering { renumbered }
+import ./sending { Obstacle, is_sendable, keeps_signal, obstacle }
 import ./sites { People, Site, SiteId, Stage, Village, VillageId }
-import ./teams { Team, TeamId, TeamKind, is_sound_roster, max_teams }
+import ./teams {
+  Errand, Team, TeamId, TeamKind, earliest_on, has_sound_errands, is_sound_roster, kind_for,
+  max_teams, released,
+}
 
 // Use alone would never take a board's ids to either of these.
 const first_spare_id = 1_000_000_000
 const max_saved_id = 1_000_000_000_000_000
 
-pub type Refusal = no_name | name_taken | gone | too_many_teams
+pub type Refusal = no_name | name_taken | gone | too_many_teams | team_is_out
 
 pub type Board {
   pub readonly sites: List<Site> = [],
@@ -30,6 +36,8 @@ pub type Board {
   // A site links only to other sites on the board, and serves only its villages, each of them once.
   claim every site in @sites { has_sound_links(site, @sites) }
   claim every site in @sites { has_sound_villages(site, @villages) }
+  // However a job ends, its team is freed, and no job has two crews.
+  claim has_sound_errands(@teams, @sites)
 
 pub Board is Json
 
@@ -87,14 +95,23 @@ pub fn Board.is_read_after(self, now: Moment) -> Bool {
   @sites.any(site => site.is_read_after(now))
 }
 
-// The board with no fuel reading later than `now`.
+pub fn Board.is_sent_after(self, now: Moment) -> Bool {
+  @teams.any(team => team.is_sent_after(now))
+}
+
+// The board with no fuel reading or sending later than `now`.
 pub fn Board.as_of(self, now: Moment) -> Board {
   claim identical(result.sites, @sites.map(site => site.as_of(now)))
   claim identical(result.villages, @villages)
-  claim not result.is_read_after(now)
-  claim if not @is_read_after(now) { identical(result, self) }
+  claim identical(result.teams, @teams.map(team => team.as_of(now)))
+  claim not result.is_read_after(now) and not result.is_sent_after(now)
+  claim if not @is_read_after(now) and not @is_sent_after(now) { identical(result, self) }
 
-  Board { ..copy self, sites: @sites.map(site => site.as_of(now)) }
+  Board {
+    ..copy self,
+    sites: @sites.map(site => site.as_of(now)),
+    teams: @teams.map(team => team.as_of(now)),
+  }
 }
 
 // A form in another tab knows its site or village only by the id. So a board that takes the place
@@ -130,7 +147,7 @@ pub fn Board.add_site(edit self, site: Site) -> ignorable SiteId {
     @sites == old @sites + [without_loose_ends(Site { ..site, id: result }, old @sites, @villages)]
   }
 
-  claim @villages == old @villages
+  claim @villages == old @villages and @teams == old @teams
 
   check_name(site.name, @sites.map(other => other.name))
   id = SiteId(@next_id)
@@ -149,6 +166,7 @@ pub fn Board.update_site(edit self, site: Site) {
   }
 
   claim @villages == old @villages
+  claim @teams == released(old @teams, @sites)
 
   at = @position(site.id) else fail Refusal.gone
   if site.name != @sites[at].name {
@@ -156,36 +174,48 @@ pub fn Board.update_site(edit self, site: Site) {
   }
 
   @sites[at] = without_loose_ends(site, @sites, @villages)
+  @teams = released(@teams, @sites)
 }
 
 // These three do nothing if the site has gone.
 pub fn Board.set_stage(edit self, id: SiteId, stage: Stage, now: Moment) {
   claim @sites == with_change(old @sites, id, site => site.at_stage(stage, now))
   claim @villages == old @villages
+  claim @teams == released(old @teams, @sites)
 
   at = @position(id) else return
   @sites[at] = @sites[at].at_stage(stage, now)
+  @teams = released(@teams, @sites)
 }
 
 pub fn Board.refuel(edit self, id: SiteId, now: Moment) {
   claim @sites == with_change(old @sites, id, site => site.refueled(now))
   claim @villages == old @villages
 
+  // It ends the site's earliest trip, and no other.
+  claim @teams.size == (old @teams).size and every at, was in old @teams {
+    @teams[at] == if earliest_on(old @teams, :refuel(id)) == at { was.freed() } else { was }
+  }
+
   at = @position(id) else return
   @sites[at] = @sites[at].refueled(now)
+  truck = earliest_on(@teams, :refuel(id)) else return
+  @teams[truck].errand = none
 }
 
 pub fn Board.mend_link(edit self, id: SiteId, source: SiteId) {
   claim @sites == with_change(old @sites, id, site => site.with_link_mended(source))
   claim @villages == old @villages
+  claim @teams == released(old @teams, @sites)
 
   at = @position(id) else return
   @sites[at] = @sites[at].with_link_mended(source)
+  @teams = released(@teams, @sites)
 }
 
 // Puts a card in front of another, or else last.
 pub fn Board.reorder_site(edit self, id: SiteId, before: SiteId?) {
-  claim is_permutation(@sites, old @sites)
+  claim is_permutation(@sites, old @sites) and @teams == old @teams
 
   site = @sites.remove(@position(id) else return)
   @sites.insert(@sites.find_where(other => other.id == before) else @sites.size, site)
@@ -195,6 +225,7 @@ pub fn Board.remove_site(edit self, id: SiteId) {
   // Every other site stays, and loses only its link from this one.
   claim not has_site(@sites, id) and @villages == old @villages
   claim every was in old @sites { was.id == id or @sites.has(unlinked(was, id)) }
+  claim @teams == released(old @teams, @sites)
 
   _ = @sites.remove(@position(id) else return)
   prove every was in old @sites { was.id == id or @sites.has(was) }
@@ -208,6 +239,7 @@ pub fn Board.remove_site(edit self, id: SiteId) {
   }
 
   @sites = @sites.map(site => without_loose_ends(site, @sites, @villages))
+  @teams = released(@teams, @sites)
 }
 
 spec fn unlinked(site: Site, source: SiteId) -> Site {
@@ -286,10 +318,65 @@ pub fn Board.rename_team(edit self, id: TeamId, name: Str) {
 }
 
 pub fn Board.remove_team(edit self, id: TeamId) {
-  claim @teams == (old @teams).filter(team => team.id != id)
+  claim fails == (old @teams).any(team => team.id == id and team.errand is not none)
+  claim if fails { identical(self, old self) }
+  claim if succeeds { @teams == (old @teams).filter(team => team.id != id) }
   claim @sites == old @sites and @villages == old @villages
 
+  if @team(id)?.errand is not none { fail Refusal.team_is_out }
   @teams = @teams.filter(team => team.id != id)
+}
+
+pub fn Board.send(edit self, id: TeamId, job: Job, now: Moment) {
+  // It takes a free team of the right kind, and work that can be reached and has no crew.
+  claim succeeds
+    == (is_sendable(old self, job) and any team in old @teams {
+      team.id == id and team.errand is none and team.kind == kind_for(job)
+    })
+
+  claim if fails { identical(self, old self) }
+  claim if succeeds {
+    @teams == (old @teams).map(team => {
+      if team.id == id { Team { ..team, errand: Errand { job, sent_at: now } } } else { team }
+    })
+  }
+
+  // A repair's card moves, and nothing else about the sites changes.
+  claim if succeeds {
+    @sites == with_change(old @sites, job.site(), site => {
+      if job is :repair(_) { site.at_stage(:assigned, now) } else { site }
+    })
+  }
+
+  claim @villages == old @villages
+
+  // Sending work never changes who has signal.
+  claim every at in 0..@sites.size { is_live(self, at, now) == is_live(old self, at, now) }
+
+  sent = @teams.find_where(team => team.id == id) else fail Obstacle.team_gone
+  if @teams[sent].errand is not none { fail Obstacle.team_is_out }
+  if @teams[sent].kind != kind_for(job) { fail Obstacle.wrong_kind }
+  if obstacle(self, job) is some(found) { fail found }
+
+  if job is :repair(site) { @set_stage(site, :assigned, now) }
+  @teams[sent].errand = Errand { job, sent_at: now }
+  proof keeps_signal(old self, self, now)
+}
+
+// This does nothing unless the team is still on that job, which another tab may have changed.
+pub fn Board.recall(edit self, id: TeamId, job: Job, now: Moment) {
+  spec is_out = (old @teams).any(team => team.id == id and team.is_on(job))
+  claim @teams
+    == (old @teams).map(team => if is_out and team.id == id { team.freed() } else { team })
+  claim @sites == with_change(old @sites, job.site(), site => {
+    if is_out and job is :repair(_) { site.at_stage(:assessed, now) } else { site }
+  })
+
+  claim @villages == old @villages
+
+  at = @teams.find_where(team => team.id == id and team.is_on(job)) else return
+  @teams[at].errand = none
+  if job is :repair(site) { @set_stage(site, :assessed, now) }
 }
 
 spec fn with_change(sites: [Site], id: SiteId, changed: fn(Site) -> Site) -> [Site] {

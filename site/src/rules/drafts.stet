@@ -3,7 +3,7 @@ import json { Json }
 import ./names { name_key }
 import ./repeats { first_repeat, without_repeats }
 import ./sites { Site, SiteId, Village, VillageId }
-import ./teams { Team, is_sound_roster, max_teams }
+import ./teams { Team, has_sound_errand, has_sound_errands, is_sound_roster, max_teams, shares_job }
 
 pub data Draft {
   sites: List<Site> = [],
@@ -25,6 +25,7 @@ pub type Fault =
   | too_many_teams
   | no_team_name
   | same_team(Text)
+  | bad_errand(Text)
 
 // No id is used twice, and none will be given out again.
 pub spec fn has_sound_ids(sites: [Site], villages: [Village], next_id: Int) -> Bool {
@@ -83,6 +84,7 @@ pub fn Draft.fault(self) -> Fault? {
       and has_sound_site_names(@sites)
       and has_sound_village_names(@villages)
       and is_sound_roster(@teams, @next_id)
+      and has_sound_errands(@teams, @sites)
       and every site in @sites {
         has_sound_links(site, @sites) and has_sound_villages(site, @villages)
       })
@@ -113,7 +115,12 @@ pub fn Draft.fault(self) -> Fault? {
     if tidy.villages != site.villages { return :bad_village(site.name) }
   }
 
-  roster_fault(@teams, @next_id)
+  if roster_fault(@teams, @next_id) is some(fault) { return fault }
+  misplaced = try @teams.first_where(team => {
+    not has_sound_errand(team, @sites) or @teams.any(other => shares_job(team, other))
+  })
+
+  :bad_errand(misplaced.name)
 }
 
 fn roster_fault(teams: [Team], next_id: Int) -> Fault? {

@@ -20,7 +20,7 @@ pub type Outlook {
   pub readonly coverage: Coverage,
 }
   // Every figure comes from one reading of each tank, which is never in the future.
-  claim not @board.is_read_after(@now) and @now <= latest_now
+  claim not @board.is_read_after(@now) and not @board.is_sent_after(@now) and @now <= latest_now
   claim describes_all(@nodes, @board, @now, @started) and @live.size == @board.sites.size
   // Exactly the connected sites are live now, whatever jobs have been started.
   claim every at in 0..@live.size { @live[at].has(0) == is_live(@board, at, @now) }
@@ -168,7 +168,7 @@ fn work_out(
   take nodes: List<Node>,
 ) -> Outlook {
   proved require describes_all(nodes, board, now, started)
-  proved require not board.is_read_after(now) and now <= latest_now
+  proved require not board.is_read_after(now) and not board.is_sent_after(now) and now <= latest_now
   claim result.board == board and result.now == now and result.started == started
 
   live = network.live_hours(nodes)

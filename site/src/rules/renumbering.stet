@@ -1,7 +1,8 @@
 // Gives a board's sites, villages and teams new ids.
 import ./drafts { Draft }
+import ./jobs { Job }
 import ./sites { Link, Site, SiteId, Village, VillageId }
-import ./teams { Team, TeamId }
+import ./teams { Errand, Team, TeamId }
 
 // The ids count up from `first`. They keep their order, since the map is laid out by it.
 pub fn renumbered(draft: Draft, first: Int) -> Draft {
@@ -20,8 +21,21 @@ pub fn renumbered(draft: Draft, first: Int) -> Draft {
 
   first_team = first_village + villages.size
   teams =
-    List.filled_by(draft.teams.size, at => Team { ..draft.teams[at], id: TeamId(first_team + at) })
+    List.filled_by(draft.teams.size, at => Team {
+    ..draft.teams[at],
+    id: TeamId(first_team + at),
+    errand: draft.teams[at].errand.map(errand => Errand { ..errand, job: job_for(draft, errand.job, first) }),
+  })
   Draft { sites, villages, teams, next_id: first_team + teams.size }
+}
+
+fn job_for(draft: Draft, was: Job, first: Int) -> Job {
+  site = site_id(draft, was.site(), first)
+  match was {
+    :repair(_) => :repair(site)
+    :refuel(_) => :refuel(site)
+    :mend(_, source) => :mend(site, site_id(draft, source, first))
+  }
 }
 
 fn site_id(draft: Draft, was: SiteId, first: Int) -> SiteId {

@@ -2,6 +2,7 @@
 import random
 import ./board { Board }
 import ./drafts { Draft }
+import ./jobs { Job }
 import ./outlook { Outlook }
 import ./sites { Generator, Link, Power, Site, SiteId, Stage, Village, VillageId }
 
@@ -60,6 +61,13 @@ pub fn with_teams(board: Board, crews: [Str] = [], trucks: [Str] = []) -> Board 
   var next = copy board
   for name in crews { next.add_team(name, :crew) }
   for name in trucks { next.add_team(name, :truck) }
+  next
+}
+
+// Teams are numbered from 1 too, with the crews first.
+pub fn with_sent(board: Board, team: Int, job: Job, at: Moment = noon) -> Board {
+  var next = copy board
+  next.send(board.teams[team - 1].id, job, at)
   next
 }
 

@@ -1,6 +1,8 @@
-// The crews and fuel trucks that a dispatcher really has.
+// The crews and fuel trucks that a dispatcher really has, and what each has been sent to do.
 import json { Json }
+import ./jobs { Job }
 import ./names { name_key }
+import ./sites { Site }
 
 pub const max_teams = 40
 
@@ -11,7 +13,11 @@ pub table TeamKind | label: Str {
   truck            | "Fuel truck"
 }
 
-pub data Team { key id: TeamId, name: Text, kind: TeamKind }
+// One repair, link fix or trip. It's due the job's hours after `sent_at`.
+pub data Errand { job: Job, sent_at: Moment }
+
+// A team is free if it has no errand, and can't have two.
+pub data Team { key id: TeamId, name: Text, kind: TeamKind, errand: Errand? = none }
 
 pub Team is Json
 
@@ -23,4 +29,77 @@ pub spec fn is_sound_roster(teams: [Team], next_id: Int) -> Bool {
     and every team in teams {
       Int(team.id) < next_id and not name_key(team.name).is_empty()
     }
+}
+
+pub fn Team.is_on(self, job: Job) -> Bool { @errand is some(errand) and errand.job == job }
+
+pub fn Team.freed(self) -> Team { Team { ..self, errand: none } }
+
+pub fn Team.is_sent_after(self, now: Moment) -> Bool {
+  @errand is some(errand) and errand.sent_at > now
+}
+
+// Like a fuel reading, a sending that's ahead of the clock counts as made now.
+pub fn Team.as_of(self, now: Moment) -> Team {
+  errand = @errand else return self
+  Team { ..self, errand: Errand { ..errand, sent_at: min(errand.sent_at, now) } }
+}
+
+pub fn kind_for(job: Job) -> TeamKind {
+  if job is :refuel(_) { :truck } else { :crew }
+}
+
+// Whether a team that was sent to this job would still be on it.
+pub fn is_pending(job: Job, sites: [Site]) -> Bool {
+  sites.any(site => site.id == job.site() and match job {
+    :repair(_) => site.stage == :assigned
+    :refuel(_) => site.power is :generator(_)
+    :mend(_, source) => site.links.any(link => link.source == source and link.is_cut)
+  })
+}
+
+pub fn has_sound_errand(team: Team, sites: [Site]) -> Bool {
+  errand = team.errand else return true
+  team.kind == kind_for(errand.job) and is_pending(errand.job, sites)
+}
+
+pub fn shares_job(crew: Team, other: Team) -> Bool {
+  crew.kind == :crew and crew.id != other.id and crew.errand is some(errand) and other.is_on(errand.job)
+}
+
+// Each team that's out is on a job of its kind that hasn't ended, and no job has two crews.
+pub spec fn has_sound_errands(teams: [Team], sites: [Site]) -> Bool {
+  every team in teams {
+    has_sound_errand(team, sites) and every other in teams { not shares_job(team, other) }
+  }
+}
+
+// Frees each team whose job has ended, and no other.
+pub fn released(teams: [Team], sites: [Site]) -> List<Team> {
+  teams.map(team => {
+    errand = team.errand else return team
+    if is_pending(errand.job, sites) { team } else { team.freed() }
+  })
+}
+
+// The position of the truck that left first for this job.
+pub fn earliest_on(teams: [Team], job: Job) -> Size? {
+  claim (result is none) == teams.all(team => not team.is_on(job))
+  claim if result is some(at) {
+    at < teams.size and teams[at].is_on(job) and every other in teams {
+      if other.is_on(job) and other.errand is some(later) and teams[at].errand is some(first) {
+        first.sent_at <= later.sent_at
+      }
+    }
+  }
+
+  var earliest: Size? = none, left_at = Moment.from_seconds(0)
+  for at, team in teams {
+    errand = team.errand else continue
+    if errand.job == job and (earliest is none or errand.sent_at < left_at) {
+      (earliest, left_at) = (at, errand.sent_at)
+    }
+  }
+
+  earliest
 }

@@ -1,0 +1,133 @@
+import json
+import ./drafts { Draft }
+import ./samples { board_of, generator, noon, tower, with_sent, with_teams }
+import ./sites { Site, SiteId, Stage }
+import ./teams { Errand }
+
+const hub = SiteId(1)
+const hill = SiteId(2)
+const isle = SiteId(3)
+const cape = SiteId(4)
+
+fn valley() -> Board {
+  board = board_of([
+    tower("Hub", power: generator(60), is_gateway: true),
+    tower("Hill", stage: :assessed, fed_by: [1]),
+    tower("Isle", cut_from: [1, 4]),
+    tower("Cape", stage: :unreachable, cut_from: [1], power: generator(0)),
+    tower("By hand", stage: :assigned),
+  ])
+  with_teams(board, crews: ["Agila", "Lawin", "Maya"], trucks: ["Tanker", "Bowser"])
+}
+
+// Maya is free, and Bowser left for Hub before Tanker did.
+fn all_out() -> Board {
+  repairing = with_sent(with_sent(valley(), 1, :repair(hill)), 2, :mend(isle, hub))
+  with_sent(with_sent(repairing, 5, :refuel(hub)), 4, :refuel(hub), at: noon + 1m)
+}
+
+fn free_teams(board: Board) -> List<Text> {
+  board.teams.filter(team => team.errand is none).map(team => team.name)
+}
+
+test "sending is refused for the right reason" {
+  var board = with_sent(with_sent(valley(), 1, :repair(hill)), 2, :mend(isle, hub))
+  expect board.sites[1].stage == :assigned
+
+  (team, job, reason) = each(
+    (0, Job.mend(isle, hub), Obstacle.team_is_out),
+    (2, Job.refuel(hub), Obstacle.wrong_kind),
+    (3, Job.repair(hill), Obstacle.wrong_kind),
+    (2, Job.repair(hill), Obstacle.under_way),
+    (2, Job.repair(SiteId(5)), Obstacle.under_way),
+    (2, Job.mend(isle, hub), Obstacle.under_way),
+    (2, Job.repair(cape), Obstacle.unreachable),
+    (2, Job.mend(isle, cape), Obstacle.unreachable),
+    (2, Job.mend(cape, hub), Obstacle.unreachable),
+    (3, Job.refuel(cape), Obstacle.unreachable),
+    (2, Job.repair(hub), Obstacle.not_needed),
+    (2, Job.mend(hill, hub), Obstacle.not_needed),
+    (3, Job.refuel(hill), Obstacle.not_needed),
+  )
+  var found: Obstacle? = none
+  board.send(board.teams[team].id, job, noon) catch refused { found = refused }
+  expect found == reason
+}
+
+test "a repair's crew is freed when its card leaves Crew assigned, and only then" {
+  var board = all_out()
+  stage = each(Stage.all)
+  if each(false, true) {
+    board.set_stage(hill, stage, noon)
+  } else {
+    board.update_site(Site { ..board.sites[1], stage, name: "Renamed" })
+  }
+
+  expect free_teams(board) == if stage == :assigned { ["Maya"] } else { ["Agila", "Maya"] }
+}
+
+test "any other change that ends a job frees its team" {
+  var board = all_out()
+  freed: List<Text> = match each(0..5) {
+    0 => {
+      board.mend_link(isle, hub)
+      ["Lawin", "Maya"]
+    }
+    1 => {
+      board.update_site(Site { ..board.sites[2], links: [] })
+      ["Lawin", "Maya"]
+    }
+    2 => {
+      board.update_site(Site { ..board.sites[0], power: :grid })
+      ["Maya", "Tanker", "Bowser"]
+    }
+    3 => {
+      board.remove_site(hub)
+      ["Lawin", "Maya", "Tanker", "Bowser"]
+    }
+    else => {
+      board.mend_link(isle, cape)
+      ["Maya"]
+    }
+  }
+
+  expect free_teams(board) == freed
+}
+
+test "a delivery ends the site's earliest trip" {
+  var board = all_out()
+  board.refuel(hub, noon + 2h)
+  expect free_teams(board) == ["Maya", "Bowser"]
+}
+
+test "a recall frees the team and reopens its job, unless it has moved on to another" {
+  var board = all_out()
+  board.recall(board.teams[1].id, :repair(hill), noon)
+  expect board == all_out()
+  board.recall(board.teams[0].id, :repair(hill), noon)
+  expect free_teams(board) == ["Agila", "Maya"] and board.sites[1].stage == :assessed
+}
+
+test "teams keep their jobs on a board that's given new ids" {
+  next = all_out().replacing(valley())
+  ids = next.sites.map(site => site.id)
+  expect next.teams.map(team => team.errand?.job)
+    == [:repair(ids[1]), :mend(ids[2], ids[0]), none, :refuel(ids[0]), :refuel(ids[0])]
+  expect Int(ids[0]) == 11
+}
+
+test "a file can't put a team on a job that Send couldn't have left it on" {
+  sound = json.decode<Draft>(json.encode(all_out()))
+  expect sound.fault() is none
+
+  var draft = copy sound
+  job = each(
+    Job.repair(hill),
+    Job.repair(hub),
+    Job.repair(SiteId(99)),
+    Job.refuel(hub),
+    Job.mend(hill, hub),
+  )
+  draft.teams[2].errand = Errand { job, sent_at: noon }
+  expect draft.fault() is some(:bad_errand(_))
+}
