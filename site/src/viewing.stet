@@ -1,4 +1,5 @@
 // What the dispatcher is looking at. None of this is saved, or changes the board.
+import ./rules/bookings { end_of }
 import ./rules/hours { Hour, horizon }
 import ./rules/jobs { open_jobs }
 import ./state
@@ -22,7 +23,7 @@ pub live steps_followed = min(
   state.ranking.steps.size,
 )
 
-pub live planned = state.present.with_jobs(state.ranking.jobs_through(@steps_followed))
+pub live planned = state.ranking.outlook_through(state.present, @steps_followed)
 pub live shown = if @follows_plan { @planned } else { state.present }
 
 // After a change, the map goes back to the present, so that a forecast isn't taken for its result.
@@ -46,8 +47,14 @@ pub fn choose_future(with_plan: Bool) {
 // for fuel any longer than one trip takes.
 pub fn preview(rank: Size) {
   followed = state.ranking.jobs_through(rank)
-  work = open_jobs(state.board, state.now).filter(open => followed.has(open.job))
-  @hour = min(work.map(open => open.run?.trip_hours else open.hours).max() else 1, horizon - 1)
+  sent = state.ranking.sent
+  work = open_jobs(state.board, state.now).filter(open => {
+    followed.has(open.job) and (open.job is :refuel(_) or end_of(sent, open.job) is none)
+  })
+
+  ends = work.map(open => Int(open.run?.trip_hours else open.hours))
+    + sent.map(booking => booking.ends.ceil_div(60))
+  @hour = min(ends.max() else 1, horizon - 1)
   (@tab, @follows_plan, @previewed_rank) = (:network, true, rank)
   Window.scroll_into_view("network")
 }

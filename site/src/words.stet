@@ -117,7 +117,8 @@ pub fn fault(found: Fault) -> Text {
     :too_many_teams => "That file has more than {max_teams} teams"
     :no_team_name => "That file has a team with no name"
     :same_team(name) => "That file has two teams named “{name}”"
-    :bad_errand(name) => "In that file, “{name}” is on a job that it can't do, or that has another crew"
+    :bad_errand(name) =>
+      "In that file, “{name}” is on a job that it can't do, or that has another crew"
   }
 }
 

@@ -17,12 +17,14 @@ pub fn condition(outlook: Outlook, at: Size, hour: Hour = 0) -> Condition {
   require at < outlook.board.sites.size
   claim (result == :live) == outlook.live[at].has(hour)
   spec site = outlook.board.sites[at]
-  claim (result == :damaged) == not will_be_sound(site, outlook.started, outlook.now, hour)
-  claim (result is :live | :cut_off) == will_work(site, outlook.started, outlook.now, hour)
+  claim (result == :damaged)
+    == not will_be_sound(site, outlook.booked, outlook.started, outlook.now, hour)
+  claim (result is :live | :cut_off)
+    == will_work(site, outlook.booked, outlook.started, outlook.now, hour)
 
   if outlook.live[at].has(hour) { return :live }
   if outlook.nodes[at].works.has(hour) { return :cut_off }
-  is_sound = uptime.sound_hours(outlook.board.sites[at], outlook.started).has(hour)
+  is_sound = uptime.sound_hours(outlook.board.sites[at], outlook.booked, outlook.started).has(hour)
   if is_sound { :no_fuel } else { :damaged }
 }
 

@@ -1,6 +1,7 @@
 // What some jobs would add, worked out quickly enough for a search to ask about thousands of
 // groups. A job only ever adds signal, so this follows just the signal that's new. It isn't proved,
 // and no figure on the page comes from it.
+import ./bookings { Booking }
 import ./hours { Hours }
 import ./jobs { Job }
 import ./network { Node, incoming }
@@ -26,12 +27,24 @@ pub fn Gains.new(outlook: Outlook) -> Gains {
 
 // The same as the outlook's `gain_from`.
 pub fn Gains.from(self, more: [Job]) -> Int {
+  @given(@outlook.booked, @outlook.started + more, more)
+}
+
+// What some booked work and some jobs add to doing nothing.
+pub fn Gains.from_all(self, booked: [Booking], started: [Job]) -> Int {
+  require @outlook.booked.is_empty() and @outlook.started.is_empty()
+
+  @given(booked, started, booked.map(booking => booking.job) + started)
+}
+
+// `more` has the work that isn't in the outlook.
+fn Gains.given(self, booked: [Booking], started: [Job], more: [Job]) -> Int {
   board = @outlook.board
-  started = @outlook.started + more
   var changed = Map<Size, Node>(), pending = Deque<Size>()
   for job in more {
     at = board.position(job.site()) else continue
-    changed[at] = node_for(board, board.sites[at], @outlook.now, started)
+    if changed.has(at) { continue }
+    changed[at] = node_for(board, board.sites[at], @outlook.now, booked, started)
     pending.push_back(at)
   }
 

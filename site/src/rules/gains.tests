@@ -1,5 +1,6 @@
+import ./bookings { counted_on }
 import ./jobs { open_jobs }
-import ./samples { noon, random_board, slowed, with_each_site }
+import ./samples { noon, random_board, slowed, with_each_site, with_random_teams }
 
 type Pick = left | started | tried
 
@@ -17,4 +18,18 @@ test "the quick sum is the proved one, whatever has been started" (seed: u64, pi
 
   outlook = Outlook(board, noon).with_jobs(started)
   expect Gains(outlook).from(tried) == outlook.gain_from(tried)
+}
+
+test "the quick sums are the proved ones when teams are out" (seed: u64, picks: [Pick; 32]) {
+  board = with_random_teams(random_board(seed), seed)
+  jobs = open_jobs(board, noon).map(open => open.job)
+  (started, tried) = (picked(jobs, picks, :started), picked(jobs, picks, :tried))
+  (present, sent) = (Outlook(board, noon), counted_on(board, noon))
+  outlook = present.with_only(sent).with_jobs(started)
+  expect Gains(outlook).from(tried) == outlook.gain_from(tried)
+  expect Gains(present).from_all(sent, started) == outlook.person_hours() - present.person_hours()
+}
+
+fn picked(jobs: [Job], picks: [Pick], wanted: Pick) -> List<Job> {
+  List.filled_by(jobs.size, at => at).filter(at => picks[at % 32] == wanted).map(at => jobs[at])
 }

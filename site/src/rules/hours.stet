@@ -26,6 +26,13 @@ pub fn between(start: Int, end: Int) -> Hours {
   before(end).without(before(start))
 }
 
+// The hours that fall in a span of minutes.
+pub fn during(start: Int, end: Int) -> Hours {
+  claim every hour in 0..horizon { result.has(hour) == (start <= hour * 60 < end) }
+
+  between(start.ceil_div(60), end.ceil_div(60))
+}
+
 fn before(end: Int) -> Hours {
   claim every hour in 0..horizon { result.has(hour) == (hour < end) }
 

@@ -1,5 +1,6 @@
 // The work that a crew or a fuel truck can be sent to do.
 import ./board { Board }
+import ./bookings { Booking, counted_on }
 import ./sites { Site, SiteId, WholeHours }
 import ./trips { FuelRun, fuel_run }
 
@@ -19,21 +20,23 @@ pub fn work_hours(group: [OpenJob]) -> Int { group.sum(open => open.hours) }
 
 pub fn open_jobs(board: Board, now: Moment) -> List<OpenJob> {
   claim every open: OpenJob {
-    result.has(open) == any site in board.sites { is_open(open, board, site, now) }
+    result.has(open)
+      == any site in board.sites { is_open(open, board, site, counted_on(board, now), now) }
   }
 
-  board.sites.flat_map(site => jobs_at(board, site, now))
+  sent = counted_on(board, now)
+  board.sites.flat_map(site => jobs_at(board, site, sent, now))
 }
 
 // Whether a site needs this job, which takes that long, and is blocked just if it can't be reached.
-spec fn is_open(open: OpenJob, board: Board, site: Site, now: Moment) -> Bool {
+spec fn is_open(open: OpenJob, board: Board, site: Site, sent: [Booking], now: Moment) -> Bool {
   is_unreachable = site.stage == :unreachable
   open.job.site() == site.id and match open.job {
     :repair(_) => site.stage != :repaired
       and open.run is none
       and open.hours == site.repair_hours
       and open.is_blocked == is_unreachable
-    :refuel(_) => fuel_run(site, now) is some(run)
+    :refuel(_) => fuel_run(site, sent, now) is some(run)
       and open.run == run
       and open.hours == run.trips * run.trip_hours
       and open.is_blocked == is_unreachable
@@ -47,8 +50,8 @@ spec fn is_open(open: OpenJob, board: Board, site: Site, now: Moment) -> Bool {
   }
 }
 
-fn jobs_at(board: Board, site: Site, now: Moment) -> List<OpenJob> {
-  claim every open: OpenJob { result.has(open) == is_open(open, board, site, now) }
+fn jobs_at(board: Board, site: Site, sent: [Booking], now: Moment) -> List<OpenJob> {
+  claim every open: OpenJob { result.has(open) == is_open(open, board, site, sent, now) }
 
   is_blocked = site.stage == :unreachable
   var found = List<OpenJob>()
@@ -56,7 +59,7 @@ fn jobs_at(board: Board, site: Site, now: Moment) -> List<OpenJob> {
     found.push(OpenJob { job: :repair(site.id), hours: site.repair_hours, is_blocked })
   }
 
-  if fuel_run(site, now) is some(run) {
+  if fuel_run(site, sent, now) is some(run) {
     hours = run.trips * run.trip_hours
     found.push(OpenJob { job: :refuel(site.id), hours, is_blocked, run })
   }
@@ -64,7 +67,7 @@ fn jobs_at(board: Board, site: Site, now: Moment) -> List<OpenJob> {
   // A crew needs to get to both ends of a link.
   for at, link in site.links {
     invariant every open: OpenJob {
-      found.has(open) == is_open(open, board, Site { ..site, links: site.links[..at] }, now)
+      found.has(open) == is_open(open, board, Site { ..site, links: site.links[..at] }, sent, now)
     }
 
     if not link.is_cut { continue }

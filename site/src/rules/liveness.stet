@@ -1,6 +1,7 @@
 // What "live" means, now and in the hours ahead. These definitions never run. They're what the
 // claims hold the forecast to, so don't write them in terms of its code.
 import ./board { Board }
+import ./bookings { Booking, end_of }
 import ./hours { Hour, horizon }
 import ./jobs { Job }
 import ./sites { Link, Site, VillageId, WholeHours }
@@ -36,9 +37,11 @@ pub spec fn gets_signal(board: Board, site: Site, now: Moment) -> Bool {
   }
 }
 
-// The same rule at a later hour, if the `started` jobs begin now and each is marked done on time.
+// The same rule at a later hour, if the `booked` work ends when it says, the `started` jobs begin
+// now, and each is marked done on time.
 pub spec fn will_connect(
   board: Board,
+  booked: [Booking],
   started: [Job],
   at: Int,
   now: Moment,
@@ -50,16 +53,23 @@ pub spec fn will_connect(
   if length <= 0 or not 0 <= at < board.sites.size { return false }
   site = board.sites[at]
   is_fed = any link in site.links {
-    will_carry(site, link, started, hour)
+    will_carry(site, link, booked, started, hour)
       and board.position(link.source) is some(source)
-      and will_connect(board, started, source, now, hour, length - 1)
+      and will_connect(board, booked, started, source, now, hour, length - 1)
   }
 
-  will_work(site, started, now, hour) and (site.is_gateway or is_fed)
+  will_work(site, booked, started, now, hour) and (site.is_gateway or is_fed)
 }
 
-pub spec fn will_be_live(board: Board, started: [Job], at: Int, now: Moment, hour: Hour) -> Bool {
-  any length: Int { will_connect(board, started, at, now, hour, length) }
+pub spec fn will_be_live(
+  board: Board,
+  booked: [Booking],
+  started: [Job],
+  at: Int,
+  now: Moment,
+  hour: Hour,
+) -> Bool {
+  any length: Int { will_connect(board, booked, started, at, now, hour, length) }
 }
 
 // The people who have signal at a moment. Each village counts once.
@@ -74,60 +84,94 @@ pub spec fn has_signal(board: Board, village: VillageId, now: Moment) -> Bool {
 }
 
 // The person-hours of signal in the next 48 hours, if the `started` jobs begin now.
-pub spec fn service(board: Board, started: [Job], now: Moment) -> Int {
+pub spec fn service(board: Board, booked: [Booking], started: [Job], now: Moment) -> Int {
   opaque
 
-  board.villages.sum(village => village.people * hours_served(board, started, village.id, now))
+  board.villages.sum(
+    village => village.people * hours_served(board, booked, started, village.id, now)
+  )
 }
 
 // The person-hours that `more` jobs add to those that have been started.
-pub spec fn gain(board: Board, started: [Job], more: [Job], now: Moment) -> Int {
-  service(board, started + more, now) - service(board, started, now)
+pub spec fn gain(board: Board, booked: [Booking], started: [Job], more: [Job], now: Moment) -> Int {
+  service(board, booked, started + more, now) - service(board, booked, started, now)
 }
 
-pub spec fn hours_served(board: Board, started: [Job], village: VillageId, now: Moment) -> Int {
-  range_list(0, horizon).count(hour => will_have_signal(board, started, village, now, hour))
+pub spec fn hours_served(
+  board: Board,
+  booked: [Booking],
+  started: [Job],
+  village: VillageId,
+  now: Moment,
+) -> Int {
+  range_list(0, horizon).count(hour => will_have_signal(board, booked, started, village, now, hour))
 }
 
 pub spec fn will_have_signal(
   board: Board,
+  booked: [Booking],
   started: [Job],
   village: VillageId,
   now: Moment,
   hour: Hour,
 ) -> Bool {
   any at in 0..board.sites.size {
-    will_be_live(board, started, at, now, hour) and board.sites[at].villages.has(village)
+    will_be_live(board, booked, started, at, now, hour) and board.sites[at].villages.has(village)
   }
 }
 
-pub spec fn will_carry(site: Site, link: Link, started: [Job], hour: Hour) -> Bool {
+pub spec fn will_carry(
+  site: Site,
+  link: Link,
+  booked: [Booking],
+  started: [Job],
+  hour: Hour,
+) -> Bool {
   not link.is_cut
-    or (started.has(:mend(site.id, link.source)) and done_at(link.repair_hours) <= hour)
+    or (done_at(:mend(site.id, link.source), link.repair_hours, booked, started) is some(fixed)
+      and fixed <= hour * 60)
 }
 
-pub spec fn will_be_sound(site: Site, started: [Job], now: Moment, hour: Hour) -> Bool {
-  after_jobs(site, started, now, hour).stage == :repaired
+pub spec fn will_be_sound(
+  site: Site,
+  booked: [Booking],
+  started: [Job],
+  now: Moment,
+  hour: Hour,
+) -> Bool {
+  after_jobs(site, booked, started, now, hour).stage == :repaired
 }
 
-pub spec fn will_work(site: Site, started: [Job], now: Moment, hour: Hour) -> Bool {
+pub spec fn will_work(
+  site: Site,
+  booked: [Booking],
+  started: [Job],
+  now: Moment,
+  hour: Hour,
+) -> Bool {
   opaque
 
-  later = after_jobs(site, started, now, hour)
-  later.stage == :repaired and later.has_power(now + 1h * hour)
+  later = after_jobs(site, booked, started, now, hour)
+  later.stage == :repaired
+    and (later.has_power(now + 1h * hour) or any trip in booked {
+      // A booked trip fills the tank as it arrives, and none of that burns before the repair ends.
+      filled = max(trip.ends, repaired_at(site, booked, started) else 0)
+      trip.job == :refuel(site.id)
+        and filled <= hour * 60
+        and later.refueled(now + 1m * filled).has_power(now + 1h * hour)
+    })
 }
 
 // The site as a dispatcher would have left it by then, using the page's own buttons.
-spec fn after_jobs(site: Site, started: [Job], now: Moment, hour: Hour) -> Site {
-  repair = done_at(site.repair_hours)
+spec fn after_jobs(site: Site, booked: [Booking], started: [Job], now: Moment, hour: Hour) -> Site {
   var later = site
-  if site.stage != :repaired and started.has(:repair(site.id)) and repair <= hour {
-    later = later.at_stage(:repaired, now + 1h * repair)
+  if repaired_at(site, booked, started) is some(repair) and repair <= hour * 60 {
+    later = later.at_stage(:repaired, now + 1m * repair)
   }
 
-  // Fuel comes only by the trips that the job lists. Each fills the tank, so the latest decides.
+  // A job's fuel comes only by the trips that it lists. Each fills the tank, so the latest decides.
   if started.has(:refuel(site.id))
-      and fuel_run(site, now) is some(run)
+      and fuel_run(site, booked, now) is some(run)
       and run.first_arrival <= hour * 60 {
     latest = min((hour * 60 - run.first_arrival) / (run.tank_hours * 60), run.trips - 1)
     later = later.refueled(now + 1m * arrival(run, latest))
@@ -136,5 +180,14 @@ spec fn after_jobs(site: Site, started: [Job], now: Moment, hour: Hour) -> Site 
   later
 }
 
-// A job that would finish past the horizon is given the last hour.
-spec fn done_at(hours: WholeHours) -> Hour { min(hours, horizon - 1) }
+spec fn repaired_at(site: Site, booked: [Booking], started: [Job]) -> Int? {
+  if site.stage == :repaired { return none }
+  done_at(:repair(site.id), site.repair_hours, booked, started)
+}
+
+// In minutes. A job that starts now, and would finish past the horizon, is given the last hour.
+// Booked work never is.
+spec fn done_at(job: Job, hours: WholeHours, booked: [Booking], started: [Job]) -> Int? {
+  if end_of(booked, job) is some(end) { return end }
+  if started.has(job) { min(hours, horizon - 1) * 60 } else { none }
+}

@@ -1,5 +1,7 @@
-// Who has signal in each of the next 48 hours, if certain jobs start now and nothing else is done.
+// Who has signal in each of the next 48 hours, if the `booked` work ends when it says, the
+// `started` jobs begin now, and nothing else is done.
 import ./board { Board }
+import ./bookings { Booking }
 import ./coverage { Coverage, is_served }
 import ./hours { Hour, Hours, horizon, no_hours }
 import ./jobs { Job }
@@ -14,6 +16,7 @@ import ./uptime { describes, node_for }
 pub type Outlook {
   pub readonly board: Frozen<Board>,
   pub readonly now: Moment,
+  pub readonly booked: List<Booking>,
   pub readonly started: List<Job>,
   pub readonly nodes: List<Node>,
   pub readonly live: List<Hours>,  // These are in the order of the board's sites.
@@ -21,7 +24,7 @@ pub type Outlook {
 }
   // Every figure comes from one reading of each tank, which is never in the future.
   claim not @board.is_read_after(@now) and not @board.is_sent_after(@now) and @now <= latest_now
-  claim describes_all(@nodes, @board, @now, @started) and @live.size == @board.sites.size
+  claim describes_all(@nodes, @board, @now, @booked, @started) and @live.size == @board.sites.size
   // Exactly the connected sites are live now, whatever jobs have been started.
   claim every at in 0..@live.size { @live[at].has(0) == is_live(@board, at, @now) }
   // So a site is dark only for want of a repair, of power or of a link from a live site.
@@ -32,11 +35,11 @@ pub type Outlook {
   // In each later hour, exactly those are live that the started jobs would leave connected.
   claim every at in 0..@live.size {
     every hour in 0..horizon {
-      @live[at].has(hour) == will_be_live(@board, @started, at, @now, hour)
+      @live[at].has(hour) == will_be_live(@board, @booked, @started, at, @now, hour)
     }
   }
   // With no jobs, the forecast for an hour is just what the board will show when that hour comes.
-  claim if @started.is_empty() {
+  claim if @booked.is_empty() and @started.is_empty() {
     every at in 0..@live.size {
       every hour in 0..horizon { @live[at].has(hour) == is_live(@board, at, @now + 1h * hour) }
     }
@@ -51,41 +54,52 @@ pub type Outlook {
 // What happens if nobody does anything.
 pub fn Outlook.new(recorded: Board, now: Moment) -> Outlook {
   require now <= latest_now
-  claim result.board == recorded.as_of(now) and result.now == now and result.started.is_empty()
+  claim result.board == recorded.as_of(now) and result.now == now
+  claim result.booked.is_empty() and result.started.is_empty()
 
   board = recorded.as_of(now)
-  nodes = board.sites.map(site => node_for(board, site, now, []))
-  work_out(Frozen.of(board), now, [], nodes)
+  nodes = board.sites.map(site => node_for(board, site, now, [], []))
+  work_out(Frozen.of(board), now, [], [], nodes)
+}
+
+// The same board, if this work is done and no other.
+pub fn Outlook.with_only(self, booked: [Booking]) -> Outlook {
+  claim result.board == @board and result.now == @now
+  claim result.booked == booked and result.started.is_empty()
+
+  nodes = @board.sites.map(site => node_for(@board, site, @now, booked, []))
+  work_out(@board, @now, booked, [], nodes)
 }
 
 // The ranking tries thousands of these, so only the sites that the jobs touch are looked at again.
 pub fn Outlook.with_jobs(self, more: [Job]) -> Outlook {
   claim result.board == @board and result.now == @now and result.started == @started + more
+  claim result.booked == @booked
 
   started = copy @started + more
   var nodes = copy @nodes
   for done, job in more {
     invariant every at, site in @board.sites {
       if more[..done].any(other => other.site() == site.id) {
-        describes(nodes[at], @board, site, @now, started)
+        describes(nodes[at], @board, site, @now, @booked, started)
       } else {
         nodes[at] == @nodes[at]
       }
     }
 
     at = @board.position(job.site()) else continue
-    nodes[at] = node_for(@board, @board.sites[at], @now, started)
+    nodes[at] = node_for(@board, @board.sites[at], @now, @booked, started)
   }
 
   prove every at, site in @board.sites {
     if not more.any(job => job.site() == site.id) {
-      describes(@nodes[at], @board, site, @now, started)
+      describes(@nodes[at], @board, site, @now, @booked, started)
     }
   } by {
-    ignores_other_sites(site, @started, more, @now)
+    ignores_other_sites(site, @booked, @started, more, @now)
   }
 
-  work_out(@board, @now, started, nodes)
+  work_out(@board, @now, copy @booked, started, nodes)
 }
 
 pub fn Outlook.live_hours(self, site: SiteId) -> Hours {
@@ -107,7 +121,7 @@ pub fn Outlook.live_sites(self) -> List<Site> {
 pub fn Outlook.signal_hours(self, village: Village) -> Hours {
   proved require @board.villages.has(village)
   claim every hour in 0..horizon {
-    result.has(hour) == will_have_signal(@board, @started, village.id, @now, hour)
+    result.has(hour) == will_have_signal(@board, @booked, @started, village.id, @now, hour)
   }
 
   @coverage.hours(village.id)
@@ -140,15 +154,15 @@ pub fn Outlook.percent_at(self, hour: Hour) -> Int {
 
 // One person with signal for one hour is a person-hour. Every job is valued in these.
 pub fn Outlook.person_hours(self) -> Int {
-  claim result == service(@board, @started, @now)
+  claim result == service(@board, @booked, @started, @now)
 
   prove every village in @board.villages {
-    @coverage.hours(village.id).count() == hours_served(@board, @started, village.id, @now)
+    @coverage.hours(village.id).count() == hours_served(@board, @booked, @started, village.id, @now)
   } by {
     count_same(
       range_list(0, horizon),
       hour => @coverage.hours(village.id).has(hour),
-      hour => will_have_signal(@board, @started, village.id, @now, hour),
+      hour => will_have_signal(@board, @booked, @started, village.id, @now, hour),
     )
   }
 
@@ -156,7 +170,7 @@ pub fn Outlook.person_hours(self) -> Int {
 }
 
 pub fn Outlook.gain_from(self, more: [Job]) -> Int {
-  claim result == gain(@board, @started, more, @now)
+  claim result == gain(@board, @booked, @started, more, @now)
 
   @with_jobs(more).person_hours() - @person_hours()
 }
@@ -164,20 +178,22 @@ pub fn Outlook.gain_from(self, more: [Job]) -> Int {
 fn work_out(
   take board: Frozen<Board>,
   now: Moment,
+  take booked: List<Booking>,
   take started: List<Job>,
   take nodes: List<Node>,
 ) -> Outlook {
-  proved require describes_all(nodes, board, now, started)
+  proved require describes_all(nodes, board, now, booked, started)
   proved require not board.is_read_after(now) and not board.is_sent_after(now) and now <= latest_now
   claim result.board == board and result.now == now and result.started == started
+  claim result.booked == booked
 
   live = network.live_hours(nodes)
-  prove every length: Int { paths_agree(nodes, board, now, started, length) } by {
-    paths_are_connections(nodes, board, now, started, length)
+  prove every length: Int { paths_agree(nodes, board, now, booked, started, length) } by {
+    paths_are_connections(nodes, board, now, booked, started, length)
   }
 
-  prove every length: Int { starts_from_now(board, started, now, length) } by {
-    nothing_is_done_yet(board, started, now, length)
+  prove every length: Int { starts_from_now(board, booked, started, now, length) } by {
+    nothing_is_done_yet(board, booked, started, now, length)
   }
 
   prove every at in 0..live.size { live[at].has(0) == is_live(board, at, now) }
@@ -186,18 +202,33 @@ fn work_out(
   }
 
   coverage = Coverage(board.sites, live)
-  Outlook { board, now, started, nodes, live, coverage }
+  Outlook { board, now, booked, started, nodes, live, coverage }
 }
 
-spec fn describes_all(nodes: [Node], board: Board, now: Moment, started: [Job]) -> Bool {
-  nodes.size == board.sites.size
-    and every at in 0..nodes.size { describes(nodes[at], board, board.sites[at], now, started) }
+spec fn describes_all(
+  nodes: [Node],
+  board: Board,
+  now: Moment,
+  booked: [Booking],
+  started: [Job],
+) -> Bool {
+  nodes.size == board.sites.size and every at in 0..nodes.size {
+    describes(nodes[at], board, board.sites[at], now, booked, started)
+  }
 }
 
-spec fn paths_agree(nodes: [Node], board: Board, now: Moment, started: [Job], length: Int) -> Bool {
+spec fn paths_agree(
+  nodes: [Node],
+  board: Board,
+  now: Moment,
+  booked: [Booking],
+  started: [Job],
+  length: Int,
+) -> Bool {
   every at: Int {
     every hour in 0..horizon {
-      has_path(nodes, at, hour, length) == will_connect(board, started, at, now, hour, length)
+      has_path(nodes, at, hour, length)
+        == will_connect(board, booked, started, at, now, hour, length)
     }
   }
 }
@@ -206,44 +237,65 @@ proof fn paths_are_connections(
   nodes: [Node],
   board: Board,
   now: Moment,
+  booked: [Booking],
   started: [Job],
   length: Int,
 ) {
-  require describes_all(nodes, board, now, started)
-  claim paths_agree(nodes, board, now, started, length)
+  require describes_all(nodes, board, now, booked, started)
+  claim paths_agree(nodes, board, now, booked, started, length)
 
   if length > 0 {
-    paths_are_connections(nodes, board, now, started, length - 1)
+    paths_are_connections(nodes, board, now, booked, started, length - 1)
   }
 }
 
 // Whether each hour by which no job could be done has the board as it stands.
-spec fn starts_from_now(board: Board, started: [Job], now: Moment, length: Int) -> Bool {
+spec fn starts_from_now(
+  board: Board,
+  booked: [Booking],
+  started: [Job],
+  now: Moment,
+  length: Int,
+) -> Bool {
   every at: Int {
     every hour in 0..horizon {
-      if hour == 0 or started.is_empty() {
-        will_connect(board, started, at, now, hour, length)
+      if hour == 0 or (booked.is_empty() and started.is_empty()) {
+        will_connect(board, booked, started, at, now, hour, length)
           == is_connected(board, at, now + 1h * hour, length)
       }
     }
   }
 }
 
-proof fn nothing_is_done_yet(board: Board, started: [Job], now: Moment, length: Int) {
-  claim starts_from_now(board, started, now, length)
+proof fn nothing_is_done_yet(
+  board: Board,
+  booked: [Booking],
+  started: [Job],
+  now: Moment,
+  length: Int,
+) {
+  claim starts_from_now(board, booked, started, now, length)
 
-  if length > 0 { nothing_is_done_yet(board, started, now, length - 1) }
+  if length > 0 { nothing_is_done_yet(board, booked, started, now, length - 1) }
 }
 
-proof fn ignores_other_sites(site: Site, started: [Job], more: [Job], now: Moment) {
+proof fn ignores_other_sites(
+  site: Site,
+  booked: [Booking],
+  started: [Job],
+  more: [Job],
+  now: Moment,
+) {
   require not more.any(job => job.site() == site.id)
   claim every hour in 0..horizon {
-    will_work(site, started + more, now, hour) == will_work(site, started, now, hour)
+    will_work(site, booked, started + more, now, hour)
+      == will_work(site, booked, started, now, hour)
   }
 
   claim every link in site.links {
     every hour in 0..horizon {
-      will_carry(site, link, started + more, hour) == will_carry(site, link, started, hour)
+      will_carry(site, link, booked, started + more, hour)
+        == will_carry(site, link, booked, started, hour)
     }
   }
 }

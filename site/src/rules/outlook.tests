@@ -1,5 +1,9 @@
+import ./board { Board }
+import ./bookings { counted_on }
 import ./jobs
-import ./samples { board_of, generator, noon, random_board, slowed, tower, with_each_site }
+import ./samples {
+  board_of, generator, noon, random_board, slowed, tower, with_each_site, with_random_teams,
+}
 import ./sites { Site }
 
 test "a repaired tower has no signal while the one that feeds it is down" {
@@ -73,6 +77,55 @@ test "each hour matches what happens when the jobs are really done" (seed: u64, 
     site = towers[Int(open.job.site()) - 1]
     if site.stage == :repaired { expect driven.get(site.id) == open.hours }
   }
+}
+
+// A slow model of who has signal in each hour, if a dispatcher marks each job done as it ends.
+pub fn replayed(board: Board, work: [Booking]) -> List<Int> {
+  var towers = copy board.sites, people = List<Int>()
+  for minute in 0..48 * 60 {
+    now = noon + 1m * minute
+    for booking in work {
+      if booking.ends != minute { continue }
+      edit site = towers[Int(booking.job.site()) - 1]
+      site = match booking.job {
+        :repair(_) => site.at_stage(:repaired, now)
+        :mend(_, source) => site.with_link_mended(source)
+        :refuel(_) => site.refueled(now)
+      }
+    }
+
+    if minute % 60 != 0 { continue }
+    lit = towers.filter(site => walks_to_gateway(towers, site, now, []))
+    served = board.villages.filter(village => lit.any(site => site.villages.has(village.id)))
+    people.push(served.sum(village => village.people))
+  }
+
+  people
+}
+
+test "sent work and the jobs that follow it give what they really would" (seed: u64, picks: u32) {
+  slowness = each(1, 9)
+  board =
+    with_random_teams(with_each_site(random_board(seed), site => slowed(site, slowness)), seed)
+  sent = counted_on(board, noon)
+  var work = copy sent, started = List<Job>()
+  for at, open in jobs.open_jobs(board, noon) {
+    has_crew = open.run is none and sent.any(booking => booking.job == open.job)
+
+    // Trips to a damaged site are timed by its repair, so repairs are always picked.
+    if has_crew or (open.job is not :repair(_) and (picks >> (at % 32)) & 1 == 0) { continue }
+    started.push(open.job)
+    if open.run is some(run) {
+      for trip in 0..run.trips {
+        work.push(Booking { job: open.job, ends: run.first_arrival + trip * run.tank_hours * 60 })
+      }
+    } else {
+      work.push(Booking { job: open.job, ends: min(open.hours, 47) * 60 })
+    }
+  }
+
+  outlook = Outlook(board, noon).with_only(sent).with_jobs(started)
+  expect List.filled_by(48, hour => outlook.people_at(hour)) == replayed(board, work)
 }
 
 // A truck arrives whenever a running generator is dry, once there's been time to get there.

@@ -1,23 +1,26 @@
 // Ranks the repairs and fuel trips. Each step is credited only with what it adds to the steps above
-// it and to the repairs that already have crews, so nobody is counted twice.
+// it and to the work that's under way, so nobody is counted twice.
 import ./board { Board }
+import ./bookings { Booking, counted_on }
 import ./gains { Gains }
 import ./groups { best_group }
 import ./hours { Hours, horizon, no_hours }
 import ./jobs { Job, OpenJob, open_jobs, work_hours }
 import ./liveness { gain, service, will_have_signal }
 import ./outlook { Outlook }
-import ./sites { Site, Village, VillageId }
+import ./repeats { without_repeats }
+import ./sites { SiteId, Village, VillageId }
 
 pub data Step {
   work: List<OpenJob>,
   person_hours: Int,
-  people_restored: Int,      // These would have had no signal at all.
-  people_sooner: Int,        // These would have waited longer for it.
-  people_kept: Int,          // These would have had it just as soon, but for fewer hours.
+  people_restored: Int,  // These would have had no signal at all.
+  people_sooner: Int,  // These would have waited longer for it.
+  people_kept: Int,  // These would have had it just as soon, but for fewer hours.
   useless_alone: List<Job>,  // Those of its jobs that would add nothing without the others.
-  relies_on: List<Job>,      // The earlier jobs without which it would add less.
-  is_blocked: Bool,          // Whether it has to wait for a site that's unreachable.
+  relies_on: List<Job>,  // The earlier jobs without which it would add less.
+  relies_on_trucks: List<SiteId> = [],  // Likewise, the sites that trucks have been sent to.
+  is_blocked: Bool,  // Whether it has to wait for a site that's unreachable.
 } where person_hours > 0 and (is_blocked or work.all(open => not open.is_blocked))
 
 pub fn Step.jobs(self) -> List<Job> { @work.map(open => open.job) }
@@ -27,25 +30,33 @@ pub fn Step.only_helps_together(self) -> Bool { @useless_alone.size == @work.siz
 // The person-hours for each hour of work, by which steps are chosen.
 pub fn Step.score(self) -> Int { @person_hours / work_hours(@work) }
 
-pub data Plan { under_way: List<Job>, steps: List<Step>, has_more: Bool }
+// `under_way` has the crews' jobs. Those that aren't also `sent` count as starting now.
+pub data Plan { sent: List<Booking>, under_way: List<Job>, steps: List<Step>, has_more: Bool }
 
 pub fn make_plan(present: Outlook, max_steps: Int) -> Plan {
-  require present.started.is_empty()
+  require present.booked.is_empty() and present.started.is_empty()
   spec board = present.board
   spec now = present.now
 
-  // The crews that are out are counted on, and their repairs aren't ranked again.
-  claim result.under_way
-    == board.sites.filter(site => site.stage == :assigned).map(site => Job.repair(site.id))
+  // The teams that are out are counted on, and the crews' jobs aren't ranked again.
+  claim result.sent == counted_on(board, now)
+  claim every job: Job {
+    result.under_way.has(job) == match job {
+      :repair(id) => any site in board.sites { site.id == id and site.stage == :assigned }
+      :mend(_, _) => any team in board.teams { team.is_on(job) }
+      :refuel(_) => false
+    }
+  }
+
   claim planned(result.under_way, result.steps).all_distinct(job => job)
 
-  // A step's person-hours are what it adds to the steps above it and to the repairs under way.
-  claim is_credited_fairly(board, now, result.under_way, result.steps)
+  // A step's person-hours are what it adds to the steps above it and to the work under way.
+  claim is_credited_fairly(board, result.sent, now, result.under_way, result.steps)
 
   // So nobody is counted twice: together, the steps promise just what doing them all would give.
   claim result.steps.sum(step => step.person_hours)
-    == service(board, planned(result.under_way, result.steps), now)
-      - service(board, result.under_way, now)
+    == service(board, result.sent, planned(result.under_way, result.steps), now)
+      - service(board, result.sent, result.under_way, now)
 
   // Only real jobs are ranked, with their real hours, and those that have to wait come last.
   claim every step in result.steps {
@@ -60,26 +71,26 @@ pub fn make_plan(present: Outlook, max_steps: Int) -> Plan {
   claim if not result.has_more {
     every open in open_jobs(board, now) {
       spec ranked = planned(result.under_way, result.steps)
-      ranked.has(open.job) or gain(board, ranked, [open.job], now) <= 0
+      ranked.has(open.job) or gain(board, result.sent, ranked, [open.job], now) <= 0
     }
   }
 
   claim if result.has_more { result.steps.size >= max_steps }
 
-  under_way =
-    present.board.sites.filter(site => site.stage == :assigned).map(site => Job.repair(site.id))
+  sent = counted_on(present.board, present.now)
+  under_way = crew_work(present.board)
   all_jobs = open_jobs(present.board, present.now)
-  var outlook = present.with_jobs(under_way), steps = List<Step>()
+  var outlook = present.with_only(sent).with_jobs(under_way), steps = List<Step>()
 
   // Everything that can be done today comes before anything that has to wait for a road.
   var is_blocked = false
   loop {
-    invariant outlook.board == board and outlook.now == now
+    invariant outlook.board == board and outlook.now == now and outlook.booked == sent
     invariant outlook.started == planned(under_way, steps)
       and outlook.started.all_distinct(job => job)
-    invariant is_credited_fairly(board, now, under_way, steps)
+    invariant is_credited_fairly(board, sent, now, under_way, steps)
     invariant steps.sum(step => step.person_hours)
-      == service(board, outlook.started, now) - service(board, under_way, now)
+      == service(board, sent, outlook.started, now) - service(board, sent, under_way, now)
     invariant every step in steps {
       every open in step.work { all_jobs.has(open) }
     }
@@ -93,109 +104,154 @@ pub fn make_plan(present: Outlook, max_steps: Int) -> Plan {
       open => not outlook.started.has(open.job) and (is_blocked or not open.is_blocked)
     )
     work = best_group(outlook, allowed) else {
-      if is_blocked { return Plan { under_way, steps, has_more: false } }
+      if is_blocked { return Plan { sent, under_way, steps, has_more: false } }
       is_blocked = true
       continue
     }
 
-    if steps.size >= max_steps { return Plan { under_way, steps, has_more: true } }
+    if steps.size >= max_steps { return Plan { sent, under_way, steps, has_more: true } }
     step = describe(present, outlook, work, is_blocked)
-    proof credits_next_step(board, now, under_way, steps, step)
+    proof credits_next_step(board, sent, now, under_way, steps, step)
     outlook = outlook.with_jobs(step.jobs())
     steps.push(step)
   }
+}
+
+fn crew_work(board: Board) -> List<Job> {
+  repairs = board.sites.filter(site => site.stage == :assigned).map(site => Job.repair(site.id))
+  repairs + board.teams.filter_map(team => team.errand?.job).filter(job => job is :mend(_, _))
 }
 
 spec fn planned(under_way: [Job], steps: [Step]) -> [Job] {
   under_way + steps.flat_map(step => step.work.map(open => open.job))
 }
 
-spec fn is_credited_fairly(board: Board, now: Moment, under_way: [Job], steps: [Step]) -> Bool {
+spec fn is_credited_fairly(
+  board: Board,
+  sent: [Booking],
+  now: Moment,
+  under_way: [Job],
+  steps: [Step],
+) -> Bool {
   opaque
 
   every at, step in steps {
-    describes_gain(step, board, planned(under_way, steps[..at]), now)
+    describes_gain(step, board, sent, planned(under_way, steps[..at]), now)
   }
 }
 
-spec fn describes_gain(step: Step, board: Board, earlier: [Job], now: Moment) -> Bool {
+spec fn describes_gain(
+  step: Step,
+  board: Board,
+  sent: [Booking],
+  earlier: [Job],
+  now: Moment,
+) -> Bool {
   chosen = step.work.map(open => open.job)
-  step.person_hours == gain(board, earlier, chosen, now)
+  step.person_hours == gain(board, sent, earlier, chosen, now)
     and (every job in chosen {
-      step.useless_alone.has(job) == (gain(board, earlier, [job], now) == 0)
+      step.useless_alone.has(job) == (gain(board, sent, earlier, [job], now) == 0)
     })
     and step.people_restored
-      == board.villages.sum(village => restored(village, board, earlier, chosen, now))
+      == board.villages.sum(village => restored(village, board, sent, earlier, chosen, now))
     and step.people_sooner
-      == board.villages.sum(village => hastened(village, board, earlier, chosen, now))
+      == board.villages.sum(village => hastened(village, board, sent, earlier, chosen, now))
     and step.people_kept
-      == board.villages.sum(village => kept(village, board, earlier, chosen, now))
+      == board.villages.sum(village => kept(village, board, sent, earlier, chosen, now))
 }
 
 spec fn restored(
   village: Village,
   board: Board,
+  sent: [Booking],
   earlier: [Job],
   chosen: [Job],
   now: Moment,
 ) -> Int {
-  if not is_helped(board, earlier, chosen, village.id, now) { return 0 }
-  if is_dark(board, earlier, village.id, now) { village.people } else { 0 }
+  if not is_helped(board, sent, earlier, chosen, village.id, now) { return 0 }
+  if is_dark(board, sent, earlier, village.id, now) { village.people } else { 0 }
 }
 
 spec fn hastened(
   village: Village,
   board: Board,
+  sent: [Booking],
   earlier: [Job],
   chosen: [Job],
   now: Moment,
 ) -> Int {
-  if not is_reached_first(board, earlier, chosen, village.id, now) { return 0 }
-  if is_dark(board, earlier, village.id, now) { 0 } else { village.people }
+  if not is_reached_first(board, sent, earlier, chosen, village.id, now) { return 0 }
+  if is_dark(board, sent, earlier, village.id, now) { 0 } else { village.people }
 }
 
-spec fn kept(village: Village, board: Board, earlier: [Job], chosen: [Job], now: Moment) -> Int {
-  if not is_helped(board, earlier, chosen, village.id, now) { return 0 }
-  if is_reached_first(board, earlier, chosen, village.id, now) { 0 } else { village.people }
+spec fn kept(
+  village: Village,
+  board: Board,
+  sent: [Booking],
+  earlier: [Job],
+  chosen: [Job],
+  now: Moment,
+) -> Int {
+  if not is_helped(board, sent, earlier, chosen, village.id, now) { return 0 }
+  if is_reached_first(board, sent, earlier, chosen, village.id, now) { 0 } else { village.people }
 }
 
 // Whether the `chosen` jobs bring a village signal before it would have had any. Such a village
 // isn't being kept connected.
 spec fn is_reached_first(
   board: Board,
+  sent: [Booking],
   earlier: [Job],
   chosen: [Job],
   village: VillageId,
   now: Moment,
 ) -> Bool {
   any hour in 0..horizon {
-    will_have_signal(board, earlier + chosen, village, now, hour)
-      and every sooner in 0..=hour { not will_have_signal(board, earlier, village, now, sooner) }
+    will_have_signal(board, sent, earlier + chosen, village, now, hour)
+      and every sooner in 0..=hour {
+        not will_have_signal(board, sent, earlier, village, now, sooner)
+      }
   }
 }
 
 // Whether the `chosen` jobs change the hours in which a village has signal.
 spec fn is_helped(
   board: Board,
+  sent: [Booking],
   earlier: [Job],
   chosen: [Job],
   village: VillageId,
   now: Moment,
 ) -> Bool {
   any hour in 0..horizon {
-    will_have_signal(board, earlier + chosen, village, now, hour)
-      != will_have_signal(board, earlier, village, now, hour)
+    will_have_signal(board, sent, earlier + chosen, village, now, hour)
+      != will_have_signal(board, sent, earlier, village, now, hour)
   }
 }
 
-spec fn is_dark(board: Board, started: [Job], village: VillageId, now: Moment) -> Bool {
-  every hour in 0..horizon { not will_have_signal(board, started, village, now, hour) }
+spec fn is_dark(
+  board: Board,
+  sent: [Booking],
+  started: [Job],
+  village: VillageId,
+  now: Moment,
+) -> Bool {
+  every hour in 0..horizon {
+    not will_have_signal(board, sent, started, village, now, hour)
+  }
 }
 
-proof fn credits_next_step(board: Board, now: Moment, under_way: [Job], steps: [Step], next: Step) {
-  require is_credited_fairly(board, now, under_way, steps)
-  require describes_gain(next, board, planned(under_way, steps), now)
-  claim is_credited_fairly(board, now, under_way, steps + [next])
+proof fn credits_next_step(
+  board: Board,
+  sent: [Booking],
+  now: Moment,
+  under_way: [Job],
+  steps: [Step],
+  next: Step,
+) {
+  require is_credited_fairly(board, sent, now, under_way, steps)
+  require describes_gain(next, board, sent, planned(under_way, steps), now)
+  claim is_credited_fairly(board, sent, now, under_way, steps + [next])
 }
 
 // The jobs that are under way, and those of the first `count` steps.
@@ -205,9 +261,14 @@ pub fn Plan.jobs_through(self, count: Size) -> List<Job> {
   @under_way + @steps[..min(count, @steps.size)].flat_map(step => step.jobs())
 }
 
+// What the work under way and the first `count` steps would give.
+pub fn Plan.outlook_through(self, present: Outlook, count: Size) -> Outlook {
+  present.with_only(@sent).with_jobs(@jobs_through(count))
+}
+
 fn describe(present: Outlook, before: Outlook, work: [OpenJob], is_blocked: Bool) -> Step {
   claim result.work == work and result.is_blocked == is_blocked
-  claim describes_gain(result, before.board, before.started, before.now)
+  claim describes_gain(result, before.board, before.booked, before.started, before.now)
 
   chosen = work.map(open => open.job)
   after = before.with_jobs(chosen)
@@ -216,19 +277,23 @@ fn describe(present: Outlook, before: Outlook, work: [OpenJob], is_blocked: Bool
   for at, village in before.board.villages {
     spec done = before.board.villages[..at]
 
-    invariant people_restored
-      == done.sum(it => restored(it, before.board, before.started, chosen, before.now))
-    invariant people_sooner
-      == done.sum(it => hastened(it, before.board, before.started, chosen, before.now))
+    invariant people_restored == done.sum(
+      it => restored(it, before.board, before.booked, before.started, chosen, before.now)
+    )
+    invariant people_sooner == done.sum(
+      it => hastened(it, before.board, before.booked, before.started, chosen, before.now)
+    )
     invariant people_kept
-      == done.sum(it => kept(it, before.board, before.started, chosen, before.now))
+      == done.sum(it => kept(it, before.board, before.booked, before.started, chosen, before.now))
 
     had = before.signal_hours(village)
     has = after.signal_hours(village)
     proof hours.same_hours(has, had)
     proof hours.same_hours(had, no_hours)
     is_first = has.starts_before(had)
-    prove is_first == is_reached_first(before.board, before.started, chosen, village.id, before.now)
+    prove is_first == is_reached_first(
+      before.board, before.booked, before.started, chosen, village.id, before.now,
+    )
     if has == had { continue }
     if had == no_hours {
       people_restored += village.people
@@ -241,8 +306,15 @@ fn describe(present: Outlook, before: Outlook, work: [OpenJob], is_blocked: Bool
 
   gains = Gains(present)
   relies_on = before.started.filter(earlier => {
-    others = before.started.filter(job => job != earlier)
-    gains.from(others + copy chosen) - gains.from(others) < person_hours
+    // A site's refueling job is apart from the trips that have been sent there.
+    booked = before.booked.filter(sent => sent.job != earlier or earlier is :refuel(_))
+    gain_after(gains, booked, before.started.filter(job => job != earlier), chosen) < person_hours
+  })
+
+  trips = before.booked.filter(sent => sent.job is :refuel(_)).map(sent => sent.job.site())
+  relies_on_trucks = without_repeats(trips, site => site).filter(site => {
+    booked = before.booked.filter(sent => sent.job != :refuel(site))
+    gain_after(gains, booked, before.started, chosen) < person_hours
   })
 
   useless_alone = chosen.filter(job => before.gain_from([job]) == 0)
@@ -254,6 +326,11 @@ fn describe(present: Outlook, before: Outlook, work: [OpenJob], is_blocked: Bool
     people_kept,
     useless_alone,
     relies_on,
+    relies_on_trucks,
     is_blocked,
   }
+}
+
+fn gain_after(gains: Gains, booked: [Booking], earlier: [Job], chosen: [Job]) -> Int {
+  gains.from_all(booked, earlier + chosen) - gains.from_all(booked, earlier)
 }

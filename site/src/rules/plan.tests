@@ -1,6 +1,7 @@
 import ./board { Board }
 import ./samples {
   board_of, generator, noon, people_in_the_end, random_board, slowed, tower, with_each_site,
+  with_random_teams, with_sent, with_teams,
 }
 import ./sites { SiteId, Stage }
 
@@ -176,4 +177,31 @@ test "once there's been time for the work, the plan reaches all whom the grid wo
   followed = present.with_jobs(make_plan(present, 99).jobs_through(99))
   everyone = people_in_the_end(board, [])
   for hour in min(12 * slowness, 47)..48 { expect followed.people_at(hour) == everyone }
+}
+
+test "sent work never keeps a useful repair out of the ranking" (seed: u64) {
+  slowness = each(1, 3, 9)
+  board =
+    with_random_teams(with_each_site(random_board(seed), site => slowed(site, slowness)), seed)
+  present = Outlook(board, noon)
+  followed = make_plan(present, 99).outlook_through(present, 99)
+  everyone = people_in_the_end(board, [])
+  for hour in min(12 * slowness, 47)..48 { expect followed.people_at(hour) == everyone }
+}
+
+test "a step counts on a sent crew and a sent truck at their expected times" {
+  var board = board_of(
+    [
+      tower("Dry", power: generator(0, tank_hours: 72, trip_hours: 9), is_gateway: true),
+      tower("Relay", stage: :assessed, fed_by: [1], repair_hours: 10),
+      tower("Hill", stage: :assessed, fed_by: [2], serves: [1], repair_hours: 1),
+    ],
+    [100],
+  )
+  board = with_teams(board, crews: ["Agila"], trucks: ["Tanker"])
+  board = with_sent(with_sent(board, 1, repair(2), at: noon - 150m), 2, refuel(1), at: noon - 3h)
+
+  // The truck is there in 6 h, and the relay is up in 7 h 30 min, which is first sampled at hour 8.
+  expect steps_for(board).map(it => (it.jobs(), it.person_hours, it.relies_on, it.relies_on_trucks))
+    == [([repair(3)], 100 * 40, [repair(2)], [SiteId(1)])]
 }

@@ -20,12 +20,15 @@ pub fn renumbered(draft: Draft, first: Int) -> Draft {
   })
 
   first_team = first_village + villages.size
-  teams =
-    List.filled_by(draft.teams.size, at => Team {
+  teams = List.filled_by(draft.teams.size, at => Team {
     ..draft.teams[at],
     id: TeamId(first_team + at),
-    errand: draft.teams[at].errand.map(errand => Errand { ..errand, job: job_for(draft, errand.job, first) }),
+    errand: draft.teams[at].errand.map(errand => Errand {
+      ..errand,
+      job: job_for(draft, errand.job, first),
+    }),
   })
+
   Draft { sites, villages, teams, next_id: first_team + teams.size }
 }
 

@@ -51,7 +51,7 @@ fn ways_through(outlook: Outlook, site: Site, allowed: [OpenJob]) -> List<Way> {
 }
 
 fn ways_after(outlook: Outlook, site: Site, work: [OpenJob], here: [OpenJob]) -> List<Way> {
-  hours = site_hours(site, outlook.now, started_with(outlook, work))
+  hours = site_hours(site, outlook.now, outlook.booked, started_with(outlook, work))
   if site.is_gateway {
     return [Way { source: none, work, cost: work_hours(work), hours }]
   }
@@ -59,7 +59,7 @@ fn ways_after(outlook: Outlook, site: Site, work: [OpenJob], here: [OpenJob]) ->
   site.links.filter_map(link => {
     source = try outlook.board.position(link.source)
     mending = here.filter(open => open.job == :mend(site.id, link.source))
-    carries = link_hours(site, link, started_with(outlook, mending))
+    carries = link_hours(site, link, outlook.booked, started_with(outlook, mending))
     cost = work_hours(mending) + work_hours(work)
     Way { source, work: mending + work, cost, hours: hours.intersection(carries) }
   })

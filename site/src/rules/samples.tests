@@ -2,9 +2,11 @@
 import random
 import ./board { Board }
 import ./drafts { Draft }
-import ./jobs { Job }
+import ./jobs { Job, open_jobs }
 import ./outlook { Outlook }
+import ./sending { obstacle }
 import ./sites { Generator, Link, Power, Site, SiteId, Stage, Village, VillageId }
+import ./teams { kind_for }
 
 pub const noon = Moment.from_seconds(1_800_014_400)
 
@@ -93,6 +95,23 @@ pub fn random_board(seed: u64, size: Int = 7) -> Board {
   }
 
   board_of(towers, List.filled_by(size, _ => dice.below(20) * 100))
+}
+
+// The board with up to three crews and three trucks. Some left a while ago, and may be overdue.
+pub fn with_random_teams(board: Board, seed: u64) -> Board {
+  var dice = random.new(seed), next = copy board
+  for number in 0..dice.below(4) { next.add_team("Crew {number}", :crew) }
+  for number in 0..dice.below(4) { next.add_team("Truck {number}", :truck) }
+  for team in copy next.teams {
+    jobs = open_jobs(next, noon).filter(open => {
+      kind_for(open.job) == team.kind and obstacle(next, open.job) is none
+    })
+
+    if jobs.is_empty() or dice.below(2) == 0 { continue }
+    next.send(team.id, jobs[dice.below(jobs.size)].job, noon - 1m * dice.below(300))
+  }
+
+  next
 }
 
 fn random_power(edit dice: random.Rng) -> Power {

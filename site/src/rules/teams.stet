@@ -51,11 +51,13 @@ pub fn kind_for(job: Job) -> TeamKind {
 
 // Whether a team that was sent to this job would still be on it.
 pub fn is_pending(job: Job, sites: [Site]) -> Bool {
-  sites.any(site => site.id == job.site() and match job {
-    :repair(_) => site.stage == :assigned
-    :refuel(_) => site.power is :generator(_)
-    :mend(_, source) => site.links.any(link => link.source == source and link.is_cut)
-  })
+  sites.any(
+    site => site.id == job.site() and match job {
+      :repair(_) => site.stage == :assigned
+      :refuel(_) => site.power is :generator(_)
+      :mend(_, source) => site.links.any(link => link.source == source and link.is_cut)
+    }
+  )
 }
 
 pub fn has_sound_errand(team: Team, sites: [Site]) -> Bool {
@@ -64,7 +66,10 @@ pub fn has_sound_errand(team: Team, sites: [Site]) -> Bool {
 }
 
 pub fn shares_job(crew: Team, other: Team) -> Bool {
-  crew.kind == :crew and crew.id != other.id and crew.errand is some(errand) and other.is_on(errand.job)
+  crew.kind == :crew
+    and crew.id != other.id
+    and crew.errand is some(errand)
+    and other.is_on(errand.job)
 }
 
 // Each team that's out is on a job of its kind that hasn't ended, and no job has two crews.

@@ -1,4 +1,5 @@
 // The fuel trips that keep one generator running for the 48 hours.
+import ./bookings { Booking, end_of }
 import ./hours { finish, horizon }
 import ./sites { Site, WholeHours, max_hours }
 
@@ -13,14 +14,17 @@ pub spec fn arrival(run: FuelRun, trip: Int) -> Int {
 // How long the first truck can wait before it leaves.
 pub fn FuelRun.slack(self) -> Duration { 1m * max(0, @first_arrival - @trip_hours * 60) }
 
-pub fn fuel_run(site: Site, now: Moment) -> FuelRun? {
+// A `booked` trip fills the tank as it arrives, so the run has only the trips after those.
+pub fn fuel_run(site: Site, booked: [Booking], now: Moment) -> FuelRun? {
+  spec runs_dry = dry_at(site, booked, burns_from(site, booked), now)
+
   // There's one exactly if the tank would run dry before hour 48, however full it is.
-  claim (result is not none) == (runs_dry(site, now) is some(dry) and dry < horizon * 60)
+  claim (result is not none) == (runs_dry is some(dry) and dry < horizon * 60)
 
   // The first trip arrives just as the tank runs dry, or as soon after that as a truck can.
   claim if result is some(run) {
     site.power is :generator(generator)
-      and runs_dry(site, now) is some(dry)
+      and runs_dry is some(dry)
       and run.first_arrival == max(dry, min(generator.trip_hours, horizon - 1) * 60)
       and (run.trip_hours, run.tank_hours) == (generator.trip_hours, generator.tank_hours)
   }
@@ -33,9 +37,9 @@ pub fn fuel_run(site: Site, now: Moment) -> FuelRun? {
   // However small the tank and long the trip, the work is never more than a job can hold.
   claim if result is some(run) { run.trips * run.trip_hours <= max_hours }
 
-  (:generator(generator), some(fuel)) = (site.power, site.fuel_left(now)) else return none
-  start = if site.stage == :repaired { 0 } else { finish(site.repair_hours) }
-  dry = start * 60 + fuel
+  :generator(generator) = site.power else return none
+  repair = end_of(booked, :repair(site.id)) else (finish(site.repair_hours) * 60)
+  dry = try dry_at(site, booked, if site.stage == :repaired { 0 } else { repair }, now)
   if dry >= horizon * 60 { return none }
 
   first_arrival = max(dry, finish(generator.trip_hours) * 60)
@@ -47,8 +51,37 @@ pub fn fuel_run(site: Site, now: Moment) -> FuelRun? {
   }
 }
 
-// The minutes until the tank is dry. At a damaged site, that's if its repair starts now.
-spec fn runs_dry(site: Site, now: Moment) -> Int? {
-  fuel = try site.fuel_left(now)
-  if site.stage == :repaired { fuel } else { min(site.repair_hours, horizon - 1) * 60 + fuel }
+// When a generator starts. At a damaged site whose repair isn't booked, that's if it starts now.
+spec fn burns_from(site: Site, booked: [Booking]) -> Int {
+  if site.stage == :repaired { return 0 }
+  end_of(booked, :repair(site.id)) else (min(site.repair_hours, horizon - 1) * 60)
+}
+
+// The minutes until the tank is dry for good, if it burns from `start` and gets the booked trips.
+pub fn dry_at(site: Site, booked: [Booking], start: Int, now: Moment) -> Int? {
+  claim (result is none) == (site.power is :grid)
+
+  // That's when the fuel that's there runs out, or else when the last trip's does.
+  claim if result is some(dry)
+      and site.power is :generator(generator)
+      and site.fuel_left(now) is some(fuel) {
+    spec tank = generator.tank_hours * 60
+    dry >= start + fuel
+      and (every trip in booked {
+        trip.job != :refuel(site.id) or dry >= max(trip.ends, start) + tank
+      })
+      and (dry == start + fuel or any trip in booked {
+        trip.job == :refuel(site.id) and dry == max(trip.ends, start) + tank
+      })
+  }
+
+  (:generator(generator), some(fuel)) = (site.power, site.fuel_left(now)) else return none
+  var dry = start + fuel
+  for trip in booked {
+    if trip.job == :refuel(site.id) {
+      dry = max(dry, max(trip.ends, start) + generator.tank_hours * 60)
+    }
+  }
+
+  dry
 }

@@ -8,7 +8,7 @@ fn trips_for(power: Power, repair_hours: Int? = none) -> (Int, Duration)? {
     site = Site { ..site, stage: :assessed, repair_hours: hours }
   }
 
-  fuel_run(site, noon).map(run => (run.trips, run.slack()))
+  fuel_run(site, [], noon).map(run => (run.trips, run.slack()))
 }
 
 test "a tank gets trips only if it would run dry before hour 48" {

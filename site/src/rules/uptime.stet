@@ -1,76 +1,115 @@
-// When each site and link could carry signal, supposing that some jobs all start now.
+// When each site and link could carry signal, supposing that the `booked` work ends when it says,
+// and that the `started` jobs all start now.
 import ./board { Board }
+import ./bookings { Booking, end_of }
 import ./drafts { has_sound_links }
-import ./hours { Hours, between, finish, horizon, no_hours }
+import ./hours { Hours, between, during, finish, horizon, no_hours }
 import ./jobs { Job }
 import ./liveness { latest_now, will_carry, will_work }
 import ./network { Feed, Node }
-import ./sites { Link, Site }
+import ./sites { Link, Site, WholeHours }
 import ./trips { fuel_run }
 
-pub fn node_for(board: Board, site: Site, now: Moment, started: [Job]) -> Node {
+pub fn node_for(board: Board, site: Site, now: Moment, booked: [Booking], started: [Job]) -> Node {
   proved require now <= latest_now and not site.is_read_after(now)
   proved require has_sound_links(site, board.sites)
-  claim describes(result, board, site, now, started)
+  claim describes(result, board, site, now, booked, started)
 
   feeds = site.links.map(link => {
     source = board.position(link.source) else panic("a board has no link to a missing site")
-    Feed { source, works: link_hours(site, link, started) }
+    Feed { source, works: link_hours(site, link, booked, started) }
   })
 
-  Node { works: site_hours(site, now, started), is_gateway: site.is_gateway, feeds }
+  Node { works: site_hours(site, now, booked, started), is_gateway: site.is_gateway, feeds }
 }
 
 // Whether a node has the site and its links as they will be in each hour.
-pub spec fn describes(node: Node, board: Board, site: Site, now: Moment, started: [Job]) -> Bool {
+pub spec fn describes(
+  node: Node,
+  board: Board,
+  site: Site,
+  now: Moment,
+  booked: [Booking],
+  started: [Job],
+) -> Bool {
   node.is_gateway == site.is_gateway
-    and (every hour in 0..horizon { node.works.has(hour) == will_work(site, started, now, hour) })
+    and (every hour in 0..horizon {
+      node.works.has(hour) == will_work(site, booked, started, now, hour)
+    })
     and node.feeds.size == site.links.size
     and every at, link in site.links {
       board.position(link.source) == node.feeds[at].source and every hour in 0..horizon {
-        node.feeds[at].works.has(hour) == will_carry(site, link, started, hour)
+        node.feeds[at].works.has(hour) == will_carry(site, link, booked, started, hour)
       }
     }
 }
 
 // The hours in which a site's equipment is sound, whether or not it has power.
-pub fn sound_hours(site: Site, started: [Job]) -> Hours {
-  between(sound_from(site, started) else horizon, horizon)
+pub fn sound_hours(site: Site, booked: [Booking], started: [Job]) -> Hours {
+  during(sound_from(site, booked, started) else return no_hours, horizon * 60)
 }
 
-pub fn link_hours(site: Site, link: Link, started: [Job]) -> Hours {
+pub fn link_hours(site: Site, link: Link, booked: [Booking], started: [Job]) -> Hours {
   claim result.has(0) == not link.is_cut
-  claim every hour in 0..horizon { result.has(hour) == will_carry(site, link, started, hour) }
+  claim every hour in 0..horizon {
+    result.has(hour) == will_carry(site, link, booked, started, hour)
+  }
 
   if not link.is_cut { return between(0, horizon) }
-  if not started.has(:mend(site.id, link.source)) { return no_hours }
-  between(finish(link.repair_hours), horizon)
+  fixed = job_end(:mend(site.id, link.source), link.repair_hours, booked, started)
+  during(fixed else return no_hours, horizon * 60)
 }
 
 // The hours in which a site is both sound and powered.
-pub fn site_hours(site: Site, now: Moment, started: [Job]) -> Hours {
+pub fn site_hours(site: Site, now: Moment, booked: [Booking], started: [Job]) -> Hours {
   claim result.has(0) == (site.stage == :repaired and site.has_power(now))
   claim if now <= latest_now and not site.is_read_after(now) {
-    every hour in 0..horizon { result.has(hour) == will_work(site, started, now, hour) }
+    every hour in 0..horizon {
+      result.has(hour) == will_work(site, booked, started, now, hour)
+    }
   }
 
   // With the trips that it's offered, no site lacks fuel for longer than one truck takes to come.
   claim if site.power is :generator(generator)
-      and (started.has(:refuel(site.id)) or fuel_run(site, now) is none) {
+      and (started.has(:refuel(site.id)) or fuel_run(site, booked, now) is none)
+      and is_prompt(site, booked) {
     every hour in min(generator.trip_hours, horizon - 1)..horizon {
-      result.has(hour) == sound_hours(site, started).has(hour)
+      result.has(hour) == sound_hours(site, booked, started).has(hour)
     }
   }
 
-  start = sound_from(site, started) else return no_hours
-  fuel = site.fuel_left(now) else return between(start, horizon)
-  on_this_tank = between(start, start + fuel.ceil_div(60))
-  if not started.has(:refuel(site.id)) { return on_this_tank }
-  run = fuel_run(site, now) else return on_this_tank
-  on_this_tank.union(between(run.first_arrival.ceil_div(60), horizon))
+  start = sound_from(site, booked, started) else return no_hours
+  (:generator(generator), some(fuel)) =
+    (site.power, site.fuel_left(now)) else return during(start, horizon * 60)
+
+  var powered = during(start, start + fuel)
+  for trip in booked {
+    if trip.job != :refuel(site.id) { continue }
+    filled = max(trip.ends, start)
+    powered = powered.union(during(filled, filled + generator.tank_hours * 60))
+  }
+
+  if not started.has(:refuel(site.id)) { return powered }
+  run = fuel_run(site, booked, now) else return powered
+  powered.union(during(run.first_arrival, horizon * 60))
 }
 
-fn sound_from(site: Site, started: [Job]) -> Int? {
+// Whether each trip that's booked for a site arrives as soon as the ranking says a new one could.
+pub spec fn is_prompt(site: Site, booked: [Booking]) -> Bool {
+  every trip in booked {
+    if trip.job == :refuel(site.id) and site.power is :generator(generator) {
+      trip.ends <= min(generator.trip_hours, horizon - 1) * 60
+    }
+  }
+}
+
+// These two are in minutes from now.
+fn sound_from(site: Site, booked: [Booking], started: [Job]) -> Int? {
   if site.stage == :repaired { return 0 }
-  if started.has(:repair(site.id)) { finish(site.repair_hours) } else { none }
+  job_end(:repair(site.id), site.repair_hours, booked, started)
+}
+
+fn job_end(job: Job, job_hours: WholeHours, booked: [Booking], started: [Job]) -> Int? {
+  if end_of(booked, job) is some(end) { return end }
+  if started.has(job) { finish(job_hours) * 60 } else { none }
 }

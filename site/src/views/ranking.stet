@@ -39,7 +39,8 @@ pub view Ranking() {
 
 view UnderWay() {
   live crewed = state.board.sites.filter(site => site.stage == :assigned)
-  live gain = state.present.gain_from(state.ranking.under_way)
+  live gain =
+    state.ranking.outlook_through(state.present, 0).person_hours() - state.present.person_hours()
 
   if @crewed.is_empty() { return }
   <section class="panel under-way" aria-label="Under way">

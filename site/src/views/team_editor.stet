@@ -50,7 +50,11 @@ pub view TeamEditor(team: Team?, on.close) {
       if @problem is some(message) { <p class="alert danger" role="alert">{message}</p> }
       <footer>
         if team is some(existing) {
-          <button type="button" class="ghost remove" on.click={remove(existing) catch refusal { @problem = words.refusal(refusal, "team") }}>
+          <button
+            type="button"
+            class="ghost remove"
+            on.click={remove(existing) catch refusal { @problem = words.refusal(refusal, "team") }}
+          >
             "Remove team"
           </button>
         }

@@ -1,0 +1,65 @@
+// Work that ends at a known time, because it has been sent or scheduled.
+import ./board { Board }
+import ./hours { horizon }
+import ./jobs { Job }
+import ./sites { Site, WholeHours }
+import ./teams { Errand, Team }
+import ./uptime { is_prompt }
+
+// One repair, link fix or trip, which ends so many minutes from now.
+pub data Booking { job: Job, ends: Int } where ends > 0
+
+pub fn end_of(booked: [Booking], job: Job) -> Int? {
+  booked.first_where(booking => booking.job == job)?.ends
+}
+
+// How long a job holds a team. For fuel, that's one trip.
+pub fn hours_for(site: Site, job: Job) -> WholeHours? {
+  match job {
+    :repair(_) => site.repair_hours
+    :refuel(_) => if site.power is :generator(generator) { generator.trip_hours } else { none }
+    :mend(_, source) => site.links.first_where(link => link.source == source)?.repair_hours
+  }
+}
+
+// A team that's out. `due_in` is in minutes, and goes on counting down past 0.
+pub data Sent { team: Team, job: Job, sent_at: Moment, due_in: Int }
+
+pub fn Sent.is_overdue(self) -> Bool { @due_in <= 0 }
+
+pub fn Sent.expected_in(self) -> Int {
+  if @is_overdue() { 60 } else { @due_in }
+}
+
+pub fn sent_job(board: Board, team: Team, now: Moment) -> Sent? {
+  claim (result is none) == (team.errand is none)
+
+  // Sent work is due its hours after sending. No clock puts that further off than those hours.
+  claim if result is some(sent) and team.errand is some(errand) {
+    spec minutes_out = max(0, now.micros() - errand.sent_at.micros()) / 60_000_000
+    sent.team == team
+      and sent.job == errand.job
+      and board.site(errand.job.site()) is some(site)
+      and hours_for(site, errand.job) is some(hours)
+      and sent.due_in == hours * 60 - minutes_out
+  }
+
+  Errand { job, sent_at } = try team.as_of(now).errand
+  site = board.site(job.site()) else panic("a team is freed when its site is removed")
+  hours = hours_for(site, job) else panic("a team is freed when its job ends")
+  Sent { team, job, sent_at, due_in: hours * 60 - (now - sent_at) / 1m }
+}
+
+pub fn sent_work(board: Board, now: Moment) -> List<Sent> {
+  board.teams.filter_map(team => sent_job(board, team, now))
+}
+
+// The sent work as the ranking counts on it. Like any job that outlasts the horizon, it's given the
+// last hour, or else a slow truck would keep the repairs that need its fuel out of the ranking.
+pub fn counted_on(board: Board, now: Moment) -> List<Booking> {
+  // So it's never worse to wait for a truck that has left than to send another.
+  claim every site in board.sites { is_prompt(site, result) }
+
+  sent_work(board, now)
+    .map(sent => Booking { job: sent.job, ends: min(sent.expected_in(), (horizon - 1) * 60) })
+}
