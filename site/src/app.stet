@@ -11,6 +11,7 @@ import ./views/help { Help, run_shortcut }
 import ./views/notices { NoSites, Notices }
 import ./views/ranking { Ranking }
 import ./views/schedule { ScheduleTab }
+import ./views/sending { SendDialog }
 import ./views/site_editor { SiteEditor }
 import ./views/situation { Situation }
 import ./views/summary { Summary }
@@ -54,6 +55,7 @@ view Page() {
       <Ranking/>
     </main>
     <SiteEditor/>
+    <SendDialog/>
     <BoardOpener/>
     <Help/>
     <dialog.ConfirmDialog/>

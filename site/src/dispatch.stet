@@ -2,6 +2,7 @@
 import widgets/toasts
 import ./rules/jobs { Job }
 import ./rules/sites { Site, SiteId, Stage }
+import ./rules/teams { Team }
 import ./state
 import ./words
 
@@ -34,6 +35,23 @@ pub fn advance(job: Job) {
       state.change((board, _) => board.mend_link(id, source))
       announce("The link to {name} is fixed.", id, had_signal)
     }
+  }
+}
+
+pub fn send(team: Team, job: Job) {
+  state.change((board, now) => board.send(team.id, job, now)) catch obstacle {
+    toasts.show("{team.name} wasn't sent. {words.obstacle(obstacle)}", kind: :error)
+    return
+  }
+
+  toasts.show("{team.name} is sent: {words.job(state.board, job)}.")
+}
+
+pub fn recall(team: Team, job: Job) {
+  if state.change((board, now) => board.recall(team.id, job, now)) {
+    toasts.show("{team.name} is recalled, and free.")
+  } else {
+    toasts.show("{team.name} is no longer on that job.", kind: :warning)
   }
 }
 

@@ -2,6 +2,7 @@
 import locale
 import widgets/toasts
 import ./rules/plan { Step }
+import ./rules/teams { assigned_by_hand }
 import ./state
 import ./words
 
@@ -29,7 +30,7 @@ fn report() -> Text {
     section("GOING DARK", state.outages.map(outage => {
       "In {words.span(outage.at - state.now)}, {words.people(outage.people)}: {words.outage(board, outage)}"
     })),
-    section("UNDER WAY", state.ranking.under_way.map(job => words.job(board, job))),
+    section("UNDER WAY", under_way()),
     section("DO NEXT", steps),
     section(
       "REPAIRED BUT DARK",
@@ -38,6 +39,12 @@ fn report() -> Text {
   ]
     .filter(text => not text.is_empty())
     .join("\n\n")
+}
+
+fn under_way() -> List<Text> {
+  board = state.board
+  state.sent.map(sent => "{words.job(board, sent.job)}: {sent.team.name}, {words.due(sent)}.")
+    + assigned_by_hand(board.teams, board.sites).map(site => words.job(board, :repair(site.id)))
 }
 
 fn describe(step: Step) -> Text {

@@ -3,6 +3,7 @@ import json { Json }
 import storage
 import extra/undo
 import ./rules/board { Board }
+import ./rules/bookings { sent_work }
 import ./rules/conditions
 import ./rules/drafts { Draft }
 import ./rules/example { example_board, is_untouched_example }
@@ -49,6 +50,7 @@ pub live board = @saved.board
 pub live present = Outlook(@board, @now)
 pub live outages = forecast.outages(@present)
 pub live waiting = conditions.waiting_sites(@present)
+pub live sent = sent_work(@board, @now)
 pub live ranking = make_plan(@present, @max_steps)
 pub live can_undo = @history.can_undo()
 pub live can_redo = @history.can_redo()
@@ -82,7 +84,8 @@ pub fn replace_all(next: Saved) {
   @now = this_minute()
   @history.record(@saved)
 
-  // A file may come from a device whose clock is ahead, and its fuel has to start counting down.
+  // A file may come from a device whose clock is ahead, and its fuel and its sent work have to start
+  // counting down.
   @store.set(Saved { ..next, board: next.board.as_of(@now).replacing(@board) })
 }
 

@@ -1,5 +1,6 @@
 // How the page puts times, jobs and lists into words.
 import ./rules/board { Board, Refusal }
+import ./rules/bookings { Sent }
 import ./rules/conditions { Waiting, condition }
 import ./rules/drafts { Fault }
 import ./rules/forecast { Outage }
@@ -8,6 +9,7 @@ import ./rules/mending { Mend }
 import ./rules/names { name_key }
 import ./rules/outlook { Outlook }
 import ./rules/plan { Step }
+import ./rules/sending { Obstacle }
 import ./rules/sites { Link, Site, SiteId }
 import ./rules/teams { max_teams }
 import ./rules/trips { FuelRun }
@@ -64,6 +66,19 @@ pub fn job(board: Board, work: Job) -> Text {
     :refuel(site) => "Refuel {site_name(board, site)}"
     :mend(site, source) => "Fix link {site_name(board, source)} → {site_name(board, site)}"
   }
+}
+
+pub fn due(sent: Sent) -> Text {
+  if sent.is_overdue() { "overdue" } else { "due in {span(1m * sent.due_in)}" }
+}
+
+pub table obstacle(found: Obstacle) -> Str {
+  :team_gone   => "It has been removed."
+  :team_is_out => "It's out on another job."
+  :wrong_kind  => "It can't do that kind of work."
+  :not_needed  => "That job is no longer needed."
+  :unreachable => "The site is unreachable."
+  :under_way   => "That job already has a crew."
 }
 
 // As in "5 trips of 2 h, one every 8 h, the first must leave within 6 h".

@@ -364,8 +364,9 @@ pub fn Board.send(edit self, id: TeamId, job: Job, now: Moment) {
 }
 
 // This does nothing unless the team is still on that job, which another tab may have changed.
-pub fn Board.recall(edit self, id: TeamId, job: Job, now: Moment) {
+pub fn Board.recall(edit self, id: TeamId, job: Job, now: Moment) -> ignorable Bool {
   spec is_out = (old @teams).any(team => team.id == id and team.is_on(job))
+  claim result == is_out
   claim @teams
     == (old @teams).map(team => if is_out and team.id == id { team.freed() } else { team })
   claim @sites == with_change(old @sites, job.site(), site => {
@@ -374,9 +375,10 @@ pub fn Board.recall(edit self, id: TeamId, job: Job, now: Moment) {
 
   claim @villages == old @villages
 
-  at = @teams.find_where(team => team.id == id and team.is_on(job)) else return
+  at = @teams.find_where(team => team.id == id and team.is_on(job)) else return false
   @teams[at].errand = none
   if job is :repair(site) { @set_stage(site, :assessed, now) }
+  true
 }
 
 spec fn with_change(sites: [Site], id: SiteId, changed: fn(Site) -> Site) -> [Site] {

@@ -87,6 +87,11 @@ pub fn released(teams: [Team], sites: [Site]) -> List<Team> {
   })
 }
 
+// The sites that were put in Crew assigned without a team being sent.
+pub fn assigned_by_hand(teams: [Team], sites: [Site]) -> List<Site> {
+  sites.filter(site => site.stage == :assigned and not teams.any(team => team.is_on(:repair(site.id))))
+}
+
 // The position of the truck that left first for this job.
 pub fn earliest_on(teams: [Team], job: Job) -> Size? {
   claim (result is none) == teams.all(team => not team.is_on(job))

@@ -1,19 +1,8 @@
-import test_tabs { BrowserTab, css, open_tab, role, wait }
+import test_tabs { css, open_tab, role, wait }
 import ../rules/samples { board_of, tower }
-import ./pages { board_from_the_future, figures, open_board, pick }
+import ./pages { board_from_the_future, choose, figures, open_board, open_file, pick }
 
 with test_tabs
-
-fn choose(tab: BrowserTab, item: Str) {
-  tab.click("More")
-  tab.click(item)
-}
-
-fn open_file(tab: BrowserTab, text: Str) {
-  tab.add_file("board.json", "application/json", text.bytes)
-  choose(tab, "Open a board file")
-  tab.drop_files(css(".drop-zone"), ["board.json"])
-}
 
 test "a downloaded board opens in another browser, and a wrong file changes nothing" {
   set_time_limit(120s)

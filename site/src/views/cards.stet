@@ -3,10 +3,12 @@ import icons { Icon }
 import extra/sortable
 import ../dispatch
 import ../rules/conditions
+import ../rules/jobs { Job }
 import ../rules/sites { Site, Stage }
 import ../state
 import ../words
 import ./parts { ConditionLabel, JobButton }
+import ./sending { SendButton, can_offer }
 import ./site_editor { edit_site }
 
 table meaning(stage: Stage) -> Str {
@@ -42,6 +44,7 @@ view Card(site: Site) {
   at = state.board.position(site.id) else return
   condition = conditions.condition(state.present, at)
   served = state.board.people_under(site)
+  sent_here = state.sent.filter(sent => sent.job.site() == site.id)
 
   <article class="site-card" data-condition={condition}>
     <header>
@@ -63,19 +66,45 @@ view Card(site: Site) {
     if site.stage != :repaired {
       <p><Icon name={icons.wrench}/>"{site.repair_hours} h to repair"</p>
     }
-    if site.stage == :assigned and not site.crew.is_empty() {
+    if site.stage == :assigned
+        and not site.crew.is_empty()
+        and not sent_here.any(sent => sent.job is :repair(_)) {
       <p><Icon name={icons.hard_hat}/>{site.crew}</p>
+    }
+    for sent in sent_here key sent.team.id {
+      <p>
+        <Icon name={if sent.team.kind == :crew { icons.hard_hat } else { icons.truck }}/>
+        "{sent.team.name}{if sent.job is :mend(_, _) { " on a link" } else { "" }}, {words.due(sent)}"
+      </p>
     }
     if not site.notes.is_empty() { <p class="notes">{site.notes}</p> }
     <Warning site={site}/>
     <footer>
       if site.stage != :repaired {
         <JobButton job={:repair(site.id)}/>
-      } else if site.power is :generator(_) {
+      }
+      if site.power is :generator(_)
+          and (site.stage == :repaired or sent_here.any(sent => sent.job is :refuel(_))) {
         <JobButton job={:refuel(site.id)}/>
       }
+      for job in jobs_to_offer(site) key job { <SendButton job={job} label={offer(job)}/> }
     </footer>
   </article>
+}
+
+// A team can be sent from a card to work that the ranking leaves out.
+fn jobs_to_offer(site: Site) -> List<Job> {
+  var jobs: List<Job> = [:repair(site.id), :refuel(site.id)]
+  for link in site.links.filter(link => link.is_cut) { jobs.push(:mend(site.id, link.source)) }
+  jobs.filter(job => can_offer(job))
+}
+
+fn offer(job: Job) -> Text {
+  match job {
+    :repair(_) => "Send crew"
+    :refuel(_) => "Send truck"
+    :mend(_, source) => "Send crew to the link from {words.site_name(state.board, source)}"
+  }
 }
 
 view Warning(site: Site) {

@@ -23,9 +23,9 @@ pub view Notices() {
       </div>
     </div>
   }
-  if state.board.is_read_after(state.now) {
+  if what_is_ahead() is some(what) {
     <p class="alert warning" role="alert">
-      "Some fuel was read later than this device's clock says it is, so it isn't counting down. "
+      "{what} later than this device's clock says it is, so it isn't counting down. "
       "Check the clock. If that's right: "
       <button class="link" on.click={state.count_fuel_from_now()}>"Count down from now"</button>
     </p>
@@ -35,6 +35,15 @@ pub view Notices() {
       "This is a made-up typhoon on Catanduanes. Mark a job done, or click a tower. "
       <button class="link" on.click={start_empty()}>"Start your own board"</button>
     </p>
+  }
+}
+
+fn what_is_ahead() -> Text? {
+  match (state.board.is_read_after(state.now), state.board.is_sent_after(state.now)) {
+    (true, true) => "Some fuel was read, and some work was sent,"
+    (true, false) => "Some fuel was read"
+    (false, true) => "Some work was sent"
+    (false, false) => none
   }
 }
 

@@ -2,7 +2,7 @@
 import json
 import test_tabs { BrowserTab, css, open_tab, role }
 import ../rules/board { Board }
-import ../rules/samples { board_of, generator, tower }
+import ../rules/samples { board_of, generator, tower, with_teams }
 import ../rules/sites { Power, Site }
 import ../state { Saved }
 
@@ -48,4 +48,35 @@ pub fn add_team(tab: BrowserTab, name: Str, kind: Str = "Crew") {
   tab.type("Team name", name)
   tab.type("Kind", kind)
   tab.click("Save team")
+}
+
+pub fn choose(tab: BrowserTab, item: Str) {
+  tab.click("More")
+  tab.click(item)
+}
+
+pub fn open_file(tab: BrowserTab, text: Str) {
+  tab.add_file("board.json", "application/json", text.bytes)
+  choose(tab, "Open a board file")
+  tab.drop_files(css(".drop-zone"), ["board.json"])
+}
+
+// Sends a team to a job that's in the ranking.
+pub fn send(tab: BrowserTab, team: Str, job: Str) {
+  tab.click("Send: {job}")
+  tab.click("Send {team}")
+}
+
+pub fn three_towns(crews: [Str]) -> Board {
+  towns = [
+    tower("Alto", stage: :assessed, fed_by: [1], serves: [1], repair_hours: 4),
+    tower("Baras", stage: :assessed, fed_by: [1], serves: [2], repair_hours: 6),
+    tower("Cove", stage: :assessed, fed_by: [1], serves: [3], repair_hours: 2),
+  ]
+  with_teams(board_of([tower("Hub", is_gateway: true)] + towns, [6000, 3000, 500]), crews: crews)
+}
+
+pub fn far_hub(trucks: [Str]) -> Board {
+  power = fueled(10h, tank_hours: 12, trip_hours: 6)
+  with_teams(board_of([tower("Hub", serves: [1], power: power, is_gateway: true)], [5000]), trucks: trucks)
 }

@@ -1,4 +1,5 @@
 // Small views that several others share.
+import icons { Icon }
 import ../dispatch
 import ../rules/conditions { Condition }
 import ../rules/jobs { Job }
@@ -7,6 +8,14 @@ import ../state
 
 pub view ConditionLabel(condition: Condition) {
   <span class="condition" data-condition={condition}>{condition.label}</span>
+}
+
+pub view JobIcon(job: Job) {
+  match job {
+    :repair(_) => <Icon name={icons.wrench}/>
+    :refuel(_) => <Icon name={icons.fuel}/>
+    :mend(_, _) => <Icon name={icons.cable}/>
+  }
 }
 
 // Records the next thing that happens to a job. That moves its row away, and another's button may

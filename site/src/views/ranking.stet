@@ -1,12 +1,15 @@
 // The repairs and fuel trips, in the order that they should be done.
 import icons { Icon }
+import ../rules/bookings { Sent }
 import ../rules/jobs { Job, OpenJob, open_jobs }
 import ../rules/plan { Step }
+import ../rules/teams { assigned_by_hand, earliest_on }
 import ../rules/unranked { Reason, unranked_sites }
 import ../state
 import ../viewing
 import ../words
-import ./parts { JobButton }
+import ./parts { JobButton, JobIcon }
+import ./sending { RecallButton, SendButton }
 
 pub view Ranking() {
   live steps = state.ranking.steps
@@ -38,12 +41,13 @@ pub view Ranking() {
 }
 
 view UnderWay() {
-  live crewed = state.board.sites.filter(site => site.stage == :assigned)
+  live crewed = assigned_by_hand(state.board.teams, state.board.sites)
   live gain =
     state.ranking.outlook_through(state.present, 0).person_hours() - state.present.person_hours()
 
-  if @crewed.is_empty() { return }
+  if @crewed.is_empty() and state.sent.is_empty() { return }
   <section class="panel under-way" aria-label="Under way">
+    for sent in state.sent key sent.team.id { <SentRow sent={sent}/> }
     for site in @crewed {
       <div class="job">
         <Icon name={icons.hard_hat}/>
@@ -58,6 +62,31 @@ view UnderWay() {
     }
     <p class="hint">"Under way, and worth {@gain.with_commas()} person-hours."</p>
   </section>
+}
+
+view SentRow(sent: Sent) {
+  teams = state.board.teams
+
+  // A delivery ends the site's earliest trip, so only that one has the button.
+  is_next = earliest_on(teams, sent.job) is some(at) and teams[at].id == sent.team.id
+
+  <div class="job" class.is-overdue={sent.is_overdue()}>
+    <Icon name={if sent.team.kind == :crew { icons.hard_hat } else { icons.truck }}/>
+    <div>
+      <strong>
+        if sent.job is :repair(site) {
+          {words.site_name(state.board, site)}
+        } else {
+          {words.job(state.board, sent.job)}
+        }
+      </strong>
+      <small>"{sent.team.name} is on it, {words.due(sent)}"</small>
+    </div>
+    <div class="actions">
+      if is_next { <JobButton job={sent.job}/> }
+      <RecallButton sent={sent}/>
+    </div>
+  </div>
 }
 
 view StepCard(step: Step, rank: Int) {
@@ -91,7 +120,7 @@ view StepCard(step: Step, rank: Int) {
     for open in step.work key open.job {
       <JobRow open={open} is_useless_alone={step.useless_alone.has(open.job)}/>
     }
-    if not step.relies_on.is_empty() {
+    if not step.relies_on.is_empty() or not step.relies_on_trucks.is_empty() {
       <p class="hint relies">"Counts on {prerequisites(step)}."</p>
     }
     <footer style.--share="{step.score() * 100 / max(@best_score, 1)}%">
@@ -103,18 +132,14 @@ view StepCard(step: Step, rank: Int) {
 
 view JobRow(open: OpenJob, is_useless_alone: Bool) {
   <div class="job">
-    match open.job {
-      :repair(_) => <Icon name={icons.wrench}/>
-      :refuel(_) => <Icon name={icons.fuel}/>
-      :mend(_, _) => <Icon name={icons.cable}/>
-    }
+    <JobIcon job={open.job}/>
     <div>
       <strong>{words.job(state.board, open.job)}</strong>
       <small>
         {timing(open)} if is_useless_alone { ", no use alone" }
       </small>
     </div>
-    <JobButton job={open.job}/>
+    <div class="actions"><SendButton job={open.job}/><JobButton job={open.job}/></div>
   </div>
 }
 
@@ -131,7 +156,9 @@ fn prerequisites(step: Step) -> Text {
     if not names.has(name) { names.push(name) }
   }
 
-  words.listed(names)
+  words.listed(
+    names + step.relies_on_trucks.map(site => "the truck to {words.site_name(state.board, site)}")
+  )
 }
 
 fn place_in_plan(job: Job) -> Text {

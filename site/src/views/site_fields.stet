@@ -8,6 +8,8 @@ import ../state
 import ../words
 
 pub view BasicFields(edit site: Site) {
+  live sent = copy state.sent.first_where(sent => sent.job == :repair(@site.id))
+
   <section>
     <div class="side-by-side">
       <label>"Site name" <input required autofocus value={edit @site.name}/></label>
@@ -21,10 +23,14 @@ pub view BasicFields(edit site: Site) {
     if @site.stage != :repaired {
       <div class="side-by-side">
         <label>
-          "Hours of repair left"
+          if @sent is none { "Hours of repair left" } else { "Hours of repair, from sending" }
           <input required inputmode="numeric" value={edit @site.repair_hours}/>
         </label>
-        <label>"Crew" <input value={edit @site.crew}/></label>
+        if @sent is some(out) {
+          <p class="hint">"{out.team.name} was sent {words.span(state.now - out.sent_at)} ago."</p>
+        } else {
+          <label>"Crew" <input value={edit @site.crew}/></label>
+        }
       </div>
     }
     <label>"Notes" <input value={edit @site.notes}/></label>

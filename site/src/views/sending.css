@@ -1,0 +1,2 @@
+h2, .choices div { min-width: 0; overflow-wrap: anywhere }
+.choices button { flex: none }
