@@ -261,6 +261,15 @@ pub fn Plan.jobs_through(self, count: Size) -> List<Job> {
   @under_way + @steps[..min(count, @steps.size)].flat_map(step => step.jobs())
 }
 
+// The jobs of the steps that are ready, in the order that the schedule places them.
+pub fn Plan.ready_jobs(self) -> List<Job> {
+  @steps.filter(step => not step.is_blocked).flat_map(step => fuel_last(step.jobs()))
+}
+
+pub fn fuel_last(jobs: [Job]) -> List<Job> {
+  jobs.filter(job => job is not :refuel(_)) + jobs.filter(job => job is :refuel(_))
+}
+
 // What the work under way and the first `count` steps would give.
 pub fn Plan.outlook_through(self, present: Outlook, count: Size) -> Outlook {
   present.with_only(@sent).with_jobs(@jobs_through(count))

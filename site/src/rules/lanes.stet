@@ -1,0 +1,86 @@
+// One team's work, and the gaps that are left in it. Times are in minutes from now.
+import ./bookings { Sent }
+import ./jobs { Job }
+import ./teams { Team, kind_for }
+
+pub data Slot { job: Job, start: Int, end: Int, is_sent: Bool = false } where 0 <= start < end
+
+pub type Lane { pub readonly team: Team, pub readonly slots: List<Slot> }
+  // A team never has two jobs at once, or one that's not of its kind.
+  claim every later in 0..@slots.size {
+    every earlier in 0..later { @slots[earlier].end <= @slots[later].start }
+  }
+  claim every slot in @slots { kind_for(slot.job) == @team.kind }
+
+// Sent work holds its team until it's expected.
+pub fn Lane.new(team: Team, sent: Sent?) -> Lane {
+  proved require if sent is some(out) { kind_for(out.job) == team.kind }
+
+  out = sent else return Lane { team, slots: [] }
+  Lane { team, slots: [Slot { job: out.job, start: 0, end: out.expected_in(), is_sent: true }] }
+}
+
+pub spec fn Lane.is_free(self, start: Int, end: Int) -> Bool {
+  start >= 0 and every slot in @slots { slot.end <= start or end <= slot.start }
+}
+
+// When the last of its work ends.
+pub fn Lane.free_from(self) -> Int {
+  claim result >= 0 and every slot in @slots { slot.end <= result }
+  claim result == 0 or any slot in @slots { slot.end == result }
+
+  @slots.last()?.end else 0
+}
+
+// The latest that a trip of this length can arrive, without arriving after `due`.
+pub fn Lane.latest_arrival(self, length: Int, due: Int) -> Int? {
+  require length > 0
+  claim if result is some(end) { end <= due and @is_free(end - length, end) }
+  claim every other: Int {
+    if other <= due and @is_free(other - length, other) { result is some(end) and other <= end }
+  }
+
+  var end = due
+  for at, slot in reverse @slots {
+    invariant end <= due
+    invariant every later in at + 1..@slots.size {
+      end <= @slots[later].start or @slots[later].end <= end - length
+    }
+
+    invariant every other: Int { if end < other <= due { not @is_free(other - length, other) } }
+
+    if slot.end <= end - length { break }
+    end = min(end, slot.start)
+  }
+
+  if end >= length { end } else { none }
+}
+
+// The earliest that it can arrive, from `due` on.
+pub fn Lane.earliest_arrival(self, length: Int, due: Int) -> Int {
+  require length > 0
+  claim result >= due and @is_free(result - length, result)
+  claim every other: Int { if due <= other < result { not @is_free(other - length, other) } }
+
+  var end = max(due, length)
+  for at, slot in @slots {
+    invariant end >= max(due, length)
+    invariant every earlier in 0..at { @slots[earlier].end <= end - length }
+    invariant every other: Int { if due <= other < end { not @is_free(other - length, other) } }
+
+    if end <= slot.start { break }
+    end = max(end, slot.end + length)
+  }
+
+  end
+}
+
+pub fn Lane.add(edit self, slot: Slot) {
+  proved require @is_free(slot.start, slot.end) and kind_for(slot.job) == @team.kind
+
+  // Nothing that's placed is moved.
+  claim @team == old @team
+  claim every other: Slot { @slots.has(other) == (other == slot or (old @slots).has(other)) }
+
+  @slots.insert(@slots.find_where(other => other.start >= slot.end) else @slots.size, slot)
+}

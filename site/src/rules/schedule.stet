@@ -1,0 +1,234 @@
+// Gives the ranked jobs to the teams that there really are. Times are in minutes from now.
+import ./board { Board }
+import ./bookings { Booking, end_of, hours_for, sent_job }
+import ./hours { horizon }
+import ./jobs { Job }
+import ./lanes { Lane, Slot }
+import ./outlook { Outlook }
+import ./repeats { without_repeats }
+import ./sending { is_sendable, obstacle }
+import ./sites { Site }
+import ./teams { assigned_by_hand, kind_for }
+import ./trips { dry_at }
+
+const last_minute = horizon * 60 - 1
+
+pub type Schedule {
+  pub readonly board: Frozen<Board>,
+  pub readonly now: Moment,
+  pub readonly lanes: List<Lane>,
+  pub readonly unfit: List<Job> = [],
+}
+  // Each team has one lane, which holds the job that it has been sent to until that's expected.
+  claim @lanes.size == @board.teams.size
+  claim every at, lane in @lanes {
+    lane.team == @board.teams[at] and holds_sent_work(lane, @board, @now)
+  }
+  // All else is work that could be sent, which starts before hour 48 and is given its real hours.
+  claim every lane in @lanes {
+    every slot in lane.slots {
+      if slot.is_sent { lane.team.is_on(slot.job) } else { is_real(slot, @board) }
+    }
+  }
+  // No job has two crews, or one crew twice.
+  claim has_one_crew_each(@lanes)
+
+spec fn holds_sent_work(lane: Lane, board: Board, now: Moment) -> Bool {
+  sent = sent_job(board, lane.team, now) else return true
+  lane.slots.has(Slot { job: sent.job, start: 0, end: sent.expected_in(), is_sent: true })
+}
+
+spec fn is_real(slot: Slot, board: Board) -> Bool {
+  is_sendable(board, slot.job)
+    and takes(board, slot.job, slot.end - slot.start)
+    and (if slot.job is :refuel(_) { slot.end } else { slot.start }) < horizon * 60
+}
+
+spec fn takes(board: Board, job: Job, minutes: Int) -> Bool {
+  board.site(job.site()) is some(site)
+    and hours_for(site, job) is some(hours)
+    and minutes == hours * 60
+}
+
+spec fn has_one_crew_each(lanes: [Lane]) -> Bool {
+  every first, lane in lanes {
+    every second, other in lanes {
+      every slot in lane.slots {
+        every twin in other.slots {
+          slot.job != twin.job or slot.job is :refuel(_) or (first == second and slot == twin)
+        }
+      }
+    }
+  }
+}
+
+// `order` may have been ranked for an earlier board, so a job that can't be sent now is passed
+// over.
+pub fn Schedule.new(present: Outlook, order: [Job]) -> Schedule {
+  claim result.board == present.board and result.now == present.now
+
+  (board, now) = (present.board, present.now)
+  lanes = board.teams.map(team => Lane(team, sent_job(board, team, now)))
+  var schedule = Schedule { board, now, lanes }
+  for job in without_repeats(order, job => job) {
+    invariant schedule.board == board and schedule.now == now
+
+    if obstacle(board, job) is not none { continue }
+    site = board.site(job.site()) else panic("work that can be sent has a site")
+    length = (hours_for(site, job) else panic("work that can be sent has hours")) * 60
+    fits = if job is :refuel(_) {
+      schedule.place_trips(site, length)
+    } else {
+      schedule.place_crew_work(job, length)
+    }
+
+    if not fits { schedule.unfit.push(job) }
+  }
+
+  schedule
+}
+
+// These two return whether all of the job fits.
+fn Schedule.place_crew_work(edit self, job: Job, length: Int) -> Bool {
+  proved require job is not :refuel(_) and is_sendable(@board, job) and takes(@board, job, length)
+  claim @board == old @board and @now == old @now
+
+  if @lanes.any(lane => lane.slots.any(slot => slot.job == job)) { return true }
+  at = first_free_crew(@lanes) else return false
+  start = @lanes[at].free_from()
+  if start > last_minute { return false }
+  @place(at, Slot { job, start, end: start + length })
+  true
+}
+
+fn Schedule.place_trips(edit self, site: Site, length: Int) -> Bool {
+  spec trip = Job.refuel(site.id)
+  proved require is_sendable(@board, trip) and takes(@board, trip, length)
+  claim @board == old @board and @now == old @now
+
+  :generator(generator) = site.power else panic("only a generator is refueled")
+  booked = @bookings_at(site)
+
+  // A generator that doesn't start needs no fuel.
+  start = burns_from(site, booked) else return true
+  var dry = dry_at(site, booked, start, @now) else panic("a generator has a tank")
+  tank = generator.tank_hours * 60
+  loop {
+    invariant @board == old @board and @now == old @now
+
+    if dry > last_minute { return true }
+
+    // A trip has to add fuel. If the tank is ever full, that's one tank before it runs dry.
+    full_until = if dry - tank >= start { dry - tank } else { 0 }
+    (at, end) = best_trip(@lanes, length, full_until, dry) else return false
+    if end > last_minute { return false }
+    @place(at, Slot { job: :refuel(site.id), start: end - length, end })
+    dry = max(end, start) + tank
+  }
+}
+
+fn Schedule.place(edit self, at: Size, slot: Slot) {
+  proved require at < @lanes.size and @lanes[at].is_free(slot.start, slot.end)
+  proved require kind_for(slot.job) == @lanes[at].team.kind
+  proved require not slot.is_sent and is_real(slot, @board)
+  proved require slot.job is :refuel(_) or every lane in @lanes {
+    every other in lane.slots { other.job != slot.job }
+  }
+
+  claim @board == old @board and @now == old @now
+
+  @lanes[at].add(slot)
+}
+
+fn first_free_crew(lanes: [Lane]) -> Size? {
+  claim (result is none) == lanes.all(lane => lane.team.kind != :crew)
+  claim if result is some(at) { at < lanes.size and lanes[at].team.kind == :crew }
+
+  var first: Size? = none, soonest = 0
+  for at, lane in lanes {
+    if lane.team.kind == :crew and (first is none or lane.free_from() < soonest) {
+      (first, soonest) = (at, lane.free_from())
+    }
+  }
+
+  first
+}
+
+// The truck to take, and when it arrives. That's the latest that's in time, or else the earliest.
+fn best_trip(lanes: [Lane], length: Int, full_until: Int, dry: Int) -> (Size, Int)? {
+  require length > 0
+  claim if result is some((at, end)) {
+    at < lanes.size and lanes[at].team.kind == :truck and lanes[at].is_free(end - length, end)
+  }
+
+  var best: (Size, Int)? = none
+  for at, lane in lanes {
+    invariant if best is some((truck, end)) {
+      truck < lanes.size
+        and lanes[truck].team.kind == :truck
+        and lanes[truck].is_free(end - length, end)
+    }
+
+    if lane.team.kind != :truck { continue }
+    end = match lane.latest_arrival(length, dry) {
+      some(in_time) if in_time > full_until => in_time
+      else => lane.earliest_arrival(length, dry)
+    }
+
+    if best is some((_, rival)) and not is_better(end, rival, dry) { continue }
+    best = (at, end)
+  }
+
+  best
+}
+
+fn is_better(arrival: Int, rival: Int, dry: Int) -> Bool {
+  if rival <= dry { rival < arrival <= dry } else { arrival < rival }
+}
+
+fn burns_from(site: Site, booked: [Booking]) -> Int? {
+  if site.stage == :repaired { 0 } else { end_of(booked, :repair(site.id)) }
+}
+
+// The repairs that were put in Crew assigned with no team. They count as starting now.
+pub fn Schedule.by_hand(self) -> List<Slot> {
+  assigned_by_hand(@board.teams, @board.sites)
+    .map(site => Slot { job: :repair(site.id), start: 0, end: site.repair_hours * 60 })
+}
+
+fn Schedule.bookings(self) -> List<Booking> {
+  as_bookings(@lanes.flat_map(lane => copy lane.slots) + @by_hand())
+}
+
+fn Schedule.bookings_at(self, site: Site) -> List<Booking> {
+  here = @lanes.flat_map(lane => lane.slots.filter(slot => slot.job.site() == site.id))
+  as_bookings(here + if site.stage == :assigned { @by_hand() } else { List<Slot>() })
+}
+
+pub fn as_bookings(slots: [Slot]) -> List<Booking> {
+  slots.map(slot => Booking { job: slot.job, ends: slot.end })
+}
+
+// Who has signal if all that's listed ends when it says, and nothing else is done.
+pub fn Schedule.outlook(self, present: Outlook) -> Outlook {
+  claim result.board == present.board and result.now == present.now and result.started.is_empty()
+  claim every booking: Booking {
+    result.booked.has(booking)
+      == (lists(@by_hand(), booking) or any lane in @lanes { lists(lane.slots, booking) })
+  }
+
+  present.with_only(@bookings())
+}
+
+spec fn lists(slots: [Slot], booking: Booking) -> Bool {
+  any slot in slots { slot.job == booking.job and slot.end == booking.ends }
+}
+
+// The minutes from now on for which a tank stands dry, before this trip fills it.
+pub fn Schedule.dry_spell(self, trip: Slot) -> Int {
+  :refuel(id) = trip.job else return 0
+  site = @board.site(id) else panic("listed work has a site")
+  earlier = @bookings_at(site).filter(other => other.job != trip.job or other.ends < trip.end)
+  start = burns_from(site, earlier) else return 0
+  max(0, trip.end - (dry_at(site, earlier, start, @now) else panic("a generator has a tank")))
+}
