@@ -1,5 +1,9 @@
+import ./outlook { replayed }
 import ./plan { make_plan }
-import ./samples { board_of, generator, noon, tower, with_sent, with_teams }
+import ./samples {
+  board_of, generator, noon, random_board, slowed, tower, with_each_site, with_random_teams,
+  with_sent, with_teams,
+}
 import ./sites { Power, SiteId }
 
 fn schedule_for(board: Board) -> Schedule {
@@ -82,4 +86,160 @@ test "an order from an earlier board gives no job twice, and none that can't be 
   schedule = Schedule(Outlook(board, noon), order)
   expect schedule.lanes.map(lane => lane.slots.map(slot => Int(slot.job.site()))) == [[1], [3]]
   expect schedule.unfit.is_empty()
+}
+
+// A slow model of the schedule, from the owner's words. It tries every minute for every trip.
+data Entry { team: Int?, job: Job, start: Int, end: Int }
+data Model { entries: List<Entry> = [], unfit: List<Job> = [] }
+
+fn modeled(board: Board) -> Model {
+  var model = Model {}
+  for at, team in board.teams {
+    errand = team.errand else continue
+    left = (errand.sent_at + 1m * minutes_for(board, errand.job) - noon) / 1m
+    model.entries.push(Entry {
+      team: at,
+      job: errand.job,
+      start: 0,
+      end: if left > 0 { left } else { 60 },
+    })
+  }
+
+  for site in board.sites {
+    job = Job.repair(site.id)
+    if site.stage != :assigned or model.entries.any(entry => entry.job == job) { continue }
+    model.entries.push(Entry { team: none, job, start: 0, end: site.repair_hours * 60 })
+  }
+
+  for step in make_plan(Outlook(board, noon), 99).steps.filter(step => not step.is_blocked) {
+    for job in step.jobs() {
+      if job is not :refuel(_) { model.add_crew_work(board, job) }
+    }
+
+    for job in step.jobs() {
+      if job is :refuel(_) { model.add_trips(board, job) }
+    }
+  }
+
+  model
+}
+
+fn minutes_for(board: Board, job: Job) -> Int {
+  site = board.sites[Int(job.site()) - 1]
+  60 * match (job, site.power) {
+    (:refuel(_), :generator(tank)) => tank.trip_hours
+    (:mend(_, source), _) => site.links.filter(link => link.source == source)[0].repair_hours
+    else => site.repair_hours
+  }
+}
+
+fn Model.is_idle(self, team: Int, start: Int, end: Int) -> Bool {
+  start >= 0 and @entries.all(it => it.team != team or it.end <= start or end <= it.start)
+}
+
+fn Model.add_crew_work(edit self, board: Board, job: Job) {
+  for start in 0..48 * 60 {
+    end = start + minutes_for(board, job)
+    for at, team in board.teams {
+      if team.kind == :crew and @is_idle(at, start, end) {
+        @entries.push(Entry { team: at, job, start, end })
+        return
+      }
+    }
+  }
+
+  @unfit.push(job)
+}
+
+// The fuel that's in the tank as each minute begins, before any delivery in that minute, and
+// whether the generator is wanted in it.
+fn Model.gauge(self, site: Site) -> List<(Int, Bool)> {
+  :generator(tank) = site.power else panic("a site on the grid has no gauge")
+  here = @entries.filter(entry => entry.job.site() == site.id)
+  var fuel: Int = tank.fuel, is_running = site.stage == :repaired, levels = List<(Int, Bool)>()
+  for minute in 0..48 * 60 {
+    if here.any(it => it.end == minute and it.job is :repair(_)) { is_running = true }
+    levels.push((fuel, is_running))
+    if here.any(it => it.end == minute and it.job is :refuel(_)) { fuel = tank.tank_hours * 60 }
+    if is_running and fuel > 0 { fuel -= 1 }
+  }
+
+  levels
+}
+
+fn Model.add_trips(edit self, board: Board, job: Job) {
+  site = board.sites[Int(job.site()) - 1]
+  :generator(tank) = site.power else panic("a site on the grid has no trips")
+  length = minutes_for(board, job)
+  minutes = List.filled_by(48 * 60, minute => minute)
+  loop {
+    levels = @gauge(site)
+    last_trip = @entries.filter(it => it.job == job).map(it => it.end).max() else -1
+    dry = minutes.first_where(minute => minute > last_trip and levels[minute] == (0, true))
+      else return
+    useful =
+      minutes.filter(minute => minute > last_trip and levels[minute].0 < tank.tank_hours * 60)
+    choices =
+      useful.filter(minute => minute <= dry).reversed() + useful.filter(minute => minute > dry)
+    end = choices.first_where(end => @idle_truck(board, end - length, end) is not none) else {
+      @unfit.push(job)
+      return
+    }
+
+    @entries.push(Entry {
+      team: @idle_truck(board, end - length, end),
+      job,
+      start: end - length,
+      end,
+    })
+  }
+}
+
+fn Model.idle_truck(self, board: Board, start: Int, end: Int) -> Int? {
+  for at, team in board.teams {
+    if team.kind == :truck and @is_idle(at, start, end) { return at }
+  }
+
+  none
+}
+
+// Half of these have small tanks, so that the trucks are short of time.
+fn busy_board(seed: u64, slowness: Int) -> Board {
+  board = with_each_site(random_board(seed), site => {
+    :generator(tank) = site.power else return slowed(site, slowness)
+    tank_hours = if seed % 2 == 0 { tank.tank_hours } else { 1 + tank.tank_hours % 9 }
+    power = generator(
+      min(tank.fuel, tank_hours * 60),
+      tank_hours: tank_hours,
+      trip_hours: tank.trip_hours,
+    )
+    slowed(Site { ..site, power }, slowness)
+  })
+
+  with_random_teams(board, seed)
+}
+
+test "the schedule is the slow model's, and gives the signal that its work really would" (
+  seed: u64,
+) {
+  set_time_limit(120s)
+  board = busy_board(seed, each(1, 5))
+  (schedule, model) = (schedule_for(board), modeled(board))
+  for at, lane in schedule.lanes {
+    expected = model.entries.filter(entry => entry.team == at).sorted_by(entry => entry.start)
+    expect lane.slots.map(it => Entry { team: at, job: it.job, start: it.start, end: it.end })
+      == expected
+
+    for trip in lane.slots.filter(slot => slot.job is :refuel(_) and slot.end < 48 * 60) {
+      before =
+        model.entries.filter(it => it.job == trip.job and it.end < trip.end).map(it => it.end + 1)
+      levels = model.gauge(board.sites[Int(trip.job.site()) - 1])[(before.max() else 0)..trip.end]
+      expect schedule.dry_spell(trip) == levels.count(level => level == (0, true))
+    }
+  }
+
+  expect schedule.unfit == model.unfit
+  outlook = schedule.outlook(Outlook(board, noon))
+  work = model.entries.map(entry => Booking { job: entry.job, ends: entry.end })
+  expect List.filled_by(48, hour => outlook.people_at(hour)) == replayed(board, work)
 }
