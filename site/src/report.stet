@@ -1,8 +1,12 @@
 // The board as plain text, for a message or for reading over the radio.
 import locale
 import widgets/toasts
+import ./rules/bookings { Sent }
+import ./rules/lanes { Slot }
 import ./rules/plan { Step }
 import ./rules/teams { assigned_by_hand }
+import ./schedule_words
+import ./scheduling
 import ./state
 import ./words
 
@@ -32,6 +36,8 @@ fn report() -> Text {
     })),
     section("UNDER WAY", under_way()),
     section("DO NEXT", steps),
+    section("SCHEDULE", schedule_lines()),
+    section("DOESN'T FIT", unfit_lines()),
     section(
       "REPAIRED BUT DARK",
       state.waiting.map(entry => "{entry.site.name}: {words.needs(board, entry)}."),
@@ -45,6 +51,33 @@ fn under_way() -> List<Text> {
   board = state.board
   state.sent.map(sent => "{words.job(board, sent.job)}: {sent.team.name}, {words.due(sent)}.")
     + assigned_by_hand(board.teams, board.sites).map(site => words.job(board, :repair(site.id)))
+}
+
+fn schedule_lines() -> List<Text> {
+  if not scheduling.has_teams { return [] }
+  var lines: List<Text> = [schedule_words.worth()]
+  for lane in scheduling.current.lanes {
+    if lane.slots.is_empty() {
+      lines.push("{lane.team.name}: free, with nothing scheduled.")
+    }
+
+    for slot in lane.slots {
+      lines.push(slot_line(lane.team.name, slot, scheduling.sent_in(lane, slot)))
+    }
+  }
+
+  lines + scheduling.current.by_hand().map(slot => slot_line("No team", slot, none))
+}
+
+fn slot_line(who: Str, slot: Slot, sent: Sent?) -> Text {
+  "{who}: {words.job(state.board, slot.job)}, {schedule_words.times(slot, sent)}."
+}
+
+fn unfit_lines() -> List<Text> {
+  if not scheduling.has_teams { return [] }
+  scheduling.current.unfit.map(
+    job => "{words.job(state.board, job)}. {schedule_words.why_unfit(job)}"
+  )
 }
 
 fn describe(step: Step) -> Text {

@@ -1,14 +1,8 @@
-import test_tabs { BrowserTab, open_tab }
+import test_tabs { open_tab }
 import ./rules/samples { board_of, tower }
-import ./views/pages { open_board, towers_behind_a_ridge }
+import ./views/pages { copied_lines, open_board, towers_behind_a_ridge }
 
 with test_tabs
-
-fn copied_lines(tab: BrowserTab) -> List<Text> {
-  tab.click("More")
-  tab.click("Copy a situation report")
-  (tab.copied() else "").lines().map(line => Text(line))
-}
 
 test "the report says what the page does" {
   lines = copied_lines(open_tab("/"))

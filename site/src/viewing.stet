@@ -2,6 +2,7 @@
 import ./rules/bookings { end_of }
 import ./rules/hours { Hour, horizon }
 import ./rules/jobs { open_jobs }
+import ./scheduling
 import ./state
 
 pub table Tab | label: Str {
@@ -23,7 +24,14 @@ pub live steps_followed = min(
   state.ranking.steps.size,
 )
 
-pub live planned = state.ranking.outlook_through(state.present, @steps_followed)
+// A preview supposes that its steps start now, whatever teams there are.
+pub live is_scheduled = scheduling.has_teams and @previewed_rank is none
+pub live planned = if @is_scheduled {
+  scheduling.outlook
+} else {
+  state.ranking.outlook_through(state.present, @steps_followed)
+}
+
 pub live shown = if @follows_plan { @planned } else { state.present }
 
 // After a change, the map goes back to the present, so that a forecast isn't taken for its result.

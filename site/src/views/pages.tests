@@ -80,3 +80,23 @@ pub fn far_hub(trucks: [Str]) -> Board {
   power = fueled(10h, tank_hours: 12, trip_hours: 6)
   with_teams(board_of([tower("Hub", serves: [1], power: power, is_gateway: true)], [5000]), trucks: trucks)
 }
+
+pub fn copied_lines(tab: BrowserTab) -> List<Text> {
+  choose(tab, "Copy a situation report")
+  (tab.copied() else "").lines().map(line => Text(line))
+}
+
+pub fn open_schedule(board: Board) -> BrowserTab {
+  tab = open_board(board)
+  tab.click("Schedule")
+  tab
+}
+
+// Each job of the team in this place on the list, counting from 1, and then its times.
+pub fn lane(tab: BrowserTab, place: Int) -> List<Text> {
+  tab.texts(css(".lane:nth-of-type({place}) .about :is(strong, small)"))
+}
+
+pub fn adds(tab: BrowserTab, person_hours: Str) -> Bool {
+  tab.texts(css(".worth")) == ["Adds {person_hours} person-hours to doing nothing."]
+}

@@ -1,20 +1,14 @@
 import test_tabs { BrowserTab, css, open_tab, wait }
 import ../rules/board { Board }
 import ../rules/samples { with_teams }
-import ./pages { add_team, open_board }
+import ./pages { add_team, open_schedule }
 
 with test_tabs
-
-fn open_teams(board: Board) -> BrowserTab {
-  tab = open_board(board)
-  tab.click("Schedule")
-  tab
-}
 
 fn names(tab: BrowserTab) -> List<Text> { tab.texts(css(".lane h3")) }
 
 test "teams are added, renamed and removed, and that's saved and can be undone" {
-  tab = open_teams(Board())
+  tab = open_schedule(Board())
   add_team(tab, " Agila ")
   add_team(tab, "agila", kind: "Fuel truck")
   expect tab.is_visible("Another team already has that name.")
@@ -35,7 +29,7 @@ test "teams are added, renamed and removed, and that's saved and can be undone" 
 }
 
 test "a board with nothing but a team counts as work" {
-  tab = open_teams(with_teams(Board(), crews: ["Agila"]))
+  tab = open_schedule(with_teams(Board(), crews: ["Agila"]))
   tab.click("More")
   tab.click("Load the example")
   expect tab.is_visible("Replace this board?")
@@ -43,7 +37,7 @@ test "a board with nothing but a team counts as work" {
 
 test "a team's form keeps another tab's new name, and can't bring back a team that it removed" {
   set_time_limit(120s)
-  (first, second) = (open_teams(with_teams(Board(), crews: ["Agila"])), open_tab("/"))
+  (first, second) = (open_schedule(with_teams(Board(), crews: ["Agila"])), open_tab("/"))
   second.click("Schedule")
   first.click("Edit team Agila")
   second.click("Edit team Agila")

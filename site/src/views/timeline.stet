@@ -21,7 +21,7 @@ pub view Timeline() {
       }
       <div class="futures">
         <Future label="If nothing is done" with_plan={false} outlook={state.present}/>
-        if not viewing.planned.started.is_empty() {
+        if not viewing.planned.started.is_empty() or not viewing.planned.booked.is_empty() {
           <Future
             label={plan_label(viewing.steps_followed)}
             with_plan={true}
@@ -72,6 +72,7 @@ view Future(label: Str, with_plan: Bool, outlook: Outlook) {
 }
 
 fn plan_label(steps: Int) -> Text {
+  if viewing.is_scheduled { return "With the schedule" }
   match steps {
     0 => "When the crews finish"
     1 => "With step 1"

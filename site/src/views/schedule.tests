@@ -1,0 +1,178 @@
+import test_tabs { BrowserTab, css, wait }
+import ../rules/samples { board_of, tower, with_teams }
+import ./pages {
+  add_team, adds, copied_lines, far_hub, figures, fueled, lane, open_board, open_schedule, send,
+  three_towns,
+}
+
+with test_tabs
+
+// What the chart says of an hour.
+fn forecast(tab: BrowserTab, hour: Int) -> List<Text> {
+  tab.click("Network")
+  tab.type("Hours ahead", "{hour}")
+  found = tab.texts(css(".future.with-plan"))
+  tab.click("Schedule")
+  found
+}
+
+fn unfit(tab: BrowserTab) -> List<Text> { tab.texts(css(".unfit p")) }
+
+test "one crew takes the repairs in turn, and a second shares them" {
+  set_time_limit(120s)
+  tab = open_schedule(three_towns(["Agila"]))
+  own_figures: List<Text> = ["264,000 person-hours", "126,000 person-hours", "23,000 person-hours"]
+  expect lane(tab, 1) == [
+    "Repair Alto", "9:00 AM to 1:00 PM", "Repair Baras", "1:00 PM to 7:00 PM", "Repair Cove",
+    "7:00 PM to 9:00 PM",
+  ]
+  expect adds(tab, "396,000") and forecast(tab, 6) == ["With the schedule 6,000"]
+  expect tab.texts(css(".step footer span")) == own_figures
+
+  add_team(tab, "Lawin")
+  expect lane(tab, 1) == ["Repair Alto", "9:00 AM to 1:00 PM", "Repair Cove", "1:00 PM to 3:00 PM"]
+  expect lane(tab, 2) == ["Repair Baras", "9:00 AM to 3:00 PM"]
+  expect adds(tab, "411,000") and forecast(tab, 6) == ["With the schedule 9,500"]
+  expect tab.texts(css(".step footer span")) == own_figures
+
+  lines = copied_lines(tab)
+  expect lines[lines.size - 5..] == [
+    "SCHEDULE",
+    "Adds 411,000 person-hours to doing nothing.",
+    "Agila: Repair Alto, 9:00 AM to 1:00 PM.",
+    "Agila: Repair Cove, 1:00 PM to 3:00 PM.",
+    "Lawin: Repair Baras, 9:00 AM to 3:00 PM.",
+  ]
+}
+
+test "the map follows the schedule, but a preview starts its steps now" {
+  tab = open_board(three_towns(["Agila"]))
+  tab.type("Hours ahead", "6")
+  tab.click(css(".future.with-plan"))
+  expect tab.texts(css(".tower[data-condition=live] .name")) == ["Hub", "Alto"]
+  tab.click("Preview step 2")
+  expect tab.texts(css(".future.with-plan")) == ["With steps 1–2 9,000"]
+  expect tab.texts(css(".tower[data-condition=live] .name")) == ["Hub", "Alto", "Baras"]
+}
+
+test "fuel burns from the end of the scheduled repair, and doesn't fit without a truck" {
+  set_time_limit(120s)
+  towers = [
+    tower("Hub", is_gateway: true),
+    tower("Ridge", stage: :assessed, fed_by: [1], repair_hours: 10),
+    tower(
+      "Town",
+      stage: :assessed,
+      fed_by: [2],
+      serves: [1],
+      power: fueled(8h, tank_hours: 8),
+      repair_hours: 3,
+    ),
+  ]
+  tab = open_schedule(with_teams(board_of(towers, [9000]), crews: ["Agila"], trucks: ["Tanker"]))
+  expect lane(tab, 1)
+    == ["Repair Ridge", "9:00 AM to 7:00 PM", "Repair Town", "7:00 PM to 10:00 PM"]
+  expect lane(tab, 2).filter(text => text != "Refuel Town") == [
+    "Mar 2, 4:00 AM to 6:00 AM",
+    "Mar 2, 12:00 PM to 2:00 PM",
+    "Mar 2, 8:00 PM to 10:00 PM",
+    "Mar 3, 4:00 AM to 6:00 AM",
+  ]
+  expect adds(tab, "315,000") and unfit(tab).is_empty()
+
+  tab.click("Edit team Tanker")
+  tab.click("Remove team")
+  expect adds(tab, "72,000") and unfit(tab) == ["Refuel Town There's no fuel truck."]
+  lines = copied_lines(tab)
+  expect lines[lines.size - 2..] == ["DOESN'T FIT", "Refuel Town. There's no fuel truck."]
+}
+
+test "a trip takes the latest slot that's in time, or else says how long the tank is dry" {
+  towers = [
+    tower("Hub", is_gateway: true),
+    tower("East", fed_by: [1], serves: [1], power: fueled(4h, tank_hours: 72)),
+    tower("West", fed_by: [1], serves: [2], power: fueled(4h, tank_hours: 72)),
+    tower("North", fed_by: [1], serves: [3], power: fueled(5h, tank_hours: 72, trip_hours: 3)),
+  ]
+  tab = open_schedule(with_teams(board_of(towers, [5000, 3000, 1000]), trucks: ["Tanker"]))
+  expect lane(tab, 1) == [
+    "Refuel West",
+    "9:00 AM to 11:00 AM",
+    "Refuel East",
+    "11:00 AM to 1:00 PM",
+    "Refuel North",
+    "1:00 PM to 4:00 PM, tank dry for 2 h",
+  ]
+  expect adds(tab, "393,000")
+}
+
+test "the next job waits for sent work, even when that's overdue" {
+  set_time_limit(120s)
+  tab = open_schedule(three_towns(["Agila"]))
+  tab.click("Send Agila now")
+  wait(3h)
+  expect lane(tab, 1)[..4] == [
+    "Repair Alto",
+    "9:00 AM to 1:00 PM, sent and due in 1 h",
+    "Repair Baras",
+    "1:00 PM to 7:00 PM",
+  ]
+  wait(2h)
+  expect lane(tab, 1)[..4]
+    == ["Repair Alto", "9:00 AM to 3:00 PM, sent and overdue", "Repair Baras", "3:00 PM to 9:00 PM"]
+  expect figures(tab)[0] == "0"
+  tab.click("Mark repaired: Alto")
+  expect figures(tab)[0] == "6,000" and lane(tab, 1)[..2] == ["Repair Baras", "2:00 PM to 8:00 PM"]
+}
+
+test "a truck's later trips follow the one that it was sent on" {
+  tab = open_schedule(far_hub(["Tanker"]))
+  send(tab, "Tanker", "Refuel Hub")
+  expect tab.texts(css(".about small")) == [
+    "9:00 AM to 3:00 PM, sent and due in 6 h",
+    "9:00 PM to Mar 2, 3:00 AM",
+    "Mar 2, 9:00 AM to 3:00 PM",
+    "Mar 2, 9:00 PM to Mar 3, 3:00 AM",
+  ]
+  expect adds(tab, "190,000")
+  tab.click(css(".lane [aria-label='Recall Tanker']"))
+  expect tab.texts(css(".about small")) == [
+    "1:00 PM to 7:00 PM",
+    "Mar 2, 1:00 AM to 7:00 AM",
+    "Mar 2, 1:00 PM to 7:00 PM",
+    "Mar 3, 1:00 AM to 7:00 AM",
+  ]
+}
+
+test "work that ends after hour 48 adds nothing, and unreachable work is left out" {
+  slow = [1, 2, 3].map(
+    n => tower("Site {n}", stage: :assessed, fed_by: [1], serves: [n], repair_hours: 30)
+  )
+  towers = [tower("Hub", is_gateway: true)]
+    + slow
+    + [tower("Cape", stage: :unreachable, fed_by: [1], serves: [4])]
+  tab = open_schedule(with_teams(board_of(towers, [3000, 2000, 1000, 9000]), crews: ["Agila"]))
+  expect lane(tab, 1) == [
+    "Repair Site 1",
+    "9:00 AM to Mar 2, 3:00 PM",
+    "Repair Site 2",
+    "Mar 2, 3:00 PM to Mar 3, 9:00 PM",
+  ]
+  expect unfit(tab) == ["Repair Site 3 No crew is free before hour 48."]
+  expect adds(tab, "54,000") and forecast(tab, 47) == ["With the schedule 3,000"]
+  expect tab.is_visible("Send: Repair Site 3") and not tab.is_visible("Send: Repair Cape")
+
+  // The second bar runs from hour 30 to the edge.
+  style = tab.attribute(css(".slot:last-child .bar"), "style") else ""
+  expect style.contains("left: 62.5%") and style.contains("right: 0%")
+}
+
+test "a repair that's assigned by hand is listed, and its share is given" {
+  tab = open_schedule(three_towns(["Agila"]))
+  tab.click("Assign crew: Baras")
+  expect lane(tab, 1) == ["Repair Alto", "9:00 AM to 1:00 PM", "Repair Cove", "1:00 PM to 3:00 PM"]
+  expect lane(tab, 2) == ["Repair Baras", "9:00 AM to 3:00 PM"]
+  expect tab.texts(css(".worth")) == [
+    "Adds 411,000 person-hours to doing nothing. The repairs with no team would give 126,000 of those by themselves.",
+  ]
+}
