@@ -56,6 +56,7 @@ fn under_way() -> List<Text> {
 fn schedule_lines() -> List<Text> {
   if not scheduling.has_teams { return [] }
   var lines: List<Text> = [schedule_words.worth()]
+  if scheduling.is_catching_up { lines.push(schedule_words.catching_up) }
   for lane in scheduling.current.lanes {
     if lane.slots.is_empty() {
       lines.push("{lane.team.name}: free, with nothing scheduled.")

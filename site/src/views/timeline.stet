@@ -1,6 +1,7 @@
 // A chart of how many people have signal in each hour, which also sets the hour on the map.
 import ../rules/hours { horizon }
 import ../rules/outlook { Outlook }
+import ../scheduling
 import ../state
 import ../viewing
 
@@ -72,7 +73,10 @@ view Future(label: Str, with_plan: Bool, outlook: Outlook) {
 }
 
 fn plan_label(steps: Int) -> Text {
-  if viewing.is_scheduled { return "With the schedule" }
+  if viewing.is_scheduled {
+    return if scheduling.is_catching_up { "With the schedule (catching up)" } else { "With the schedule" }
+  }
+
   match steps {
     0 => "When the crews finish"
     1 => "With step 1"
