@@ -1,5 +1,6 @@
 import test_tabs { css, open_tab }
-import ./rules/samples { board_of, generator, tower }
+import ./rules/samples { board_of, generator, tower, with_sent, with_teams }
+import ./rules/sites { SiteId }
 import ./views/pages { figures, open_board }
 
 with test_tabs
@@ -32,18 +33,18 @@ test "every view fits a phone when sites are named by long codes" {
   set_time_limit(120s)
   code = "CTD_VIRAC_SANISIDRO_RELAY_LTE_0042"
   power = generator(60, read_at: Clock.now().round_down(1m))
-  tab = open_board(
-    board_of(
-      [
-        tower("{code}A", serves: [1], power: power, is_gateway: true),
-        tower("{code}B", stage: :assigned, fed_by: [1]),
-        tower("{code}C", stage: :assessed, fed_by: [2], serves: [2]),
-        tower("{code}D", fed_by: [3]),
-        tower("{code}E", stage: :assessed),
-      ],
-      [500, 600],
-    )
+  board = board_of(
+    [
+      tower("{code}A", serves: [1], power: power, is_gateway: true),
+      tower("{code}B", stage: :assigned, fed_by: [1]),
+      tower("{code}C", stage: :assessed, fed_by: [2], serves: [2]),
+      tower("{code}D", fed_by: [3]),
+      tower("{code}E", stage: :assessed),
+    ],
+    [500, 600],
   )
+  teamed = with_teams(board, crews: ["{code}F", "{code}G"], trucks: ["{code}H"])
+  tab = open_board(each(board, with_sent(teamed, 3, :refuel(SiteId(1)), at: Clock.now() - 1m)))
   tab.resize(360, 740)
   tab.click(each(Tab.all).label)
   expect not tab.overflows_horizontally(css("html"))

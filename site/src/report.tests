@@ -1,6 +1,6 @@
 import test_tabs { open_tab }
 import ./rules/samples { board_of, tower }
-import ./views/pages { copied_lines, open_board, towers_behind_a_ridge }
+import ./views/pages { copied_lines, open_board, open_older_example, towers_behind_a_ridge }
 
 with test_tabs
 
@@ -10,7 +10,8 @@ test "the report says what the page does" {
     "37,400 of 71,300 people have signal.",
     "5 of 16 sites are live.",
     "In 4 h, 7,500 people: Fuel runs out at Bato Ridge, which cuts off Baras.",
-    "Repair Codon",
+    "Repair Codon: Team Agila, due in 5 h.",
+    "Team Agila: Repair Codon, 9:00 AM to 2:00 PM, sent and due in 5 h.",
     "1. Refuel Bato Ridge. Keeps 11,000 people connected. Fuel for Bato Ridge: 1 trip of 2 h, leave within 2 h.",
     "7. Repair Bagamanoc + Refuel Bagamanoc (once reachable). Restores 3,000 people. Fuel for Bagamanoc: 1 trip of 2 h, leave within 5 h.",
     "Caramoran: Waiting for the link from Codon.",
@@ -38,4 +39,9 @@ test "a report ends with the last step, or else says that there are more" {
     } else {
       "More steps follow on the board."
     }
+}
+
+test "a board with no teams reports its crews, and no schedule" {
+  lines = copied_lines(open_older_example())
+  expect lines.has("Repair Codon") and not lines.has("SCHEDULE") and not lines.has("DOESN'T FIT")
 }

@@ -15,7 +15,8 @@ pub fn worth() -> Text {
   total = "Adds {scheduling.person_hours.with_commas()} person-hours to doing nothing."
   by_hand = scheduling.current.by_hand()
   if by_hand.is_empty() { return total }
-  share = state.present.with_only(as_bookings(by_hand)).person_hours() - state.present.person_hours()
+  share =
+    state.present.with_only(as_bookings(by_hand)).person_hours() - state.present.person_hours()
   "{total} The repairs with no team would give {share.with_commas()} of those by themselves."
 }
 

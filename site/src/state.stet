@@ -84,8 +84,8 @@ pub fn replace_all(next: Saved) {
   @now = this_minute()
   @history.record(@saved)
 
-  // A file may come from a device whose clock is ahead, and its fuel and its sent work have to start
-  // counting down.
+  // A file may come from a device whose clock is ahead, and its fuel and its sent work have to
+  // start counting down.
   @store.set(Saved { ..next, board: next.board.as_of(@now).replacing(@board) })
 }
 

@@ -26,6 +26,7 @@ pub live steps_followed = min(
 
 // A preview supposes that its steps start now, whatever teams there are.
 pub live is_scheduled = scheduling.has_teams and @previewed_rank is none
+
 pub live planned = if @is_scheduled {
   scheduling.outlook
 } else {

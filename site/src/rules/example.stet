@@ -17,7 +17,7 @@ table Tower | label: Str | stage: Stage | repair_hours: WholeHours | fuel_hours:
     | serves: Str {
   virac      | "Virac Hub"    | :repaired    | 4 | none | "Concepcion,Calatagan,Palnab"
   san_andres | "San Andres"   | :repaired    | 4 | 60   | "Belmonte,Mayngaway"
-  codon      | "Codon"        | :assigned    | 5 | 66   | "Mayngaway,Codon"
+  codon      | "Codon"        | :assessed    | 5 | 66   | "Mayngaway,Codon"
   caramoran  | "Caramoran"    | :repaired    | 4 | 58   | "Baybay,Tubli"
   pandan     | "Pandan"       | :unreachable | 9 | 64   | "Tubli,Napo"
   san_miguel | "San Miguel"   | :repaired    | 4 | 17   | "Kilikilihan,Cabugao"
@@ -48,7 +48,7 @@ table sources(tower: Tower) -> List<Tower> {
 }
 
 pub fn example_board(now: Moment) -> Board {
-  build(now) catch _ { panic("the example repeats a name") }
+  build(now) catch _ { panic("the example breaks a rule of the board") }
 }
 
 // Whether a board is the example, whenever that was loaded and whatever ids it was given.
@@ -80,11 +80,14 @@ fn build(now: Moment) -> Board {
       links: sources(tower)
         .map(source => Link { source: ids[Int(source)], is_cut: tower == :gigmoto }),
       villages: served.map(village => village.id),
-      crew: if tower == :codon { "Team Agila" } else { "" },
       notes: note_for(tower),
     })
   }
 
+  agila = board.add_team("Team Agila", :crew)
+  board.add_team("Team Lawin", :crew)
+  board.add_team("Fuel Truck 1", :truck)
+  board.send(agila, :repair(ids[Int(Tower.codon)]), now)
   board
 }
 

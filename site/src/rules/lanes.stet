@@ -47,7 +47,9 @@ pub fn Lane.latest_arrival(self, length: Int, due: Int) -> Int? {
       end <= @slots[later].start or @slots[later].end <= end - length
     }
 
-    invariant every other: Int { if end < other <= due { not @is_free(other - length, other) } }
+    invariant every other: Int {
+      if end < other <= due { not @is_free(other - length, other) }
+    }
 
     if slot.end <= end - length { break }
     end = min(end, slot.start)
@@ -60,13 +62,17 @@ pub fn Lane.latest_arrival(self, length: Int, due: Int) -> Int? {
 pub fn Lane.earliest_arrival(self, length: Int, due: Int) -> Int {
   require length > 0
   claim result >= due and @is_free(result - length, result)
-  claim every other: Int { if due <= other < result { not @is_free(other - length, other) } }
+  claim every other: Int {
+    if due <= other < result { not @is_free(other - length, other) }
+  }
 
   var end = max(due, length)
   for at, slot in @slots {
     invariant end >= max(due, length)
     invariant every earlier in 0..at { @slots[earlier].end <= end - length }
-    invariant every other: Int { if due <= other < end { not @is_free(other - length, other) } }
+    invariant every other: Int {
+      if due <= other < end { not @is_free(other - length, other) }
+    }
 
     if end <= slot.start { break }
     end = max(end, slot.end + length)
@@ -80,7 +86,9 @@ pub fn Lane.add(edit self, slot: Slot) {
 
   // Nothing that's placed is moved.
   claim @team == old @team
-  claim every other: Slot { @slots.has(other) == (other == slot or (old @slots).has(other)) }
+  claim every other: Slot {
+    @slots.has(other) == (other == slot or (old @slots).has(other))
+  }
 
   @slots.insert(@slots.find_where(other => other.start >= slot.end) else @slots.size, slot)
 }

@@ -89,7 +89,9 @@ pub fn released(teams: [Team], sites: [Site]) -> List<Team> {
 
 // The sites that were put in Crew assigned without a team being sent.
 pub fn assigned_by_hand(teams: [Team], sites: [Site]) -> List<Site> {
-  sites.filter(site => site.stage == :assigned and not teams.any(team => team.is_on(:repair(site.id))))
+  sites.filter(
+    site => site.stage == :assigned and not teams.any(team => team.is_on(:repair(site.id)))
+  )
 }
 
 // The position of the truck that left first for this job.

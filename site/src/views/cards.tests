@@ -1,6 +1,6 @@
 import test_tabs { BrowserTab, css, open_tab, wait }
 import ../rules/example { example_board }
-import ./pages { figures, open_board }
+import ./pages { figures, open_board, open_older_example }
 
 with test_tabs
 
@@ -41,7 +41,7 @@ test "a repair behind a dead relay restores nobody, and the page says why" {
 test "cards give a site's facts, and what it's waiting for" {
   tab = open_cards()
   expect tab.texts(css("[data-stage=assigned] .site-card p"))
-    == ["4,300 people", "66 h of fuel", "5 h to repair", "Team Agila"]
+    == ["4,300 people", "66 h of fuel", "5 h to repair", "Team Agila, due in 5 h"]
   expect tab.texts(css(".caution")) == [
     "Waiting for the link from Codon", "Goes dark in 17 h", "Waiting for the link from Viga",
     "Goes dark in 4 h", "Goes dark in 4 h", "Waiting for the link from Baras", "Waiting for fuel",
@@ -82,4 +82,12 @@ test "a generator starts to burn when its card reaches Repaired" {
   tab.click(on_card("Mark repaired: Codon"))
   wait(61s)
   expect tab.is_visible("65 h 59 min of fuel")
+}
+
+test "an older board's card names its crew, and offers no team" {
+  tab = open_older_example()
+  expect tab.texts(css(".under-way small")) == ["Team Agila is on it, 5 h"]
+  tab.click("Site cards")
+  expect tab.texts(css("[data-stage=assigned] .site-card p")).last() == "Team Agila"
+  expect tab.count(css("[aria-label^=Send]")) == 0
 }

@@ -50,11 +50,16 @@ pub view Help() {
       </p>
       <p>
         <strong>"Nobody counts twice. "</strong>
-        "A step gets credit only for what it adds to the steps above it and the repairs under way."
+        "A step gets credit only for what it adds to the steps above it and the work under way."
       </p>
       <p>
         <strong>"The ranking is advice. "</strong>
-        "It supposes that every job could start now, and doesn't know how many crews you have."
+        "Its figures suppose that every job could start now. A job's hours include travel."
+      </p>
+      <p>
+        <strong>"The schedule uses your teams. "</strong>
+        "It gives them the ranked work in order. Press Send when one leaves, and its job counts "
+        "down until you mark it done or recall the team."
       </p>
       <p>
         <strong>"The board is kept only in this browser. "</strong>

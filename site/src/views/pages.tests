@@ -2,6 +2,7 @@
 import json
 import test_tabs { BrowserTab, css, open_tab, role }
 import ../rules/board { Board }
+import ../rules/example { example_board }
 import ../rules/samples { board_of, generator, tower, with_teams }
 import ../rules/sites { Power, Site }
 import ../state { Saved }
@@ -9,6 +10,16 @@ import ../state { Saved }
 pub fn open_board(board: Board) -> BrowserTab {
   tab = open_tab("/")
   tab.store(:unsent, "board", json.encode(Saved { board }))
+  tab
+}
+
+// The example as it was saved before there were teams, with Codon's crew assigned by hand.
+pub fn open_older_example() -> BrowserTab {
+  var board = example_board(Clock.now().round_down(1m))
+  board.update_site(Site { ..board.sites[2], crew: "Team Agila" })
+  text = json.encode(Saved { board }).replace(",\"teams\":{json.encode(board.teams)}", "")
+  tab = open_tab("/")
+  tab.store(:unsent, "board", text)
   tab
 }
 
@@ -78,7 +89,10 @@ pub fn three_towns(crews: [Str]) -> Board {
 
 pub fn far_hub(trucks: [Str]) -> Board {
   power = fueled(10h, tank_hours: 12, trip_hours: 6)
-  with_teams(board_of([tower("Hub", serves: [1], power: power, is_gateway: true)], [5000]), trucks: trucks)
+  with_teams(
+    board_of([tower("Hub", serves: [1], power: power, is_gateway: true)], [5000]),
+    trucks: trucks,
+  )
 }
 
 pub fn copied_lines(tab: BrowserTab) -> List<Text> {

@@ -24,7 +24,11 @@ pub view ScheduleTab() {
           <h2>"The next 48 hours"</h2>
           <p class="worth">{schedule_words.worth()}</p>
           <p class="hint progress">
-            if scheduling.is_catching_up { {schedule_words.catching_up} } else { "Every step that's ready, in the ranking's order." }
+            if scheduling.is_catching_up {
+              {schedule_words.catching_up}
+            } else {
+              "Every step that's ready, in the ranking's order."
+            }
           </p>
         } else {
           <h2>"No teams yet"</h2>

@@ -74,7 +74,11 @@ view Future(label: Str, with_plan: Bool, outlook: Outlook) {
 
 fn plan_label(steps: Int) -> Text {
   if viewing.is_scheduled {
-    return if scheduling.is_catching_up { "With the schedule (catching up)" } else { "With the schedule" }
+    return if scheduling.is_catching_up {
+      "With the schedule (catching up)"
+    } else {
+      "With the schedule"
+    }
   }
 
   match steps {

@@ -1,6 +1,6 @@
 import test_tabs { BrowserTab, css, open_tab }
 import ../rules/samples { board_of, tower }
-import ./pages { figures, fueled, open_board }
+import ./pages { figures, fueled, open_board, open_older_example }
 
 with test_tabs
 
@@ -11,7 +11,7 @@ fn bar(tab: BrowserTab, kind: Str, hour: Int) -> Text? {
 }
 
 test "looking ahead shows the sites going dark, and leaves the real figures alone" {
-  tab = open_tab("/")
+  tab = open_older_example()
   tab.type("Hours ahead", "17")
   expect lit(tab) == ["Virac Hub", "San Andres"]
 
@@ -25,7 +25,7 @@ test "looking ahead shows the sites going dark, and leaves the real figures alon
 }
 
 test "the bars are each hour's share of the 71,300 people" {
-  tab = open_tab("/")
+  tab = open_older_example()
   expect [3, 4, 16, 17].map(hour => bar(tab, "idle", hour) else "") == ["52", "41", "41", "33"]
   expect [1, 2, 47].map(hour => bar(tab, "planned", hour) else "") == ["52", "55", "90"]
 }
@@ -48,7 +48,15 @@ test "a preview of a fuel run shows the first delivery" {
 }
 
 test "choosing a future from the present goes a day ahead" {
-  tab = open_tab("/")
+  tab = open_older_example()
   tab.click("With steps 1–5")
   expect tab.is_visible("Forecast for 24 h from now") and lit(tab).size == 13
+}
+
+test "with teams, the bars follow the schedule" {
+  // Igang has fuel at hour 2, Codon is done at 5, Summit Relay at 6, Viga at 8 and Puraran at 12.
+  // The link to Gigmoto is fixed at 10.
+  tab = open_tab("/")
+  expect [1, 2, 5, 6, 8, 10, 12].map(hour => bar(tab, "planned", hour) else "")
+    == ["52", "55", "67", "67", "84", "88", "90"]
 }
