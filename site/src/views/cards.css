@@ -45,5 +45,5 @@
   color: var(--tone);
   background: color-mix(in srgb, var(--tone) 10%, transparent);
 }
-.site-card footer:has(*) { display: flex; flex-wrap: wrap; gap: 0.25rem; margin-top: 0.375rem }
+.site-card footer:has(:global(button)) { display: flex; flex-wrap: wrap; gap: 0.25rem; margin-top: 0.375rem }
 .site-card footer :global(button) { height: auto; white-space: normal }

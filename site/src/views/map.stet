@@ -20,14 +20,20 @@ fn center(spot: Spot) -> Point {
 }
 
 // On a phone, the names are too small to read with the whole map in view. So it opens with the
-// drawing at its own size, where signal comes in. These sizes in pixels follow the style sheets.
+// drawing at its own size, on the first gateway and what it feeds. These sizes in pixels follow the
+// style sheets.
 fn phone_zoom(window: (Int, Int), drawing: Point, entry_y: F64) -> Zoom? {
   if window.0 >= 600 and window.1 >= 500 { return none }
   frame = Point { x: F64(window.0) - 56.0, y: min(416.0, F64(window.1) * 0.75) }
   scale = max(1.0, max(drawing.x / frame.x, drawing.y / frame.y))
   Zoom.new(
     scale: scale,
-    x: middle(0.0, drawing.x, frame.x, scale),
+    x: middle(
+      center(Spot { column: 0, row: 0.0 }).x + column_width / 2.0,
+      drawing.x,
+      frame.x,
+      scale,
+    ),
     y: middle(entry_y, drawing.y, frame.y, scale),
   )
 }

@@ -42,7 +42,7 @@ test "on a phone, the map opens at the main network with names that can be read"
   tab = open_tab("/")
   tab.resize(width, height)
   tab.reload()
-  expect is_readable(tab, "Virac Hub")
+  expect is_readable(tab, "Virac Hub") and is_readable(tab, "San Miguel")
 
   // A board that takes its place may be very tall, or very wide.
   for is_chain in [false, true] {

@@ -35,6 +35,7 @@
 .job strong { display: block; font-size: 0.875rem; font-weight: 500 }
 .job small { font-size: 0.75rem; color: var(--muted-foreground) }
 .job.is-overdue small { font-weight: 600; color: var(--damaged) }
+.under-way small { display: block; text-wrap: balance }
 .actions { display: grid; gap: 0.25rem }
 .together { font-size: 0.8125rem; font-weight: 600; color: var(--cut-off) }
 .relies { padding-left: 2.125rem }

@@ -21,7 +21,7 @@
 .about :global(button) { flex: none }
 .about strong, .unfit strong { font-size: 0.875rem; font-weight: 500 }
 .about small, .unfit small { font-size: 0.8125rem; color: var(--muted-foreground) }
-.about small { display: block }
+.about small { display: block; text-wrap: balance }
 .is-overdue { --tone: var(--damaged) }
 .is-overdue small { font-weight: 600; color: var(--tone) }
 
