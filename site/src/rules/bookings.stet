@@ -2,12 +2,12 @@
 import ./board { Board }
 import ./hours { horizon }
 import ./jobs { Job }
-import ./sites { Site, WholeHours }
+import ./sites { Site, WholeHours, max_hours }
 import ./teams { Errand, Team }
 import ./uptime { is_prompt }
 
-// One repair, link fix or trip, which ends so many minutes from now.
-pub data Booking { job: Job, ends: Int } where ends > 0
+// One repair, link fix or trip, which ends so many minutes from now. It starts before hour 48.
+pub data Booking { job: Job, ends: Int } where 0 < ends <= (horizon + max_hours) * 60
 
 pub fn end_of(booked: [Booking], job: Job) -> Int? {
   booked.first_where(booking => booking.job == job)?.ends

@@ -40,14 +40,7 @@ pub fn make_plan(present: Outlook, max_steps: Int) -> Plan {
 
   // The teams that are out are counted on, and the crews' jobs aren't ranked again.
   claim result.sent == counted_on(board, now)
-  claim every job: Job {
-    result.under_way.has(job) == match job {
-      :repair(id) => any site in board.sites { site.id == id and site.stage == :assigned }
-      :mend(_, _) => any team in board.teams { team.is_on(job) }
-      :refuel(_) => false
-    }
-  }
-
+  claim every job: Job { result.under_way.has(job) == has_crew(board, job) }
   claim planned(result.under_way, result.steps).all_distinct(job => job)
 
   // A step's person-hours are what it adds to the steps above it and to the work under way.
@@ -117,9 +110,34 @@ pub fn make_plan(present: Outlook, max_steps: Int) -> Plan {
   }
 }
 
+spec fn has_crew(board: Board, job: Job) -> Bool {
+  match job {
+    :repair(id) => any site in board.sites { site.id == id and site.stage == :assigned }
+    :mend(_, _) => any team in board.teams { team.is_on(job) }
+    :refuel(_) => false
+  }
+}
+
 fn crew_work(board: Board) -> List<Job> {
-  repairs = board.sites.filter(site => site.stage == :assigned).map(site => Job.repair(site.id))
-  repairs + board.teams.filter_map(team => team.errand?.job).filter(job => job is :mend(_, _))
+  claim every job: Job { result.has(job) == has_crew(board, job) }
+  claim result.all_distinct(job => job)
+
+  var found = board.sites.filter(site => site.stage == :assigned).map(site => Job.repair(site.id))
+  for at, team in board.teams {
+    invariant found.all_distinct(job => job)
+    invariant every job: Job {
+      found.has(job)
+        == if job is :mend(_, _) {
+          board.teams[..at].any(other => other.is_on(job))
+        } else {
+          has_crew(board, job)
+        }
+    }
+
+    if team.errand is some(errand) and errand.job is :mend(_, _) { found.push(errand.job) }
+  }
+
+  found
 }
 
 spec fn planned(under_way: [Job], steps: [Step]) -> [Job] {

@@ -3,11 +3,11 @@
 import ./board { Board }
 import ./bookings { Booking, end_of }
 import ./drafts { has_sound_links }
-import ./hours { Hours, between, during, finish, horizon, no_hours }
+import ./hours { Hour, Hours, between, during, finish, horizon, no_hours }
 import ./jobs { Job }
 import ./liveness { latest_now, will_carry, will_work }
 import ./network { Feed, Node }
-import ./sites { Link, Site, WholeHours }
+import ./sites { Link, Site, SiteId, WholeHours }
 import ./trips { fuel_run }
 
 pub fn node_for(board: Board, site: Site, now: Moment, booked: [Booking], started: [Job]) -> Node {
@@ -78,20 +78,80 @@ pub fn site_hours(site: Site, now: Moment, booked: [Booking], started: [Job]) ->
     }
   }
 
+  prove every hour in 0..horizon {
+    if now <= latest_now and not site.is_read_after(now) {
+      will_work(site, booked, started, now, hour) == runs(site, booked, started, now, hour)
+    }
+  } by {
+    works_while_it_runs(site, booked, started, now, hour)
+  }
+
   start = sound_from(site, booked, started) else return no_hours
   (:generator(generator), some(fuel)) =
     (site.power, site.fuel_left(now)) else return during(start, horizon * 60)
 
-  var powered = during(start, start + fuel)
-  for trip in booked {
-    if trip.job != :refuel(site.id) { continue }
-    filled = max(trip.ends, start)
-    powered = powered.union(during(filled, filled + generator.tank_hours * 60))
-  }
-
+  powered =
+    during(start, start + fuel).union(delivered(site.id, booked, start, generator.tank_hours))
   if not started.has(:refuel(site.id)) { return powered }
   run = fuel_run(site, booked, now) else return powered
   powered.union(during(run.first_arrival, horizon * 60))
+}
+
+// The hours in which a generator that starts at `start` runs on the fuel of a booked trip.
+fn delivered(site: SiteId, booked: [Booking], start: Int, tank_hours: WholeHours) -> Hours {
+  claim every hour in 0..horizon {
+    result.has(hour) == is_delivered(site, booked, start, tank_hours, hour)
+  }
+
+  var powered = no_hours
+  for at, trip in booked {
+    invariant every hour in 0..horizon {
+      powered.has(hour) == is_delivered(site, booked[..at], start, tank_hours, hour)
+    }
+
+    if trip.job != :refuel(site) { continue }
+    filled = max(trip.ends, start)
+    powered = powered.union(during(filled, filled + tank_hours * 60))
+  }
+
+  powered
+}
+
+spec fn is_delivered(
+  site: SiteId,
+  booked: [Booking],
+  start: Int,
+  tank_hours: WholeHours,
+  hour: Hour,
+) -> Bool {
+  any trip in booked {
+    filled = max(trip.ends, start)
+    trip.job == :refuel(site) and filled <= hour * 60 < filled + tank_hours * 60
+  }
+}
+
+// What `will_work` comes to, in minutes from now.
+spec fn runs(site: Site, booked: [Booking], started: [Job], now: Moment, hour: Hour) -> Bool {
+  start = sound_from(site, booked, started) else return false
+  (:generator(generator), some(fuel)) =
+    (site.power, site.fuel_left(now)) else return start <= hour * 60
+  start <= hour * 60 < start + fuel
+    or is_delivered(site.id, booked, start, generator.tank_hours, hour)
+    or (started.has(:refuel(site.id))
+      and fuel_run(site, booked, now) is some(run)
+      and run.first_arrival <= hour * 60)
+}
+
+proof fn works_while_it_runs(
+  site: Site,
+  booked: [Booking],
+  started: [Job],
+  now: Moment,
+  hour: Hour,
+) {
+  claim if now <= latest_now and not site.is_read_after(now) {
+    will_work(site, booked, started, now, hour) == runs(site, booked, started, now, hour)
+  }
 }
 
 // Whether each trip that's booked for a site arrives as soon as the ranking says a new one could.
