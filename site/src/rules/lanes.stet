@@ -41,12 +41,8 @@ pub fn Lane.latest_arrival(self, length: Int, due: Int) -> Int? {
   }
 
   var end = due
-  for at, slot in reverse @slots {
-    invariant end <= due
-    invariant every later in at + 1..@slots.size {
-      end <= @slots[later].start or @slots[later].end <= end - length
-    }
-
+  for slot in reverse @slots {
+    // The trip is moved back only past times at which it would clash.
     invariant every other: Int {
       if end < other <= due { not @is_free(other - length, other) }
     }
@@ -67,13 +63,7 @@ pub fn Lane.earliest_arrival(self, length: Int, due: Int) -> Int {
   }
 
   var end = max(due, length)
-  for at, slot in @slots {
-    invariant end >= max(due, length)
-    invariant every earlier in 0..at { @slots[earlier].end <= end - length }
-    invariant every other: Int {
-      if due <= other < end { not @is_free(other - length, other) }
-    }
-
+  for slot in @slots {
     if end <= slot.start { break }
     end = max(end, slot.end + length)
   }

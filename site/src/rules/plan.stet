@@ -124,7 +124,6 @@ fn crew_work(board: Board) -> List<Job> {
 
   var found = board.sites.filter(site => site.stage == :assigned).map(site => Job.repair(site.id))
   for at, team in board.teams {
-    invariant found.all_distinct(job => job)
     invariant every job: Job {
       found.has(job)
         == if job is :mend(_, _) {

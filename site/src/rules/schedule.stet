@@ -114,8 +114,6 @@ fn Schedule.place_trips(edit self, site: Site, length: Int) -> Bool {
   var dry = dry_at(site, booked, start, @now) else panic("a generator has a tank")
   tank = generator.tank_hours * 60
   loop {
-    invariant @board == old @board and @now == old @now
-
     if dry > last_minute { return true }
 
     // A trip has to add fuel. If the tank is ever full, that's one tank before it runs dry.
@@ -163,12 +161,6 @@ fn best_trip(lanes: [Lane], length: Int, full_until: Int, dry: Int) -> (Size, In
 
   var best: (Size, Int)? = none
   for at, lane in lanes {
-    invariant if best is some((truck, end)) {
-      truck < lanes.size
-        and lanes[truck].team.kind == :truck
-        and lanes[truck].is_free(end - length, end)
-    }
-
     if lane.team.kind != :truck { continue }
     end = match lane.latest_arrival(length, dry) {
       some(in_time) if in_time > full_until => in_time

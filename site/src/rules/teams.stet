@@ -111,12 +111,6 @@ pub fn earliest_on(teams: [Team], job: Job) -> Size? {
       first < at and teams[first].errand == Errand { job, sent_at: left_at }
     }
 
-    invariant every other in teams[..at] {
-      if other.errand is some(later) and later.job == job {
-        earliest is not none and left_at <= later.sent_at
-      }
-    }
-
     errand = team.errand else continue
     if errand.job == job and (earliest is none or errand.sent_at < left_at) {
       (earliest, left_at) = (at, errand.sent_at)

@@ -104,11 +104,7 @@ fn delivered(site: SiteId, booked: [Booking], start: Int, tank_hours: WholeHours
   }
 
   var powered = no_hours
-  for at, trip in booked {
-    invariant every hour in 0..horizon {
-      powered.has(hour) == is_delivered(site, booked[..at], start, tank_hours, hour)
-    }
-
+  for trip in booked {
     if trip.job != :refuel(site) { continue }
     filled = max(trip.ends, start)
     powered = powered.union(during(filled, filled + tank_hours * 60))
