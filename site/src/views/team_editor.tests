@@ -1,7 +1,9 @@
+import json
 import test_tabs { BrowserTab, css, open_tab, wait }
 import ../rules/board { Board }
 import ../rules/samples { with_teams }
-import ./pages { add_team, open_schedule }
+import ../state { Saved }
+import ./pages { add_team, open_file, open_schedule }
 
 with test_tabs
 
@@ -53,4 +55,24 @@ test "a team's form keeps another tab's new name, and can't bring back a team th
   wait(1s)
   first.click("Save team")
   expect first.is_visible("This team has been removed in another tab.") and names(first).is_empty()
+}
+
+test "the forty-first team is refused" {
+  names_taken: List<Text> = List.filled_by(40, at => "Crew {at}")
+  tab = open_schedule(with_teams(Board(), crews: names_taken.map(name => name[..])))
+  add_team(tab, "One more")
+  expect tab.is_visible("A board can have up to 40 teams.") and names(tab).size == 40
+}
+
+test "a file with two teams of one name is refused, and such a save is kept as it is" {
+  set_time_limit(120s)
+  sound = json.encode(Saved { board: with_teams(Board(), crews: ["Agila"], trucks: ["Tanker"]) })
+  faulty = sound.replace("Tanker", "agila")
+  tab = open_tab("/")
+  open_file(tab, faulty)
+  expect tab.is_visible("That file has two teams named “agila”, so nothing was changed.")
+  tab.click("Cancel")
+  tab.store(:unsent, "board", faulty)
+  tab.click("Download the saved text")
+  expect tab.downloads().map(file => file.text()) == [faulty]
 }
