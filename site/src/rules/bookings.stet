@@ -57,6 +57,14 @@ pub fn sent_work(board: Board, now: Moment) -> List<Sent> {
 // The sent work as the ranking counts on it. Like any job that outlasts the horizon, it's given the
 // last hour, or else a slow truck would keep the repairs that need its fuel out of the ranking.
 pub fn counted_on(board: Board, now: Moment) -> List<Booking> {
+  claim every booking: Booking {
+    result.has(booking) == any team in board.teams {
+      sent_job(board, team, now) is some(sent)
+        and booking.job == sent.job
+        and booking.ends == if sent.due_in <= 0 { 60 } else { min(sent.due_in, 47 * 60) }
+    }
+  }
+
   // So it's never worse to wait for a truck that has left than to send another.
   claim every site in board.sites { is_prompt(site, result) }
 

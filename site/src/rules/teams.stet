@@ -81,6 +81,12 @@ pub spec fn has_sound_errands(teams: [Team], sites: [Site]) -> Bool {
 
 // Frees each team whose job has ended, and no other.
 pub fn released(teams: [Team], sites: [Site]) -> List<Team> {
+  claim result.size == teams.size
+  claim every at, team in teams {
+    spec has_ended = team.errand is some(errand) and not is_pending(errand.job, sites)
+    result[at] == if has_ended { Team { ..team, errand: none } } else { team }
+  }
+
   teams.map(team => {
     errand = team.errand else return team
     if is_pending(errand.job, sites) { team } else { team.freed() }
