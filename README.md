@@ -1,6 +1,6 @@
 # Tower Restoration Board
 
-After a typhoon, a carrier can repair a tower and still have no signal, because the tower that feeds it is down. This page works out which sites are really live and which go dark next, and ranks repairs and fuel trips by the service that they'd add. It has no server, and keeps the board in the browser.
+After a typhoon, a carrier can repair a tower and still have no signal, because the tower that feeds it is down. This page works out which sites are really live and which go dark next, ranks repairs and fuel trips by the service that they'd add, and schedules them for the crews and trucks that there are. It has no server, and keeps the board in the browser.
 
 It's written in Stet, whose pages are experimental and have been tried mostly in Chromium.
 
@@ -34,6 +34,8 @@ It opens on a made-up storm on Catanduanes. **Start your own board** clears that
 - **Site cards** go through unreachable, assessed, crew assigned and repaired, by dragging or by their buttons. A site that was never damaged goes under Repaired.
 - **Network** shows where signal flows, what goes dark next, and what each repaired site is waiting for. Drag along the chart to look up to two days ahead.
 - **What to do next** is the ranking. A refueling job says how many trips it takes, when the first must leave and how often the others follow. The eye on a step previews it on the map.
+- **Schedule** is where crews and fuel trucks are added, and shows each one's next 48 hours as bars with clock times. Click a team's name to rename or remove it.
+- **Send**, on a job or a card, records that a team has left. **Send now** in the schedule gives a team its next job. Sent work is at the top of the ranking, with its countdown and **Recall**.
 - **Villages** lists who has signal, and from where.
 - The **⋯** menu copies a situation report, and downloads or opens a board for a change of shift.
 
@@ -50,7 +52,7 @@ Where the brief is silent:
 - "Next to go dark" headlines the first outage that loses people, or else the first of all.
 - A fuel reading that's ahead of this device's clock counts as made now, so the tank never seems to last longer than what's in it. In a file, it counts down from when that's opened. If the clock was set back, the page says so, and asks before it changes the saved readings.
 - A job is worth the person-hours of signal that it adds in the next 48 hours, sampled once an hour, from when it would finish if it started now. Steps are chosen one at a time, by that worth for each hour of work. A job that would finish later is given the last hour, so that it's still ranked. So is a trip that's longer than the 48 hours.
-- A step is credited only with what it adds to the steps above it, and to the repairs that have crews.
+- A step is credited only with what it adds to the steps above it, and to the work under way.
 - A step *restores* people who'd have no signal in those hours, *reaches sooner* those who'd wait longer for it, and *keeps connected* those who'd have it just as soon but for fewer hours.
 - A damaged site is left out of the ranking if no chain of links leads to it, if its people are reached without it, or if it serves nobody. A village of no people doesn't count. For a site that serves nobody, the page says whether another needs it as a relay, which means that every chain to that one passes through it.
 - Work at an unreachable site, or on a link with an unreachable end, comes after all other work.
@@ -66,12 +68,12 @@ Where the brief is silent:
 - With several tabs open, a form saves only the fields, links and villages that were changed in it. It can't be saved once its site or village has been removed, or the board has been replaced.
 
 Teams and sending:
-- A board has up to 40 teams, each a crew or a fuel truck. They follow the sites' rules for names, saving, undo and files, and count as a dispatcher's work. An older board opens with none.
+- A board has up to 40 teams, each a crew or a fuel truck. They follow the sites' rules for names, saving, undo and files, and count as a dispatcher's work. An older board opens with none, and an older copy of the example counts as work. A file whose teams break these rules is refused, and such a save is treated as one that can't be read.
 - **Send** gives a free crew a repair or a link fix, or a free truck one trip. It refuses unreachable work, and crew work that's under way. A repair's card moves to Crew assigned. Several trucks may be on their way to one site.
 - Sent work is due its hours after sending, so changing those hours moves it. From its due time it's overdue, and expected an hour from now. A time of sending that's ahead of the clock is treated as such a fuel reading is.
 - Marking a job done frees its team, and **Mark refueled** ends the site's earliest trip. **Recall** frees the team, and returns a repair to Assessed. A team is also freed if its card leaves Crew assigned, its link is unbroken or removed, its generator gives way to the grid, or its site is removed. A team that's out can't be removed.
 - A card that's put in Crew assigned without **Send** holds no team, and counts as starting now.
-- The ranking counts on sent work at its expected time. A sent trip fills the tank on arrival, so the refueling job holds only later trips. What goes dark next counts on none of it.
+- The ranking counts on sent work at its expected time, or in the last hour if that's later. A sent trip fills the tank on arrival, so the refueling job holds only later trips. What goes dark next counts on none of it.
 
 The schedule:
 - After sent work, it places every ready step in ranking order, even those behind **Rank more**. A step's jobs go in their listed order, with fuel last. Nothing that's placed is moved for a later job, and a tie goes to the team that's listed first.
@@ -83,35 +85,50 @@ The schedule:
 - With teams, the chart and the map's forecast follow the schedule. A step's own figures and its preview still suppose that it starts now.
 - The steps behind **Rank more** are ranked in the background, and the page and the report say so meanwhile. Until then those jobs keep their last order, and are placed on the board as it now stands.
 
-The ranking is advice. It tries single jobs, the cheapest routes to each site and bundles of those, so a better grouping may exist. It doesn't know how many crews there are, or how far apart the sites are. It's worked out again at each change and each minute, which took from 0.1 to 0.5 s in Chromium, on six boards of 200 sites.
+The ranking is advice. It tries single jobs, the cheapest routes to each site and bundles of those, so a better grouping may exist. Its figures don't depend on how many crews there are, and neither it nor the schedule knows how far apart the sites are. The schedule follows the ranking, so a better one may exist too.
+
+Both are worked out again at each change and each minute. On three boards of 200 sites in Chromium, a change took from 0.1 to 0.35 s with up to 40 teams, against 0.2 to 0.3 s before there were any. With the Schedule tab open on 700 trips it took up to 0.55 s. The schedule caught up within another second. It's ranked in a worker, or between events if the network is down and the worker can't be loaded.
 
 ## What's proved, and what's tested
 These are proved for every board, for calls that return. The code is in site/src/rules, where liveness.stet has the definitions that the claims use.
 
 **The board**
 - However it was made, typed in or read from a file, no id or name is on it twice, and its links and villages keep the rules above. Which spellings count as one name is only tested.
-- A new site or village is accepted exactly when its name is free and isn't blank, and so is an edit of one that's on the board. Adding, editing, changing a stage, refueling and mending a link change just the site or village that they name. Removing one leaves all the others, and takes from them only its own link or listing.
+- A new site or village is accepted exactly when its name is free and isn't blank, and so is an edit of one that's on the board. Adding, editing, changing a stage, refueling and mending a link change just the site or village that they name, and the teams whose jobs they end. Removing one leaves all the others, and takes from them only its own link or listing.
 - A board that's been given room for new ids has a next id that's far from overflow, and one that had room is left as it was.
 - No handler puts another board in place of this one without a yes to the question, unless it found no work there. What counts as work is only tested. Undo and Redo don't ask.
 - A site's form changes its stage, its own line, a village, a link or whether that link is broken only if that was changed in the form. For its other fields, and for a village's form, that's only tested.
 
+**Teams and sending**
+- However it was made, a board has at most 40 teams, no two with one id or name. A team that's out is on one job of its kind that hasn't ended, and no job has two crews.
+- Adding and renaming a team are accepted exactly when the name is free and isn't blank, and there's room or the team is there. Removing one is refused exactly when it's out.
+- **Send** is accepted exactly for a free team of the right kind, and work that's there to do, can be reached and, if it's a crew's, isn't under way. It changes only that team and a repair's card, and never which sites are live.
+- **Recall** frees just that team, and returns its repair to Assessed. **Mark refueled** frees just the truck that left first for that site. Changing a stage, mending a link, and editing or removing a site free just the teams whose jobs have ended.
+- Sent work is due its hours after sending, and no clock puts it further off than those hours. The ranking counts on just that work, at its due time or in the last hour, and in an hour once it's overdue. Looking up a job's hours is only tested.
+
+**The schedule**
+- Each team's sent job is in the schedule until it's expected. No team has two jobs at once, or one that's not of its kind, and no job has two crews.
+- All else that a team is given is work that could be sent, with its real hours. Crew work starts before hour 48, and trips arrive before it. This holds while the schedule is catching up too.
+- Its forecast counts on exactly the work that it lists, each job from the minute that it ends, with no exception for the last hour.
+- Those would hold of an empty schedule too. That every ready step is placed, which team and time each job gets, how long a tank is dry, what doesn't fit and which repairs have no team are only tested, against a slow model that tries every minute.
+
 **Fuel**
 - A running generator gives power for exactly the minutes of fuel that it had at its last reading, counted from that reading's time, and one that isn't running burns none. No clock can make the fuel more than that reading. The forecast, the outages and the ranking share one reading, which is never in the future.
 - Moving a card to another stage neither adds fuel nor loses any. Nor does saving a form whose power wasn't touched, and fuel that's typed in is saved to the minute. If the form's stage wasn't touched either, the fuel stays the same at every other moment too, so a wrong clock can't spoil it.
-- A site is offered fuel exactly if its tank would run dry before hour 48. The first trip arrives as the rules above say, and the job counts just the trips that arrive before hour 48, and is charged for each.
-- With those trips, a site that's repaired has power in every hour from when one truck could get there. That the search then finds every useful repair is only tested.
+- A site is offered fuel exactly if its tank would run dry before hour 48, even with the trips that have been sent. The first trip arrives as the rules above say, and the job counts just the trips that arrive before hour 48, and is charged for each.
+- With those trips and the sent ones, a site that's repaired has power in every hour from when one truck could get there. That the search then finds every useful repair is only tested.
 
 **Who has signal**
 - The sites counted as live now are exactly those with a chain of repaired, powered sites and unbroken links to the main network. So a ring can't feed itself, and planned work never counts as done.
-- The same goes for each of the 48 hours, on the board as it would be if the chosen jobs were marked done on time, with fuel coming only by their listed trips. A repair or a trip that's longer than the 48 hours counts as done in the last one, so that hour's signal is promised too soon. With no jobs, an hour's forecast is what the board will show when that hour comes, unless a saved reading is still ahead of the clock.
+- The same goes for each of the 48 hours, on the board as it would be if the chosen jobs were marked done on time, with fuel coming only by their listed trips and the sent ones. In the ranking, a repair or a trip that's longer than the 48 hours counts as done in the last one, so that hour's signal is promised too soon. With no jobs, an hour's forecast is what the board will show when that hour comes, unless a saved reading is still ahead of the clock.
 - The number of people with signal is the sum of the villages that a live site serves, each once, and is never more than the whole population. Person-hours are each village's people times its hours of signal.
 
 **What goes dark, and what's waiting**
-- Every site that will go dark is listed in an outage, at the exact moment, and no other is. Outages come soonest first. Each says rightly which sites run out of fuel, which are cut off and how many people lose signal.
+- Every site that will go dark is listed in an outage, at the exact moment, and no other is. Outages come soonest first. Each says rightly which sites run out of fuel, which are cut off and how many people lose signal. The headline is the first that loses people, or else the first.
 - The list of waiting sites has every site that's repaired but dark, once, and no other. Each needs fuel exactly if it has no power, needs signal exactly if none reaches it, and needs at least one of them. One that needs signal comes with all of its links, none of which is bringing any.
 
 **The ranking**
-- A step's person-hours, and the people that it restores, reaches sooner or keeps connected, are what it adds to the steps above it and to the repairs that have crews. So the steps add up to just what doing them all would give.
+- A step's person-hours, and the people that it restores, reaches sooner or keeps connected, are what it adds to the steps above it and to the work under way. So the steps add up to just what doing them all would give.
 - No job is ranked twice, or while a crew is on it. Each is one that the rules above offer, with its real hours. No step that's shown as ready comes after one that has to wait.
 - A ranking with no more to come leaves out no offered job that would add service by itself. A damaged site that has no crew and isn't ranked is listed as left out.
 - The search for the best group isn't proved, and nor are the quick sums that it uses. Its answer goes through a proved filter, which drops any job that's repeated or isn't allowed.
@@ -120,14 +137,15 @@ These are checked on every call, and not proved: each step adds some service, a 
 
 All the rest is only tested.
 - The order of the steps, and the grouping. On generated boards, the steps add up to all that the offered jobs could restore, reach everyone whom grid power would once there's been time for the work, and each scores at least as well as any single job that could be started.
+- That the steps behind **Rank more** reach the schedule in the ranking's order. Ranking them without a worker was only tried by hand.
 - Which earlier jobs a step counts on, and the reason that's given for a site that's left out. On generated boards, each reason is true of its site, and skipping them all leaves nobody without signal.
 - That an id is never given out again after an undo or a new board, and that a board's new ids change nothing else.
 - Mending an old board and the notice of it, downloading a save that can't be read, and the page's refusal of a faulty file.
-- That each button calls the right rule, with the right time. No claim says what a view draws. Page tests read back the figures, cards, map, chart, lists and report against answers worked out by hand. They also cover forms, names, undo, files, a clock that's behind, two tabs at once, a tab that was frozen and a phone's width.
+- That each button calls the right rule, with the right time. No claim says what a view draws. Page tests read back the figures, cards, map, chart, schedule, lists and report against answers worked out by hand. They also cover forms, names, undo, files, a clock that's behind, two tabs at once, a tab that was frozen, a phone's width and the size of the map's names on it.
 
-Beside its proof, every hour of the forecast is compared on generated boards with a slow model that really does the jobs, minute by minute, and counts its trips. The search's quick sums are compared with the proved ones.
+Beside its proof, every hour of the forecast is compared on generated boards with a slow model that really does the jobs, minute by minute, and counts its trips. So is the schedule's. The search's quick sums are compared with the proved ones.
 
-The saved board is read through drafts.stet, mending.stet and names.stet. After a change to their code, `stet check` spends a few minutes comparing it with saved/, and may ask for a `stet accept`.
+The saved board is read through drafts.stet, mending.stet, names.stet and teams.stet. After a change to their code, `stet check` spends a few minutes comparing it with saved/, and may ask for a `stet accept`.
 
 ## Stet's parts
-It uses the look, icons, sortable, data_table, zoomable, undo, uploads, dialog, toasts, tabs, menus, tooltips, shortcuts and MultiSelect. It leaves out tree_view, since a site can have several sources, and panes, since the two columns have to stack on a phone and the page scrolls as a whole. Stet has no part for charts, so the chart and the map are plain SVG.
+It uses the look, icons, sortable, data_table, zoomable, undo, uploads, dialog, toasts, tabs, menus, tooltips, shortcuts and MultiSelect. It leaves out tree_view, since a site can have several sources, and panes, since the two columns have to stack on a phone and the page scrolls as a whole. Stet has no part for charts, so the chart and the map are plain SVG, and the schedule's bars are plain boxes.
