@@ -128,10 +128,7 @@ fn outage_between(before: Outlook, after: Outlook) -> Outage {
     result.takes(site.id) == (is_live(board, at, before.now) and not is_live(board, at, after.now))
   }
 
-  prove every village in board.villages {
-    has_signal(board, village.id, before.now) == has_signal(board, village.id, after.now - 1us)
-  }
-
+  proof serves_the_same(board, before.now, after.now - 1us)
   lost = before.live_sites().filter(site => not after.live_hours(site.id).has(0))
   prove every at, site in board.sites {
     lost.has(site) == (is_live(board, at, before.now) and not is_live(board, at, after.now))
@@ -146,6 +143,15 @@ fn outage_between(before: Outlook, after: Outlook) -> Outage {
     out_of_fuel: dry.map(site => site.id),
     cut_off: stranded.map(site => site.id),
     people: before.people_at(0) - after.people_at(0),
+  }
+}
+
+proof fn serves_the_same(board: Board, from: Moment, to: Moment) {
+  require is_unchanged(board, from, to)
+  claim people_served(board, from) == people_served(board, to)
+
+  prove every village in board.villages {
+    has_signal(board, village.id, from) == has_signal(board, village.id, to)
   }
 }
 
