@@ -8,9 +8,7 @@ It's written in Stet, whose pages are experimental and have been tried mostly in
     stet release        # writes the site to site/dist
 
 ## Questions for the owner
-- Should the schedule's person-hours include a card that was put in Crew assigned without **Send**? They do, since the chart does and later steps count on it. The tab lists such repairs, and gives their share.
-- Should the ranking count on sent work that's expected after hour 47? It gives it the last hour, like any long job. Otherwise a slow truck would keep a useful repair out of the ranking. The schedule never does this.
-- Should marking a site unreachable free a truck that's on its way there, or a crew on one of its links? It doesn't, since the job is still to do. **Recall** frees them.
+- If a truck's updated time is after the tank runs dry, and another could get there first, should that one be offered? It is, and a free truck is scheduled for it. You said that the refueling job holds only the trips after a sent one, but then no sent truck could be overtaken. Waiting for a late one would leave the site dark, and could keep a useful repair behind it out of the ranking.
 
 ## What the owner has decided
 - A board is one province, of up to about 200 sites. At that size, ranking should take about as long as it did when it planned one trip to a site.
@@ -18,6 +16,9 @@ It's written in Stet, whose pages are experimental and have been tried mostly in
 - The device's clock is trusted. The question before changing fuel readings stands.
 - A reload may drop an open form.
 - The ranking's measure, one-way links, fuel that burns only at repaired sites and unreachable work coming last all stand.
+- The schedule's person-hours include a card that was put in Crew assigned without **Send**. The tab lists such repairs, and gives their share.
+- The ranking gives sent work that's expected after hour 47 the last hour, like any long job. The schedule never does this.
+- Marking a site unreachable frees neither a truck that's on its way there nor a crew on one of its links. **Recall** does.
 
 These must always hold:
 - Fuel never keeps a useful repair out of the ranking.
@@ -26,6 +27,8 @@ These must always hold:
 - No team, sent or scheduled, ever has two jobs at once, and no job has two crews.
 - The schedule promises only the signal that its work would give at its listed times.
 - Sending work never changes who has signal now.
+- Updating a time changes only that one sending, and never who has signal now.
+- A board with no updated time gives the same answers as it did before times could be updated.
 
 ## Using it
 It opens on a made-up storm on Catanduanes. **Start your own board** clears that.
@@ -35,7 +38,7 @@ It opens on a made-up storm on Catanduanes. **Start your own board** clears that
 - **Network** shows where signal flows, what goes dark next, and what each repaired site is waiting for. Drag along the chart to look up to two days ahead.
 - **What to do next** is the ranking. A refueling job says how many trips it takes, when the first must leave and how often the others follow. The eye on a step previews it on the map.
 - **Schedule** is where crews and fuel trucks are added, and shows each one's next 48 hours as bars with clock times. Click a team's name to rename or remove it.
-- **Send**, on a job or a card, records that a team has left. **Send now** in the schedule gives a team its next job. Sent work is at the top of the ranking, with its countdown and **Recall**.
+- **Send**, on a job or a card, records that a team has left. **Send now** in the schedule gives a team its next job. Sent work is at the top of the ranking, with its countdown, **Update time** and **Recall**.
 - **Villages** lists who has signal, and from where.
 - The **⋯** menu copies a situation report, and downloads or opens a board for a change of shift.
 
@@ -70,15 +73,18 @@ Where the brief is silent:
 Teams and sending:
 - A board has up to 40 teams, each a crew or a fuel truck. They follow the sites' rules for names, saving, undo and files, and count as a dispatcher's work. An older board opens with none, and an older copy of the example counts as work. A file whose teams break these rules is refused, and such a save is treated as one that can't be read.
 - **Send** gives a free crew a repair or a link fix, or a free truck one trip. It refuses unreachable work, and crew work that's under way. A repair's card moves to Crew assigned. Several trucks may be on their way to one site.
-- Sent work is due its hours after sending, so changing those hours moves it. From its due time it's overdue, and expected an hour from now. A time of sending that's ahead of the clock is treated as such a fuel reading is.
-- Marking a job done frees its team, and **Mark refueled** ends the site's earliest trip. **Recall** frees the team, and returns a repair to Assessed. A team is also freed if its card leaves Crew assigned, its link is unbroken or removed, its generator gives way to the grid, or its site is removed. A team that's out can't be removed.
+- Sent work is due its hours after sending, so changing those hours moves it, unless its time has been updated. From its due time it's overdue, and expected an hour from now. A time of sending or of an update that's ahead of the clock is treated as such a fuel reading is.
+- **Update time** makes one sending due from 1 minute to 72 hours from now, as often as needed. It takes whole hours and minutes, neither negative. Either may be blank, and 90 minutes is fine. The time of sending, the site's and the link's hours, and the team's next sending aren't affected.
+- An update is refused once its sending has ended, even if the team has been sent to the same job again.
+- Marking a job done frees its team, and **Mark refueled** ends the site's trip that's due first, or longest overdue. In a tie that's the one that left first, and within one minute the truck that's listed first. **Recall** frees the team, and returns a repair to Assessed. A team is also freed if its card leaves Crew assigned, its link is unbroken or removed, its generator gives way to the grid, or its site is removed. A team that's out can't be removed.
 - A card that's put in Crew assigned without **Send** holds no team, and counts as starting now.
-- The ranking counts on sent work at its expected time, or in the last hour if that's later. A sent trip fills the tank on arrival, so the refueling job holds only later trips. What goes dark next counts on none of it.
+- The ranking counts on sent work at its expected time, or in the last hour if that's later. A sent trip fills the tank on arrival, so the refueling job holds only later trips, unless an update has made it so late that the tank runs dry and another truck could get there first. Then the job has the trips before it too. What goes dark next counts on none of it.
 
 The schedule:
 - After sent work, it places every ready step in ranking order, even those behind **Rank more**. A step's jobs go in their listed order, with fuel last. Nothing that's placed is moved for a later job, and a tie goes to the team that's listed first.
 - A repair or a link fix goes to the crew that's free first, starting then.
 - A trip holds a truck for its hours, until it arrives. It takes the latest free slot that arrives by the time the tank runs dry, or else the earliest after that, and says how long the tank is dry. It has to add fuel, so it comes after the trip before it, and never to a full tank. The next is due as the tank runs out again, until hour 48.
+- If the tank runs dry before a sent truck is expected, another is scheduled only if it would get there first.
 - At a damaged site, fuel starts to burn when the scheduled repair ends. If that repair doesn't fit, the site needs no trips.
 - Crew work that can't start before hour 48, and needed trips that can't arrive before it, are listed under "Doesn't fit".
 - Its person-hours are what its work adds to doing nothing, sampled once an hour. Nothing counts before it ends, even in the last hour.
