@@ -12,8 +12,8 @@ import ./renumbering { renumbered }
 import ./sending { Obstacle, is_sendable, keeps_signal, obstacle }
 import ./sites { People, Site, SiteId, Stage, Village, VillageId }
 import ./teams {
-  Errand, Team, TeamId, TeamKind, earliest_on, has_sound_errands, is_sound_roster, kind_for,
-  max_teams, released,
+  Errand, ErrandId, MinutesLeft, Team, TeamId, TeamKind, Update, earliest_on, has_sound_errands,
+  is_sound_roster, kind_for, max_teams, released,
 }
 
 // Use alone would never take a board's ids to either of these.
@@ -21,6 +21,7 @@ const first_spare_id = 1_000_000_000
 const max_saved_id = 1_000_000_000_000_000
 
 pub type Refusal = no_name | name_taken | gone | too_many_teams | team_is_out
+pub data SendingEnded {}
 
 pub type Board {
   pub readonly sites: List<Site> = [],
@@ -99,7 +100,7 @@ pub fn Board.is_sent_after(self, now: Moment) -> Bool {
   @teams.any(team => team.is_sent_after(now))
 }
 
-// The board with no fuel reading or sending later than `now`.
+// The board with no fuel reading, sending or update later than `now`.
 pub fn Board.as_of(self, now: Moment) -> Board {
   claim identical(result.sites, @sites.map(site => site.as_of(now)))
   claim identical(result.villages, @villages)
@@ -336,9 +337,10 @@ pub fn Board.send(edit self, id: TeamId, job: Job, now: Moment) {
 
   claim if fails { identical(self, old self) }
   claim if succeeds {
-    @teams == (old @teams).map(team => {
-      if team.id == id { Team { ..team, errand: Errand { job, sent_at: now } } } else { team }
-    })
+    spec errand = Errand { job, sent_at: now, id: ErrandId(old @next_id), update: none }
+    @next_id > old @next_id
+      and @teams
+        == (old @teams).map(team => if team.id == id { Team { ..team, errand } } else { team })
   }
 
   // A repair's card moves, and nothing else about the sites changes.
@@ -359,7 +361,44 @@ pub fn Board.send(edit self, id: TeamId, job: Job, now: Moment) {
   if obstacle(self, job) is some(found) { fail found }
 
   if job is :repair(site) { @set_stage(site, :assigned, now) }
-  @teams[sent].errand = Errand { job, sent_at: now }
+  @teams[sent].errand = Errand { job, sent_at: now, id: ErrandId(@next_id) }
+  @next_id += 1
+  proof keeps_signal(old self, self, now)
+}
+
+// `seen` is the errand that the form was opened on, which another tab may have ended since.
+pub fn Board.update_time(
+  edit self,
+  id: TeamId,
+  seen: Errand,
+  minutes_left: MinutesLeft,
+  now: Moment,
+) {
+  claim succeeds == (old @teams).any(team => team.id == id and team.is_still_on(seen))
+  claim if fails { identical(self, old self) }
+
+  // Only that errand's update changes, so no site, link or other team does.
+  claim identical(@sites, old @sites) and identical(@villages, old @villages)
+  claim if succeeds {
+    @teams.size == (old @teams).size and every at, was in old @teams {
+      @teams[at]
+        == if was.id == id and was.errand is some(errand) {
+          Team { ..was, errand: Errand { ..errand, update: Update { minutes_left, made_at: now } } }
+        } else {
+          was
+        }
+    }
+  }
+
+  // Updating a time never changes who has signal.
+  claim every at in 0..@sites.size { is_live(self, at, now) == is_live(old self, at, now) }
+
+  out = @teams.find_where(team => team.id == id and team.is_still_on(seen))
+    else fail SendingEnded {}
+  if edit @teams[out].errand is some(errand) {
+    errand.update = Update { minutes_left, made_at: now }
+  }
+
   proof keeps_signal(old self, self, now)
 }
 

@@ -34,20 +34,37 @@ pub fn Sent.expected_in(self) -> Int {
 pub fn sent_job(board: Board, team: Team, now: Moment) -> Sent? {
   claim (result is none) == (team.errand is none)
 
-  // Sent work is due its hours after sending. No clock puts that further off than those hours.
+  // Sent work is due when its update says, whatever its hours, or else those hours after sending.
   claim if result is some(sent) and team.errand is some(errand) {
-    spec minutes_out = max(0, now.micros() - errand.sent_at.micros()) / 60_000_000
     sent.team == team
       and sent.job == errand.job
+      and sent.sent_at == min(errand.sent_at, now)
       and board.site(errand.job.site()) is some(site)
       and hours_for(site, errand.job) is some(hours)
-      and sent.due_in == hours * 60 - minutes_out
+      and sent.due_in == match errand.update {
+        some(update) => update.minutes_left - minutes_since(update.made_at, now)
+        none => hours * 60 - minutes_since(errand.sent_at, now)
+      }
   }
 
-  Errand { job, sent_at } = try team.as_of(now).errand
+  // No clock puts it further off than the time that was typed.
+  claim if result is some(sent) and team.errand?.update is some(update) {
+    sent.due_in <= update.minutes_left
+  }
+
+  Errand { job, sent_at, update, .. } = try team.as_of(now).errand
   site = board.site(job.site()) else panic("a team is freed when its site is removed")
   hours = hours_for(site, job) else panic("a team is freed when its job ends")
-  Sent { team, job, sent_at, due_in: hours * 60 - (now - sent_at) / 1m }
+  due_in = match update {
+    some(latest) => latest.minutes_left - (now - latest.made_at) / 1m
+    none => hours * 60 - (now - sent_at) / 1m
+  }
+
+  Sent { team, job, sent_at, due_in }
+}
+
+spec fn minutes_since(moment: Moment, now: Moment) -> Int {
+  max(0, now.micros() - moment.micros()) / 60_000_000
 }
 
 pub fn sent_work(board: Board, now: Moment) -> List<Sent> {

@@ -26,6 +26,7 @@ pub fn renumbered(draft: Draft, first: Int) -> Draft {
     errand: draft.teams[at].errand.map(errand => Errand {
       ..errand,
       job: job_for(draft, errand.job, first),
+      id: none,  // The new board may give this one out again.
     }),
   })
 

@@ -73,6 +73,13 @@ pub fn with_sent(board: Board, team: Int, job: Job, at: Moment = noon) -> Board 
   next
 }
 
+pub fn with_update(board: Board, team: Int, left: Duration, at: Moment = noon) -> Board {
+  var next = copy board
+  out = board.teams[team - 1]
+  next.update_time(out.id, out.errand else panic("the team is free"), left / 1m, at)
+  next
+}
+
 // A small, tangled board, which may have rings, cut links, dry tanks and overlapping towers.
 pub fn random_board(seed: u64, size: Int = 7) -> Board {
   var dice = random.new(seed)

@@ -1,6 +1,7 @@
 import json
+import ./board { SendingEnded }
 import ./drafts { Draft }
-import ./samples { board_of, generator, noon, tower, with_sent, with_teams }
+import ./samples { board_of, generator, noon, tower, with_sent, with_teams, with_update }
 import ./sites { Site, SiteId, Stage }
 import ./teams { Errand }
 
@@ -130,4 +131,30 @@ test "a file can't put a team on a job that Send couldn't have left it on" {
   )
   draft.teams[2].errand = Errand { job, sent_at: noon }
   expect draft.fault() is some(:bad_errand(_))
+}
+
+test "a time can't be updated once its sending has ended, even if the same one follows at once" {
+  // A board that's been given new ids has errands with none, like an older one.
+  var board = if each(false, true) { all_out().replacing(valley()) } else { all_out() }
+  bowser = copy board.teams[4]
+  seen = bowser.errand else panic("Bowser is out")
+  board.recall(bowser.id, seen.job, noon)
+  expect board.update_time(bowser.id, seen, 120, noon) fails SendingEnded {}
+  board.send(bowser.id, seen.job, noon)
+  expect board.update_time(bowser.id, seen, 120, noon) fails SendingEnded {}
+}
+
+test "a sending is still the same one after another update, or after its time is counted from now" {
+  seen = all_out().teams[0].errand else panic("Agila is out")
+  var board = with_update(all_out(), 1, 5h).as_of(noon - 1h)
+  board.update_time(board.teams[0].id, seen, 120, noon)
+  expect board.teams[0].errand?.update?.minutes_left == 120
+}
+
+test "an update is saved and given new ids with its board, but not one that's out of range" {
+  board = with_update(all_out(), 1, 72h)
+  saved = json.encode(board)
+  expect json.try_decode<Board>(saved) == board
+  expect board.replacing(valley()).teams[0].errand?.update?.minutes_left == 4320
+  expect json.try_decode<Board>(saved.replace("4320", each("0", "4321"))) is none
 }

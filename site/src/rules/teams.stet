@@ -7,14 +7,21 @@ import ./sites { Site }
 pub const max_teams = 40
 
 pub type TeamId = distinct Int
+pub type ErrandId = distinct Int
+pub type MinutesLeft = Int where 1 <= it <= 72 * 60
 
 pub table TeamKind | label: Str {
   crew             | "Crew"
   truck            | "Fuel truck"
 }
 
-// One repair, link fix or trip. It's due the job's hours after `sent_at`.
-pub data Errand { job: Job, sent_at: Moment }
+// What a team radioed in, and when.
+pub data Update { minutes_left: MinutesLeft, made_at: Moment }
+
+// One repair, link fix or trip. It's due when its `update` says, or else the job's hours after
+// `sent_at`. The id tells it from the team's next errand, which may be to the same job in the same
+// minute. One that came with an older board or a file needs none, since each later one has one.
+pub data Errand { job: Job, sent_at: Moment, id: ErrandId? = none, update: Update? = none }
 
 // A team is free if it has no errand, and can't have two.
 pub data Team { key id: TeamId, name: Text, kind: TeamKind, errand: Errand? = none }
@@ -33,16 +40,23 @@ pub spec fn is_sound_roster(teams: [Team], next_id: Int) -> Bool {
 
 pub fn Team.is_on(self, job: Job) -> Bool { @errand is some(errand) and errand.job == job }
 
+// Whether it's still on that very errand, whose times may have changed.
+pub fn Team.is_still_on(self, seen: Errand) -> Bool {
+  @errand is some(errand) and errand.job == seen.job and errand.id == seen.id
+}
+
 pub fn Team.freed(self) -> Team { Team { ..self, errand: none } }
 
 pub fn Team.is_sent_after(self, now: Moment) -> Bool {
-  @errand is some(errand) and errand.sent_at > now
+  errand = @errand else return false
+  errand.sent_at > now or (errand.update is some(update) and update.made_at > now)
 }
 
-// Like a fuel reading, a sending that's ahead of the clock counts as made now.
+// Like a fuel reading, a sending or an update that's ahead of the clock counts as made now.
 pub fn Team.as_of(self, now: Moment) -> Team {
   errand = @errand else return self
-  Team { ..self, errand: Errand { ..errand, sent_at: min(errand.sent_at, now) } }
+  update = errand.update.map(was => Update { ..was, made_at: min(was.made_at, now) })
+  Team { ..self, errand: Errand { ..errand, sent_at: min(errand.sent_at, now), update } }
 }
 
 pub fn kind_for(job: Job) -> TeamKind {
@@ -113,10 +127,6 @@ pub fn earliest_on(teams: [Team], job: Job) -> Size? {
 
   var earliest: Size? = none, left_at = Moment.from_seconds(0)
   for at, team in teams {
-    invariant if earliest is some(first) {
-      first < at and teams[first].errand == Errand { job, sent_at: left_at }
-    }
-
     errand = team.errand else continue
     if errand.job == job and (earliest is none or errand.sent_at < left_at) {
       (earliest, left_at) = (at, errand.sent_at)
