@@ -1,5 +1,6 @@
 // The sites, villages and teams on the board, and the only ways to change them.
 import json { Json }
+import ./bookings { first_due }
 import ./drafts {
   Draft, has_site, has_village, has_sound_ids, has_sound_links, has_sound_site_names,
   has_sound_village_names, has_sound_villages, without_loose_ends,
@@ -12,8 +13,8 @@ import ./renumbering { renumbered }
 import ./sending { Obstacle, is_sendable, keeps_signal, obstacle }
 import ./sites { People, Site, SiteId, Stage, Village, VillageId }
 import ./teams {
-  Errand, ErrandId, MinutesLeft, Team, TeamId, TeamKind, Update, earliest_on, has_sound_errands,
-  is_sound_roster, kind_for, max_teams, released,
+  Errand, ErrandId, MinutesLeft, Team, TeamId, TeamKind, Update, has_sound_errands, is_sound_roster,
+  kind_for, max_teams, released,
 }
 
 // Use alone would never take a board's ids to either of these.
@@ -193,15 +194,14 @@ pub fn Board.refuel(edit self, id: SiteId, now: Moment) {
   claim @sites == with_change(old @sites, id, site => site.refueled(now))
   claim @villages == old @villages
 
-  // It ends the site's earliest trip, and no other.
+  // It ends the site's trip that's due first, and no other.
   claim @teams.size == (old @teams).size and every at, was in old @teams {
-    @teams[at] == if earliest_on(old @teams, :refuel(id)) == at { was.freed() } else { was }
+    @teams[at] == if first_due(old self, :refuel(id), now) == at { was.freed() } else { was }
   }
 
   at = @position(id) else return
+  if first_due(self, :refuel(id), now) is some(truck) { @teams[truck].errand = none }
   @sites[at] = @sites[at].refueled(now)
-  truck = earliest_on(@teams, :refuel(id)) else return
-  @teams[truck].errand = none
 }
 
 pub fn Board.mend_link(edit self, id: SiteId, source: SiteId) {

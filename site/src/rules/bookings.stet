@@ -71,6 +71,45 @@ pub fn sent_work(board: Board, now: Moment) -> List<Sent> {
   board.teams.filter_map(team => sent_job(board, team, now))
 }
 
+// The position of the team that's due first on this job. In a tie, it's the one that left first.
+pub fn first_due(board: Board, job: Job, now: Moment) -> Size? {
+  spec teams = board.teams
+  claim (result is none) == teams.all(team => not team.is_on(job))
+  claim if result is some(first) {
+    first < teams.size and teams[first].is_on(job) and every at, other in teams {
+      if other.is_on(job) and at != first { goes_before(board, first, at, now) }
+    }
+  }
+
+  // Trips whose times weren't updated end in the order that they left.
+  claim if result is some(first) and teams[first].errand is some(errand) and errand.update is none {
+    every other in teams {
+      if other.errand is some(later) and later.job == job and later.update is none {
+        errand.sent_at <= later.sent_at
+      }
+    }
+  }
+
+  var first: Size? = none, soonest = (0, now)
+  for at, team in board.teams {
+    errand = team.errand else continue
+    if errand.job != job { continue }
+    sent = sent_job(board, team, now) else panic("a team with an errand has been sent")
+    if first is none or (sent.due_in, errand.sent_at) < soonest {
+      (first, soonest) = (at, (sent.due_in, errand.sent_at))
+    }
+  }
+
+  first
+}
+
+spec fn goes_before(board: Board, first: Int, second: Int, now: Moment) -> Bool {
+  (some(one), some(other)) = (board.teams.get(first), board.teams.get(second)) else return false
+  (some(a), some(b)) = (sent_job(board, one, now), sent_job(board, other, now)) else return false
+  (some(a_errand), some(b_errand)) = (one.errand, other.errand) else return false
+  (a.due_in, a_errand.sent_at, first) < (b.due_in, b_errand.sent_at, second)
+}
+
 // The sent work as the ranking counts on it. Like any job that outlasts the horizon, it's given the
 // last hour, or else a slow truck would keep the repairs that need its fuel out of the ranking.
 pub fn counted_on(board: Board, now: Moment) -> List<Booking> {

@@ -101,6 +101,23 @@ test "a delivery ends the site's earliest trip" {
   expect free_teams(board) == ["Maya", "Bowser"]
 }
 
+test "a delivery ends the trip that's due first, or in a tie the one that left first" {
+  // Bowser is due at 2:00 and Tanker at 2:01, until one of them is updated at 1:00.
+  (truck, left, freed) =
+    each((4, 59m, "Tanker"), (4, 60m, "Bowser"), (5, 61m, "Bowser"), (5, 62m, "Tanker"))
+  var board = with_update(all_out(), truck, left, at: noon + 1h)
+
+  // That holds when both are overdue too.
+  board.refuel(hub, noon + each(1h, 9h))
+  expect free_teams(board) == ["Maya", freed]
+}
+
+test "with the clock behind, a delivery still ends the trip that left first" {
+  var board = all_out()
+  board.refuel(hub, noon - 5h)
+  expect free_teams(board) == ["Maya", "Bowser"]
+}
+
 test "a recall frees the team and reopens its job, unless it has moved on to another" {
   var board = all_out()
   board.recall(board.teams[1].id, :repair(hill), noon)

@@ -113,25 +113,3 @@ pub fn assigned_by_hand(teams: [Team], sites: [Site]) -> List<Site> {
     site => site.stage == :assigned and not teams.any(team => team.is_on(:repair(site.id)))
   )
 }
-
-// The position of the truck that left first for this job.
-pub fn earliest_on(teams: [Team], job: Job) -> Size? {
-  claim (result is none) == teams.all(team => not team.is_on(job))
-  claim if result is some(at) {
-    at < teams.size and teams[at].is_on(job) and every other in teams {
-      if other.is_on(job) and other.errand is some(later) and teams[at].errand is some(first) {
-        first.sent_at <= later.sent_at
-      }
-    }
-  }
-
-  var earliest: Size? = none, left_at = Moment.from_seconds(0)
-  for at, team in teams {
-    errand = team.errand else continue
-    if errand.job == job and (earliest is none or errand.sent_at < left_at) {
-      (earliest, left_at) = (at, errand.sent_at)
-    }
-  }
-
-  earliest
-}

@@ -1,9 +1,9 @@
 // The repairs and fuel trips, in the order that they should be done.
 import icons { Icon }
-import ../rules/bookings { Sent }
+import ../rules/bookings { Sent, first_due }
 import ../rules/jobs { Job, OpenJob, open_jobs }
 import ../rules/plan { Step }
-import ../rules/teams { assigned_by_hand, earliest_on }
+import ../rules/teams { assigned_by_hand }
 import ../rules/unranked { Reason, unranked_sites }
 import ../state
 import ../viewing
@@ -65,10 +65,9 @@ view UnderWay() {
 }
 
 view SentRow(sent: Sent) {
-  teams = state.board.teams
-
-  // A delivery ends the site's earliest trip, so only that one has the button.
-  is_next = earliest_on(teams, sent.job) is some(at) and teams[at].id == sent.team.id
+  // A delivery ends the site's trip that's due first, so only that one has the button.
+  is_next = first_due(state.board, sent.job, state.now) is some(at)
+    and state.board.teams[at].id == sent.team.id
 
   <div class="job" class.is-overdue={sent.is_overdue()}>
     <Icon name={if sent.team.kind == :crew { icons.hard_hat } else { icons.truck }}/>
