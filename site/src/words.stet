@@ -85,7 +85,13 @@ pub table obstacle(found: Obstacle) -> Str {
 pub fn trips(run: FuelRun) -> Text {
   leave = if run.slack() > 0s { "leave within {span(run.slack())}" } else { "leave now" }
   if run.trips == 1 { return "1 trip of {run.trip_hours} h, {leave}" }
-  "{run.trips} trips of {run.trip_hours} h, one every {run.tank_hours} h, the first must {leave}"
+  spacing = if run.goes_around {
+    "before and after the late one"
+  } else {
+    "one every {run.tank_hours} h"
+  }
+
+  "{run.trips} trips of {run.trip_hours} h, {spacing}, the first must {leave}"
 }
 
 // As in "Restores 900 people, reaches 50 sooner, keeps 20 connected".

@@ -4,7 +4,7 @@ import ./hours { horizon }
 import ./jobs { Job }
 import ./sites { Site, WholeHours, max_hours }
 import ./teams { Errand, Team }
-import ./uptime { is_prompt }
+import ./trips { is_prompt }
 
 // One repair, link fix or trip, which ends so many minutes from now. It starts before hour 48.
 pub data Booking { job: Job, ends: Int } where 0 < ends <= (horizon + max_hours) * 60
@@ -121,8 +121,12 @@ pub fn counted_on(board: Board, now: Moment) -> List<Booking> {
     }
   }
 
-  // So it's never worse to wait for a truck that has left than to send another.
-  claim every site in board.sites { is_prompt(site, result) }
+  // Only an update can make a truck that has left slower than sending another.
+  claim every site in board.sites {
+    is_prompt(site, result) or any team in board.teams {
+      team.is_on(:refuel(site.id)) and team.errand?.update is not none
+    }
+  }
 
   sent_work(board, now)
     .map(sent => Booking { job: sent.job, ends: min(sent.expected_in(), (horizon - 1) * 60) })

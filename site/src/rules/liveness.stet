@@ -5,7 +5,7 @@ import ./bookings { Booking, end_of }
 import ./hours { Hour, horizon }
 import ./jobs { Job }
 import ./sites { Link, Site, VillageId, WholeHours }
-import ./trips { arrival, fuel_run }
+import ./trips { arrivals }
 
 // A Moment can't pass the year 20,000, so nothing can be forecast from just before that.
 pub const latest_now = Moment.from_seconds(500_000_000_000)
@@ -139,7 +139,7 @@ pub spec fn will_be_sound(
   now: Moment,
   hour: Hour,
 ) -> Bool {
-  after_jobs(site, booked, started, now, hour).stage == :repaired
+  after_repair(site, booked, started, now, hour).stage == :repaired
 }
 
 pub spec fn will_work(
@@ -151,33 +151,36 @@ pub spec fn will_work(
 ) -> Bool {
   opaque
 
-  later = after_jobs(site, booked, started, now, hour)
+  later = after_repair(site, booked, started, now, hour)
+
+  // A booked trip fills the tank as it arrives, and none of that burns before the repair ends.
+  has_booked_fuel = any trip in booked {
+    filled = max(trip.ends, repaired_at(site, booked, started) else 0)
+    trip.job == :refuel(site.id) and runs_on_fill(later, filled, now, hour)
+  }
+
+  // A job's fuel comes only by the trips that it lists.
+  has_planned_fuel = started.has(:refuel(site.id))
+    and any filled in arrivals(site, booked, now) { runs_on_fill(later, filled, now, hour) }
+
   later.stage == :repaired
-    and (later.has_power(now + 1h * hour) or any trip in booked {
-      // A booked trip fills the tank as it arrives, and none of that burns before the repair ends.
-      filled = max(trip.ends, repaired_at(site, booked, started) else 0)
-      trip.job == :refuel(site.id)
-        and filled <= hour * 60
-        and later.refueled(now + 1m * filled).has_power(now + 1h * hour)
-    })
+    and (later.has_power(now + 1h * hour) or has_booked_fuel or has_planned_fuel)
 }
 
-// The site as a dispatcher would have left it by then, using the page's own buttons.
-spec fn after_jobs(site: Site, booked: [Booking], started: [Job], now: Moment, hour: Hour) -> Site {
-  var later = site
-  if repaired_at(site, booked, started) is some(repair) and repair <= hour * 60 {
-    later = later.at_stage(:repaired, now + 1m * repair)
-  }
+spec fn runs_on_fill(site: Site, filled: Int, now: Moment, hour: Hour) -> Bool {
+  0 <= filled <= hour * 60 and site.refueled(now + 1m * filled).has_power(now + 1h * hour)
+}
 
-  // A job's fuel comes only by the trips that it lists. Each fills the tank, so the latest decides.
-  if started.has(:refuel(site.id))
-      and fuel_run(site, booked, now) is some(run)
-      and run.first_arrival <= hour * 60 {
-    latest = min((hour * 60 - run.first_arrival) / (run.tank_hours * 60), run.trips - 1)
-    later = later.refueled(now + 1m * arrival(run, latest))
-  }
-
-  later
+// The site as a dispatcher would have left it by then, using the page's own button.
+spec fn after_repair(
+  site: Site,
+  booked: [Booking],
+  started: [Job],
+  now: Moment,
+  hour: Hour,
+) -> Site {
+  repair = repaired_at(site, booked, started) else return site
+  if repair <= hour * 60 { site.at_stage(:repaired, now + 1m * repair) } else { site }
 }
 
 spec fn repaired_at(site: Site, booked: [Booking], started: [Job]) -> Int? {

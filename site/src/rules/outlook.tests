@@ -3,6 +3,7 @@ import ./bookings { counted_on }
 import ./jobs
 import ./samples {
   board_of, generator, noon, random_board, slowed, tower, with_each_site, with_random_teams,
+  with_random_updates,
 }
 import ./sites { Site }
 
@@ -126,6 +127,64 @@ test "sent work and the jobs that follow it give what they really would" (seed: 
 
   outlook = Outlook(board, noon).with_only(sent).with_jobs(started)
   expect List.filled_by(48, hour => outlook.people_at(hour)) == replayed(board, work)
+}
+
+test "around updated work, a step's trips come just when a tank is dry, and give what they would" (
+  seed: u64,
+) {
+  small_tanks = with_each_site(random_board(seed), site => {
+    :generator(tank) = site.power else return site
+    tank_hours = 1 + tank.tank_hours % 15
+    Site {
+      ..site,
+      power: generator(
+        tank.fuel % (tank_hours * 60),
+        tank_hours: tank_hours,
+        trip_hours: tank.trip_hours,
+      ),
+    }
+  })
+
+  board = with_random_updates(with_random_teams(small_tanks, seed), seed)
+  (sent, offered) = (counted_on(board, noon), jobs.open_jobs(board, noon))
+  var work = copy sent
+  for open in offered.filter(open => open.run is none and sent.all(it => it.job != open.job)) {
+    work.push(Booking { job: open.job, ends: open.hours * 60 })
+  }
+
+  for site in board.sites {
+    driven = trips_when_dry(site, work)
+    run = offered.first_where(open => open.job == :refuel(site.id))?.run
+    expect (run?.trips else 0) == driven.size and run?.first_arrival == driven.first()
+    if run is some(listed) {
+      gaps = List.filled_by(driven.size - 1, at => driven[at + 1] - driven[at])
+      expect listed.goes_around == gaps.any(gap => gap != listed.tank_hours * 60)
+    }
+
+    work += driven.map(ends => Booking { job: :refuel(site.id), ends })
+  }
+
+  outlook = Outlook(board, noon).with_only(sent).with_jobs(offered.map(open => open.job))
+  expect List.filled_by(48, hour => outlook.people_at(hour)) == replayed(board, work)
+}
+
+// The minutes at which a site needs a truck, besides those that are in the `work`.
+fn trips_when_dry(site: Site, work: [Booking]) -> List<Int> {
+  var tower = copy site, driven = List<Int>()
+  here = work.filter(booking => booking.job.site() == site.id)
+  for minute in 0..48 * 60 {
+    now = noon + 1m * minute
+    for booking in here.filter(booking => booking.ends == minute) {
+      if booking.job is :repair(_) { tower = tower.at_stage(:repaired, now) }
+      if booking.job is :refuel(_) { tower = tower.refueled(now) }
+    }
+
+    if trip_if_dry(tower, minute) is none { continue }
+    tower = tower.refueled(now)
+    driven.push(minute)
+  }
+
+  driven
 }
 
 // A truck arrives whenever a running generator is dry, once there's been time to get there.

@@ -1,7 +1,7 @@
 import ./board { Board }
 import ./samples {
   board_of, generator, noon, people_in_the_end, random_board, slowed, tower, with_each_site,
-  with_random_teams, with_sent, with_teams,
+  with_random_teams, with_random_updates, with_sent, with_teams, with_update,
 }
 import ./sites { SiteId, Stage }
 
@@ -187,6 +187,32 @@ test "sent work never keeps a useful repair out of the ranking" (seed: u64) {
   followed = make_plan(present, 99).outlook_through(present, 99)
   everyone = people_in_the_end(board, [])
   for hour in min(12 * slowness, 47)..48 { expect followed.people_at(hour) == everyone }
+}
+
+test "however late the trucks are, the plan reaches everyone once the crews could be done" (
+  seed: u64,
+) {
+  board = with_random_updates(with_random_teams(random_board(seed), seed), seed)
+  present = Outlook(board, noon)
+  plan = make_plan(present, 99)
+  crews_done = plan.sent.filter(it => it.job is not :refuel(_)).map(it => it.ends).max() else 0
+  followed = plan.outlook_through(present, 99)
+  everyone = people_in_the_end(board, [])
+  for hour in max(12, crews_done.ceil_div(60))..48 { expect followed.people_at(hour) == everyone }
+}
+
+test "a late truck doesn't keep a useful repair out of the ranking" {
+  board = board_of(
+    [
+      tower("Dry", power: generator(0, tank_hours: 72), is_gateway: true),
+      tower("Hill", stage: :assessed, fed_by: [1], serves: [1], repair_hours: 1),
+      tower("Slow", stage: :assigned, serves: [1], repair_hours: 20, is_gateway: true),
+    ],
+    [100],
+  )
+  late = with_update(with_sent(with_teams(board, trucks: ["Tanker"]), 1, refuel(1)), 1, 30h)
+  expect steps_for(late).map(it => (it.jobs(), it.person_hours))
+    == [([refuel(1), repair(2)], 100 * 18)]
 }
 
 test "a step counts on a sent crew and a sent truck at their expected times" {

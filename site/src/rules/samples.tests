@@ -121,6 +121,18 @@ pub fn with_random_teams(board: Board, seed: u64) -> Board {
   next
 }
 
+// Most of the teams that are out have radioed in, a while ago, with up to 72 hours to go.
+pub fn with_random_updates(board: Board, seed: u64) -> Board {
+  var dice = random.new(~seed), next = copy board
+  for at, team in board.teams {
+    if team.errand is none or dice.below(4) == 0 { continue }
+    left = 1m * (1 + dice.below([6, 24, 72][dice.below(3)] * 60))
+    next = with_update(next, at + 1, left, at: noon - 1m * dice.below(60))
+  }
+
+  next
+}
+
 fn random_power(edit dice: random.Rng) -> Power {
   if dice.below(2) == 0 { return :grid }
   tank_hours = 1 + dice.below(72)

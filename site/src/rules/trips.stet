@@ -4,50 +4,108 @@ import ./hours { finish, horizon }
 import ./sites { Site, WholeHours, max_hours }
 
 // Times are in minutes from now. Each trip fills the tank, and the next arrives as that runs out.
-pub data FuelRun { trips: Int, first_arrival: Int, trip_hours: WholeHours, tank_hours: WholeHours }
-
-// Trips are counted from 0.
-pub spec fn arrival(run: FuelRun, trip: Int) -> Int {
-  run.first_arrival + trip * run.tank_hours * 60
+// So they're a tank apart, unless they go around a truck that has been sent and is late.
+pub data FuelRun {
+  trips: Int,
+  first_arrival: Int,
+  trip_hours: WholeHours,
+  tank_hours: WholeHours,
+  goes_around: Bool,
 }
 
 // How long the first truck can wait before it leaves.
 pub fn FuelRun.slack(self) -> Duration { 1m * max(0, @first_arrival - @trip_hours * 60) }
 
-// A `booked` trip fills the tank as it arrives, so the run has only the trips after those.
 pub fn fuel_run(site: Site, booked: [Booking], now: Moment) -> FuelRun? {
-  spec runs_dry = dry_at(site, booked, burns_from(site, booked), now)
+  spec listed = arrivals(site, booked, now)
 
-  // There's one exactly if the tank would run dry before hour 48, however full it is.
-  claim (result is not none) == (runs_dry is some(dry) and dry < horizon * 60)
-
-  // The first trip arrives just as the tank runs dry, or as soon after that as a truck can.
+  // It counts every trip that's needed, and no other.
+  claim (result is none) == listed.is_empty()
   claim if result is some(run) {
     site.power is :generator(generator)
-      and runs_dry is some(dry)
-      and run.first_arrival == max(dry, min(generator.trip_hours, horizon - 1) * 60)
+      and (run.trips, run.first_arrival) == (listed.size, listed[0])
       and (run.trip_hours, run.tank_hours) == (generator.trip_hours, generator.tank_hours)
-  }
-
-  // It counts every trip that arrives before hour 48, and no other.
-  claim if result is some(run) {
-    run.trips >= 1 and arrival(run, run.trips - 1) < horizon * 60 <= arrival(run, run.trips)
   }
 
   // However small the tank and long the trip, the work is never more than a job can hold.
   claim if result is some(run) { run.trips * run.trip_hours <= max_hours }
 
-  :generator(generator) = site.power else return none
-  repair = end_of(booked, :repair(site.id)) else (finish(site.repair_hours) * 60)
-  dry = try dry_at(site, booked, if site.stage == :repaired { 0 } else { repair }, now)
-  if dry >= horizon * 60 { return none }
+  // With no late truck, there's one exactly if the tank would run dry for good before hour 48. Its
+  // trips begin then, or as soon after that as a truck can come, and are a tank apart.
+  spec runs_dry = dry_at(site, booked, burns_from(site, booked), now)
+  claim if is_prompt(site, booked) {
+    (result is not none) == (runs_dry is some(dry) and dry < horizon * 60)
+  }
 
-  first_arrival = max(dry, finish(generator.trip_hours) * 60)
+  claim if is_prompt(site, booked) and result is some(run) and runs_dry is some(dry) {
+    spec after_last = run.first_arrival + run.trips * run.tank_hours * 60
+    run.first_arrival == max(dry, min(run.trip_hours, horizon - 1) * 60)
+      and after_last - run.tank_hours * 60 < horizon * 60 <= after_last
+      and not run.goes_around
+  }
+
+  :generator(generator) = site.power else return none
+  times = arrivals(site, booked, now)
+  (first, last) = (try times.first(), try times.last())
   FuelRun {
-    trips: (horizon * 60 - first_arrival).ceil_div(generator.tank_hours * 60),
-    first_arrival,
+    trips: times.size,
+    first_arrival: first,
     trip_hours: generator.trip_hours,
     tank_hours: generator.tank_hours,
+    goes_around: last - first > (times.size - 1) * generator.tank_hours * 60,
+  }
+}
+
+// When each trip of a site's refueling job arrives. A `booked` trip fills the tank too.
+pub fn arrivals(site: Site, booked: [Booking], now: Moment) -> List<Int> {
+  claim result.all_distinct(minute => minute)
+
+  // From when a truck could get there until hour 48, one comes exactly when the tank would be dry.
+  claim every minute: Int {
+    result.has(minute)
+      == (site.power is :generator(generator)
+        and min(generator.trip_hours, horizon - 1) * 60 <= minute < horizon * 60
+        and not has_fuel(site, booked, result, now, minute))
+  }
+
+  (:generator(generator), some(fuel)) = (site.power, site.fuel_left(now)) else return []
+  repair = end_of(booked, :repair(site.id)) else (finish(site.repair_hours) * 60)
+  start = if site.stage == :repaired { 0 } else { repair }
+  tank = generator.tank_hours * 60
+  fills = booked.filter(trip => trip.job == :refuel(site.id)).map(trip => max(trip.ends, start))
+
+  var times = List<Int>(), due = max(start + fuel, finish(generator.trip_hours) * 60)
+  while due < horizon * 60 {
+    if fills.first_where(filled => filled <= due < filled + tank) is some(filled) {
+      due = filled + tank
+    } else {
+      times.push(due)
+      due += tank
+    }
+  }
+
+  times
+}
+
+// Whether fuel is left as this minute begins, of the tank's own, a booked trip's or an earlier
+// one's.
+spec fn has_fuel(site: Site, booked: [Booking], planned: [Int], now: Moment, minute: Int) -> Bool {
+  (:generator(generator), some(fuel)) = (site.power, site.fuel_left(now)) else return true
+  (start, tank) = (burns_from(site, booked), generator.tank_hours * 60)
+  minute < start + fuel
+    or (any trip in booked {
+      trip.job == :refuel(site.id)
+        and max(trip.ends, start) <= minute < max(trip.ends, start) + tank
+    })
+    or any filled in planned { filled < minute < filled + tank }
+}
+
+// Whether each trip that's booked for a site arrives as soon as the ranking says a new one could.
+pub spec fn is_prompt(site: Site, booked: [Booking]) -> Bool {
+  every trip in booked {
+    if trip.job == :refuel(site.id) and site.power is :generator(generator) {
+      trip.ends <= min(generator.trip_hours, horizon - 1) * 60
+    }
   }
 }
 

@@ -33,3 +33,17 @@ test "a trip or a repair that's longer than the 48 hours is given the last one" 
   expect trips_for(generator(0, tank_hours: 1), repair_hours: 168) == (1, 45h)
   expect trips_for(generator(60, tank_hours: 1), repair_hours: 168) is none
 }
+
+test "trips come before a sent truck only if the tank would be dry and they can get there first" {
+  (fuel_hours, sent_hour, expected): (Int, Int, List<Int>) = each(
+    (10, 4, [16, 28, 40]),
+    (10, 10, [22, 34, 46]),
+    (10, 14, [10, 26, 38]),
+    (10, 47, [10, 22, 34, 46]),
+    (0, 6, [18, 30, 42]),
+    (0, 7, [6, 19, 31, 43]),
+  )
+  hub = tower("Hub", power: generator(fuel_hours * 60, tank_hours: 12, trip_hours: 6))
+  sent = Booking { job: :refuel(hub.id), ends: sent_hour * 60 }
+  expect arrivals(hub, [sent], noon) == expected.map(hour => hour * 60)
+}

@@ -71,8 +71,7 @@ pub fn site_hours(site: Site, now: Moment, booked: [Booking], started: [Job]) ->
 
   // With the trips that it's offered, no site lacks fuel for longer than one truck takes to come.
   claim if site.power is :generator(generator)
-      and (started.has(:refuel(site.id)) or fuel_run(site, booked, now) is none)
-      and is_prompt(site, booked) {
+      and (started.has(:refuel(site.id)) or fuel_run(site, booked, now) is none) {
     every hour in min(generator.trip_hours, horizon - 1)..horizon {
       result.has(hour) == sound_hours(site, booked, started).has(hour)
     }
@@ -147,15 +146,6 @@ proof fn works_while_it_runs(
 ) {
   claim if now <= latest_now and not site.is_read_after(now) {
     will_work(site, booked, started, now, hour) == runs(site, booked, started, now, hour)
-  }
-}
-
-// Whether each trip that's booked for a site arrives as soon as the ranking says a new one could.
-pub spec fn is_prompt(site: Site, booked: [Booking]) -> Bool {
-  every trip in booked {
-    if trip.job == :refuel(site.id) and site.power is :generator(generator) {
-      trip.ends <= min(generator.trip_hours, horizon - 1) * 60
-    }
   }
 }
 
