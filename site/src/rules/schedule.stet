@@ -111,7 +111,11 @@ fn Schedule.place_trips(edit self, site: Site, length: Int) -> Bool {
 
   // A generator that doesn't start needs no fuel.
   start = burns_from(site, booked) else return true
-  var dry = dry_at(site, booked, start, @now) else panic("a generator has a tank")
+
+  // An update can make a sent trip so late that another truck could get there first.
+  var late = booked.filter(sent => is_late(sent, length)).map(sent => sent.ends).sorted()
+  prompt = booked.filter(sent => not is_late(sent, length))
+  var dry = dry_at(site, prompt, start, @now) else panic("a generator has a tank")
   tank = generator.tank_hours * 60
   loop {
     if dry > last_minute { return true }
@@ -119,10 +123,19 @@ fn Schedule.place_trips(edit self, site: Site, length: Int) -> Bool {
     // A trip has to add fuel. If the tank is ever full, that's one tank before it runs dry.
     full_until = if dry - tank >= start { dry - tank } else { 0 }
     (at, end) = best_trip(@lanes, length, full_until, dry) else return false
+    if late.first() is some(expected) and expected <= min(max(dry, end), last_minute) {
+      dry = max(late.remove(0), start) + tank
+      continue
+    }
+
     if end > last_minute { return false }
     @place(at, Slot { job: :refuel(site.id), start: end - length, end })
     dry = max(end, start) + tank
   }
+}
+
+fn is_late(sent: Booking, trip_length: Int) -> Bool {
+  sent.job is :refuel(_) and sent.ends > trip_length
 }
 
 fn Schedule.place(edit self, at: Size, slot: Slot) {

@@ -2,7 +2,7 @@ import ./outlook { replayed }
 import ./plan { make_plan }
 import ./samples {
   board_of, generator, noon, random_board, slowed, tower, with_each_site, with_random_teams,
-  with_sent, with_teams,
+  with_random_updates, with_sent, with_teams, with_update,
 }
 import ./sites { Power, SiteId }
 
@@ -88,6 +88,30 @@ test "an order from an earlier board gives no job twice, and none that can't be 
   expect schedule.unfit.is_empty()
 }
 
+test "a second truck covers for a late one only if it would get there first" {
+  (fuel_hours, late_hour, expected): (Int, Int, List<Int>) = each(
+    (10, 10, [22, 34, 46]),
+    (10, 14, [10, 26, 38]),
+    (10, 72, [10, 22, 34, 46]),
+    (0, 6, [18, 30, 42]),
+    (0, 7, [6, 19, 31, 43]),
+  )
+  hub = town(1, power: generator(fuel_hours * 60, tank_hours: 12, trip_hours: 6))
+  board = with_teams(board_of([hub], [100]), trucks: ["Tanker", "Bowser"])
+  late = with_update(with_sent(board, 2, :refuel(SiteId(1))), 2, 1h * late_hour)
+  expect times(late)[0].map(trip => trip.2) == expected
+}
+
+test "with no other truck, a late one is waited for, unless it comes after hour 48" {
+  hub = town(1, power: generator(600, tank_hours: 12, trip_hours: 6))
+  board = with_sent(with_teams(board_of([hub], [100]), trucks: ["Tanker"]), 1, :refuel(SiteId(1)))
+  late = schedule_for(with_update(board, 1, 14h))
+  expect late.lanes[0].slots.map(trip => (trip.end / 60, late.dry_spell(trip)))
+    == [(14, 240), (26, 0), (38, 0)]
+  expect late.unfit.is_empty()
+  expect schedule_for(with_update(board, 1, each(48h, 72h))).unfit == [:refuel(SiteId(1))]
+}
+
 // A slow model of the schedule, from the owner's words. It tries every minute for every trip.
 data Entry { team: Int?, job: Job, start: Int, end: Int }
 data Model { entries: List<Entry> = [], unfit: List<Job> = [] }
@@ -96,7 +120,12 @@ fn modeled(board: Board) -> Model {
   var model = Model {}
   for at, team in board.teams {
     errand = team.errand else continue
-    left = (errand.sent_at + 1m * minutes_for(board, errand.job) - noon) / 1m
+    due = match errand.update {
+      some(update) => update.made_at + 1m * update.minutes_left
+      none => errand.sent_at + 1m * minutes_for(board, errand.job)
+    }
+
+    left = (due - noon) / 1m
     model.entries.push(Entry {
       team: at,
       job: errand.job,
@@ -172,20 +201,29 @@ fn Model.add_trips(edit self, board: Board, job: Job) {
   :generator(tank) = site.power else panic("a site on the grid has no trips")
   length = minutes_for(board, job)
   minutes = List.filled_by(48 * 60, minute => minute)
+  sent = @entries.filter(it => it.job == job).map(it => it.end)
+
+  // No trip can come before one that's due within a trip's hours.
+  var last_trip = sent.filter(end => end <= length).max() else -1
   loop {
     levels = @gauge(site)
-    last_trip = @entries.filter(it => it.job == job).map(it => it.end).max() else -1
-    dry = minutes.first_where(minute => minute > last_trip and levels[minute] == (0, true))
-      else return
+    dry = minutes.first_where(
+      minute => minute > last_trip and levels[minute] == (0, true) and not sent.has(minute)
+    ) else return
+    last_trip = max(last_trip, sent.filter(end => end <= dry).max() else -1)
     useful =
       minutes.filter(minute => minute > last_trip and levels[minute].0 < tank.tank_hours * 60)
     choices =
       useful.filter(minute => minute <= dry).reversed() + useful.filter(minute => minute > dry)
-    end = choices.first_where(end => @idle_truck(board, end - length, end) is not none) else {
+    end = choices.first_where(
+      end => sent.has(end) or @idle_truck(board, end - length, end) is not none
+    ) else {
       @unfit.push(job)
       return
     }
 
+    last_trip = end
+    if sent.has(end) { continue }
     @entries.push(Entry {
       team: @idle_truck(board, end - length, end),
       job,
@@ -223,7 +261,15 @@ test "the schedule is the slow model's, and gives the signal that its work reall
   seed: u64,
 ) {
   set_time_limit(120s)
-  board = busy_board(seed, each(1, 5))
+  check_against_model(busy_board(seed, each(1, 5)))
+}
+
+test "so it is when times have been updated" (seed: u64) {
+  set_time_limit(120s)
+  check_against_model(with_random_updates(busy_board(seed, each(1, 5)), seed))
+}
+
+fn check_against_model(board: Board) {
   (schedule, model) = (schedule_for(board), modeled(board))
   for at, lane in schedule.lanes {
     expected = model.entries.filter(entry => entry.team == at).sorted_by(entry => entry.start)
