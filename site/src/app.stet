@@ -15,6 +15,7 @@ import ./views/sending { SendDialog }
 import ./views/site_editor { SiteEditor }
 import ./views/situation { Situation }
 import ./views/summary { Summary }
+import ./views/time_editor { TimeEditor }
 import ./views/top_bar { TopBar }
 import ./views/villages { Villages }
 
@@ -56,6 +57,7 @@ view Page() {
     </main>
     <SiteEditor/>
     <SendDialog/>
+    <TimeEditor/>
     <BoardOpener/>
     <Help/>
     <dialog.ConfirmDialog/>

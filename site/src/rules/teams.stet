@@ -59,6 +59,18 @@ pub fn Team.as_of(self, now: Moment) -> Team {
   Team { ..self, errand: Errand { ..errand, sent_at: min(errand.sent_at, now), update } }
 }
 
+// The time that was typed into a form's two fields. A blank one counts as 0.
+pub fn time_left(hours: Int?, minutes: Int?) -> MinutesLeft? {
+  spec total = (hours else 0) * 60 + (minutes else 0)
+  claim (result is not none)
+    == ((hours else 0) >= 0 and (minutes else 0) >= 0 and 1 <= total <= 72 * 60)
+  claim if result is some(left) { left == total }
+
+  (whole, rest) = (hours else 0, minutes else 0)
+  if whole < 0 or rest < 0 { return none }
+  MinutesLeft.of(try (try whole.checked_mul(60)).checked_add(rest))
+}
+
 pub fn kind_for(job: Job) -> TeamKind {
   if job is :refuel(_) { :truck } else { :crew }
 }

@@ -78,6 +78,11 @@ pub fn send(tab: BrowserTab, team: Str, job: Str) {
   tab.click("Send {team}")
 }
 
+// Each job that's under way, and then who's on it.
+pub fn under_way(tab: BrowserTab) -> List<Text> {
+  tab.texts(css(".under-way strong, .under-way small"))
+}
+
 pub fn three_towns(crews: [Str]) -> Board {
   towns = [
     tower("Alto", stage: :assessed, fed_by: [1], serves: [1], repair_hours: 4),
@@ -110,6 +115,17 @@ pub fn open_schedule(board: Board) -> BrowserTab {
 pub fn lane(tab: BrowserTab, place: Int) -> List<Text> {
   tab.texts(css(".lane:nth-of-type({place}) .about :is(strong, small)"))
 }
+
+// What the chart says of an hour.
+pub fn forecast(tab: BrowserTab, hour: Int) -> List<Text> {
+  tab.click("Network")
+  tab.type("Hours ahead", "{hour}")
+  found = tab.texts(css(".future.with-plan"))
+  tab.click("Schedule")
+  found
+}
+
+pub fn unfit(tab: BrowserTab) -> List<Text> { tab.texts(css(".unfit p")) }
 
 pub fn adds(tab: BrowserTab, person_hours: Str) -> Bool {
   tab.texts(css(".worth")) == ["Adds {person_hours} person-hours to doing nothing."]

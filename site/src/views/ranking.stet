@@ -10,6 +10,7 @@ import ../viewing
 import ../words
 import ./parts { JobButton, JobIcon }
 import ./sending { RecallButton, SendButton }
+import ./time_editor { UpdateTimeButton }
 
 pub view Ranking() {
   live steps = state.ranking.steps
@@ -83,6 +84,7 @@ view SentRow(sent: Sent) {
     </div>
     <div class="actions">
       if is_next { <JobButton job={sent.job}/> }
+      <UpdateTimeButton sent={sent}/>
       <RecallButton sent={sent}/>
     </div>
   </div>

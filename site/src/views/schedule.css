@@ -19,6 +19,7 @@
 .slot { display: grid; grid-template-columns: var(--about) minmax(0, 1fr); align-items: center }
 .about { display: flex; align-items: center; justify-content: space-between; gap: 0.5rem; padding-right: 0.75rem; line-height: 1.3 }
 .about :global(button) { flex: none }
+.actions { display: grid; flex: none }
 .about strong, .unfit strong { font-size: 0.875rem; font-weight: 500 }
 .about small, .unfit small { font-size: 0.8125rem; color: var(--muted-foreground) }
 .about small { display: block; text-wrap: balance }

@@ -12,6 +12,7 @@ import ../state
 import ../words
 import ./sending { RecallButton }
 import ./team_editor { TeamEditor }
+import ./time_editor { UpdateTimeButton }
 
 pub view ScheduleTab() {
   var is_adding = false
@@ -78,7 +79,7 @@ view TeamLane(lane: Lane, on.open) {
       sent = scheduling.sent_in(lane, slot)
       <SlotRow slot={slot} sent={sent}>
         if sent is some(out) {
-          <RecallButton sent={out}/>
+          <div class="actions"><UpdateTimeButton sent={out}/><RecallButton sent={out}/></div>
         } else if at == 0 {
           <button
             class="small"

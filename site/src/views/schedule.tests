@@ -1,22 +1,11 @@
-import test_tabs { BrowserTab, css, wait }
+import test_tabs { css, wait }
 import ../rules/samples { board_of, tower, with_teams }
 import ./pages {
-  add_team, adds, copied_lines, far_hub, figures, fueled, lane, open_board, open_schedule, send,
-  three_towns,
+  add_team, adds, copied_lines, far_hub, figures, forecast, fueled, lane, open_board, open_schedule,
+  send, three_towns, unfit,
 }
 
 with test_tabs
-
-// What the chart says of an hour.
-fn forecast(tab: BrowserTab, hour: Int) -> List<Text> {
-  tab.click("Network")
-  tab.type("Hours ahead", "{hour}")
-  found = tab.texts(css(".future.with-plan"))
-  tab.click("Schedule")
-  found
-}
-
-fn unfit(tab: BrowserTab) -> List<Text> { tab.texts(css(".unfit p")) }
 
 test "one crew takes the repairs in turn, and a second shares them" {
   set_time_limit(120s)

@@ -1,15 +1,13 @@
 import json
-import test_tabs { BrowserTab, css, open_tab, wait }
+import test_tabs { css, open_tab, wait }
 import ../rules/samples { board_of, tower, with_sent, with_teams }
 import ../rules/sites { SiteId }
 import ../state { Saved }
-import ./pages { add_team, choose, far_hub, figures, open_board, open_file, send, three_towns }
+import ./pages {
+  add_team, choose, far_hub, figures, open_board, open_file, send, three_towns, under_way,
+}
 
 with test_tabs
-
-fn under_way(tab: BrowserTab) -> List<Text> {
-  tab.texts(css(".under-way strong, .under-way small"))
-}
 
 fn in_ranking(label: Str) -> Text { css(".ranking [aria-label='{label}']") }
 
