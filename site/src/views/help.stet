@@ -59,7 +59,8 @@ pub view Help() {
       <p>
         <strong>"The schedule uses your teams. "</strong>
         "It gives them the ranked work in order. Press Send when one leaves, and its job counts "
-        "down until you mark it done or recall the team."
+        "down until you mark it done or recall the team. If it radios in a new time, press "
+        "Update time."
       </p>
       <p>
         <strong>"The board is kept only in this browser. "</strong>

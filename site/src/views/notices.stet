@@ -39,10 +39,13 @@ pub view Notices() {
 }
 
 fn what_is_ahead() -> Text? {
-  match (state.board.is_read_after(state.now), state.board.is_sent_after(state.now)) {
-    (true, true) => "Some fuel was read, and some work was sent,"
+  errands = state.board.teams.filter_map(team => team.errand)
+  stalled = errands.filter(errand => (errand.update?.made_at else errand.sent_at) > state.now)
+  given = if stalled.any(errand => errand.update is not none) { "given its time" } else { "sent" }
+  match (state.board.is_read_after(state.now), not stalled.is_empty()) {
+    (true, true) => "Some fuel was read, and some work was {given},"
     (true, false) => "Some fuel was read"
-    (false, true) => "Some work was sent"
+    (false, true) => "Some work was {given}"
     (false, false) => none
   }
 }

@@ -9,6 +9,7 @@ import ../words
 
 pub view BasicFields(edit site: Site) {
   live sent = copy state.sent.first_where(sent => sent.job == :repair(@site.id))
+  live is_updated = @sent?.team.errand?.update is not none
 
   <section>
     <div class="side-by-side">
@@ -23,11 +24,23 @@ pub view BasicFields(edit site: Site) {
     if @site.stage != :repaired {
       <div class="side-by-side">
         <label>
-          if @sent is none { "Hours of repair left" } else { "Hours of repair, from sending" }
+          if @sent is none {
+            "Hours of repair left"
+          } else if @is_updated {
+            "Hours of repair"
+          } else {
+            "Hours of repair, from sending"
+          }
           <input required inputmode="numeric" value={edit @site.repair_hours}/>
         </label>
         if @sent is some(out) {
-          <p class="hint">"{out.team.name} was sent {words.span(state.now - out.sent_at)} ago."</p>
+          <p class="hint">
+            if @is_updated {
+              "{out.team.name}'s time was updated, so these hours don't move it."
+            } else {
+              "{out.team.name} was sent {words.span(state.now - out.sent_at)} ago."
+            }
+          </p>
         } else {
           <label>"Crew" <input value={edit @site.crew}/></label>
         }

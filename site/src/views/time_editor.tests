@@ -1,5 +1,8 @@
+import json
 import test_tabs { BrowserTab, css, open_tab, wait }
-import ../rules/samples { board_of, tower, with_teams }
+import ../rules/samples { board_of, tower, with_sent, with_teams, with_update }
+import ../rules/sites { SiteId }
+import ../state { Saved }
 import ./pages {
   adds, choose, copied_lines, far_hub, figures, forecast, lane, open_board, open_file,
   open_schedule, send, three_towns, under_way, unfit,
@@ -203,4 +206,37 @@ test "a link's hours don't move an updated fix, which is handed over in a file" 
   relief = open_tab("/", browser: "relief")
   open_file(relief, tab.downloads()[0].text())
   expect under_way(relief) == ["Fix link Hub → Isle", "Agila is on it, due in 4 h 30 min"]
+}
+
+test "a repair's hours don't move its updated time, and its form says so" {
+  set_time_limit(120s)
+  tab = agila_at_alto()
+  update(tab, "Agila", "3")
+  tab.click("Site cards")
+  tab.click("Edit Alto")
+  expect tab.is_visible("Agila's time was updated, so these hours don't move it.")
+  expect tab.value("Hours of repair") == "4"
+  tab.type("Hours of repair", "9")
+  tab.click("Save site")
+  expect under_way(tab) == ["Alto", "Agila is on it, due in 3 h"]
+}
+
+test "an update that's ahead of the clock is never due later than the time that was typed" {
+  set_time_limit(120s)
+  sent = with_sent(three_towns(["Agila"]), 1, :repair(SiteId(2)), at: Clock.now() - 1h)
+  ahead = json.encode(Saved { board: with_update(sent, 1, 2h, at: Clock.now() + 10h) })
+  tab = open_tab("/")
+  if each(true, false) {
+    open_file(tab, ahead)
+  } else {
+    tab.store(:unsent, "board", ahead)
+    wait(5m)
+    expect under_way(tab) == ["Alto", "Agila is on it, due in 2 h"]
+    expect tab.has_text(css(".alert"), "Some work was given its time later than")
+    tab.click("Count down from now")
+  }
+
+  wait(2m)
+  expect under_way(tab) == ["Alto", "Agila is on it, due in 1 h 58 min"]
+  expect not tab.is_visible("Count down from now")
 }
