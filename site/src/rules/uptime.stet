@@ -92,8 +92,9 @@ pub fn site_hours(site: Site, now: Moment, booked: [Booking], started: [Job]) ->
   powered =
     during(start, start + fuel).union(delivered(site.id, booked, start, generator.tank_hours))
   if not started.has(:refuel(site.id)) { return powered }
-  run = fuel_run(site, booked, now) else return powered
-  powered.union(during(run.first_arrival, horizon * 60))
+
+  // The job's trips fill every gap from when a truck could get there, so their times don't matter.
+  powered.union(during(max(start, finish(generator.trip_hours) * 60), horizon * 60))
 }
 
 // The hours in which a generator that starts at `start` runs on the fuel of a booked trip.
@@ -133,8 +134,7 @@ spec fn runs(site: Site, booked: [Booking], started: [Job], now: Moment, hour: H
   start <= hour * 60 < start + fuel
     or is_delivered(site.id, booked, start, generator.tank_hours, hour)
     or (started.has(:refuel(site.id))
-      and fuel_run(site, booked, now) is some(run)
-      and run.first_arrival <= hour * 60)
+      and max(start, finish(generator.trip_hours) * 60) <= hour * 60)
 }
 
 proof fn works_while_it_runs(
