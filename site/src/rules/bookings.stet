@@ -92,6 +92,17 @@ pub fn first_due(board: Board, job: Job, now: Moment) -> Size? {
 
   var first: Size? = none, soonest = (0, now)
   for at, team in board.teams {
+    invariant (first is none) == teams[..at].all(other => not other.is_on(job))
+    invariant if first is some(best) {
+      best < at
+        and teams[best].is_on(job)
+        and teams[best].errand?.sent_at == soonest.1
+        and sent_job(board, teams[best], now)?.due_in == soonest.0
+        and every other in 0..at {
+          if teams[other].is_on(job) and other != best { goes_before(board, best, other, now) }
+        }
+    }
+
     errand = team.errand else continue
     if errand.job != job { continue }
     sent = sent_job(board, team, now) else panic("a team with an errand has been sent")

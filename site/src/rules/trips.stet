@@ -58,7 +58,9 @@ pub fn fuel_run(site: Site, booked: [Booking], now: Moment) -> FuelRun? {
 
 // When each trip of a site's refueling job arrives. A `booked` trip fills the tank too.
 pub fn arrivals(site: Site, booked: [Booking], now: Moment) -> List<Int> {
-  claim result.all_distinct(minute => minute)
+  claim every later in 0..result.size {
+    every earlier in 0..later { result[earlier] < result[later] }
+  }
 
   // From when a truck could get there until hour 48, one comes exactly when the tank would be dry.
   claim every minute: Int {
@@ -68,6 +70,20 @@ pub fn arrivals(site: Site, booked: [Booking], now: Moment) -> List<Int> {
         and not has_fuel(site, booked, result, now, minute))
   }
 
+  claim if site.power is :generator(generator) {
+    result.size <= horizon - min(generator.trip_hours, horizon - 1)
+  }
+
+  // With no late truck, they begin once the tank is dry for good, and are a tank apart.
+  claim if is_prompt(site, booked)
+      and site.power is :generator(generator)
+      and dry_at(site, booked, burns_from(site, booked), now) is some(dry) {
+    spec first = max(dry, min(generator.trip_hours, horizon - 1) * 60)
+    spec tank = generator.tank_hours * 60
+    first + result.size * tank >= horizon * 60
+      and every at, minute in result { minute == first + at * tank }
+  }
+
   (:generator(generator), some(fuel)) = (site.power, site.fuel_left(now)) else return []
   repair = end_of(booked, :repair(site.id)) else (finish(site.repair_hours) * 60)
   start = if site.stage == :repaired { 0 } else { repair }
@@ -75,7 +91,30 @@ pub fn arrivals(site: Site, booked: [Booking], now: Moment) -> List<Int> {
   fills = booked.filter(trip => trip.job == :refuel(site.id)).map(trip => max(trip.ends, start))
 
   var times = List<Int>(), due = max(start + fuel, finish(generator.trip_hours) * 60)
+  spec soonest = finish(generator.trip_hours) * 60
   while due < horizon * 60 {
+    invariant due >= start + fuel
+      and due >= soonest + times.size * 60
+      and soonest + times.size * 60 < (horizon + 1) * 60
+    invariant every minute in times { soonest <= minute < horizon * 60 and minute + tank <= due }
+    invariant every later in 0..times.size {
+      every earlier in 0..later { times[earlier] < times[later] }
+    }
+
+    invariant every minute: Int {
+      if soonest <= minute < due {
+        times.has(minute) == not has_fuel(site, booked, times, now, minute)
+      }
+    }
+
+    invariant if is_prompt(site, booked) {
+      spec first = times.first() else due
+      (first == max(start + fuel, soonest) or any filled in fills { first == filled + tank })
+        and (times.is_empty() or every filled in fills { filled + tank <= first })
+        and due == first + times.size * tank
+        and every at, minute in times { minute == first + at * tank }
+    }
+
     if fills.first_where(filled => filled <= due < filled + tank) is some(filled) {
       due = filled + tank
     } else {
@@ -89,7 +128,13 @@ pub fn arrivals(site: Site, booked: [Booking], now: Moment) -> List<Int> {
 
 // Whether fuel is left as this minute begins, of the tank's own, a booked trip's or an earlier
 // one's.
-spec fn has_fuel(site: Site, booked: [Booking], planned: [Int], now: Moment, minute: Int) -> Bool {
+pub spec fn has_fuel(
+  site: Site,
+  booked: [Booking],
+  planned: [Int],
+  now: Moment,
+  minute: Int,
+) -> Bool {
   (:generator(generator), some(fuel)) = (site.power, site.fuel_left(now)) else return true
   (start, tank) = (burns_from(site, booked), generator.tank_hours * 60)
   minute < start + fuel

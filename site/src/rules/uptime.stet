@@ -8,7 +8,7 @@ import ./jobs { Job }
 import ./liveness { latest_now, will_carry, will_work }
 import ./network { Feed, Node }
 import ./sites { Link, Site, SiteId, WholeHours }
-import ./trips { fuel_run }
+import ./trips { arrivals, fuel_run, has_fuel }
 
 pub fn node_for(board: Board, site: Site, now: Moment, booked: [Booking], started: [Job]) -> Node {
   proved require now <= latest_now and not site.is_read_after(now)
@@ -85,6 +85,16 @@ pub fn site_hours(site: Site, now: Moment, booked: [Booking], started: [Job]) ->
     works_while_it_runs(site, booked, started, now, hour)
   }
 
+  prove every hour in 0..horizon {
+    if site.power is :generator(generator)
+        and finish(generator.trip_hours) <= hour
+        and fuel_run(site, booked, now) is none {
+      has_fuel(site, booked, [], now, hour * 60)
+    }
+  } by {
+    leaves_no_gap(site, booked, now, hour)
+  }
+
   start = sound_from(site, booked, started) else return no_hours
   (:generator(generator), some(fuel)) =
     (site.power, site.fuel_left(now)) else return during(start, horizon * 60)
@@ -146,6 +156,16 @@ proof fn works_while_it_runs(
 ) {
   claim if now <= latest_now and not site.is_read_after(now) {
     will_work(site, booked, started, now, hour) == runs(site, booked, started, now, hour)
+  }
+
+  proof leaves_no_gap(site, booked, now, hour)
+}
+
+// Once a truck could be there, the tank has fuel in each hour, or else a trip arrives just then.
+proof fn leaves_no_gap(site: Site, booked: [Booking], now: Moment, hour: Hour) {
+  spec planned = arrivals(site, booked, now)
+  claim if site.power is :generator(generator) and finish(generator.trip_hours) <= hour {
+    planned.has(hour * 60) or has_fuel(site, booked, planned, now, hour * 60)
   }
 }
 
