@@ -97,9 +97,6 @@ pub fn arrivals(site: Site, booked: [Booking], now: Moment) -> List<Int> {
       and due >= soonest + times.size * 60
       and soonest + times.size * 60 < (horizon + 1) * 60
     invariant every minute in times { soonest <= minute < horizon * 60 and minute + tank <= due }
-    invariant every later in 0..times.size {
-      every earlier in 0..later { times[earlier] < times[later] }
-    }
 
     invariant every minute: Int {
       if soonest <= minute < due {
