@@ -60,7 +60,7 @@ Where the brief is silent:
 - A damaged site is left out of the ranking if no chain of links leads to it, if its people are reached without it, or if it serves nobody. A village of no people doesn't count. For a site that serves nobody, the page says whether another needs it as a relay, which means that every chain to that one passes through it.
 - Work at an unreachable site, or on a link with an unreachable end, comes after all other work.
 - Refueling a site is one job, which holds every trip that keeps its generator running for the 48 hours. It's offered whenever the tank would run dry before hour 48, however full it is. At a site that isn't repaired, fuel starts to burn when the repair would finish if it started now.
-- The first trip arrives just as the tank runs dry, or after the trip's hours if that's later. Each fills the tank, and the next arrives as that runs out. The job's hours of work are the trips that arrive before hour 48, times the hours of one trip.
+- The first trip arrives just as the tank runs dry, or after the trip's hours if that's later. Each fills the tank, as a sent one does, and the next arrives as that runs out. The job's hours of work are the trips that arrive before hour 48, times the hours of one trip.
 - **Mark refueled** records one delivery, and the job is then worked out afresh. Who has signal now, and what goes dark next, count on no planned trip.
 - Two villages, or two sites, can't have names that differ only in case, accents, spaces or invisible characters, and no name is blank.
 - A site can't link to itself, to a missing site or twice to one site. It can't serve a missing village, or list one twice.
@@ -93,7 +93,7 @@ The schedule:
 
 The ranking is advice. It tries single jobs, the cheapest routes to each site and bundles of those, so a better grouping may exist. Its figures don't depend on how many crews there are, and neither it nor the schedule knows how far apart the sites are. The schedule follows the ranking, so a better one may exist too.
 
-Both are worked out again at each change and each minute. On three boards of 200 sites in Chromium, a change took from 0.1 to 0.35 s with up to 40 teams, against 0.2 to 0.3 s before there were any. With the Schedule tab open on 700 trips it took up to 0.55 s. The schedule caught up within another second. It's ranked in a worker, or between events if the network is down and the worker can't be loaded.
+Both are worked out again at each change and each minute. On three boards of 200 sites in Chromium, a change took from 0.1 to 0.35 s with up to 40 teams, against 0.2 to 0.3 s before there were any. With the Schedule tab open on 700 trips it took up to 0.55 s. The schedule caught up within another second. It's ranked in a worker, or between events if the network is down and the worker can't be loaded. Three other such boards, with 20 teams out, took 0.3 to 0.45 s both before and after times could be updated, and about as long with all 40 out and updated.
 
 ## What's proved, and what's tested
 These are proved for every board, for calls that return. The code is in site/src/rules, where liveness.stet has the definitions that the claims use.
@@ -109,20 +109,22 @@ These are proved for every board, for calls that return. The code is in site/src
 - However it was made, a board has at most 40 teams, no two with one id or name. A team that's out is on one job of its kind that hasn't ended, and no job has two crews.
 - Adding and renaming a team are accepted exactly when the name is free and isn't blank, and there's room or the team is there. Removing one is refused exactly when it's out.
 - **Send** is accepted exactly for a free team of the right kind, and work that's there to do, can be reached and, if it's a crew's, isn't under way. It changes only that team and a repair's card, and never which sites are live.
-- **Recall** frees just that team, and returns its repair to Assessed. **Mark refueled** frees just the truck that left first for that site. Changing a stage, mending a link, and editing or removing a site free just the teams whose jobs have ended.
-- Sent work is due its hours after sending, and no clock puts it further off than those hours. The ranking counts on just that work, at its due time or in the last hour, and in an hour once it's overdue. Looking up a job's hours is only tested.
+- **Recall** frees just that team, and returns its repair to Assessed. **Mark refueled** frees just the truck that's due first at that site, with ties settled as above. Changing a stage, mending a link, and editing or removing a site free just the teams whose jobs have ended.
+- A typed time is accepted exactly when it's from 1 minute to 72 hours, with neither field negative. **Update time** is accepted exactly when the team is still on a sending with that job and id. It changes only that sending's update, and never which sites are live. A new sending has no update. That no later sending gets the same id, and that an update survives undo and files, are only tested.
+- Sent work is due when its update says, or else its hours after sending, and no clock puts it further off than the time that was typed, or than those hours. The ranking counts on just that work, at its due time or in the last hour, and in an hour once it's overdue. Looking up a job's hours is only tested.
 
 **The schedule**
 - Each team's sent job is in the schedule until it's expected. No team has two jobs at once, or one that's not of its kind, and no job has two crews.
 - All else that a team is given is work that could be sent, with its real hours. Crew work starts before hour 48, and trips arrive before it. This holds while the schedule is catching up too.
 - Its forecast counts on exactly the work that it lists, each job from the minute that it ends, with no exception for the last hour.
-- Those would hold of an empty schedule too. That every ready step is placed, which team and time each job gets, how long a tank is dry, what doesn't fit and which repairs have no team are only tested, against a slow model that tries every minute.
+- Those would hold of an empty schedule too. That every ready step is placed, which team and time each job gets, when a late truck is covered for, how long a tank is dry, what doesn't fit and which repairs have no team are only tested, against a slow model that tries every minute.
 
 **Fuel**
 - A running generator gives power for exactly the minutes of fuel that it had at its last reading, counted from that reading's time, and one that isn't running burns none. No clock can make the fuel more than that reading. The forecast, the outages and the ranking share one reading, which is never in the future.
 - Moving a card to another stage neither adds fuel nor loses any. Nor does saving a form whose power wasn't touched, and fuel that's typed in is saved to the minute. If the form's stage wasn't touched either, the fuel stays the same at every other moment too, so a wrong clock can't spoil it.
-- A site is offered fuel exactly if its tank would run dry before hour 48, even with the trips that have been sent. The first trip arrives as the rules above say, and the job counts just the trips that arrive before hour 48, and is charged for each.
-- With those trips and the sent ones, a site that's repaired has power in every hour from when one truck could get there. That the search then finds every useful repair is only tested.
+- From when a truck could get there until hour 48, a refueling job has a trip at exactly those minutes when the tank would be dry, even with the trips that have been sent. It's offered exactly if it has one, and is charged for each.
+- Unless a truck to that site has had its time updated, those trips begin once the sent ones' fuel is gone, and are a tank apart, as they always were.
+- With those trips and the sent ones, however late, a site that's repaired has power in every hour from when one truck could get there. That the search then finds every useful repair is only tested.
 
 **Who has signal**
 - The sites counted as live now are exactly those with a chain of repaired, powered sites and unbroken links to the main network. So a ring can't feed itself, and planned work never counts as done.
@@ -145,6 +147,7 @@ All the rest is only tested.
 - The order of the steps, and the grouping. On generated boards, the steps add up to all that the offered jobs could restore, reach everyone whom grid power would once there's been time for the work, and each scores at least as well as any single job that could be started.
 - That the steps behind **Rank more** reach the schedule in the ranking's order. Ranking them without a worker was only tried by hand.
 - Which earlier jobs a step counts on, and the reason that's given for a site that's left out. On generated boards, each reason is true of its site, and skipping them all leaves nobody without signal.
+- That a board with no updated time gives all of its old answers. The older tests still expect theirs, and the ranking, the schedule and **Mark refueled** were compared once with the last build's in 13,500 generated cases.
 - That an id is never given out again after an undo or a new board, and that a board's new ids change nothing else.
 - Mending an old board and the notice of it, downloading a save that can't be read, and the page's refusal of a faulty file.
 - That each button calls the right rule, with the right time. No claim says what a view draws. Page tests read back the figures, cards, map, chart, schedule, lists and report against answers worked out by hand. They also cover forms, names, undo, files, a clock that's behind, two tabs at once, a tab that was frozen, a phone's width and the size of the map's names on it.

@@ -47,6 +47,7 @@ pub fn Team.is_still_on(self, seen: Errand) -> Bool {
 
 pub fn Team.freed(self) -> Team { Team { ..self, errand: none } }
 
+// Whether its sending, or its update, is ahead of the clock.
 pub fn Team.is_sent_after(self, now: Moment) -> Bool {
   errand = @errand else return false
   errand.sent_at > now or (errand.update is some(update) and update.made_at > now)
