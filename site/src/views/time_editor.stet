@@ -6,6 +6,8 @@ import ../rules/teams { Errand, Team, time_left }
 import ../state
 import ../words
 
+const not_whole = "Enter whole hours and whole minutes."
+
 // The sending as it was when the form opened. Its row goes if it ends, and its site may too.
 data Editing { team: Team, errand: Errand, title: Text }
 
@@ -54,8 +56,19 @@ view Form(opened: Editing) {
       <h2>{opened.title}</h2>
       <p class="hint">"How long from now until {opened.team.name} is done?"</p>
       <div class="time">
-        <label>"Hours" <input autofocus inputmode="numeric" value={edit @hours}/></label>
-        <label>"Minutes" <input inputmode="numeric" value={edit @minutes}/></label>
+        <label>
+          "Hours"
+          <input
+            autofocus
+            inputmode="numeric"
+            value={edit @hours}
+            on.invalid={@problem = not_whole}
+          />
+        </label>
+        <label>
+          "Minutes"
+          <input inputmode="numeric" value={edit @minutes} on.invalid={@problem = not_whole}/>
+        </label>
       </div>
       if @problem is some(message) { <p class="alert danger" role="alert">{message}</p> }
       <footer>

@@ -97,6 +97,7 @@ test "a time has to be from 1 minute to 72 hours" {
 
   // A field that isn't a whole number doesn't count as blank.
   update(tab, "Agila", "1.5", minutes: "10")
+  expect tab.is_visible("Enter whole hours and whole minutes.")
   tab.click("Cancel")
   expect under_way(tab) == ["Alto", "Agila is on it, due in 4 h"]
 
