@@ -96,39 +96,48 @@ The ranking is advice. It tries single jobs, the cheapest routes to each site an
 Both are worked out again at each change and each minute. On three boards of 200 sites in Chromium, a change took from 0.1 to 0.35 s with up to 40 teams, against 0.2 to 0.3 s before there were any. With the Schedule tab open on 700 trips it took up to 0.55 s. The schedule caught up within another second. It's ranked in a worker, or between events if the network is down and the worker can't be loaded. Three other such boards, with 20 teams out, took 0.3 to 0.45 s both before and after times could be updated, and about as long with all 40 out and updated.
 
 ## What's proved, and what's tested
-These are proved for every board, for calls that return. The code is in site/src/rules, where liveness.stet has the definitions that the claims use.
+These are proved for every board, though not that the page never hangs or stops with an error. The code is in site/src/rules, where liveness.stet has the definitions that the claims use.
+
+What's proved about the ranking and its fuel trips rests on two suppositions. The schedule's times and figures use neither.
+- Every job can start now, however few crews and trucks there are.
+- Work that needs more than 47 hours from now, sent or not, ends at hour 47. So that last hour's signal may be promised too soon.
 
 **The board**
 - However it was made, typed in or read from a file, no id or name is on it twice, and its links and villages keep the rules above. Which spellings count as one name is only tested.
-- A new site or village is accepted exactly when its name is free and isn't blank, and so is an edit of one that's on the board. Adding, editing, changing a stage, refueling and mending a link change just the site or village that they name, and the teams whose jobs they end. Removing one leaves all the others, and takes from them only its own link or listing.
-- A board that's been given room for new ids has a next id that's far from overflow, and one that had room is left as it was.
-- No handler puts another board in place of this one without a yes to the question, unless it found no work there. What counts as work is only tested. Undo and Redo don't ask.
+- A new site or village is accepted exactly when its name is free and isn't blank, and so is an edit of one that's on the board. Adding, editing, changing a stage, refueling and mending a link change just the site or village that they name, and the teams whose jobs they end. Removing one leaves all the others, and takes from them only its own link or listing. That a change to a village leaves the teams alone is neither proved nor tested.
+- Renumbering a saved board leaves it plenty of ids for new sites and villages. One that already had plenty is left as it was.
+- Another board never replaces one with work in it without a yes to "Replace this board?". What counts as work is only tested. Undo and Redo don't ask.
 - A site's form changes its stage, its own line, a village, a link or whether that link is broken only if that was changed in the form. For its other fields, and for a village's form, that's only tested.
 
 **Teams and sending**
 - However it was made, a board has at most 40 teams, no two with one id or name. A team that's out is on one job of its kind that hasn't ended, and no job has two crews.
-- Adding and renaming a team are accepted exactly when the name is free and isn't blank, and there's room or the team is there. Removing one is refused exactly when it's out.
+- A new team is accepted exactly when there's room, and its name is free and isn't blank. A team's new name only has to be free and not blank. Removing a team is refused exactly when it's out.
 - **Send** is accepted exactly for a free team of the right kind, and work that's there to do, can be reached and, if it's a crew's, isn't under way. It changes only that team and a repair's card, and never which sites are live.
-- **Recall** frees just that team, and returns its repair to Assessed. **Mark refueled** frees just the truck that's due first at that site, with ties settled as above. Changing a stage, mending a link, and editing or removing a site free just the teams whose jobs have ended.
-- A typed time is accepted exactly when it's from 1 minute to 72 hours, with neither field negative. **Update time** is accepted exactly when the team is still on a sending with that job and id. It changes only that sending's update, and never which sites are live. A new sending has no update. That no later sending gets the same id, and that an update survives undo and files, are only tested.
-- Sent work is due when its update says, or else its hours after sending, and no clock puts it further off than the time that was typed, or than those hours. The ranking counts on just that work, at its due time or in the last hour, and in an hour once it's overdue. Looking up a job's hours is only tested.
+- **Recall** frees just that team, and returns its repair to Assessed. **Mark refueled** frees just the truck that's due first at that site, with ties settled as above. Changing a stage, mending a link, and editing or removing a site free just the teams whose jobs have ended. Which changes end a job is only tested.
+- A typed time is accepted exactly when it's from 1 minute to 72 hours, with neither field negative.
+- **Update time** is accepted exactly when the team is still on the sending that the form was opened for. Telling one sending from the next is only tested.
+- An update changes only that sending's time, and never which sites are live. The team's next sending starts with no update. That an update survives undo and files is only tested.
+- Sent work is due at its updated time, or else its hours after sending. No clock puts it further off than the time that was typed, or than those hours. Looking up a job's hours is only tested.
+- The ranking expects all sent work at its due time, or in an hour once it's overdue.
 
 **The schedule**
-- Each team's sent job is in the schedule until it's expected. No team has two jobs at once, or one that's not of its kind, and no job has two crews.
+- No team has two jobs at once, or one that's not of its kind, and no job has two crews.
+- A sent job holds its team until it's due, or for another hour once it's overdue. For a job that's due after hour 47, that it keeps its real time is only tested.
 - All else that a team is given is work that could be sent, with its real hours. Crew work starts before hour 48, and trips arrive before it. This holds while the schedule is catching up too.
-- Its forecast counts on exactly the work that it lists, each job from the minute that it ends, with no exception for the last hour.
-- Those would hold of an empty schedule too. That every ready step is placed, which team and time each job gets, when a late truck is covered for, how long a tank is dry, what doesn't fit and which repairs have no team are only tested, against a slow model that tries every minute.
+- Its forecast counts on exactly the work that it lists, each job from the minute that it's listed to end.
+- Those would hold even if no new work were scheduled. The rest is only tested, against a slow model that tries every minute: that every ready step is placed, which team and time each job gets, when another truck covers for a late one, how long a tank is dry, what doesn't fit and which repairs have no team.
 
 **Fuel**
 - A running generator gives power for exactly the minutes of fuel that it had at its last reading, counted from that reading's time, and one that isn't running burns none. No clock can make the fuel more than that reading. The forecast, the outages and the ranking share one reading, which is never in the future.
 - Moving a card to another stage neither adds fuel nor loses any. Nor does saving a form whose power wasn't touched, and fuel that's typed in is saved to the minute. If the form's stage wasn't touched either, the fuel stays the same at every other moment too, so a wrong clock can't spoil it.
-- From when a truck could get there until hour 48, a refueling job has a trip at exactly those minutes when the tank would be dry, even with the trips that have been sent. It's offered exactly if it has one, and is charged for each.
-- Unless a truck to that site has had its time updated, those trips begin once the sent ones' fuel is gone, and are a tank apart, as they always were.
-- With those trips and the sent ones, however late, a site that's repaired has power in every hour from when one truck could get there. That the search then finds every useful repair is only tested.
+- The ranking's refueling job has a trip arrive each time that the tank would be dry, and at no other time, from when a truck could get there until hour 48. It allows for the trucks that have been sent, and is charged for each of its own trips.
+- The ranking considers that job exactly when it has a trip. It shows it only if it adds signal, so a tank can run dry with no step for it.
+- Unless a truck to that site has had its time updated, the job's trips begin once the sent trucks' fuel is gone, and are a tank apart.
+- If all of those trips are made, a repaired site has power in every hour from when a truck could get there, however late the sent ones are. That the ranking then finds every useful repair is only tested.
 
 **Who has signal**
 - The sites counted as live now are exactly those with a chain of repaired, powered sites and unbroken links to the main network. So a ring can't feed itself, and planned work never counts as done.
-- The same goes for each of the 48 hours, on the board as it would be if the chosen jobs were marked done on time, with fuel coming only by their listed trips and the sent ones. In the ranking, a repair or a trip that's longer than the 48 hours counts as done in the last one, so that hour's signal is promised too soon. With no jobs, an hour's forecast is what the board will show when that hour comes, unless a saved reading is still ahead of the clock.
+- The same goes for each of the 48 hours, on the board as it would be if the chosen jobs were marked done on time, with fuel coming only by their listed trips and the sent ones. With no jobs, an hour's forecast is what the board will show when that hour comes, unless a saved reading is still ahead of the clock.
 - The number of people with signal is the sum of the villages that a live site serves, each once, and is never more than the whole population. Person-hours are each village's people times its hours of signal.
 
 **What goes dark, and what's waiting**
@@ -137,9 +146,9 @@ These are proved for every board, for calls that return. The code is in site/src
 
 **The ranking**
 - A step's person-hours, and the people that it restores, reaches sooner or keeps connected, are what it adds to the steps above it and to the work under way. So the steps add up to just what doing them all would give.
-- No job is ranked twice, or while a crew is on it. Each is one that the rules above offer, with its real hours. No step that's shown as ready comes after one that has to wait.
-- A ranking with no more to come leaves out no offered job that would add service by itself. A damaged site that has no crew and isn't ranked is listed as left out.
-- The search for the best group isn't proved, and nor are the quick sums that it uses. Its answer goes through a proved filter, which drops any job that's repeated or isn't allowed.
+- No job is ranked twice, or while a crew is on it. Each is work that its site needs, with its real hours. No step that's shown as ready comes after one that has to wait.
+- Once there's no **Rank more**, no single job is left out that would add signal to the steps listed. Each damaged site that has no crew and no step is then under "Not ranked".
+- Finding the jobs that only help together, and choosing the best step, aren't proved. Nor are the quick sums that this search uses, but no figure on the page comes from those.
 
 These are checked on every call, and not proved: each step adds some service, a step that's shown as ready has no blocked job, and the device's clock is before about the year 17,800.
 
