@@ -1,0 +1,74 @@
+#!/usr/bin/env node
+// However many steps show, nothing holds a board of 200 sites for a second.
+import assert from "node:assert/strict"
+import { opened_at, with_page } from "./support/chromium.mjs"
+
+// Hub, and 199 assessed sites that each have a generator and a village.
+function province() {
+  const sites = Array.from({ length: 199 }, (_, at) => ({
+    id: at + 2,
+    name: `Site ${at + 1}`,
+    stage: "assessed",
+    power: { generator: { fuel: 600, read_at: opened_at, tank_hours: 24, trip_hours: 2 } },
+    repair_hours: 4,
+    links: [{ source: 1 }],
+    villages: [at + 1001],
+  }))
+
+  return {
+    sites: [{ id: 1, name: "Hub", stage: "repaired", is_gateway: true }, ...sites],
+    villages: sites.map((_, at) => ({ id: at + 1001, name: `Village ${at + 1}`, people: 1000 })),
+    teams: [{ id: 2001, name: "Agila", kind: "crew" }, { id: 2002, name: "Bowser", kind: "truck" }],
+    next_id: 3000,
+  }
+}
+
+// These run in the page. `press` takes the last button whose label begins with this.
+function press(label) {
+  const buttons = [...document.querySelectorAll("button")]
+  buttons.findLast(it => (it.ariaLabel ?? it.textContent).startsWith(label)).click()
+}
+
+async function caught_up() {
+  do await new Promise(wake => requestAnimationFrame(() => setTimeout(wake, 20)))
+  while (/catching up/i.test(document.body.textContent))
+}
+
+const steps = () => [...document.querySelectorAll(".step")].map(step => step.innerText)
+const has_more = () => document.querySelector(".ranking > button") !== null
+
+// Does something in the page, and waits for all that follows from it.
+async function quickly(page, what, act) {
+  const held = await page.longest_hold(async () => {
+    await act()
+    await page.run(caught_up)
+  })
+
+  console.log(`${what}: ${held} ms`)
+  assert(held < 1000, `${what} held the page for ${held} ms`)
+}
+
+const click = (page, label) => quickly(page, label, () => page.run(press, label))
+const pass_minute = page => quickly(page, "A minute", () => page.run(() => skip_minute()))
+
+function rank_all(page) {
+  return quickly(page, "Rank more", async () => {
+    while (await page.run(has_more)) {
+      await page.run(press, "Rank more")
+      await page.run(caught_up)
+    }
+  })
+}
+
+await with_page(province(), async page => {
+  await page.run(caught_up)
+  await rank_all(page)
+  for (let minute = 0; minute < 3; minute++) await pass_minute(page)
+  const before = await page.run(steps)
+  assert.equal(before.length, 199)
+
+  await click(page, "Mark refueled")
+  assert.notDeepEqual(await page.run(steps), before)
+  await click(page, "Undo")
+  assert.deepEqual(await page.run(steps), before)
+})
