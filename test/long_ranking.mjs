@@ -72,3 +72,39 @@ await with_page(province(), async page => {
   await click(page, "Undo")
   assert.deepEqual(await page.run(steps), before)
 })
+
+// A branching network with uneven work, in which the later steps count on earlier ones.
+function drawn_province(seed, team_count) {
+  const below = limit => (seed = (seed * 48271) % 2147483647) % limit
+  const board = province()
+  for (const [at, site] of board.sites.entries()) {
+    if (site.is_gateway) continue
+    site.links = [{ source: 1 + below(at), is_cut: below(10) === 0 }]
+    site.stage = below(7) === 0 ? "repaired" : "assessed"
+    site.repair_hours = 1 + below(8)
+    site.power.generator.fuel = below(24 * 60)
+    if (below(2) === 0) site.power = "grid"
+  }
+
+  for (const village of board.villages) village.people = 100 * below(50)
+  board.teams = Array.from({ length: team_count }, (_, at) => (
+    { id: at + 2001, name: `Team ${at + 1}`, kind: at % 2 ? "truck" : "crew" }
+  ))
+  return board
+}
+
+// The worker's script can't be loaded once the network is down.
+for (const [seed, team_count, has_worker] of [[1, 40, true], [2, 0, false]]) {
+  console.log(`\nSeed ${seed}, with ${team_count} teams and ${has_worker ? "a" : "no"} worker`)
+  await with_page(drawn_province(seed, team_count), async page => {
+    await page.run(caught_up)
+    await rank_all(page)
+    assert((await page.run(steps)).length > 100)
+    await click(page, "Preview step")
+    await pass_minute(page)
+    for (const [tab, change] of [["Site cards", "Assign crew"], ["Schedule", "Undo"], ["Villages", "Redo"]]) {
+      await click(page, tab)
+      await click(page, change)
+    }
+  }, { has_worker })
+}
