@@ -30,53 +30,67 @@ pub fn Step.only_helps_together(self) -> Bool { @useless_alone.size == @work.siz
 // The person-hours for each hour of work, by which steps are chosen.
 pub fn Step.score(self) -> Int { @person_hours / work_hours(@work) }
 
-// `under_way` has the crews' jobs. Those that aren't also `sent` count as starting now.
-pub data Plan { sent: List<Booking>, under_way: List<Job>, steps: List<Step>, has_more: Bool }
-
-pub fn make_plan(present: Outlook, max_steps: Int) -> Plan {
-  require present.booked.is_empty() and present.started.is_empty()
-  spec board = present.board
-  spec now = present.now
-
+// The first steps for one board at one time. `under_way` has the crews' jobs, and those that aren't
+// also `sent` count as starting now.
+pub type Plan {
+  pub readonly board: Frozen<Board>,
+  pub readonly now: Moment,
+  pub readonly sent: List<Booking>,
+  pub readonly under_way: List<Job>,
+  pub readonly steps: List<Step> = [],
+  pub readonly has_more: Bool = true,
+}
   // The teams that are out are counted on, and the crews' jobs aren't ranked again.
-  claim result.sent == counted_on(board, now)
-  claim every job: Job { result.under_way.has(job) == has_crew(board, job) }
-  claim planned(result.under_way, result.steps).all_distinct(job => job)
-
+  claim @sent == counted_on(@board, @now)
+  claim every job: Job { @under_way.has(job) == has_crew(@board, job) }
+  claim planned(@under_way, @steps).all_distinct(job => job)
   // A step's person-hours are what it adds to the steps above it and to the work under way.
-  claim is_credited_fairly(board, result.sent, now, result.under_way, result.steps)
-
+  claim is_credited_fairly(@board, @sent, @now, @under_way, @steps)
   // So nobody is counted twice: together, the steps promise just what doing them all would give.
-  claim result.steps.sum(step => step.person_hours)
-    == service(board, result.sent, planned(result.under_way, result.steps), now)
-      - service(board, result.sent, result.under_way, now)
-
+  claim @steps.sum(step => step.person_hours)
+    == service(@board, @sent, planned(@under_way, @steps), @now)
+      - service(@board, @sent, @under_way, @now)
   // Only real jobs are ranked, with their real hours, and those that have to wait come last.
-  claim every step in result.steps {
-    every open in step.work { open_jobs(board, now).has(open) }
+  claim every step in @steps {
+    every open in step.work { open_jobs(@board, @now).has(open) }
   }
-
-  claim every later in 1..result.steps.size {
-    result.steps[later].is_blocked or not result.steps[later - 1].is_blocked
+  claim every later in 1..@steps.size {
+    @steps[later].is_blocked or not @steps[later - 1].is_blocked
   }
-
   // A ranking that says it's complete leaves out no job that would add service by itself.
-  claim if not result.has_more {
-    every open in open_jobs(board, now) {
-      spec ranked = planned(result.under_way, result.steps)
-      ranked.has(open.job) or gain(board, result.sent, ranked, [open.job], now) <= 0
+  claim if not @has_more {
+    every open in open_jobs(@board, @now) {
+      spec ranked = planned(@under_way, @steps)
+      ranked.has(open.job) or gain(@board, @sent, ranked, [open.job], @now) <= 0
     }
   }
 
+pub fn make_plan(present: Outlook, max_steps: Int) -> Plan {
+  claim result.is_for(present)
   claim if result.has_more { result.steps.size >= max_steps }
 
-  sent = counted_on(present.board, present.now)
-  under_way = crew_work(present.board)
-  all_jobs = open_jobs(present.board, present.now)
-  var outlook = present.with_only(sent).with_jobs(under_way), steps = List<Step>()
+  (board, now) = (present.board, present.now)
+  Plan { board, now, sent: counted_on(board, now), under_way: crew_work(board) }.extended(
+    present, max_steps,
+  )
+}
+
+pub fn Plan.is_for(self, present: Outlook) -> Bool {
+  @now == present.now and @board == present.board
+}
+
+// Carries the ranking on from where it was cut short.
+pub fn Plan.extended(self, present: Outlook, max_steps: Int) -> Plan {
+  require present.booked.is_empty() and present.started.is_empty() and @is_for(present)
+  claim result.is_for(present)
+  claim if result.has_more { result.steps.size >= max_steps }
+
+  (board, now, sent, under_way) = (present.board, present.now, @sent, @under_way)
+  all_jobs = open_jobs(board, now)
+  var outlook = @outlook_through(present, @steps.size), steps = copy @steps
 
   // Everything that can be done today comes before anything that has to wait for a road.
-  var is_blocked = false
+  var is_blocked = steps.any(step => step.is_blocked)
   loop {
     invariant outlook.board == board and outlook.now == now and outlook.booked == sent
     invariant outlook.started == planned(under_way, steps)
@@ -97,12 +111,18 @@ pub fn make_plan(present: Outlook, max_steps: Int) -> Plan {
       open => not outlook.started.has(open.job) and (is_blocked or not open.is_blocked)
     )
     work = best_group(outlook, allowed) else {
-      if is_blocked { return Plan { sent, under_way, steps, has_more: false } }
+      if is_blocked {
+        return Plan { board, now, sent, under_way, steps, has_more: false }
+      }
+
       is_blocked = true
       continue
     }
 
-    if steps.size >= max_steps { return Plan { sent, under_way, steps, has_more: true } }
+    if steps.size >= max_steps {
+      return Plan { board, now, sent, under_way, steps, has_more: true }
+    }
+
     step = describe(present, outlook, work, is_blocked)
     proof credits_next_step(board, sent, now, under_way, steps, step)
     outlook = outlook.with_jobs(step.jobs())

@@ -231,3 +231,14 @@ test "a step counts on a sent crew and a sent truck at their expected times" {
   expect steps_for(board).map(it => (it.jobs(), it.person_hours, it.relies_on, it.relies_on_trucks))
     == [([repair(3)], 100 * 40, [repair(2)], [SiteId(1)])]
 }
+
+test "a ranking that's carried on is the same as one that's made at once" (seed: u64) {
+  board = with_random_updates(with_random_teams(random_board(seed, size: 10), seed), seed)
+  present = Outlook(board, noon)
+  var plan = make_plan(present, 0)
+  while plan.has_more {
+    count = plan.steps.size + 1
+    plan = plan.extended(present, count)
+    expect plan == make_plan(present, count)
+  }
+}
