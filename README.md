@@ -58,6 +58,7 @@ Where the brief is silent:
 - A step is credited only with what it adds to the steps above it, and to the work under way.
 - A step *restores* people who'd have no signal in those hours, *reaches sooner* those who'd wait longer for it, and *keeps connected* those who'd have it just as soon but for fewer hours.
 - A damaged site is left out of the ranking if no chain of links leads to it, if its people are reached without it, or if it serves nobody. A village of no people doesn't count. For a site that serves nobody, the page says whether another needs it as a relay, which means that every chain to that one passes through it.
+- The first ten steps are ranked at once, and so are more on a board of up to 90 sites. Any others that **Rank more** has shown are ranked again in the background after each change and each minute. Meanwhile the page and the report say so, and those steps show their jobs and buttons, but no rank or figure.
 - Work at an unreachable site, or on a link with an unreachable end, comes after all other work.
 - Refueling a site is one job, which holds every trip that keeps its generator running for the 48 hours. It's offered whenever the tank would run dry before hour 48, however full it is. At a site that isn't repaired, fuel starts to burn when the repair would finish if it started now.
 - The first trip arrives just as the tank runs dry, or after the trip's hours if that's later. Each fills the tank, as a sent one does, and the next arrives as that runs out. The job's hours of work are the trips that arrive before hour 48, times the hours of one trip.

@@ -94,12 +94,12 @@ function drawn_province(seed, team_count) {
 }
 
 // The worker's script can't be loaded once the network is down.
-for (const [seed, team_count, has_worker] of [[1, 40, true], [2, 0, false]]) {
+for (const [seed, step_count, team_count, has_worker] of [[1, 108, 40, true], [2, 93, 0, false]]) {
   console.log(`\nSeed ${seed}, with ${team_count} teams and ${has_worker ? "a" : "no"} worker`)
   await with_page(drawn_province(seed, team_count), async page => {
     await page.run(caught_up)
     await rank_all(page)
-    assert((await page.run(steps)).length > 100)
+    assert.equal((await page.run(steps)).length, step_count)
     await click(page, "Preview step")
     await pass_minute(page)
     for (const [tab, change] of [["Site cards", "Assign crew"], ["Schedule", "Undo"], ["Villages", "Redo"]]) {

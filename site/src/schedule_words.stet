@@ -9,8 +9,6 @@ import ./scheduling
 import ./state
 import ./words
 
-pub const catching_up = "Catching up: the later steps are still being ranked."
-
 pub fn worth() -> Text {
   total = "Adds {scheduling.person_hours.with_commas()} person-hours to doing nothing."
   by_hand = scheduling.current.by_hand()

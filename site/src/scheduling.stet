@@ -2,6 +2,7 @@
 // behind "Rank more" are ranked in a worker. Only their order waits for that: placing them is
 // quick, and is redone at each change, so the schedule never shows times that are out of date.
 import worker
+import ./planning
 import ./rules/backlog { Backlog, all_ready_jobs }
 import ./rules/board { Board }
 import ./rules/bookings { Sent }
@@ -20,15 +21,15 @@ var ranked: Ranked? = none
 pub live has_teams = not state.board.teams.is_empty()
 
 live has_backlog =
-  @has_teams and state.ranking.has_more and state.ranking.steps.all(step => not step.is_blocked)
+  @has_teams and planning.first.has_more and planning.first.steps.all(step => not step.is_blocked)
 
 pub live is_catching_up = @has_backlog
   and not (@ranked is some(last) and last.now == state.now and last.board == state.board)
 
 live order = if @has_backlog and @ranked is some(last) {
-  state.ranking.ready_jobs() + last.jobs
+  planning.first.ready_jobs() + last.jobs
 } else {
-  state.ranking.ready_jobs()
+  planning.first.ready_jobs()
 }
 
 pub live current = Schedule(state.present, @order)
@@ -39,7 +40,7 @@ task rank_backlog {
   run while @is_catching_up
   restart on state.board, state.now
 
-  (board, now, plan) = (copy state.board, state.now, copy state.ranking)
+  (board, now, plan) = (copy state.board, state.now, copy planning.first)
   jobs = await worker.run(() => all_ready_jobs(Outlook(board, now), plan))
     else await rank_between_events(Outlook(board, now), plan)
   @ranked = Ranked { board, now, jobs }

@@ -10,10 +10,6 @@ import ./rules/example { example_board, is_untouched_example }
 import ./rules/forecast
 import ./rules/mending { Mend }
 import ./rules/outlook { Outlook }
-import ./rules/plan { make_plan }
-
-// Each step costs a search of the whole board, so they're worked out a batch at a time.
-const steps_at_a_time = 10
 
 const save_key = "board"
 
@@ -29,7 +25,6 @@ pub Unchecked is Json
 
 pub var now = this_minute()
 var first_visit = fresh_example()
-var max_steps = steps_at_a_time
 var history = undo.History<Saved>.new(max_steps: 100)
 pub var has_set_aside = false
 pub var mends = List<Mend>()
@@ -51,7 +46,6 @@ pub live present = Outlook(@board, @now)
 pub live outages = forecast.outages(@present)
 pub live waiting = conditions.waiting_sites(@present)
 pub live sent = sent_work(@board, @now)
-pub live ranking = make_plan(@present, @max_steps)
 pub live can_undo = @history.can_undo()
 pub live can_redo = @history.can_redo()
 
@@ -141,8 +135,6 @@ fn stored_mends() -> List<Mend> {
   Unchecked { board: draft } = json.try_decode<Unchecked>(text) else return []
   mending.mends(draft)
 }
-
-pub fn rank_more() { @max_steps += steps_at_a_time }
 
 task keep_time {
   loop {

@@ -1,4 +1,5 @@
 // What the dispatcher is looking at. None of this is saved, or changes the board.
+import ./planning
 import ./rules/bookings { end_of }
 import ./rules/hours { Hour, horizon }
 import ./rules/jobs { open_jobs }
@@ -20,9 +21,15 @@ pub var follows_plan = false
 pub var previewed_rank: Size? = none
 
 pub live steps_followed = min(
-  @previewed_rank else state.ranking.steps.count(step => not step.is_blocked),
-  state.ranking.steps.size,
+  @previewed_rank else planning.current.steps.count(step => not step.is_blocked),
+  planning.current.steps.size,
 )
+
+// Whether it would follow more of them, but they're still being ranked.
+pub live awaits_steps = planning.is_catching_up and match @previewed_rank {
+  some(rank) => rank > @steps_followed
+  none => @steps_followed == planning.current.steps.size
+}
 
 // A preview supposes that its steps start now, whatever teams there are.
 pub live is_scheduled = scheduling.has_teams and @previewed_rank is none
@@ -30,7 +37,7 @@ pub live is_scheduled = scheduling.has_teams and @previewed_rank is none
 pub live planned = if @is_scheduled {
   scheduling.outlook
 } else {
-  state.ranking.outlook_through(state.present, @steps_followed)
+  planning.current.outlook_through(state.present, @steps_followed)
 }
 
 pub live shown = if @follows_plan { @planned } else { state.present }
@@ -55,8 +62,8 @@ pub fn choose_future(with_plan: Bool) {
 // Shows the first hour in which this step and all those above it would be done. A site needn't wait
 // for fuel any longer than one trip takes.
 pub fn preview(rank: Size) {
-  followed = state.ranking.jobs_through(rank)
-  sent = state.ranking.sent
+  followed = planning.current.jobs_through(rank)
+  sent = planning.current.sent
   work = open_jobs(state.board, state.now).filter(open => {
     followed.has(open.job) and (open.job is :refuel(_) or end_of(sent, open.job) is none)
   })

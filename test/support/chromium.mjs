@@ -1,6 +1,7 @@
 // Opens the built site in Chromium, and times what holds its main thread.
 import { spawn } from "node:child_process"
-import { mkdtempSync, readFileSync, rmSync } from "node:fs"
+import { mkdtempSync, readFileSync } from "node:fs"
+import { rm } from "node:fs/promises"
 import { createServer } from "node:http"
 import { tmpdir } from "node:os"
 import { extname, join } from "node:path"
@@ -103,9 +104,9 @@ export async function with_page(board, use, { has_worker = true } = {}) {
     await loaded
     return await use({ run, call, longest_hold })
   } finally {
-    browser.kill()
+    browser.stdio[3].end()  // Chromium shuts down when its pipe is closed.
     await closed
     server.close()
-    rmSync(profile, { recursive: true, force: true, maxRetries: 5 })
+    await rm(profile, { recursive: true, force: true, maxRetries: 10 })
   }
 }

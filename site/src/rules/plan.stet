@@ -85,7 +85,7 @@ pub fn Plan.extended(self, present: Outlook, max_steps: Int) -> Plan {
   claim result.is_for(present)
   claim if result.has_more { result.steps.size >= max_steps }
 
-  (board, now, sent, under_way) = (present.board, present.now, @sent, @under_way)
+  (board, now, sent, under_way) = (present.board, present.now, copy @sent, copy @under_way)
   all_jobs = open_jobs(board, now)
   var outlook = @outlook_through(present, @steps.size), steps = copy @steps
 
@@ -296,6 +296,14 @@ pub fn Plan.jobs_through(self, count: Size) -> List<Job> {
   claim result == planned(@under_way, @steps[..min(count, @steps.size)])
 
   @under_way + @steps[..min(count, @steps.size)].flat_map(step => step.jobs())
+}
+
+// The plan's steps, and then those of an older ranking whose jobs are all still to be ranked.
+pub fn Plan.followed_by(self, older: [Step]) -> List<Step> {
+  ranked = Set.of(@jobs_through(@steps.size))
+  unranked =
+    Set.of(open_jobs(@board, @now).map(open => open.job).filter(job => not ranked.has(job)))
+  copy @steps + older.filter(step => step.jobs().all(job => unranked.has(job)))
 }
 
 // The jobs of the steps that are ready, in the order that the schedule places them.

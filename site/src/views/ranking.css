@@ -51,6 +51,13 @@
   background: linear-gradient(to right, var(--live) var(--share), var(--border) 0) top / 100% 3px no-repeat;
 }
 
+/* A step that's being ranked again shows only its jobs. It keeps its size, so that no button moves
+   from under the pointer. */
+.is-stale { position: relative }
+.is-stale > * { visibility: hidden }
+.is-stale :is(.pending, .job strong, .actions), .is-stale .job > :global(svg) { visibility: visible }
+.pending { position: absolute; top: 1rem; left: 3rem }
+
 /* On a wide screen the ranking scrolls by itself, so that the map stays in sight for a preview. */
 @media screen and (width >= 70rem) {
   .ranking {

@@ -1,5 +1,6 @@
 // The repairs and fuel trips, in the order that they should be done.
 import icons { Icon }
+import ../planning
 import ../rules/bookings { Sent, first_due }
 import ../rules/jobs { Job, OpenJob, open_jobs }
 import ../rules/plan { Step }
@@ -13,8 +14,9 @@ import ./sending { RecallButton, SendButton }
 import ./time_editor { UpdateTimeButton }
 
 pub view Ranking() {
-  live steps = state.ranking.steps
+  live steps = planning.listed
   live first_blocked = @steps.find_where(step => step.is_blocked)
+  live best_score = planning.current.steps.map(step => step.score()).max() else 0
 
   <aside class="ranking" aria-labelledby="ranking-title" tabindex="-1">
     <header>
@@ -26,25 +28,26 @@ pub view Ranking() {
     <UnderWay/>
     for at, step in @steps key step.jobs() {
       if @first_blocked == at { <h3>"Once a site can be reached"</h3> }
-      <StepCard step={step} rank={at + 1}/>
+      <StepCard step={step} rank={at + 1} best_score={@best_score}/>
     }
     if @steps.is_empty() {
       <p class="panel">
         "Nothing to send. Repairs and fuel trips appear here when they would add signal."
       </p>
     }
-    if state.ranking.has_more {
-      <button on.click={state.rank_more()}>"Rank more"</button>
+    if planning.current.has_more {
+      <button on.click={planning.rank_more()}>"Rank more"</button>
     } else {
       <LeftOut/>
     }
+    if planning.is_catching_up { <p class="hint">{planning.catching_up}</p> }
   </aside>
 }
 
 view UnderWay() {
   live crewed = assigned_by_hand(state.board.teams, state.board.sites)
   live gain =
-    state.ranking.outlook_through(state.present, 0).person_hours() - state.present.person_hours()
+    planning.current.outlook_through(state.present, 0).person_hours() - state.present.person_hours()
 
   if @crewed.is_empty() and state.sent.is_empty() { return }
   <section class="panel under-way" aria-label="Under way">
@@ -90,11 +93,12 @@ view SentRow(sent: Sent) {
   </div>
 }
 
-view StepCard(step: Step, rank: Int) {
-  live best_score = state.ranking.steps.map(other => other.score()).max() else 0
+view StepCard(step: Step, rank: Int, best_score: Int) {
+  live is_stale = rank > planning.current.steps.size
   live is_previewed = viewing.follows_plan and viewing.previewed_rank == rank
 
-  <article class="panel step" class.is-blocked={step.is_blocked}>
+  <article class="panel step" class.is-blocked={step.is_blocked} class.is-stale={@is_stale}>
+    if @is_stale { <p class="hint pending">"Catching up…"</p> }
     <header>
       <span class="rank">"{rank}"</span>
       <h3>{words.benefit(step)}</h3>
@@ -124,7 +128,7 @@ view StepCard(step: Step, rank: Int) {
     if not step.relies_on.is_empty() or not step.relies_on_trucks.is_empty() {
       <p class="hint relies">"Counts on {prerequisites(step)}."</p>
     }
-    <footer style.--share="{step.score() * 100 / max(@best_score, 1)}%">
+    <footer style.--share="{step.score() * 100 / max(best_score, 1)}%">
       <span>"{step.person_hours.with_commas()} person-hours"</span>
       <strong>"{step.score().with_commas()} per work hour"</strong>
     </footer>
@@ -163,14 +167,14 @@ fn prerequisites(step: Step) -> Text {
 }
 
 fn place_in_plan(job: Job) -> Text {
-  match state.ranking.steps.find_where(step => step.jobs().has(job)) {
+  match planning.listed.find_where(step => step.jobs().has(job)) {
     some(at) => "step {at + 1}"
     none => "the crew at {words.site_name(state.board, job.site())}"
   }
 }
 
 view LeftOut() {
-  live unranked = unranked_sites(state.present, state.ranking)
+  live unranked = unranked_sites(state.present, planning.current)
 
   if @unranked.is_empty() { return }
   <h3>"Not ranked"</h3>

@@ -2,6 +2,7 @@
 import icons { Icon }
 import locale
 import ../dispatch
+import ../planning
 import ../rules/bookings { Sent }
 import ../rules/hours { horizon }
 import ../rules/lanes { Lane, Slot }
@@ -26,7 +27,7 @@ pub view ScheduleTab() {
           <p class="worth">{schedule_words.worth()}</p>
           <p class="hint progress">
             if scheduling.is_catching_up {
-              {schedule_words.catching_up}
+              {planning.catching_up}
             } else {
               "Every step that's ready, in the ranking's order."
             }

@@ -1,4 +1,5 @@
 // A chart of how many people have signal in each hour, which also sets the hour on the map.
+import ../planning
 import ../rules/hours { horizon }
 import ../rules/outlook { Outlook }
 import ../scheduling
@@ -84,6 +85,6 @@ fn plan_label(steps: Int) -> Text {
   match steps {
     0 => "When the crews finish"
     1 => "With step 1"
-    else => "With steps 1–{steps}"
+    else => "With steps 1–{steps}{if viewing.awaits_steps { " (catching up)" } else { "" }}"
   }
 }
