@@ -74,6 +74,18 @@ pub fn incoming(node: Node, reached: [Hours]) -> Hours {
   arriving
 }
 
+// The positions of the `targets`, and of every node that has a chain of links to one of them,
+// whatever state those are in. A gateway takes no signal from its links.
+pub fn upstream(nodes: [Node], targets: [Size]) -> Set<Size> {
+  var found = Set<Size>(), pending: List<Size> = targets
+  while pending.pop() is some(at) {
+    if not found.add(at) or nodes[at].is_gateway { continue }
+    for feed in nodes[at].feeds { pending.push(feed.source) }
+  }
+
+  found
+}
+
 pub spec fn arrives(node: Node, reached: [Hours], hour: Hour) -> Bool {
   node.is_gateway or any feed in node.feeds { delivers(feed, reached, hour) }
 }

@@ -7,6 +7,7 @@ import ./groups { best_group }
 import ./hours { Hours, horizon, no_hours }
 import ./jobs { Job, OpenJob, open_jobs, work_hours }
 import ./liveness { gain, service, will_have_signal }
+import ./network
 import ./outlook { Outlook }
 import ./repeats { without_repeats }
 import ./sites { SiteId, Village, VillageId }
@@ -358,8 +359,10 @@ fn describe(present: Outlook, before: Outlook, work: [OpenJob], is_blocked: Bool
     }
   }
 
-  gains = Gains(present)
+  (gains, carriers) = (Gains(present), carriers_of_new_signal(before, after))
   relies_on = before.started.filter(earlier => {
+    if not carriers.has(earlier.site()) { return false }
+
     // A site's refueling job is apart from the trips that have been sent there.
     booked = before.booked.filter(sent => sent.job != earlier or earlier is :refuel(_))
     gain_after(gains, booked, before.started.filter(job => job != earlier), chosen) < person_hours
@@ -367,6 +370,7 @@ fn describe(present: Outlook, before: Outlook, work: [OpenJob], is_blocked: Bool
 
   trips = before.booked.filter(sent => sent.job is :refuel(_)).map(sent => sent.job.site())
   relies_on_trucks = without_repeats(trips, site => site).filter(site => {
+    if not carriers.has(site) { return false }
     booked = before.booked.filter(sent => sent.job != :refuel(site))
     gain_after(gains, booked, before.started, chosen) < person_hours
   })
@@ -383,6 +387,18 @@ fn describe(present: Outlook, before: Outlook, work: [OpenJob], is_blocked: Bool
     relies_on_trucks,
     is_blocked,
   }
+}
+
+// A step can count only on work at these sites, so the rest of a long ranking needn't be tried.
+fn carriers_of_new_signal(before: Outlook, after: Outlook) -> Set<SiteId> {
+  var helped = List<Size>()
+  for at, live in after.live {
+    if live != before.live[at] { helped.push(at) }
+  }
+
+  var carriers = Set<SiteId>()
+  for at in network.upstream(after.nodes, helped) { carriers.add(after.board.sites[at].id) }
+  carriers
 }
 
 fn gain_after(gains: Gains, booked: [Booking], earlier: [Job], chosen: [Job]) -> Int {

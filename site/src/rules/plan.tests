@@ -242,3 +242,23 @@ test "a ranking that's carried on is the same as one that's made at once" (seed:
     expect plan == make_plan(present, count)
   }
 }
+
+test "a step counts on just the earlier work without which it would add less" (seed: u64) {
+  board = with_random_updates(with_random_teams(random_board(seed, size: 10), seed), seed)
+  present = Outlook(board, noon)
+  plan = make_plan(present, 99)
+  for at, step in plan.steps {
+    earlier = plan.jobs_through(at)
+    expect step.relies_on == earlier.filter(job => {
+      sent = plan.sent.filter(it => it.job != job or job is :refuel(_))
+      without = present.with_only(sent).with_jobs(earlier.filter(other => other != job))
+      without.gain_from(step.jobs()) < step.person_hours
+    })
+
+    for site in board.sites {
+      sent = plan.sent.filter(it => it.job != :refuel(site.id))
+      expect step.relies_on_trucks.has(site.id)
+        == (present.with_only(sent).with_jobs(earlier).gain_from(step.jobs()) < step.person_hours)
+    }
+  }
+}
