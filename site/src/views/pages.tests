@@ -78,6 +78,21 @@ pub fn send(tab: BrowserTab, team: Str, job: Str) {
   tab.click("Send {team}")
 }
 
+pub fn open_form(tab: BrowserTab, team: Str) {
+  tab.click(css(".ranking [aria-label='Update time: {team}']"))
+}
+
+pub fn save_time(tab: BrowserTab, hours: Str, minutes: Str = "") {
+  tab.type("Hours", hours)
+  tab.type("Minutes", minutes)
+  tab.click("Save time")
+}
+
+pub fn update(tab: BrowserTab, team: Str, hours: Str, minutes: Str = "") {
+  open_form(tab, team)
+  save_time(tab, hours, minutes: minutes)
+}
+
 // Each job that's under way, and then who's on it.
 pub fn under_way(tab: BrowserTab) -> List<Text> {
   tab.texts(css(".under-way strong, .under-way small"))

@@ -1,8 +1,8 @@
-import test_tabs { css, wait }
+import test_tabs { BrowserTab, css, wait }
 import ../rules/samples { board_of, tower, with_teams }
 import ./pages {
   add_team, adds, copied_lines, far_hub, figures, forecast, fueled, lane, open_board, open_schedule,
-  send, three_towns, unfit,
+  send, three_towns, unfit, update,
 }
 
 with test_tabs
@@ -164,4 +164,44 @@ test "a repair that's assigned by hand is listed, and its share is given" {
   expect tab.texts(css(".worth")) == [
     "Adds 411,000 person-hours to doing nothing. The repairs with no team would give 126,000 of those by themselves.",
   ]
+}
+
+// Once Alto is repaired, it reaches the same people as Mast.
+fn open_mast_and_alto() -> BrowserTab {
+  towers = [
+    tower("Hub", is_gateway: true),
+    tower("Mast", fed_by: [1], serves: [1], power: fueled(10h, tank_hours: 72, trip_hours: 6)),
+    tower("Alto", stage: :assessed, fed_by: [1], serves: [1], repair_hours: 2),
+    tower("Baras", stage: :assessed, fed_by: [1], serves: [2]),
+  ]
+  open_schedule(with_teams(board_of(towers, [5000, 3000]), crews: ["Agila"], trucks: ["Bowser"]))
+}
+
+test "a free truck covers for a repair that no crew can get to" {
+  set_time_limit(120s)
+  tab = open_mast_and_alto()
+  expect lane(tab, 1)
+    == ["Repair Alto", "9:00 AM to 11:00 AM", "Repair Baras", "11:00 AM to 3:00 PM"]
+  expect lane(tab, 2).is_empty() and adds(tab, "316,000")
+
+  send(tab, "Agila", "Repair Baras")
+  update(tab, "Agila", "60")
+  expect tab.texts(css(".step .job strong")) == ["Repair Alto"]
+  expect unfit(tab) == ["Repair Alto No crew is free before hour 48."]
+  expect lane(tab, 2) == ["Refuel Mast", "1:00 PM to 7:00 PM"] and adds(tab, "190,000")
+  expect forecast(tab, 10) == ["With the schedule 5,000"]
+  expect copied_lines(tab).has("Bowser: Refuel Mast, 1:00 PM to 7:00 PM.")
+
+  tab.click("Send Bowser now")
+  expect lane(tab, 2) == ["Refuel Mast", "9:00 AM to 3:00 PM, sent and due in 6 h"]
+}
+
+test "a free truck covers the hours until a late crew's repair is done" {
+  set_time_limit(120s)
+  tab = open_mast_and_alto()
+  send(tab, "Agila", "Repair Baras")
+  update(tab, "Agila", "30")
+  expect lane(tab, 1)[2..] == ["Repair Alto", "Mar 2, 3:00 PM to 5:00 PM"]
+  expect lane(tab, 2) == ["Refuel Mast", "1:00 PM to 7:00 PM"] and adds(tab, "244,000")
+  expect unfit(tab).is_empty()
 }

@@ -5,25 +5,10 @@ import ../rules/sites { SiteId }
 import ../state { Saved }
 import ./pages {
   adds, choose, copied_lines, far_hub, figures, forecast, lane, open_board, open_file,
-  open_schedule, send, three_towns, under_way, unfit,
+  open_form, open_schedule, save_time, send, three_towns, under_way, unfit, update,
 }
 
 with test_tabs
-
-fn open_form(tab: BrowserTab, team: Str) {
-  tab.click(css(".ranking [aria-label='Update time: {team}']"))
-}
-
-fn save_time(tab: BrowserTab, hours: Str, minutes: Str = "") {
-  tab.type("Hours", hours)
-  tab.type("Minutes", minutes)
-  tab.click("Save time")
-}
-
-fn update(tab: BrowserTab, team: Str, hours: Str, minutes: Str = "") {
-  open_form(tab, team)
-  save_time(tab, hours, minutes: minutes)
-}
 
 fn agila_at_alto() -> BrowserTab {
   tab = open_schedule(three_towns(["Agila"]))
