@@ -1,3 +1,4 @@
+import random
 import ./outlook { replayed }
 import ./plan { make_plan }
 import ./samples {
@@ -140,7 +141,8 @@ fn modeled(board: Board) -> Model {
     model.entries.push(Entry { team: none, job, start: 0, end: site.repair_hours * 60 })
   }
 
-  for step in make_plan(Outlook(board, noon), 99).steps.filter(step => not step.is_blocked) {
+  steps = make_plan(Outlook(board, noon), 99).steps.filter(step => not step.is_blocked)
+  for step in steps {
     for job in step.jobs() {
       if job is not :refuel(_) { model.add_crew_work(board, job) }
     }
@@ -150,7 +152,38 @@ fn modeled(board: Board) -> Model {
     }
   }
 
+  others = board.sites.filter(site => {
+    site.power is :generator(_)
+      and site.stage != :unreachable
+      and not steps.any(step => step.jobs().has(:refuel(site.id)))
+  })
+
+  for site in others.sorted_by(site => model.first_dry(board, site) else (48 * 60)) {
+    var tried = copy model
+    tried.add_trips(board, :refuel(site.id))
+    if tried.entries != model.entries and tried.people(board).sum() > model.people(board).sum() {
+      model.entries = tried.entries
+    }
+  }
+
   model
+}
+
+// How many have signal in each hour.
+fn Model.people(self, board: Board) -> List<Int> {
+  replayed(board, @entries.map(entry => Booking { job: entry.job, ends: entry.end }))
+}
+
+// The first minute in which a tank is dry, once the trucks that no other could beat have come.
+fn Model.first_dry(self, board: Board, site: Site) -> Int? {
+  job = Job.refuel(site.id)
+  sent = @entries.filter(it => it.job == job).map(it => it.end)
+  last_trip = sent.filter(end => end <= minutes_for(board, job)).max() else -1
+  for minute, level in @gauge(site) {
+    if minute > last_trip and level == (0, true) and not sent.has(minute) { return minute }
+  }
+
+  none
 }
 
 fn minutes_for(board: Board, job: Job) -> Int {
@@ -269,6 +302,44 @@ test "so it is when times have been updated" (seed: u64) {
   check_against_model(with_random_updates(busy_board(seed, each(1, 5)), seed))
 }
 
+test "so it is when crews are short, and the ranking counts on repairs in place of fuel" (
+  seed: u64,
+) {
+  set_time_limit(120s)
+  check_against_model(with_random_updates(short_of_crews(seed), seed))
+}
+
+// Quick repairs and running generators share three villages. Often no crew is free.
+fn short_of_crews(seed: u64) -> Board {
+  var dice = random.new(seed), towers: List<Site> = [tower("Hub", is_gateway: true)]
+  for number in 2..=9 {
+    is_damaged = dice.below(5) < 2
+    tank_hours = 4 + dice.below(30)
+    fuel =
+      generator(60 * dice.below(tank_hours), tank_hours: tank_hours, trip_hours: 2 + dice.below(8))
+    towers.push(
+      tower(
+        "Site {number}",
+        stage: if is_damaged { :assessed } else { :repaired },
+        fed_by: List.filled_by(1 + dice.below(2), at => 1 + dice.below([number - 1, 9][at])),
+        serves: List.filled_by(dice.below(3), _ => 1 + dice.below(3)),
+        power: if is_damaged and dice.below(3) > 0 { :grid } else { fuel },
+        repair_hours: 1 + dice.below(3),
+      )
+    )
+  }
+
+  board = with_random_teams(board_of(towers, [500, 300, 200 * dice.below(2)]), seed)
+  var short = with_teams(board, trucks: ["Bowser"])
+  for team in board.teams {
+    if team.kind == :crew and team.errand is none and dice.below(4) > 0 {
+      short.remove_team(team.id)
+    }
+  }
+
+  short
+}
+
 fn check_against_model(board: Board) {
   (schedule, model) = (schedule_for(board), modeled(board))
   for at, lane in schedule.lanes {
@@ -286,6 +357,5 @@ fn check_against_model(board: Board) {
 
   expect schedule.unfit == model.unfit
   outlook = schedule.outlook(Outlook(board, noon))
-  work = model.entries.map(entry => Booking { job: entry.job, ends: entry.end })
-  expect List.filled_by(48, hour => outlook.people_at(hour)) == replayed(board, work)
+  expect List.filled_by(48, hour => outlook.people_at(hour)) == model.people(board)
 }
