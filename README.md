@@ -28,7 +28,8 @@ These must always hold:
 - The schedule promises only the signal that its work would give at its listed times.
 - Sending work never changes who has signal now.
 - Updating a time changes only that one sending, and never who has signal now.
-- A board with no updated time gives the same answers as it did before times could be updated.
+- A trip that no step asked for never moves other work, and is scheduled only if its site's trips add signal.
+- A board with no updated time gives the same answers as it did before times could be updated, apart from which trips the schedule adds or leaves out, and what follows from that.
 
 ## Using it
 It opens on a made-up storm on Catanduanes. **Start your own board** clears that.
@@ -87,6 +88,8 @@ The schedule:
 - A trip holds a truck for its hours, until it arrives. It takes the latest free slot that arrives by the time the tank runs dry, or else the earliest after that, and says how long the tank is dry. It has to add fuel, so it comes after the trip before it, and never to a full tank. The next is due as the tank runs out again, until hour 48.
 - If the tank runs dry before a sent truck is expected, another is scheduled only if it would get there first.
 - At a damaged site, fuel starts to burn when the scheduled repair ends. If that repair doesn't fit, the site needs no trips.
+- After the steps, it takes each generator site that no ready step refuels and that can be reached, soonest dry first, with ties in the board's order. The site gets trips by the same rules, in the trucks' free time, if those that fit add person-hours to the schedule so far. They can be sent like any other, and are never under "Doesn't fit".
+- Those sites are tried once each, one at a time, so **sites that only help together may be missed**. "Soonest dry" counts from a damaged site's scheduled repair, and counts on a sent truck unless it's so late that another could get there first.
 - Crew work that can't start before hour 48, and needed trips that can't arrive before it, are listed under "Doesn't fit".
 - Its person-hours are what its work adds to doing nothing, sampled once an hour. Nothing counts before it ends, even in the last hour.
 - With teams, the chart and the map's forecast follow the schedule. A step's own figures and its preview still suppose that it starts now.

@@ -102,6 +102,19 @@ pub fn Outlook.with_jobs(self, more: [Job]) -> Outlook {
   work_out(@board, @now, copy @booked, started, nodes)
 }
 
+// The same, with more trips to one site. The schedule may try this for every site.
+pub fn Outlook.with_trips(self, site: SiteId, trips: [Booking]) -> Outlook {
+  require @started.is_empty() and trips.all(trip => trip.job == :refuel(site))
+  claim result.board == @board and result.now == @now
+  claim result.booked == @booked + trips and result.started.is_empty()
+
+  at = @board.position(site) else panic("trips go to a site on the board")
+  booked = copy @booked + trips
+  var nodes = copy @nodes
+  nodes[at] = node_for(@board, @board.sites[at], @now, booked, [])
+  work_out(@board, @now, booked, [], nodes)
+}
+
 pub fn Outlook.live_hours(self, site: SiteId) -> Hours {
   claim every at in 0..@live.size {
     if @board.sites[at].id == site { result == @live[at] }

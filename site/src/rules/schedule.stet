@@ -85,7 +85,62 @@ pub fn Schedule.new(present: Outlook, order: [Job]) -> Schedule {
     if not fits { schedule.unfit.push(job) }
   }
 
+  // The ranking asks for no fuel where a repair would do instead, but that may come late or never.
+  unasked = board.sites.filter(site => not order.has(:refuel(site.id)))
+  var outlook = schedule.outlook(present)
+  for site in unasked.sorted_by(site => schedule.first_dry(site) else (last_minute + 1)) {
+    invariant schedule.board == board and schedule.now == now
+    invariant outlook.board == board and outlook.now == now and schedule.is_counted_in(outlook)
+
+    schedule.offer_trips(site, edit outlook)
+  }
+
   schedule
+}
+
+// Gives a site the trips that fit in the trucks' free time, if they add signal.
+fn Schedule.offer_trips(edit self, site: Site, edit outlook: Outlook) {
+  proved require @board.sites.has(site)
+  proved require outlook.board == @board and outlook.now == @now and @is_counted_in(outlook)
+  claim @board == old @board and @now == old @now
+  claim outlook.board == @board and outlook.now == @now and @is_counted_in(outlook)
+
+  // A trip that no step asked for never moves other work, and is never said not to fit.
+  claim only_adds(:refuel(site.id), old @lanes, @lanes) and @unfit == old @unfit
+
+  // It's scheduled only if its site's trips add signal.
+  claim identical(self, old self) or outlook.person_hours() > (old outlook).person_hours()
+
+  trip = Job.refuel(site.id)
+  if obstacle(@board, trip) is not none { return }
+  length = (hours_for(site, trip) else panic("work that can be sent has hours")) * 60
+  var tried = copy self
+  _ = tried.place_trips(site, length)
+  trips = as_bookings(tried.lanes.flat_map(lane => lane.slots.filter(slot => slot.job == trip)))
+  if trips.is_empty() { return }
+  fueled = outlook.with_trips(site.id, trips)
+  if fueled.person_hours() > outlook.person_hours() { (self, outlook) = (tried, fueled) }
+}
+
+// Whether every slot stays as it was, and any new one is for this job.
+spec fn only_adds(job: Job, before: [Lane], after: [Lane]) -> Bool {
+  after.size == before.size and every at, lane in before {
+    (every slot in lane.slots { after[at].slots.has(slot) })
+      and every slot in after[at].slots { slot.job == job or lane.slots.has(slot) }
+  }
+}
+
+// When a running generator first lacks fuel, once the trucks that no other could beat have come.
+fn Schedule.first_dry(self, site: Site) -> Int? {
+  :generator(generator) = site.power else return none
+  (booked, length) = (@bookings_at(site), generator.trip_hours * 60)
+  start = try burns_from(site, booked)
+  var dry = try dry_at(site, booked.filter(sent => not is_late(sent, length)), start, @now)
+  for expected in late_arrivals(booked, length) {
+    if expected <= dry { dry = max(expected, start) + generator.tank_hours * 60 }
+  }
+
+  dry
 }
 
 // These two return whether all of the job fits.
@@ -105,6 +160,7 @@ fn Schedule.place_trips(edit self, site: Site, length: Int) -> Bool {
   spec trip = Job.refuel(site.id)
   proved require is_sendable(@board, trip) and takes(@board, trip, length)
   claim @board == old @board and @now == old @now
+  claim only_adds(trip, old @lanes, @lanes) and @unfit == old @unfit
 
   :generator(generator) = site.power else panic("only a generator is refueled")
   booked = @bookings_at(site)
@@ -113,7 +169,7 @@ fn Schedule.place_trips(edit self, site: Site, length: Int) -> Bool {
   start = burns_from(site, booked) else return true
 
   // An update can make a sent trip so late that another truck could get there first.
-  var late = booked.filter(sent => is_late(sent, length)).map(sent => sent.ends).sorted()
+  var late = late_arrivals(booked, length)
   prompt = booked.filter(sent => not is_late(sent, length))
   var dry = dry_at(site, prompt, start, @now) else panic("a generator has a tank")
   tank = generator.tank_hours * 60
@@ -138,6 +194,10 @@ fn is_late(sent: Booking, trip_length: Int) -> Bool {
   sent.job is :refuel(_) and sent.ends > trip_length
 }
 
+fn late_arrivals(booked: [Booking], trip_length: Int) -> List<Int> {
+  booked.filter(sent => is_late(sent, trip_length)).map(sent => sent.ends).sorted()
+}
+
 fn Schedule.place(edit self, at: Size, slot: Slot) {
   proved require at < @lanes.size and @lanes[at].is_free(slot.start, slot.end)
   proved require kind_for(slot.job) == @lanes[at].team.kind
@@ -147,6 +207,7 @@ fn Schedule.place(edit self, at: Size, slot: Slot) {
   }
 
   claim @board == old @board and @now == old @now
+  claim only_adds(slot.job, old @lanes, @lanes) and @unfit == old @unfit
 
   @lanes[at].add(slot)
 }
@@ -216,13 +277,17 @@ pub fn as_bookings(slots: [Slot]) -> List<Booking> {
 
 // Who has signal if all that's listed ends when it says, and nothing else is done.
 pub fn Schedule.outlook(self, present: Outlook) -> Outlook {
-  claim result.board == present.board and result.now == present.now and result.started.is_empty()
-  claim every booking: Booking {
-    result.booked.has(booking)
-      == (lists(@by_hand(), booking) or any lane in @lanes { lists(lane.slots, booking) })
-  }
+  claim result.board == present.board and result.now == present.now and @is_counted_in(result)
 
   present.with_only(@bookings())
+}
+
+// Whether an outlook counts on exactly the work that's listed.
+spec fn Schedule.is_counted_in(self, outlook: Outlook) -> Bool {
+  outlook.started.is_empty() and every booking: Booking {
+    outlook.booked.has(booking)
+      == (lists(@by_hand(), booking) or any lane in @lanes { lists(lane.slots, booking) })
+  }
 }
 
 spec fn lists(slots: [Slot], booking: Booking) -> Bool {

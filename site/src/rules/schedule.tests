@@ -113,6 +113,37 @@ test "with no other truck, a late one is waited for, unless it comes after hour 
   expect schedule_for(with_update(board, 1, each(48h, 72h))).unfit == [:refuel(SiteId(1))]
 }
 
+// The ranking counts on this repair to reach the villages, and so asks for no fuel for them.
+fn beside_a_repair(generators: [Site], populations: [Int]) -> Board {
+  everyone = List.filled_by(populations.size, at => at + 1)
+  quick = tower("Quick", stage: :assessed, serves: everyone, repair_hours: 1, is_gateway: true)
+  with_teams(board_of(generators + [quick], populations), trucks: ["Tanker"])
+}
+
+fn lasting(hours: Int) -> Power { generator(hours * 60, tank_hours: 72, trip_hours: 4) }
+
+test "sites that no step refuels go soonest dry first, and then in the board's order" {
+  towns = [town(1, power: lasting(6)), town(2, power: lasting(4)), town(3, power: lasting(4))]
+  board = beside_a_repair(towns, [300, 10, 200])
+  expect times(board) == [[(2, 0, 4), (3, 4, 8), (1, 8, 12)]]
+  expect schedule_for(board).unfit == [:repair(SiteId(4))]
+}
+
+test "of two such sites with the same people only one gets a trip, and of a pair that need each other neither" {
+  twin = Site { ..town(1, power: lasting(5)), name: "Twin" }
+  expect times(beside_a_repair([twin, town(1, power: lasting(4))], [100])) == [[(2, 0, 4)]]
+
+  relay = tower("Relay", power: lasting(4), is_gateway: true)
+  hill = tower("Hill", fed_by: [1], serves: [1], power: lasting(4))
+  expect times(beside_a_repair([relay, hill], [100])) == [[]]
+}
+
+test "such a site keeps the trips that fit, and the rest aren't listed as not fitting" {
+  board = beside_a_repair([town(1, power: generator(120, tank_hours: 2, trip_hours: 20))], [100])
+  expect times(board) == [[(1, 0, 20), (1, 20, 40)]] and added(board) == 400
+  expect schedule_for(board).unfit == [:repair(SiteId(2))]
+}
+
 // A slow model of the schedule, from the owner's words. It tries every minute for every trip.
 data Entry { team: Int?, job: Job, start: Int, end: Int }
 data Model { entries: List<Entry> = [], unfit: List<Job> = [] }

@@ -58,9 +58,9 @@ pub view Help() {
       </p>
       <p>
         <strong>"The schedule uses your teams. "</strong>
-        "It gives them the ranked work in order. Press Send when one leaves, and its job counts "
-        "down until you mark it done or recall the team. If it radios in a new time, press "
-        "Update time."
+        "It gives them the ranked work in order, and then any other fuel trips that would add "
+        "signal. Press Send when one leaves, and its job counts down until you mark it done or "
+        "recall the team. If it radios in a new time, press Update time."
       </p>
       <p>
         <strong>"The board is kept only in this browser. "</strong>

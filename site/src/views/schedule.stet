@@ -29,7 +29,7 @@ pub view ScheduleTab() {
             if scheduling.is_catching_up {
               {planning.catching_up}
             } else {
-              "Every step that's ready, in the ranking's order."
+              "Every step that's ready, in the ranking's order, and then any other fuel trips that add signal."
             }
           </p>
         } else {
