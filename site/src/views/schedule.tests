@@ -1,5 +1,6 @@
 import test_tabs { BrowserTab, css, wait }
 import ../rules/samples { board_of, tower, with_teams }
+import ../rules/sites { Site }
 import ./pages {
   add_team, adds, copied_lines, far_hub, figures, forecast, fueled, lane, open_board, open_schedule,
   send, three_towns, unfit, update,
@@ -204,4 +205,37 @@ test "a free truck covers the hours until a late crew's repair is done" {
   expect lane(tab, 1)[2..] == ["Repair Alto", "Mar 2, 3:00 PM to 5:00 PM"]
   expect lane(tab, 2) == ["Refuel Mast", "1:00 PM to 7:00 PM"] and adds(tab, "244,000")
   expect unfit(tab).is_empty()
+}
+
+// Hub feeds Ridge, which feeds Town's 20,000 people. One of those two needs a repair, and the other
+// has a dry tank. Hub also feeds Mast.
+fn open_ridge_and_town(damaged: Str) -> BrowserTab {
+  pair = [tower("Ridge", fed_by: [1]), tower("Town", fed_by: [2], serves: [1])].map(site => {
+    if site.name == damaged { return Site { ..site, stage: :assessed } }
+    Site { ..site, power: fueled(0h, tank_hours: 8, trip_hours: 8) }
+  })
+
+  mast = tower("Mast", fed_by: [1], serves: [2], power: fueled(10h, tank_hours: 72, trip_hours: 8))
+  towers = [tower("Hub", is_gateway: true)] + pair + [mast]
+  open_schedule(with_teams(board_of(towers, [20_000, 3000]), trucks: ["Bowser"]))
+}
+
+test "no truck goes to a site that stays cut off, until there's a crew to reconnect it" {
+  set_time_limit(120s)
+  tab = open_ridge_and_town("Ridge")
+  expect tab.texts(css(".step .job strong")) == ["Repair Ridge", "Refuel Town", "Refuel Mast"]
+  expect lane(tab, 1) == ["Refuel Mast", "11:00 AM to 7:00 PM"] and adds(tab, "114,000")
+  expect unfit(tab) == ["Repair Ridge There's no crew."]
+
+  add_team(tab, "Agila")
+  expect lane(tab, 2) == ["Repair Ridge", "9:00 AM to 1:00 PM"]
+  expect lane(tab, 1).filter(text => text.starts_with("Refuel")) == List.filled(5, "Refuel Town")
+  expect unfit(tab) == ["Refuel Mast A trip that it needs can't arrive before hour 48."]
+  expect adds(tab, "800,000")
+}
+
+test "no truck goes to a relay whose only tower stays down" {
+  tab = open_ridge_and_town("Town")
+  expect lane(tab, 1) == ["Refuel Mast", "11:00 AM to 7:00 PM"] and adds(tab, "114,000")
+  expect unfit(tab) == ["Repair Town There's no crew."]
 }
