@@ -173,13 +173,20 @@ fn modeled(board: Board) -> Model {
   }
 
   steps = make_plan(Outlook(board, noon), 99).steps.filter(step => not step.is_blocked)
+  var crews_alone = copy model
+  for job in steps.flat_map(step => step.jobs()) {
+    if job is not :refuel(_) { crews_alone.add_crew_work(board, job) }
+  }
+
   for step in steps {
     for job in step.jobs() {
       if job is not :refuel(_) { model.add_crew_work(board, job) }
     }
 
     for job in step.jobs() {
-      if job is :refuel(_) { model.add_trips(board, job) }
+      if job is :refuel(id) and crews_alone.could_bring_signal(board, id) {
+        model.add_trips(board, job)
+      }
     }
   }
 
@@ -198,6 +205,42 @@ fn modeled(board: Board) -> Model {
   }
 
   model
+}
+
+// Signal has to get to the site, and on from there to someone, without going back through a site
+// that it can only have come through.
+fn Model.could_bring_signal(self, board: Board, id: SiteId) -> Bool {
+  gateways = board.sites.filter(site => site.is_gateway and @is_sound(site))
+  arriving = gateways.flat_map(site => @chains(board, [site.id])).filter(it => it.last() == id)
+  not arriving.is_empty() and @chains(board, [id]).any(onward => {
+    board.people_under(board.sites[Int(onward[onward.size - 1]) - 1]) > 0
+      and not onward[1..].any(next => arriving.all(chain => chain.has(next)))
+  })
+}
+
+// Every way that signal could go on from this chain of sites, with fuel everywhere.
+fn Model.chains(self, board: Board, chain: [SiteId]) -> List<List<SiteId>> {
+  var found: List<List<SiteId>> = [chain]
+  for site in board.sites {
+    is_linked = site.links.any(link => {
+      link.source == chain.last()
+        and (not link.is_cut or @ends_in_time(:mend(site.id, link.source)))
+    })
+
+    if is_linked and @is_sound(site) and not site.is_gateway and not chain.has(site.id) {
+      found += @chains(board, chain + [site.id])
+    }
+  }
+
+  found
+}
+
+fn Model.is_sound(self, site: Site) -> Bool {
+  site.stage == :repaired or @ends_in_time(:repair(site.id))
+}
+
+fn Model.ends_in_time(self, job: Job) -> Bool {
+  @entries.any(entry => entry.job == job and entry.end < 48 * 60)
 }
 
 // How many have signal in each hour.
