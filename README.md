@@ -87,7 +87,9 @@ The schedule:
 - A repair or a link fix goes to the crew that's free first, starting then.
 - A trip holds a truck for its hours, until it arrives. It takes the latest free slot that arrives by the time the tank runs dry, or else the earliest after that, and says how long the tank is dry. It has to add fuel, so it comes after the trip before it, and never to a full tank. The next is due as the tank runs out again, until hour 48.
 - If the tank runs dry before a sent truck is expected, another is scheduled only if it would get there first.
-- At a damaged site, fuel starts to burn when the scheduled repair ends. If that repair doesn't fit, the site needs no trips.
+- At a damaged site, fuel starts to burn when the scheduled repair ends.
+- A step's trips are scheduled only if their site could bring someone signal, itself or through the sites that it feeds. That's judged with fuel everywhere, and with all the crew work that's listed to end before hour 48, whether it's sent, scheduled or assigned by hand. Trips that are left out this way aren't under "Doesn't fit", and sent ones stay.
+- There, a village of no people doesn't count, but one that other towers reach does. A link into a site with its own line doesn't count, and nor does one back to a site that the signal has to come through.
 - After the steps, it takes each generator site that no ready step refuels and that can be reached, soonest dry first, with ties in the board's order. The site gets trips by the same rules, in the trucks' free time, if those that fit add person-hours to the schedule so far. They can be sent like any other, and are never under "Doesn't fit".
 - Those sites are tried once each, one at a time, so **sites that only help together may be missed**. "Soonest dry" counts from a damaged site's scheduled repair, and counts on a sent truck unless it's so late that another could get there first.
 - Crew work that can't start before hour 48, and needed trips that can't arrive before it, are listed under "Doesn't fit".

@@ -75,11 +75,11 @@ pub fn incoming(node: Node, reached: [Hours]) -> Hours {
 }
 
 // The positions of the `targets`, and of every node that has a chain of links to one of them,
-// whatever state those are in. A gateway takes no signal from its links.
-pub fn upstream(nodes: [Node], targets: [Size]) -> Set<Size> {
+// whatever state those are in. No chain goes through `without`, or into a gateway.
+pub fn upstream(nodes: [Node], targets: [Size], without: Size? = none) -> Set<Size> {
   var found = Set<Size>(), pending: List<Size> = targets
   while pending.pop() is some(at) {
-    if not found.add(at) or nodes[at].is_gateway { continue }
+    if at == without or not found.add(at) or nodes[at].is_gateway { continue }
     for feed in nodes[at].feeds { pending.push(feed.source) }
   }
 

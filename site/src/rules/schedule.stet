@@ -5,6 +5,7 @@ import ./hours { horizon }
 import ./jobs { Job }
 import ./lanes { Lane, Slot }
 import ./outlook { Outlook }
+import ./prospects { Prospects }
 import ./repeats { without_repeats }
 import ./sending { is_sendable, obstacle }
 import ./sites { Site }
@@ -70,20 +71,28 @@ pub fn Schedule.new(present: Outlook, order: [Job]) -> Schedule {
   (board, now) = (present.board, present.now)
   lanes = board.teams.map(team => Lane(team, sent_job(board, team, now)))
   var schedule = Schedule { board, now, lanes }
-  for job in without_repeats(order, job => job) {
+  sendable = without_repeats(order, job => job).filter(job => obstacle(board, job) is none)
+
+  // No crew waits for a truck, so their work is placed first. It decides where fuel is any use.
+  var unfit = Set<Job>()
+  for job in sendable {
     invariant schedule.board == board and schedule.now == now
 
-    if obstacle(board, job) is not none { continue }
-    site = board.site(job.site()) else panic("work that can be sent has a site")
-    length = (hours_for(site, job) else panic("work that can be sent has hours")) * 60
-    fits = if job is :refuel(_) {
-      schedule.place_trips(site, length)
-    } else {
-      schedule.place_crew_work(job, length)
-    }
-
-    if not fits { schedule.unfit.push(job) }
+    if job is not :refuel(_) and not schedule.place_crew_work(job) { unfit.add(job) }
   }
+
+  prospects = Prospects(board, schedule.bookings())
+  for job in sendable {
+    invariant schedule.board == board and schedule.now == now
+
+    :refuel(id) = job else continue
+    at = board.position(id) else panic("work that can be sent has a site")
+    if prospects.can_bring_signal(at) and not schedule.place_trips(board.sites[at]) {
+      unfit.add(job)
+    }
+  }
+
+  schedule.unfit = sendable.filter(job => unfit.has(job))
 
   // The ranking asks for no fuel where a repair would do instead, but that may come late or never.
   unasked = board.sites.filter(site => not order.has(:refuel(site.id)))
@@ -113,9 +122,8 @@ fn Schedule.offer_trips(edit self, site: Site, edit outlook: Outlook) {
 
   trip = Job.refuel(site.id)
   if obstacle(@board, trip) is not none { return }
-  length = (hours_for(site, trip) else panic("work that can be sent has hours")) * 60
   var tried = copy self
-  _ = tried.place_trips(site, length)
+  _ = tried.place_trips(site)
   trips = as_bookings(tried.lanes.flat_map(lane => lane.slots.filter(slot => slot.job == trip)))
   if trips.is_empty() { return }
   fueled = outlook.with_trips(site.id, trips)
@@ -144,26 +152,28 @@ fn Schedule.first_dry(self, site: Site) -> Int? {
 }
 
 // These two return whether all of the job fits.
-fn Schedule.place_crew_work(edit self, job: Job, length: Int) -> Bool {
-  proved require job is not :refuel(_) and is_sendable(@board, job) and takes(@board, job, length)
+fn Schedule.place_crew_work(edit self, job: Job) -> Bool {
+  proved require job is not :refuel(_) and is_sendable(@board, job)
   claim @board == old @board and @now == old @now
 
   if @lanes.any(lane => lane.slots.any(slot => slot.job == job)) { return true }
   at = first_free_crew(@lanes) else return false
   start = @lanes[at].free_from()
   if start > last_minute { return false }
+  site = @board.site(job.site()) else panic("work that can be sent has a site")
+  length = (hours_for(site, job) else panic("work that can be sent has hours")) * 60
   @place(at, Slot { job, start, end: start + length })
   true
 }
 
-fn Schedule.place_trips(edit self, site: Site, length: Int) -> Bool {
+fn Schedule.place_trips(edit self, site: Site) -> Bool {
   spec trip = Job.refuel(site.id)
-  proved require is_sendable(@board, trip) and takes(@board, trip, length)
+  proved require @board.sites.has(site) and is_sendable(@board, trip)
   claim @board == old @board and @now == old @now
   claim only_adds(trip, old @lanes, @lanes) and @unfit == old @unfit
 
   :generator(generator) = site.power else panic("only a generator is refueled")
-  booked = @bookings_at(site)
+  (booked, length) = (@bookings_at(site), generator.trip_hours * 60)
 
   // A generator that doesn't start needs no fuel.
   start = burns_from(site, booked) else return true

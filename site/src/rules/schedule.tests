@@ -144,6 +144,46 @@ test "such a site keeps the trips that fit, and the rest aren't listed as not fi
   expect schedule_for(board).unfit == [:repair(SiteId(2))]
 }
 
+fn gets_trips(board: Board, number: Int) -> Bool {
+  schedule = schedule_for(board)
+  expect not schedule.unfit.has(:refuel(SiteId(number)))
+  schedule.lanes.any(lane => lane.slots.any(slot => slot.job == :refuel(SiteId(number))))
+}
+
+// A relay with a dry tank, and behind it a tower that needs a repair.
+fn relay_and_hill(junction_people: Int = 0, links_back: [Int] = []) -> Board {
+  towers = [
+    tower("Hub", is_gateway: true),
+    tower("Junction", fed_by: [1] + links_back, serves: [2]),
+    tower("Relay", fed_by: [2], serves: [3], power: generator(0)),
+    tower("Hill", stage: :assessed, fed_by: [3], serves: [1]),
+  ]
+  with_teams(board_of(towers, [900, junction_people, 0]), crews: ["Agila"], trucks: ["Tanker"])
+}
+
+test "a step's trips count on crew work that ends before hour 48, and sent ones stay" {
+  sent = with_sent(relay_and_hill(), 1, :repair(SiteId(4)))
+  expect gets_trips(with_update(sent, 1, 48h - 1m), 3)
+  expect not gets_trips(with_update(sent, 1, 48h), 3)
+  expect times(with_sent(with_update(sent, 1, 48h), 2, :refuel(SiteId(3))))[1] == [(3, 0, 2)]
+}
+
+test "a link back to the site that feeds a relay is no reason to fuel it" {
+  sent = with_sent(relay_and_hill(junction_people: 500, links_back: [3]), 1, :repair(SiteId(4)))
+  expect gets_trips(sent, 3) and not gets_trips(with_update(sent, 1, 60h), 3)
+}
+
+test "a step's trips count on a repair that's ranked after them" {
+  towers = [
+    tower("Slow", stage: :assigned, repair_hours: 60, is_gateway: true),
+    tower("Hill", fed_by: [1, 3], serves: [1], power: generator(0)),
+    tower("Quick", stage: :assessed, is_gateway: true),
+  ]
+  board = with_teams(board_of(towers, [900]), crews: ["Agila"], trucks: ["Tanker"])
+  schedule = Schedule(Outlook(board, noon), [:refuel(SiteId(2)), :repair(SiteId(3))])
+  expect schedule.lanes[1].slots.map(slot => slot.end / 60) == [2]
+}
+
 // A slow model of the schedule, from the owner's words. It tries every minute for every trip.
 data Entry { team: Int?, job: Job, start: Int, end: Int }
 data Model { entries: List<Entry> = [], unfit: List<Job> = [] }

@@ -29,7 +29,8 @@ pub view ScheduleTab() {
             if scheduling.is_catching_up {
               {planning.catching_up}
             } else {
-              "Every step that's ready, in the ranking's order, and then any other fuel trips that add signal."
+              "Every step that's ready, in the ranking's order, and then any other fuel trips that add signal. "
+              "No truck goes to a site that can't bring anyone signal."
             }
           </p>
         } else {
