@@ -1,6 +1,6 @@
 import test_tabs { css, open_tab, role, wait }
 import ../rules/samples { board_of, tower }
-import ./pages { board_from_the_future, choose, figures, open_board, open_file, pick }
+import ./pages { add_team, board_from_the_future, choose, figures, open_board, open_file, pick }
 
 with test_tabs
 
@@ -94,6 +94,21 @@ test "a board with work in it is replaced only after asking, and Undo brings it 
   expect figures(tab)[0] == "0"
   tab.click("Undo")
   expect figures(tab)[0] == "46,400"
+}
+
+test "the question says that a change in another tab ends Undo, as it does" {
+  set_time_limit(120s)
+  tab = open_board(legazpi.board)
+  other = open_tab("/")
+  choose(tab, "Start an empty board")
+  expect tab.has_text(css("dialog"), "A change in another tab also ends Undo")
+  tab.click("Replace")
+  wait(1s)
+  expect tab.is_enabled("Undo")
+  other.click("Schedule")
+  add_team(other, "Agila")
+  wait(1s)
+  expect tab.is_disabled("Undo")
 }
 
 const legazpi = Saved { board: board_of([tower("Legazpi", serves: [1], is_gateway: true)], [500]) }
