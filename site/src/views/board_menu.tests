@@ -111,6 +111,47 @@ test "the question says that a change in another tab ends Undo, as it does" {
   expect tab.is_disabled("Undo")
 }
 
+// What can happen after a board is replaced, and the words that would warn of it.
+table Interlude    | warning: Str {
+  hours_pass       | "hours"
+  tab_is_hidden    | "hidden"
+  other_tab_looks  | "opening another tab"
+  other_tab_saves  | "change in another tab"
+  page_is_reloaded | "reloaded"
+  many_changes     | "100 changes"
+}
+
+test "Undo brings a replaced board back, unless the question warned of what has happened since" {
+  set_time_limit(5m)
+  tab = open_board(legazpi.board)
+  choose(tab, "Load the example")
+  interlude = each(Interlude.all)
+  was_warned = tab.has_text(css("dialog"), interlude.warning)
+  tab.click("Replace")
+  match interlude {
+    :hours_pass => wait(3h)
+    :tab_is_hidden => {
+      tab.hide()
+      wait(5m)
+      tab.show()
+    }
+    :other_tab_looks => open_tab("/").click("Villages")
+    :other_tab_saves => open_tab("/").click("Mark refueled: Igang")
+    :page_is_reloaded => tab.reload()
+    :many_changes => {
+      tab.click("Site cards")
+      for _ in 0..100 {
+        wait(1m)
+        tab.click(css(".site-card [aria-label='Mark refueled: Igang']"))
+      }
+    }
+  }
+
+  wait(1s)
+  while tab.is_enabled("Undo") { tab.press("ctrl+z") }
+  expect (tab.stored(:unsent, "board") else "").contains("Legazpi") == not was_warned
+}
+
 const legazpi = Saved { board: board_of([tower("Legazpi", serves: [1], is_gateway: true)], [500]) }
 
 test "a file replaces a board with work in it only after asking, and a faulty one never asks" {
