@@ -68,6 +68,7 @@ Where the brief is silent:
 - A site can't link to itself, to a missing site or twice to one site. It can't serve a missing village, or list one twice.
 - A file that breaks those last two rules is refused, with the reason. A board that an earlier version let in and saved is mended as it's read. Villages with one name become one, with the largest of their populations. A site with another's name gets "(duplicate)" after it, and faulty links are dropped. A notice names each village and site that was changed, with the populations that the villages had, until a change is saved.
 - An empty board, the example or a sound file replaces the board only after a question, unless that's empty or is the untouched example. A save that can't be read gets the question too.
+- Undo brings a replaced board back, but only until the page is closed or reloaded. A change in another tab also ends Undo, and it goes back only 100 changes. The old board is then gone for good, unless it was downloaded.
 - The notice about a save that can't be read downloads its text exactly. A change to the example that's shown meanwhile is saved with no question, so from then on the **⋯** menu downloads that text.
 - A saved board whose next id is negative or over 10^15 is renumbered as it's read, so it and the boards after it always take new sites and villages.
 - With several tabs open, a form saves only the fields, links and villages that were changed in it. It can't be saved once its site or village has been removed, or the board has been replaced.

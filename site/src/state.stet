@@ -11,6 +11,8 @@ import ./rules/forecast
 import ./rules/mending { Mend }
 import ./rules/outlook { Outlook }
 
+pub const max_undos = 100
+
 const save_key = "board"
 
 // The slot moves a save that it can't read here, before it writes over it.
@@ -25,7 +27,7 @@ pub Unchecked is Json
 
 pub var now = this_minute()
 var first_visit = fresh_example()
-var history = undo.History<Saved>.new(max_steps: 100)
+var history = undo.History<Saved>.new(max_steps: max_undos)
 pub var has_set_aside = false
 pub var mends = List<Mend>()
 

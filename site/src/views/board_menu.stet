@@ -50,7 +50,8 @@ action replace_with(next: Saved) {
     detail = if state.is_unreadable {
       "The saved board couldn't be read, so Undo won't bring it back."
     } else {
-      "Undo brings this one back, but only until the page is closed or reloaded."
+      "Undo brings this one back, but only until the page is closed or reloaded. "
+        + "A change in another tab also ends Undo, and it goes back only {state.max_undos} changes."
     }
 
     if not await dialog.confirm(
