@@ -1,5 +1,6 @@
 import json
-import test_tabs { BrowserTab, css, open_tab }
+import test_tabs { BrowserTab, css, open_tab, wait }
+import ../rules/board { Board }
 import ../rules/samples { board_of, tower }
 import ../state { Saved }
 import ./pages { open_board }
@@ -51,4 +52,34 @@ test "on a phone, the map opens at the main network with names that can be read"
     tab.store(:unsent, "board", json.encode(Saved { board }))
     expect is_readable(tab, "Hub")
   }
+}
+
+fn hub_and(count: Int) -> Board {
+  fed = List.filled_by(count, at => tower("Site {at + 1}", stage: :assessed, fed_by: [1]))
+  board_of([tower("Hub", is_gateway: true)] + fed)
+}
+
+// Where each name is in the map's frame, and how tall, in whole pixels.
+fn looks(tab: BrowserTab) -> List<(F64, F64, F64)> {
+  wait(1s)
+  frame = tab.bounding_box(css(".map"))
+  tab.bounding_boxes(css(".name"))
+    .map(name => ((name.x - frame.x).round(), (name.y - frame.y).round(), name.height.round()))
+}
+
+fn open_at(board: Board, size: (Int, Int)) -> BrowserTab {
+  tab = open_board(board)
+  tab.resize(size.0, size.1)
+  tab.reload()
+  tab
+}
+
+test "when the window narrows the map is as it is on a phone, and when it widens as it was" {
+  set_time_limit(120s)
+  (tab, phone) = (open_at(hub_and(3), (1280, 800)), open_at(hub_and(3), (390, 800)))
+  at_first = looks(tab)
+  tab.resize(390, 800)
+  expect looks(tab) == looks(phone) and is_readable(tab, "Hub")
+  tab.resize(1280, 800)
+  expect looks(tab) == at_first
 }
