@@ -83,3 +83,34 @@ test "when the window narrows the map is as it is on a phone, and when it widens
   tab.resize(1280, 800)
   expect looks(tab) == at_first
 }
+
+// These cross each of the style sheets' limits, both ways, and turn a phone on its side.
+const sizes: List<(Int, Int)> = [
+  (360, 740), (844, 390), (599, 900), (600, 900), (1280, 499), (1280, 800), (390, 800), (900, 700),
+]
+
+test "whatever sizes the window has had, a map that wasn't touched is as it would load" {
+  set_time_limit(5m)
+  board = hub_and(each(3, 20))
+  (tab, reloaded) = (open_at(board, (900, 700)), open_board(board))
+  for (width, height) in sizes {
+    tab.resize(width, height)
+    reloaded.resize(width, height)
+    reloaded.reload()
+    expect looks(tab) == looks(reloaded)
+  }
+}
+
+test "a map that has been zoomed or moved isn't put back when the window changes" {
+  set_time_limit(120s)
+  (width, key) = each((1280, "+"), (390, "+"), (390, "right"))
+  tab = open_at(hub_and(3), (width, 800))
+  untouched = looks(tab)
+  tab.press_in("Network map", key)
+  chosen = looks(tab)
+  expect chosen != untouched
+  tab.resize(if width == 390 { 1280 } else { 390 }, 800)
+  wait(1s)
+  tab.resize(width, 800)
+  expect looks(tab) == chosen
+}
