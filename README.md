@@ -36,7 +36,7 @@ It opens on a made-up storm on Catanduanes. **Start your own board** clears that
 
 - **Add site** takes a site's links, villages and generator hours. Click a tower, or a card's name, to change them.
 - **Site cards** go through unreachable, assessed, crew assigned and repaired, by dragging or by their buttons. A site that was never damaged goes under Repaired.
-- **Network** shows where signal flows, what goes dark next, and what each repaired site is waiting for. Drag along the chart to look up to two days ahead.
+- **Network** shows where signal flows, what goes dark next, and what each repaired site is waiting for. Drag along the chart to look up to two days ahead. The map follows the window's size, unless you've zoomed or moved it.
 - **What to do next** is the ranking. A refueling job says how many trips it takes, when the first must leave and how often the others follow. The eye on a step previews it on the map.
 - **Schedule** is where crews and fuel trucks are added, and shows each one's next 48 hours as bars with clock times. Click a team's name to rename or remove it.
 - **Send**, on a job or a card, records that a team has left. **Send now** in the schedule gives a team its next job. Sent work is at the top of the ranking, with its countdown, **Update time** and **Recall**.

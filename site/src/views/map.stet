@@ -46,7 +46,7 @@ fn middle(wanted: F64, drawing: F64, frame: F64, scale: F64) -> F64 {
 
 pub view NetworkMap(outlook: Outlook, hour: Hour) {
   var zoom = Zoom.new()
-  var max_scale = 24.0
+  var opening_zoom = Zoom.new()  // The zoom differs from this once it's been changed by hand.
 
   live points = lay_out(outlook.board).map(center)
   live width = max(900.0, (@points.map(point => point.x).max() else 0.0) + 88.0)
@@ -55,12 +55,25 @@ pub view NetworkMap(outlook: Outlook, hour: Hour) {
   live floors = @points.map(point => point.y + if point.x > @width - 200.0 { 100.0 } else { 58.0 })
   live height = max(200.0, @floors.max() else 0.0)
   live entry_y = @points.min_by(point => (point.x, point.y))?.y else 0.0
+  live max_scale = max(24.0, @opening_zoom.scale * 2.0)
+
+  fn readable_zoom() -> Zoom? {
+    phone_zoom(Window.size(), Point { x: @width, y: @height }, @entry_y)
+  }
+
+  fn open_at(chosen: Zoom) { (@zoom, @opening_zoom) = (chosen, chosen) }
 
   task open_readably {
     restart on @width, @height, @entry_y
 
-    @zoom = phone_zoom(Window.size(), Point { x: @width, y: @height }, @entry_y) else return
-    @max_scale = max(24.0, @zoom.scale * 2.0)
+    open_at(readable_zoom() else return)
+  }
+
+  task follow_window {
+    loop {
+      await Window.wait_for(["resize"])
+      if @zoom == @opening_zoom { open_at(readable_zoom() else Zoom.new()) }
+    }
   }
 
   <Zoomable label="Network map" class="map" zoom={edit @zoom} most={@max_scale}>

@@ -76,12 +76,14 @@ fn open_at(board: Board, size: (Int, Int)) -> BrowserTab {
 
 test "when the window narrows the map is as it is on a phone, and when it widens as it was" {
   set_time_limit(120s)
-  (tab, phone) = (open_at(hub_and(3), (1280, 800)), open_at(hub_and(3), (390, 800)))
+  tab = open_at(hub_and(3), (1280, 800))
   at_first = looks(tab)
   tab.resize(390, 800)
-  expect looks(tab) == looks(phone) and is_readable(tab, "Hub")
+  narrowed = looks(tab)
+  expect is_readable(tab, "Hub")
   tab.resize(1280, 800)
   expect looks(tab) == at_first
+  expect looks(open_at(hub_and(3), (390, 800))) == narrowed
 }
 
 // These cross each of the style sheets' limits, both ways, and turn a phone on its side.
