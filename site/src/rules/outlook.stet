@@ -112,6 +112,14 @@ pub fn Outlook.with_trips(self, site: SiteId, trips: [Booking]) -> Outlook {
   booked = copy @booked + trips
   var nodes = copy @nodes
   nodes[at] = node_for(@board, @board.sites[at], @now, booked, [])
+  prove every other, unchanged in @board.sites {
+    if unchanged.id != site {
+      describes(@nodes[other], @board, unchanged, @now, booked, [])
+    }
+  } by {
+    ignores_other_trips(unchanged, site, @booked, trips, booked, @now)
+  }
+
   work_out(@board, @now, booked, [], nodes)
 }
 
@@ -309,6 +317,27 @@ proof fn ignores_other_sites(
     every hour in 0..horizon {
       will_carry(site, link, booked, started + more, hour)
         == will_carry(site, link, booked, started, hour)
+    }
+  }
+}
+
+proof fn ignores_other_trips(
+  site: Site,
+  other: SiteId,
+  booked: [Booking],
+  trips: [Booking],
+  both: [Booking],
+  now: Moment,
+) {
+  require site.id != other and trips.all(trip => trip.job == :refuel(other))
+  require both == booked + trips
+  claim every hour in 0..horizon {
+    will_work(site, both, [], now, hour) == will_work(site, booked, [], now, hour)
+  }
+
+  claim every link in site.links {
+    every hour in 0..horizon {
+      will_carry(site, link, both, [], hour) == will_carry(site, link, booked, [], hour)
     }
   }
 }

@@ -124,9 +124,10 @@ fn Schedule.offer_trips(edit self, site: Site, edit outlook: Outlook) {
   if obstacle(@board, trip) is not none { return }
   var tried = copy self
   _ = tried.place_trips(site)
-  trips = as_bookings(tried.lanes.flat_map(lane => lane.slots.filter(slot => slot.job == trip)))
+  trips = tried.bookings_for(trip)
   if trips.is_empty() { return }
   fueled = outlook.with_trips(site.id, trips)
+  proof keeps_listings(trip, @lanes, tried.lanes)
   if fueled.person_hours() > outlook.person_hours() { (self, outlook) = (tried, fueled) }
 }
 
@@ -135,6 +136,15 @@ spec fn only_adds(job: Job, before: [Lane], after: [Lane]) -> Bool {
   after.size == before.size and every at, lane in before {
     (every slot in lane.slots { after[at].slots.has(slot) })
       and every slot in after[at].slots { slot.job == job or lane.slots.has(slot) }
+  }
+}
+
+proof fn keeps_listings(job: Job, before: [Lane], after: [Lane]) {
+  require only_adds(job, before, after)
+  claim every booking: Booking {
+    spec was_listed = any lane in before { lists(lane.slots, booking) }
+    spec is_listed = any lane in after { lists(lane.slots, booking) }
+    is_listed == (was_listed or (booking.job == job and is_listed))
   }
 }
 
@@ -274,6 +284,15 @@ pub fn Schedule.by_hand(self) -> List<Slot> {
 
 fn Schedule.bookings(self) -> List<Booking> {
   as_bookings(@lanes.flat_map(lane => copy lane.slots) + @by_hand())
+}
+
+fn Schedule.bookings_for(self, job: Job) -> List<Booking> {
+  claim every booking: Booking {
+    result.has(booking)
+      == (booking.job == job and any lane in @lanes { lists(lane.slots, booking) })
+  }
+
+  as_bookings(@lanes.flat_map(lane => lane.slots.filter(slot => slot.job == job)))
 }
 
 fn Schedule.bookings_at(self, site: Site) -> List<Booking> {

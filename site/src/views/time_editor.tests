@@ -4,8 +4,8 @@ import ../rules/samples { board_of, tower, with_sent, with_teams, with_update }
 import ../rules/sites { SiteId }
 import ../state { Saved }
 import ./pages {
-  adds, choose, copied_lines, far_hub, figures, forecast, lane, open_board, open_file,
-  open_form, open_schedule, save_time, send, three_towns, under_way, unfit, update,
+  adds, choose, copied_lines, far_hub, figures, forecast, lane, open_board, open_file, open_form,
+  open_schedule, save_time, send, three_towns, under_way, unfit, update,
 }
 
 with test_tabs
