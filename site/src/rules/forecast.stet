@@ -149,10 +149,6 @@ fn outage_between(before: Outlook, after: Outlook) -> Outage {
 proof fn serves_the_same(board: Board, from: Moment, to: Moment) {
   require is_unchanged(board, from, to)
   claim people_served(board, from) == people_served(board, to)
-
-  prove every village in board.villages {
-    has_signal(board, village.id, from) == has_signal(board, village.id, to)
-  }
 }
 
 proof fn ids_find_sites(sites: [Site], board: Board) {

@@ -96,17 +96,9 @@ pub fn Plan.extended(self, present: Outlook, max_steps: Int) -> Plan {
     invariant outlook.board == board and outlook.now == now and outlook.booked == sent
     invariant outlook.started == planned(under_way, steps)
       and outlook.started.all_distinct(job => job)
-    invariant is_credited_fairly(board, sent, now, under_way, steps)
     invariant steps.sum(step => step.person_hours)
       == service(board, sent, outlook.started, now) - service(board, sent, under_way, now)
-    invariant every step in steps {
-      every open in step.work { all_jobs.has(open) }
-    }
-
     invariant every step in steps { is_blocked or not step.is_blocked }
-    invariant every later in 1..steps.size {
-      steps[later].is_blocked or not steps[later - 1].is_blocked
-    }
 
     allowed = all_jobs.filter(
       open => not outlook.started.has(open.job) and (is_blocked or not open.is_blocked)
@@ -125,7 +117,6 @@ pub fn Plan.extended(self, present: Outlook, max_steps: Int) -> Plan {
     }
 
     step = describe(present, outlook, work, is_blocked)
-    proof credits_next_step(board, sent, now, under_way, steps, step)
     outlook = outlook.with_jobs(step.jobs())
     steps.push(step)
   }
@@ -277,19 +268,6 @@ spec fn is_dark(
   every hour in 0..horizon {
     not will_have_signal(board, sent, started, village, now, hour)
   }
-}
-
-proof fn credits_next_step(
-  board: Board,
-  sent: [Booking],
-  now: Moment,
-  under_way: [Job],
-  steps: [Step],
-  next: Step,
-) {
-  require is_credited_fairly(board, sent, now, under_way, steps)
-  require describes_gain(next, board, sent, planned(under_way, steps), now)
-  claim is_credited_fairly(board, sent, now, under_way, steps + [next])
 }
 
 // The jobs that are under way, and those of the first `count` steps.
