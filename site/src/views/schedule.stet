@@ -29,9 +29,12 @@ pub view ScheduleTab() {
             if scheduling.is_catching_up {
               {planning.catching_up}
             } else {
-              "Every step that's ready, in the ranking's order, and then any other fuel trips that add signal. "
-              "No truck goes to a site that can't bring anyone signal."
+              "Every step that's ready, in the ranking's order."
             }
+          </p>
+          <p class="hint">
+            "Trucks skip a site that can't bring anyone signal. In their free time, they make any "
+            "other trips that add signal."
           </p>
         } else {
           <h2>"No teams yet"</h2>
