@@ -7,9 +7,6 @@ It's written in Stet, whose pages are experimental and have been tried mostly in
     stet run --watch    # serves it at http://127.0.0.1:8080, with Node 22.15 or later
     stet release        # writes the site to site/dist
 
-## Questions for the owner
-- If a truck's updated time is after the tank runs dry, and another could get there first, should that one be offered? It is, and a free truck is scheduled for it. You said that the refueling job holds only the trips after a sent one, but then no sent truck could be overtaken. Waiting for a late one would leave the site dark, and could keep a useful repair behind it out of the ranking.
-
 ## What the owner has decided
 - A board is one province, of up to about 200 sites. At that size, ranking should take about as long as it did when it planned one trip to a site.
 - Villages get no town. The name tells them apart.
@@ -19,6 +16,15 @@ It's written in Stet, whose pages are experimental and have been tried mostly in
 - The schedule's person-hours include a card that was put in Crew assigned without **Send**. The tab lists such repairs, and gives their share.
 - The ranking gives sent work that's expected after hour 47 the last hour, like any long job. The schedule never does this.
 - Marking a site unreachable frees neither a truck that's on its way there nor a crew on one of its links. **Recall** does.
+- If a truck's updated time is after the tank runs dry, and another could get there first, that one is offered and scheduled.
+
+These limits stand:
+- An overdue team is expected in an hour, however late it is. "Tank dry for" counts from now, and not from when the tank ran dry.
+- **Mark refueled** ends the trip that's due first, whoever delivered.
+- A dry spell that falls between two hourly samples may get no trip.
+- A frozen tab's button can move a card that another tab has moved meanwhile.
+- Retyping the fuel that a form opened with isn't a new reading.
+- Long chains of sites rank more slowly.
 
 These must always hold:
 - Fuel never keeps a useful repair out of the ranking.
@@ -29,6 +35,7 @@ These must always hold:
 - Sending work never changes who has signal now.
 - Updating a time changes only that one sending, and never who has signal now.
 - A trip that no step asked for never moves other work, and is scheduled only if its site's trips add signal.
+- Once it has caught up, the ranking has the same steps and figures as if it had been made at once.
 - A board with no updated time gives the same answers as it did before times could be updated, apart from which trips the schedule adds or leaves out, and what follows from that.
 
 ## Using it
@@ -100,7 +107,9 @@ The schedule:
 
 The ranking is advice. It tries single jobs, the cheapest routes to each site and bundles of those, so a better grouping may exist. Its figures don't depend on how many crews there are, and neither it nor the schedule knows how far apart the sites are. The schedule follows the ranking, so a better one may exist too.
 
-Both are worked out again at each change and each minute. On three boards of 200 sites in Chromium, a change took from 0.1 to 0.35 s with up to 40 teams, against 0.2 to 0.3 s before there were any. With the Schedule tab open on 700 trips it took up to 0.55 s. The schedule caught up within another second. It's ranked in a worker, or between events if the network is down and the worker can't be loaded. Three other such boards, with 20 teams out, took 0.3 to 0.45 s both before and after times could be updated, and about as long with all 40 out and updated.
+Both are worked out again at each change and each minute. The later steps are ranked in a worker, or between events if the network is down and the worker can't be loaded.
+
+On eight boards of 200 sites in Chromium, with up to 40 teams, a change or a minute held the page for under 0.2 s, however many steps were showing. With one hub and 199 steps, or on a tree, the later steps caught up in about a second or less. With four links to a site they took 9 s. On one chain of all 200, the first ten steps alone held the page for 1.5 s. A slower machine has taken two to three times as long, and 13 s for such a chain.
 
 ## What's proved, and what's tested
 These are proved for every board, though not that the page never hangs or stops with an error. The code is in site/src/rules, where liveness.stet has the definitions that the claims use.
@@ -132,11 +141,13 @@ What's proved about the ranking and its fuel trips rests on two suppositions. Th
 - A sent job holds its team until it's due, or for another hour once it's overdue. For a job that's due after hour 47, that it keeps its real time is only tested.
 - All else that a team is given is work that could be sent, with its real hours. Crew work starts before hour 48, and trips arrive before it. This holds while the schedule is catching up too.
 - Its forecast counts on exactly the work that it lists, each job from the minute that it's listed to end.
-- Those would hold even if no new work were scheduled. The rest is only tested, against a slow model that tries every minute: that every ready step is placed, which team and time each job gets, when another truck covers for a late one, how long a tank is dry, what doesn't fit and which repairs have no team.
+- Offering trips to a site that no step refuels moves no other work, and adds nothing to "Doesn't fit". They're kept only if they add person-hours to the work that's listed so far, which is checked on every call with the proved forecast.
+- Those would hold even if no new work were scheduled. The rest is only tested, against a slow model that tries every minute: that every ready step is placed, which steps' trips are left out, which other sites are offered trips and in what order, which team and time each job gets, when another truck covers for a late one, how long a tank is dry, what doesn't fit and which repairs have no team.
 
 **Fuel**
 - A running generator gives power for exactly the minutes of fuel that it had at its last reading, counted from that reading's time, and one that isn't running burns none. No clock can make the fuel more than that reading. The forecast, the outages and the ranking share one reading, which is never in the future.
-- Moving a card to another stage neither adds fuel nor loses any. Nor does saving a form whose power wasn't touched, and fuel that's typed in is saved to the minute. If the form's stage wasn't touched either, the fuel stays the same at every other moment too, so a wrong clock can't spoil it.
+- Moving a card to another stage neither adds fuel nor loses any. Nor does saving a form whose power is as it was when the form opened, even if the same fuel was typed again. If its stage is as it was too, the fuel stays the same at every other moment, so a wrong clock can't spoil it.
+- Fuel that differs from the number that the form opened with is saved to the minute.
 - The ranking's refueling job has a trip arrive each time that the tank would be dry, and at no other time, from when a truck could get there until hour 48. It allows for the trucks that have been sent, and is charged for each of its own trips.
 - The ranking considers that job exactly when it has a trip. It shows it only if it adds signal, so a tank can run dry with no step for it.
 - Unless a truck to that site has had its time updated, the job's trips begin once the sent trucks' fuel is gone, and are a tank apart.
@@ -152,6 +163,7 @@ What's proved about the ranking and its fuel trips rests on two suppositions. Th
 - The list of waiting sites has every site that's repaired but dark, once, and no other. Each needs fuel exactly if it has no power, needs signal exactly if none reaches it, and needs at least one of them. One that needs signal comes with all of its links, none of which is bringing any.
 
 **The ranking**
+- These hold for the board and the minute that a ranking was made for, whether it was made at once or in batches. That the page shows no figure from an older one is only tested.
 - A step's person-hours, and the people that it restores, reaches sooner or keeps connected, are what it adds to the steps above it and to the work under way. So the steps add up to just what doing them all would give.
 - No job is ranked twice, or while a crew is on it. Each is work that its site needs, with its real hours. No step that's shown as ready comes after one that has to wait.
 - Once there's no **Rank more**, no single job is left out that would add signal to the steps listed. Each damaged site that has no crew and no step is then under "Not ranked".
@@ -161,12 +173,13 @@ These are checked on every call, and not proved: each step adds some service, a 
 
 All the rest is only tested.
 - The order of the steps, and the grouping. On generated boards, the steps add up to all that the offered jobs could restore, reach everyone whom grid power would once there's been time for the work, and each scores at least as well as any single job that could be started.
-- That the steps behind **Rank more** reach the schedule in the ranking's order. Ranking them without a worker was only tried by hand.
+- That a ranking which is made in batches is the same as one that's made at once, and that the steps behind **Rank more** reach the schedule in its order. Ranking them for the schedule without a worker was only tried by hand.
+- That nothing holds a board of 200 sites for a second. test/long_ranking.mjs times the built page in Chromium, with every step showing, and with and without a worker.
 - Which earlier jobs a step counts on, and the reason that's given for a site that's left out. On generated boards, each reason is true of its site, and skipping them all leaves nobody without signal.
-- That a board with no updated time gives all of its old answers. The older tests still expect theirs, and the ranking, the schedule and **Mark refueled** were compared once with the last build's in 13,500 generated cases.
+- That a board with no updated time gives its old answers, apart from the schedule's trips. The older tests still expect theirs, and the ranking, the schedule and **Mark refueled** were compared once with the last build's in 13,500 generated cases.
 - That an id is never given out again after an undo or a new board, and that a board's new ids change nothing else.
 - Mending an old board and the notice of it, downloading a save that can't be read, and the page's refusal of a faulty file.
-- That each button calls the right rule, with the right time. No claim says what a view draws. Page tests read back the figures, cards, map, chart, schedule, lists and report against answers worked out by hand. They also cover forms, names, undo, files, a clock that's behind, two tabs at once, a tab that was frozen, a phone's width and the size of the map's names on it.
+- That each button calls the right rule, with the right time. No claim says what a view draws. Page tests read back the figures, cards, map, chart, schedule, lists and report against answers worked out by hand. They also cover forms, names, undo, files, a clock that's behind, two tabs at once, a tab that was frozen, what ends Undo, a phone's width, and the size of the map's names on it and after the window's size changes.
 
 Beside its proof, every hour of the forecast is compared on generated boards with a slow model that really does the jobs, minute by minute, and counts its trips. So is the schedule's. The search's quick sums are compared with the proved ones.
 

@@ -43,7 +43,7 @@ pub fn SiteForm.applied_to(self, current: Site, opened: SiteForm, now: Moment) -
     succeeds and every moment: Moment { result.fuel_left(moment) == current.fuel_left(moment) }
   }
 
-  // Fuel that was typed in counts from now, and is rounded down to the minute.
+  // Fuel that differs from what the form opened with counts from now, rounded down to the minute.
   claim if succeeds
       and @fuel_hours != opened.fuel_hours
       and result.fuel_left(now) is some(minutes) {
@@ -103,8 +103,8 @@ pub fn SiteForm.applied_to(self, current: Site, opened: SiteForm, now: Moment) -
     trip_hours: newest(@trip_hours, opened.trip_hours, latest.trip_hours),
   }
 
-  // The gauge is read again only if the fuel was typed, the generator may start or stop, or the old
-  // reading wouldn't fit in the tank.
+  // The gauge is read again only if the fuel was changed, the generator may start or stop, or the
+  // old reading wouldn't fit in the tank.
   if current.power is :generator(generator)
       and (merged.source, merged.site.stage, @fuel_hours)
         == (PowerSource.generator, current.stage, opened.fuel_hours)
