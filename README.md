@@ -109,7 +109,7 @@ The ranking is advice. It tries single jobs, the cheapest routes to each site an
 
 Both are worked out again at each change and each minute. The later steps are ranked in a worker, or between events if the network is down and the worker can't be loaded.
 
-On eight boards of 200 sites in Chromium, with up to 40 teams, a change or a minute held the page for under 0.2 s, however many steps were showing. With one hub and 199 steps, or on a tree, the later steps caught up in about a second or less. With four links to a site they took 9 s. On one chain of all 200, the first ten steps alone held the page for 1.5 s. A slower machine has taken two to three times as long, and 13 s for such a chain.
+On eight boards of 200 sites in Chromium, with up to 40 teams, a passing minute held the page for under 0.2 s, however many steps were showing. So did each change, on the three where those were timed. With one hub and 199 steps, or on a tree, the later steps caught up in about a second or less. With four links to a site they took 9 s. On one chain of all 200, the first ten steps alone held the page for 1.5 s here, and for 13 s in a review.
 
 ## What's proved, and what's tested
 These are proved for every board, though not that the page never hangs or stops with an error. The code is in site/src/rules, where liveness.stet has the definitions that the claims use.
