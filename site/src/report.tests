@@ -1,6 +1,7 @@
 import test_tabs { open_tab }
 import ./rules/samples { board_of, tower }
-import ./views/pages { copied_lines, open_board, open_older_example, towers_behind_a_ridge }
+import ./views/boards { towers_behind_a_ridge }
+import ./views/pages { copied_lines, open_board, open_older_example }
 
 with test_tabs
 

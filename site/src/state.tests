@@ -1,7 +1,7 @@
 import random
 import test_tabs { BrowserTab, open_tab, wait }
 import ./rules/samples { board_of, tower }
-import ./views/pages { figures, open_board }
+import ./views/pages { choose, figures, open_board }
 
 with test_tabs
 
@@ -27,8 +27,7 @@ test "an id never comes to stand for another site or village" {
       :undo => tab.press("ctrl+z")
       :redo => tab.press("ctrl+shift+z")
       :start_empty | :load_example => {
-        tab.click("More")
-        tab.click(if move == :start_empty { "Start an empty board" } else { "Load the example" })
+        choose(tab, if move == :start_empty { "Start an empty board" } else { "Load the example" })
         if tab.is_visible("Replace") { tab.click("Replace") }
       }
     }
@@ -97,8 +96,7 @@ fn open_numbered(hub_id: Int, next_id: Int) -> BrowserTab {
 }
 
 fn replace_by(tab: BrowserTab, command: Str) {
-  tab.click("More")
-  tab.click(command)
+  choose(tab, command)
   tab.click("Replace")
 }
 

@@ -1,6 +1,7 @@
 import test_tabs { css, open_tab, role, wait }
 import ../rules/samples { board_of, tower }
-import ./pages { add_team, board_from_the_future, choose, figures, open_board, open_file, pick }
+import ./boards { board_from_the_future }
+import ./pages { add_team, choose, figures, open_board, open_file, pick }
 
 with test_tabs
 

@@ -3,7 +3,8 @@ import test_tabs { BrowserTab, css, open_tab, wait }
 import ../rules/board { Board }
 import ../rules/samples { OldSave, board_of, draft_of, tower }
 import ../state { Saved }
-import ./pages { board_from_the_future, figures, open_board }
+import ./boards { board_from_the_future }
+import ./pages { figures, open_board }
 
 with test_tabs
 

@@ -1,10 +1,9 @@
-// What the page tests share.
+// How the page tests open a board, act on it and read it back.
 import json
 import test_tabs { BrowserTab, css, open_tab, role }
 import ../rules/board { Board }
 import ../rules/example { example_board }
-import ../rules/samples { board_of, generator, tower, with_teams }
-import ../rules/sites { Power, Site }
+import ../rules/sites { Site }
 import ../state { Saved }
 
 pub fn open_board(board: Board) -> BrowserTab {
@@ -32,27 +31,6 @@ pub fn pick(tab: BrowserTab, field: Str, typed: Str, option: Str) {
 // People with signal, sites live, repaired but dark, and the next to go dark.
 pub fn figures(tab: BrowserTab) -> List<Text> { tab.texts(css(".summary .figure")) }
 
-// One site with an hour of fuel, as read by a clock that's ten hours ahead of this one.
-pub fn board_from_the_future() -> Board {
-  power = generator(60, read_at: Clock.now().round_down(1m) + 10h)
-  board_of([tower("Hub", serves: [1], power: power, is_gateway: true)], [500])
-}
-
-// A generator whose gauge has just been read.
-pub fn fueled(left: Duration, tank_hours: Int, trip_hours: Int = 2) -> Power {
-  now = Clock.now().round_down(1m)
-  generator(left / 1m, tank_hours: tank_hours, trip_hours: trip_hours, read_at: now)
-}
-
-// Town's full tank won't outlast the repair of the relay that it's waiting for.
-pub fn towers_behind_a_ridge() -> List<Site> {
-  [
-    tower("Hub", is_gateway: true),
-    tower("Ridge", stage: :assessed, fed_by: [1], repair_hours: 10),
-    tower("Town", fed_by: [2], serves: [1], power: fueled(8h, tank_hours: 8)),
-  ]
-}
-
 // This needs the Schedule tab to be showing.
 pub fn add_team(tab: BrowserTab, name: Str, kind: Str = "Crew") {
   tab.click("Add team")
@@ -61,6 +39,7 @@ pub fn add_team(tab: BrowserTab, name: Str, kind: Str = "Crew") {
   tab.click("Save team")
 }
 
+// Chooses from the ⋯ menu.
 pub fn choose(tab: BrowserTab, item: Str) {
   tab.click("More")
   tab.click(item)
@@ -72,15 +51,15 @@ pub fn open_file(tab: BrowserTab, text: Str) {
   tab.drop_files(css(".drop-zone"), ["board.json"])
 }
 
+pub fn in_ranking(label: Str) -> Text { css(".ranking [aria-label='{label}']") }
+
 // Sends a team to a job that's in the ranking.
 pub fn send(tab: BrowserTab, team: Str, job: Str) {
   tab.click("Send: {job}")
   tab.click("Send {team}")
 }
 
-pub fn open_form(tab: BrowserTab, team: Str) {
-  tab.click(css(".ranking [aria-label='Update time: {team}']"))
-}
+pub fn open_time_form(tab: BrowserTab, team: Str) { tab.click(in_ranking("Update time: {team}")) }
 
 pub fn save_time(tab: BrowserTab, hours: Str, minutes: Str = "") {
   tab.type("Hours", hours)
@@ -88,31 +67,14 @@ pub fn save_time(tab: BrowserTab, hours: Str, minutes: Str = "") {
   tab.click("Save time")
 }
 
-pub fn update(tab: BrowserTab, team: Str, hours: Str, minutes: Str = "") {
-  open_form(tab, team)
+pub fn update_time(tab: BrowserTab, team: Str, hours: Str, minutes: Str = "") {
+  open_time_form(tab, team)
   save_time(tab, hours, minutes: minutes)
 }
 
 // Each job that's under way, and then who's on it.
 pub fn under_way(tab: BrowserTab) -> List<Text> {
   tab.texts(css(".under-way strong, .under-way small"))
-}
-
-pub fn three_towns(crews: [Str]) -> Board {
-  towns = [
-    tower("Alto", stage: :assessed, fed_by: [1], serves: [1], repair_hours: 4),
-    tower("Baras", stage: :assessed, fed_by: [1], serves: [2], repair_hours: 6),
-    tower("Cove", stage: :assessed, fed_by: [1], serves: [3], repair_hours: 2),
-  ]
-  with_teams(board_of([tower("Hub", is_gateway: true)] + towns, [6000, 3000, 500]), crews: crews)
-}
-
-pub fn far_hub(trucks: [Str]) -> Board {
-  power = fueled(10h, tank_hours: 12, trip_hours: 6)
-  with_teams(
-    board_of([tower("Hub", serves: [1], power: power, is_gateway: true)], [5000]),
-    trucks: trucks,
-  )
 }
 
 pub fn copied_lines(tab: BrowserTab) -> List<Text> {

@@ -2,11 +2,10 @@ import test_tabs { BrowserTab, css, open_tab }
 import ../rules/example { example_board }
 import ../rules/samples { board_of, generator, tower }
 import ../rules/sites { Link, Power, SiteId }
-import ./pages { figures, fueled, open_board, open_older_example, towers_behind_a_ridge }
+import ./boards { fueled, towers_behind_a_ridge }
+import ./pages { figures, in_ranking, open_board, open_older_example }
 
 with test_tabs
-
-fn in_ranking(label: Str) -> Text { css(".ranking [aria-label='{label}']") }
 
 test "the example is ranked as it was by hand" {
   tab = if each(true, false) { open_tab("/") } else { open_older_example() }

@@ -1,9 +1,10 @@
 import test_tabs { BrowserTab, css, wait }
 import ../rules/samples { board_of, tower, with_teams }
 import ../rules/sites { Site }
+import ./boards { far_hub, fueled, three_towns }
 import ./pages {
-  add_team, adds, copied_lines, far_hub, figures, forecast, fueled, lane, open_board, open_schedule,
-  send, three_towns, unfit, update,
+  add_team, adds, copied_lines, figures, forecast, lane, open_board, open_schedule, send, unfit,
+  update_time,
 }
 
 with test_tabs
@@ -186,7 +187,7 @@ test "a free truck covers for a repair that no crew can get to" {
   expect lane(tab, 2).is_empty() and adds(tab, "316,000")
 
   send(tab, "Agila", "Repair Baras")
-  update(tab, "Agila", "60")
+  update_time(tab, "Agila", "60")
   expect tab.texts(css(".step .job strong")) == ["Repair Alto"]
   expect unfit(tab) == ["Repair Alto No crew is free before hour 48."]
   expect lane(tab, 2) == ["Refuel Mast", "1:00 PM to 7:00 PM"] and adds(tab, "190,000")
@@ -201,7 +202,7 @@ test "a free truck covers the hours until a late crew's repair is done" {
   set_time_limit(120s)
   tab = open_mast_and_alto()
   send(tab, "Agila", "Repair Baras")
-  update(tab, "Agila", "30")
+  update_time(tab, "Agila", "30")
   expect lane(tab, 1)[2..] == ["Repair Alto", "Mar 2, 3:00 PM to 5:00 PM"]
   expect lane(tab, 2) == ["Refuel Mast", "1:00 PM to 7:00 PM"] and adds(tab, "244,000")
   expect unfit(tab).is_empty()

@@ -3,13 +3,10 @@ import test_tabs { css, open_tab, wait }
 import ../rules/samples { board_of, tower, with_sent, with_teams }
 import ../rules/sites { SiteId }
 import ../state { Saved }
-import ./pages {
-  add_team, choose, far_hub, figures, open_board, open_file, send, three_towns, under_way,
-}
+import ./boards { far_hub, three_towns }
+import ./pages { add_team, choose, figures, in_ranking, open_board, open_file, send, under_way }
 
 with test_tabs
-
-fn in_ranking(label: Str) -> Text { css(".ranking [aria-label='{label}']") }
 
 test "a sent crew is held, counts down and runs overdue, until its job is marked done" {
   set_time_limit(120s)

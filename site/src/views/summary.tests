@@ -2,7 +2,8 @@ import test_tabs { css, open_tab, wait }
 import ../rules/board { Board }
 import ../rules/example { example_board }
 import ../rules/samples { board_of, tower }
-import ./pages { figures, fueled, open_board }
+import ./boards { fueled }
+import ./pages { figures, open_board }
 
 with test_tabs
 

@@ -3,7 +3,7 @@ import test_tabs { BrowserTab, css, open_tab, wait }
 import ../rules/board { Board }
 import ../rules/samples { with_teams }
 import ../state { Saved }
-import ./pages { add_team, open_file, open_schedule }
+import ./pages { add_team, choose, open_file, open_schedule }
 
 with test_tabs
 
@@ -32,8 +32,7 @@ test "teams are added, renamed and removed, and that's saved and can be undone" 
 
 test "a board with nothing but a team counts as work" {
   tab = open_schedule(with_teams(Board(), crews: ["Agila"]))
-  tab.click("More")
-  tab.click("Load the example")
+  choose(tab, "Load the example")
   expect tab.is_visible("Replace this board?")
 }
 

@@ -3,9 +3,10 @@ import test_tabs { BrowserTab, css, open_tab, wait }
 import ../rules/samples { board_of, tower, with_sent, with_teams, with_update }
 import ../rules/sites { SiteId }
 import ../state { Saved }
+import ./boards { far_hub, three_towns }
 import ./pages {
-  adds, choose, copied_lines, far_hub, figures, forecast, lane, open_board, open_file, open_form,
-  open_schedule, save_time, send, three_towns, under_way, unfit, update,
+  adds, choose, copied_lines, figures, forecast, lane, open_board, open_file, open_schedule,
+  open_time_form, save_time, send, under_way, unfit, update_time,
 }
 
 with test_tabs
@@ -58,13 +59,13 @@ test "overdue work takes a new time, runs overdue again, and takes another" {
   tab = agila_at_alto()
   wait(5h)
   expect under_way(tab) == ["Alto", "Agila is on it, overdue"]
-  update(tab, "Agila", "", minutes: "20")
+  update_time(tab, "Agila", "", minutes: "20")
   expect under_way(tab) == ["Alto", "Agila is on it, due in 20 min"]
   expect lane(tab, 1)[2..4] == ["Repair Baras", "2:20 PM to 8:20 PM"]
   wait(20m)
   expect under_way(tab) == ["Alto", "Agila is on it, overdue"] and figures(tab)[0] == "0"
   expect lane(tab, 1)[2..4] == ["Repair Baras", "3:20 PM to 9:20 PM"]
-  update(tab, "Agila", "0", minutes: "90")
+  update_time(tab, "Agila", "0", minutes: "90")
   expect under_way(tab) == ["Alto", "Agila is on it, due in 1 h 30 min"]
 }
 
@@ -74,19 +75,19 @@ test "a time has to be from 1 minute to 72 hours" {
   for (hours, minutes) in [
     ("", ""), ("", "0"), ("-1", ""), ("72", "1"), ("-1", "90"), ("2", "-5"),
   ] {
-    update(tab, "Agila", hours, minutes: minutes)
+    update_time(tab, "Agila", hours, minutes: minutes)
     expect tab.is_visible("Enter a time from 1 minute to 72 hours, with no minus sign.")
     tab.click("Cancel")
     expect under_way(tab) == ["Alto", "Agila is on it, due in 4 h"]
   }
 
   // A field that isn't a whole number doesn't count as blank.
-  update(tab, "Agila", "1.5", minutes: "10")
+  update_time(tab, "Agila", "1.5", minutes: "10")
   expect tab.is_visible("Enter whole hours and whole minutes.")
   tab.click("Cancel")
   expect under_way(tab) == ["Alto", "Agila is on it, due in 4 h"]
 
-  update(tab, "Agila", "72")
+  update_time(tab, "Agila", "72")
   expect under_way(tab) == ["Alto", "Agila is on it, due in 72 h"] and adds(tab, "0")
   expect unfit(tab) == [
     "Repair Baras No crew is free before hour 48.",
@@ -97,7 +98,7 @@ test "a time has to be from 1 minute to 72 hours" {
 test "a time can't be saved for a sending that another tab has ended" {
   set_time_limit(120s)
   (first, second) = (agila_at_alto(), open_tab("/"))
-  open_form(first, "Agila")
+  open_time_form(first, "Agila")
   (ending, next, due) =
     each(("Mark repaired: Alto", "Baras", "6 h"), ("Recall Agila", "Alto", "4 h"))
   second.click(ending)
@@ -115,8 +116,8 @@ test "two tabs can update two teams at once" {
   (first, second) = (open_board(three_towns(["Agila", "Lawin"])), open_tab("/"))
   send(first, "Agila", "Repair Alto")
   send(first, "Lawin", "Repair Baras")
-  open_form(first, "Agila")
-  update(second, "Lawin", "1")
+  open_time_form(first, "Agila")
+  update_time(second, "Lawin", "1")
   save_time(first, "9")
   expect under_way(first)
     == ["Alto", "Agila is on it, due in 9 h", "Baras", "Lawin is on it, due in 1 h"]
@@ -126,7 +127,7 @@ test "an early truck brings the later trips forward, and its next sending takes 
   set_time_limit(120s)
   tab = open_schedule(far_hub(["Tanker"]))
   send(tab, "Tanker", "Refuel Hub")
-  update(tab, "Tanker", "4")
+  update_time(tab, "Tanker", "4")
   expect figures(tab) == ["5,000", "1 of 1", "0", "in 10 h"]
   expect tab.texts(css(".step small, .step footer > *")) == [
     "3 trips of 6 h, one every 12 h, the first must leave within 10 h",
@@ -150,7 +151,7 @@ test "a truck that will come after the tank is dry is covered for by a free one"
   set_time_limit(120s)
   tab = open_schedule(far_hub(["Tanker", "Bowser"]))
   send(tab, "Bowser", "Refuel Hub")
-  update(tab, "Bowser", "14")
+  update_time(tab, "Bowser", "14")
 
   // Bowser's fuel lasts from hour 14 to 26, which leaves 4 hours before it and 22 after.
   expect tab.texts(css(".step small, .step footer span")) == [
@@ -166,7 +167,7 @@ test "a delivery frees the truck that's due first" {
   send(tab, "Bowser", "Refuel Hub")
   wait(1h)
   send(tab, "Tanker", "Refuel Hub")
-  update(tab, "Tanker", "2")
+  update_time(tab, "Tanker", "2")
   wait(2h)
   tab.click(css(".under-way .is-overdue [aria-label='Mark refueled: Hub']"))
   expect under_way(tab) == ["Refuel Hub", "Bowser is on it, due in 3 h"]
@@ -178,7 +179,7 @@ test "a link's hours don't move an updated fix, which is handed over in a file" 
     board_of([tower("Hub", is_gateway: true), tower("Isle", cut_from: [1], serves: [1])], [2000])
   tab = open_schedule(with_teams(isle, crews: ["Agila"]))
   send(tab, "Agila", "Fix link Hub → Isle")
-  update(tab, "Agila", "5", minutes: "30")
+  update_time(tab, "Agila", "5", minutes: "30")
   tab.click("Site cards")
   tab.click("Edit Isle")
   expect tab.value("Hours to fix the link from Hub") == "3"
@@ -197,7 +198,7 @@ test "a link's hours don't move an updated fix, which is handed over in a file" 
 test "a repair's hours don't move its updated time, and its form says so" {
   set_time_limit(120s)
   tab = agila_at_alto()
-  update(tab, "Agila", "3")
+  update_time(tab, "Agila", "3")
   tab.click("Site cards")
   tab.click("Edit Alto")
   expect tab.is_visible("Agila's time was updated, so these hours don't move it.")

@@ -1,6 +1,7 @@
 import test_tabs { BrowserTab, css, open_tab }
 import ../rules/samples { board_of, tower }
-import ./pages { figures, fueled, open_board, open_older_example }
+import ./boards { fueled }
+import ./pages { figures, open_board, open_older_example }
 
 with test_tabs
 
