@@ -1,12 +1,11 @@
 import ./bookings { counted_on }
 import ./jobs { open_jobs }
-import ./samples { noon, random_board, slowed, with_each_site, with_random_teams }
+import ./samples { noon, random_board, slowed_board, with_random_teams }
 
 type Pick = left | started | tried
 
 test "the quick sum is the proved one, whatever has been started" (seed: u64, picks: [Pick; 32]) {
-  slowness = each(1, 9)
-  board = with_each_site(random_board(seed), site => slowed(site, slowness))
+  board = slowed_board(seed, each(1, 9))
   var started = List<Job>(), tried = List<Job>()
   for at, open in open_jobs(board, noon) {
     match picks[at % 32] {

@@ -1,8 +1,9 @@
 import ./board { Board }
 import ./bookings { counted_on }
 import ./jobs
+import ./replay { live_by_hour, people_by_hour, trips_when_dry }
 import ./samples {
-  board_of, generator, noon, random_board, slowed, tower, with_each_site, with_random_teams,
+  board_of, generator, noon, random_board, slowed_board, tower, with_each_site, with_random_teams,
   with_random_updates,
 }
 import ./sites { Site }
@@ -37,77 +38,46 @@ test "a truck that comes late leaves a gap, and the next ones leave none" {
   expect List.filled_by(6, hour => outlook.people_at(hour)) == [7, 0, 0, 7, 7, 7]
 }
 
+fn trip_hours(site: Site) -> Int {
+  :generator(tank) = site.power else panic("a site on the grid has no trips")
+  tank.trip_hours
+}
+
 test "each hour matches what happens when the jobs are really done" (seed: u64, picks: u32) {
-  slowness = each(1, 9)
-  board = with_each_site(random_board(seed), site => slowed(site, slowness))
+  board = slowed_board(seed, each(1, 9))
   var chosen = List<jobs.OpenJob>()
   for at, open in jobs.open_jobs(board, noon) {
     if (picks >> (at % 32)) & 1 == 1 { chosen.push(open) }
   }
 
   outlook = Outlook(board, noon).with_jobs(chosen.map(open => open.job))
-  var towers = copy board.sites, total = 0, driven = Map<SiteId, Int>()
-  for minute in 0..48 * 60 {
-    now = noon + 1m * minute
-    for open in chosen {
-      edit site = towers[Int(open.job.site()) - 1]
-      is_due = minute == min(open.hours, 47) * 60
-      match open.job {
-        :repair(_) => if is_due { site = site.at_stage(:repaired, now) }
-        :mend(_, source) => if is_due { site = site.with_link_mended(source) }
-        :refuel(_) => if trip_if_dry(site, minute) is some(trip_hours) {
-          site = site.refueled(now)
-          driven.get_or_insert(site.id, 0) += trip_hours
-        }
-      }
+  var work = chosen
+    .filter(open => open.run is none)
+    .map(open => Booking { job: open.job, ends: min(open.hours, 47) * 60 })
+  for open in chosen {
+    if open.run is none { continue }
+    site = board.sites[Int(open.job.site()) - 1]
+    driven = trips_when_dry(site, work)
+
+    // Where a generator runs, its job is charged for just the trips that are made.
+    if site.stage == :repaired or chosen.any(other => other.job == :repair(site.id)) {
+      expect driven.size * trip_hours(site) == open.hours
     }
 
-    if minute % 60 != 0 { continue }
-    hour = minute / 60
-    lit = towers.filter(site => walks_to_gateway(towers, site, now, []))
-    expect towers.filter(site => outlook.live_hours(site.id).has(hour)) == lit
-    served = board.villages.filter(village => lit.any(site => site.villages.has(village.id)))
-    expect outlook.people_at(hour) == served.sum(village => village.people)
-    total += outlook.people_at(hour)
+    work += driven.map(ends => Booking { job: open.job, ends })
   }
 
-  expect outlook.person_hours() == total
-
-  // Where a generator ran, its job is charged for just the trips that were made.
-  for open in chosen.filter(open => open.job is :refuel(_)) {
-    site = towers[Int(open.job.site()) - 1]
-    if site.stage == :repaired { expect driven.get(site.id) == open.hours }
-  }
-}
-
-// A slow model of who has signal in each hour, if a dispatcher marks each job done as it ends.
-pub fn replayed(board: Board, work: [Booking]) -> List<Int> {
-  var towers = copy board.sites, people = List<Int>()
-  for minute in 0..48 * 60 {
-    now = noon + 1m * minute
-    for booking in work {
-      if booking.ends != minute { continue }
-      edit site = towers[Int(booking.job.site()) - 1]
-      site = match booking.job {
-        :repair(_) => site.at_stage(:repaired, now)
-        :mend(_, source) => site.with_link_mended(source)
-        :refuel(_) => site.refueled(now)
-      }
-    }
-
-    if minute % 60 != 0 { continue }
-    lit = towers.filter(site => walks_to_gateway(towers, site, now, []))
-    served = board.villages.filter(village => lit.any(site => site.villages.has(village.id)))
-    people.push(served.sum(village => village.people))
+  for hour, lit in live_by_hour(board, work) {
+    expect board.sites.filter(site => outlook.live_hours(site.id).has(hour)) == lit
   }
 
-  people
+  people = people_by_hour(board, work)
+  expect List.filled_by(48, hour => outlook.people_at(hour)) == people
+  expect outlook.person_hours() == people.sum()
 }
 
 test "sent work and the jobs that follow it give what they really would" (seed: u64, picks: u32) {
-  slowness = each(1, 9)
-  board =
-    with_random_teams(with_each_site(random_board(seed), site => slowed(site, slowness)), seed)
+  board = with_random_teams(slowed_board(seed, each(1, 9)), seed)
   sent = counted_on(board, noon)
   var work = copy sent, started = List<Job>()
   for at, open in jobs.open_jobs(board, noon) {
@@ -126,7 +96,7 @@ test "sent work and the jobs that follow it give what they really would" (seed: 
   }
 
   outlook = Outlook(board, noon).with_only(sent).with_jobs(started)
-  expect List.filled_by(48, hour => outlook.people_at(hour)) == replayed(board, work)
+  expect List.filled_by(48, hour => outlook.people_at(hour)) == people_by_hour(board, work)
 }
 
 test "around updated work, a step's trips come just when a tank is dry, and give what they would" (
@@ -165,40 +135,5 @@ test "around updated work, a step's trips come just when a tank is dry, and give
   }
 
   outlook = Outlook(board, noon).with_only(sent).with_jobs(offered.map(open => open.job))
-  expect List.filled_by(48, hour => outlook.people_at(hour)) == replayed(board, work)
-}
-
-// The minutes at which a site needs a truck, besides those that are in the `work`.
-fn trips_when_dry(site: Site, work: [Booking]) -> List<Int> {
-  var tower = copy site, driven = List<Int>()
-  here = work.filter(booking => booking.job.site() == site.id)
-  for minute in 0..48 * 60 {
-    now = noon + 1m * minute
-    for booking in here.filter(booking => booking.ends == minute) {
-      if booking.job is :repair(_) { tower = tower.at_stage(:repaired, now) }
-      if booking.job is :refuel(_) { tower = tower.refueled(now) }
-    }
-
-    if trip_if_dry(tower, minute) is none { continue }
-    tower = tower.refueled(now)
-    driven.push(minute)
-  }
-
-  driven
-}
-
-// A truck arrives whenever a running generator is dry, once there's been time to get there.
-fn trip_if_dry(site: Site, minute: Int) -> Int? {
-  :generator(tank) = site.power else return none
-  if site.stage != :repaired or minute < min(tank.trip_hours, 47) * 60 { return none }
-  if site.has_power(noon + 1m * minute) { none } else { tank.trip_hours }
-}
-
-// A slow model, which tries every way upstream.
-fn walks_to_gateway(towers: [Site], site: Site, now: Moment, passed: [SiteId]) -> Bool {
-  if passed.has(site.id) or site.stage != :repaired or site.fuel_left(now) == 0 { return false }
-  site.is_gateway or site.links.any(link => {
-    not link.is_cut
-      and walks_to_gateway(towers, towers[Int(link.source) - 1], now, passed + [site.id])
-  })
+  expect List.filled_by(48, hour => outlook.people_at(hour)) == people_by_hour(board, work)
 }

@@ -1,6 +1,6 @@
 import ./board { Board }
 import ./samples {
-  board_of, generator, noon, people_in_the_end, random_board, slowed, tower, with_each_site,
+  board_of, generator, noon, people_in_the_end, random_board, slowed_board, tower,
   with_random_teams, with_random_updates, with_sent, with_teams, with_update,
 }
 import ./sites { SiteId, Stage }
@@ -172,7 +172,7 @@ test "a link has to wait if either of its ends is unreachable" {
 test "once there's been time for the work, the plan reaches all whom the grid would" (seed: u64) {
   // The longest jobs here outlast the 48 hours.
   slowness = each(1, 3, 9)
-  board = with_each_site(random_board(seed), site => slowed(site, slowness))
+  board = slowed_board(seed, slowness)
   present = Outlook(board, noon)
   followed = present.with_jobs(make_plan(present, 99).jobs_through(99))
   everyone = people_in_the_end(board, [])
@@ -181,8 +181,7 @@ test "once there's been time for the work, the plan reaches all whom the grid wo
 
 test "sent work never keeps a useful repair out of the ranking" (seed: u64) {
   slowness = each(1, 3, 9)
-  board =
-    with_random_teams(with_each_site(random_board(seed), site => slowed(site, slowness)), seed)
+  board = with_random_teams(slowed_board(seed, slowness), seed)
   present = Outlook(board, noon)
   followed = make_plan(present, 99).outlook_through(present, 99)
   everyone = people_in_the_end(board, [])

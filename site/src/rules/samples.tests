@@ -150,6 +150,10 @@ pub fn slowed(site: Site, times: Int) -> Site {
   Site { ..site, power, repair_hours: site.repair_hours * times }
 }
 
+pub fn slowed_board(seed: u64, times: Int) -> Board {
+  with_each_site(random_board(seed), site => slowed(site, times))
+}
+
 pub fn with_each_site(board: Board, changed: fn(Site) -> Site) -> Board {
   var next = copy board
   for site in board.sites { next.update_site(changed(site)) }

@@ -1,6 +1,6 @@
 import random
-import ./outlook { replayed }
 import ./plan { make_plan }
+import ./replay { people_by_hour }
 import ./samples {
   board_of, generator, noon, random_board, slowed, tower, with_each_site, with_random_teams,
   with_random_updates, with_sent, with_teams, with_update,
@@ -285,7 +285,7 @@ fn Model.ends_in_time(self, job: Job) -> Bool {
 
 // How many have signal in each hour.
 fn Model.people(self, board: Board) -> List<Int> {
-  replayed(board, @entries.map(entry => Booking { job: entry.job, ends: entry.end }))
+  people_by_hour(board, @entries.map(entry => Booking { job: entry.job, ends: entry.end }))
 }
 
 // The first minute in which a tank is dry, once the trucks that no other could beat have come.

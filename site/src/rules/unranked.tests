@@ -1,6 +1,6 @@
 import ./board { Board }
 import ./plan { make_plan }
-import ./samples { in_the_end, noon, people_in_the_end, random_board, slowed, with_each_site }
+import ./samples { in_the_end, noon, people_in_the_end, random_board, slowed_board, with_each_site }
 
 fn reasons_for(board: Board) -> List<(Site, Reason)> {
   present = Outlook(board, noon)
@@ -16,8 +16,7 @@ test "nobody is left without signal by skipping the sites that are left out" (se
 }
 
 test "the reason that's given for a site is true of that site" (seed: u64) {
-  slowness = each(1, 4, 9)
-  board = with_each_site(random_board(seed), site => slowed(site, slowness))
+  board = slowed_board(seed, each(1, 4, 9))
   present = Outlook(board, noon)
   followed = present.with_jobs(make_plan(present, 99).jobs_through(99))
   with_it = in_the_end(board, [])
