@@ -108,3 +108,33 @@ for (const [seed, step_count, team_count, has_worker] of [[1, 108, 40, true], [2
     }
   }, { has_worker })
 }
+
+// Hub feeds 76 relays and 23 short repairs. Site 1 has 2,300 people, and Site 23 has 100.
+function relays_and_repairs() {
+  const links = [{ source: 1 }]
+  const relays = Array.from({ length: 76 }, (_, at) => (
+    { id: at + 2, name: `Relay ${at + 1}`, stage: "repaired", links }
+  ))
+  const damaged = Array.from({ length: 23 }, (_, at) => (
+    { id: at + 101, name: `Site ${at + 1}`, stage: "assessed", repair_hours: 2, links, villages: [at + 1001] }
+  ))
+
+  return {
+    sites: [{ id: 1, name: "Hub", stage: "repaired", is_gateway: true }, ...relays, ...damaged],
+    villages: damaged.map((_, at) => ({ id: at + 1001, name: `Village ${at + 1}`, people: 2300 - 100 * at })),
+    teams: [{ id: 2001, name: "Agila", kind: "crew" }],
+    next_id: 3000,
+  }
+}
+
+console.log("\nThe ranking and the schedule both catch up with no worker")
+await with_page(relays_and_repairs(), async page => {
+  await click(page, "Schedule")
+  await rank_all(page)
+  assert.equal((await page.run(steps)).length, 23)
+  assert.equal(await page.run(() => document.querySelectorAll(".slot").length), 23)
+  assert.equal(
+    await page.run(() => document.querySelector(".worth").textContent),
+    "Adds 864,800 person-hours to doing nothing.",
+  )
+}, { has_worker: false })

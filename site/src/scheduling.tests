@@ -42,3 +42,38 @@ test "while it catches up it says so, and is already true of the changed board" 
   wait(1s)
   expect tab.is_visible("With the schedule")
 }
+
+// It's too large for more than ten steps at once. Site 1 has 2,300 people, and Site 23 has 100.
+fn open_province() -> BrowserTab {
+  relays = List.filled_by(76, at => tower("Relay {at}", fed_by: [1]))
+  damaged = List.filled_by(23, at => {
+    tower("Site {at + 1}", stage: :assessed, fed_by: [1], serves: [at + 1], repair_hours: 2)
+  })
+
+  people = List.filled_by(23, at => (23 - at) * 100)
+  board = board_of([tower("Hub", is_gateway: true)] + relays + damaged, people)
+  open_schedule(with_teams(board, crews: ["Agila"]))
+}
+
+fn has_all_23(tab: BrowserTab) -> Bool { tab.count(css(".slot")) == 23 and adds(tab, "864,800") }
+
+test "the schedule is the same however many steps show, and while the ranking catches up too" {
+  set_time_limit(120s)
+  tab = open_province()
+  wait(1s)
+  expect tab.count(css(".step")) == 10 and has_all_23(tab)
+  for _ in 0..2 {
+    tab.click("Rank more")
+    wait(1s)
+  }
+
+  expect tab.count(css(".step")) == 23 and has_all_23(tab)
+
+  tab.click("Send Agila now")
+  expect tab.texts(css(".pending")) == List.filled(12, "Catching up…")
+  expect tab.has_text(css(".progress"), "Catching up") and has_all_23(tab)
+  wait(1s)
+  expect tab.count(css(".step")) == 22 and tab.count(css(".pending")) == 0
+  expect not says_it_is_behind(tab) and has_all_23(tab)
+  expect lane(tab, 1)[44..] == ["Repair Site 23", "Mar 3, 5:00 AM to 7:00 AM"]
+}

@@ -1,9 +1,9 @@
 import test_tabs { BrowserTab, css, open_tab }
 import ../rules/example { example_board }
-import ../rules/samples { board_of, generator, tower }
+import ../rules/samples { board_of, generator, tower, with_teams }
 import ../rules/sites { Link, Power, SiteId }
 import ./boards { fueled, towers_behind_a_ridge }
-import ./pages { figures, in_ranking, open_board, open_older_example }
+import ./pages { adds, figures, in_ranking, open_board, open_older_example, open_schedule, send }
 
 with test_tabs
 
@@ -56,6 +56,29 @@ test "steps say what they depend on, and when a truck has to leave" {
     "3 h of work, no use alone",
     "1 trip of 2 h, leave now, the tank is dry",
   ]
+}
+
+test "a step names the crews, the steps and the trucks that it counts on" {
+  set_time_limit(120s)
+  towers = [
+    tower("Hub", power: fueled(0h, tank_hours: 72), is_gateway: true),
+    tower("Ridge", stage: :assessed, fed_by: [1], serves: [1], repair_hours: 3),
+    tower("Spur", stage: :assessed, fed_by: [2], serves: [2]),
+    tower("Town", stage: :assessed, fed_by: [3], serves: [3], repair_hours: 8),
+  ]
+  board = with_teams(board_of(towers, [100, 4000, 500]), crews: ["Agila"], trucks: ["Bowser"])
+  tab = open_schedule(board)
+  send(tab, "Agila", "Repair Ridge")
+  send(tab, "Bowser", "Refuel Hub")
+  expect tab.texts(css(".step .job strong, .relies, .step footer span")) == [
+    "Repair Spur",
+    "Counts on the crew at Ridge and the truck to Hub.",
+    "176,000 person-hours",
+    "Repair Town",
+    "Counts on the crew at Ridge, step 1 and the truck to Hub.",
+    "20,000 person-hours",
+  ]
+  expect adds(tab, "185,000")
 }
 
 test "a step doesn't keep people connected who have no signal yet" {

@@ -3,11 +3,13 @@ import ../rules/samples { board_of, tower, with_teams }
 import ../rules/sites { Site }
 import ./boards { far_hub, fueled, three_towns }
 import ./pages {
-  add_team, adds, copied_lines, figures, forecast, lane, open_board, open_schedule, send, unfit,
-  update_time,
+  add_team, adds, copied_lines, figures, forecast, lane, open_board, open_schedule, send, under_way,
+  unfit, update_time,
 }
 
 with test_tabs
+
+fn step_jobs(tab: BrowserTab) -> List<Text> { tab.texts(css(".step .job strong")) }
 
 test "one crew takes the repairs in turn, and a second shares them" {
   set_time_limit(120s)
@@ -188,7 +190,7 @@ test "a free truck covers for a repair that no crew can get to" {
 
   send(tab, "Agila", "Repair Baras")
   update_time(tab, "Agila", "60")
-  expect tab.texts(css(".step .job strong")) == ["Repair Alto"]
+  expect step_jobs(tab) == ["Repair Alto"]
   expect unfit(tab) == ["Repair Alto No crew is free before hour 48."]
   expect lane(tab, 2) == ["Refuel Mast", "1:00 PM to 7:00 PM"] and adds(tab, "190,000")
   expect forecast(tab, 10) == ["With the schedule 5,000"]
@@ -224,7 +226,7 @@ fn open_ridge_and_town(damaged: Str) -> BrowserTab {
 test "no truck goes to a site that stays cut off, until there's a crew to reconnect it" {
   set_time_limit(120s)
   tab = open_ridge_and_town("Ridge")
-  expect tab.texts(css(".step .job strong")) == ["Repair Ridge", "Refuel Town", "Refuel Mast"]
+  expect step_jobs(tab) == ["Repair Ridge", "Refuel Town", "Refuel Mast"]
   expect lane(tab, 1) == ["Refuel Mast", "11:00 AM to 7:00 PM"] and adds(tab, "114,000")
   expect unfit(tab) == ["Repair Ridge There's no crew."]
 
@@ -239,4 +241,115 @@ test "no truck goes to a relay whose only tower stays down" {
   tab = open_ridge_and_town("Town")
   expect lane(tab, 1) == ["Refuel Mast", "11:00 AM to 7:00 PM"] and adds(tab, "114,000")
   expect unfit(tab) == ["Repair Town There's no crew."]
+}
+
+test "changing the villages changes what sent work is worth, and not when it's due" {
+  set_time_limit(120s)
+  towers = [
+    tower("Hub", is_gateway: true),
+    tower("Alto", stage: :assessed, fed_by: [1], serves: [1]),
+    tower("Mast", fed_by: [1], serves: [2], power: fueled(10h, tank_hours: 72, trip_hours: 6)),
+  ]
+  board = with_teams(board_of(towers, [6000, 2000]), crews: ["Agila"], trucks: ["Bowser"])
+  tab = open_schedule(board)
+  send(tab, "Agila", "Repair Alto")
+  send(tab, "Bowser", "Refuel Mast")
+  both_due: List<Text> = [
+    "Alto",
+    "Agila is on it, due in 4 h",
+    "Refuel Mast",
+    "Bowser is on it, due in 6 h",
+  ]
+  expect adds(tab, "340,000") and under_way(tab) == both_due
+
+  tab.click("Villages")
+  tab.click("Edit Village 1")
+  tab.type("People who live there", "1000")
+  tab.click("Save village")
+  tab.click("Schedule")
+  expect adds(tab, "120,000") and under_way(tab) == both_due
+
+  tab.click("Villages")
+  tab.click("Edit Village 2")
+  tab.click("Remove village")
+  expect under_way(tab) == both_due
+  tab.click("Add village")
+  tab.type("Village name", "Agban")
+  tab.type("People who live there", "700")
+  tab.click("Save village")
+  tab.click("Schedule")
+  expect adds(tab, "44,000") and under_way(tab) == both_due
+}
+
+test "a truck stays on its way to a site that's marked unreachable, whose repair has to wait" {
+  set_time_limit(120s)
+  power = fueled(0h, tank_hours: 72, trip_hours: 6)
+  mast = tower("Mast", stage: :assessed, fed_by: [1], serves: [1], power: power)
+  board = board_of([tower("Hub", is_gateway: true), mast], [2000])
+  tab = open_board(with_teams(board, crews: ["Agila"], trucks: ["Bowser"]))
+  send(tab, "Bowser", "Refuel Mast")
+  tab.click("Site cards")
+  tab.click("Edit Mast")
+  tab.type("Stage", "Unreachable")
+  tab.click("Save site")
+  tab.click("Schedule")
+  expect under_way(tab) == ["Refuel Mast", "Bowser is on it, due in 6 h"]
+  expect step_jobs(tab) == ["Repair Mast"] and tab.is_visible("Once a site can be reached")
+  expect tab.texts(css(".relies")) == ["Counts on the truck to Mast."]
+  expect lane(tab, 1).is_empty() and adds(tab, "0")
+}
+
+test "fuel burns from the end of a repair that's assigned by hand" {
+  power = fueled(6h, tank_hours: 72, trip_hours: 3)
+  towers = [
+    tower("Hub", is_gateway: true),
+    tower("Mast", stage: :assigned, fed_by: [1], serves: [1], power: power, repair_hours: 5),
+    tower("Alto", stage: :assessed, fed_by: [1], serves: [1], repair_hours: 1),
+  ]
+  tab = open_schedule(with_teams(board_of(towers, [1000]), trucks: ["Bowser"]))
+  expect step_jobs(tab) == ["Repair Alto"] and unfit(tab) == ["Repair Alto There's no crew."]
+  expect lane(tab, 1) == ["Refuel Mast", "5:00 PM to 8:00 PM"]
+  expect tab.texts(css(".worth")) == [
+    "Adds 43,000 person-hours to doing nothing. The repairs with no team would give 6,000 of those by themselves.",
+  ]
+}
+
+test "a relay isn't fueled for a site that has its own line" {
+  set_time_limit(120s)
+  towers = [
+    tower("Hub", is_gateway: true),
+    tower("Relay", fed_by: [1], power: fueled(0h, tank_hours: 72)),
+    tower("Hill", stage: :assessed, fed_by: [2], serves: [1]),
+    tower("Port", fed_by: [2], serves: [2], is_gateway: true),
+  ]
+  tab = open_schedule(with_teams(board_of(towers, [900, 500]), trucks: ["Bowser"]))
+  expect lane(tab, 1).is_empty() and adds(tab, "0")
+  expect unfit(tab) == ["Repair Hill There's no crew."]
+
+  add_team(tab, "Agila")
+  expect lane(tab, 2) == ["Repair Hill", "9:00 AM to 1:00 PM"]
+  expect lane(tab, 1) == ["Refuel Relay", "9:00 AM to 11:00 AM, tank dry for 2 h"]
+  expect adds(tab, "39,600")
+}
+
+test "a tank that runs dry before its late truck comes is the soonest dry" {
+  set_time_limit(120s)
+  towers = [
+    tower("Hub", is_gateway: true),
+    tower("East", fed_by: [1], serves: [1], power: fueled(4h, tank_hours: 12, trip_hours: 4)),
+    tower("West", fed_by: [1], serves: [2], power: fueled(16h, tank_hours: 72, trip_hours: 4)),
+    tower("Alto", stage: :assessed, fed_by: [1], serves: [1, 2], repair_hours: 1),
+  ]
+  tab = open_board(with_teams(board_of(towers, [1000, 500]), trucks: ["Bowser", "Tanker"]))
+  tab.click("Site cards")
+  tab.click("Send truck: Refuel East")
+  tab.click("Send Bowser")
+  update_time(tab, "Bowser", "8")
+  tab.click("Schedule")
+  expect step_jobs(tab) == ["Repair Alto"] and unfit(tab) == ["Repair Alto There's no crew."]
+  expect lane(tab, 2) == ["Refuel East", "9:00 AM to 1:00 PM"] and adds(tab, "60,000")
+  expect lane(tab, 1)[2..] == [
+    "Refuel West", "9:00 PM to Mar 2, 1:00 AM", "Refuel East", "Mar 2, 1:00 AM to 5:00 AM",
+    "Refuel East", "Mar 2, 1:00 PM to 5:00 PM", "Refuel East", "Mar 3, 1:00 AM to 5:00 AM",
+  ]
 }
