@@ -63,13 +63,13 @@ pub fn choose_future(with_plan: Bool) {
 // for fuel any longer than one trip takes.
 pub fn preview(rank: Size) {
   followed = planning.current.jobs_through(rank)
-  sent = planning.current.sent
+  booked = planning.current.under_way.booked
   work = open_jobs(state.board, state.now).filter(open => {
-    followed.has(open.job) and (open.job is :refuel(_) or end_of(sent, open.job) is none)
+    followed.has(open.job) and (open.job is :refuel(_) or end_of(booked, open.job) is none)
   })
 
   ends = work.map(open => Int(open.run?.trip_hours else open.hours))
-    + sent.map(booking => booking.ends.ceil_div(60))
+    + booked.map(booking => booking.ends.ceil_div(60))
   @hour = min(ends.max() else 1, horizon - 1)
   (@tab, @follows_plan, @previewed_rank) = (:network, true, rank)
   Window.scroll_into_view("network")

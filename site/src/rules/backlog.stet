@@ -11,14 +11,14 @@ pub type Backlog { outlook: Outlook, ready: List<OpenJob>, pub readonly jobs: Li
 pub fn Backlog.new(present: Outlook, plan: Plan) -> Backlog {
   Backlog {
     outlook: plan.outlook_through(present, plan.steps.count(step => not step.is_blocked)),
-    ready: open_jobs(present.board, present.now).filter(open => not open.is_blocked),
+    ready: open_jobs(present.board, present.now()).filter(open => not open.is_blocked),
     jobs: plan.ready_jobs(),
   }
 }
 
 // Returns false once there's no step left.
 pub fn Backlog.rank_next(edit self) -> Bool {
-  allowed = @ready.filter(open => not @outlook.started.has(open.job))
+  allowed = @ready.filter(open => not @outlook.agenda.started.has(open.job))
   work = best_group(@outlook, allowed) else return false
   chosen = work.map(open => open.job)
   @outlook = @outlook.with_jobs(chosen)

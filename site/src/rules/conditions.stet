@@ -17,14 +17,12 @@ pub fn condition(outlook: Outlook, at: Size, hour: Hour = 0) -> Condition {
   require at < outlook.board.sites.size
   claim (result == :live) == outlook.live[at].has(hour)
   spec site = outlook.board.sites[at]
-  claim (result == :damaged)
-    == not will_be_sound(site, outlook.booked, outlook.started, outlook.now, hour)
-  claim (result is :live | :cut_off)
-    == will_work(site, outlook.booked, outlook.started, outlook.now, hour)
+  claim (result == :damaged) == not will_be_sound(site, outlook.agenda.as_spec(), hour)
+  claim (result is :live | :cut_off) == will_work(site, outlook.agenda.as_spec(), hour)
 
   if outlook.live[at].has(hour) { return :live }
   if outlook.nodes[at].works.has(hour) { return :cut_off }
-  is_sound = uptime.sound_hours(outlook.board.sites[at], outlook.booked, outlook.started).has(hour)
+  is_sound = uptime.sound_hours(outlook.board.sites[at], outlook.agenda).has(hour)
   if is_sound { :no_fuel } else { :damaged }
 }
 
@@ -49,9 +47,9 @@ pub fn waiting_sites(present: Outlook) -> List<Waiting> {
   }
 
   // What it's said to need is exactly what it lacks, and it always lacks something.
-  claim every entry in result { entry.needs_fuel == not entry.site.has_power(present.now) }
+  claim every entry in result { entry.needs_fuel == not entry.site.has_power(present.now()) }
   claim every entry in result {
-    entry.needs_signal == not gets_signal(present.board, entry.site, present.now)
+    entry.needs_signal == not gets_signal(present.board, entry.site, present.now())
   }
 
   claim every entry in result { entry.needs_fuel or entry.needs_signal }
@@ -65,7 +63,7 @@ pub fn waiting_sites(present: Outlook) -> List<Waiting> {
   dark.map(site => {
     needs_signal = not is_fed(present, site)
     links: List<Link> = if needs_signal { site.links } else { [] }
-    Waiting { site, needs_fuel: not site.has_power(present.now), needs_signal, links }
+    Waiting { site, needs_fuel: not site.has_power(present.now()), needs_signal, links }
   })
 }
 

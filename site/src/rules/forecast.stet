@@ -18,7 +18,7 @@ pub fn outages(present: Outlook) -> List<Outage> {
   spec board = present.board
 
   // Each outage is still to come, and they're listed soonest first.
-  claim every outage in result { present.now < outage.at }
+  claim every outage in result { present.now() < outage.at }
   claim every later in 1..result.size { result[later - 1].at < result[later].at }
 
   // Each has the right moment, the right sites and the right number of people.
@@ -26,32 +26,32 @@ pub fn outages(present: Outlook) -> List<Outage> {
 
   // No site ever goes dark without a warning, or is still live after its outage.
   claim every moment: Moment {
-    if moment >= present.now { foretells(result, board, present.now, moment) }
+    if moment >= present.now() { foretells(result, board, present.now(), moment) }
   }
 
   var found = List<Outage>(), before = copy present
   loop {
-    invariant before.board == board and before.now >= present.now
+    invariant before.board == board and before.now() >= present.now()
     invariant every outage in found {
-      present.now < outage.at <= before.now and really_happens(board, outage)
+      present.now() < outage.at <= before.now() and really_happens(board, outage)
     }
 
     invariant every moment: Moment {
-      if present.now <= moment <= before.now { foretells(found, board, present.now, moment) }
+      if present.now() <= moment <= before.now() { foretells(found, board, present.now(), moment) }
     }
 
     // A generator takes nothing with it if its site has been cut off by then.
     next = next_dry_tank(before)
     prove every moment: Moment {
-      if before.now <= moment and (next is none or (next is some(dry) and moment < dry)) {
-        is_unchanged(board, before.now, moment)
+      if before.now() <= moment and (next is none or (next is some(dry) and moment < dry)) {
+        is_unchanged(board, before.now(), moment)
       }
     } by {
-      stays_unchanged(board, before.now, moment)
+      stays_unchanged(board, before.now(), moment)
     }
 
     after = Outlook(present.board, next else return found)
-    proof only_fades(board, before.now, after.now)
+    proof only_fades(board, before.now(), after.now())
     found.push(outage_between(before, after))
     before = after
   }
@@ -96,14 +96,14 @@ spec fn foretells(listed: [Outage], board: Board, now: Moment, moment: Moment) -
 fn next_dry_tank(outlook: Outlook) -> Moment? {
   spec board = outlook.board
   claim if result is some(dry) {
-    dry > outlook.now and any at, site in board.sites {
-      is_live(board, at, outlook.now) and not site.has_power(dry)
+    dry > outlook.now() and any at, site in board.sites {
+      is_live(board, at, outlook.now()) and not site.has_power(dry)
     }
   }
 
   claim every moment: Moment {
-    if outlook.now <= moment and (result is none or (result is some(dry) and moment < dry)) {
-      keeps_power(board, outlook.now, moment)
+    if outlook.now() <= moment and (result is none or (result is some(dry) and moment < dry)) {
+      keeps_power(board, outlook.now(), moment)
     }
   }
 
@@ -117,29 +117,30 @@ fn runs_dry_at(running: Site) -> Moment? {
 
 fn outage_between(before: Outlook, after: Outlook) -> Outage {
   spec board = before.board
-  proved require after.board == board and before.now < after.now
-  proved require is_unchanged(board, before.now, after.now - 1us)
+  proved require after.board == board and before.now() < after.now()
+  proved require is_unchanged(board, before.now(), after.now() - 1us)
   proved require any at, site in board.sites {
-    is_live(board, at, before.now) and not site.has_power(after.now)
+    is_live(board, at, before.now()) and not site.has_power(after.now())
   }
 
-  claim result.at == after.now and really_happens(board, result)
+  claim result.at == after.now() and really_happens(board, result)
   claim every at, site in board.sites {
-    result.takes(site.id) == (is_live(board, at, before.now) and not is_live(board, at, after.now))
+    result.takes(site.id)
+      == (is_live(board, at, before.now()) and not is_live(board, at, after.now()))
   }
 
-  proof serves_the_same(board, before.now, after.now - 1us)
+  proof serves_the_same(board, before.now(), after.now() - 1us)
   lost = before.live_sites().filter(site => not after.live_hours(site.id).has(0))
   prove every at, site in board.sites {
-    lost.has(site) == (is_live(board, at, before.now) and not is_live(board, at, after.now))
+    lost.has(site) == (is_live(board, at, before.now()) and not is_live(board, at, after.now()))
   }
 
-  dry = lost.filter(site => not site.has_power(after.now))
-  stranded = lost.filter(site => site.has_power(after.now))
+  dry = lost.filter(site => not site.has_power(after.now()))
+  stranded = lost.filter(site => site.has_power(after.now()))
   proof ids_find_sites(dry, board)
   proof ids_find_sites(stranded, board)
   Outage {
-    at: after.now,
+    at: after.now(),
     out_of_fuel: dry.map(site => site.id),
     cut_off: stranded.map(site => site.id),
     people: before.people_at(0) - after.people_at(0),

@@ -49,7 +49,7 @@ test "the outages agree with the hours that the ranking counts, by any clock" (
   present = Outlook(random_board(seed), noon + 1s * Int(seconds))
   forecast = outages(present)
   for hour in 0..48 {
-    past = forecast.filter(outage => outage.at <= present.now + 1h * hour)
+    past = forecast.filter(outage => outage.at <= present.now() + 1h * hour)
     expect present.people_at(hour) == present.people_at(0) - past.sum(outage => outage.people)
   }
 }

@@ -1,7 +1,7 @@
 // What some jobs would add, worked out quickly enough for a search to ask about thousands of
 // groups. A job only ever adds signal, so this follows just the signal that's new. It isn't proved,
 // and no figure on the page comes from it.
-import ./bookings { Booking }
+import ./agenda { Agenda }
 import ./hours { Hours }
 import ./jobs { Job }
 import ./network { Node, incoming }
@@ -27,24 +27,26 @@ pub fn Gains.new(outlook: Outlook) -> Gains {
 
 // The same as the outlook's `gain_from`.
 pub fn Gains.from(self, more: [Job]) -> Int {
-  @given(@outlook.booked, @outlook.started + more, more)
+  @given(@outlook.agenda.with_more(started: more), more)
 }
 
-// What some booked work and some jobs add to doing nothing.
-pub fn Gains.from_all(self, booked: [Booking], started: [Job]) -> Int {
-  require @outlook.booked.is_empty() and @outlook.started.is_empty()
+// What an agenda adds to doing nothing.
+pub fn Gains.from_all(self, agenda: Agenda) -> Int {
+  require @outlook.agenda.is_empty() and agenda.now == @outlook.now()
 
-  @given(booked, started, booked.map(booking => booking.job) + started)
+  @given(agenda, agenda.booked.map(booking => booking.job) + agenda.started)
 }
 
 // `more` has the work that isn't in the outlook.
-fn Gains.given(self, booked: [Booking], started: [Job], more: [Job]) -> Int {
+fn Gains.given(self, agenda: Agenda, more: [Job]) -> Int {
+  proved require agenda.now == @outlook.now()
+
   board = @outlook.board
   var changed = Map<Size, Node>(), pending = Deque<Size>()
   for job in more {
     at = board.position(job.site()) else continue
     if changed.has(at) { continue }
-    changed[at] = node_for(board, board.sites[at], @outlook.now, booked, started)
+    changed[at] = node_for(board, board.sites[at], agenda)
     pending.push_back(at)
   }
 

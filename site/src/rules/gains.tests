@@ -26,7 +26,7 @@ test "the quick sums are the proved ones when teams are out" (seed: u64, picks: 
   (present, sent) = (Outlook(board, noon), counted_on(board, noon))
   outlook = present.with_only(sent).with_jobs(started)
   expect Gains(outlook).from(tried) == outlook.gain_from(tried)
-  expect Gains(present).from_all(sent, started) == outlook.person_hours() - present.person_hours()
+  expect Gains(present).from_all(outlook.agenda) == outlook.person_hours() - present.person_hours()
 }
 
 fn picked(jobs: [Job], picks: [Pick], wanted: Pick) -> List<Job> {

@@ -19,7 +19,7 @@ pub fn best_group(outlook: Outlook, allowed: [OpenJob]) -> List<OpenJob>? {
   // It gives up only when no job would help by itself.
   claim if result is none {
     every open in allowed {
-      gain(outlook.board, outlook.booked, outlook.started, [open.job], outlook.now) <= 0
+      gain(outlook.board, outlook.agenda.as_spec(), [open.job]) <= 0
     }
   }
 

@@ -1,7 +1,8 @@
 // What "live" means, now and in the hours ahead. These definitions never run. They're what the
 // claims hold the forecast to, so don't write them in terms of its code.
+import ./agenda { SpecAgenda }
 import ./board { Board }
-import ./bookings { Booking, end_of }
+import ./bookings { end_of }
 import ./hours { Hour, horizon }
 import ./jobs { Job }
 import ./sites { Link, Site, VillageId, WholeHours }
@@ -37,14 +38,11 @@ pub spec fn gets_signal(board: Board, site: Site, now: Moment) -> Bool {
   }
 }
 
-// The same rule at a later hour, if the `booked` work ends when it says, the `started` jobs begin
-// now, and each is marked done on time.
+// The same rule at a later hour, if each job on the agenda is marked done on time.
 pub spec fn will_connect(
   board: Board,
-  booked: [Booking],
-  started: [Job],
+  agenda: SpecAgenda,
   at: Int,
-  now: Moment,
   hour: Hour,
   length: Int,
 ) -> Bool {
@@ -53,23 +51,16 @@ pub spec fn will_connect(
   if length <= 0 or not 0 <= at < board.sites.size { return false }
   site = board.sites[at]
   is_fed = any link in site.links {
-    will_carry(site, link, booked, started, hour)
+    will_carry(site, link, agenda, hour)
       and board.position(link.source) is some(source)
-      and will_connect(board, booked, started, source, now, hour, length - 1)
+      and will_connect(board, agenda, source, hour, length - 1)
   }
 
-  will_work(site, booked, started, now, hour) and (site.is_gateway or is_fed)
+  will_work(site, agenda, hour) and (site.is_gateway or is_fed)
 }
 
-pub spec fn will_be_live(
-  board: Board,
-  booked: [Booking],
-  started: [Job],
-  at: Int,
-  now: Moment,
-  hour: Hour,
-) -> Bool {
-  any length: Int { will_connect(board, booked, started, at, now, hour, length) }
+pub spec fn will_be_live(board: Board, agenda: SpecAgenda, at: Int, hour: Hour) -> Bool {
+  any length: Int { will_connect(board, agenda, at, hour, length) }
 }
 
 // The people who have signal at a moment. Each village counts once.
@@ -83,85 +74,57 @@ pub spec fn has_signal(board: Board, village: VillageId, now: Moment) -> Bool {
   }
 }
 
-// The person-hours of signal in the next 48 hours, if the `started` jobs begin now.
-pub spec fn service(board: Board, booked: [Booking], started: [Job], now: Moment) -> Int {
+// The person-hours of signal in the next 48 hours.
+pub spec fn service(board: Board, agenda: SpecAgenda) -> Int {
   opaque
 
-  board.villages.sum(
-    village => village.people * hours_served(board, booked, started, village.id, now)
-  )
+  board.villages.sum(village => village.people * hours_served(board, agenda, village.id))
 }
 
-// The person-hours that `more` jobs add to those that have been started.
-pub spec fn gain(board: Board, booked: [Booking], started: [Job], more: [Job], now: Moment) -> Int {
-  service(board, booked, started + more, now) - service(board, booked, started, now)
+// The person-hours that `more` jobs add to the agenda's, if they start now.
+pub spec fn gain(board: Board, agenda: SpecAgenda, more: [Job]) -> Int {
+  service(board, agenda.with_jobs(more)) - service(board, agenda)
 }
 
-pub spec fn hours_served(
-  board: Board,
-  booked: [Booking],
-  started: [Job],
-  village: VillageId,
-  now: Moment,
-) -> Int {
-  range_list(0, horizon).count(hour => will_have_signal(board, booked, started, village, now, hour))
+pub spec fn hours_served(board: Board, agenda: SpecAgenda, village: VillageId) -> Int {
+  range_list(0, horizon).count(hour => will_have_signal(board, agenda, village, hour))
 }
 
 pub spec fn will_have_signal(
   board: Board,
-  booked: [Booking],
-  started: [Job],
+  agenda: SpecAgenda,
   village: VillageId,
-  now: Moment,
   hour: Hour,
 ) -> Bool {
   any at in 0..board.sites.size {
-    will_be_live(board, booked, started, at, now, hour) and board.sites[at].villages.has(village)
+    will_be_live(board, agenda, at, hour) and board.sites[at].villages.has(village)
   }
 }
 
-pub spec fn will_carry(
-  site: Site,
-  link: Link,
-  booked: [Booking],
-  started: [Job],
-  hour: Hour,
-) -> Bool {
+pub spec fn will_carry(site: Site, link: Link, agenda: SpecAgenda, hour: Hour) -> Bool {
   not link.is_cut
-    or (done_at(:mend(site.id, link.source), link.repair_hours, booked, started) is some(fixed)
+    or (done_at(:mend(site.id, link.source), link.repair_hours, agenda) is some(fixed)
       and fixed <= hour * 60)
 }
 
-pub spec fn will_be_sound(
-  site: Site,
-  booked: [Booking],
-  started: [Job],
-  now: Moment,
-  hour: Hour,
-) -> Bool {
-  after_repair(site, booked, started, now, hour).stage == :repaired
+pub spec fn will_be_sound(site: Site, agenda: SpecAgenda, hour: Hour) -> Bool {
+  after_repair(site, agenda, hour).stage == :repaired
 }
 
-pub spec fn will_work(
-  site: Site,
-  booked: [Booking],
-  started: [Job],
-  now: Moment,
-  hour: Hour,
-) -> Bool {
+pub spec fn will_work(site: Site, agenda: SpecAgenda, hour: Hour) -> Bool {
   opaque
 
-  later = after_repair(site, booked, started, now, hour)
+  (later, now) = (after_repair(site, agenda, hour), agenda.now)
 
   // A booked trip fills the tank as it arrives, and none of that burns before the repair ends.
-  has_booked_fuel = any trip in booked {
-    filled = max(trip.ends, repaired_at(site, booked, started) else 0)
+  has_booked_fuel = any trip in agenda.booked {
+    filled = max(trip.ends, repaired_at(site, agenda) else 0)
     trip.job == :refuel(site.id) and runs_on_fill(later, filled, now, hour)
   }
 
   // A job's fuel comes only by the trips that it lists.
-  has_planned_fuel = started.has(:refuel(site.id))
-    and any filled in arrivals(site, booked, now) { runs_on_fill(later, filled, now, hour) }
+  has_planned_fuel = agenda.started.has(:refuel(site.id))
+    and any filled in arrivals(site, agenda.booked, now) { runs_on_fill(later, filled, now, hour) }
 
   later.stage == :repaired
     and (later.has_power(now + 1h * hour) or has_booked_fuel or has_planned_fuel)
@@ -172,25 +135,19 @@ spec fn runs_on_fill(site: Site, filled: Int, now: Moment, hour: Hour) -> Bool {
 }
 
 // The site as a dispatcher would have left it by then, using the page's own button.
-spec fn after_repair(
-  site: Site,
-  booked: [Booking],
-  started: [Job],
-  now: Moment,
-  hour: Hour,
-) -> Site {
-  repair = repaired_at(site, booked, started) else return site
-  if repair <= hour * 60 { site.at_stage(:repaired, now + 1m * repair) } else { site }
+spec fn after_repair(site: Site, agenda: SpecAgenda, hour: Hour) -> Site {
+  repair = repaired_at(site, agenda) else return site
+  if repair <= hour * 60 { site.at_stage(:repaired, agenda.now + 1m * repair) } else { site }
 }
 
-spec fn repaired_at(site: Site, booked: [Booking], started: [Job]) -> Int? {
+spec fn repaired_at(site: Site, agenda: SpecAgenda) -> Int? {
   if site.stage == :repaired { return none }
-  done_at(:repair(site.id), site.repair_hours, booked, started)
+  done_at(:repair(site.id), site.repair_hours, agenda)
 }
 
 // In minutes. A job that starts now, and would finish past the horizon, is given the last hour.
 // Booked work never is.
-spec fn done_at(job: Job, hours: WholeHours, booked: [Booking], started: [Job]) -> Int? {
-  if end_of(booked, job) is some(end) { return end }
-  if started.has(job) { min(hours, horizon - 1) * 60 } else { none }
+spec fn done_at(job: Job, hours: WholeHours, agenda: SpecAgenda) -> Int? {
+  if end_of(agenda.booked, job) is some(end) { return end }
+  if agenda.started.has(job) { min(hours, horizon - 1) * 60 } else { none }
 }

@@ -1,5 +1,5 @@
-// Who has signal in each of the next 48 hours, if the `booked` work ends when it says, the
-// `started` jobs begin now, and nothing else is done.
+// Who has signal in each of the next 48 hours, if an agenda's work is done and no other.
+import ./agenda { Agenda }
 import ./board { Board }
 import ./bookings { Booking }
 import ./coverage { Coverage, is_served }
@@ -15,33 +15,35 @@ import ./uptime { describes, node_for }
 
 pub type Outlook {
   pub readonly board: Frozen<Board>,
-  pub readonly now: Moment,
-  pub readonly booked: List<Booking>,
-  pub readonly started: List<Job>,
+  pub readonly agenda: Agenda,
   pub readonly nodes: List<Node>,
   pub readonly live: List<Hours>,  // These are in the order of the board's sites.
   pub readonly coverage: Coverage,
 }
   // Every figure comes from one reading of each tank, which is never in the future.
-  claim not @board.is_read_after(@now) and not @board.is_sent_after(@now) and @now <= latest_now
-  claim describes_all(@nodes, @board, @now, @booked, @started) and @live.size == @board.sites.size
+  claim not @board.is_read_after(@now())
+    and not @board.is_sent_after(@now())
+    and @now() <= latest_now
+  claim describes_all(@nodes, @board, @agenda) and @live.size == @board.sites.size
   // Exactly the connected sites are live now, whatever jobs have been started.
-  claim every at in 0..@live.size { @live[at].has(0) == is_live(@board, at, @now) }
+  claim every at in 0..@live.size { @live[at].has(0) == is_live(@board, at, @now()) }
   // So a site is dark only for want of a repair, of power or of a link from a live site.
   claim every at, site in @board.sites {
     @live[at].has(0)
-      == (site.stage == :repaired and site.has_power(@now) and gets_signal(@board, site, @now))
+      == (site.stage == :repaired and site.has_power(@now()) and gets_signal(@board, site, @now()))
   }
-  // In each later hour, exactly those are live that the started jobs would leave connected.
+  // In each later hour, exactly those are live that the agenda's work would leave connected.
   claim every at in 0..@live.size {
     every hour in 0..horizon {
-      @live[at].has(hour) == will_be_live(@board, @booked, @started, at, @now, hour)
+      @live[at].has(hour) == will_be_live(@board, @agenda.as_spec(), at, hour)
     }
   }
   // With no jobs, the forecast for an hour is just what the board will show when that hour comes.
-  claim if @booked.is_empty() and @started.is_empty() {
+  claim if @agenda.is_empty() {
     every at in 0..@live.size {
-      every hour in 0..horizon { @live[at].has(hour) == is_live(@board, at, @now + 1h * hour) }
+      every hour in 0..horizon {
+        @live[at].has(hour) == is_live(@board, at, @now() + 1h * hour)
+      }
     }
   }
   // A village has signal exactly when a live site serves it.
@@ -54,73 +56,60 @@ pub type Outlook {
 // What happens if nobody does anything.
 pub fn Outlook.new(recorded: Board, now: Moment) -> Outlook {
   require now <= latest_now
-  claim result.board == recorded.as_of(now) and result.now == now
-  claim result.booked.is_empty() and result.started.is_empty()
+  claim result.board == recorded.as_of(now) and result.agenda == Agenda { now }
 
-  board = recorded.as_of(now)
-  nodes = board.sites.map(site => node_for(board, site, now, [], []))
-  work_out(Frozen.of(board), now, [], [], nodes)
+  (board, agenda) = (recorded.as_of(now), Agenda { now })
+  nodes = board.sites.map(site => node_for(board, site, agenda))
+  work_out(Frozen.of(board), agenda, nodes)
 }
+
+pub fn Outlook.now(self) -> Moment { @agenda.now }
 
 // The same board, if this work is done and no other.
 pub fn Outlook.with_only(self, booked: [Booking]) -> Outlook {
-  claim result.board == @board and result.now == @now
-  claim result.booked == booked and result.started.is_empty()
+  claim result.board == @board and result.agenda == Agenda { now: @now(), booked }
 
-  nodes = @board.sites.map(site => node_for(@board, site, @now, booked, []))
-  work_out(@board, @now, booked, [], nodes)
+  agenda = Agenda { now: @now(), booked }
+  work_out(@board, agenda, @board.sites.map(site => node_for(@board, site, agenda)))
 }
 
-// The ranking tries thousands of these, so only the sites that the jobs touch are looked at again.
+// The ranking tries thousands of these, and the schedule may try one for every site. So only the
+// sites that the new work touches are looked at again.
+pub fn Outlook.with_more(self, booked: [Booking] = [], started: [Job] = []) -> Outlook {
+  claim result.board == @board and result.now() == @now()
+  claim result.agenda.booked == @agenda.booked + booked
+  claim result.agenda.started == @agenda.started + started
+
+  agenda = @agenda.with_more(booked: booked, started: started)
+  var nodes = copy @nodes
+  for at, site in @board.sites {
+    invariant nodes.size == @nodes.size and every other in 0..nodes.size {
+      describes(
+        nodes[other],
+        @board,
+        @board.sites[other],
+        if other < at { agenda } else { @agenda },
+      )
+    }
+
+    if touches(booked, started, site) {
+      nodes[at] = node_for(@board, site, agenda)
+    } else {
+      proof ignores_other_sites(site, @agenda, booked, started, agenda)
+    }
+  }
+
+  work_out(@board, agenda, nodes)
+}
+
 pub fn Outlook.with_jobs(self, more: [Job]) -> Outlook {
-  claim result.board == @board and result.now == @now and result.started == @started + more
-  claim result.booked == @booked
+  claim result.board == @board and result.agenda.as_spec() == @agenda.as_spec().with_jobs(more)
 
-  started = copy @started + more
-  var nodes = copy @nodes
-  for done, job in more {
-    invariant every at, site in @board.sites {
-      if more[..done].any(other => other.site() == site.id) {
-        describes(nodes[at], @board, site, @now, @booked, started)
-      } else {
-        nodes[at] == @nodes[at]
-      }
-    }
-
-    at = @board.position(job.site()) else continue
-    nodes[at] = node_for(@board, @board.sites[at], @now, @booked, started)
-  }
-
-  prove every at, site in @board.sites {
-    if not more.any(job => job.site() == site.id) {
-      describes(@nodes[at], @board, site, @now, @booked, started)
-    }
-  } by {
-    ignores_other_sites(site, @booked, @started, more, @now)
-  }
-
-  work_out(@board, @now, copy @booked, started, nodes)
+  @with_more(started: more)
 }
 
-// The same, with more trips to one site. The schedule may try this for every site.
-pub fn Outlook.with_trips(self, site: SiteId, trips: [Booking]) -> Outlook {
-  require @started.is_empty() and trips.all(trip => trip.job == :refuel(site))
-  claim result.board == @board and result.now == @now
-  claim result.booked == @booked + trips and result.started.is_empty()
-
-  at = @board.position(site) else panic("trips go to a site on the board")
-  booked = copy @booked + trips
-  var nodes = copy @nodes
-  nodes[at] = node_for(@board, @board.sites[at], @now, booked, [])
-  prove every other, unchanged in @board.sites {
-    if unchanged.id != site {
-      describes(@nodes[other], @board, unchanged, @now, booked, [])
-    }
-  } by {
-    ignores_other_trips(unchanged, site, @booked, trips, booked, @now)
-  }
-
-  work_out(@board, @now, booked, [], nodes)
+fn touches(booked: [Booking], started: [Job], site: Site) -> Bool {
+  booked.any(booking => booking.job.site() == site.id) or started.any(job => job.site() == site.id)
 }
 
 pub fn Outlook.live_hours(self, site: SiteId) -> Hours {
@@ -132,7 +121,7 @@ pub fn Outlook.live_hours(self, site: SiteId) -> Hours {
 }
 
 pub fn Outlook.live_sites(self) -> List<Site> {
-  claim every at, site in @board.sites { result.has(site) == is_live(@board, at, @now) }
+  claim every at, site in @board.sites { result.has(site) == is_live(@board, at, @now()) }
   claim result.all_distinct(site => site.id) and every site in result { @board.sites.has(site) }
 
   @board.sites.filter(site => @live_hours(site.id).has(0))
@@ -142,7 +131,7 @@ pub fn Outlook.live_sites(self) -> List<Site> {
 pub fn Outlook.signal_hours(self, village: Village) -> Hours {
   proved require @board.villages.has(village)
   claim every hour in 0..horizon {
-    result.has(hour) == will_have_signal(@board, @booked, @started, village.id, @now, hour)
+    result.has(hour) == will_have_signal(@board, @agenda.as_spec(), village.id, hour)
   }
 
   @coverage.hours(village.id)
@@ -154,7 +143,7 @@ pub fn Outlook.people_at(self, hour: Hour) -> Int {
     if is_served(village.id, hour, @board.sites, @live) { village.people } else { 0 }
   })
 
-  claim if hour == 0 { result == people_served(@board, @now) }
+  claim if hour == 0 { result == people_served(@board, @now()) }
 
   // The board never reports more people than there are.
   claim 0 <= result <= @board.villages.sum(village => village.people)
@@ -175,15 +164,15 @@ pub fn Outlook.percent_at(self, hour: Hour) -> Int {
 
 // One person with signal for one hour is a person-hour. Every job is valued in these.
 pub fn Outlook.person_hours(self) -> Int {
-  claim result == service(@board, @booked, @started, @now)
+  claim result == service(@board, @agenda.as_spec())
 
   prove every village in @board.villages {
-    @coverage.hours(village.id).count() == hours_served(@board, @booked, @started, village.id, @now)
+    @coverage.hours(village.id).count() == hours_served(@board, @agenda.as_spec(), village.id)
   } by {
     count_same(
       range_list(0, horizon),
       hour => @coverage.hours(village.id).has(hour),
-      hour => will_have_signal(@board, @booked, @started, village.id, @now, hour),
+      hour => will_have_signal(@board, @agenda.as_spec(), village.id, hour),
     )
   }
 
@@ -191,153 +180,95 @@ pub fn Outlook.person_hours(self) -> Int {
 }
 
 pub fn Outlook.gain_from(self, more: [Job]) -> Int {
-  claim result == gain(@board, @booked, @started, more, @now)
+  claim result == gain(@board, @agenda.as_spec(), more)
 
   @with_jobs(more).person_hours() - @person_hours()
 }
 
-fn work_out(
-  take board: Frozen<Board>,
-  now: Moment,
-  take booked: List<Booking>,
-  take started: List<Job>,
-  take nodes: List<Node>,
-) -> Outlook {
-  proved require describes_all(nodes, board, now, booked, started)
-  proved require not board.is_read_after(now) and not board.is_sent_after(now) and now <= latest_now
-  claim result.board == board and result.now == now and result.started == started
-  claim result.booked == booked
+fn work_out(take board: Frozen<Board>, take agenda: Agenda, take nodes: List<Node>) -> Outlook {
+  proved require describes_all(nodes, board, agenda)
+  proved require not board.is_read_after(agenda.now)
+    and not board.is_sent_after(agenda.now)
+    and agenda.now <= latest_now
+  claim result.board == board and result.agenda == agenda
 
   live = network.live_hours(nodes)
-  prove every length: Int { paths_agree(nodes, board, now, booked, started, length) } by {
-    paths_are_connections(nodes, board, now, booked, started, length)
+  prove every length: Int { paths_agree(nodes, board, agenda, length) } by {
+    paths_are_connections(nodes, board, agenda, length)
   }
 
-  prove every length: Int { starts_from_now(board, booked, started, now, length) } by {
-    nothing_is_done_yet(board, booked, started, now, length)
+  prove every length: Int { starts_from_now(board, agenda, length) } by {
+    nothing_is_done_yet(board, agenda, length)
   }
 
-  prove every at in 0..live.size { live[at].has(0) == is_live(board, at, now) }
+  prove every at in 0..live.size { live[at].has(0) == is_live(board, at, agenda.now) }
   prove every at, site in board.sites {
-    arrives(nodes[at], live, 0) == gets_signal(board, site, now)
+    arrives(nodes[at], live, 0) == gets_signal(board, site, agenda.now)
   }
 
   coverage = Coverage(board.sites, live)
-  Outlook { board, now, booked, started, nodes, live, coverage }
+  Outlook { board, agenda, nodes, live, coverage }
 }
 
-spec fn describes_all(
-  nodes: [Node],
-  board: Board,
-  now: Moment,
-  booked: [Booking],
-  started: [Job],
-) -> Bool {
-  nodes.size == board.sites.size and every at in 0..nodes.size {
-    describes(nodes[at], board, board.sites[at], now, booked, started)
-  }
+spec fn describes_all(nodes: [Node], board: Board, agenda: Agenda) -> Bool {
+  nodes.size == board.sites.size
+    and every at in 0..nodes.size { describes(nodes[at], board, board.sites[at], agenda) }
 }
 
-spec fn paths_agree(
-  nodes: [Node],
-  board: Board,
-  now: Moment,
-  booked: [Booking],
-  started: [Job],
-  length: Int,
-) -> Bool {
+spec fn paths_agree(nodes: [Node], board: Board, agenda: Agenda, length: Int) -> Bool {
   every at: Int {
     every hour in 0..horizon {
-      has_path(nodes, at, hour, length)
-        == will_connect(board, booked, started, at, now, hour, length)
+      has_path(nodes, at, hour, length) == will_connect(board, agenda.as_spec(), at, hour, length)
     }
   }
 }
 
-proof fn paths_are_connections(
-  nodes: [Node],
-  board: Board,
-  now: Moment,
-  booked: [Booking],
-  started: [Job],
-  length: Int,
-) {
-  require describes_all(nodes, board, now, booked, started)
-  claim paths_agree(nodes, board, now, booked, started, length)
+proof fn paths_are_connections(nodes: [Node], board: Board, agenda: Agenda, length: Int) {
+  require describes_all(nodes, board, agenda)
+  claim paths_agree(nodes, board, agenda, length)
 
-  if length > 0 {
-    paths_are_connections(nodes, board, now, booked, started, length - 1)
-  }
+  if length > 0 { paths_are_connections(nodes, board, agenda, length - 1) }
 }
 
 // Whether each hour by which no job could be done has the board as it stands.
-spec fn starts_from_now(
-  board: Board,
-  booked: [Booking],
-  started: [Job],
-  now: Moment,
-  length: Int,
-) -> Bool {
+spec fn starts_from_now(board: Board, agenda: Agenda, length: Int) -> Bool {
   every at: Int {
     every hour in 0..horizon {
-      if hour == 0 or (booked.is_empty() and started.is_empty()) {
-        will_connect(board, booked, started, at, now, hour, length)
-          == is_connected(board, at, now + 1h * hour, length)
+      if hour == 0 or agenda.is_empty() {
+        will_connect(board, agenda.as_spec(), at, hour, length)
+          == is_connected(board, at, agenda.now + 1h * hour, length)
       }
     }
   }
 }
 
-proof fn nothing_is_done_yet(
-  board: Board,
-  booked: [Booking],
-  started: [Job],
-  now: Moment,
-  length: Int,
-) {
-  claim starts_from_now(board, booked, started, now, length)
+proof fn nothing_is_done_yet(board: Board, agenda: Agenda, length: Int) {
+  claim starts_from_now(board, agenda, length)
 
-  if length > 0 { nothing_is_done_yet(board, booked, started, now, length - 1) }
+  if length > 0 { nothing_is_done_yet(board, agenda, length - 1) }
 }
 
+// `both` is the agenda with this work added, none of which is at the site.
 proof fn ignores_other_sites(
   site: Site,
+  agenda: Agenda,
   booked: [Booking],
   started: [Job],
-  more: [Job],
-  now: Moment,
+  both: Agenda,
 ) {
-  require not more.any(job => job.site() == site.id)
+  require not touches(booked, started, site)
+  require agenda.now <= latest_now and not site.is_read_after(agenda.now) and both.now == agenda.now
+  require both.booked == agenda.booked + booked and both.started == agenda.started + started
   claim every hour in 0..horizon {
-    will_work(site, booked, started + more, now, hour)
-      == will_work(site, booked, started, now, hour)
+    will_work(site, both.as_spec(), hour) == will_work(site, agenda.as_spec(), hour)
+  } by {
+    uptime.works_while_it_runs(site, agenda, hour)
+    uptime.works_while_it_runs(site, both, hour)
   }
 
   claim every link in site.links {
     every hour in 0..horizon {
-      will_carry(site, link, booked, started + more, hour)
-        == will_carry(site, link, booked, started, hour)
-    }
-  }
-}
-
-proof fn ignores_other_trips(
-  site: Site,
-  other: SiteId,
-  booked: [Booking],
-  trips: [Booking],
-  both: [Booking],
-  now: Moment,
-) {
-  require site.id != other and trips.all(trip => trip.job == :refuel(other))
-  require both == booked + trips
-  claim every hour in 0..horizon {
-    will_work(site, both, [], now, hour) == will_work(site, booked, [], now, hour)
-  }
-
-  claim every link in site.links {
-    every hour in 0..horizon {
-      will_carry(site, link, both, [], hour) == will_carry(site, link, booked, [], hour)
+      will_carry(site, link, both.as_spec(), hour) == will_carry(site, link, agenda.as_spec(), hour)
     }
   }
 }

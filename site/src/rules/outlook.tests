@@ -1,4 +1,3 @@
-import ./board { Board }
 import ./bookings { counted_on }
 import ./jobs
 import ./replay { live_by_hour, people_by_hour, trips_when_dry }

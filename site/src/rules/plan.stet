@@ -1,7 +1,8 @@
 // Ranks the repairs and fuel trips. Each step is credited only with what it adds to the steps above
 // it and to the work that's under way, so nobody is counted twice.
+import ./agenda { Agenda, SpecAgenda }
 import ./board { Board }
-import ./bookings { Booking, counted_on }
+import ./bookings { counted_on }
 import ./gains { Gains }
 import ./groups { best_group }
 import ./hours { Hours, horizon, no_hours }
@@ -31,38 +32,35 @@ pub fn Step.only_helps_together(self) -> Bool { @useless_alone.size == @work.siz
 // The person-hours for each hour of work, by which steps are chosen.
 pub fn Step.score(self) -> Int { @person_hours / work_hours(@work) }
 
-// The first steps for one board at one time. `under_way` has the crews' jobs, and those that aren't
-// also `sent` count as starting now.
+// The first steps for one board at one time. The work that's `under_way` has the teams that are out
+// as booked, and all the crews' jobs as started, so one that has no team counts as starting now.
 pub type Plan {
   pub readonly board: Frozen<Board>,
-  pub readonly now: Moment,
-  pub readonly sent: List<Booking>,
-  pub readonly under_way: List<Job>,
+  pub readonly under_way: Agenda,
   pub readonly steps: List<Step> = [],
   pub readonly has_more: Bool = true,
 }
   // The teams that are out are counted on, and the crews' jobs aren't ranked again.
-  claim @sent == counted_on(@board, @now)
-  claim every job: Job { @under_way.has(job) == has_crew(@board, job) }
-  claim planned(@under_way, @steps).all_distinct(job => job)
+  claim @under_way.booked == counted_on(@board, @under_way.now)
+  claim every job: Job { @under_way.started.has(job) == has_crew(@board, job) }
+  claim planned(@under_way, @steps).started.all_distinct(job => job)
   // A step's person-hours are what it adds to the steps above it and to the work under way.
-  claim is_credited_fairly(@board, @sent, @now, @under_way, @steps)
+  claim is_credited_fairly(@board, @under_way, @steps)
   // So nobody is counted twice: together, the steps promise just what doing them all would give.
   claim @steps.sum(step => step.person_hours)
-    == service(@board, @sent, planned(@under_way, @steps), @now)
-      - service(@board, @sent, @under_way, @now)
+    == service(@board, planned(@under_way, @steps)) - service(@board, @under_way.as_spec())
   // Only real jobs are ranked, with their real hours, and those that have to wait come last.
   claim every step in @steps {
-    every open in step.work { open_jobs(@board, @now).has(open) }
+    every open in step.work { open_jobs(@board, @under_way.now).has(open) }
   }
   claim every later in 1..@steps.size {
     @steps[later].is_blocked or not @steps[later - 1].is_blocked
   }
   // A ranking that says it's complete leaves out no job that would add service by itself.
   claim if not @has_more {
-    every open in open_jobs(@board, @now) {
+    every open in open_jobs(@board, @under_way.now) {
       spec ranked = planned(@under_way, @steps)
-      ranked.has(open.job) or gain(@board, @sent, ranked, [open.job], @now) <= 0
+      ranked.started.has(open.job) or gain(@board, ranked, [open.job]) <= 0
     }
   }
 
@@ -70,52 +68,44 @@ pub fn make_plan(present: Outlook, max_steps: Int) -> Plan {
   claim result.is_for(present)
   claim if result.has_more { result.steps.size >= max_steps }
 
-  (board, now) = (present.board, present.now)
-  Plan { board, now, sent: counted_on(board, now), under_way: crew_work(board) }.extended(
-    present, max_steps,
-  )
+  (board, now) = (present.board, present.now())
+  under_way = Agenda { now, booked: counted_on(board, now), started: crew_work(board) }
+  Plan { board, under_way }.extended(present, max_steps)
 }
 
 pub fn Plan.is_for(self, present: Outlook) -> Bool {
-  @now == present.now and @board == present.board
+  @under_way.now == present.now() and @board == present.board
 }
 
 // Carries the ranking on from where it was cut short.
 pub fn Plan.extended(self, present: Outlook, max_steps: Int) -> Plan {
-  require present.booked.is_empty() and present.started.is_empty() and @is_for(present)
+  require present.agenda.is_empty() and @is_for(present)
   claim result.is_for(present)
   claim if result.has_more { result.steps.size >= max_steps }
 
-  (board, now, sent, under_way) = (present.board, present.now, copy @sent, copy @under_way)
-  all_jobs = open_jobs(board, now)
+  (board, under_way) = (present.board, copy @under_way)
+  all_jobs = open_jobs(board, under_way.now)
   var outlook = @outlook_through(present, @steps.size), steps = copy @steps
 
   // Everything that can be done today comes before anything that has to wait for a road.
   var is_blocked = steps.any(step => step.is_blocked)
   loop {
-    invariant outlook.board == board and outlook.now == now and outlook.booked == sent
-    invariant outlook.started == planned(under_way, steps)
-      and outlook.started.all_distinct(job => job)
+    invariant outlook.board == board and outlook.agenda.as_spec() == planned(under_way, steps)
+    invariant outlook.agenda.started.all_distinct(job => job)
     invariant steps.sum(step => step.person_hours)
-      == service(board, sent, outlook.started, now) - service(board, sent, under_way, now)
+      == service(board, outlook.agenda.as_spec()) - service(board, under_way.as_spec())
     invariant every step in steps { is_blocked or not step.is_blocked }
 
     allowed = all_jobs.filter(
-      open => not outlook.started.has(open.job) and (is_blocked or not open.is_blocked)
+      open => not outlook.agenda.started.has(open.job) and (is_blocked or not open.is_blocked)
     )
     work = best_group(outlook, allowed) else {
-      if is_blocked {
-        return Plan { board, now, sent, under_way, steps, has_more: false }
-      }
-
+      if is_blocked { return Plan { board, under_way, steps, has_more: false } }
       is_blocked = true
       continue
     }
 
-    if steps.size >= max_steps {
-      return Plan { board, now, sent, under_way, steps, has_more: true }
-    }
-
+    if steps.size >= max_steps { return Plan { board, under_way, steps, has_more: true } }
     step = describe(present, outlook, work, is_blocked)
     outlook = outlook.with_jobs(step.jobs())
     steps.push(step)
@@ -151,137 +141,82 @@ fn crew_work(board: Board) -> List<Job> {
   found
 }
 
-spec fn planned(under_way: [Job], steps: [Step]) -> [Job] {
-  under_way + steps.flat_map(step => step.work.map(open => open.job))
+// The work that's under way, and then the steps' jobs.
+spec fn planned(under_way: Agenda, steps: [Step]) -> SpecAgenda {
+  under_way.as_spec().with_jobs(steps.flat_map(step => step.work.map(open => open.job)))
 }
 
-spec fn is_credited_fairly(
-  board: Board,
-  sent: [Booking],
-  now: Moment,
-  under_way: [Job],
-  steps: [Step],
-) -> Bool {
+spec fn is_credited_fairly(board: Board, under_way: Agenda, steps: [Step]) -> Bool {
   opaque
 
-  every at, step in steps {
-    describes_gain(step, board, sent, planned(under_way, steps[..at]), now)
-  }
+  every at, step in steps { describes_gain(step, board, planned(under_way, steps[..at])) }
 }
 
-spec fn describes_gain(
-  step: Step,
-  board: Board,
-  sent: [Booking],
-  earlier: [Job],
-  now: Moment,
-) -> Bool {
+spec fn describes_gain(step: Step, board: Board, before: SpecAgenda) -> Bool {
   chosen = step.work.map(open => open.job)
-  step.person_hours == gain(board, sent, earlier, chosen, now)
+  after = before.with_jobs(chosen)
+  step.person_hours == gain(board, before, chosen)
     and (every job in chosen {
-      step.useless_alone.has(job) == (gain(board, sent, earlier, [job], now) == 0)
+      step.useless_alone.has(job) == (gain(board, before, [job]) == 0)
     })
-    and step.people_restored
-      == board.villages.sum(village => restored(village, board, sent, earlier, chosen, now))
-    and step.people_sooner
-      == board.villages.sum(village => hastened(village, board, sent, earlier, chosen, now))
-    and step.people_kept
-      == board.villages.sum(village => kept(village, board, sent, earlier, chosen, now))
+    and step.people_restored == board.villages.sum(it => restored(it, board, before, after))
+    and step.people_sooner == board.villages.sum(it => hastened(it, board, before, after))
+    and step.people_kept == board.villages.sum(it => kept(it, board, before, after))
 }
 
-spec fn restored(
-  village: Village,
-  board: Board,
-  sent: [Booking],
-  earlier: [Job],
-  chosen: [Job],
-  now: Moment,
-) -> Int {
-  if not is_helped(board, sent, earlier, chosen, village.id, now) { return 0 }
-  if is_dark(board, sent, earlier, village.id, now) { village.people } else { 0 }
+spec fn restored(village: Village, board: Board, before: SpecAgenda, after: SpecAgenda) -> Int {
+  if not is_helped(village.id, board, before, after) { return 0 }
+  if is_dark(village.id, board, before) { village.people } else { 0 }
 }
 
-spec fn hastened(
-  village: Village,
-  board: Board,
-  sent: [Booking],
-  earlier: [Job],
-  chosen: [Job],
-  now: Moment,
-) -> Int {
-  if not is_reached_first(board, sent, earlier, chosen, village.id, now) { return 0 }
-  if is_dark(board, sent, earlier, village.id, now) { 0 } else { village.people }
+spec fn hastened(village: Village, board: Board, before: SpecAgenda, after: SpecAgenda) -> Int {
+  if not is_reached_first(village.id, board, before, after) { return 0 }
+  if is_dark(village.id, board, before) { 0 } else { village.people }
 }
 
-spec fn kept(
-  village: Village,
-  board: Board,
-  sent: [Booking],
-  earlier: [Job],
-  chosen: [Job],
-  now: Moment,
-) -> Int {
-  if not is_helped(board, sent, earlier, chosen, village.id, now) { return 0 }
-  if is_reached_first(board, sent, earlier, chosen, village.id, now) { 0 } else { village.people }
+spec fn kept(village: Village, board: Board, before: SpecAgenda, after: SpecAgenda) -> Int {
+  if not is_helped(village.id, board, before, after) { return 0 }
+  if is_reached_first(village.id, board, before, after) { 0 } else { village.people }
 }
 
-// Whether the `chosen` jobs bring a village signal before it would have had any. Such a village
-// isn't being kept connected.
+// Whether a village now gets signal before it would have had any. Such a village isn't being kept
+// connected.
 spec fn is_reached_first(
-  board: Board,
-  sent: [Booking],
-  earlier: [Job],
-  chosen: [Job],
   village: VillageId,
-  now: Moment,
+  board: Board,
+  before: SpecAgenda,
+  after: SpecAgenda,
 ) -> Bool {
   any hour in 0..horizon {
-    will_have_signal(board, sent, earlier + chosen, village, now, hour)
-      and every sooner in 0..=hour {
-        not will_have_signal(board, sent, earlier, village, now, sooner)
-      }
+    will_have_signal(board, after, village, hour)
+      and every sooner in 0..=hour { not will_have_signal(board, before, village, sooner) }
   }
 }
 
-// Whether the `chosen` jobs change the hours in which a village has signal.
-spec fn is_helped(
-  board: Board,
-  sent: [Booking],
-  earlier: [Job],
-  chosen: [Job],
-  village: VillageId,
-  now: Moment,
-) -> Bool {
+// Whether the hours in which a village has signal change.
+spec fn is_helped(village: VillageId, board: Board, before: SpecAgenda, after: SpecAgenda) -> Bool {
   any hour in 0..horizon {
-    will_have_signal(board, sent, earlier + chosen, village, now, hour)
-      != will_have_signal(board, sent, earlier, village, now, hour)
+    will_have_signal(board, after, village, hour) != will_have_signal(board, before, village, hour)
   }
 }
 
-spec fn is_dark(
-  board: Board,
-  sent: [Booking],
-  started: [Job],
-  village: VillageId,
-  now: Moment,
-) -> Bool {
-  every hour in 0..horizon {
-    not will_have_signal(board, sent, started, village, now, hour)
-  }
+spec fn is_dark(village: VillageId, board: Board, agenda: SpecAgenda) -> Bool {
+  every hour in 0..horizon { not will_have_signal(board, agenda, village, hour) }
 }
 
 // The jobs that are under way, and those of the first `count` steps.
 pub fn Plan.jobs_through(self, count: Size) -> List<Job> {
-  claim result == planned(@under_way, @steps[..min(count, @steps.size)])
+  claim result == planned(@under_way, @steps[..min(count, @steps.size)]).started
 
-  @under_way + @steps[..min(count, @steps.size)].flat_map(step => step.jobs())
+  @under_way.started + @steps[..min(count, @steps.size)].flat_map(step => step.jobs())
 }
 
 // The plan's steps, and then those of an older ranking whose jobs are all still to be ranked.
 pub fn Plan.followed_by(self, older: [Step]) -> List<Step> {
   ranked = Set.of(@jobs_through(@steps.size))
-  unranked =
-    Set.of(open_jobs(@board, @now).map(open => open.job).filter(job => not ranked.has(job)))
+  unranked = Set.of(
+    open_jobs(@board, @under_way.now).map(open => open.job).filter(job => not ranked.has(job))
+  )
   copy @steps + older.filter(step => step.jobs().all(job => unranked.has(job)))
 }
 
@@ -296,12 +231,12 @@ pub fn fuel_last(jobs: [Job]) -> List<Job> {
 
 // What the work under way and the first `count` steps would give.
 pub fn Plan.outlook_through(self, present: Outlook, count: Size) -> Outlook {
-  present.with_only(@sent).with_jobs(@jobs_through(count))
+  present.with_only(@under_way.booked).with_jobs(@jobs_through(count))
 }
 
 fn describe(present: Outlook, before: Outlook, work: [OpenJob], is_blocked: Bool) -> Step {
   claim result.work == work and result.is_blocked == is_blocked
-  claim describes_gain(result, before.board, before.booked, before.started, before.now)
+  claim describes_gain(result, before.board, before.agenda.as_spec())
 
   chosen = work.map(open => open.job)
   after = before.with_jobs(chosen)
@@ -310,23 +245,20 @@ fn describe(present: Outlook, before: Outlook, work: [OpenJob], is_blocked: Bool
   for at, village in before.board.villages {
     spec done = before.board.villages[..at]
 
-    invariant people_restored == done.sum(
-      it => restored(it, before.board, before.booked, before.started, chosen, before.now)
-    )
-    invariant people_sooner == done.sum(
-      it => hastened(it, before.board, before.booked, before.started, chosen, before.now)
-    )
+    invariant people_restored
+      == done.sum(it => restored(it, before.board, before.agenda.as_spec(), after.agenda.as_spec()))
+    invariant people_sooner
+      == done.sum(it => hastened(it, before.board, before.agenda.as_spec(), after.agenda.as_spec()))
     invariant people_kept
-      == done.sum(it => kept(it, before.board, before.booked, before.started, chosen, before.now))
+      == done.sum(it => kept(it, before.board, before.agenda.as_spec(), after.agenda.as_spec()))
 
     had = before.signal_hours(village)
     has = after.signal_hours(village)
     proof hours.same_hours(has, had)
     proof hours.same_hours(had, no_hours)
     is_first = has.starts_before(had)
-    prove is_first == is_reached_first(
-      before.board, before.booked, before.started, chosen, village.id, before.now,
-    )
+    prove is_first
+      == is_reached_first(village.id, before.board, before.agenda.as_spec(), after.agenda.as_spec())
     if has == had { continue }
     if had == no_hours {
       people_restored += village.people
@@ -338,19 +270,20 @@ fn describe(present: Outlook, before: Outlook, work: [OpenJob], is_blocked: Bool
   }
 
   (gains, carriers) = (Gains(present), carriers_of_new_signal(before, after))
-  relies_on = before.started.filter(earlier => {
+  relies_on = before.agenda.started.filter(earlier => {
     if not carriers.has(earlier.site()) { return false }
 
     // A site's refueling job is apart from the trips that have been sent there.
-    booked = before.booked.filter(sent => sent.job != earlier or earlier is :refuel(_))
-    gain_after(gains, booked, before.started.filter(job => job != earlier), chosen) < person_hours
+    booked = before.agenda.booked.filter(sent => sent.job != earlier or earlier is :refuel(_))
+    started = before.agenda.started.filter(job => job != earlier)
+    gain_after(gains, Agenda { now: before.now(), booked, started }, chosen) < person_hours
   })
 
-  trips = before.booked.filter(sent => sent.job is :refuel(_)).map(sent => sent.job.site())
+  trips = before.agenda.booked.filter(sent => sent.job is :refuel(_)).map(sent => sent.job.site())
   relies_on_trucks = without_repeats(trips, site => site).filter(site => {
     if not carriers.has(site) { return false }
-    booked = before.booked.filter(sent => sent.job != :refuel(site))
-    gain_after(gains, booked, before.started, chosen) < person_hours
+    booked = before.agenda.booked.filter(sent => sent.job != :refuel(site))
+    gain_after(gains, Agenda { ..copy before.agenda, booked }, chosen) < person_hours
   })
 
   useless_alone = chosen.filter(job => before.gain_from([job]) == 0)
@@ -379,6 +312,6 @@ fn carriers_of_new_signal(before: Outlook, after: Outlook) -> Set<SiteId> {
   carriers
 }
 
-fn gain_after(gains: Gains, booked: [Booking], earlier: [Job], chosen: [Job]) -> Int {
-  gains.from_all(booked, earlier + chosen) - gains.from_all(booked, earlier)
+fn gain_after(gains: Gains, agenda: Agenda, chosen: [Job]) -> Int {
+  gains.from_all(agenda.with_more(started: chosen)) - gains.from_all(agenda)
 }

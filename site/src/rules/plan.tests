@@ -142,7 +142,7 @@ test "the steps add up to all that could be restored, and repeat no job" (seed: 
   planned = plan.jobs_through(99)
   expect Set.of(planned).size == planned.size
 
-  total = present.gain_from(plan.under_way) + plan.steps.sum(step => step.person_hours)
+  total = present.gain_from(plan.under_way.started) + plan.steps.sum(step => step.person_hours)
   expect total == present.gain_from(planned)
   expect total == present.gain_from(open_jobs(present.board, noon).map(open => open.job))
 }
@@ -194,7 +194,8 @@ test "however late the trucks are, the plan reaches everyone once the crews coul
   board = with_random_updates(with_random_teams(random_board(seed), seed), seed)
   present = Outlook(board, noon)
   plan = make_plan(present, 99)
-  crews_done = plan.sent.filter(it => it.job is not :refuel(_)).map(it => it.ends).max() else 0
+  crews_done =
+    plan.under_way.booked.filter(it => it.job is not :refuel(_)).map(it => it.ends).max() else 0
   followed = plan.outlook_through(present, 99)
   everyone = people_in_the_end(board, [])
   for hour in max(12, crews_done.ceil_div(60))..48 { expect followed.people_at(hour) == everyone }
@@ -249,13 +250,13 @@ test "a step counts on just the earlier work without which it would add less" (s
   for at, step in plan.steps {
     earlier = plan.jobs_through(at)
     expect step.relies_on == earlier.filter(job => {
-      sent = plan.sent.filter(it => it.job != job or job is :refuel(_))
+      sent = plan.under_way.booked.filter(it => it.job != job or job is :refuel(_))
       without = present.with_only(sent).with_jobs(earlier.filter(other => other != job))
       without.gain_from(step.jobs()) < step.person_hours
     })
 
     for site in board.sites {
-      sent = plan.sent.filter(it => it.job != :refuel(site.id))
+      sent = plan.under_way.booked.filter(it => it.job != :refuel(site.id))
       expect step.relies_on_trucks.has(site.id)
         == (present.with_only(sent).with_jobs(earlier).gain_from(step.jobs()) < step.person_hours)
     }

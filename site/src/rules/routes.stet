@@ -1,7 +1,8 @@
 // Finds the least work that would make each site live. A route of several jobs is a group that only
 // helps together, which looking at one job at a time would never find.
+import ./agenda { Agenda }
 import ./hours { Hour, Hours }
-import ./jobs { Job, OpenJob, work_hours }
+import ./jobs { OpenJob, work_hours }
 import ./outlook { Outlook }
 import ./sites { Site }
 import ./uptime { link_hours, site_hours }
@@ -51,7 +52,7 @@ fn ways_through(outlook: Outlook, site: Site, allowed: [OpenJob]) -> List<Way> {
 }
 
 fn ways_after(outlook: Outlook, site: Site, work: [OpenJob], here: [OpenJob]) -> List<Way> {
-  hours = site_hours(site, outlook.now, outlook.booked, started_with(outlook, work))
+  hours = site_hours(site, agenda_with(outlook, work))
   if site.is_gateway {
     return [Way { source: none, work, cost: work_hours(work), hours }]
   }
@@ -59,12 +60,12 @@ fn ways_after(outlook: Outlook, site: Site, work: [OpenJob], here: [OpenJob]) ->
   site.links.filter_map(link => {
     source = try outlook.board.position(link.source)
     mending = here.filter(open => open.job == :mend(site.id, link.source))
-    carries = link_hours(site, link, outlook.booked, started_with(outlook, mending))
+    carries = link_hours(site, link, agenda_with(outlook, mending))
     cost = work_hours(mending) + work_hours(work)
     Way { source, work: mending + work, cost, hours: hours.intersection(carries) }
   })
 }
 
-fn started_with(outlook: Outlook, work: [OpenJob]) -> List<Job> {
-  outlook.started + work.map(open => open.job)
+fn agenda_with(outlook: Outlook, work: [OpenJob]) -> Agenda {
+  outlook.agenda.with_more(started: work.map(open => open.job))
 }

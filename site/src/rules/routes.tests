@@ -1,4 +1,5 @@
 import ./board { Board }
+import ./jobs { Job }
 import ./samples { board_of, generator, noon, tower }
 import ./sites { SiteId }
 

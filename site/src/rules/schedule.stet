@@ -66,9 +66,9 @@ spec fn has_one_crew_each(lanes: [Lane]) -> Bool {
 // `order` may have been ranked for an earlier board, so a job that can't be sent now is passed
 // over.
 pub fn Schedule.new(present: Outlook, order: [Job]) -> Schedule {
-  claim result.board == present.board and result.now == present.now
+  claim result.board == present.board and result.now == present.now()
 
-  (board, now) = (present.board, present.now)
+  (board, now) = (present.board, present.now())
   lanes = board.teams.map(team => Lane(team, sent_job(board, team, now)))
   var schedule = Schedule { board, now, lanes }
   sendable = without_repeats(order, job => job).filter(job => obstacle(board, job) is none)
@@ -99,7 +99,7 @@ pub fn Schedule.new(present: Outlook, order: [Job]) -> Schedule {
   var outlook = schedule.outlook(present)
   for site in unasked.sorted_by(site => schedule.first_dry(site) else (last_minute + 1)) {
     invariant schedule.board == board and schedule.now == now
-    invariant outlook.board == board and outlook.now == now and schedule.is_counted_in(outlook)
+    invariant outlook.board == board and outlook.now() == now and schedule.is_counted_in(outlook)
 
     schedule.offer_trips(site, edit outlook)
   }
@@ -110,9 +110,9 @@ pub fn Schedule.new(present: Outlook, order: [Job]) -> Schedule {
 // Gives a site the trips that fit in the trucks' free time, if they add signal.
 fn Schedule.offer_trips(edit self, site: Site, edit outlook: Outlook) {
   proved require @board.sites.has(site)
-  proved require outlook.board == @board and outlook.now == @now and @is_counted_in(outlook)
+  proved require outlook.board == @board and outlook.now() == @now and @is_counted_in(outlook)
   claim @board == old @board and @now == old @now
-  claim outlook.board == @board and outlook.now == @now and @is_counted_in(outlook)
+  claim outlook.board == @board and outlook.now() == @now and @is_counted_in(outlook)
 
   // A trip that no step asked for never moves other work, and is never said not to fit.
   claim only_adds(:refuel(site.id), old @lanes, @lanes) and @unfit == old @unfit
@@ -126,7 +126,7 @@ fn Schedule.offer_trips(edit self, site: Site, edit outlook: Outlook) {
   _ = tried.place_trips(site)
   trips = tried.bookings_for(trip)
   if trips.is_empty() { return }
-  fueled = outlook.with_trips(site.id, trips)
+  fueled = outlook.with_more(booked: trips)
   proof keeps_listings(trip, @lanes, tried.lanes)
   if fueled.person_hours() > outlook.person_hours() { (self, outlook) = (tried, fueled) }
 }
@@ -306,15 +306,15 @@ pub fn as_bookings(slots: [Slot]) -> List<Booking> {
 
 // Who has signal if all that's listed ends when it says, and nothing else is done.
 pub fn Schedule.outlook(self, present: Outlook) -> Outlook {
-  claim result.board == present.board and result.now == present.now and @is_counted_in(result)
+  claim result.board == present.board and result.now() == present.now() and @is_counted_in(result)
 
   present.with_only(@bookings())
 }
 
 // Whether an outlook counts on exactly the work that's listed.
 spec fn Schedule.is_counted_in(self, outlook: Outlook) -> Bool {
-  outlook.started.is_empty() and every booking: Booking {
-    outlook.booked.has(booking)
+  outlook.agenda.started.is_empty() and every booking: Booking {
+    outlook.agenda.booked.has(booking)
       == (lists(@by_hand(), booking) or any lane in @lanes { lists(lane.slots, booking) })
   }
 }

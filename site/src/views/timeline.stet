@@ -23,7 +23,7 @@ pub view Timeline() {
       }
       <div class="futures">
         <Future label="If nothing is done" with_plan={false} outlook={state.present}/>
-        if not viewing.planned.started.is_empty() or not viewing.planned.booked.is_empty() {
+        if not viewing.planned.agenda.is_empty() {
           <Future
             label={plan_label(viewing.steps_followed)}
             with_plan={true}
