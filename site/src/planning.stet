@@ -2,7 +2,8 @@
 // that have been asked for follow from a worker, so that a long list never holds the page.
 import worker
 import ./rules/outlook { Outlook }
-import ./rules/plan { Plan, Step, make_plan }
+import ./rules/plan { Plan, make_plan }
+import ./rules/steps { Step }
 import ./state
 
 const steps_at_a_time = 10

@@ -4,7 +4,7 @@ import widgets/toasts
 import ./planning
 import ./rules/bookings { Sent }
 import ./rules/lanes { Slot }
-import ./rules/plan { Step }
+import ./rules/steps { Step }
 import ./rules/teams { assigned_by_hand }
 import ./schedule_words
 import ./scheduling

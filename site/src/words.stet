@@ -8,9 +8,9 @@ import ./rules/jobs { Job }
 import ./rules/mending { Mend }
 import ./rules/names { name_key }
 import ./rules/outlook { Outlook }
-import ./rules/plan { Step }
 import ./rules/sending { Obstacle }
 import ./rules/sites { Link, Site, SiteId }
+import ./rules/steps { Step }
 import ./rules/teams { max_teams }
 import ./rules/trips { FuelRun }
 

@@ -4,6 +4,7 @@ import ./samples {
   with_random_teams, with_random_updates, with_sent, with_teams, with_update,
 }
 import ./sites { SiteId, Stage }
+import ./supports { Support }
 
 fn steps_for(board: Board) -> List<Step> { make_plan(Outlook(board, noon), 99).steps }
 fn ranked(board: Board) -> List<List<Job>> { steps_for(board).map(step => step.jobs()) }
@@ -40,7 +41,7 @@ test "a tower gets no credit for villages that a live tower, a crew or a higher 
   )
   expect ranked(board) == [[repair(4)], [repair(3)]]
   expect steps_for(board).map(it => (it.people_restored, it.relies_on))
-    == [(320, []), (1, [repair(2)])]
+    == [(320, []), (1, [:job(repair(2))])]
 }
 
 test "a repair comes with a fuel trip if the generator upstream would stop before it's done" {
@@ -228,8 +229,8 @@ test "a step counts on a sent crew and a sent truck at their expected times" {
   board = with_sent(with_sent(board, 1, repair(2), at: noon - 150m), 2, refuel(1), at: noon - 3h)
 
   // The truck is there in 6 h, and the relay is up in 7 h 30 min, which is first sampled at hour 8.
-  expect steps_for(board).map(it => (it.jobs(), it.person_hours, it.relies_on, it.relies_on_trucks))
-    == [([repair(3)], 100 * 40, [repair(2)], [SiteId(1)])]
+  expect steps_for(board).map(it => (it.jobs(), it.person_hours, it.relies_on))
+    == [([repair(3)], 100 * 40, [:job(repair(2)), :trucks(SiteId(1))])]
 }
 
 test "a ranking that's carried on is the same as one that's made at once" (seed: u64) {
@@ -249,15 +250,17 @@ test "a step counts on just the earlier work without which it would add less" (s
   plan = make_plan(present, 99)
   for at, step in plan.steps {
     earlier = plan.jobs_through(at)
-    expect step.relies_on == earlier.filter(job => {
+    needed = earlier.filter(job => {
       sent = plan.under_way.booked.filter(it => it.job != job or job is :refuel(_))
       without = present.with_only(sent).with_jobs(earlier.filter(other => other != job))
       without.gain_from(step.jobs()) < step.person_hours
     })
 
+    expect step.relies_on.filter(it => it is :job(_)) == needed.map(job => Support.job(job))
+
     for site in board.sites {
       sent = plan.under_way.booked.filter(it => it.job != :refuel(site.id))
-      expect step.relies_on_trucks.has(site.id)
+      expect step.relies_on.has(:trucks(site.id))
         == (present.with_only(sent).with_jobs(earlier).gain_from(step.jobs()) < step.person_hours)
     }
   }

@@ -3,7 +3,9 @@ import icons { Icon }
 import ../planning
 import ../rules/bookings { Sent, first_due }
 import ../rules/jobs { Job, OpenJob, open_jobs }
-import ../rules/plan { Step }
+import ../rules/repeats { without_repeats }
+import ../rules/steps { Step }
+import ../rules/supports { Support }
 import ../rules/teams { assigned_by_hand }
 import ../rules/unranked { Reason, unranked_sites }
 import ../state
@@ -125,7 +127,7 @@ view StepCard(step: Step, rank: Int, best_score: Int) {
     for open in step.work key open.job {
       <JobRow open={open} is_useless_alone={step.useless_alone.has(open.job)}/>
     }
-    if not step.relies_on.is_empty() or not step.relies_on_trucks.is_empty() {
+    if not step.relies_on.is_empty() {
       <p class="hint relies">"Counts on {prerequisites(step)}."</p>
     }
     <footer style.--share="{step.score() * 100 / max(best_score, 1)}%">
@@ -154,22 +156,18 @@ fn timing(open: OpenJob) -> Text {
   if is_dry { "{words.trips(run)}, the tank is dry" } else { words.trips(run) }
 }
 
+// Several of them may be in one step, which is named once.
 fn prerequisites(step: Step) -> Text {
-  var names = List<Text>()
-  for job in step.relies_on {
-    name = place_in_plan(job)
-    if not names.has(name) { names.push(name) }
-  }
-
-  words.listed(
-    names + step.relies_on_trucks.map(site => "the truck to {words.site_name(state.board, site)}")
-  )
+  words.listed(without_repeats(step.relies_on.map(support_name), name => name))
 }
 
-fn place_in_plan(job: Job) -> Text {
-  match planning.listed.find_where(step => step.jobs().has(job)) {
-    some(at) => "step {at + 1}"
-    none => "the crew at {words.site_name(state.board, job.site())}"
+fn support_name(support: Support) -> Text {
+  match support {
+    :trucks(site) => "the truck to {words.site_name(state.board, site)}"
+    :job(job) => match planning.listed.find_where(step => step.jobs().has(job)) {
+      some(at) => "step {at + 1}"
+      none => "the crew at {words.site_name(state.board, job.site())}"
+    }
   }
 }
 
