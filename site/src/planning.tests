@@ -1,4 +1,5 @@
 import test_tabs { BrowserTab, css, wait }
+import ./background { catching_up }
 import ./rules/samples { board_of, tower }
 import ./views/pages { copied_lines, open_board }
 

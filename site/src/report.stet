@@ -1,6 +1,7 @@
 // The board as plain text, for a message or for reading over the radio.
 import locale
 import widgets/toasts
+import ./background
 import ./planning
 import ./rules/bookings { Sent }
 import ./rules/lanes { Slot }
@@ -26,8 +27,8 @@ fn report() -> Text {
   var steps = List<Text>()
   for at, step in planning.current.steps { steps.push("{at + 1}. {describe(step)}") }
   if planning.is_catching_up {
-    steps.push(planning.catching_up)
-  } else if planning.current.has_more {
+    steps.push(background.catching_up)
+  } else if planning.current.has_more() {
     steps.push("More steps follow on the board.")
   }
 
@@ -61,7 +62,7 @@ fn under_way() -> List<Text> {
 fn schedule_lines() -> List<Text> {
   if not scheduling.has_teams { return [] }
   var lines: List<Text> = [schedule_words.worth()]
-  if scheduling.is_catching_up { lines.push(planning.catching_up) }
+  if scheduling.is_catching_up { lines.push(background.catching_up) }
   for lane in scheduling.current.lanes {
     if lane.slots.is_empty() {
       lines.push("{lane.team.name}: free, with nothing scheduled.")

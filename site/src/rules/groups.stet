@@ -7,7 +7,7 @@ import ./jobs { OpenJob, work_hours }
 import ./liveness { gain }
 import ./outlook { Outlook }
 import ./repeats { without_repeats }
-import ./routes { Router }
+import ./routes { Route, Router }
 
 type Group { jobs: List<OpenJob>, gain: Int }
 
@@ -28,10 +28,16 @@ pub fn best_group(outlook: Outlook, allowed: [OpenJob]) -> List<OpenJob>? {
 
   // The cheapest route depends on the hour, since it may be slow to finish or short of fuel.
   router = Router(outlook, allowed)
+  var earlier = List<Route?>()
   for hour in 1..horizon {
-    for route in router.cheapest(hour) {
+    routes = router.cheapest(hour)
+    for at, route in routes {
+      // Most stay as they were, and it's quicker to see that than to find them in the set.
+      if hour > 1 and route == earlier[at] { continue }
       if route is some(work) and not work.is_empty() { candidates.add(work) }
     }
+
+    earlier = routes
   }
 
   gains = Gains(outlook)

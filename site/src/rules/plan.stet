@@ -3,11 +3,11 @@
 import ./agenda { Agenda }
 import ./board { Board }
 import ./bookings { counted_on }
-import ./groups { best_group }
 import ./jobs { Job, open_jobs }
 import ./liveness { gain, service }
 import ./outlook { Outlook }
 import ./plan_spec { has_crew, is_credited_fairly, planned }
+import ./ranker { Ranker }
 import ./steps { Step, describe }
 
 // The first steps for one board at one time. The work that's `under_way` has the teams that are out
@@ -16,8 +16,12 @@ pub type Plan {
   pub readonly board: Frozen<Board>,
   pub readonly under_way: Agenda,
   pub readonly steps: List<Step> = [],
-  pub readonly has_more: Bool = true,
+  pub readonly ranker: Ranker,
 }
+  // The ranker carries on from the last step.
+  claim @ranker.outlook.board == @board
+    and @ranker.outlook.agenda.as_spec() == planned(@under_way, @steps)
+  claim @ranker.is_blocked or every step in @steps { not step.is_blocked }
   // The teams that are out are counted on, and the crews' jobs aren't ranked again.
   claim @under_way.booked == counted_on(@board, @under_way.now)
   claim every job: Job { @under_way.started.has(job) == has_crew(@board, job) }
@@ -35,7 +39,7 @@ pub type Plan {
     @steps[later].is_blocked or not @steps[later - 1].is_blocked
   }
   // A ranking that says it's complete leaves out no job that would add service by itself.
-  claim if not @has_more {
+  claim if @ranker.next is none {
     every open in open_jobs(@board, @under_way.now) {
       spec ranked = planned(@under_way, @steps)
       ranked.started.has(open.job) or gain(@board, ranked, [open.job]) <= 0
@@ -43,51 +47,37 @@ pub type Plan {
   }
 
 pub fn make_plan(present: Outlook, max_steps: Int) -> Plan {
-  claim result.is_for(present)
-  claim if result.has_more { result.steps.size >= max_steps }
+  claim result.ranker.is_for(present)
+  claim if result.has_more() { result.steps.size >= max_steps }
 
   (board, now) = (present.board, present.now())
   under_way = Agenda { now, booked: counted_on(board, now), started: crew_work(board) }
-  Plan { board, under_way }.extended(present, max_steps)
-}
-
-pub fn Plan.is_for(self, present: Outlook) -> Bool {
-  @under_way.now == present.now() and @board == present.board
-}
-
-// Carries the ranking on from where it was cut short.
-pub fn Plan.extended(self, present: Outlook, max_steps: Int) -> Plan {
-  require present.agenda.is_empty() and @is_for(present)
-  claim result.is_for(present)
-  claim if result.has_more { result.steps.size >= max_steps }
-
-  (board, under_way) = (present.board, copy @under_way)
-  all_jobs = open_jobs(board, under_way.now)
-  var outlook = @outlook_through(present, @steps.size), steps = copy @steps
-
-  // Everything that can be done today comes before anything that has to wait for a road.
-  var is_blocked = steps.any(step => step.is_blocked)
-  loop {
-    invariant outlook.board == board and outlook.agenda.as_spec() == planned(under_way, steps)
-    invariant outlook.agenda.started.all_distinct(job => job)
-    invariant steps.sum(step => step.person_hours)
-      == service(board, outlook.agenda.as_spec()) - service(board, under_way.as_spec())
-    invariant every step in steps { is_blocked or not step.is_blocked }
-
-    allowed = all_jobs.filter(
-      open => not outlook.agenda.started.has(open.job) and (is_blocked or not open.is_blocked)
-    )
-    work = best_group(outlook, allowed) else {
-      if is_blocked { return Plan { board, under_way, steps, has_more: false } }
-      is_blocked = true
-      continue
-    }
-
-    if steps.size >= max_steps { return Plan { board, under_way, steps, has_more: true } }
-    step = describe(present, outlook, work, is_blocked)
-    outlook = outlook.with_jobs(step.jobs())
-    steps.push(step)
+  ranker = Ranker(present.with_only(under_way.booked).with_jobs(under_way.started))
+  var plan = Plan { board, under_way, ranker }
+  while plan.rank_next(present, max_steps) {
+    invariant plan.ranker.is_for(present)
   }
+
+  plan
+}
+
+pub fn Plan.has_more(self) -> Bool { @ranker.next is not none }
+
+// Adds the next step, with its figures. Returns false once there's none, or there are enough.
+pub fn Plan.rank_next(edit self, present: Outlook, max_steps: Int) -> Bool {
+  require present.agenda.is_empty() and @ranker.is_for(present)
+  claim @ranker.is_for(present)
+  claim if not result and @has_more() { @steps.size >= max_steps }
+
+  if @steps.size >= max_steps { return false }
+  step = describe(present, @ranker.outlook, @ranker.next else return false, @ranker.is_blocked)
+  spec earlier = planned(@under_way, @steps).started
+  spec added = step.jobs()
+  prove (earlier + added).all_distinct(job => job)
+  @ranker.advance()
+  @steps.push(step)
+  prove planned(@under_way, @steps).started == earlier + added
+  true
 }
 
 // The jobs that are under way, and those of the first `count` steps.
@@ -104,15 +94,6 @@ pub fn Plan.followed_by(self, older: [Step]) -> List<Step> {
     open_jobs(@board, @under_way.now).map(open => open.job).filter(job => not ranked.has(job))
   )
   copy @steps + older.filter(step => step.jobs().all(job => unranked.has(job)))
-}
-
-// The jobs of the steps that are ready, in the order that the schedule places them.
-pub fn Plan.ready_jobs(self) -> List<Job> {
-  @steps.filter(step => not step.is_blocked).flat_map(step => fuel_last(step.jobs()))
-}
-
-pub fn fuel_last(jobs: [Job]) -> List<Job> {
-  jobs.filter(job => job is not :refuel(_)) + jobs.filter(job => job is :refuel(_))
 }
 
 // What the work under way and the first `count` steps would give.

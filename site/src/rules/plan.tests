@@ -133,8 +133,8 @@ test "an unreachable site comes last, behind even a repair that takes a week" {
   )
   expect steps_for(board).map(it => (it.jobs(), it.is_blocked))
     == [([repair(2)], false), ([repair(1)], true)]
-  expect make_plan(Outlook(board, noon), 1).has_more
-  expect not make_plan(Outlook(board, noon), 2).has_more
+  expect make_plan(Outlook(board, noon), 1).has_more()
+  expect not make_plan(Outlook(board, noon), 2).has_more()
 }
 
 test "the steps add up to all that could be restored, and repeat no job" (seed: u64) {
@@ -237,9 +237,9 @@ test "a ranking that's carried on is the same as one that's made at once" (seed:
   board = with_random_updates(with_random_teams(random_board(seed, size: 10), seed), seed)
   present = Outlook(board, noon)
   var plan = make_plan(present, 0)
-  while plan.has_more {
+  while plan.has_more() {
     count = plan.steps.size + 1
-    plan = plan.extended(present, count)
+    expect plan.rank_next(present, count)
     expect plan == make_plan(present, count)
   }
 }

@@ -9,7 +9,7 @@ import ./sites { Power, SiteId }
 
 fn schedule_for(board: Board) -> Schedule {
   present = Outlook(board, noon)
-  Schedule(present, make_plan(present, 99).ready_jobs())
+  Schedule(present, make_plan(present, 99).ranker.ready_jobs)
 }
 
 // For each team, the number of each site that it goes to, with the hours of the start and the end.

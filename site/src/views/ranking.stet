@@ -1,5 +1,6 @@
 // The repairs and fuel trips, in the order that they should be done.
 import icons { Icon }
+import ../background
 import ../planning
 import ../rules/bookings { Sent, first_due }
 import ../rules/jobs { Job, OpenJob, open_jobs }
@@ -37,12 +38,12 @@ pub view Ranking() {
         "Nothing to send. Repairs and fuel trips appear here when they would add signal."
       </p>
     }
-    if planning.current.has_more {
+    if planning.current.has_more() {
       <button on.click={planning.rank_more()}>"Rank more"</button>
     } else {
       <LeftOut/>
     }
-    if planning.is_catching_up { <p class="hint">{planning.catching_up}</p> }
+    if planning.is_catching_up { <p class="hint">{background.catching_up}</p> }
   </aside>
 }
 

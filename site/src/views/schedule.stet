@@ -1,8 +1,8 @@
 // Each team, and what it does in the next 48 hours.
 import icons { Icon }
 import locale
+import ../background
 import ../dispatch
-import ../planning
 import ../rules/bookings { Sent }
 import ../rules/hours { horizon }
 import ../rules/lanes { Lane, Slot }
@@ -27,7 +27,7 @@ pub view ScheduleTab() {
           <p class="worth">{schedule_words.worth()}</p>
           <p class="hint progress">
             if scheduling.is_catching_up {
-              {planning.catching_up}
+              {background.catching_up}
             } else {
               "Every step that's ready, in the ranking's order."
             }
