@@ -1,6 +1,7 @@
 // Gives the ranked jobs to the teams that there really are. Times are in minutes from now.
+import ./agenda { Agenda }
 import ./board { Board }
-import ./bookings { Booking, end_of, hours_for, sent_job }
+import ./bookings { Booking, hours_for, sent_job }
 import ./hours { horizon }
 import ./jobs { Job }
 import ./lanes { Lane, Slot }
@@ -9,8 +10,8 @@ import ./prospects { Prospects }
 import ./repeats { without_repeats }
 import ./sending { is_sendable, obstacle }
 import ./sites { Site }
+import ./tanks { dry_before, tank_at }
 import ./teams { assigned_by_hand, kind_for }
-import ./trips { dry_at }
 
 const last_minute = horizon * 60 - 1
 
@@ -97,7 +98,9 @@ pub fn Schedule.new(present: Outlook, order: [Job]) -> Schedule {
   // The ranking asks for no fuel where a repair would do instead, but that may come late or never.
   unasked = board.sites.filter(site => not order.has(:refuel(site.id)))
   var outlook = schedule.outlook(present)
-  for site in unasked.sorted_by(site => schedule.first_dry(site) else (last_minute + 1)) {
+  for site in unasked.sorted_by(
+    site => tank_at(site, schedule.agenda_at(site))?.runs_dry else (last_minute + 1)
+  ) {
     invariant schedule.board == board and schedule.now == now
     invariant outlook.board == board and outlook.now() == now and schedule.is_counted_in(outlook)
 
@@ -148,19 +151,6 @@ proof fn keeps_listings(job: Job, before: [Lane], after: [Lane]) {
   }
 }
 
-// When a running generator first lacks fuel, once the trucks that no other could beat have come.
-fn Schedule.first_dry(self, site: Site) -> Int? {
-  :generator(generator) = site.power else return none
-  (booked, length) = (@bookings_at(site), generator.trip_hours * 60)
-  start = try burns_from(site, booked)
-  var dry = try dry_at(site, booked.filter(sent => not is_late(sent, length)), start, @now)
-  for expected in late_arrivals(booked, length) {
-    if expected <= dry { dry = max(expected, start) + generator.tank_hours * 60 }
-  }
-
-  dry
-}
-
 // These two return whether all of the job fits.
 fn Schedule.place_crew_work(edit self, job: Job) -> Bool {
   proved require job is not :refuel(_) and is_sendable(@board, job)
@@ -182,40 +172,24 @@ fn Schedule.place_trips(edit self, site: Site) -> Bool {
   claim @board == old @board and @now == old @now
   claim only_adds(trip, old @lanes, @lanes) and @unfit == old @unfit
 
-  :generator(generator) = site.power else panic("only a generator is refueled")
-  (booked, length) = (@bookings_at(site), generator.trip_hours * 60)
-
   // A generator that doesn't start needs no fuel.
-  start = burns_from(site, booked) else return true
+  var tank = tank_at(site, @agenda_at(site)) else return true
+  length = tank.trip_length
+  while tank.runs_dry <= last_minute {
+    (at, end) = best_trip(@lanes, length, tank.full_until(), tank.runs_dry) else return false
 
-  // An update can make a sent trip so late that another truck could get there first.
-  var late = late_arrivals(booked, length)
-  prompt = booked.filter(sent => not is_late(sent, length))
-  var dry = dry_at(site, prompt, start, @now) else panic("a generator has a tank")
-  tank = generator.tank_hours * 60
-  loop {
-    if dry > last_minute { return true }
-
-    // A trip has to add fuel. If the tank is ever full, that's one tank before it runs dry.
-    full_until = if dry - tank >= start { dry - tank } else { 0 }
-    (at, end) = best_trip(@lanes, length, full_until, dry) else return false
-    if late.first() is some(expected) and expected <= min(max(dry, end), last_minute) {
-      dry = max(late.remove(0), start) + tank
+    // No truck leaves if one that has been sent would be there as soon.
+    if tank.next_awaited() is some(expected) and expected <= min(end, last_minute) {
+      tank.fill(expected)
       continue
     }
 
     if end > last_minute { return false }
     @place(at, Slot { job: :refuel(site.id), start: end - length, end })
-    dry = max(end, start) + tank
+    tank.fill(end)
   }
-}
 
-fn is_late(sent: Booking, trip_length: Int) -> Bool {
-  sent.job is :refuel(_) and sent.ends > trip_length
-}
-
-fn late_arrivals(booked: [Booking], trip_length: Int) -> List<Int> {
-  booked.filter(sent => is_late(sent, trip_length)).map(sent => sent.ends).sorted()
+  true
 }
 
 fn Schedule.place(edit self, at: Size, slot: Slot) {
@@ -272,10 +246,6 @@ fn is_better(arrival: Int, rival: Int, dry: Int) -> Bool {
   if rival <= dry { rival < arrival <= dry } else { arrival < rival }
 }
 
-fn burns_from(site: Site, booked: [Booking]) -> Int? {
-  if site.stage == :repaired { 0 } else { end_of(booked, :repair(site.id)) }
-}
-
 // The repairs that were put in Crew assigned with no team. They count as starting now.
 pub fn Schedule.by_hand(self) -> List<Slot> {
   assigned_by_hand(@board.teams, @board.sites)
@@ -295,9 +265,11 @@ fn Schedule.bookings_for(self, job: Job) -> List<Booking> {
   as_bookings(@lanes.flat_map(lane => lane.slots.filter(slot => slot.job == job)))
 }
 
-fn Schedule.bookings_at(self, site: Site) -> List<Booking> {
+// The listed work that bears on a site's fuel.
+fn Schedule.agenda_at(self, site: Site) -> Agenda {
   here = @lanes.flat_map(lane => lane.slots.filter(slot => slot.job.site() == site.id))
-  as_bookings(here + if site.stage == :assigned { @by_hand() } else { List<Slot>() })
+  by_hand = if site.stage == :assigned { @by_hand() } else { List<Slot>() }
+  Agenda { now: @now, booked: as_bookings(here + by_hand) }
 }
 
 pub fn as_bookings(slots: [Slot]) -> List<Booking> {
@@ -327,7 +299,5 @@ spec fn lists(slots: [Slot], booking: Booking) -> Bool {
 pub fn Schedule.dry_spell(self, trip: Slot) -> Int {
   :refuel(id) = trip.job else return 0
   site = @board.site(id) else panic("listed work has a site")
-  earlier = @bookings_at(site).filter(other => other.job != trip.job or other.ends < trip.end)
-  start = burns_from(site, earlier) else return 0
-  max(0, trip.end - (dry_at(site, earlier, start, @now) else panic("a generator has a tank")))
+  dry_before(trip.end, site, @agenda_at(site))
 }

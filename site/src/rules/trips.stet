@@ -2,6 +2,7 @@
 import ./bookings { Booking, end_of }
 import ./hours { finish, horizon }
 import ./sites { Site, WholeHours, max_hours }
+import ./tanks { dry_at }
 
 // Times are in minutes from now. Each trip fills the tank, and the next arrives as that runs out.
 // So they're a tank apart, unless they go around a truck that has been sent and is late.
@@ -32,7 +33,7 @@ pub fn fuel_run(site: Site, booked: [Booking], now: Moment) -> FuelRun? {
 
   // With no late truck, there's one exactly if the tank would run dry for good before hour 48. Its
   // trips begin then, or as soon after that as a truck can come, and are a tank apart.
-  spec runs_dry = dry_at(site, booked, burns_from(site, booked), now)
+  spec runs_dry = dry_at(site, booked, supposed_start(site, booked), now)
   claim if is_prompt(site, booked) {
     (result is not none) == (runs_dry is some(dry) and dry < horizon * 60)
   }
@@ -77,7 +78,7 @@ pub fn arrivals(site: Site, booked: [Booking], now: Moment) -> List<Int> {
   // With no late truck, they begin once the tank is dry for good, and are a tank apart.
   claim if is_prompt(site, booked)
       and site.power is :generator(generator)
-      and dry_at(site, booked, burns_from(site, booked), now) is some(dry) {
+      and dry_at(site, booked, supposed_start(site, booked), now) is some(dry) {
     spec first = max(dry, min(generator.trip_hours, horizon - 1) * 60)
     spec tank = generator.tank_hours * 60
     first + result.size * tank >= horizon * 60
@@ -133,7 +134,7 @@ pub spec fn has_fuel(
   minute: Int,
 ) -> Bool {
   (:generator(generator), some(fuel)) = (site.power, site.fuel_left(now)) else return true
-  (start, tank) = (burns_from(site, booked), generator.tank_hours * 60)
+  (start, tank) = (supposed_start(site, booked), generator.tank_hours * 60)
   minute < start + fuel
     or (any trip in booked {
       trip.job == :refuel(site.id)
@@ -143,6 +144,7 @@ pub spec fn has_fuel(
 }
 
 // Whether each trip that's booked for a site arrives as soon as the ranking says a new one could.
+// The ranking gives a long trip the last hour, so this isn't the schedule's test, which is in Tank.
 pub spec fn is_prompt(site: Site, booked: [Booking]) -> Bool {
   every trip in booked {
     if trip.job == :refuel(site.id) and site.power is :generator(generator) {
@@ -151,37 +153,9 @@ pub spec fn is_prompt(site: Site, booked: [Booking]) -> Bool {
   }
 }
 
-// When a generator starts. At a damaged site whose repair isn't booked, that's if it starts now.
-spec fn burns_from(site: Site, booked: [Booking]) -> Int {
+// When the ranking supposes that a generator starts. A repair that isn't booked is taken to begin
+// now, whether or not anyone will do it.
+spec fn supposed_start(site: Site, booked: [Booking]) -> Int {
   if site.stage == :repaired { return 0 }
   end_of(booked, :repair(site.id)) else (min(site.repair_hours, horizon - 1) * 60)
-}
-
-// The minutes until the tank is dry for good, if it burns from `start` and gets the booked trips.
-pub fn dry_at(site: Site, booked: [Booking], start: Int, now: Moment) -> Int? {
-  claim (result is none) == (site.power is :grid)
-
-  // That's when the fuel that's there runs out, or else when the last trip's does.
-  claim if result is some(dry)
-      and site.power is :generator(generator)
-      and site.fuel_left(now) is some(fuel) {
-    spec tank = generator.tank_hours * 60
-    dry >= start + fuel
-      and (every trip in booked {
-        trip.job != :refuel(site.id) or dry >= max(trip.ends, start) + tank
-      })
-      and (dry == start + fuel or any trip in booked {
-        trip.job == :refuel(site.id) and dry == max(trip.ends, start) + tank
-      })
-  }
-
-  (:generator(generator), some(fuel)) = (site.power, site.fuel_left(now)) else return none
-  var dry = start + fuel
-  for trip in booked {
-    if trip.job == :refuel(site.id) {
-      dry = max(dry, max(trip.ends, start) + generator.tank_hours * 60)
-    }
-  }
-
-  dry
 }

@@ -155,8 +155,8 @@ proof fn leaves_no_gap(site: Site, agenda: Agenda, hour: Hour) {
   }
 }
 
-// These two are in minutes from now.
-fn sound_from(site: Site, agenda: Agenda) -> Int? {
+// When a site's equipment is sound, and so its generator starts. These two are in minutes from now.
+pub fn sound_from(site: Site, agenda: Agenda) -> Int? {
   if site.stage == :repaired { return 0 }
   job_end(:repair(site.id), site.repair_hours, agenda)
 }
