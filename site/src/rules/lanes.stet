@@ -1,4 +1,5 @@
-// One team's work, and the gaps that are left in it. Times are in minutes from now.
+// Each team's work, the gaps that are left in it, and which team has the best gap for a job. Times
+// are in minutes from now.
 import ./bookings { Sent }
 import ./jobs { Job }
 import ./teams { Team, kind_for }
@@ -81,4 +82,45 @@ pub fn Lane.add(edit self, slot: Slot) {
   }
 
   @slots.insert(@slots.find_where(other => other.start >= slot.end) else @slots.size, slot)
+}
+
+// In a tie, these two take the team that's listed first.
+pub fn first_free_crew(lanes: [Lane]) -> Size? {
+  claim (result is none) == lanes.all(lane => lane.team.kind != :crew)
+  claim if result is some(at) { at < lanes.size and lanes[at].team.kind == :crew }
+
+  var first: Size? = none, soonest = 0
+  for at, lane in lanes {
+    if lane.team.kind == :crew and (first is none or lane.free_from() < soonest) {
+      (first, soonest) = (at, lane.free_from())
+    }
+  }
+
+  first
+}
+
+// The truck to take, and when it arrives. That's the latest that's in time, or else the earliest.
+pub fn best_trip(lanes: [Lane], length: Int, full_until: Int, dry: Int) -> (Size, Int)? {
+  require length > 0
+  claim if result is some((at, end)) {
+    at < lanes.size and lanes[at].team.kind == :truck and lanes[at].is_free(end - length, end)
+  }
+
+  var best: (Size, Int)? = none
+  for at, lane in lanes {
+    if lane.team.kind != :truck { continue }
+    end = match lane.latest_arrival(length, dry) {
+      some(in_time) if in_time > full_until => in_time
+      else => lane.earliest_arrival(length, dry)
+    }
+
+    if best is some((_, rival)) and not is_better(end, rival, dry) { continue }
+    best = (at, end)
+  }
+
+  best
+}
+
+fn is_better(arrival: Int, rival: Int, dry: Int) -> Bool {
+  if rival <= dry { rival < arrival <= dry } else { arrival < rival }
 }

@@ -4,10 +4,13 @@ import ./board { Board }
 import ./bookings { Booking, hours_for, sent_job }
 import ./hours { horizon }
 import ./jobs { Job }
-import ./lanes { Lane, Slot }
+import ./lanes { Lane, Slot, best_trip, first_free_crew }
 import ./outlook { Outlook }
 import ./prospects { Prospects }
 import ./repeats { without_repeats }
+import ./schedule_spec {
+  has_one_crew_each, holds_sent_work, is_counted_in, is_real, keeps_listings, lists, only_adds,
+}
 import ./sending { is_sendable, obstacle }
 import ./sites { Site }
 import ./tanks { dry_before, tank_at }
@@ -35,35 +38,6 @@ pub type Schedule {
   // No job has two crews, or one crew twice.
   claim has_one_crew_each(@lanes)
 
-spec fn holds_sent_work(lane: Lane, board: Board, now: Moment) -> Bool {
-  sent = sent_job(board, lane.team, now) else return true
-  lane.slots.has(Slot { job: sent.job, start: 0, end: sent.expected_in(), is_sent: true })
-}
-
-spec fn is_real(slot: Slot, board: Board) -> Bool {
-  is_sendable(board, slot.job)
-    and takes(board, slot.job, slot.end - slot.start)
-    and (if slot.job is :refuel(_) { slot.end } else { slot.start }) < horizon * 60
-}
-
-spec fn takes(board: Board, job: Job, minutes: Int) -> Bool {
-  board.site(job.site()) is some(site)
-    and hours_for(site, job) is some(hours)
-    and minutes == hours * 60
-}
-
-spec fn has_one_crew_each(lanes: [Lane]) -> Bool {
-  every first, lane in lanes {
-    every second, other in lanes {
-      every slot in lane.slots {
-        every twin in other.slots {
-          slot.job != twin.job or slot.job is :refuel(_) or (first == second and slot == twin)
-        }
-      }
-    }
-  }
-}
-
 // `order` may have been ranked for an earlier board, so a job that can't be sent now is passed
 // over.
 pub fn Schedule.new(present: Outlook, order: [Job]) -> Schedule {
@@ -75,47 +49,66 @@ pub fn Schedule.new(present: Outlook, order: [Job]) -> Schedule {
   sendable = without_repeats(order, job => job).filter(job => obstacle(board, job) is none)
 
   // No crew waits for a truck, so their work is placed first. It decides where fuel is any use.
-  var unfit = Set<Job>()
-  for job in sendable {
-    invariant schedule.board == board and schedule.now == now
-
-    if job is not :refuel(_) and not schedule.place_crew_work(job) { unfit.add(job) }
-  }
-
-  prospects = Prospects(board, schedule.bookings())
-  for job in sendable {
-    invariant schedule.board == board and schedule.now == now
-
-    :refuel(id) = job else continue
-    at = board.position(id) else panic("work that can be sent has a site")
-    if prospects.can_bring_signal(at) and not schedule.place_trips(board.sites[at]) {
-      unfit.add(job)
-    }
-  }
-
-  schedule.unfit = sendable.filter(job => unfit.has(job))
+  unfit_work = schedule.assign_crews(sendable)
+  unfit_fuel = schedule.assign_trucks(sendable)
+  schedule.unfit = sendable.filter(job => unfit_work.has(job) or unfit_fuel.has(job))
 
   // The ranking asks for no fuel where a repair would do instead, but that may come late or never.
-  unasked = board.sites.filter(site => not order.has(:refuel(site.id)))
-  var outlook = schedule.outlook(present)
-  for site in unasked.sorted_by(
-    site => tank_at(site, schedule.agenda_at(site))?.runs_dry else (last_minute + 1)
-  ) {
-    invariant schedule.board == board and schedule.now == now
-    invariant outlook.board == board and outlook.now() == now and schedule.is_counted_in(outlook)
+  schedule.use_free_trucks(present, board.sites.filter(site => not order.has(:refuel(site.id))))
+  schedule
+}
 
-    schedule.offer_trips(site, edit outlook)
+// These two each take their own kind of the jobs, and return those that don't fit.
+fn Schedule.assign_crews(edit self, jobs: [Job]) -> Set<Job> {
+  proved require every job in jobs { is_sendable(@board, job) }
+  claim @board == old @board and @now == old @now
+
+  var unfit = Set<Job>()
+  for job in jobs {
+    if job is not :refuel(_) and not @place_crew_work(job) { unfit.add(job) }
   }
 
-  schedule
+  unfit
+}
+
+fn Schedule.assign_trucks(edit self, jobs: [Job]) -> Set<Job> {
+  proved require every job in jobs { is_sendable(@board, job) }
+  claim @board == old @board and @now == old @now
+
+  (board, prospects) = (copy @board, Prospects(@board, @bookings()))
+  var unfit = Set<Job>()
+  for job in jobs {
+    :refuel(id) = job else continue
+    at = board.position(id) else panic("work that can be sent has a site")
+    if prospects.can_bring_signal(at) and not @place_trips(board.sites[at]) { unfit.add(job) }
+  }
+
+  unfit
+}
+
+// Tries each of the sites once, soonest dry first.
+fn Schedule.use_free_trucks(edit self, present: Outlook, sites: [Site]) {
+  proved require present.board == @board and present.now() == @now
+  proved require every site in sites { @board.sites.has(site) }
+  claim @board == old @board and @now == old @now
+
+  soonest_dry =
+    sites.sorted_by(site => tank_at(site, @agenda_at(site))?.runs_dry else (last_minute + 1))
+  var outlook = @outlook(present)
+  for site in soonest_dry {
+    invariant @board == present.board and @now == present.now()
+    invariant outlook.board == @board and outlook.now() == @now and is_counted_in(self, outlook)
+
+    @offer_trips(site, edit outlook)
+  }
 }
 
 // Gives a site the trips that fit in the trucks' free time, if they add signal.
 fn Schedule.offer_trips(edit self, site: Site, edit outlook: Outlook) {
   proved require @board.sites.has(site)
-  proved require outlook.board == @board and outlook.now() == @now and @is_counted_in(outlook)
+  proved require outlook.board == @board and outlook.now() == @now and is_counted_in(self, outlook)
   claim @board == old @board and @now == old @now
-  claim outlook.board == @board and outlook.now() == @now and @is_counted_in(outlook)
+  claim outlook.board == @board and outlook.now() == @now and is_counted_in(self, outlook)
 
   // A trip that no step asked for never moves other work, and is never said not to fit.
   claim only_adds(:refuel(site.id), old @lanes, @lanes) and @unfit == old @unfit
@@ -132,23 +125,6 @@ fn Schedule.offer_trips(edit self, site: Site, edit outlook: Outlook) {
   fueled = outlook.with_more(booked: trips)
   proof keeps_listings(trip, @lanes, tried.lanes)
   if fueled.person_hours() > outlook.person_hours() { (self, outlook) = (tried, fueled) }
-}
-
-// Whether every slot stays as it was, and any new one is for this job.
-spec fn only_adds(job: Job, before: [Lane], after: [Lane]) -> Bool {
-  after.size == before.size and every at, lane in before {
-    (every slot in lane.slots { after[at].slots.has(slot) })
-      and every slot in after[at].slots { slot.job == job or lane.slots.has(slot) }
-  }
-}
-
-proof fn keeps_listings(job: Job, before: [Lane], after: [Lane]) {
-  require only_adds(job, before, after)
-  claim every booking: Booking {
-    spec was_listed = any lane in before { lists(lane.slots, booking) }
-    spec is_listed = any lane in after { lists(lane.slots, booking) }
-    is_listed == (was_listed or (booking.job == job and is_listed))
-  }
 }
 
 // These two return whether all of the job fits.
@@ -206,46 +182,6 @@ fn Schedule.place(edit self, at: Size, slot: Slot) {
   @lanes[at].add(slot)
 }
 
-fn first_free_crew(lanes: [Lane]) -> Size? {
-  claim (result is none) == lanes.all(lane => lane.team.kind != :crew)
-  claim if result is some(at) { at < lanes.size and lanes[at].team.kind == :crew }
-
-  var first: Size? = none, soonest = 0
-  for at, lane in lanes {
-    if lane.team.kind == :crew and (first is none or lane.free_from() < soonest) {
-      (first, soonest) = (at, lane.free_from())
-    }
-  }
-
-  first
-}
-
-// The truck to take, and when it arrives. That's the latest that's in time, or else the earliest.
-fn best_trip(lanes: [Lane], length: Int, full_until: Int, dry: Int) -> (Size, Int)? {
-  require length > 0
-  claim if result is some((at, end)) {
-    at < lanes.size and lanes[at].team.kind == :truck and lanes[at].is_free(end - length, end)
-  }
-
-  var best: (Size, Int)? = none
-  for at, lane in lanes {
-    if lane.team.kind != :truck { continue }
-    end = match lane.latest_arrival(length, dry) {
-      some(in_time) if in_time > full_until => in_time
-      else => lane.earliest_arrival(length, dry)
-    }
-
-    if best is some((_, rival)) and not is_better(end, rival, dry) { continue }
-    best = (at, end)
-  }
-
-  best
-}
-
-fn is_better(arrival: Int, rival: Int, dry: Int) -> Bool {
-  if rival <= dry { rival < arrival <= dry } else { arrival < rival }
-}
-
 // The repairs that were put in Crew assigned with no team. They count as starting now.
 pub fn Schedule.by_hand(self) -> List<Slot> {
   assigned_by_hand(@board.teams, @board.sites)
@@ -278,21 +214,11 @@ pub fn as_bookings(slots: [Slot]) -> List<Booking> {
 
 // Who has signal if all that's listed ends when it says, and nothing else is done.
 pub fn Schedule.outlook(self, present: Outlook) -> Outlook {
-  claim result.board == present.board and result.now() == present.now() and @is_counted_in(result)
+  claim result.board == present.board
+    and result.now() == present.now()
+    and is_counted_in(self, result)
 
   present.with_only(@bookings())
-}
-
-// Whether an outlook counts on exactly the work that's listed.
-spec fn Schedule.is_counted_in(self, outlook: Outlook) -> Bool {
-  outlook.agenda.started.is_empty() and every booking: Booking {
-    outlook.agenda.booked.has(booking)
-      == (lists(@by_hand(), booking) or any lane in @lanes { lists(lane.slots, booking) })
-  }
-}
-
-spec fn lists(slots: [Slot], booking: Booking) -> Bool {
-  any slot in slots { slot.job == booking.job and slot.end == booking.ends }
 }
 
 // The minutes from now on for which a tank stands dry, before this trip fills it.
