@@ -39,6 +39,5 @@ task rank_backlog {
 }
 
 pub fn sent_in(lane: Lane, slot: Slot) -> Sent? {
-  if not slot.is_sent { return none }
-  state.sent.first_where(sent => sent.team.id == lane.team.id)
+  if slot.is_sent { state.sending_of(lane.team.id) } else { none }
 }

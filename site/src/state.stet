@@ -3,13 +3,14 @@ import json { Json }
 import storage
 import extra/undo
 import ./rules/board { Board }
-import ./rules/bookings { sent_work }
+import ./rules/bookings { Sent, sent_work }
 import ./rules/conditions
 import ./rules/drafts { Draft }
 import ./rules/example { example_board, is_untouched_example }
 import ./rules/forecast
 import ./rules/mending { Mend }
 import ./rules/outlook { Outlook }
+import ./rules/teams { TeamId }
 
 pub const max_undos = 100
 
@@ -51,6 +52,8 @@ pub live sent = sent_work(@board, @now)
 pub live can_undo = @history.can_undo()
 pub live can_redo = @history.can_redo()
 
+pub fn sending_of(team: TeamId) -> Sent? { @sent.first_where(sent => sent.team.id == team) }
+
 fn read_save(text: Str) -> Saved? {
   found = try json.try_decode<Saved>(text)
   Saved { ..found, board: found.board.with_room_for_ids() }
@@ -85,9 +88,10 @@ pub fn replace_all(next: Saved) {
   @store.set(Saved { ..next, board: next.board.as_of(@now).replacing(@board) })
 }
 
-// This isn't done unasked, since the clock may be the one that's wrong. Putting that right
-// afterward would then drain every tank.
-pub fn count_fuel_from_now() { change((board, moment) => board = board.as_of(moment)) }
+// Saves each fuel reading, sending and update that's ahead of the clock as made now. This isn't
+// done unasked, since the clock may be the one that's wrong, and putting that right would then
+// drain every tank.
+pub fn count_down_from_now() { change((board, moment) => board = board.as_of(moment)) }
 
 // The other tab may have read a gauge in a minute that this one hasn't noticed yet.
 fn hear_other_tab() {

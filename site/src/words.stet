@@ -113,12 +113,20 @@ pub fn benefit(step: Step) -> Text {
   text
 }
 
-pub fn refusal(reason: Refusal, noun: Str) -> Text {
+// What a form edits.
+pub table Subject | noun: Str | is_place: Bool {
+  site            | "site"    | true
+  village         | "village" | true
+  team            | "team"    | false
+}
+
+pub fn refusal(reason: Refusal, subject: Subject) -> Text {
+  noun = subject.noun
   match reason {
     :no_name => "Give the {noun} a name."
-    :name_taken if noun == "team" => "Another team already has that name."
-    :name_taken =>
+    :name_taken if subject.is_place =>
       "Another {noun} already has that name. If they're different places, add the town."
+    :name_taken => "Another {noun} already has that name."
     :gone => "This {noun} has been removed in another tab."
     :too_many_teams => "A board can have up to {max_teams} teams."
     :team_is_out => "This team is out on a job. Recall it, or mark the job done, first."
@@ -186,6 +194,13 @@ pub fn listed(items: [Text], last_word: Str = "and") -> Text {
 }
 
 expect [59m, 1h, 125m].map(span) == ["59 min", "1 h", "2 h 5 min"]
+
+expect Subject.all.map(subject => refusal(:name_taken, subject)) == [
+  "Another site already has that name. If they're different places, add the town.",
+  "Another village already has that name. If they're different places, add the town.",
+  "Another team already has that name.",
+]
+
 expect listed(["A", "B", "C"]) == "A, B and C" and listed(["A"]) == "A"
 
 test "a step's three kinds of people make one sentence" {

@@ -7,7 +7,7 @@ import ../rules/jobs { Job }
 import ../rules/sites { Site, Stage }
 import ../state
 import ../words
-import ./parts { ConditionLabel, JobButton }
+import ./parts { ConditionLabel, JobButton, TeamIcon }
 import ./sending { SendButton, can_offer }
 import ./site_editor { edit_site }
 
@@ -69,11 +69,11 @@ view Card(site: Site) {
     if site.stage == :assigned
         and not site.crew.is_empty()
         and not sent_here.any(sent => sent.job is :repair(_)) {
-      <p><Icon name={icons.hard_hat}/>{site.crew}</p>
+      <p><TeamIcon kind={:crew}/>{site.crew}</p>
     }
     for sent in sent_here key sent.team.id {
       <p>
-        <Icon name={if sent.team.kind == :crew { icons.hard_hat } else { icons.truck }}/>
+        <TeamIcon kind={sent.team.kind}/>
         "{sent.team.name}{if sent.job is :mend(_, _) { " on a link" } else { "" }}, {words.due(sent)}"
       </p>
     }

@@ -27,7 +27,7 @@ pub view Notices() {
     <p class="alert warning" role="alert">
       "{what} later than this device's clock says it is, so it isn't counting down. "
       "Check the clock. If that's right: "
-      <button class="link" on.click={state.count_fuel_from_now()}>"Count down from now"</button>
+      <button class="link" on.click={state.count_down_from_now()}>"Count down from now"</button>
     </p>
   }
   if state.saved.is_example {

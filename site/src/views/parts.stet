@@ -4,6 +4,7 @@ import ../dispatch
 import ../rules/conditions { Condition }
 import ../rules/jobs { Job }
 import ../rules/sites { Stage }
+import ../rules/teams { TeamKind }
 import ../state
 
 pub view ConditionLabel(condition: Condition) {
@@ -18,8 +19,22 @@ pub view JobIcon(job: Job) {
   }
 }
 
-// Records the next thing that happens to a job. That moves its row away, and another's button may
-// take its place, so the second click of a double click is ignored.
+pub view TeamIcon(kind: TeamKind) {
+  match kind {
+    :crew => <Icon name={icons.hard_hat}/>
+    :truck => <Icon name={icons.truck}/>
+  }
+}
+
+// A button that changes or moves its own row. Another button may then be under the pointer, so the
+// second click of a double click is ignored.
+pub view RowButton(children: view(), on.press, ...button) {
+  <button ... on.click={if event.click_count < 2 { on.press() }}>
+    children()
+  </button>
+}
+
+// Records the next thing that happens to a job.
 pub view JobButton(job: Job) {
   site = state.board.site(job.site()) else return
   label = match job {
@@ -28,13 +43,9 @@ pub view JobButton(job: Job) {
     :mend(_, _) => "Mark link fixed"
   }
 
-  <button
-    class="small"
-    aria-label="{label}: {site.name}"
-    on.click={if event.click_count < 2 { dispatch.advance(job) }}
-  >
+  <RowButton class="small" aria-label="{label}: {site.name}" on.press={dispatch.advance(job)}>
     {label}
-  </button>
+  </RowButton>
 }
 
 table next_move(stage: Stage) -> Str {

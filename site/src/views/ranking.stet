@@ -12,7 +12,7 @@ import ../rules/unranked { Reason, unranked_sites }
 import ../state
 import ../viewing
 import ../words
-import ./parts { JobButton, JobIcon }
+import ./parts { JobButton, JobIcon, TeamIcon }
 import ./sending { RecallButton, SendButton }
 import ./time_editor { UpdateTimeButton }
 
@@ -57,7 +57,7 @@ view UnderWay() {
     for sent in state.sent key sent.team.id { <SentRow sent={sent}/> }
     for site in @crewed {
       <div class="job">
-        <Icon name={icons.hard_hat}/>
+        <TeamIcon kind={:crew}/>
         <div>
           <strong>{site.name}</strong>
           <small>
@@ -77,7 +77,7 @@ view SentRow(sent: Sent) {
     and state.board.teams[at].id == sent.team.id
 
   <div class="job" class.is-overdue={sent.is_overdue()}>
-    <Icon name={if sent.team.kind == :crew { icons.hard_hat } else { icons.truck }}/>
+    <TeamIcon kind={sent.team.kind}/>
     <div>
       <strong>
         if sent.job is :repair(site) {

@@ -11,6 +11,7 @@ import ../schedule_words
 import ../scheduling
 import ../state
 import ../words
+import ./parts { RowButton, TeamIcon }
 import ./sending { RecallButton }
 import ./team_editor { TeamEditor }
 import ./time_editor { UpdateTimeButton }
@@ -67,7 +68,7 @@ view TeamLane(lane: Lane, on.open) {
 
   <section class="panel lane" data-kind={team.kind}>
     <header>
-      <Icon name={if team.kind == :crew { icons.hard_hat } else { icons.truck }}/>
+      <TeamIcon kind={team.kind}/>
       <h3>
         <button class="link" aria-label="Edit team {team.name}" on.click={on.open()}>
           {team.name}
@@ -86,13 +87,13 @@ view TeamLane(lane: Lane, on.open) {
         if sent is some(out) {
           <div class="actions"><UpdateTimeButton sent={out}/><RecallButton sent={out}/></div>
         } else if at == 0 {
-          <button
+          <RowButton
             class="small"
             aria-label="Send {team.name} now"
-            on.click={if event.click_count < 2 { dispatch.send(team, slot.job) }}
+            on.press={dispatch.send(team, slot.job)}
           >
             "Send now"
-          </button>
+          </RowButton>
         }
       </SlotRow>
     }

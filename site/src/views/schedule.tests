@@ -118,6 +118,16 @@ test "the next job waits for sent work, even when that's overdue" {
   expect figures(tab)[0] == "6,000" and lane(tab, 1)[..2] == ["Repair Baras", "2:00 PM to 8:00 PM"]
 }
 
+test "a double click on Send now or on Recall acts once" {
+  set_time_limit(120s)
+  tab = open_schedule(three_towns(["Agila"]))
+  tab.double_click("Send Agila now")
+  expect under_way(tab) == ["Alto", "Agila is on it, due in 4 h"]
+  wait(1s)
+  tab.double_click(css(".lane [aria-label='Recall Agila']"))
+  expect under_way(tab).is_empty()
+}
+
 test "a truck's later trips follow the one that it was sent on" {
   tab = open_schedule(far_hub(["Tanker"]))
   send(tab, "Tanker", "Refuel Hub")

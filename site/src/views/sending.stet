@@ -7,6 +7,7 @@ import ../rules/sending { obstacle }
 import ../rules/teams { Team, kind_for }
 import ../state
 import ../words
+import ./parts { RowButton }
 
 var offered: Job? = none
 
@@ -27,15 +28,14 @@ pub view SendButton(job: Job, label: Str = "Send") {
   </button>
 }
 
-// Like a JobButton, this moves its row away, so the second click of a double click is ignored.
 pub view RecallButton(sent: Sent) {
-  <button
+  <RowButton
     class="ghost small"
     aria-label="Recall {sent.team.name}"
-    on.click={if event.click_count < 2 { dispatch.recall(sent.team, sent.job) }}
+    on.press={dispatch.recall(sent.team, sent.job)}
   >
     "Recall"
-  </button>
+  </RowButton>
 }
 
 fn send_and_close(team: Team, job: Job) {
@@ -77,6 +77,6 @@ pub view SendDialog() {
 }
 
 fn whereabouts(team: Team) -> Text {
-  sent = state.sent.first_where(sent => sent.team.id == team.id) else return "Free"
+  sent = state.sending_of(team.id) else return "Free"
   "{words.job(state.board, sent.job)}, {words.due(sent)}"
 }

@@ -67,7 +67,7 @@ view Sheet(opened: SiteForm, is_new: Bool) {
   fn save() {
     store(@form, opened, is_new) catch error {
       @problem = match error {
-        Refusal(reason) => words.refusal(reason, "site")
+        Refusal(reason) => words.refusal(reason, :site)
         BadFuel(bad) =>
           "Fuel left has to be from 0 to {bad.tank_hours} hours, which is a full tank."
       }

@@ -34,7 +34,7 @@ pub view TeamEditor(team: Team?, on.close) {
   }
 
   <dialog.Dialog aria-label="Team" on.close={on.close()}>
-    <form on.submit={save() catch refusal { @problem = words.refusal(refusal, "team") }}>
+    <form on.submit={save() catch refusal { @problem = words.refusal(refusal, :team) }}>
       <h2>
         if team is none { "Add a team" } else { "Edit team" }
       </h2>
@@ -53,7 +53,7 @@ pub view TeamEditor(team: Team?, on.close) {
           <button
             type="button"
             class="ghost remove"
-            on.click={remove(existing) catch refusal { @problem = words.refusal(refusal, "team") }}
+            on.click={remove(existing) catch refusal { @problem = words.refusal(refusal, :team) }}
           >
             "Remove team"
           </button>

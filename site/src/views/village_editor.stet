@@ -35,7 +35,7 @@ pub view VillageEditor(village: Village?, on.close, on.add: VillageId) {
   }
 
   <dialog.Dialog aria-label="Village" on.close={on.close()}>
-    <form on.submit={save() catch refusal { @problem = words.refusal(refusal, "village") }}>
+    <form on.submit={save() catch refusal { @problem = words.refusal(refusal, :village) }}>
       <h2>
         if village is none { "Add a village" } else { "Edit village" }
       </h2>
