@@ -1,9 +1,34 @@
 import test_tabs { css, open_tab }
 import ./rules/samples { board_of, generator, tower, with_sent, with_teams }
 import ./rules/sites { SiteId }
-import ./views/pages { figures, open_board }
+import ./views/pages { adds, figures, lane, open_board, send, under_way }
 
 with test_tabs
+
+test "the README's example runs as it's shown" {
+  tab = open_tab("/")
+  expect figures(tab)[0] == "37,400" and figures(tab)[3] == "in 4 h"
+  expect tab.is_visible("Bato Ridge, 7,500 people")
+  expect tab.texts(css(".step :is(h3, .job strong, small, footer span)"))[..4] == [
+    "Keeps 11,000 people connected",
+    "Refuel Bato Ridge",
+    "1 trip of 2 h, leave within 2 h",
+    "438,500 person-hours",
+  ]
+
+  send(tab, "Fuel Truck 1", "Refuel Bato Ridge")
+  expect under_way(tab)[2..] == ["Refuel Bato Ridge", "Fuel Truck 1 is on it, due in 2 h"]
+  expect figures(tab)[3] == "in 4 h"
+
+  tab.click("Schedule")
+  expect lane(tab, 3).filter(text => text.starts_with("Refuel"))
+    == ["Refuel Bato Ridge", "Refuel Igang", "Refuel San Miguel"]
+  expect adds(tab, "1,633,100")
+
+  tab.click("Mark refueled: Bato Ridge")
+  expect under_way(tab) == ["Codon", "Team Agila is on it, due in 5 h"]
+  expect figures(tab)[3] == "in 17 h" and tab.is_visible("San Miguel, 2,800 people")
+}
 
 test "the shortcuts do what the help says" {
   tab = open_tab("/")
