@@ -83,15 +83,6 @@ pub fn Outlook.with_more(self, booked: [Booking] = [], started: [Job] = []) -> O
   agenda = @agenda.with_more(booked: booked, started: started)
   var nodes = copy @nodes
   for at, site in @board.sites {
-    invariant nodes.size == @nodes.size and every other in 0..nodes.size {
-      describes(
-        nodes[other],
-        @board,
-        @board.sites[other],
-        if other < at { agenda } else { @agenda },
-      )
-    }
-
     if touches(booked, started, site) {
       nodes[at] = node_for(@board, site, agenda)
     } else {

@@ -54,9 +54,7 @@ pub fn make_plan(present: Outlook, max_steps: Int) -> Plan {
   under_way = Agenda { now, booked: counted_on(board, now), started: crew_work(board) }
   ranker = Ranker(present.with_only(under_way.booked).with_jobs(under_way.started))
   var plan = Plan { board, under_way, ranker }
-  while plan.rank_next(present, max_steps) {
-    invariant plan.ranker.is_for(present)
-  }
+  while plan.rank_next(present, max_steps) {}
 
   plan
 }

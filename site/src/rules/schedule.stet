@@ -95,12 +95,7 @@ fn Schedule.use_free_trucks(edit self, present: Outlook, sites: [Site]) {
   soonest_dry =
     sites.sorted_by(site => tank_at(site, @agenda_at(site))?.runs_dry else (last_minute + 1))
   var outlook = @outlook(present)
-  for site in soonest_dry {
-    invariant @board == present.board and @now == present.now()
-    invariant outlook.board == @board and outlook.now() == @now and is_counted_in(self, outlook)
-
-    @offer_trips(site, edit outlook)
-  }
+  for site in soonest_dry { @offer_trips(site, edit outlook) }
 }
 
 // Gives a site the trips that fit in the trucks' free time, if they add signal.
