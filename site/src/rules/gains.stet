@@ -6,12 +6,13 @@ import ./hours { Hours }
 import ./jobs { Job }
 import ./network { Node, incoming }
 import ./outlook { Outlook }
-import ./sites { VillageId }
+import ./sites { SiteId, VillageId }
 import ./uptime { node_for }
 
 pub type Gains {
   outlook: read Outlook,
   fed_sites: List<List<Size>>,  // For each site, the positions of those that it has a link to.
+  positions: Map<SiteId, Size>,
   people: Map<VillageId, Int>,
 }
 
@@ -21,8 +22,10 @@ pub fn Gains.new(outlook: Outlook) -> Gains {
     for feed in node.feeds { fed_sites[feed.source].push(at) }
   }
 
+  var positions = Map<SiteId, Size>()
+  for at, site in outlook.board.sites { positions[site.id] = at }
   people = Map.of(outlook.board.villages, village => (village.id, Int(village.people)))
-  Gains { outlook, fed_sites, people }
+  Gains { outlook, fed_sites, positions, people }
 }
 
 // The same as the outlook's `gain_from`.
@@ -44,7 +47,7 @@ fn Gains.given(self, agenda: Agenda, more: [Job]) -> Int {
   board = @outlook.board
   var changed = Map<Size, Node>(), pending = Deque<Size>()
   for job in more {
-    at = board.position(job.site()) else continue
+    at = @positions.get(job.site()) else continue
     if changed.has(at) { continue }
     changed[at] = node_for(board, board.sites[at], agenda)
     pending.push_back(at)
